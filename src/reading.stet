@@ -1,0 +1,61 @@
+// What the gantry's sensors report. Each line of a stream is one Reading, in JSON.
+import bytes { Bytes }
+import format
+import json { Json }
+
+// Names go into passage ids and HTTP headers, where a dot separates them.
+pub type Name = Text where is_name(it), "must be 1 to 64 letters, digits, hyphens or underscores"
+
+pub type PlateNumber = Text where not plain_plate(it).is_empty(), "can't be blank"
+pub type TagNumber = Text where not it.is_blank(), "can't be blank"
+pub type Percent = Int where 0 <= it <= 100
+pub type AxleCount = Int where it >= 1
+
+// A sensor counts its readings in `seq`, and never uses a number again for another reading.
+pub data Reading { sensor: Name, seq: Size, lane: Size, at: Moment, detail: format.Flat<Detail> }
+
+pub Reading is Json, Bytes
+
+pub type Detail = tag(TagRead) | plate(PlateRead) | axles(AxleRead)
+pub Detail is Json { tag = :member("kind") }
+
+// A tag carries the plate that it's registered to.
+pub data TagRead { tag: TagNumber, plate: PlateNumber }
+pub data PlateRead { plate: PlateNumber, confidence: Percent }
+pub data AxleRead { axles: AxleCount }
+
+pub data ReadingId { sensor: Text, seq: Size }
+
+fn is_name(text: Str) -> Bool {
+  1 <= text.size <= 64
+    and text.bytes.all(byte => byte.is_letter() or byte.is_digit() or byte is '-' | '_')
+}
+
+// Tag issuers and cameras write one plate in different ways, such as "ab-123" and "AB 123".
+fn plain_plate(plate: Str) -> Text { plate.replace(" ", "").replace("-", "").upper_ascii() }
+
+pub fn parse(line: [u8]) -> Reading { json.decode<Reading>(line) }
+
+pub fn Reading.id(self) -> ReadingId { ReadingId { sensor: @sensor, seq: @seq } }
+
+// Returns the plate that this reading names, spelled for comparing. An axle count names none.
+pub fn Reading.plate(self) -> Text? {
+  match @detail.value {
+    :tag(read) => plain_plate(read.plate)
+    :plate(read) => plain_plate(read.plate)
+    :axles(_) => none
+  }
+}
+
+pub fn Reading.tag(self) -> Str? {
+  if @detail.value is :tag(read) { read.tag } else { none }
+}
+
+pub fn Reading.axles(self) -> AxleCount? {
+  if @detail.value is :axles(read) { read.axles } else { none }
+}
+
+// Returns how sure the camera was, or none if this isn't the camera's reading.
+pub fn Reading.confidence(self) -> Percent? {
+  if @detail.value is :plate(read) { read.confidence } else { none }
+}

@@ -1,0 +1,44 @@
+fn line(kind: Str, rest: Str, sensor: Str = "north-1") -> Text {
+  `{"kind":"`
+    + kind
+    + `","sensor":"`
+    + sensor
+    + `","seq":7,"lane":2,"at":"2027-03-01T09:00:00.250Z",`
+    + rest
+    + `}`
+}
+
+test "each kind of reading is read, and written back as it came" {
+  text = each(
+    line("tag", `"tag":"T-88","plate":"AB 123"`),
+    line("plate", `"plate":"ab-123","confidence":97`),
+    line("axles", `"axles":5`),
+  )
+  found = parse(text)
+  expect found.id() == ReadingId { sensor: "north-1", seq: 7 } and found.lane == 2
+  expect json.encode(found) == text
+  expect bytes.try_decode<Reading>(bytes.encode(found)) == found
+}
+
+test "a plate's case, spaces and hyphens don't matter" {
+  expect parse(line("tag", `"tag":"T-88","plate":"AB 123"`)).plate() == "AB123"
+  expect parse(line("plate", `"plate":"ab-123","confidence":97`)).plate() == "AB123"
+}
+
+test "a reading that makes no sense is refused" {
+  text = each(
+    line("axles", `"axles":0`),
+    line("axles", `"axles":`),
+    line("plate", `"plate":" - ","confidence":97`),
+    line("plate", `"plate":"AB123","confidence":101`),
+    line("tag", `"tag":"","plate":"AB123"`),
+    line("tag", `"tag":"T-88"`),
+    line("speed", `"kph":90`),
+  )
+  expect parse(text) fails json.Error { .. }
+}
+
+test "a sensor's name can't make two ids alike, or break a header" {
+  text = line("axles", `"axles":2`, sensor: each("", "a.1", "a b", `a\n`))
+  expect parse(text) fails json.Error { path: "sensor", .. }
+}
