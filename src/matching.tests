@@ -1,0 +1,60 @@
+import ./samples { Drawn, axles, names, plate, tag }
+
+// Writes each group's readings, then "?" and each one that it fits, and "=" and each twin.
+fn grouped(readings: [Reading]) -> Text {
+  group(readings, 400ms)
+    .map(found => {
+      fits = found.fits.map(other => "?{names(other.readings)}:{other.score}")
+      twins = found.twins.map(other => "={names(other.readings)}")
+      names(found.readings) + fits.join("") + twins.join("")
+    })
+    .join(" ")
+}
+
+test "readings are grouped by lane and time" {
+  first = [tag(1, 0, "A"), plate(1, 90, "A"), axles(1, 50)]
+  beside = [tag(2, 0, "B", lane: 2), axles(2, 50, lane: 2)]
+  behind = [plate(2, 2000, "C"), axles(3, 2050)]
+  expect grouped(first[..] + beside + behind) == "a1+t1+p1 a3+p2 a2+t2"
+}
+
+test "a count fits up to the tolerance, on either side" {
+  expect grouped([tag(1, -400, "A"), plate(1, 400, "A"), axles(1, 0)]) == "a1+t1+p1"
+  expect grouped([tag(1, each(-401, 401), "A"), axles(1, 0)]) == "t1 a1"
+}
+
+test "a tag that's read again joins its sighting" {
+  expect grouped([tag(1, 0, "A"), tag(2, 30, "A"), axles(1, 0)]) == "a1+t1+t2"
+}
+
+test "a tag between two vehicles isn't given to the nearer one" {
+  expect grouped([axles(1, 0), tag(1, 100, "A"), axles(2, 500)]) == "t1?a1:75?a2:0 a1?t1:75 a2?t1:0"
+}
+
+test "the other vehicle's reading settles which one it was" {
+  expect grouped([axles(1, 0), tag(1, 250, "A"), axles(2, 500), plate(1, 600, "B")])
+    == "a1+t1 a2+p1"
+}
+
+test "the vehicle's own plate settles it too" {
+  expect grouped([axles(1, 0), tag(1, 250, "A"), axles(2, 500), plate(1, 0, "A")]) == "a1+p1+t1 a2"
+}
+
+test "a tag and a plate that disagree both claim the count" {
+  expect grouped([tag(1, 0, "A"), plate(1, 200, "B"), axles(1, 0)])
+    == "t1?a1:100 p1?a1:50 a1?t1:100?p1:50"
+}
+
+test "a plate or a tag that's back within ten seconds has a twin" {
+  first = [tag(1, 0, "A"), axles(1, 0)]
+  expect grouped(first[..] + [plate(1, 10_000, "A", lane: 2)]) == "a1+t1=p1 p1=a1+t1"
+  expect grouped(first[..] + [plate(1, 10_001, "A", lane: 2)]) == "a1+t1 p1"
+  expect grouped(first[..] + [tag(2, 0, "B", lane: 2, number: "T-A")]) == "a1+t1=t2 t2=a1+t1"
+}
+
+test "each reading is in one group, whatever their order" (drawn: List<Drawn>) {
+  readings = List.filled_by(drawn.size, seq => drawn[seq].reading(seq))
+  groups = group(readings, 400ms)
+  expect groups.flat_map(found => found.readings).sorted_by(one => one.seq) == readings
+  expect group(readings.reversed(), 400ms) == groups
+}

@@ -1,0 +1,39 @@
+// Readings for tests. Each kind has its own sensor, whose name is a letter, so that a reading can
+// be written as "t1", "p1" or "a1". Times are in milliseconds.
+import format
+import ./reading { AxleRead, Detail, PlateRead, Reading, TagRead }
+
+fn sample(sensor: Str, seq: Int, ms: Int, lane: Int, detail: Detail) -> Reading {
+  at = Moment.from_ms(1_803_891_600_000 + ms)  // From 2027-03-01 at 09:00.
+  Reading { sensor, seq, lane, at, detail: format.Flat(detail) }
+}
+
+// The tag is "T-" and its plate, unless another `number` is given.
+pub fn tag(seq: Int, ms: Int, plate: Str, lane: Int = 1, number: Str? = none) -> Reading {
+  sample("t", seq, ms, lane, :tag(TagRead { tag: number else "T-{plate}", plate }))
+}
+
+pub fn plate(seq: Int, ms: Int, number: Str, lane: Int = 1, confidence: Int = 99) -> Reading {
+  sample("p", seq, ms, lane, :plate(PlateRead { plate: number, confidence }))
+}
+
+pub fn axles(seq: Int, ms: Int, lane: Int = 1, count: Int = 2) -> Reading {
+  sample("a", seq, ms, lane, :axles(AxleRead { axles: count }))
+}
+
+pub fn names(readings: [Reading]) -> Text { readings.map(one => "{one.sensor}{one.seq}").join("+") }
+
+type Few = Int where 0 <= it < 3
+type Tick = Int where 0 <= it < 12
+
+// A generated reading. It has few lanes, plates and times, so that they often collide.
+pub data Drawn { kind: Few, is_left: Bool, vehicle: Few, tick: Tick }
+
+pub fn Drawn.reading(self, seq: Int) -> Reading {
+  lane = if @is_left { 2 } else { 1 }
+  match @kind {
+    0 => tag(seq, @tick * 200, "V{@vehicle}", lane)
+    1 => plate(seq, @tick * 200, "V{@vehicle}", lane)
+    else => axles(seq, @tick * 200, lane)
+  }
+}
