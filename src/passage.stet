@@ -1,0 +1,99 @@
+// A passage, and the rule that sends it to billing or to review.
+import bytes { Bytes }
+import json { Json }
+import ./matching { Candidate, Group }
+import ./reading { AxleCount, Name, Reading }
+
+// Below this, the camera's reading isn't enough to bill a vehicle that showed no tag.
+const min_confidence = 90
+
+// `id` is the idempotency key of every call that's made for this passage.
+pub data Passage { id: Text, gantry: Name, readings: Readings, outcome: Outcome }
+pub Passage is Bytes
+
+pub type Readings = List<Reading> where it.size > 0
+pub type Outcome = bill(Charge) | review(Doubt)
+
+pub data Charge { plate: Text, tag: Text?, axles: AxleCount }
+pub data Doubt { reason: Reason, candidates: List<Candidate> = [] }
+
+pub type Reason =
+  | ambiguous      // It could belong with any of the candidates.
+  | late           // The rest of the vehicle's readings have already been sent on.
+  | seen_twice     // The same plate or tag was seen moments apart.
+  | unidentified   // There's no tag or plate.
+  | no_axle_count  // There's nothing to set the toll by.
+  | two_tags       // Either account could be the one to charge.
+  | unsure_plate   // There's no tag, and the camera wasn't confident.
+  | refused        // Billing won't charge it.
+
+pub Reason is Json
+
+// The id comes from the first reading, which for a bill is the axle count. So a vehicle gets the
+// same id even if the worker's state is lost, and the streams are read again.
+pub fn Passage.new(gantry: Name, take readings: Readings, take outcome: Outcome) -> Passage {
+  Passage { id: "{gantry}.{readings[0].sensor}.{readings[0].seq}", gantry, readings, outcome }
+}
+
+// `already_sent` has those of the group's readings that are in an earlier passage.
+pub fn judge(group: Group, already_sent: [Reading]) -> Outcome {
+  // A reading that could fit another vehicle goes to review, with all of its candidates.
+  claim if not group.fits.is_empty() {
+    result is :review(doubt) and doubt.candidates.starts_with(group.fits)
+  }
+
+  // Nothing is billed that has been sent on before, or that may be billed in another lane.
+  claim if result is :bill(_) { already_sent.is_empty() and group.twins.is_empty() }
+
+  // Nobody pays unless their tag or their plate was surely read, or for axles that weren't counted.
+  claim if result is :bill(charge) {
+    any one in group.readings {
+      one.plate() == charge.plate and (one.tag() is not none or (one.confidence() else 0) >= 90)
+    }
+  }
+
+  claim if result is :bill(charge) {
+    any one in group.readings { one.axles() == charge.axles }
+  }
+
+  claim if result is :bill(charge) {
+    (charge.tag is none or any one in group.readings { one.tag() == charge.tag })
+      and every one in group.readings { one.tag() is none or one.tag() == charge.tag }
+  }
+
+  var candidates = group.fits + group.twins
+  if not already_sent.is_empty() {
+    candidates.push(Candidate { score: 100, readings: already_sent })
+  }
+
+  if not group.fits.is_empty() { return :review(Doubt { reason: :ambiguous, candidates }) }
+  if not already_sent.is_empty() { return :review(Doubt { reason: :late, candidates }) }
+  if not group.twins.is_empty() { return :review(Doubt { reason: :seen_twice, candidates }) }
+
+  :bill(charge_for(group.readings) catch reason { return :review(Doubt { reason }) })
+}
+
+fn charge_for(readings: [Reading]) -> Charge fails Reason {
+  if readings.all(one => one.plate() is none) { fail Reason.unidentified }
+  axles =
+    readings.first_where(one => one.axles() is not none)?.axles() else fail Reason.no_axle_count
+
+  witness = readings.first_where(one => one.tag() is not none)
+    else readings.first_where(
+      one => one.confidence() is some(percent) and percent >= min_confidence
+    )
+    else fail Reason.unsure_plate
+  if readings.any(one => one.tag() is not none and one.tag() != witness.tag()) {
+    fail Reason.two_tags
+  }
+
+  plate = witness.plate() else panic("tags and camera readings name a plate")
+  Charge { plate, tag: witness.tag(), axles }
+}
+
+// Returns true if all three sensors have reported, so that there's nothing more to wait for.
+pub fn is_complete(readings: [Reading]) -> Bool {
+  readings.any(one => one.tag() is not none)
+    and readings.any(one => one.confidence() is not none)
+    and readings.any(one => one.axles() is not none)
+}
