@@ -13,6 +13,8 @@ pub spec fn NumberSet.holds(self, number: Int) -> Bool {
   any run in @runs { run.first <= number <= run.last }
 }
 
+pub fn NumberSet.new() -> NumberSet { NumberSet {} }
+
 // Returns false if the number was there already.
 pub fn NumberSet.add(edit self, number: Size) -> Bool {
   claim result == not (old self).holds(number)
