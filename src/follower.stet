@@ -1,0 +1,65 @@
+// Follows every .jsonl file in a folder as it grows, like `tail -F`.
+//
+// When in doubt, a file is read again from its start. That's always safe, because the correlator
+// drops repeats, so files can be renamed, replaced or emptied while the worker runs or is stopped.
+import bytes { Bytes }
+import io
+import streams
+import system
+
+// `last_line` is the line that ends at `offset`. If it's no longer there, this is another file.
+data Position { offset: Size = 0, line_number: Size = 0, last_line: List<u8> = [] }
+
+pub type Follower { positions: Map<Text, Position> = Map() }
+pub Follower is Bytes
+
+pub data Line { file: Str, number: Size, text: [u8] }
+
+pub fn Follower.new() -> Follower { Follower {} }
+
+// Passes on each whole line that's new, except blank ones, and returns true if there were any.
+pub fn Follower.read_new(edit self, folder: Path, handle: fn(Line)) -> Bool {
+  names = io.list_names(folder).filter(name => name.ends_with(".jsonl"))
+  @positions.retain((name, _) => names.has(name))
+
+  var has_news = false
+  for name in names {
+    // If it has just been renamed, the next listing has its new name.
+    file = io.open("{folder}/{name}") catch io.Error { reason: :missing, .. } { continue }
+    @positions.get_or_insert(name, Position {}).read_on(file, (number, text) => {
+      has_news = true
+      handle(Line { file: name, number, text })
+    })
+  }
+
+  has_news
+}
+
+fn Position.read_on(edit self, file: io.File, handle: fn(Size, [u8])) {
+  if file.read_exact(@offset - @last_line.size, @last_line.size) != @last_line {
+    self = Position {}
+  }
+
+  start = @offset
+  lines_before = @line_number
+  var lines = streams.LineReader.new(system.no_limit), at = start
+  while file.next_at(edit at) is some(piece) {
+    var unread = piece
+    while next_line(edit lines, edit unread) {
+      // A blank line would say too little about which file this is.
+      if lines.line().trim().is_empty() { continue }
+      self = Position {
+        offset: start + lines.at,
+        line_number: lines_before + lines.number,
+        last_line: lines.line_with_ending(),
+      }
+
+      handle(@line_number, lines.line())
+    }
+  }
+}
+
+// A line that's still being written is left until it has its newline.
+fn next_line(edit lines: streams.LineReader, edit unread: List<u8>) -> Bool {
+  lines.next_from_buffer(edit unread, false) catch _ { panic("lines have no size limit") }
+}

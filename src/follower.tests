@@ -1,0 +1,69 @@
+import system { FakeDisk }
+
+with Fs, Disk, FileInfo, FileControl = FakeDisk.new()
+
+fn put(name: Str, text: Str) {
+  io.make_folders("in")
+  io.save("in/{name}", text)
+}
+
+fn Follower.news(edit self) -> Text {
+  var seen = List<Text>()
+  has_news =
+    @read_new("in", line => seen.push("{line.file}:{line.number}:{line.text.utf8_lossy()}"))
+  expect has_news == not seen.is_empty()
+  seen.join(" ")
+}
+
+test "each stream's lines are passed on once, and other files are ignored" {
+  var follower = Follower()
+  put("a.jsonl", "one\r\n\ntwo\n\n")
+  put("b.jsonl", "three\n")
+  put("b.jsonl.gz", "packed\n")
+  expect follower.news() == "a.jsonl:1:one a.jsonl:3:two b.jsonl:1:three"
+  expect follower.news() == ""
+
+  put("a.jsonl", "one\r\n\ntwo\n\nfour\n")
+  expect follower.news() == "a.jsonl:5:four"
+}
+
+test "half a line waits for the rest" {
+  var follower = Follower()
+  put("a.jsonl", "one\ntw")
+  expect follower.news() == "a.jsonl:1:one"
+  put("a.jsonl", "one\ntwo\n")
+  expect follower.news() == "a.jsonl:2:two"
+}
+
+test "a file that's replaced is read from its start, whatever its size" {
+  var follower = Follower()
+  put("a.jsonl", "one\n")
+  expect follower.news() == "a.jsonl:1:one"
+
+  first = each("1", "six", "eleven")
+  put("a.jsonl", "{first}\n")
+  expect follower.news() == "a.jsonl:1:{first}"
+}
+
+test "lines that were added just before a rotation are found under the new name" {
+  var follower = Follower()
+  put("a.jsonl", "one\n")
+  _ = follower.news()
+  put("a.jsonl", "one\ntwo\n")
+  io.rename("in/a.jsonl", "in/old.jsonl")
+  expect follower.news() == "old.jsonl:1:one old.jsonl:2:two"
+  expect follower.positions.keys() == ["old.jsonl"]
+}
+
+test "lines that cross the pieces of a long file are whole" {
+  var follower = Follower()
+  line = "x".repeat(5000)
+  put("a.jsonl", "{line}\n".repeat(10))
+  expect follower.news() == List.filled_by(10, i => "a.jsonl:{i + 1}:{line}").join(" ")
+  expect follower.news() == ""
+}
+
+test "a missing folder is an error, and not a quiet road" {
+  var follower = Follower()
+  expect follower.news() fails io.Error { reason: :missing, .. }
+}
