@@ -1,0 +1,54 @@
+import ./passage { Charge, Doubt }
+import ./samples { axles, tag }
+
+fn bill() -> Passage {
+  Passage("m7", [axles(1, 0), tag(4, 20, "A")], :bill(Charge { plate: "A", tag: "T-A", axles: 2 }))
+}
+
+fn case() -> Passage {
+  candidates: List<Candidate> = [Candidate { score: 95, readings: [axles(1, 0)] }]
+  Passage("m7", [tag(4, 20, "A")], :review(Doubt { reason: :ambiguous, candidates }))
+}
+
+const axles_json =
+  `{"kind":"axles","sensor":"a","seq":1,"lane":1,"at":"2027-03-01T09:00:00.000Z",` + `"axles":2}`
+
+const tag_json = `{"kind":"tag","sensor":"t","seq":4,"lane":1,"at":"2027-03-01T09:00:00.020Z",`
+  + `"tag":"T-A","plate":"A"}`
+
+fn delivered(sent: Passage, status: u16) -> Delivery {
+  var http = web.FakeHttp { replies: [web.reply(status)] }
+  services = Services {
+    billing: web.Client { site: web.site("https://billing.example") },
+    review: web.Client { site: web.site("https://review.example") },
+  }
+
+  with Http = edit http { services.deliver(sent) }
+}
+
+test "a bill says whom to charge, and a review has the reason and the candidates" {
+  expect body_of(bill())
+    == `{"id":"m7.a.1","gantry":"m7","lane":1,"at":"2027-03-01T09:00:00.000Z",`
+      + `"axles":2,"plate":"A","tag":"T-A","readings":[`
+      + axles_json
+      + ","
+      + tag_json
+      + `]}`
+  expect body_of(case())
+    == `{"id":"m7.t.4","gantry":"m7","lane":1,"at":"2027-03-01T09:00:00.020Z",`
+      + `"reason":"ambiguous","readings":[`
+      + tag_json
+      + `],"candidates":[{"score":95,"readings":[`
+      + axles_json
+      + `]}]}`
+}
+
+test "a 2xx means that the passage was taken" {
+  expect delivered(each(bill(), case()), each(200, 201, 204)) is :taken
+}
+
+test "only billing can refuse a passage, and only with a 422" {
+  expect delivered(bill(), 422) is :refused
+  expect delivered(case(), 422) is :unconfirmed(_)
+  expect delivered(bill(), each(302, 400, 401, 404, 409, 429, 500, 503)) is :unconfirmed(_)
+}
