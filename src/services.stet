@@ -8,7 +8,7 @@ import ./reading { Reading }
 const timeout = 5s
 const longest_retry_after = 10m
 
-pub type Services { billing: web.Client, review: web.Client }
+pub data Services { billing: web.Client, review: web.Client }
 
 pub type Delivery =
   | taken

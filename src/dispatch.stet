@@ -1,0 +1,95 @@
+// Couriers take passages to the services, and try again until they get an answer. Each service has
+// its own, so that an outage of one holds up neither the other nor the reading of the streams.
+import backoff
+import tasks
+import ./passage { Passage }
+import ./services { Services }
+
+const couriers_per_service = 4
+const first_delay = 500ms
+const longest_delay = 30s
+
+const has_work = tasks.Notify.new()
+
+pub shared port Dispatch = Desk { offer, next, put_back, finish, collect_receipts }
+
+pub type Receipt = taken | refused
+pub type Service = billing | review
+
+// New passages go first, so that some that a service keeps failing on can't block the rest.
+type Tray { fresh: Deque<Passage> = Deque(), failed: Deque<Passage> = Deque() }
+
+// This is only in memory. Whatever has no receipt is offered again at the next start.
+pub type Desk {
+  billing: Tray = Tray {},
+  review: Tray = Tray {},
+  receipts: Map<Text, Receipt> = Map(),
+}
+
+pub fn Desk.new() -> Desk { Desk {} }
+
+fn service_for(sent: Passage) -> Service {
+  if sent.outcome is :bill(_) { :billing } else { :review }
+}
+
+fn Desk.tray(self, service: Service) -> edit Tray {
+  match service {
+    :billing => @billing
+    :review => @review
+  }
+}
+
+pub fn Desk.offer(edit self, passages: [Passage]) {
+  for one in passages { @tray(service_for(one)).fresh.push_back(one) }
+  has_work.wake_all()
+}
+
+pub fn Desk.next(edit self, service: Service) -> Passage? {
+  edit tray = @tray(service)
+  tray.fresh.pop_front() else tray.failed.pop_front()
+}
+
+pub fn Desk.put_back(edit self, take one: Passage) {
+  service = service_for(one)
+  @tray(service).failed.push_back(one)
+  has_work.wake_all()
+}
+
+pub fn Desk.finish(edit self, id: Str, receipt: Receipt) { @receipts[id] = receipt }
+
+pub fn Desk.collect_receipts(edit self) -> Map<Text, Receipt> { replace(edit @receipts, Map()) }
+
+// Delivers what's offered, until the task is canceled.
+pub fn run_couriers(to: Services) {
+  tasks.each_index(2 * couriers_per_service, index => {
+    run_courier(to, if index < couriers_per_service { :billing } else { :review })
+  })
+}
+
+fn run_courier(to: Services, service: Service) {
+  var retries = backoff.Backoff.new(Int.max_value(), first_delay, longest_delay)
+  while has_work.wait_for_item(() => Dispatch.next(service)) is :ok(one) {
+    match to.deliver(one) {
+      :taken => {
+        Dispatch.finish(one.id, :taken)
+        match one.outcome {
+          :bill(_) => Log.line("{one.id}: billed")
+          :review(doubt) => Log.line("{one.id}: sent to review ({doubt.reason})")
+        }
+      }
+      :refused => {
+        Dispatch.finish(one.id, :refused)
+        Log.line("{one.id}: refused by billing")
+      }
+      :unconfirmed(setback) => {
+        if tasks.is_canceled() { return }
+        Log.line("{one.id}: {service} didn't confirm, so it will be sent again: {setback.why}")
+        Dispatch.put_back(one)
+        if not retries.wait(setback.wait) { return }
+        continue
+      }
+    }
+
+    retries.reset()
+  }
+}

@@ -1,0 +1,51 @@
+import system { FakeLog }
+import web
+import ./passage { Charge }
+import ./samples { axles }
+
+with Dispatch = Desk(), Http = web.FakeHttp {}, Log = FakeLog.new()
+
+fn bill(seq: Int) -> Passage {
+  Passage("m7", [axles(seq, 0)], :bill(Charge { plate: "A", tag: none, axles: 2 }))
+}
+
+fn run_for(time: Duration) {
+  client = web.Client { site: web.site("https://toll.example") }
+  tasks.limit_waits(time, () => run_couriers(Services { billing: client, review: client }))
+}
+
+test "a new passage goes before one that has failed, and only to its own service" {
+  Dispatch.put_back(bill(1))
+  Dispatch.offer([bill(2)])
+  expect Dispatch.next(:review) is none
+  expect Dispatch.next(:billing) == bill(2) and Dispatch.next(:billing) == bill(1)
+}
+
+test "a passage is sent until it's answered, with the same key, and then has a receipt" {
+  Http.replies = [web.reply(500), :timed_out, web.reply(201)]
+  Dispatch.offer([bill(1)])
+  run_for(5m)
+  expect Http.sent.size == 3 and Http.sent.all(call => call.header("idempotency-key") == "m7.a.1")
+  expect Dispatch.collect_receipts() == Map.of_pairs([("m7.a.1", :taken)])
+  expect Dispatch.collect_receipts().is_empty()
+}
+
+test "a refusal is final" {
+  Http.replies = [web.reply(422)]
+  Dispatch.offer([bill(1)])
+  run_for(5m)
+  expect Http.sent.size == 1 and Dispatch.collect_receipts().get("m7.a.1") == :refused
+}
+
+test "a service that keeps failing is called a few times a minute, however many are waiting" {
+  Dispatch.offer(List.filled_by(100, bill))
+  run_for(10m)
+  expect 80 <= Http.sent.size <= 190 and Dispatch.collect_receipts().is_empty()
+}
+
+test "every courier obeys Retry-After" {
+  Http.replies = List.filled(4, web.reply(429, headers: [("retry-after", "120")]))
+  Dispatch.offer(List.filled_by(100, bill))
+  run_for(119s)
+  expect Http.sent.size == 4
+}
