@@ -1,0 +1,158 @@
+// These tests run the real main against fake services, on a simulated disk, network and clock.
+import json
+import server/scenarios {
+  FakeResponse, HostProcess, PeerRequest, Peers, becomes_true, peer_address, read_file, run_command,
+  start_command, wait, write_file,
+}
+import ./reading { Reading }
+import ./samples { axles, names, plate, tag }
+
+// ## The fake services
+
+// `bodies` has each service's calls by their keys, and `owners` the passage that each reading is
+// in.
+shared type FakeServices {
+  bodies: Map<(Text, Text), Text> = Map(),
+  owners: Map<Text, Text> = Map(),
+  billed: List<Text> = [],
+  reviewed: List<Text> = [],
+}
+
+FakeServices is Peers {
+  fn respond(edit self, request: PeerRequest) -> FakeResponse {
+    is_bill = request.peer == "billing"
+    expect request.route == ["POST", if is_bill { "bills" } else { "reviews" }]
+    expect request.header("authorization") == "Bearer {request.peer}-token"
+    key = request.text_at("id")
+    expect request.header("idempotency-key") == key
+
+    // No reading is in two passages, and a passage never changes.
+    readings = json.decode<Received>(request.body).readings catch e { panic("{e}") }
+    for one in readings { expect @owners.get_or_insert(names([one]), key) == key }
+    is_repeat = @bodies.has((request.peer, key))
+    expect @bodies.get_or_insert((request.peer, key), request.body) == request.body
+
+    // A passage only goes to both services if billing has refused it.
+    if is_bill and request.text_at("plate") == "UNKNOWN" { return FakeResponse { status: 422 } }
+    if is_repeat { return FakeResponse {} }
+    expect not @billed.has(names(readings))
+    if is_bill {
+      expect not @bodies.has(("review", key))
+      @billed.push(names(readings))
+    } else {
+      @reviewed.push("{request.text_at("reason")} {names(readings)}")
+    }
+
+    FakeResponse { status: 201 }
+  }
+}
+
+data Received is json.Json { readings: List<Reading> }
+
+with scenarios, Peers = FakeServices {}
+
+fn billed() -> Text { Peers.billed.sorted().join(", ") }
+fn reviewed() -> Text { Peers.reviewed.sorted().join(", ") }
+
+// ## Running the worker
+
+const arguments = "--gantry m7 --streams in --state state"
+
+fn at_gantry(scene: fn()) {
+  settings: [Str] = [
+    "BILLING_URL={peer_address("billing")}",
+    "BILLING_TOKEN=billing-token",
+    "REVIEW_URL={peer_address("review")}",
+    "REVIEW_TOKEN=review-token",
+  ]
+  files: [(Str, [u8])] = [("in/t.jsonl", ""), ("in/p.jsonl", ""), ("in/a.jsonl", "")]
+  scenarios.run(main, autostart: false, settings: settings, files: files, scene)
+}
+
+fn append(file: Str, line: Str) { write_file(file, "{read_file(file) else ""}{line}\n") }
+
+fn report(readings: [Reading]) {
+  for one in readings { append("in/{one.sensor}.jsonl", json.encode(one)) }
+}
+
+fn vehicle(seq: Int, number: Str) -> List<Reading> {
+  [tag(seq, seq * 2000, number), plate(seq, seq * 2000, number), axles(seq, seq * 2000)]
+}
+
+fn stop(process: HostProcess) {
+  process.signal(:term)
+  expect process.wait_for_exit(1s) == 0
+}
+
+// ## Tests
+
+test "a clear passage is billed promptly, and a doubtful one is reviewed when its window closes" {
+  at_gantry(() => {
+    process = start_command(arguments)
+    report(vehicle(1, "A") + vehicle(1, "A") + [axles(2, 9000), tag(2, 9250, "B"), axles(3, 9500)])
+    wait(4s)
+    expect billed() == "a1+p1+t1"
+    wait(25s)
+    expect reviewed() == ""
+    wait(5s)
+    expect reviewed() == "ambiguous a2, ambiguous a3, ambiguous t2" and billed() == "a1+p1+t1"
+    stop(process)
+  })
+}
+
+test "a stop saves open readings, and their window doesn't run while the worker is stopped" {
+  at_gantry(() => {
+    report([axles(1, 0), tag(1, 250, "A"), axles(2, 500)])
+    first = start_command(arguments)
+    wait(20s)
+    stop(first)
+    expect first.stderr() == "stopped, with open readings: 3, unsent passages: 0\n"
+
+    write_file("in/a.jsonl", "")  // The counts are now only in the saved state.
+    wait(1h)
+    second = start_command(arguments)
+    wait(5s)
+    report([plate(1, 600, "B")])
+    expect becomes_true(10s, () => billed() == "a1+t1, a2+p1") and reviewed() == ""
+    stop(second)
+  })
+}
+
+test "a line that can't be used is logged, and the rest are read" {
+  at_gantry(() => {
+    append("in/a.jsonl", "garbage")
+    report(vehicle(1, "A") + [axles(1, 9000)])
+    process = start_command(arguments)
+    expect becomes_true(4s, () => billed() == "a1+p1+t1")
+    stop(process)
+    expect process.stderr().contains(`"a.jsonl", line 1: skipped, as it isn't a reading`)
+    expect process.stderr().contains(`"a.jsonl", line 3: skipped, as its sensor has used that seq`)
+  })
+}
+
+test "a second worker can't use the same state" {
+  at_gantry(() => {
+    process = start_command(arguments)
+    wait(1s)
+    second = run_command(arguments)
+    expect second.exit_code == 1 and second.stderr.contains("another worker is using")
+    stop(process)
+  })
+}
+
+test "damaged state is left alone, and the worker doesn't start" {
+  at_gantry(() => {
+    write_file("state/state", "junk")
+    run = run_command(arguments)
+    expect run.exit_code == 1 and run.stderr.contains("is damaged")
+    expect read_file("state/state") == "junk"
+  })
+}
+
+test "a missing folder or a bad option is reported" {
+  at_gantry(() => {
+    expect run_command("--gantry m7 --streams nowhere --state state").exit_code == 1
+    expect run_command("{arguments} --window 0s").exit_code == 2
+    expect run_command("--gantry m.7 --streams in --state state").exit_code == 2
+  })
+}
