@@ -1,8 +1,8 @@
 // These tests run the real main against fake services, on a simulated disk, network and clock.
 import json
 import server/scenarios {
-  FakeResponse, HostProcess, PeerRequest, Peers, becomes_true, peer_address, read_file, run_command,
-  start_command, wait, write_file,
+  FakeResponse, HostProcess, PeerRequest, Peers, becomes_true, checkpoint, peer_address, read_file,
+  run_command, set_disk_fault, set_peer, start_command, wait, write_file,
 }
 import ./reading { Reading }
 import ./samples { axles, names, plate, tag }
@@ -154,5 +154,111 @@ test "a missing folder or a bad option is reported" {
     expect run_command("--gantry m7 --streams nowhere --state state").exit_code == 1
     expect run_command("{arguments} --window 0s").exit_code == 2
     expect run_command("--gantry m.7 --streams in --state state").exit_code == 2
+  })
+}
+
+// ## Failures
+
+test "billing's outage holds up no review, and its passages outlast a restart" {
+  at_gantry(() => {
+    set_peer("billing", each(:down, :stall, :status(503), :status(401)))
+    report(vehicle(1, "A") + [axles(2, 9000)])
+    first = start_command(arguments)
+    wait(33s)
+    expect reviewed() == "unidentified a2" and billed() == ""
+    stop(first)
+    expect first.stderr().contains("unsent passages: 1")
+
+    set_peer("billing", :ok)
+    second = start_command(arguments)
+    expect becomes_true(1s, () => billed() == "a1+p1+t1")
+    stop(second)
+  })
+}
+
+test "when billing charges but replies too late, the retries charge nothing more" {
+  at_gantry(() => {
+    since = checkpoint()
+    set_peer("billing", :slow(8s))
+    report(vehicle(1, "A"))
+    process = start_command(arguments)
+    wait(20s)
+    expect since.outgoing_calls("POST /bills").size >= 3 and billed() == "a1+p1+t1"
+
+    set_peer("billing", :ok)
+    wait(20s)
+    stop(process)
+    expect process.stderr().contains("unsent passages: 0") and billed() == "a1+p1+t1"
+  })
+}
+
+test "what was delivered isn't sent again after a restart, even if the streams are read again" {
+  at_gantry(() => {
+    since = checkpoint()
+    report(vehicle(1, "A"))
+    first = start_command(arguments)
+    expect becomes_true(4s, () => billed() == "a1+p1+t1")
+    wait(100ms)
+    stop(first)
+
+    for name in ["a", "p", "t"] {
+      write_file("in/copy-{name}.jsonl", read_file("in/{name}.jsonl") else panic("it's there"))
+    }
+
+    second = start_command(arguments)
+    wait(35s)
+    stop(second)
+    expect since.outgoing_calls("POST").size == 1
+  })
+}
+
+test "nothing is sent that couldn't be saved" {
+  at_gantry(() => {
+    report(vehicle(1, "A"))
+    process = start_command(arguments)
+    wait(1s)
+    set_disk_fault(:full)
+    expect process.wait_for_exit(5s) == 1 and billed() == ""
+  })
+}
+
+test "many passages at once get through two flaky services" {
+  at_gantry(() => {
+    set_peer("billing", :flaky(30))
+    set_peer("review", :flaky(30))
+    for seq in 1..=20 {
+      report(vehicle(seq, if seq % 2 == 0 { "UNKNOWN" } else { "V{seq}" }))
+    }
+
+    process = start_command("{arguments} --window 3s")
+    expect becomes_true(
+      5m,
+      () => Peers.owners.size == 60 and Peers.billed.size == 10 and Peers.reviewed.size == 10,
+    )
+    stop(process)
+  })
+}
+
+test "whatever fails, each reading ends up in one passage, and nobody is billed twice" {
+  set_time_limit(120s)
+  at_gantry(() => {
+    quick = "{arguments} --settle 500ms --window 1s"
+    report(vehicle(1, "A") + vehicle(2, "UNKNOWN") + [plate(3, 9000, "C"), axles(3, 9000)])
+    simulate(() => {
+      first = start_command(quick)
+      wait(2s)
+      first.signal(:term)
+      _ = first.wait_for_exit(1m)
+    })
+
+    // If the first run closed the third vehicle's passage, this tag mustn't change it.
+    report([tag(3, 9000, "C")])
+    second = start_command(quick)
+    expect becomes_true(10s, () => Peers.owners.size == 9)
+    wait(2s)
+    stop(second)
+    expect second.stderr().contains("open readings: 0, unsent passages: 0")
+    expect (billed(), reviewed()) is ("a1+p1+t1, a3+p3", "late t3, refused a2+p2+t2")
+      | ("a1+p1+t1, a3+p3+t3", "refused a2+p2+t2")
   })
 }
