@@ -3,7 +3,9 @@ import cli
 import client
 import io
 import sockets
+import web
 import ./correlator { Rules }
+import ./dispatch
 import ./reading { Name }
 import ./services
 import ./worker
@@ -26,6 +28,11 @@ Options is cli.Cli {
 }
 
 type Span = Duration where it > 0s, "must be more than zero"
+
+// Only the couriers call the services, and they're only given passages that are in the saved state.
+claim never uses web.Client.send except [services.Services.deliver]
+claim never uses services.Services.deliver except [dispatch.run_couriers]
+claim never uses dispatch.Dispatch.offer except [worker.save_and_send]
 
 // How long the last save may take, after a signal.
 const grace = 30s

@@ -83,6 +83,11 @@ fn take_in(edit into: Correlator, line: Line) {
 
 // If a passage were sent first, a crash could put its readings into a second, different one.
 fn save_and_send(file: Path, state: State, passages: [Passage]) {
+  proved require every one in passages { state.outbox.passages.has(one) }
+  claim before Dispatch.offer(offered) {
+    offered == passages and last io.save(_, contents) returned _ and contents == bytes.encode(state)
+  }
+
   save(file, state)
   Dispatch.offer(passages)
 }
