@@ -12,7 +12,8 @@ import ./passage { Passage }
 import ./reading
 import ./services { Services }
 
-const poll_interval = 250ms
+const shortest_pause = 250ms
+const longest_pause = 10s
 
 pub data Setup { streams: Path, state_folder: Path, rules: Rules, services: Services }
 
@@ -52,14 +53,19 @@ fn State.correlate(edit self, setup: Setup, file: Path) {
       fail e
     }
 
-    // A large backlog makes rounds slow, and the couriers only run between them.
-    pause = max(poll_interval, (Clock.monotonic() - began) * 4)
+    pause = pause_after(Clock.monotonic() - began)
     if tasks.sleep(pause) is not :woke { return }
 
     // Time spent in a round doesn't count, so a slow one can't cut a window short.
     @correlator.pass_time(pause)
   }
 }
+
+// A large backlog makes rounds slow, and the couriers only run between them, so they get more time.
+// But a round may also have been slow because the disk hung, or the process was suspended.
+fn pause_after(round: Duration) -> Duration { (round * 4).clamp(shortest_pause, longest_pause) }
+
+expect pause_after(1ms) == 250ms and pause_after(1s) == 4s and pause_after(1h) == 10s
 
 fn State.run_round(edit self, setup: Setup, file: Path) {
   has_news = @follower.read_new(setup.streams, line => take_in(edit @correlator, line))
