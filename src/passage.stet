@@ -61,6 +61,15 @@ pub fn judge(group: Group, already_sent: [Reading]) -> Outcome {
       and every one in group.readings { one.tag() is none or one.tag() == charge.tag }
   }
 
+  // A vehicle with one tag and an axle count is billed, if nothing else casts doubt on it.
+  claim if group.fits.is_empty()
+      and group.twins.is_empty()
+      and already_sent.is_empty()
+      and group.readings.any(one => one.axles() is not none)
+      and group.readings.count(one => one.tag() is not none) == 1 {
+    result is :bill(_)
+  }
+
   var candidates = group.fits + group.twins
   if not already_sent.is_empty() {
     candidates.push(Candidate { score: 100, readings: already_sent })
