@@ -17,3 +17,20 @@
 4. A passage is one vehicle: one lane, one moment, one plate and one axle count.
 5. No passage is forgotten. Each is sent until billing or review has taken it.
 6. Stopping the worker loses nothing, and the next start carries on where it left off.
+
+## Other rules
+- A line that isn't a valid reading is logged with its file and number, and skipped. A line isn't
+  read until it has its newline.
+- A reading whose sensor has used its `seq` before is dropped as a repeat. If it's newer than all that
+  the sensor has sent, it can't be one, so that's logged.
+- Names of sensors and gantries are 1 to 64 letters, digits, hyphens or underscores.
+- Plates are compared and billed without spaces or hyphens, and with a to z in capitals.
+- A tag and a camera that name different plates are taken for two vehicles, so both are reviewed.
+- Each side of an unresolved match is a passage of its own, and lists the others as candidates.
+- A passage's id is the gantry, sensor and `seq` of its axle count, or else of its earliest reading.
+- Windows only run while the worker does, and don't depend on the sensors' clocks.
+- Closed readings are still matched against for five minutes. A later one is judged without them.
+- `--settle` is never longer than `--window`.
+- Each service gets at most four calls at once. The waits between retries grow from 0.5 s to 30 s, and
+  Retry-After is obeyed for up to ten minutes. Passages may arrive in any order.
+- The worker won't start if its state file can't be decoded, or another worker is using the folder.
