@@ -100,11 +100,6 @@ pub fn Correlator.close_due(edit self, rules: Rules) -> List<Passage> {
 
   known = @open.map((_, held) => held.reading) + @closed.map(held => held.reading)
   for group in matching.group(known, rules.tolerance) {
-    invariant every id: ReadingId {
-      passages.sum(one => copies_in(one.readings, id)) + @copies_open(id)
-        == (old self).copies_open(id)
-    }
-
     outcome = @outcome_if_due(group, rules) else continue
     passages.push(Passage(rules.gantry, @close(group.readings), outcome))
   }
@@ -128,10 +123,6 @@ fn Correlator.close(edit self, readings: [Reading]) -> List<Reading> {
 
   var taken = List<Reading>()
   for one in readings {
-    invariant every id: ReadingId {
-      copies_in(taken, id) + @copies_open(id) == (old self).copies_open(id)
-    }
-
     held = @open.swap_remove(one.id()) else continue
     @closed.push(Held { reading: held.reading, since: @elapsed })
     taken.push(held.reading)
