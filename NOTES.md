@@ -29,7 +29,8 @@
 - Each side of an unresolved match is a passage of its own, and lists the others as candidates.
 - A passage's id is the gantry, sensor and `seq` of its axle count, or else of its earliest reading.
 - Windows only run while the worker does, and don't depend on the sensors' clocks.
-- Closed readings are still matched against for five minutes. A later one is judged without them.
+- A reading that arrives within five minutes of a passage's closing is matched against that passage's
+  readings, however long its own window is. A later one may be judged without them.
 - `--settle` is never longer than `--window`.
 - Each service gets at most four calls at once. The waits between retries grow from 0.5 s to 30 s, and
   Retry-After is obeyed for up to ten minutes. Passages may arrive in any order.

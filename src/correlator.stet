@@ -72,9 +72,11 @@ pub fn Correlator.accept(edit self, take arrived: Reading) -> Arrival {
 pub fn Correlator.pass_time(edit self, time: Duration) {
   claim identical(@open, old @open) and identical(@sensors, old @sensors)
 
-  now = @elapsed + time
-  @elapsed = now
-  @closed.retain(held => now - held.since < memory)
+  @elapsed += time
+
+  // A reading is judged when its window ends, against all that was remembered when it came.
+  earliest_arrival = @open.map((_, held) => held.since).min() else @elapsed
+  @closed.retain(held => earliest_arrival - held.since < memory)
 }
 
 spec fn copies_in(readings: [Reading], id: ReadingId) -> Int {

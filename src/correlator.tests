@@ -13,9 +13,9 @@ fn Correlator.take_in(edit self, readings: [Reading]) {
 }
 
 // Lets time pass, and describes the passages that close.
-fn Correlator.wait(edit self, time: Duration) -> Text {
+fn Correlator.wait(edit self, time: Duration, under: Rules = rules) -> Text {
   @pass_time(time)
-  @close_due(rules)
+  @close_due(under)
     .map(closed => match closed.outcome {
       :bill(_) => "bill {names(closed.readings)}"
       :review(doubt) => {
@@ -74,6 +74,32 @@ test "a tag that the next lane also picks up isn't billed again" {
   expect gantry.wait(30s) == "seen_twice a2+t2?a1+p1+t1"
 }
 
+test "a bill is remembered for as long as its twin waits, however long the window is" {
+  long = Rules { ..rules, window: each(30s, 310s, 24h) }
+  var gantry = after([tag(1, 0, "A"), plate(1, 0, "A"), axles(1, 0)])
+  expect gantry.wait(2s, long) == "bill a1+p1+t1"
+  expect gantry.wait(each(2s, 299_999ms), long) == ""
+  gantry.take_in([tag(2, 0, "A", lane: 2), axles(2, 0, lane: 2)])
+  expect gantry.wait(long.window, long) == "seen_twice a2+t2?a1+p1+t1"
+}
+
+test "readings that come five minutes after a bill are judged without it" {
+  var gantry = after([tag(1, 0, "A"), plate(1, 0, "A"), axles(1, 0)])
+  expect gantry.wait(2s) == "bill a1+p1+t1"
+  expect gantry.wait(5m) == ""
+  gantry.take_in([tag(2, 0, "A", lane: 2), axles(2, 0, lane: 2)])
+  expect gantry.wait(30s) == "bill a2+t2"
+}
+
+test "closed readings are forgotten even if some reading is always open" {
+  var gantry = Correlator()
+  for seq in 1..=100 {
+    gantry.take_in([axles(seq, seq * 10_000)])
+    _ = gantry.wait(10s)
+    expect gantry.open_count() > 0 and gantry.closed.size <= 33
+  }
+}
+
 test "a repeat is dropped however late it is, and a reused number is noticed" {
   var gantry = after([tag(1, 0, "A"), axles(1, 0)])
   expect gantry.accept(axles(1, 0)) is :repeat
@@ -95,27 +121,33 @@ data Step { drawn: Drawn, pause: Pause, repeats_earlier: Bool, restarts: Bool }
 test "each reading is in one passage, each passage is one vehicle, and no plate is billed twice" (
   steps: List<Step>,
 ) {
+  tried = Rules { ..rules, window: each(1s, 30s, 310s) }
+  pause_unit = each(1s, 30s)
   var gantry = Correlator(), sent = List<Reading>(), passages = List<Passage>()
+  var now = 0s, arrived_at = List<Duration>(), closed_at = List<Duration>()
   for seq, step in steps {
     sent.push(step.drawn.reading(seq))
+    arrived_at.push(now)
     gantry.take_in([sent[seq]])
     if step.repeats_earlier { expect gantry.accept(sent[seq / 2]) is :repeat }
     if step.restarts {
       gantry = bytes.try_decode<Correlator>(bytes.encode(gantry)) else panic("it reads back")
     }
 
-    gantry.pass_time(1s * step.pause)
-    passages.append(gantry.close_due(rules))
+    now += pause_unit * step.pause
+    gantry.pass_time(pause_unit * step.pause)
+    passages.append(gantry.close_due(tried))
+    closed_at.grow_to(passages.size, now)
   }
 
-  took = gantry.elapsed
-  gantry.pass_time(rules.window)
-  passages.append(gantry.close_due(rules))
+  gantry.pass_time(tried.window)
+  passages.append(gantry.close_due(tried))
+  closed_at.grow_to(passages.size, now + tried.window)
   expect passages.flat_map(one => one.readings).sorted_by(one => one.seq) == sent
   expect Set.of(passages.map(one => one.id)).size == passages.size
 
-  var billed = Set<Text>()
-  for closed in passages {
+  var billed = Map<Text, Duration>()
+  for index, closed in passages {
     first = closed.readings[0]
     expect closed.readings.count(one => one.axles() is not none) <= 1
     expect Set.of(closed.readings.filter_map(one => one.plate())).size <= 1
@@ -123,7 +155,10 @@ test "each reading is in one passage, each passage is one vehicle, and no plate 
     :bill(charge) = closed.outcome else continue
     expect closed.readings.all(one => (one.at - first.at).abs() <= 400ms)
 
-    // All the readings are within three seconds, so one plate can only have made one trip.
-    expect billed.add(charge.plate) or took + rules.window >= memory
+    // All the readings are within three seconds, so one plate can only have made one trip. It's
+    // only billed again on readings that all came five minutes or more after its last bill.
+    if billed.put(charge.plate, closed_at[index]) is some(earlier) {
+      expect closed.readings.all(one => arrived_at[one.seq] - earlier >= 5m)
+    }
   }
 }
