@@ -31,7 +31,7 @@
 - Windows only run while the worker does, and don't depend on the sensors' clocks.
 - A reading that arrives within five minutes of a passage's closing is matched against that passage's
   readings, however long its own window is. A later one may be judged without them.
-- `--settle` is never longer than `--window`.
+- `--settle` runs from the arrival of a passage's last reading, but never past the end of its window.
 - Each service gets at most four calls at once. The waits between retries grow from 0.5 s to 30 s, and
   Retry-After is obeyed for up to ten minutes. Passages may arrive in any order.
 - The worker won't start if its state file can't be decoded, or another worker is using the folder.

@@ -110,11 +110,15 @@ pub fn Correlator.close_due(edit self, rules: Rules) -> List<Passage> {
 }
 
 fn Correlator.outcome_if_due(self, group: Group, rules: Rules) -> Outcome? {
-  opened = try group.readings.filter_map(one => @open.get(one.id())?.since).min()
+  arrivals = group.readings.filter_map(one => @open.get(one.id())?.since)
+  first_arrival = try arrivals.min()
   outcome = passage.judge(group, group.readings.filter(one => not @open.has(one.id())))
-  is_settled = outcome is :bill(_) and passage.is_complete(group.readings)
-  wait = if is_settled { min(rules.settle, rules.window) } else { rules.window }
-  if @elapsed - opened >= wait { outcome } else { none }
+  if @elapsed - first_arrival >= rules.window { return outcome }
+
+  is_settled = outcome is :bill(_)
+    and passage.is_complete(group.readings)
+    and arrivals.all(arrival => @elapsed - arrival >= rules.settle)
+  if is_settled { outcome } else { none }
 }
 
 // Closes those of the readings that are open, and returns them.

@@ -33,6 +33,22 @@ test "a complete passage is billed once it has settled" {
   expect gantry.wait(1h) == "" and gantry.closed.is_empty()
 }
 
+test "a passage settles from when it's complete, so a rival has time to turn up" {
+  var gantry = after([tag(1, 0, "A"), plate(1, 0, "A")])
+  expect gantry.wait(10s) == ""
+  gantry.take_in([axles(1, -350)])
+  expect gantry.wait(1999ms) == ""
+  gantry.take_in([axles(2, 0)])
+  expect gantry.wait(1ms) == ""
+}
+
+test "settling doesn't hold a passage past its window" {
+  var gantry = after([tag(1, 0, "A"), plate(1, 0, "A")])
+  expect gantry.wait(29s) == ""
+  gantry.take_in([axles(1, 0)])
+  expect gantry.wait(1s) == "bill a1+p1+t1"
+}
+
 test "a passage that lacks a reading waits out its window" {
   var gantry = after([plate(1, 0, "A"), axles(1, 0), axles(2, 5000)])
   expect gantry.wait(29_999ms) == ""
