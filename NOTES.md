@@ -32,6 +32,8 @@
 - A reading that arrives within five minutes of a passage's closing is matched against that passage's
   readings, however long its own window is. A later one may be judged without them.
 - `--settle` runs from the arrival of a passage's last reading, but never past the end of its window.
+- A passage waits out its window, instead of settling, while one of its sensors has a gap in its
+  numbers just before a reading that's still open. Sensors are taken to count from 1.
 - Each service gets at most four calls at once. The waits between retries grow from 0.5 s to 30 s, and
   Retry-After is obeyed for up to ten minutes. Passages may arrive in any order.
 - The worker won't start if its state file can't be decoded, or another worker is using the folder.

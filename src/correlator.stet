@@ -101,15 +101,16 @@ pub fn Correlator.close_due(edit self, rules: Rules) -> List<Passage> {
   if @open.is_empty() { return passages }
 
   known = @open.map((_, held) => held.reading) + @closed.map(held => held.reading)
+  lagging = @lagging_sensors()
   for group in matching.group(known, rules.tolerance) {
-    outcome = @outcome_if_due(group, rules) else continue
+    outcome = @outcome_if_due(group, lagging, rules) else continue
     passages.push(Passage(rules.gantry, @close(group.readings), outcome))
   }
 
   passages
 }
 
-fn Correlator.outcome_if_due(self, group: Group, rules: Rules) -> Outcome? {
+fn Correlator.outcome_if_due(self, group: Group, lagging: Set<Text>, rules: Rules) -> Outcome? {
   arrivals = group.readings.filter_map(one => @open.get(one.id())?.since)
   first_arrival = try arrivals.min()
   outcome = passage.judge(group, group.readings.filter(one => not @open.has(one.id())))
@@ -118,7 +119,19 @@ fn Correlator.outcome_if_due(self, group: Group, rules: Rules) -> Outcome? {
   is_settled = outcome is :bill(_)
     and passage.is_complete(group.readings)
     and arrivals.all(arrival => @elapsed - arrival >= rules.settle)
+    and not group.readings.any(one => lagging.has(one.sensor))
   if is_settled { outcome } else { none }
+}
+
+// A gap in a sensor's numbers is a reading that may still come, and change how the others pair up.
+// It's waited for as long as the reading just after the gap is open.
+fn Correlator.lagging_sensors(self) -> Set<Text> {
+  var lagging = Set<Text>()
+  for id, _ in @open {
+    if id.seq > 1 and not @sensors[id.sensor].numbers.has(id.seq - 1) { lagging.add(id.sensor) }
+  }
+
+  lagging
 }
 
 // Closes those of the readings that are open, and returns them.

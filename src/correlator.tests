@@ -178,3 +178,98 @@ test "each reading is in one passage, each passage is one vehicle, and no plate 
     }
   }
 }
+
+// ## Readings that straggle
+
+test "a car isn't billed for the axles of the lorry behind, while its own count is on the way" {
+  var gantry = after([tag(1, 0, "CAR"), plate(1, 20, "CAR"), axles(2, 350, count: 5)])
+  expect gantry.wait(10s) == ""
+  gantry.take_in([axles(1, 0), plate(2, 450, "LORRY")])
+  expect gantry.wait(2s) == "bill a1+t1+p1"
+  expect gantry.wait(18s) == "bill a2+p2"
+}
+
+test "nor for those of the lorry ahead, while that one's plate is on the way" {
+  var gantry = after([axles(1, -350, count: 5), tag(1, 0, "CAR"), plate(2, 20, "CAR")])
+  expect gantry.wait(10s) == ""
+  gantry.take_in([axles(2, 0), plate(1, -450, "LORRY")])
+  expect gantry.wait(2s) == "bill a2+t1+p2"
+  expect gantry.wait(18s) == "bill a1+p1"
+}
+
+test "a gap after a vehicle's own readings can change its count too" {
+  var gantry = after([axles(1, 0), plate(1, 400, "A"), plate(2, 250, "B"), tag(1, 250, "B")])
+  gantry.take_in([axles(3, 700)])
+  expect gantry.wait(10s) == ""
+}
+
+test "another sensor's gap holds nothing up" {
+  var gantry = after([tag(1, 0, "A"), plate(1, 0, "A"), axles(1, 0)])
+  gantry.take_in([Reading { ..axles(7, 0, lane: 2), sensor: "b" }])
+  expect gantry.wait(2s) == "bill a1+p1+t1"
+}
+
+test "a number that never comes holds up its sensor's bills for one window" {
+  var gantry = after([tag(1, 0, "A"), plate(1, 0, "A"), axles(7, 0)])
+  expect gantry.wait(20s) == ""
+  gantry.take_in([tag(2, 20_000, "B"), plate(2, 20_000, "B"), axles(8, 20_000)])
+  expect gantry.wait(9999ms) == ""
+  expect gantry.wait(1ms) == "bill a7+p1+t1"
+  expect gantry.wait(0s) == "bill a8+p2+t2"
+  gantry.take_in([tag(3, 30_000, "C"), plate(3, 30_000, "C"), axles(9, 30_000)])
+  expect gantry.wait(2s) == "bill a9+p3+t3"
+}
+
+test "if no number is missing, only a longer settling time waits for the car's own count" {
+  first = [axles(1, -350, count: 5), tag(1, 0, "CAR"), plate(1, 20, "CAR")]
+  var hasty = after(first)
+  expect hasty.wait(2s) == "bill a1+t1+p1"
+
+  patient = Rules { ..rules, settle: 30s }
+  var gantry = after(first)
+  expect gantry.wait(29s, patient) == ""
+  gantry.take_in([axles(2, 0)])
+  expect gantry.wait(1s, patient) == "ambiguous t1+p1?a1?a2, ambiguous a1?t1+p1"
+}
+
+type Choice = Int where 0 <= it < 5
+
+// `delays` has those of the axle count, the plate and the tag.
+data Vehicle { headway: Choice, offset: Choice, has_tag: Bool, delays: [Choice; 3] }
+
+test "when readings straggle but none is lost, each bill has its own vehicle's axles" (
+  traffic: List<Vehicle>,
+) {
+  // Vehicle n has the plate "Vn" and n + 1 axles. An arrival is its second and its reading.
+  var arrivals = List<(Int, Reading)>(), times = List<Int>(), tags_read = 0
+  for n, vehicle in traffic {
+    ms = (times.last() else 0) + [250, 350, 450, 700, 2000][vehicle.headway]
+    seen_ms = ms + [0, 150, -150, 400, -400][vehicle.offset]
+    times.push(ms)
+    var readings: List<Reading> = [axles(n + 1, ms, count: n + 1), plate(n + 1, seen_ms, "V{n}")]
+    if vehicle.has_tag {
+      tags_read += 1
+      readings.push(tag(tags_read, seen_ms, "V{n}"))
+    }
+
+    for kind, one in readings {
+      arrivals.push((ms / 1000 + [0, 0, 3, 10, 25][vehicle.delays[kind]], one))
+    }
+  }
+
+  var gantry = Correlator(), billed = Set<Text>()
+  for second in 0..(times.last() else 0) / 1000 + 60 {
+    gantry.take_in(arrivals.filter(arrival => arrival.0 == second).map(arrival => arrival.1))
+    gantry.pass_time(1s)
+    for closed in gantry.close_due(rules) {
+      :bill(charge) = closed.outcome else continue
+      expect charge.plate == "V{charge.axles - 1}" and billed.add(charge.plate)
+    }
+  }
+
+  expect gantry.open_count() == 0
+  for n, ms in times {
+    has_room = times.count(other => (other - ms).abs() <= 800) == 1
+    if has_room { expect billed.has("V{n}") }
+  }
+}

@@ -15,6 +15,13 @@ pub spec fn NumberSet.holds(self, number: Int) -> Bool {
 
 pub fn NumberSet.new() -> NumberSet { NumberSet {} }
 
+pub fn NumberSet.has(self, number: Size) -> Bool {
+  claim result == @holds(number)
+
+  next = @runs.partition_point(run => run.last < number)
+  next < @runs.size and @runs[next].first <= number
+}
+
 // Returns false if the number was there already.
 pub fn NumberSet.add(edit self, number: Size) -> Bool {
   claim result == not (old self).holds(number)

@@ -5,6 +5,7 @@ test "it agrees with a plain set, in the fewest runs" (numbers: List<Small>) {
   for number in numbers { expect set.add(number) == plain.add(number) }
 
   expect set.runs.size == plain.count(number => not plain.has(number - 1))
+  for number in 0..=12 { expect set.has(number) == plain.has(number) }
 }
 
 test "a long count takes one run once its gaps are filled" {
