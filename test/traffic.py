@@ -1,7 +1,7 @@
 #!/usr/bin/env python3
 # Runs the built worker on made-up traffic, whose truth is known, against real HTTP services that
-# sometimes fail. Readings are lost, repeated and shuffled, and the worker is killed and stopped.
-# VEHICLES sets the size.
+# sometimes fail. Readings are lost, repeated, shuffled and held back, and the worker is killed and
+# stopped. VEHICLES sets the size.
 import collections
 import datetime
 import http.server
@@ -22,6 +22,8 @@ rng = random.Random(1)
 
 truth = {}  # The vehicle behind each (sensor, seq).
 lines = []  # (when it arrives, its stream, its JSON)
+stragglers = []  # The same, for lines that are held back until their vehicle could have settled.
+held_back = {}  # The kinds of reading that straggle, for each vehicle that has any.
 clean = set()  # Vehicles that every sensor saw, with room in front and behind.
 counters = collections.Counter()
 
@@ -33,13 +35,13 @@ def report(vehicle, kind, lane, ms, **fields):
     at = (START + datetime.timedelta(milliseconds=ms)).isoformat(timespec="milliseconds")
     line = json.dumps(dict(kind=kind, sensor=sensor, seq=counters[sensor], lane=lane, at=at, **fields))
     for _ in range(2 if rng.random() < 0.05 else 1):
-        lines.append((ms + rng.randrange(5000), kind, line + "\n"))
+        (stragglers if kind in held_back.get(vehicle, ()) else lines).append((ms + rng.randrange(5000), kind, line + "\n"))
 
 
 clocks, ahead = [0] * LANES, [None] * LANES
 for vehicle in range(VEHICLES):
     # The two halves are written seconds apart, which is longer than this test's window. So the road
-    # goes quiet between them, and no vehicle has readings in both.
+    # goes quiet between them, and only stragglers are written with the other half.
     if vehicle == VEHICLES // 2:
         clocks, half = [max(clocks) + 60_000] * LANES, len(lines)
     lane, plate = vehicle % LANES, f"V{vehicle}"
@@ -47,6 +49,8 @@ for vehicle in range(VEHICLES):
     clocks[lane] += rng.randrange(300, 500) if tailgates else rng.randrange(1000, 3000)
     ms = clocks[lane]
     has_tag, has_plate, has_axles = (rng.random() < rate for rate in (0.8, 0.97, 0.99))
+    if vehicle < VEHICLES // 2 and lane < 2:
+        [held_back[vehicle]] = rng.choices([{"axles"}, {"tag", "plate"}, {"tag"}, {"plate"}], [4, 4, 1, 1])
     if has_tag:
         report(vehicle, "tag", lane, ms + rng.randrange(-150, 150), tag=f"T{vehicle}", plate=plate)
     if has_plate:
@@ -98,7 +102,7 @@ threading.Thread(target=server.serve_forever, daemon=True).start()
 
 url = f"http://127.0.0.1:{server.server_port}"
 env = dict(os.environ, BILLING_URL=url, BILLING_TOKEN="test", REVIEW_URL=url, REVIEW_TOKEN="test")
-command = [os.environ["PROGRAM"], *"--gantry m7 --streams in --state state --settle 1s --window 3s".split()]
+command = [os.environ["PROGRAM"], *"--gantry m7 --streams in --state state --settle 1s".split()]
 deadline = time.monotonic() + 60 + VEHICLES / 500
 
 
@@ -108,9 +112,9 @@ def append(part):
             stream.writelines(line for _, its_kind, line in part if its_kind == kind)
 
 
-def run_until(condition, stop_with):
+def run_until(condition, stop_with, window="3s"):
     with open("log", "a") as log:
-        worker = subprocess.Popen(command, env=env, stderr=log)
+        worker = subprocess.Popen([*command, "--window", window], env=env, stderr=log)
     try:
         while not condition():
             assert worker.poll() is None and time.monotonic() < deadline, open("log").readlines()[-5:]
@@ -123,9 +127,11 @@ def run_until(condition, stop_with):
 
 os.mkdir("in")
 append(lines[:half])
-run_until(lambda: len(passages) >= VEHICLES // 10, signal.SIGKILL)
+# Two lanes have no stragglers, so their bills show that the settling time has passed. The long
+# window keeps the other lanes' readings open, however slow this machine is.
+run_until(lambda: len(passages) >= VEHICLES // 10, signal.SIGKILL, window="1h")
 os.rename("in/tag.jsonl", "in/tag-old.jsonl")
-append(lines[half:])
+append(stragglers + lines[half:])
 assert run_until(lambda: len(passages) >= VEHICLES * 6 // 10, signal.SIGTERM) == 0
 assert run_until(lambda: len(arrived) == len(truth), signal.SIGINT) == 0
 
