@@ -3,36 +3,116 @@
 // Vehicles and counts that are linked by who could fit what make up a *tangle*. A tangle is paired
 // only if there's exactly one way to give each of its vehicles a count, with none left over.
 // Otherwise a reading is missing, and any pair in it could be off by one vehicle.
-import graph
+
+// Each vehicle that has a count could have made it, and no count goes to two.
+pub spec fn is_possible(pairs: [Size?], fits: [List<Size>]) -> Bool {
+  pairs.size == fits.size and every vehicle in 0..fits.size {
+    if pairs[vehicle] is some(count) {
+      fits[vehicle].has(count)
+        and every other in 0..fits.size { other == vehicle or pairs[other] != count }
+    }
+  }
+}
+
+// If two vehicles could have made the same count, neither is paired without the other.
+pub spec fn leaves_no_rival(pairs: [Size?], fits: [List<Size>]) -> Bool {
+  pairs.size == fits.size and every vehicle in 0..fits.size {
+    every rival in 0..fits.size {
+      every count in fits[vehicle] {
+        if pairs[vehicle] is not none and fits[rival].has(count) { pairs[rival] is not none }
+      }
+    }
+  }
+}
 
 // `fits` lists the counts that each vehicle could have. Returns each vehicle's count, if it's sure.
 pub fn pair_up(fits: [List<Size>], count_total: Size) -> List<Size?> {
-  var pairs = eliminate(fits, count_total)
-  var tangles = graph.UnionFind.new(), is_taken = List.filled(count_total, false)
-  for vehicle, counts in fits {
-    for count in counts { _ = tangles.union(counts[0], count) }
-    if pairs[vehicle] is some(count) { is_taken[count] = true }
+  require every counts in fits {
+    every count in counts { count < count_total }
   }
 
-  var unresolved = Set<Size>()
-  for vehicle, counts in fits {
-    for count in counts {
-      if pairs[vehicle] is none or not is_taken[count] { unresolved.add(tangles.find(count)) }
+  claim is_possible(result, fits) and leaves_no_rival(result, fits)
+
+  // Every other count that a paired vehicle could have made is accounted for.
+  claim every vehicle in 0..fits.size {
+    every count in fits[vehicle] { result[vehicle] is none or result.has(count) }
+  }
+
+  // No pair is a guess. However else a vehicle and its rivals are paired, it gets the same count.
+  claim every other: List<Size?> {
+    if is_possible(other, fits) and leaves_no_rival(other, fits) { agree(result, other) }
+  }
+
+  rivals = claimants(fits, count_total)
+  var pairs = eliminate(fits, rivals), doubtful = left_over(pairs, fits, count_total)
+
+  // Doubt about a count spreads to each vehicle that fits it, and on to that one's other counts.
+  var has_spread = List.filled(count_total, false)
+  spec eliminated = pairs
+  while doubtful.pop() is some(doubted) {
+    invariant every count in 0..count_total {
+      eliminated.has(count) or doubtful.has(count) or has_spread[count]
     }
-  }
 
-  for edit pair in pairs {
-    if pair is some(count) and unresolved.has(tangles.find(count)) { pair = none }
+    invariant every vehicle in 0..fits.size {
+      pairs[vehicle] is none or pairs[vehicle] == eliminated[vehicle]
+    }
+
+    invariant every vehicle in 0..fits.size {
+      every count in fits[vehicle] {
+        if has_spread[count] {
+          pairs[vehicle] is none
+        } else {
+          pairs[vehicle] is not none or doubtful.has(count)
+        }
+      }
+    }
+
+    if has_spread[doubted] { continue }
+    has_spread[doubted] = true
+    doubtful.append(unpair(edit pairs, rivals[doubted], fits))
   }
 
   pairs
 }
 
+spec fn agree(pairs: [Size?], other: [Size?]) -> Bool {
+  pairs.size == other.size and every vehicle in 0..pairs.size {
+    pairs[vehicle] is none or other[vehicle] is none or pairs[vehicle] == other[vehicle]
+  }
+}
+
 // Returns the vehicles that each count could belong to.
 pub fn claimants(fits: [List<Size>], count_total: Size) -> List<List<Size>> {
+  claim result.size == count_total
+  claim every count in 0..count_total {
+    every vehicle: Size {
+      result[count].has(vehicle) == (vehicle < fits.size and fits[vehicle].has(count))
+    }
+  }
+
   var vehicles = List.filled(count_total, List<Size>())
   for vehicle, counts in fits {
-    for count in counts { vehicles[count].push(vehicle) }
+    invariant every count in 0..count_total {
+      every other: Size {
+        vehicles[count].has(other) == (other < vehicle and fits[other].has(count))
+      }
+    }
+
+    for at, fitting in counts {
+      invariant every count in 0..count_total {
+        every other: Size {
+          vehicles[count].has(other)
+            == if other == vehicle {
+              counts[..at].has(count)
+            } else {
+              other < vehicle and fits[other].has(count)
+            }
+        }
+      }
+
+      vehicles[fitting].push(vehicle)
+    }
   }
 
   vehicles
@@ -40,17 +120,31 @@ pub fn claimants(fits: [List<Size>], count_total: Size) -> List<List<Size>> {
 
 // A vehicle with one choice left takes it, which may leave others with one. This pairs the whole of
 // a tangle just when there's only one way to do so.
-fn eliminate(fits: [List<Size>], count_total: Size) -> List<Size?> {
-  rivals = claimants(fits, count_total)
-  var pairs = List<Size?>.filled(fits.size, none), is_taken = List.filled(count_total, false)
+fn eliminate(fits: [List<Size>], rivals: [List<Size>]) -> List<Size?> {
+  claim is_possible(result, fits)
+  claim every other: List<Size?> {
+    if is_possible(other, fits) and leaves_no_rival(other, fits) { agree(result, other) }
+  }
+
+  var pairs = List<Size?>.filled(fits.size, none), is_taken = List.filled(rivals.size, false)
   var choices_left = fits.map(counts => Int(counts.size)), forced = List<Size>()
   for vehicle, counts in fits {
     if counts.size == 1 { forced.push(vehicle) }
   }
 
   while forced.pop() is some(vehicle) {
+    invariant is_possible(pairs, fits)
+    invariant every count in 0..is_taken.size { is_taken[count] == pairs.has(count) }
+    invariant every paired in 0..fits.size {
+      every count in fits[paired] { pairs[paired] is none or is_taken.get(count) != false }
+    }
+
+    invariant every other: List<Size?> {
+      if is_possible(other, fits) and leaves_no_rival(other, fits) { agree(pairs, other) }
+    }
+
     // A rival may have taken its last choice in the meantime.
-    count = fits[vehicle].first_where(choice => not is_taken[choice]) else continue
+    [count] = fits[vehicle].filter(choice => not is_taken[choice]) else continue
     pairs[vehicle] = count
     is_taken[count] = true
     for rival in rivals[count] {
@@ -60,4 +154,45 @@ fn eliminate(fits: [List<Size>], count_total: Size) -> List<Size?> {
   }
 
   pairs
+}
+
+// Returns the counts that no vehicle has, and those that a vehicle without one could have made.
+fn left_over(pairs: [Size?], fits: [List<Size>], count_total: Size) -> List<Size> {
+  require pairs.size == fits.size
+  claim every count in 0..count_total { pairs.has(count) or result.has(count) }
+  claim every vehicle in 0..fits.size {
+    every count in fits[vehicle] { pairs[vehicle] is not none or result.has(count) }
+  }
+
+  var counts = List<Size>(), is_taken = List.filled(count_total, false)
+  for vehicle, pair in pairs {
+    invariant every count in 0..count_total { not is_taken[count] or pairs.has(count) }
+
+    if pair is some(count) { is_taken[count] = true } else { counts.extend(fits[vehicle]) }
+  }
+
+  for count in 0..count_total {
+    if not is_taken[count] { counts.push(count) }
+  }
+
+  counts
+}
+
+// Takes away these vehicles' counts. Returns all the counts that those who had one could have made.
+fn unpair(edit pairs: [Size?], vehicles: [Size], fits: [List<Size>]) -> List<Size> {
+  require pairs.size == fits.size
+  claim every vehicle in 0..fits.size {
+    pairs[vehicle] == if vehicles.has(vehicle) { none } else { (old pairs)[vehicle] }
+  }
+
+  claim every vehicle in 0..fits.size {
+    every count in fits[vehicle] { pairs[vehicle] == (old pairs)[vehicle] or result.has(count) }
+  }
+
+  var counts = List<Size>()
+  for vehicle in vehicles {
+    if pairs[vehicle].take() is not none { counts.extend(fits[vehicle]) }
+  }
+
+  counts
 }
