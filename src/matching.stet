@@ -20,8 +20,57 @@ pub data Group {
   twins: List<Candidate> = [],
 }
 
+pub spec fn is_count(one: Reading) -> Bool { one.detail.value is :axles(_) }
+
+pub spec fn is_near(one: Reading, other: Reading, limit: Duration) -> Bool {
+  one.lane == other.lane and one.at - other.at <= limit and other.at - one.at <= limit
+}
+
+// One lane, one moment, one plate and one axle count, though the plate or the count may be missing.
+pub spec fn is_one_vehicle(readings: [Reading], tolerance: Duration) -> Bool {
+  every one in readings {
+    every other in readings {
+      match (is_count(one), is_count(other)) {
+        (true, true) => one == other
+        (false, false) => one.plate() == other.plate() and is_near(one, other, tolerance * 2)
+        else => is_near(one, other, tolerance)
+      }
+    }
+  }
+}
+
+// Tags and camera readings of one plate, in one lane at one moment, from the first to the last.
+spec fn is_sighting(readings: [Reading], tolerance: Duration) -> Bool {
+  readings.size > 0 and every one in readings {
+    not is_count(one)
+      and one.plate() == readings[0].plate()
+      and is_near(one, readings[0], tolerance * 2)
+      and readings[0].at <= one.at <= readings[readings.size - 1].at
+  }
+}
+
+spec fn is_in_order(readings: [Reading]) -> Bool {
+  every later in 0..readings.size {
+    every earlier in 0..later {
+      (readings[earlier].lane, readings[earlier].at) <= (readings[later].lane, readings[later].at)
+    }
+  }
+}
+
 // `tolerance` is how far a vehicle's tag or plate can be, in time, from its axle count.
 pub fn group(readings: [Reading], tolerance: Duration) -> List<Group> {
+  require tolerance > 0s
+  claim every found in result { is_one_vehicle(found.readings, tolerance) }
+
+  // Each reading is in a group, and nothing else is.
+  claim every one in readings {
+    any found in result { found.readings.has(one) }
+  }
+
+  claim every found in result {
+    every one in found.readings { readings.has(one) }
+  }
+
   ordered = readings.sorted_by(each => (each.lane, each.at, each.sensor[..], each.seq))
   counts = ordered.filter(each => each.axles() is not none)
   sightings = sightings_in(ordered, tolerance)
@@ -42,11 +91,27 @@ pub fn group(readings: [Reading], tolerance: Duration) -> List<Group> {
     )
   }
 
+  prove every index, sighting in sightings {
+    groups[index].readings
+      == if pairs[index] is some(count) { [counts[count]] + sighting } else { sighting }
+  }
+
+  spec sighted = groups
   for (index, twin) in twins_in(sightings) {
+    invariant groups.size == sighted.size and every at, found in sighted {
+      groups[at].readings == found.readings and groups[at].fits == found.fits
+    }
+
     groups[index].twins.push(candidate(groups[twin].readings, sightings[index], tolerance))
   }
 
   for count, claimants in pairing.claimants(fits, counts.size) {
+    invariant groups.size >= sighted.size
+      and every at, found in sighted { groups[at].readings == found.readings }
+    invariant every done in 0..count {
+      any found in groups { found.readings.has(counts[done]) }
+    }
+
     if claimants.any(index => pairs[index] == count) { continue }
     groups.push(Group {
       readings: [counts[count]],
@@ -54,13 +119,51 @@ pub fn group(readings: [Reading], tolerance: Duration) -> List<Group> {
     })
   }
 
+  prove every sighting in sightings {
+    every one in sighting {
+      any found in groups { found.readings.has(one) }
+    }
+  }
+
+  prove every one in counts {
+    any found in groups { found.readings.has(one) }
+  }
+
+  prove every one in ordered {
+    any found in groups { found.readings.has(one) }
+  }
+
   groups
 }
 
-// `ordered` is in order of lane and then time, and so is each sighting.
 fn sightings_in(ordered: [Reading], tolerance: Duration) -> List<List<Reading>> {
+  proved require is_in_order(ordered) and tolerance > 0s
+  claim every sighting in result { is_sighting(sighting, tolerance) }
+  claim every sighting in result {
+    every one in sighting { ordered.has(one) }
+  }
+
+  claim every one in ordered {
+    is_count(one) or any sighting in result { sighting.has(one) }
+  }
+
   var sightings = List<List<Reading>>(), latest = Map<(Size, Text), Size>()
-  for each in ordered {
+  for done, each in ordered {
+    invariant every sighting in sightings { is_sighting(sighting, tolerance) }
+    invariant every sighting in sightings {
+      every one in sighting { ordered[..done].has(one) }
+    }
+
+    invariant every one in ordered[..done] {
+      is_count(one) or any sighting in sightings { sighting.has(one) }
+    }
+
+    invariant every place, index in latest {
+      index < sightings.size
+        and sightings[index][0].lane == place.0
+        and sightings[index][0].plate() == place.1
+    }
+
     key = (each.lane, each.plate() else continue)
 
     // A tag and a plate can be on opposite sides of their axle count.
@@ -77,12 +180,20 @@ fn sightings_in(ordered: [Reading], tolerance: Duration) -> List<List<Reading>> 
 
 // A count has to be near all of a sighting's readings, so each one narrows the choice.
 fn counts_that_fit(sighting: [Reading], counts: [Reading], tolerance: Duration) -> List<Size> {
+  proved require is_sighting(sighting, tolerance) and is_in_order(counts) and tolerance > 0s
+  claim every index: Size {
+    result.has(index)
+      == (index < counts.size and every one in sighting { is_near(one, counts[index], tolerance) })
+  }
+
   lane = sighting[0].lane
   earliest = sighting[sighting.size - 1].at - tolerance
   latest = sighting[0].at + tolerance
   from = counts.partition_point(count => (count.lane, count.at) < (lane, earliest))
   to = counts.partition_point(count => (count.lane, count.at) <= (lane, latest))
-  List.filled_by(to - from, offset => Size(from + offset))
+  fitting = List.filled_by(to - from, offset => Size(from + offset))
+  prove every index in from..to { fitting[index - from] == index }
+  fitting
 }
 
 type Identity = plate(Text) | tag(Text)
