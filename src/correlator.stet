@@ -1,16 +1,18 @@
 // Holds readings until their passage can be closed. It uses no ports, and is told when time passes.
 import bytes { Bytes }
-import ./matching { Group }
+import ./matching { Group, is_near, is_one_vehicle }
 import ./number_set { NumberSet }
-import ./passage { Outcome, Passage }
+import ./passage { Charge, Outcome, Passage }
 import ./reading { Name, Reading, ReadingId }
 
 pub data Rules {
   gantry: Name,
-  tolerance: Duration,  // how far a vehicle's tag or plate can be from its axle count
-  settle: Duration,     // how long a complete, clear passage waits for a rival to turn up
-  window: Duration,     // how long any other reading waits for more evidence
+  tolerance: Span,  // how far a vehicle's tag or plate can be from its axle count
+  settle: Span,     // how long a complete, clear passage waits for a rival to turn up
+  window: Span,     // how long any other reading waits for more evidence
 }
+
+pub type Span = Duration where it > 0s, "must be more than zero"
 
 // How long readings are still matched against after their passage has closed. Without them, a late
 // reading could be given to the wrong vehicle just because the right one had gone.
@@ -28,15 +30,22 @@ pub type Correlator {
   closed: List<Held> = [],
 }
   claim every id, held in @open { held.reading.id() == id }
+  // All that it holds is known as a repeat if it comes again, and nothing is both open and closed.
+  claim every id, _ in @open { is_recorded(@sensors, id) }
+  claim every held in @closed {
+    is_recorded(@sensors, held.reading.id()) and not @open.has(held.reading.id())
+  }
 
 pub Correlator is Bytes
 
 // `reused_number` is a number that was seen before, on a reading too recent to be a repeat.
 pub type Arrival = new | repeat | reused_number
 
-spec fn Correlator.has_seen(self, id: ReadingId) -> Bool {
-  @sensors.get(id.sensor) is some(sensor) and sensor.numbers.holds(id.seq)
+spec fn is_recorded(sensors: Map<Text, Sensor>, id: ReadingId) -> Bool {
+  sensors.get(id.sensor) is some(sensor) and sensor.numbers.has(id.seq)
 }
+
+spec fn Correlator.has_seen(self, id: ReadingId) -> Bool { is_recorded(@sensors, id) }
 
 pub fn Correlator.new() -> Correlator { Correlator {} }
 
@@ -87,6 +96,29 @@ spec fn Correlator.copies_open(self, id: ReadingId) -> Int {
   if @open.has(id) { 1 } else { 0 }
 }
 
+// The readings are the axle count that's charged for, and tags or camera readings of the plate
+// that's charged, all in the count's lane and within the tolerance of it. One of those is sure.
+spec fn justifies(readings: [Reading], charge: Charge, tolerance: Duration) -> Bool {
+  (any count in readings {
+    count.axles() == charge.axles and every one in readings {
+      one == count or (one.plate() == charge.plate and is_near(one, count, tolerance))
+    }
+  }) and any one in readings { one.tag() is not none or (one.confidence() else 0) >= 90 }
+}
+
+spec fn Correlator.has_waited(self, one: Reading, time: Duration) -> Bool {
+  @open.get(one.id()) is some(held) and @elapsed - held.since >= time
+}
+
+// Only a bill with all three kinds of reading, all settled, closes before its window has ended.
+spec fn Correlator.may_close(self, readings: [Reading], outcome: Outcome, rules: Rules) -> Bool {
+  (any one in readings { @has_waited(one, rules.window) })
+    or (outcome is :bill(_)
+      and (any one in readings { one.detail.value is :tag(_) })
+      and (any one in readings { one.detail.value is :plate(_) })
+      and every one in readings { @has_waited(one, rules.settle) })
+}
+
 // Closes the passages that are due. Read the streams to their ends first, or a window could close
 // on a reading whose partner has already arrived.
 pub fn Correlator.close_due(edit self, rules: Rules) -> List<Passage> {
@@ -95,22 +127,83 @@ pub fn Correlator.close_due(edit self, rules: Rules) -> List<Passage> {
     result.sum(one => copies_in(one.readings, id)) + @copies_open(id) == (old self).copies_open(id)
   }
 
-  claim identical(@sensors, old @sensors)
-
-  var passages = List<Passage>()
-  if @open.is_empty() { return passages }
-
-  known = @open.map((_, held) => held.reading) + @closed.map(held => held.reading)
-  lagging = @lagging_sensors()
-  for group in matching.group(known, rules.tolerance) {
-    outcome = @outcome_if_due(group, lagging, rules) else continue
-    passages.push(Passage(rules.gantry, @close(group.readings), outcome))
+  claim every one in result { is_one_vehicle(one.readings, rules.tolerance) }
+  claim every one in result {
+    if one.outcome is :bill(charge) { justifies(one.readings, charge, rules.tolerance) }
   }
 
+  // A doubtful passage waits out its window, and no reading stays open for longer.
+  claim every one in result { (old self).may_close(one.readings, one.outcome, rules) }
+  claim every _, held in @open { @elapsed - held.since < rules.window }
+
+  claim identical(@sensors, old @sensors) and @elapsed == old @elapsed
+
+  if @open.is_empty() { return [] }
+
+  var passages = List<Passage>()
+  known = @open.map((_, held) => held.reading) + @closed.map(held => held.reading)
+  lagging = @lagging_sensors()
+  groups = matching.group(known, rules.tolerance)
+  prove every one in known { @is_known(one) }
+  prove every _, held in @open { known.has(held.reading) }
+  for done, group in groups {
+    invariant @elapsed == old @elapsed
+    invariant every id, held in @open { (old @open).get(id) == held }
+    invariant every earlier in groups[..done] {
+      every one in earlier.readings { not @has_waited(one, rules.window) }
+    }
+
+    invariant every one in passages { is_one_vehicle(one.readings, rules.tolerance) }
+    invariant every one in passages {
+      if one.outcome is :bill(charge) { justifies(one.readings, charge, rules.tolerance) }
+    }
+
+    invariant every one in passages { (old self).may_close(one.readings, one.outcome, rules) }
+
+    passages.push(@close_if_due(group, lagging, rules) else continue)
+  }
+
+  prove every one in known { not @has_waited(one, rules.window) }
   passages
 }
 
+fn Correlator.close_if_due(edit self, group: Group, lagging: Set<Text>, rules: Rules) -> Passage? {
+  proved require is_one_vehicle(group.readings, rules.tolerance)
+  proved require every one in group.readings { @is_known(one) }
+  claim if result is some(one) { is_one_vehicle(one.readings, rules.tolerance) }
+  claim if result is some(one) and one.outcome is :bill(charge) {
+    justifies(one.readings, charge, rules.tolerance)
+  }
+
+  claim if result is some(one) { (old self).may_close(one.readings, one.outcome, rules) }
+  claim every one in group.readings { not @has_waited(one, rules.window) }
+  claim every id, held in @open { (old @open).get(id) == held }
+  claim every id: ReadingId {
+    (if result is some(one) { copies_in(one.readings, id) } else { 0 }) + @copies_open(id)
+      == (old self).copies_open(id)
+  }
+
+  outcome = try @outcome_if_due(group, lagging, rules)
+  Passage(rules.gantry, @close(group.readings), outcome)
+}
+
+// No other reading is open under this one's id.
+spec fn Correlator.is_known(self, one: Reading) -> Bool {
+  if @open.get(one.id()) is some(held) { held.reading == one } else { true }
+}
+
 fn Correlator.outcome_if_due(self, group: Group, lagging: Set<Text>, rules: Rules) -> Outcome? {
+  proved require is_one_vehicle(group.readings, rules.tolerance)
+  claim match result {
+    some(outcome) => @may_close(group.readings, outcome, rules)
+    none => every one in group.readings { not @has_waited(one, rules.window) }
+  }
+
+  claim if result is some(:bill(charge)) {
+    justifies(group.readings, charge, rules.tolerance)
+      and every one in group.readings { @open.has(one.id()) }
+  }
+
   arrivals = group.readings.filter_map(one => @open.get(one.id())?.since)
   first_arrival = try arrivals.min()
   outcome = passage.judge(group, group.readings.filter(one => not @open.has(one.id())))
@@ -136,13 +229,24 @@ fn Correlator.lagging_sensors(self) -> Set<Text> {
 
 // Closes those of the readings that are open, and returns them.
 fn Correlator.close(edit self, readings: [Reading]) -> List<Reading> {
+  proved require every one in readings { @is_known(one) }
+  claim every one: Reading {
+    result.has(one) == (readings.has(one) and (old @open).has(one.id()))
+  }
+
+  claim every one in readings { not @open.has(one.id()) }
+  claim every id, held in @open { (old @open).get(id) == held }
   claim every id: ReadingId {
     copies_in(result, id) + @copies_open(id) == (old self).copies_open(id)
   }
 
   var taken = List<Reading>()
-  for one in readings {
-    held = @open.swap_remove(one.id()) else continue
+  for done, closing in readings {
+    invariant every id, held in @open { (old @open).get(id) == held }
+    invariant every id, held in old @open { @open.has(id) or taken.has(held.reading) }
+    invariant every one in readings[..done] { not @open.has(one.id()) }
+
+    held = @open.swap_remove(closing.id()) else continue
     @closed.push(Held { reading: held.reading, since: @elapsed })
     taken.push(held.reading)
   }

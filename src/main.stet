@@ -4,7 +4,7 @@ import client
 import io
 import sockets
 import web
-import ./correlator { Rules }
+import ./correlator { Rules, Span }
 import ./dispatch
 import ./reading { Name }
 import ./services
@@ -26,8 +26,6 @@ Options is cli.Cli {
   streams as "--streams FOLDER"
   state as "--state FOLDER"
 }
-
-type Span = Duration where it > 0s, "must be more than zero"
 
 // Only the couriers call the services, and they're only given passages that are in the saved state.
 claim never uses web.Client.send except [services.Services.deliver]
