@@ -1,6 +1,6 @@
 // Holds readings until their passage can be closed. It uses no ports, and is told when time passes.
 import bytes { Bytes }
-import ./matching { Group, is_near, is_one_vehicle }
+import ./matching { Group, has_whole_trip, is_near, is_one_vehicle }
 import ./number_set { NumberSet }
 import ./passage { Charge, Outcome, Passage }
 import ./reading { Name, Reading, ReadingId }
@@ -60,11 +60,13 @@ pub fn Correlator.accept(edit self, take arrived: Reading) -> Arrival {
 
   claim every id: ReadingId {
     if result is :new and id == (old arrived).id() {
-      @open.get(id)?.reading == old arrived
+      @open.get(id) == Held { reading: old arrived, since: @elapsed }
     } else {
       @open.get(id) == (old @open).get(id)
     }
   }
+
+  claim @closed == old @closed and @elapsed == old @elapsed
 
   first = Sensor { numbers: NumberSet.new(), latest: arrived.at }
   edit sensor = @sensors.get_or_insert(arrived.sensor, first)
@@ -80,11 +82,20 @@ pub fn Correlator.accept(edit self, take arrived: Reading) -> Arrival {
 
 pub fn Correlator.pass_time(edit self, time: Duration) {
   claim identical(@open, old @open) and identical(@sensors, old @sensors)
+  claim @elapsed == old @elapsed + time
+
+  // A closed reading is kept for five minutes, and then while any that came in that time is open.
+  claim every held in old @closed {
+    if @elapsed - held.since < 5m or any _, later in @open { later.since - held.since < 5m } {
+      @closed.has(held)
+    }
+  }
 
   @elapsed += time
 
   // A reading is judged when its window ends, against all that was remembered when it came.
-  earliest_arrival = @open.map((_, held) => held.since).min() else @elapsed
+  var earliest_arrival = @elapsed
+  for _, held in @open { earliest_arrival = min(earliest_arrival, held.since) }
   @closed.retain(held => earliest_arrival - held.since < memory)
 }
 
@@ -119,6 +130,14 @@ spec fn Correlator.may_close(self, readings: [Reading], outcome: Outcome, rules:
       and every one in readings { @has_waited(one, rules.settle) })
 }
 
+spec fn Correlator.remembered(self) -> [Reading] {
+  @open.entry_list().map(entry => entry.value.reading) + @closed.map(held => held.reading)
+}
+
+spec fn Correlator.has_just_closed(self, readings: [Reading]) -> Bool {
+  every one in readings { @closed.has(Held { reading: one, since: @elapsed }) }
+}
+
 // Closes the passages that are due. Read the streams to their ends first, or a window could close
 // on a reading whose partner has already arrived.
 pub fn Correlator.close_due(edit self, rules: Rules) -> List<Passage> {
@@ -132,6 +151,16 @@ pub fn Correlator.close_due(edit self, rules: Rules) -> List<Passage> {
     if one.outcome is :bill(charge) { justifies(one.readings, charge, rules.tolerance) }
   }
 
+  // A bill takes every remembered reading of its vehicle's trip, in any lane. So none of those is
+  // in another bill, earlier or later.
+  claim every one in result {
+    if one.outcome is :bill(_) { has_whole_trip(one.readings, (old self).remembered()) }
+  }
+
+  // What it closes is remembered from now, and nothing is forgotten.
+  claim every one in result { @has_just_closed(one.readings) }
+  claim (old @closed).is_prefix_of(@closed)
+
   // A doubtful passage waits out its window, and no reading stays open for longer.
   claim every one in result { (old self).may_close(one.readings, one.outcome, rules) }
   claim every _, held in @open { @elapsed - held.since < rules.window }
@@ -144,10 +173,16 @@ pub fn Correlator.close_due(edit self, rules: Rules) -> List<Passage> {
   known = @open.map((_, held) => held.reading) + @closed.map(held => held.reading)
   lagging = @lagging_sensors()
   groups = matching.group(known, rules.tolerance)
+  prove known == @remembered()
   prove every one in known { @is_known(one) }
   prove every _, held in @open { known.has(held.reading) }
   for done, group in groups {
     invariant @elapsed == old @elapsed
+    invariant every one in passages {
+      if one.outcome is :bill(_) { has_whole_trip(one.readings, known) }
+    }
+
+    invariant every one in passages { @has_just_closed(one.readings) }
     invariant every id, held in @open { (old @open).get(id) == held }
     invariant every earlier in groups[..done] {
       every one in earlier.readings { not @has_waited(one, rules.window) }
@@ -177,6 +212,13 @@ fn Correlator.close_if_due(edit self, group: Group, lagging: Set<Text>, rules: R
 
   claim if result is some(one) { (old self).may_close(one.readings, one.outcome, rules) }
   claim every one in group.readings { not @has_waited(one, rules.window) }
+  claim if result is some(one) and one.outcome is :bill(_) {
+    group.twins.is_empty()
+      and every each: Reading { one.readings.has(each) == group.readings.has(each) }
+  }
+
+  claim if result is some(one) { @has_just_closed(one.readings) }
+  claim (old @closed).is_prefix_of(@closed)
   claim every id, held in @open { (old @open).get(id) == held }
   claim every id: ReadingId {
     (if result is some(one) { copies_in(one.readings, id) } else { 0 }) + @copies_open(id)
@@ -235,6 +277,7 @@ fn Correlator.close(edit self, readings: [Reading]) -> List<Reading> {
   }
 
   claim every one in readings { not @open.has(one.id()) }
+  claim @has_just_closed(result) and (old @closed).is_prefix_of(@closed)
   claim every id, held in @open { (old @open).get(id) == held }
   claim every id: ReadingId {
     copies_in(result, id) + @copies_open(id) == (old self).copies_open(id)

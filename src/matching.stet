@@ -39,6 +39,20 @@ pub spec fn is_one_vehicle(readings: [Reading], tolerance: Duration) -> Bool {
   }
 }
 
+// Both name one plate or one tag, in any lanes, too close together to be two trips.
+pub spec fn is_same_trip(one: Reading, other: Reading) -> Bool {
+  ((one.plate() is not none and one.plate() == other.plate())
+      or (one.tag() is not none and one.tag() == other.tag()))
+    and one.at - other.at <= 10s
+    and other.at - one.at <= 10s
+}
+
+pub spec fn has_whole_trip(part: [Reading], all: [Reading]) -> Bool {
+  every one in part {
+    every other in all { not is_same_trip(one, other) or part.has(other) }
+  }
+}
+
 // Tags and camera readings of one plate, in one lane at one moment, from the first to the last.
 spec fn is_sighting(readings: [Reading], tolerance: Duration) -> Bool {
   readings.size > 0 and every one in readings {
@@ -71,6 +85,11 @@ pub fn group(readings: [Reading], tolerance: Duration) -> List<Group> {
     every one in found.readings { readings.has(one) }
   }
 
+  // A group with no twins has every reading of its vehicle's trip.
+  claim every found in result {
+    not found.twins.is_empty() or has_whole_trip(found.readings, readings)
+  }
+
   ordered = readings.sorted_by(each => (each.lane, each.at, each.sensor[..], each.seq))
   counts = ordered.filter(each => each.axles() is not none)
   sightings = sightings_in(ordered, tolerance)
@@ -96,18 +115,24 @@ pub fn group(readings: [Reading], tolerance: Duration) -> List<Group> {
       == if pairs[index] is some(count) { [counts[count]] + sighting } else { sighting }
   }
 
+  prove every found in groups { is_one_vehicle(found.readings, tolerance) }
+  add_twins(edit groups, tolerance)
   spec sighted = groups
-  for (index, twin) in twins_in(sightings) {
-    invariant groups.size == sighted.size and every at, found in sighted {
-      groups[at].readings == found.readings and groups[at].fits == found.fits
-    }
+  prove every index, sighting in sightings {
+    every one in sighting { groups[index].readings.has(one) }
+  }
 
-    groups[index].twins.push(candidate(groups[twin].readings, sightings[index], tolerance))
+  prove every one in readings {
+    is_count(one) or any found in groups { found.readings.has(one) }
   }
 
   for count, claimants in pairing.claimants(fits, counts.size) {
     invariant groups.size >= sighted.size
       and every at, found in sighted { groups[at].readings == found.readings }
+    invariant every found in groups {
+      not found.twins.is_empty() or has_whole_trip(found.readings, readings)
+    }
+
     invariant every done in 0..count {
       any found in groups { found.readings.has(counts[done]) }
     }
@@ -198,30 +223,120 @@ fn counts_that_fit(sighting: [Reading], counts: [Reading], tolerance: Duration) 
 
 type Identity = plate(Text) | tag(Text)
 
-// Returns the pairs of sightings that follow each other too soon with one identity, both ways
-// round.
-fn twins_in(sightings: [List<Reading>]) -> Set<(Size, Size)> {
-  var mentions = List<(Moment, Size, Identity)>()
-  for index, sighting in sightings {
-    for each in sighting {
-      if each.plate() is some(plate) { mentions.push((each.at, index, :plate(plate))) }
-      if each.tag() is some(tag) { mentions.push((each.at, index, :tag(tag))) }
+data Mention { at: Moment, sighting: Size, identity: Identity }
+
+spec fn has_twin(twins: Set<(Size, Size)>, index: Int) -> Bool {
+  any pair in twins { pair.0 == index }
+}
+
+fn add_twins(edit groups: [Group], tolerance: Duration) {
+  claim every index, found in old groups {
+    groups[index].readings == found.readings and groups[index].fits == found.fits
+  }
+
+  claim every found in groups {
+    every other in groups {
+      not found.twins.is_empty() or has_whole_trip(found.readings, other.readings)
     }
   }
 
-  mentions.sort_by(mention => mention.0)
-  var twins = Set<(Size, Size)>(), previous = Map<Identity, (Moment, Size)>()
-  for (at, index, identity) in mentions {
-    if previous.get(identity) is some((before, other)) {
-      if other != index and at - before <= shortest_return {
-        twins.extend([(index, other), (other, index)])
+  twins = twins_in(groups)
+  for (index, twin) in twins {
+    invariant every at, found in old groups {
+      groups[at].readings == found.readings and groups[at].fits == found.fits
+    }
+
+    invariant every pair in twins {
+      _rest.has(pair) or (groups.get(pair.0) is some(found) and not found.twins.is_empty())
+    }
+
+    sighting = groups[index].readings.filter(one => one.axles() is none)
+    groups[index].twins.push(candidate(groups[twin].readings, sighting, tolerance))
+  }
+}
+
+// Returns the pairs of groups that follow each other too soon with one identity, both ways round.
+fn twins_in(groups: [Group]) -> Set<(Size, Size)> {
+  claim every index, found in groups {
+    every other in groups {
+      has_twin(result, index) or has_whole_trip(found.readings, other.readings)
+    }
+  }
+
+  var mentions = mentions_in(groups)
+  mentions.sort_by(mention => mention.at)
+  var twins = Set<(Size, Size)>(), previous = Map<Identity, Size>()
+  for done, mention in mentions {
+    invariant every identity, index in previous {
+      index < done and mentions[index].identity == identity
+    }
+
+    invariant every index in 0..done {
+      previous.get(mentions[index].identity) is some(last) and index <= last
+    }
+
+    invariant every one in mentions[..done] {
+      every other in mentions[..done] {
+        if one.identity == other.identity
+            and one.sighting != other.sighting
+            and one.at - other.at <= 10s
+            and other.at - one.at <= 10s {
+          has_twin(twins, one.sighting)
+        }
       }
     }
 
-    previous[identity] = (at, index)
+    before = mentions[previous.put(mention.identity, done) else continue]
+    if before.sighting != mention.sighting and mention.at - before.at <= shortest_return {
+      twins.add((mention.sighting, before.sighting))
+      twins.add((before.sighting, mention.sighting))
+    }
   }
 
   twins
+}
+
+spec fn is_mentioned(one: Reading, sighting: Size, mentions: [Mention]) -> Bool {
+  (if one.plate() is some(plate) {
+    mentions.has(Mention { at: one.at, sighting, identity: :plate(plate) })
+  } else {
+    true
+  })
+    and (if one.tag() is some(tag) {
+      mentions.has(Mention { at: one.at, sighting, identity: :tag(tag) })
+    } else {
+      true
+    })
+}
+
+fn mentions_in(groups: [Group]) -> List<Mention> {
+  claim every index in 0..groups.size {
+    every one in groups[index].readings { is_mentioned(one, index, result) }
+  }
+
+  var mentions = List<Mention>()
+  for sighting, found in groups {
+    invariant every index in 0..sighting {
+      every one in groups[index].readings { is_mentioned(one, index, mentions) }
+    }
+
+    for done, each in found.readings {
+      invariant every index in 0..sighting {
+        every one in groups[index].readings { is_mentioned(one, index, mentions) }
+      }
+
+      invariant every one in found.readings[..done] { is_mentioned(one, sighting, mentions) }
+
+      at = each.at
+      if each.plate() is some(plate) {
+        mentions.push(Mention { at, sighting, identity: :plate(plate) })
+      }
+
+      if each.tag() is some(tag) { mentions.push(Mention { at, sighting, identity: :tag(tag) }) }
+    }
+  }
+
+  mentions
 }
 
 // The score falls from 100 at the same instant to 0 at the tolerance, by the two farthest readings.
