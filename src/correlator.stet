@@ -130,12 +130,17 @@ spec fn Correlator.may_close(self, readings: [Reading], outcome: Outcome, rules:
       and every one in readings { @has_waited(one, rules.settle) })
 }
 
-spec fn Correlator.remembered(self) -> [Reading] {
-  @open.entry_list().map(entry => entry.value.reading) + @closed.map(held => held.reading)
-}
-
 spec fn Correlator.has_just_closed(self, readings: [Reading]) -> Bool {
   every one in readings { @closed.has(Held { reading: one, since: @elapsed }) }
+}
+
+// The passage comes from this group, and if that has rivals, it's a review that lists them all.
+spec fn shows_rivals(closed: Passage, own: Group, groups: [Group], tolerance: Duration) -> Bool {
+  (every one in closed.readings { own.readings.has(one) }) and every other in groups {
+    if matching.are_rivals(own.readings, other.readings, tolerance) {
+      closed.outcome is :review(doubt) and matching.lists(doubt.candidates, other.readings)
+    }
+  }
 }
 
 // Closes the passages that are due. Read the streams to their ends first, or a window could close
@@ -149,6 +154,13 @@ pub fn Correlator.close_due(edit self, rules: Rules) -> List<Passage> {
   claim every one in result { is_one_vehicle(one.readings, rules.tolerance) }
   claim every one in result {
     if one.outcome is :bill(charge) { justifies(one.readings, charge, rules.tolerance) }
+  }
+
+  // A reading that could fit either of two vehicles goes to review with the candidates.
+  claim if matching.group((old self).remembered(), rules.tolerance) returns groups {
+    every one in result {
+      any own in groups { shows_rivals(one, own, groups, rules.tolerance) }
+    }
   }
 
   // A bill takes every remembered reading of its vehicle's trip, in any lane. So none of those is
@@ -170,14 +182,15 @@ pub fn Correlator.close_due(edit self, rules: Rules) -> List<Passage> {
   if @open.is_empty() { return [] }
 
   var passages = List<Passage>()
-  known = @open.map((_, held) => held.reading) + @closed.map(held => held.reading)
+  known = @remembered()
   lagging = @lagging_sensors()
   groups = matching.group(known, rules.tolerance)
-  prove known == @remembered()
-  prove every one in known { @is_known(one) }
-  prove every _, held in @open { known.has(held.reading) }
   for done, group in groups {
     invariant @elapsed == old @elapsed
+    invariant every one in passages {
+      any own in groups { shows_rivals(one, own, groups, rules.tolerance) }
+    }
+
     invariant every one in passages {
       if one.outcome is :bill(_) { has_whole_trip(one.readings, known) }
     }
@@ -217,6 +230,16 @@ fn Correlator.close_if_due(edit self, group: Group, lagging: Set<Text>, rules: R
       and every each: Reading { one.readings.has(each) == group.readings.has(each) }
   }
 
+  claim if result is some(one) {
+    every each in one.readings { group.readings.has(each) }
+  }
+
+  claim if result is some(one) {
+    every rival in group.fits {
+      one.outcome is :review(doubt) and doubt.candidates.has(rival)
+    }
+  }
+
   claim if result is some(one) { @has_just_closed(one.readings) }
   claim (old @closed).is_prefix_of(@closed)
   claim every id, held in @open { (old @open).get(id) == held }
@@ -227,6 +250,14 @@ fn Correlator.close_if_due(edit self, group: Group, lagging: Set<Text>, rules: R
 
   outcome = try @outcome_if_due(group, lagging, rules)
   Passage(rules.gantry, @close(group.readings), outcome)
+}
+
+fn Correlator.remembered(self) -> List<Reading> {
+  claim every _, held in @open { result.has(held.reading) }
+  claim every held in @closed { result.has(held.reading) }
+  claim every one in result { @is_known(one) }
+
+  @open.map((_, held) => held.reading) + @closed.map(held => held.reading)
 }
 
 // No other reading is open under this one's id.

@@ -2,6 +2,8 @@
 //
 // Tags and camera readings that name the same plate, in one lane at one moment, are a *sighting*.
 // An axle count names no plate, so it's matched to a sighting by its lane and time alone.
+part proofs/matching
+
 import ./pairing
 import ./reading { Percent, Reading }
 
@@ -53,6 +55,33 @@ pub spec fn has_whole_trip(part: [Reading], all: [Reading]) -> Bool {
   }
 }
 
+// `one` has a tag or a plate, and `other` has an axle count that's near each of those.
+spec fn fits_count_of(one: [Reading], other: [Reading], tolerance: Duration) -> Bool {
+  (any seen in one { not is_count(seen) }) and any count in other {
+    is_count(count) and every seen in one { is_count(seen) or is_near(seen, count, tolerance) }
+  }
+}
+
+spec fn is_paired(readings: [Reading]) -> Bool {
+  (any one in readings { is_count(one) }) and any one in readings { not is_count(one) }
+}
+
+// Either group could have the other's axle count. That's only ruled out if each has a count and a
+// sighting of its own, and they couldn't swap.
+pub spec fn are_rivals(one: [Reading], other: [Reading], tolerance: Duration) -> Bool {
+  opaque
+  one != other
+    and if is_paired(one) and is_paired(other) {
+      fits_count_of(one, other, tolerance) and fits_count_of(other, one, tolerance)
+    } else {
+      fits_count_of(one, other, tolerance) or fits_count_of(other, one, tolerance)
+    }
+}
+
+pub spec fn lists(candidates: [Candidate], readings: [Reading]) -> Bool {
+  any one in candidates { one.readings == readings }
+}
+
 // Tags and camera readings of one plate, in one lane at one moment, from the first to the last.
 spec fn is_sighting(readings: [Reading], tolerance: Duration) -> Bool {
   readings.size > 0 and every one in readings {
@@ -85,6 +114,13 @@ pub fn group(readings: [Reading], tolerance: Duration) -> List<Group> {
     every one in found.readings { readings.has(one) }
   }
 
+  // A group has each of its rivals as a candidate.
+  claim every found in result {
+    every other in result {
+      if are_rivals(found.readings, other.readings, tolerance) { lists(found.fits, other.readings) }
+    }
+  }
+
   // A group with no twins has every reading of its vehicle's trip.
   claim every found in result {
     not found.twins.is_empty() or has_whole_trip(found.readings, readings)
@@ -92,12 +128,56 @@ pub fn group(readings: [Reading], tolerance: Duration) -> List<Group> {
 
   ordered = readings.sorted_by(each => (each.lane, each.at, each.sensor[..], each.seq))
   counts = ordered.filter(each => each.axles() is not none)
-  sightings = sightings_in(ordered, tolerance)
+  var groups = pair_with_counts(sightings_in(ordered, tolerance), counts, tolerance)
+  prove every one in readings {
+    any found in groups { found.readings.has(one) }
+  }
+
+  add_twins(edit groups, tolerance)
+  groups
+}
+
+// Makes a group of each sighting, with its count if that's sure, and then of each count that's
+// left.
+fn pair_with_counts(
+  sightings: [List<Reading>],
+  counts: [Reading],
+  tolerance: Duration,
+) -> List<Group> {
+  proved require tolerance > 0s and every sighting in sightings { is_sighting(sighting, tolerance) }
+  proved require is_in_order(counts) and every count in counts { is_count(count) }
+  claim every found in result { is_one_vehicle(found.readings, tolerance) }
+  claim every one in counts {
+    any found in result { found.readings.has(one) }
+  }
+
+  claim every sighting in sightings {
+    every one in sighting {
+      any found in result { found.readings.has(one) }
+    }
+  }
+
+  claim every found in result {
+    every one in found.readings {
+      counts.has(one) or any sighting in sightings { sighting.has(one) }
+    }
+  }
+
+  claim every found in result {
+    every other in result {
+      if are_rivals(found.readings, other.readings, tolerance) { lists(found.fits, other.readings) }
+    }
+  }
+
   fits = sightings.map(sighting => counts_that_fit(sighting, counts, tolerance))
   pairs = pairing.pair_up(fits, counts.size)
+  spec layout = Layout { sightings, counts, fits, pairs }
 
   var groups = List<Group>()
   for index, sighting in sightings {
+    invariant groups.size == index
+      and every done in 0..index { layout.has_sighting_group(groups[done], done) }
+
     groups.push(
       if pairs[index] is some(count) {
         Group { readings: [counts[count]] + sighting }
@@ -110,29 +190,10 @@ pub fn group(readings: [Reading], tolerance: Duration) -> List<Group> {
     )
   }
 
-  prove every index, sighting in sightings {
-    groups[index].readings
-      == if pairs[index] is some(count) { [counts[count]] + sighting } else { sighting }
-  }
-
-  prove every found in groups { is_one_vehicle(found.readings, tolerance) }
-  add_twins(edit groups, tolerance)
-  spec sighted = groups
-  prove every index, sighting in sightings {
-    every one in sighting { groups[index].readings.has(one) }
-  }
-
-  prove every one in readings {
-    is_count(one) or any found in groups { found.readings.has(one) }
-  }
-
   for count, claimants in pairing.claimants(fits, counts.size) {
-    invariant groups.size >= sighted.size
-      and every at, found in sighted { groups[at].readings == found.readings }
-    invariant every found in groups {
-      not found.twins.is_empty() or has_whole_trip(found.readings, readings)
-    }
-
+    invariant groups.size >= sightings.size
+      and every index in 0..sightings.size { layout.has_sighting_group(groups[index], index) }
+    invariant every found in groups { layout.has_group(found) }
     invariant every done in 0..count {
       any found in groups { found.readings.has(counts[done]) }
     }
@@ -142,20 +203,25 @@ pub fn group(readings: [Reading], tolerance: Duration) -> List<Group> {
       readings: [counts[count]],
       fits: claimants.map(index => candidate(sightings[index], [counts[count]], tolerance)),
     })
+
+    prove layout.has_count_group(groups[groups.size - 1], count)
   }
 
-  prove every sighting in sightings {
-    every one in sighting {
-      any found in groups { found.readings.has(one) }
+  prove layout.is_sound(tolerance)
+  prove every found in groups { is_one_vehicle(found.readings, tolerance) } by {
+    group_is_one_vehicle(layout, found, tolerance)
+  }
+
+  prove every found in groups {
+    every other in groups {
+      if are_rivals(found.readings, other.readings, tolerance) { lists(found.fits, other.readings) }
     }
+  } by {
+    rival_is_listed(layout, found, other, tolerance)
   }
 
-  prove every one in counts {
-    any found in groups { found.readings.has(one) }
-  }
-
-  prove every one in ordered {
-    any found in groups { found.readings.has(one) }
+  prove every index, sighting in sightings {
+    every one in sighting { groups[index].readings.has(one) }
   }
 
   groups
@@ -341,6 +407,8 @@ fn mentions_in(groups: [Group]) -> List<Mention> {
 
 // The score falls from 100 at the same instant to 0 at the tolerance, by the two farthest readings.
 fn candidate(readings: [Reading], near: [Reading], tolerance: Duration) -> Candidate {
+  claim result.readings == readings
+
   var gap = 0s
   for one in readings {
     for other in near { gap = max(gap, (one.at - other.at).abs()) }

@@ -25,18 +25,31 @@ pub spec fn leaves_no_rival(pairs: [Size?], fits: [List<Size>]) -> Bool {
   }
 }
 
+// Every count that a paired vehicle could have made belongs to some vehicle.
+pub spec fn leaves_no_count(pairs: [Size?], fits: [List<Size>]) -> Bool {
+  pairs.size == fits.size and every vehicle in 0..fits.size {
+    every count in fits[vehicle] { pairs[vehicle] is none or pairs.has(count) }
+  }
+}
+
+pub spec fn allows_no_swap(pairs: [Size?], fits: [List<Size>]) -> Bool {
+  pairs.size == fits.size and every vehicle in 0..fits.size {
+    every rival in 0..fits.size {
+      if rival != vehicle and pairs[vehicle] is some(own) and pairs[rival] is some(theirs) {
+        not (fits[vehicle].has(theirs) and fits[rival].has(own))
+      }
+    }
+  }
+}
+
 // `fits` lists the counts that each vehicle could have. Returns each vehicle's count, if it's sure.
 pub fn pair_up(fits: [List<Size>], count_total: Size) -> List<Size?> {
   require every counts in fits {
     every count in counts { count < count_total }
   }
 
-  claim is_possible(result, fits) and leaves_no_rival(result, fits)
-
-  // Every other count that a paired vehicle could have made is accounted for.
-  claim every vehicle in 0..fits.size {
-    every count in fits[vehicle] { result[vehicle] is none or result.has(count) }
-  }
+  claim is_possible(result, fits) and leaves_no_rival(result, fits) and allows_no_swap(result, fits)
+  claim leaves_no_count(result, fits)
 
   // No pair is a guess. However else a vehicle and its rivals are paired, it gets the same count.
   claim every other: List<Size?> {
@@ -121,7 +134,7 @@ pub fn claimants(fits: [List<Size>], count_total: Size) -> List<List<Size>> {
 // A vehicle with one choice left takes it, which may leave others with one. This pairs the whole of
 // a tangle just when there's only one way to do so.
 fn eliminate(fits: [List<Size>], rivals: [List<Size>]) -> List<Size?> {
-  claim is_possible(result, fits)
+  claim is_possible(result, fits) and allows_no_swap(result, fits)
   claim every other: List<Size?> {
     if is_possible(other, fits) and leaves_no_rival(other, fits) { agree(result, other) }
   }
@@ -133,7 +146,7 @@ fn eliminate(fits: [List<Size>], rivals: [List<Size>]) -> List<Size?> {
   }
 
   while forced.pop() is some(vehicle) {
-    invariant is_possible(pairs, fits)
+    invariant is_possible(pairs, fits) and allows_no_swap(pairs, fits)
     invariant every count in 0..is_taken.size { is_taken[count] == pairs.has(count) }
     invariant every paired in 0..fits.size {
       every count in fits[paired] { pairs[paired] is none or is_taken.get(count) != false }
