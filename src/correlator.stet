@@ -47,6 +47,11 @@ spec fn is_recorded(sensors: Map<Text, Sensor>, id: ReadingId) -> Bool {
 
 spec fn Correlator.has_seen(self, id: ReadingId) -> Bool { is_recorded(@sensors, id) }
 
+// This reading has gone into a passage. Once that's true, it stays true.
+pub spec fn Correlator.has_closed(self, id: ReadingId) -> Bool {
+  @has_seen(id) and not @open.has(id)
+}
+
 pub fn Correlator.new() -> Correlator { Correlator {} }
 
 pub fn Correlator.open_count(self) -> Size { @open.size }
@@ -67,6 +72,7 @@ pub fn Correlator.accept(edit self, take arrived: Reading) -> Arrival {
   }
 
   claim @closed == old @closed and @elapsed == old @elapsed
+  claim every id: ReadingId { @has_closed(id) == (old self).has_closed(id) }
 
   first = Sensor { numbers: NumberSet.new(), latest: arrived.at }
   edit sensor = @sensors.get_or_insert(arrived.sensor, first)
@@ -151,6 +157,19 @@ pub fn Correlator.close_due(edit self, rules: Rules) -> List<Passage> {
     result.sum(one => copies_in(one.readings, id)) + @copies_open(id) == (old self).copies_open(id)
   }
 
+  claim every id: ReadingId {
+    @has_closed(id) == ((old self).has_closed(id) or any one in result { one.has_reading(id) })
+  }
+
+  // Each passage is named for a reading that has never been in another.
+  claim passage.have_own_ids(result)
+  claim every one in result {
+    one.is_named_for_source()
+      and @has_closed(one.source())
+      and not (old self).has_closed(one.source())
+  }
+
+  // A passage is one vehicle, and a bill's readings bear it out.
   claim every one in result { is_one_vehicle(one.readings, rules.tolerance) }
   claim every one in result {
     if one.outcome is :bill(charge) { justifies(one.readings, charge, rules.tolerance) }
@@ -187,6 +206,18 @@ pub fn Correlator.close_due(edit self, rules: Rules) -> List<Passage> {
   groups = matching.group(known, rules.tolerance)
   for done, group in groups {
     invariant @elapsed == old @elapsed
+    invariant every later in 0..passages.size {
+      every earlier in 0..later { passages[earlier].source() != passages[later].source() }
+    }
+
+    invariant every one in passages {
+      one.is_named_for_source() and (old @open).has(one.source()) and not @open.has(one.source())
+    }
+
+    invariant every id: ReadingId {
+      (any one in passages { one.has_reading(id) }) == ((old @open).has(id) and not @open.has(id))
+    }
+
     invariant every one in passages {
       any own in groups { shows_rivals(one, own, groups, rules.tolerance) }
     }
@@ -209,6 +240,12 @@ pub fn Correlator.close_due(edit self, rules: Rules) -> List<Passage> {
     invariant every one in passages { (old self).may_close(one.readings, one.outcome, rules) }
 
     passages.push(@close_if_due(group, lagging, rules) else continue)
+  }
+
+  prove every one in passages {
+    every other in passages { one.id != other.id or one.source() == other.source() }
+  } by {
+    passage.id_names_one_reading(one, other)
   }
 
   prove every one in known { not @has_waited(one, rules.window) }
@@ -238,6 +275,11 @@ fn Correlator.close_if_due(edit self, group: Group, lagging: Set<Text>, rules: R
     every rival in group.fits {
       one.outcome is :review(doubt) and doubt.candidates.has(rival)
     }
+  }
+
+  claim if result is some(one) { one.is_named_for_source() and one.has_reading(one.source()) }
+  claim every id: ReadingId {
+    (result is some(one) and one.has_reading(id)) == ((old @open).has(id) and not @open.has(id))
   }
 
   claim if result is some(one) { @has_just_closed(one.readings) }

@@ -2,7 +2,7 @@
 import bytes { Bytes }
 import json { Json }
 import ./matching { Candidate, Group }
-import ./reading { AxleCount, Name, Reading }
+import ./reading { AxleCount, Name, Reading, ReadingId }
 
 // Below this, the camera's reading isn't enough to bill a vehicle that showed no tag.
 const min_confidence = 90
@@ -32,7 +32,44 @@ pub Reason is Json
 // The id comes from the first reading, which for a bill is the axle count. So a vehicle gets the
 // same id even if the worker's state is lost, and the streams are read again.
 pub fn Passage.new(gantry: Name, take readings: Readings, take outcome: Outcome) -> Passage {
+  claim result.is_named_for_source()
+    and result.readings == old readings
+    and result.outcome == old outcome
+
   Passage { id: "{gantry}.{readings[0].sensor}.{readings[0].seq}", gantry, readings, outcome }
+}
+
+pub spec fn Passage.has_reading(self, id: ReadingId) -> Bool {
+  any one in @readings { one.id() == id }
+}
+
+pub spec fn Passage.source(self) -> ReadingId { @readings[0].id() }
+
+pub spec fn Passage.is_named_for_source(self) -> Bool {
+  @id == "{@gantry}.{@readings[0].sensor}.{@readings[0].seq}"
+}
+
+// Names have no dots, so an id can only be read in one way.
+pub proof fn id_names_one_reading(one: Passage, other: Passage) {
+  require one.is_named_for_source(), other.is_named_for_source()
+  claim if one.id == other.id { one.source() == other.source() }
+
+  (first, second) = (one.readings[0], other.readings[0])
+  joined_parts_match(
+    one.gantry,
+    "{first.sensor}.{first.seq}",
+    '.',
+    other.gantry,
+    "{second.sensor}.{second.seq}",
+  )
+  joined_parts_match(first.sensor, "{first.seq}", '.', second.sensor, "{second.seq}")
+  distinct_ints_print_differently(first.seq, second.seq)
+}
+
+pub spec fn have_own_ids(passages: [Passage]) -> Bool {
+  every later in 0..passages.size {
+    every earlier in 0..later { passages[earlier].id != passages[later].id }
+  }
 }
 
 // `already_sent` has those of the group's readings that are in an earlier passage.
