@@ -1,7 +1,7 @@
 // The passages that have been closed, and that no service is known to have taken yet.
 import bytes { Bytes }
 import ./dispatch { Receipt }
-import ./passage { Doubt, Passage }
+import ./passage { Doubt, Passage, have_own_ids }
 
 pub type Outbox { pub readonly passages: List<Passage> = [] }
 pub Outbox is Bytes
@@ -11,6 +11,13 @@ pub fn Outbox.new() -> Outbox { Outbox {} }
 // Adds the passages that have just closed, and removes those that were taken. One that billing
 // refused stays, for review. Returns the passages that now have to be sent.
 pub fn Outbox.update(edit self, closed: [Passage], receipts: Map<Text, Receipt>) -> List<Passage> {
+  // Keys and receipts go by id, so of two passages with one id, one could be lost.
+  proved require have_own_ids(@passages) and have_own_ids(closed)
+  proved require every one in closed {
+    every other in @passages { one.id != other.id }
+  }
+
+  claim have_own_ids(@passages)
   claim every one in closed { result.has(one) }
   claim every one in result { @passages.has(one) }
   claim every one in old @passages {
@@ -21,20 +28,51 @@ pub fn Outbox.update(edit self, closed: [Passage], receipts: Map<Text, Receipt>)
     }
   }
 
+  // It holds nothing else.
+  claim every one in @passages {
+    closed.has(one) or any earlier in old @passages { one == earlier or one == for_review(earlier) }
+  }
+
   // Nothing that a service has answered is kept to be billed again.
   claim every one in @passages {
     if one.outcome is :bill(_) and receipts.has(one.id) { closed.has(one) }
   }
 
   to_send = @passages.filter(one => receipts.get(one.id) == :refused).map(for_review) + closed
+  prove have_own_ids(to_send)
   @passages.retain(one => not receipts.has(one.id))
+  prove have_own_ids(@passages)
+  prove every one in to_send {
+    every other in @passages { one.id != other.id }
+  }
+
   @passages.extend(to_send)
+  prove have_own_ids(@passages)
   to_send
 }
 
 fn for_review(refused: Passage) -> Passage {
-  claim result.id == refused.id and result.readings == refused.readings
+  claim result.id == refused.id
+    and result.gantry == refused.gantry
+    and result.readings == refused.readings
   claim result.outcome is :review(_)
 
   Passage { ..refused, outcome: :review(Doubt { reason: :refused }) }
+}
+
+// This runs when a saved outbox is read, so it mustn't compare every pair.
+pub fn repeats_an_id(passages: [Passage]) -> Bool {
+  claim result == not have_own_ids(passages)
+
+  var ids = Set<Text>()
+  for done, one in passages {
+    invariant have_own_ids(passages[..done]) and ids.size == done
+    invariant every id: Text {
+      ids.has(id) == any earlier in passages[..done] { earlier.id == id }
+    }
+
+    if not ids.add(one.id) { return true }
+  }
+
+  false
 }

@@ -14,3 +14,8 @@ test "a taken passage leaves, a refused one goes to review, and the rest stay" {
   expect outbox.update([bill(4)], receipts) == [refused, bill(4)]
   expect outbox.passages == [bill(3), refused, bill(4)]
 }
+
+test "two passages with one id are noticed, wherever they are" {
+  expect repeats_an_id([bill(1), bill(2), for_review(bill(1))])
+  expect not repeats_an_id([bill(1), bill(2)]) and not repeats_an_id([])
+}

@@ -5,11 +5,11 @@ import error
 import io
 import tasks
 import ./correlator { Correlator, Rules }
-import ./dispatch { Desk, Dispatch }
+import ./dispatch { Desk, Dispatch, Receipt }
 import ./follower { Follower, Line }
 import ./outbox { Outbox }
-import ./passage { Passage }
-import ./reading
+import ./passage { Passage, have_own_ids }
+import ./reading { ReadingId }
 import ./services { Services }
 
 const shortest_pause = 250ms
@@ -19,7 +19,12 @@ pub data Setup { streams: Path, state_folder: Path, rules: Rules, services: Serv
 
 // All three are saved in one file, so that a crash can't leave a reading in none of them, or in
 // two.
-data State { follower: Follower, correlator: Correlator, outbox: Outbox }
+type State { follower: Follower, correlator: Correlator, outbox: Outbox }
+  // No passage that closes later can have the id of one that's waiting.
+  claim every one in @outbox.passages {
+    one.is_named_for_source() and @correlator.has_closed(one.source())
+  }
+
 State is Bytes { is_saved = true }
 
 // Works until the task is canceled, and then saves what's unfinished.
@@ -45,7 +50,12 @@ pub fn run(setup: Setup) {
 }
 
 fn State.correlate(edit self, setup: Setup, file: Path) {
+  proved require have_own_ids(@outbox.passages)
+  claim have_own_ids(@outbox.passages)
+
   loop {
+    invariant have_own_ids(@outbox.passages)
+
     began = Clock.monotonic()
     @run_round(setup, file) catch e {
       // A cancel makes file calls fail, and the last save makes up for that.
@@ -68,16 +78,49 @@ fn pause_after(round: Duration) -> Duration { (round * 4).clamp(shortest_pause, 
 expect pause_after(1ms) == 250ms and pause_after(1s) == 4s and pause_after(1h) == 10s
 
 fn State.run_round(edit self, setup: Setup, file: Path) {
+  proved require have_own_ids(@outbox.passages)
+  claim have_own_ids(@outbox.passages)
+
+  // Every reading that leaves the correlator goes into the outbox, even if the round fails.
+  claim every id: ReadingId {
+    if @correlator.has_closed(id) and not (old @correlator).has_closed(id) {
+      any one in @outbox.passages { one.has_reading(id) }
+    }
+  }
+
   has_news = @follower.read_new(setup.streams, line => take_in(edit @correlator, line))
   receipts = Dispatch.collect_receipts()
-  to_send = @outbox.update(@correlator.close_due(setup.rules), receipts)
+  to_send = @advance(setup.rules, receipts)
   if has_news or not receipts.is_empty() or not to_send.is_empty() {
     save_and_send(file, self, to_send)
   }
 }
 
+// Moves the passages that are due to the outbox, and returns those that now have to be sent.
+fn State.advance(edit self, rules: Rules, receipts: Map<Text, Receipt>) -> List<Passage> {
+  proved require have_own_ids(@outbox.passages)
+  claim have_own_ids(@outbox.passages)
+  claim every one in result { @outbox.passages.has(one) }
+  claim every id: ReadingId {
+    if @correlator.has_closed(id) and not (old @correlator).has_closed(id) {
+      any one in result { one.has_reading(id) }
+    }
+  }
+
+  closed = @correlator.close_due(rules)
+  prove every one in closed {
+    every other in @outbox.passages { one.id != other.id }
+  } by {
+    passage.id_names_one_reading(one, other)
+  }
+
+  @outbox.update(closed, receipts)
+}
+
 // A line that can't be used is logged, and stays in its file for the operator.
 fn take_in(edit into: Correlator, line: Line) {
+  claim every id: ReadingId { into.has_closed(id) == (old into).has_closed(id) }
+
   arrived = reading.parse(line.text) catch e {
     return Log.line("{line.file}, line {line.number}: skipped, as it isn't a reading: {e}")
   }
@@ -89,6 +132,7 @@ fn take_in(edit into: Correlator, line: Line) {
 
 // If a passage were sent first, a crash could put its readings into a second, different one.
 fn save_and_send(file: Path, state: State, passages: [Passage]) {
+  proved require have_own_ids(state.outbox.passages)
   proved require every one in passages { state.outbox.passages.has(one) }
   claim before Dispatch.offer(offered) {
     offered == passages and last io.save(_, contents) returned _ and contents == bytes.encode(state)
@@ -98,12 +142,21 @@ fn save_and_send(file: Path, state: State, passages: [Passage]) {
   Dispatch.offer(passages)
 }
 
-fn save(file: Path, state: State) { io.save(file, bytes.encode(state)) }
+fn save(file: Path, state: State) {
+  proved require have_own_ids(state.outbox.passages)
+
+  io.save(file, bytes.encode(state))
+}
 
 fn load(file: Path) -> State {
+  claim if succeeds { have_own_ids(result.outbox.passages) }
+
   saved = io.read(file) catch io.Error { reason: :missing, .. } {
     return State { follower: Follower(), correlator: Correlator(), outbox: Outbox() }
   }
 
-  bytes.try_decode<State>(saved) else fail error.other("{file.display()} is damaged")
+  match bytes.try_decode<State>(saved) {
+    some(state) if not outbox.repeats_an_id(state.outbox.passages) => state
+    else => fail error.other("{file.display()} is damaged")
+  }
 }
