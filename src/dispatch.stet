@@ -67,6 +67,14 @@ pub fn run_couriers(to: Services) {
 }
 
 fn run_courier(to: Services, service: Service) {
+  // A receipt is for the passage that was just sent, and says what the service answered.
+  claim before Dispatch.finish(id, receipt) {
+    last Services.deliver(_, sent) returned answer and sent.id == id and match receipt {
+      :taken => answer is :taken
+      :refused => answer is :refused
+    }
+  }
+
   var retries = backoff.Backoff.new(Int.max_value(), first_delay, longest_delay)
   while has_work.wait_for_item(() => Dispatch.next(service)) is :ok(one) {
     match to.deliver(one) {

@@ -32,6 +32,9 @@ claim never uses web.Client.send except [services.Services.deliver]
 claim never uses services.Services.deliver except [dispatch.run_couriers]
 claim never uses dispatch.Dispatch.offer except [worker.save_and_send]
 
+// A passage only leaves the outbox with a receipt, and only a courier gives one.
+claim never uses dispatch.Dispatch.finish except [dispatch.run_courier]
+
 // How long the last save may take, after a signal.
 const grace = 30s
 
