@@ -118,6 +118,54 @@ test "a stop saves open readings, and their window doesn't run while the worker 
   })
 }
 
+test "with a long window, and across a restart, a tag in the next lane isn't billed again" {
+  at_gantry(() => {
+    report(vehicle(1, "A"))
+    first = start_command("{arguments} --window 310s")
+    expect becomes_true(4s, () => billed() == "a1+p1+t1")
+    stop(first)
+
+    report([tag(2, 2000, "A", lane: 2), axles(2, 2000, lane: 2)])
+    second = start_command("{arguments} --window 310s")
+    wait(305s)
+    expect reviewed() == ""
+    expect becomes_true(30s, () => reviewed() == "seen_twice a2+t2") and billed() == "a1+p1+t1"
+    stop(second)
+  })
+}
+
+test "a car whose own count straggles is billed for it, and not for the next lorry's" {
+  at_gantry(() => {
+    process = start_command(arguments)
+    report([tag(1, 0, "CAR"), plate(1, 20, "CAR"), axles(2, 350, count: 5)])
+    wait(10s)
+    report([axles(1, 0), plate(2, 450, "LORRY")])
+    expect becomes_true(25s, () => billed() == "a1+t1+p1, a2+p2") and reviewed() == ""
+    stop(process)
+  })
+}
+
+test "with --settle as long as --window, that holds however the readings are numbered" {
+  at_gantry(() => {
+    process = start_command("{arguments} --settle 30s")
+    report([tag(1, 0, "CAR"), plate(1, 20, "CAR"), axles(1, 350, count: 5)])
+    wait(25s)
+    report([axles(2, 0), plate(2, 450, "LORRY")])
+    expect becomes_true(10s, () => billed() == "a1+p2, a2+t1+p1") and reviewed() == ""
+    stop(process)
+  })
+}
+
+test "--tolerance sets how far a count can be from its vehicle" {
+  at_gantry(() => {
+    report([tag(1, 0, "A"), axles(1, 100), tag(2, 5000, "B"), axles(2, 5101)])
+    process = start_command("{arguments} --tolerance 100ms --window 1s")
+    wait(3s)
+    expect billed() == "a1+t1" and reviewed() == "no_axle_count t2, unidentified a2"
+    stop(process)
+  })
+}
+
 test "a line that can't be used is logged, and the rest are read" {
   at_gantry(() => {
     append("in/a.jsonl", "garbage")
