@@ -205,7 +205,6 @@ pub fn Correlator.close_due(edit self, rules: Rules) -> List<Passage> {
   lagging = @lagging_sensors()
   groups = matching.group(known, rules.tolerance)
   for done, group in groups {
-    invariant @elapsed == old @elapsed
     invariant every later in 0..passages.size {
       every earlier in 0..later { passages[earlier].source() != passages[later].source() }
     }
@@ -226,18 +225,10 @@ pub fn Correlator.close_due(edit self, rules: Rules) -> List<Passage> {
       if one.outcome is :bill(_) { has_whole_trip(one.readings, known) }
     }
 
-    invariant every one in passages { @has_just_closed(one.readings) }
     invariant every id, held in @open { (old @open).get(id) == held }
     invariant every earlier in groups[..done] {
       every one in earlier.readings { not @has_waited(one, rules.window) }
     }
-
-    invariant every one in passages { is_one_vehicle(one.readings, rules.tolerance) }
-    invariant every one in passages {
-      if one.outcome is :bill(charge) { justifies(one.readings, charge, rules.tolerance) }
-    }
-
-    invariant every one in passages { (old self).may_close(one.readings, one.outcome, rules) }
 
     passages.push(@close_if_due(group, lagging, rules) else continue)
   }
@@ -291,7 +282,11 @@ fn Correlator.close_if_due(edit self, group: Group, lagging: Set<Text>, rules: R
   }
 
   outcome = try @outcome_if_due(group, lagging, rules)
-  Passage(rules.gantry, @close(group.readings), outcome)
+  readings = @close(group.readings)
+
+  // The readings that have waited are all among those that were open.
+  prove (old self).may_close(readings, outcome, rules) by { cases outcome is :bill(_) }
+  Passage(rules.gantry, readings, outcome)
 }
 
 fn Correlator.remembered(self) -> List<Reading> {

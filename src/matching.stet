@@ -191,8 +191,6 @@ fn pair_with_counts(
   }
 
   for count, claimants in pairing.claimants(fits, counts.size) {
-    invariant groups.size >= sightings.size
-      and every index in 0..sightings.size { layout.has_sighting_group(groups[index], index) }
     invariant every found in groups { layout.has_group(found) }
     invariant every done in 0..count {
       any found in groups { found.readings.has(counts[done]) }
@@ -203,11 +201,8 @@ fn pair_with_counts(
       readings: [counts[count]],
       fits: claimants.map(index => candidate(sightings[index], [counts[count]], tolerance)),
     })
-
-    prove layout.has_count_group(groups[groups.size - 1], count)
   }
 
-  prove layout.is_sound(tolerance)
   prove every found in groups { is_one_vehicle(found.readings, tolerance) } by {
     group_is_one_vehicle(layout, found, tolerance)
   }
@@ -218,10 +213,6 @@ fn pair_with_counts(
     }
   } by {
     rival_is_listed(layout, found, other, tolerance)
-  }
-
-  prove every index, sighting in sightings {
-    every one in sighting { groups[index].readings.has(one) }
   }
 
   groups
@@ -308,10 +299,6 @@ fn add_twins(edit groups: [Group], tolerance: Duration) {
 
   twins = twins_in(groups)
   for (index, twin) in twins {
-    invariant every at, found in old groups {
-      groups[at].readings == found.readings and groups[at].fits == found.fits
-    }
-
     invariant every pair in twins {
       _rest.has(pair) or (groups.get(pair.0) is some(found) and not found.twins.is_empty())
     }
@@ -382,16 +369,10 @@ fn mentions_in(groups: [Group]) -> List<Mention> {
 
   var mentions = List<Mention>()
   for sighting, found in groups {
-    invariant every index in 0..sighting {
-      every one in groups[index].readings { is_mentioned(one, index, mentions) }
-    }
-
-    for done, each in found.readings {
+    for each in found.readings {
       invariant every index in 0..sighting {
         every one in groups[index].readings { is_mentioned(one, index, mentions) }
       }
-
-      invariant every one in found.readings[..done] { is_mentioned(one, sighting, mentions) }
 
       at = each.at
       if each.plate() is some(plate) {

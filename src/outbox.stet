@@ -39,15 +39,8 @@ pub fn Outbox.update(edit self, closed: [Passage], receipts: Map<Text, Receipt>)
   }
 
   to_send = @passages.filter(one => receipts.get(one.id) == :refused).map(for_review) + closed
-  prove have_own_ids(to_send)
   @passages.retain(one => not receipts.has(one.id))
-  prove have_own_ids(@passages)
-  prove every one in to_send {
-    every other in @passages { one.id != other.id }
-  }
-
   @passages.extend(to_send)
-  prove have_own_ids(@passages)
   to_send
 }
 
@@ -66,7 +59,6 @@ pub fn repeats_an_id(passages: [Passage]) -> Bool {
 
   var ids = Set<Text>()
   for done, one in passages {
-    invariant have_own_ids(passages[..done]) and ids.size == done
     invariant every id: Text {
       ids.has(id) == any earlier in passages[..done] { earlier.id == id }
     }

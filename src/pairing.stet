@@ -106,12 +106,6 @@ pub fn claimants(fits: [List<Size>], count_total: Size) -> List<List<Size>> {
 
   var vehicles = List.filled(count_total, List<Size>())
   for vehicle, counts in fits {
-    invariant every count in 0..count_total {
-      every other: Size {
-        vehicles[count].has(other) == (other < vehicle and fits[other].has(count))
-      }
-    }
-
     for at, fitting in counts {
       invariant every count in 0..count_total {
         every other: Size {

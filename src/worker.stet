@@ -54,8 +54,6 @@ fn State.correlate(edit self, setup: Setup, file: Path) {
   claim have_own_ids(@outbox.passages)
 
   loop {
-    invariant have_own_ids(@outbox.passages)
-
     began = Clock.monotonic()
     @run_round(setup, file) catch e {
       // A cancel makes file calls fail, and the last save makes up for that.
