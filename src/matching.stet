@@ -49,6 +49,7 @@ pub spec fn is_same_trip(one: Reading, other: Reading) -> Bool {
     and other.at - one.at <= 10s
 }
 
+// No reading outside `part` is from the same trip as one inside it.
 pub spec fn has_whole_trip(part: [Reading], all: [Reading]) -> Bool {
   every one in part {
     every other in all { not is_same_trip(one, other) or part.has(other) }
@@ -80,24 +81,6 @@ pub spec fn are_rivals(one: [Reading], other: [Reading], tolerance: Duration) ->
 
 pub spec fn lists(candidates: [Candidate], readings: [Reading]) -> Bool {
   any one in candidates { one.readings == readings }
-}
-
-// Tags and camera readings of one plate, in one lane at one moment, from the first to the last.
-spec fn is_sighting(readings: [Reading], tolerance: Duration) -> Bool {
-  readings.size > 0 and every one in readings {
-    not is_count(one)
-      and one.plate() == readings[0].plate()
-      and is_near(one, readings[0], tolerance * 2)
-      and readings[0].at <= one.at <= readings[readings.size - 1].at
-  }
-}
-
-spec fn is_in_order(readings: [Reading]) -> Bool {
-  every later in 0..readings.size {
-    every earlier in 0..later {
-      (readings[earlier].lane, readings[earlier].at) <= (readings[later].lane, readings[later].at)
-    }
-  }
 }
 
 // `tolerance` is how far a vehicle's tag or plate can be, in time, from its axle count.
@@ -282,10 +265,6 @@ type Identity = plate(Text) | tag(Text)
 
 data Mention { at: Moment, sighting: Size, identity: Identity }
 
-spec fn has_twin(twins: Set<(Size, Size)>, index: Int) -> Bool {
-  any pair in twins { pair.0 == index }
-}
-
 fn add_twins(edit groups: [Group], tolerance: Duration) {
   claim every index, found in old groups {
     groups[index].readings == found.readings and groups[index].fits == found.fits
@@ -347,19 +326,6 @@ fn twins_in(groups: [Group]) -> Set<(Size, Size)> {
   }
 
   twins
-}
-
-spec fn is_mentioned(one: Reading, sighting: Size, mentions: [Mention]) -> Bool {
-  (if one.plate() is some(plate) {
-    mentions.has(Mention { at: one.at, sighting, identity: :plate(plate) })
-  } else {
-    true
-  })
-    and (if one.tag() is some(tag) {
-      mentions.has(Mention { at: one.at, sighting, identity: :tag(tag) })
-    } else {
-      true
-    })
 }
 
 fn mentions_in(groups: [Group]) -> List<Mention> {

@@ -32,6 +32,7 @@ pub spec fn leaves_no_count(pairs: [Size?], fits: [List<Size>]) -> Bool {
   }
 }
 
+// No two vehicles could each have made the other's count.
 pub spec fn allows_no_swap(pairs: [Size?], fits: [List<Size>]) -> Bool {
   pairs.size == fits.size and every vehicle in 0..fits.size {
     every rival in 0..fits.size {

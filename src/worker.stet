@@ -88,6 +88,12 @@ fn State.run_round(edit self, setup: Setup, file: Path) {
 
   has_news = @follower.read_new(setup.streams, line => take_in(edit @correlator, line))
   receipts = Dispatch.collect_receipts()
+
+  // Taking readings in has closed none.
+  prove every id: ReadingId {
+    @correlator.has_closed(id) == (old @correlator).has_closed(id)
+  }
+
   to_send = @advance(setup.rules, receipts)
   if has_news or not receipts.is_empty() or not to_send.is_empty() {
     save_and_send(file, self, to_send)
@@ -101,7 +107,7 @@ fn State.advance(edit self, rules: Rules, receipts: Map<Text, Receipt>) -> List<
   claim every one in result { @outbox.passages.has(one) }
   claim every id: ReadingId {
     if @correlator.has_closed(id) and not (old @correlator).has_closed(id) {
-      any one in result { one.has_reading(id) }
+      any one in @outbox.passages { one.has_reading(id) and result.has(one) }
     }
   }
 

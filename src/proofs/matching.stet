@@ -1,6 +1,42 @@
-// Lemmas that carry the pairing's claims, which are about indexes, over to the groups' readings.
+// The terms that only the helpers' claims use, and the lemmas.
 part of matching
 
+// Tags and camera readings of one plate, in one lane at one moment, from the first to the last.
+spec fn is_sighting(readings: [Reading], tolerance: Duration) -> Bool {
+  readings.size > 0 and every one in readings {
+    not is_count(one)
+      and one.plate() == readings[0].plate()
+      and is_near(one, readings[0], tolerance * 2)
+      and readings[0].at <= one.at <= readings[readings.size - 1].at
+  }
+}
+
+spec fn is_in_order(readings: [Reading]) -> Bool {
+  every later in 0..readings.size {
+    every earlier in 0..later {
+      (readings[earlier].lane, readings[earlier].at) <= (readings[later].lane, readings[later].at)
+    }
+  }
+}
+
+spec fn has_twin(twins: Set<(Size, Size)>, index: Int) -> Bool {
+  any pair in twins { pair.0 == index }
+}
+
+spec fn is_mentioned(one: Reading, sighting: Size, mentions: [Mention]) -> Bool {
+  (if one.plate() is some(plate) {
+    mentions.has(Mention { at: one.at, sighting, identity: :plate(plate) })
+  } else {
+    true
+  })
+    and (if one.tag() is some(tag) {
+      mentions.has(Mention { at: one.at, sighting, identity: :tag(tag) })
+    } else {
+      true
+    })
+}
+
+// The pairing's claims are about indexes. This carries them over to the groups' readings.
 spec data Layout {
   sightings: List<List<Reading>>,
   counts: List<Reading>,
