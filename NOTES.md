@@ -8,6 +8,12 @@
   the reading's number, so that it knows one however late it comes.
 - **May a vehicle be billed without all three readings?** The spec doesn't say. For now it may, once
   its window has closed, if it has an axle count and either a tag or a confident plate.
+- **Should readings that are over five minutes late be billed?** For now they are, so that a lane's
+  backlog doesn't all go to review after an outage. But the earlier bills are forgotten by then, so
+  rule 2 can break if two lanes saw one vehicle, and one of them reports that late.
+- **Is a bill in 2 s worth a rare wrong axle count?** Settling early can break rule 3 if readings are
+  late and leave no gap in the numbers (see Limits in README.md). `--settle 30s` prevents that. The
+  default is still 2 s.
 
 ## Rules that must always hold
 1. Every reading ends up in exactly one passage, even if it comes late or twice.
@@ -36,4 +42,5 @@
   numbers just before a reading that's still open. Sensors are taken to count from 1.
 - Each service gets at most four calls at once. The waits between retries grow from 0.5 s to 30 s, and
   Retry-After is obeyed for up to ten minutes. Passages may arrive in any order.
-- The worker won't start if its state file can't be decoded, or another worker is using the folder.
+- The worker won't start if its state file can't be decoded or contradicts itself, or if another
+  worker is using the folder.

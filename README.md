@@ -31,9 +31,10 @@ Tags and camera readings that name one plate, in one lane at one moment, are one
 count fits that vehicle if it's within `--tolerance` (400 ms) of all of them. Where several fit, being
 nearer settles nothing. They're paired only if there's exactly one way to give each vehicle a count.
 
-A clear passage with all three readings is billed after `--settle` (2 s). Any other waits for more
-evidence until `--window` (30 s) has passed since its first reading arrived. Then it's billed if it
-has an axle count, and a tag or a plate with a confidence of 90 or more. Otherwise it's reviewed:
+A clear passage with all three readings is billed `--settle` (2 s) after the last of them arrived,
+unless a gap in one of its sensors' numbers shows that a reading is still on its way. Any other waits
+for more evidence until `--window` (30 s) has passed since its first reading arrived. Then it's billed
+if it has an axle count, and a tag or a plate with a confidence of 90 or more. Otherwise it's reviewed:
 
 | Reason | Meaning |
 |-|-|
@@ -59,30 +60,55 @@ and it goes to review. After anything else, or 5 s with no answer, it's sent aga
 takes. **A service has to act on each key only once, and give a repeat the same answer.**
 
 ## What's proved, and what's tested
+The numbers are those of the rules in NOTES.md. The proofs are about calls that return, so they don't
+rule out a panic. They count time as the worker reports it, and compare plates in their plain spelling.
+
 Proved:
-- A sensor's reading number is taken in the first time that it comes, and never again. When passages
-  close, each open reading either stays open or goes into exactly one of them.
-- A group of readings that was found to fit another vehicle goes to review with those candidates, and
-  one that was found to be late or seen twice isn't billed. Finding those is only tested.
-- A bill's plate comes from a tag or a confident camera reading in its group, and its tag and axle
-  count are the group's own. A group with one tag, a count and none of those doubts gets a bill.
-- A passage is written to the state file before it's handed over for sending, and every attempt has
-  its id as the key.
-- An attempt only counts as taken after a 2xx, or as refused after billing's 422. The outbox keeps
-  every other passage, and turns a refused one into a review.
+- **One passage for each reading (1).** A sensor's reading number is taken in the first time that it
+  comes, and never again. Each open reading either stays open or goes into exactly one passage, which
+  goes into the outbox. No round of closing leaves a reading open past its window.
+- **One bill for each trip (2).** A bill holds every remembered reading that names its plate or tag
+  within 10 s, in any lane, so there's no bill if one of those has been sent on. A closed reading is
+  remembered for five minutes, and then while any reading that arrived in that time is open.
+- **One id for each passage (2, 5).** An id spells out a reading that's in no other passage, and no
+  two passages in a saved outbox share one. Every attempt has the passage's id as its key.
+- **No guessing (3).** If one group of readings could have another's axle count, it goes to review
+  with the other as a candidate, and so does the other, unless each has a count and a plate of its own
+  and they couldn't swap. However else a vehicle and its rivals could all be paired, it would get the
+  same count. This is about the readings that are known when each passage closes.
+- **Waiting (3).** Nothing closes until its first reading has waited out the window, except a bill with
+  a tag, a plate and a count that have each waited for `--settle`.
+- **One vehicle in each passage (4).** It has one lane, at most one plate and at most one axle count.
+  A bill has the count that it charges for, and the rest of its readings name the plate that it
+  charges, within the tolerance of that count. One of them is a tag or a confident camera reading, and
+  the tag that it charges is its only one. A group with one tag, a count and no doubts gets a bill.
+- **Nothing is given up (5, 6).** A passage is written to the state file before it's handed over for
+  sending. It only gets a receipt after a 2xx, or billing's 422. The outbox keeps every passage that
+  has no receipt, and turns a refused one into a review.
+
+Checked at run time: when the state file is read, it's tested for what those proofs rely on, such as
+that no id is used twice. One that fails is reported as damaged.
 
 Only tested:
-- Which readings are grouped together, when windows close, and that ids are unique. The pairing is
+- That clear vehicles are grouped and paired, and not sent to review needlessly. The pairing is
   compared with a model that tries every way.
-- Following the files, the calls' bodies, the retries, and carrying on after a stop.
+- Waiting for a gap in a sensor's numbers, and that bills have the right axles when readings straggle.
+- Following the files, reading their lines, the plain spelling of plates, the options, keeping time,
+  the candidates' scores, the calls' bodies, the retries, and carrying on after a stop.
 - That the parts together lose no reading and bill nothing twice. The whole program is run against
   fake services through simulated outages, lost replies, kills, power cuts and disk failures, and
-  test/traffic.py runs the built one on traffic whose truth is known.
+  test/traffic.py runs the built one on traffic whose truth is known, with lost and late readings.
 
 ## Limits
 - Among tailgaters, if one's axle count is lost and so are another's tag and plate, the rest looks
   like one vehicle fewer, and a bill can have its neighbor's axle count. That happened to 4 bills in
   300,000 made-up vehicles. Each still named a vehicle that had passed, once.
+- The same can happen if those readings are only late, and come after `--settle`, when no gap in the
+  numbers gives them away. There's none if a late reading is its sensor's newest, or if readings are
+  numbered as they're sent and not as they're made. A `--settle` as long as `--window` rules that out
+  for readings that come within the window, and makes every bill wait that long.
+- A vehicle can be billed again if a second axle count and a second tag or plate reading of the same
+  trip all arrive five minutes or more after its passage closed.
 - A backlog is held in memory. One of 100,000 vehicles took 390 MB, and was cleared in 35 s.
 - If a lane's sensors all give the same time, every vehicle is a candidate for every count. A backlog
   of 1,000 such vehicles made 78 MB of reviews, and that grows with the square.
