@@ -114,13 +114,17 @@ spec fn Correlator.copies_open(self, id: ReadingId) -> Int {
 }
 
 // The readings are the axle count that's charged for, and tags or camera readings of the plate
-// that's charged, all in the count's lane and within the tolerance of it. One of those is sure.
+// that's charged, all in the count's lane and within the tolerance of it. One of those is sure, and
+// any tag is the one that's charged.
 spec fn justifies(readings: [Reading], charge: Charge, tolerance: Duration) -> Bool {
   (any count in readings {
     count.axles() == charge.axles and every one in readings {
       one == count or (one.plate() == charge.plate and is_near(one, count, tolerance))
     }
-  }) and any one in readings { one.tag() is not none or (one.confidence() else 0) >= 90 }
+  })
+    and any one in readings { one.tag() is not none or (one.confidence() else 0) >= 90 }
+    and (charge.tag is none or any one in readings { one.tag() == charge.tag })
+    and every one in readings { one.tag() is none or one.tag() == charge.tag }
 }
 
 spec fn Correlator.has_waited(self, one: Reading, time: Duration) -> Bool {

@@ -86,14 +86,8 @@ fn State.run_round(edit self, setup: Setup, file: Path) {
     }
   }
 
-  has_news = @follower.read_new(setup.streams, line => take_in(edit @correlator, line))
+  has_news = read_streams(edit @follower, setup.streams, edit @correlator)
   receipts = Dispatch.collect_receipts()
-
-  // Taking readings in has closed none.
-  prove every id: ReadingId {
-    @correlator.has_closed(id) == (old @correlator).has_closed(id)
-  }
-
   to_send = @advance(setup.rules, receipts)
   if has_news or not receipts.is_empty() or not to_send.is_empty() {
     save_and_send(file, self, to_send)
@@ -119,6 +113,13 @@ fn State.advance(edit self, rules: Rules, receipts: Map<Text, Receipt>) -> List<
   }
 
   @outbox.update(closed, receipts)
+}
+
+// Returns true if there were any new lines.
+fn read_streams(edit from: Follower, folder: Path, edit into: Correlator) -> Bool {
+  claim every id: ReadingId { into.has_closed(id) == (old into).has_closed(id) }
+
+  from.read_new(folder, line => take_in(edit into, line))
 }
 
 // A line that can't be used is logged, and stays in its file for the operator.
