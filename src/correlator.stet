@@ -289,7 +289,7 @@ fn Correlator.close_if_due(edit self, group: Group, lagging: Set<Text>, rules: R
   readings = @close(group.readings)
 
   // The readings that have waited are all among those that were open.
-  prove (old self).may_close(readings, outcome, rules) by { cases outcome is :bill(_) }
+  prove (old self).may_close(readings, outcome, rules)
   Passage(rules.gantry, readings, outcome)
 }
 

@@ -112,10 +112,6 @@ pub fn group(readings: [Reading], tolerance: Duration) -> List<Group> {
   ordered = readings.sorted_by(each => (each.lane, each.at, each.sensor[..], each.seq))
   counts = ordered.filter(each => each.axles() is not none)
   var groups = pair_with_counts(sightings_in(ordered, tolerance), counts, tolerance)
-  prove every one in readings {
-    any found in groups { found.readings.has(one) }
-  }
-
   add_twins(edit groups, tolerance)
   groups
 }

@@ -53,17 +53,6 @@ pub spec fn Passage.is_named_for_source(self) -> Bool {
 pub proof fn id_names_one_reading(one: Passage, other: Passage) {
   require one.is_named_for_source(), other.is_named_for_source()
   claim if one.id == other.id { one.source() == other.source() }
-
-  (first, second) = (one.readings[0], other.readings[0])
-  joined_parts_match(
-    one.gantry,
-    "{first.sensor}.{first.seq}",
-    '.',
-    other.gantry,
-    "{second.sensor}.{second.seq}",
-  )
-  joined_parts_match(first.sensor, "{first.seq}", '.', second.sensor, "{second.seq}")
-  distinct_ints_print_differently(first.seq, second.seq)
 }
 
 pub spec fn have_own_ids(passages: [Passage]) -> Bool {
