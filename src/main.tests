@@ -156,6 +156,18 @@ test "with --settle as long as --window, that holds however the readings are num
   })
 }
 
+test "a car isn't billed for the lorry ahead when its own count is late, and leaves no gap" {
+  at_gantry(() => {
+    process = start_command(arguments)
+    report([axles(1, -350, count: 5), tag(1, 0, "CAR"), plate(1, 20, "CAR")])
+    wait(3s)
+    report([axles(2, 0)])
+    wait(35s)
+    expect billed() == "" and reviewed() == "ambiguous a1, ambiguous a2, ambiguous t1+p1"
+    stop(process)
+  })
+}
+
 test "--tolerance sets how far a count can be from its vehicle" {
   at_gantry(() => {
     report([tag(1, 0, "A"), axles(1, 100), tag(2, 5000, "B"), axles(2, 5101)])
