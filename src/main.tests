@@ -15,6 +15,7 @@ shared type FakeServices {
   bodies: Map<(Text, Text), Text> = Map(),
   owners: Map<Text, Text> = Map(),
   billed: List<Text> = [],
+  charges: List<(Text, Text)> = [],  // each bill's plate and axles
   reviewed: List<Text> = [],
 }
 
@@ -39,6 +40,7 @@ FakeServices is Peers {
     if is_bill {
       expect not @bodies.has(("review", key))
       @billed.push(names(readings))
+      @charges.push((request.text_at("plate"), request.text_at("axles")))
     } else {
       @reviewed.push("{request.text_at("reason")} {names(readings)}")
     }
@@ -165,6 +167,48 @@ test "a car isn't billed for the lorry ahead when its own count is late, and lea
     wait(35s)
     expect billed() == "" and reviewed() == "ambiguous a1, ambiguous a2, ambiguous t1+p1"
     stop(process)
+  })
+}
+
+type Choice = Int where 0 <= it < 3
+
+// The count and the other two readings each have a delay.
+data Tailgater { headway: Choice, count_delay: Choice, plate_delay: Choice }
+
+test "with no options, readings that come within the window never give a bill the wrong axles" (
+  traffic: [Tailgater; 4],
+  numbers_as_sent: Bool,
+) {
+  set_time_limit(120s)
+
+  // Vehicle n has the plate "Vn" and n axles. An arrival is its delay and its reading.
+  delays = [0s, 3s, 25s]
+  var arrivals = List<(Duration, Reading)>(), ms = 0
+  for index, one in traffic {
+    n = index + 1
+    ms += [350, 450, 2000][one.headway]
+    arrivals.push((delays[one.count_delay], axles(n, ms, count: n)))
+    arrivals.push((delays[one.plate_delay], tag(n, ms, "V{n}")))
+    arrivals.push((delays[one.plate_delay], plate(n, ms, "V{n}")))
+  }
+
+  at_gantry(() => {
+    process = start_command(arguments)
+    var now = 0s, sent = Map<Text, Int>()
+    for (delay, one) in arrivals.sorted_by(arrival => arrival.0) {
+      wait(delay - now)
+      now = delay
+      sent.increment(one.sensor)
+      report([if numbers_as_sent { Reading { ..one, seq: sent[one.sensor] } } else { one }])
+    }
+
+    wait(32s)
+    stop(process)
+    expect Peers.owners.size == arrivals.size
+    for (number, count) in Peers.charges { expect number == "V{count}" }
+
+    // A count that's 450 ms away doesn't fit, so then there's no doubt about any of them.
+    if traffic.all(one => one.headway > 0) { expect Peers.charges.size == traffic.size }
   })
 }
 
