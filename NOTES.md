@@ -11,9 +11,9 @@
 - **Should readings that are over five minutes late be billed?** For now they are, so that a lane's
   backlog doesn't all go to review after an outage. But the earlier bills are forgotten by then, so
   rule 2 can break if two lanes saw one vehicle, and one of them reports that late.
-- **Is a bill in 2 s worth a rare wrong axle count?** Settling early can break rule 3 if readings are
-  late and leave no gap in the numbers (see Limits in README.md). `--settle 30s` prevents that. The
-  default is still 2 s.
+- **Is it all right that a bill takes 30 s?** The spec sets no time, so every bill waits out its
+  window. `--settle 2s` is quicker, but can break rule 3 if readings are late and leave no gap in the
+  numbers (see Limits in README.md).
 
 ## Rules that must always hold
 1. Every reading ends up in exactly one passage, even if it comes late or twice.

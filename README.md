@@ -31,10 +31,9 @@ Tags and camera readings that name one plate, in one lane at one moment, are one
 count fits that vehicle if it's within `--tolerance` (400 ms) of all of them. Where several fit, being
 nearer settles nothing. They're paired only if there's exactly one way to give each vehicle a count.
 
-A clear passage with all three readings is billed `--settle` (2 s) after the last of them arrived,
-unless a gap in one of its sensors' numbers shows that a reading is still on its way. Any other waits
-for more evidence until `--window` (30 s) has passed since its first reading arrived. Then it's billed
-if it has an axle count, and a tag or a plate with a confidence of 90 or more. Otherwise it's reviewed:
+A passage waits for more evidence until `--window` (30 s) has passed since its first reading arrived.
+Then it's billed if it's clear, and has an axle count, and a tag or a plate with a confidence of 90 or
+more. Otherwise it's reviewed:
 
 | Reason | Meaning |
 |-|-|
@@ -46,6 +45,10 @@ if it has an axle count, and a tag or a plate with a confidence of 90 or more. O
 | `two_tags` | The vehicle showed two different tags. |
 | `unsure_plate` | There's no tag, and the camera wasn't confident. |
 | `refused` | Billing won't charge it. |
+
+With `--settle 2s`, a clear passage with all three readings is billed 2 s after the last of them
+arrived, unless a gap in one of its sensors' numbers shows that a reading is still on its way. That's
+only safe if no reading is ever later than that (see Limits), so it's off by default.
 
 ## The services
 Each call is a JSON `POST` with a bearer token, and has the passage's `id` as its `Idempotency-Key`.
@@ -77,7 +80,7 @@ Proved:
   and they couldn't swap. However else a vehicle and its rivals could all be paired, it would get the
   same count. This is about the readings that are known when each passage closes.
 - **Waiting (3).** Nothing closes until its first reading has waited out the window, except a bill with
-  a tag, a plate and a count that have each waited for `--settle`.
+  a tag, a plate and a count that have each waited for `--settle`, or for the window without it.
 - **One vehicle in each passage (4).** It has one lane, at most one plate and at most one axle count.
   A bill has the count that it charges for, and the rest of its readings name the plate that it
   charges, within the tolerance of that count. One of them is a tag or a confident camera reading, and
@@ -103,10 +106,9 @@ Only tested:
 - Among tailgaters, if one's axle count is lost and so are another's tag and plate, the rest looks
   like one vehicle fewer, and a bill can have its neighbor's axle count. That happened to 4 bills in
   300,000 made-up vehicles. Each still named a vehicle that had passed, once.
-- The same can happen if those readings are only late, and come after `--settle`, when no gap in the
-  numbers gives them away. There's none if a late reading is its sensor's newest, or if readings are
-  numbered as they're sent and not as they're made. A `--settle` as long as `--window` rules that out
-  for readings that come within the window, and makes every bill wait that long.
+- The same can happen if those readings come after the window. With `--settle`, it can happen if they
+  come after that, and no gap in the numbers gives them away. There's none if a late reading is its
+  sensor's newest, or if readings are numbered as they're sent and not as they're made.
 - A vehicle can be billed again if a second axle count and a second tag or plate reading of the same
   trip all arrive five minutes or more after its passage closed.
 - A backlog is held in memory. One of 100,000 vehicles took 390 MB, and was cleared in 35 s.

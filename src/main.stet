@@ -17,8 +17,8 @@ data Options {
   streams: cli.File,        // the folder of .jsonl files that the sensors add to
   state: cli.File,          // the folder to keep unfinished work in
   tolerance: Span = 400ms,  // how far a vehicle's tag or plate can be from its axle count
-  settle: Span = 2s,        // how long a complete, clear passage waits before it's billed
-  window: Span = 30s,       // how long any other reading waits for more evidence
+  window: Span = 30s,       // how long a passage waits for more evidence
+  settle: Span?,            // bill a complete, clear passage this soon, and risk a wrong count
 }
 
 Options is cli.Cli {
@@ -40,7 +40,10 @@ const grace = 30s
 
 fn main() -> u8 {
   options = cli.read<Options>("gantry") catch e { return cli.report(e) }
-  Options { gantry, tolerance, settle, window, .. } = options
+  Options { gantry, tolerance, window, .. } = options
+
+  // A late reading may give no sign that it's coming, so only the whole window is safe.
+  settle = options.settle else window
   setup = worker.Setup {
     streams: options.streams.path(),
     state_folder: options.state.path(),

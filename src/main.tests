@@ -59,6 +59,7 @@ fn reviewed() -> Text { Peers.reviewed.sorted().join(", ") }
 // ## Running the worker
 
 const arguments = "--gantry m7 --streams in --state state"
+const early = "{arguments} --settle 2s"
 
 fn at_gantry(scene: fn()) {
   settings: [Str] = [
@@ -88,9 +89,20 @@ fn stop(process: HostProcess) {
 
 // ## Tests
 
-test "a clear passage is billed promptly, and a doubtful one is reviewed when its window closes" {
+test "a clear passage is billed when its window closes" {
   at_gantry(() => {
-    process = start_command(arguments)
+    report(vehicle(1, "A"))
+    process = start_command(each(arguments, "{arguments} --settle 1h"))
+    wait(29s)
+    expect billed() == ""
+    expect becomes_true(4s, () => billed() == "a1+p1+t1")
+    stop(process)
+  })
+}
+
+test "--settle bills a clear passage promptly, while a doubtful one waits for its window to close" {
+  at_gantry(() => {
+    process = start_command(early)
     report(vehicle(1, "A") + vehicle(1, "A") + [axles(2, 9000), tag(2, 9250, "B"), axles(3, 9500)])
     wait(4s)
     expect billed() == "a1+p1+t1"
@@ -123,12 +135,12 @@ test "a stop saves open readings, and their window doesn't run while the worker 
 test "with a long window, and across a restart, a tag in the next lane isn't billed again" {
   at_gantry(() => {
     report(vehicle(1, "A"))
-    first = start_command("{arguments} --window 310s")
+    first = start_command("{early} --window 310s")
     expect becomes_true(4s, () => billed() == "a1+p1+t1")
     stop(first)
 
     report([tag(2, 2000, "A", lane: 2), axles(2, 2000, lane: 2)])
-    second = start_command("{arguments} --window 310s")
+    second = start_command("{early} --window 310s")
     wait(305s)
     expect reviewed() == ""
     expect becomes_true(30s, () => reviewed() == "seen_twice a2+t2") and billed() == "a1+p1+t1"
@@ -138,7 +150,7 @@ test "with a long window, and across a restart, a tag in the next lane isn't bil
 
 test "a car whose own count straggles is billed for it, and not for the next lorry's" {
   at_gantry(() => {
-    process = start_command(arguments)
+    process = start_command(early)
     report([tag(1, 0, "CAR"), plate(1, 20, "CAR"), axles(2, 350, count: 5)])
     wait(10s)
     report([axles(1, 0), plate(2, 450, "LORRY")])
@@ -226,7 +238,7 @@ test "a line that can't be used is logged, and the rest are read" {
   at_gantry(() => {
     append("in/a.jsonl", "garbage")
     report(vehicle(1, "A") + [axles(1, 9000)])
-    process = start_command(arguments)
+    process = start_command(early)
     expect becomes_true(4s, () => billed() == "a1+p1+t1")
     stop(process)
     expect process.stderr().contains(`"a.jsonl", line 1: skipped, as it isn't a reading`)
@@ -267,7 +279,7 @@ test "billing's outage holds up no review, and its passages outlast a restart" {
   at_gantry(() => {
     set_peer("billing", each(:down, :stall, :status(503), :status(401)))
     report(vehicle(1, "A") + [axles(2, 9000)])
-    first = start_command(arguments)
+    first = start_command(early)
     wait(33s)
     expect reviewed() == "unidentified a2" and billed() == ""
     stop(first)
@@ -285,7 +297,7 @@ test "when billing charges but replies too late, the retries charge nothing more
     since = checkpoint()
     set_peer("billing", :slow(8s))
     report(vehicle(1, "A"))
-    process = start_command(arguments)
+    process = start_command(early)
     wait(20s)
     expect since.outgoing_calls("POST /bills").size >= 3 and billed() == "a1+p1+t1"
 
@@ -300,7 +312,7 @@ test "what was delivered isn't sent again after a restart, even if the streams a
   at_gantry(() => {
     since = checkpoint()
     report(vehicle(1, "A"))
-    first = start_command(arguments)
+    first = start_command(early)
     expect becomes_true(4s, () => billed() == "a1+p1+t1")
     wait(100ms)
     stop(first)
@@ -319,7 +331,7 @@ test "what was delivered isn't sent again after a restart, even if the streams a
 test "nothing is sent that couldn't be saved" {
   at_gantry(() => {
     report(vehicle(1, "A"))
-    process = start_command(arguments)
+    process = start_command(early)
     wait(1s)
     set_disk_fault(:full)
     expect process.wait_for_exit(5s) == 1 and billed() == ""
