@@ -49,3 +49,24 @@ test "every courier obeys Retry-After" {
   run_for(119s)
   expect Http.sent.size == 4
 }
+
+test "a passage that has just failed isn't sent again at once by an idle courier" {
+  Http.replies = [web.reply(500), web.reply(201)]
+  Dispatch.offer([bill(1)])
+  run_for(200ms)
+  expect Http.sent.size == 1
+}
+
+test "Retry-After holds back the idle couriers too" {
+  Http.replies = [web.reply(429, headers: [("retry-after", "120")])]
+  Dispatch.offer([bill(1)])
+  _ = tasks.all(
+    () => run_for(119s),
+    () => {
+      _ = tasks.sleep(10s)
+      Dispatch.offer([bill(2)])
+    },
+  )
+
+  expect Http.sent.size == 1
+}
