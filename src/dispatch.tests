@@ -70,3 +70,54 @@ test "Retry-After holds back the idle couriers too" {
 
   expect Http.sent.size == 1
 }
+
+const tick = 50ms
+
+// Makes the offers, and returns the time of each call, which may be up to a tick late.
+fn call_times(offers: [Duration], length: Duration) -> List<Duration> {
+  var times = List<Duration>()
+  _ = tasks.all(
+    () => for step in 0..length / tick {
+      for seq, time in offers {
+        if time == tick * step { Dispatch.offer([bill(seq)]) }
+      }
+
+      _ = tasks.sleep(tick)
+      times.grow_to(Http.sent.size, tick * (step + 1))
+    },
+    () => run_for(length),
+  )
+
+  times
+}
+
+type Second = Int where 0 <= it <= 8
+type Answer = taken | broken | silent | busy(Second)
+
+test "whatever a service answers, it gets the pauses that it's owed, and then every passage" (
+  offers: [Second; 6],
+  answers: [Answer; 6],
+) {
+  Http.replies = answers.map(answer => match answer {
+    :taken => web.reply(201)
+    :broken => web.reply(500)
+    :silent => :timed_out
+    :busy(seconds) => web.reply(429, headers: [("retry-after", "{seconds}")])
+  }) + List.filled(offers.size, web.reply(201))
+
+  times = call_times(offers.map(second => 1s * second), 1m)
+  keys = Http.sent.map(call => copy (call.header("idempotency-key") else panic("each has a key")))
+  for index, answer in answers {
+    for later in index + 1..times.size {
+      pause = times[later] - times[index] + tick
+      if keys[later] == keys[index] { expect answer is not :taken and pause >= 250ms }
+
+      // A call for another passage in the same tick may have been on its way already.
+      if answer is :busy(seconds) and (keys[later] == keys[index] or times[later] > times[index]) {
+        expect pause >= 1s * seconds
+      }
+    }
+  }
+
+  expect Dispatch.collect_receipts().size == offers.size
+}
