@@ -40,7 +40,8 @@
 - `--settle` runs from the arrival of a passage's last reading, but never past the end of its window.
 - A passage waits out its window, instead of settling, while one of its sensors has a gap in its
   numbers just before a reading that's still open. Sensors are taken to count from 1.
-- Each service gets at most four calls at once. The waits between retries grow from 0.5 s to 30 s, and
-  Retry-After is obeyed for up to ten minutes. Passages may arrive in any order.
+- Each service gets at most four calls at once. A failed call is tried again after 0.25 to 0.5 s, which
+  grows to at most 30 s while calls keep failing. Retry-After stops all new calls to that service, for
+  up to ten minutes, or until a restart. Passages may arrive in any order.
 - The worker won't start if its state file can't be decoded or contradicts itself, or if another
   worker is using the folder.

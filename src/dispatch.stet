@@ -11,13 +11,25 @@ const longest_delay = 30s
 
 const has_work = tasks.Notify.new()
 
-pub shared port Dispatch = Desk { offer, next, put_back, finish, collect_receipts }
+pub shared port Dispatch = Desk {
+  offer,
+  next,
+  put_back,
+  pause,
+  pause_left,
+  finish,
+  collect_receipts,
+}
 
 pub type Receipt = taken | refused
 pub type Service = billing | review
 
 // New passages go first, so that some that a service keeps failing on can't block the rest.
-type Tray { fresh: Deque<Passage> = Deque(), failed: Deque<Passage> = Deque() }
+type Tray {
+  fresh: Deque<Passage> = Deque(),
+  failed: Deque<Passage> = Deque(),
+  paused_until: MonotonicTime? = none,  // The service has asked for no calls before this.
+}
 
 // This is only in memory. Whatever has no receipt is offered again at the next start.
 pub type Desk {
@@ -55,6 +67,16 @@ pub fn Desk.put_back(edit self, take one: Passage) {
   has_work.wake_all()
 }
 
+pub fn Desk.pause(edit self, service: Service, until: MonotonicTime) {
+  edit tray = @tray(service)
+  tray.paused_until = max(tray.paused_until else until, until)
+}
+
+pub fn Desk.pause_left(self, service: Service, now: MonotonicTime) -> Duration? {
+  until = try @tray(service).paused_until
+  if until > now { until - now } else { none }
+}
+
 pub fn Desk.finish(edit self, id: Str, receipt: Receipt) { @receipts[id] = receipt }
 
 pub fn Desk.collect_receipts(edit self) -> Map<Text, Receipt> { replace(edit @receipts, Map()) }
@@ -77,6 +99,10 @@ fn run_courier(to: Services, service: Service) {
 
   var retries = backoff.Backoff.new(Int.max_value(), first_delay, longest_delay)
   while has_work.wait_for_item(() => Dispatch.next(service)) is :ok(one) {
+    while Dispatch.pause_left(service, Clock.monotonic()) is some(time) {
+      if tasks.sleep(time) is not :woke { return }
+    }
+
     match to.deliver(one) {
       :taken => {
         Dispatch.finish(one.id, :taken)
@@ -92,8 +118,11 @@ fn run_courier(to: Services, service: Service) {
       :unconfirmed(setback) => {
         if tasks.is_canceled() { return }
         Log.line("{one.id}: {service} didn't confirm, so it will be sent again: {setback.why}")
+        Dispatch.pause(service, Clock.monotonic() + setback.wait)
+
+        // It's kept during the wait, or an idle courier would send it again at once.
+        if not retries.wait() { return }
         Dispatch.put_back(one)
-        if not retries.wait(setback.wait) { return }
         continue
       }
     }

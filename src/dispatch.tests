@@ -1,3 +1,4 @@
+import sim
 import system { FakeLog }
 import web
 import ./passage { Charge }
@@ -98,6 +99,8 @@ test "whatever a service answers, it gets the pauses that it's owed, and then ev
   offers: [Second; 6],
   answers: [Answer; 6],
 ) {
+  // Replies take no time, so a call that's on its way when one comes is in the same tick.
+  sim.set_max_delay(0ms)
   Http.replies = answers.map(answer => match answer {
     :taken => web.reply(201)
     :broken => web.reply(500)
@@ -120,4 +123,25 @@ test "whatever a service answers, it gets the pauses that it's owed, and then ev
   }
 
   expect Dispatch.collect_receipts().size == offers.size
+}
+
+test "a passage that always fails holds up no other" {
+  Dispatch.offer([bill(1)])
+  _ = tasks.all(
+    () => run_for(5m + 1s),
+    () => {
+      _ = tasks.sleep(5m)
+      Http.replies = [web.reply(201)]
+      Dispatch.offer([bill(2)])
+    },
+  )
+
+  expect Dispatch.collect_receipts().keys() == ["m7.a.2"]
+}
+
+test "one service's Retry-After doesn't hold back the other" {
+  now = Clock.monotonic()
+  Dispatch.pause(:billing, now + 2m)
+  Dispatch.pause(:billing, now + 1s)
+  expect Dispatch.pause_left(:billing, now) == 2m and Dispatch.pause_left(:review, now) is none
 }
