@@ -45,6 +45,14 @@ test "a file that's replaced is read from its start, whatever its size" {
   expect follower.news() == "a.jsonl:1:{first}"
 }
 
+test "a new file is read from its start, even if it repeats the last line in the same place" {
+  var follower = Follower()
+  put("a.jsonl", "one\ntwo\n")
+  _ = follower.news()
+  put("a.jsonl", "six\ntwo\n")
+  expect follower.news() == "a.jsonl:1:six a.jsonl:2:two"
+}
+
 test "lines that were added just before a rotation are found under the new name" {
   var follower = Follower()
   put("a.jsonl", "one\n")
