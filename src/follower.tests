@@ -75,3 +75,32 @@ test "a missing folder is an error, and not a quiet road" {
   var follower = Follower()
   expect follower.news() fails io.Error { reason: :missing, .. }
 }
+
+type Word = Int where 0 <= it < 4
+
+// Lines of one length, of which there are few, so that a new file often looks like the old one.
+fn lines_of(words: [Word]) -> Text {
+  words.map(word => ["\n", "b\n", "c\n", "d\n"][word]).join("")
+}
+
+data Change { starts_again: Bool, words: [Word; 3], restarts: Bool }
+
+test "however a file is added to or replaced, no line in it is missed" (changes: List<Change>) {
+  var follower = Follower(), text = "", passed_on = Map<Size, Text>()
+  for change in changes {
+    had = text.lines().size
+    if change.starts_again { text.clear() }
+    text.add(lines_of(change.words))
+    put("a.jsonl", text)
+    if change.restarts {
+      follower = bytes.try_decode<Follower>(bytes.encode(follower)) else panic("it reads back")
+    }
+
+    _ = follower.read_new("in", line => {
+      expect change.starts_again or line.number > had
+      passed_on[line.number] = line.text.utf8_lossy()
+    })
+
+    for index, line in text.lines() { expect line.is_empty() or passed_on.get(index + 1) == line }
+  }
+}
