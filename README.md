@@ -111,6 +111,8 @@ Only tested:
   sensor's newest, or if readings are numbered as they're sent and not as they're made.
 - A vehicle can be billed again if a second axle count and a second tag or plate reading of the same
   trip all arrive five minutes or more after its passage closed.
+- A file is known by its name and the last 4 KB that were read from it. If it's edited further back,
+  or replaced by one with those bytes in the same place, rename it to have it read again.
 - A backlog is held in memory. One of 100,000 vehicles took 390 MB, and was cleared in 35 s.
 - If a lane's sensors all give the same time, every vehicle is a candidate for every count. A backlog
   of 1,000 such vehicles made 78 MB of reviews, and that grows with the square.

@@ -7,8 +7,12 @@ import io
 import streams
 import system
 
-// `last_line` is the line that ends at `offset`. If it's no longer there, this is another file.
-data Position { offset: Size = 0, line_number: Size = 0, last_line: List<u8> = [] }
+// This is a few dozen readings. One wouldn't do, since a new file may repeat it in the same place.
+const tail_bytes = 4096
+
+// `tail` is the bytes that end at `offset`. If they're no longer there, this is another file.
+data Position { offset: Size = 0, line_number: Size = 0, tail: List<u8> = [] }
+Position is Bytes { tail as "last_line" }
 
 pub type Follower { positions: Map<Text, Position> = Map() }
 pub Follower is Bytes
@@ -36,9 +40,7 @@ pub fn Follower.read_new(edit self, folder: Path, handle: fn(Line)) -> Bool {
 }
 
 fn Position.read_on(edit self, file: io.File, handle: fn(Size, [u8])) {
-  if file.read_exact(@offset - @last_line.size, @last_line.size) != @last_line {
-    self = Position {}
-  }
+  if file.read_exact(@offset - @tail.size, @tail.size) != @tail { self = Position {} }
 
   start = @offset
   lines_before = @line_number
@@ -46,15 +48,11 @@ fn Position.read_on(edit self, file: io.File, handle: fn(Size, [u8])) {
   while file.next_at(edit at) is some(piece) {
     var unread = piece
     while next_line(edit lines, edit unread) {
-      // A blank line would say too little about which file this is.
-      if lines.line().trim().is_empty() { continue }
-      self = Position {
-        offset: start + lines.at,
-        line_number: lines_before + lines.number,
-        last_line: lines.line_with_ending(),
-      }
-
-      handle(@line_number, lines.line())
+      @offset = start + lines.at
+      @line_number = lines_before + lines.number
+      @tail.extend(lines.line_with_ending())
+      if @tail.size > 2 * tail_bytes { @tail.remove_range(0, @tail.size - tail_bytes) }
+      if not lines.line().trim().is_empty() { handle(@line_number, lines.line()) }
     }
   }
 }

@@ -71,6 +71,27 @@ test "lines that cross the pieces of a long file are whole" {
   expect follower.news() == ""
 }
 
+test "only the end of a long file is kept, and that's enough to know another one by" {
+  var follower = Follower()
+  repeats = "x\n".repeat(2000)
+  put("a.jsonl", "{repeats.repeat(5)}one\n{repeats}")
+  _ = follower.news()
+  expect follower.news() == "" and bytes.encode(follower).size < 9000
+
+  put("a.jsonl", "{repeats.repeat(5)}six\n{repeats}")
+  expect follower.news().contains(":six")
+}
+
+test "a byte-order mark doesn't make a file look new each time" {
+  var follower = Follower()
+  put("a.jsonl", "\u{feff}one\n")
+  _ = follower.news()
+  put("a.jsonl", "\u{feff}one\n\u{feff}two\n")
+  _ = follower.news()
+  _ = follower.news()
+  expect follower.news() == ""
+}
+
 test "a missing folder is an error, and not a quiet road" {
   var follower = Follower()
   expect follower.news() fails io.Error { reason: :missing, .. }
