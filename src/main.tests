@@ -338,6 +338,26 @@ test "nothing is sent that couldn't be saved" {
   })
 }
 
+test "a stop while the worker is starting isn't an error" {
+  at_gantry(() => {
+    set_disk_fault(:slow(100ms))
+    process = start_command(arguments)
+    wait(50ms)
+    stop(process)
+  })
+}
+
+test "the last save can take more than five seconds" {
+  at_gantry(() => {
+    report([axles(1, 0)])
+    process = start_command(arguments)
+    wait(1s)
+    set_disk_fault(:slow(6s))
+    process.signal(:term)
+    expect process.wait_for_exit(30s) == 0
+  })
+}
+
 test "many passages at once get through two flaky services" {
   at_gantry(() => {
     set_peer("billing", :flaky(30))
