@@ -358,6 +358,30 @@ test "the last save can take more than five seconds" {
   })
 }
 
+type Tenths = Int where 0 <= it <= 100
+
+test "a stop at any moment, however slow the disk, exits with 0 and loses nothing" (
+  moment: Tenths,
+  sync_time: Choice,
+) {
+  set_time_limit(120s)
+  at_gantry(() => {
+    quick = "{arguments} --window 1s"
+    report(vehicle(1, "A") + [axles(2, 9000)])
+    set_disk_fault(:slow([10ms, 500ms, 6s][sync_time]))
+    first = start_command(quick)
+    wait(5ms + 100ms * moment)
+    first.signal(:term)
+    expect first.wait_for_exit(30s) == 0
+
+    set_disk_fault(:ok)
+    second = start_command(quick)
+    wait(3s)
+    stop(second)
+    expect billed() == "a1+p1+t1" and reviewed() == "unidentified a2"
+  })
+}
+
 test "many passages at once get through two flaky services" {
   at_gantry(() => {
     set_peer("billing", :flaky(30))
