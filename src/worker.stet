@@ -29,6 +29,13 @@ State is Bytes { is_saved = true }
 
 // Works until the task is canceled, and then saves what's unfinished.
 pub fn run(setup: Setup) {
+  // Only the start can be cut short, and until then the saved state is all that there is.
+  start_and_work(setup) catch io.Error { reason: :canceled, .. } {
+    Log.line("stopped while starting")
+  }
+}
+
+fn start_and_work(setup: Setup) {
   io.make_private_folders(setup.state_folder)
   _lock = io.lock("{setup.state_folder}/lock", 0s) catch io.Error { reason: :busy, .. } {
     fail error.other("another worker is using {setup.state_folder.display()}")
@@ -42,7 +49,7 @@ pub fn run(setup: Setup) {
     _ = tasks.all(() => state.correlate(setup, file), () => dispatch.run_couriers(setup.services))
 
     _ = state.outbox.update([], Dispatch.collect_receipts())
-    as_cleanup(() => save(file, state))
+    tasks.uncanceled(forever, () => save(file, state))  // main limits how long this can take.
   }
 
   open = state.correlator.open_count()
