@@ -93,6 +93,15 @@ fn State.run_round(edit self, setup: Setup, file: Path) {
     }
   }
 
+  // No reading is opened again, and no passage leaves the outbox unless a courier gave a receipt.
+  claim every id: ReadingId {
+    not (old @correlator).has_closed(id) or @correlator.has_closed(id)
+  }
+
+  claim every one in old @outbox.passages {
+    @outbox.passages.has(one) or any Dispatch.collect_receipts returned given { given.has(one.id) }
+  }
+
   has_news = read_streams(edit @follower, setup.streams, edit @correlator)
   receipts = Dispatch.collect_receipts()
   to_send = @advance(setup.rules, receipts)
@@ -111,6 +120,12 @@ fn State.advance(edit self, rules: Rules, receipts: Map<Text, Receipt>) -> List<
       any one in @outbox.passages { one.has_reading(id) and result.has(one) }
     }
   }
+
+  claim every id: ReadingId {
+    not (old @correlator).has_closed(id) or @correlator.has_closed(id)
+  }
+
+  claim every one in old @outbox.passages { @outbox.passages.has(one) or receipts.has(one.id) }
 
   closed = @correlator.close_due(rules)
   prove every one in closed {
@@ -147,7 +162,9 @@ fn save_and_send(file: Path, state: State, passages: [Passage]) {
   proved require have_own_ids(state.outbox.passages)
   proved require every one in passages { state.outbox.passages.has(one) }
   claim before Dispatch.offer(offered) {
-    offered == passages and last io.save(_, contents) returned _ and contents == bytes.encode(state)
+    offered == passages
+      and last io.save(file, contents) returned _
+      and contents == bytes.encode(state)
   }
 
   save(file, state)
