@@ -5,12 +5,22 @@
   this side can tell whether the passage was billed. The worker sends it again under the same key,
   perhaps days later, and relies on billing to give the same answer and not charge again.
 - **Can the real sensors number their readings?** The worker tells a repeat by the sensor's name and
-  the reading's number, so that it knows one however late it comes.
+  the reading's number, so that it knows one however late it comes. If a sensor restarts its count
+  under its old name, or two share a name, readings are dropped as repeats, which breaks rule 1, and
+  not all of them are logged. The alternative is to remember every reading's contents for a set time.
 - **May a vehicle be billed without all three readings?** The spec doesn't say. For now it may, once
   its window has closed, if it has an axle count and either a tag or a confident plate.
 - **Should readings that are over five minutes late be billed?** For now they are, so that a lane's
   backlog doesn't all go to review after an outage. But the earlier bills are forgotten by then, so
-  rule 2 can break if two lanes saw one vehicle, and one of them reports that late.
+  rule 2 can break if two lanes saw one vehicle, and one of them reports that late. The alternatives
+  are to review all such readings, or to have billing refuse a plate's second bill within 10 s.
+- **Should a number that never comes send nearby bills to review?** For now they're billed when their
+  window closes, though the lost reading may have been that vehicle's own count (rule 3). Reviewing
+  them would only help where a lost reading leaves a gap.
+- **May a review list just some of its candidates?** For now it lists all, so a backlog from a lane
+  whose clock is stuck can use up the memory, and stop every lane (see Limits in README.md).
+- **Does the state file need a checksum?** It has none, so damage that leaves it well formed, such as
+  a changed letter in a plate, is billed as it stands. Older builds couldn't read a file that had one.
 - **Is it all right that a bill takes 30 s?** The spec sets no time, so every bill waits out its
   window. `--settle 2s` is quicker, but can break rule 3 if readings are late and leave no gap in the
   numbers (see Limits in README.md).

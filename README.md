@@ -86,8 +86,9 @@ Proved:
   charges, within the tolerance of that count. One of them is a tag or a confident camera reading, and
   the tag that it charges is its only one. A group with one tag, a count and no doubts gets a bill.
 - **Nothing is given up (5, 6).** A passage is written to the state file before it's handed over for
-  sending. It only gets a receipt after a 2xx, or billing's 422. The outbox keeps every passage that
-  has no receipt, and turns a refused one into a review.
+  sending. A courier only gives it a receipt after a 2xx, or billing's 422. Each round keeps every
+  passage for which it collected no receipt, and the outbox turns a refused one into a review.
+  Carrying the receipts from the couriers to the outbox, and the last save at a stop, are only tested.
 
 Checked at run time: when the state file is read, it's tested for what those proofs rely on, such as
 that no id is used twice. One that fails is reported as damaged.
@@ -96,6 +97,7 @@ Only tested:
 - That clear vehicles are grouped and paired, and not sent to review needlessly. The pairing is
   compared with a model that tries every way.
 - Waiting for a gap in a sensor's numbers, and that bills have the right axles when readings straggle.
+  Without `--settle`, that's tested however they're numbered, if none is lost or later than the window.
 - Following the files, reading their lines, the plain spelling of plates, the options, keeping time,
   the candidates' scores, the calls' bodies, the retries, and carrying on after a stop.
 - That the parts together lose no reading and bill nothing twice. The whole program is run against
@@ -115,4 +117,5 @@ Only tested:
   or replaced by one with those bytes in the same place, rename it to have it read again.
 - A backlog is held in memory. One of 100,000 vehicles took 390 MB, and was cleared in 35 s.
 - If a lane's sensors all give the same time, every vehicle is a candidate for every count. A backlog
-  of 1,000 such vehicles made 78 MB of reviews, and that grows with the square.
+  of 1,000 such vehicles took 1.3 GB of memory, and 2,000 took 5.4 GB. That grows with the square, and
+  a restart meets the same backlog, so move that lane's lines out of the folder first.
