@@ -5,16 +5,17 @@ import server/scenarios {
   run_command, set_disk_fault, set_peer, start_command, wait, write_file,
 }
 import ./reading { Reading }
-import ./samples { axles, names, plate, tag }
+import ./samples { axles, car, names, plate, tag, year_9999 }
 
 // ## The fake services
 
 // `bodies` has each service's calls by their keys, and `owners` the passage that each reading is
-// in.
+// in, by its JSON.
 shared type FakeServices {
   bodies: Map<(Text, Text), Text> = Map(),
   owners: Map<Text, Text> = Map(),
   billed: List<Text> = [],
+  bill_ids: List<Text> = [],
   charges: List<(Text, Text)> = [],  // each bill's plate and axles
   reviewed: List<Text> = [],
 }
@@ -29,17 +30,18 @@ FakeServices is Peers {
 
     // No reading is in two passages, and a passage never changes.
     readings = json.decode<Received>(request.body).readings catch e { panic("{e}") }
-    for one in readings { expect @owners.get_or_insert(names([one]), key) == key }
+    for one in readings { expect @owners.get_or_insert(json.encode(one), key) == key }
     is_repeat = @bodies.has((request.peer, key))
     expect @bodies.get_or_insert((request.peer, key), request.body) == request.body
 
     // A passage only goes to both services if billing has refused it.
     if is_bill and request.text_at("plate") == "UNKNOWN" { return FakeResponse { status: 422 } }
     if is_repeat { return FakeResponse {} }
-    expect not @billed.has(names(readings))
+    expect not @bill_ids.has(key)
     if is_bill {
       expect not @bodies.has(("review", key))
       @billed.push(names(readings))
+      @bill_ids.push(key)
       @charges.push((request.text_at("plate"), request.text_at("axles")))
     } else {
       @reviewed.push("{request.text_at("reason")} {names(readings)}")
@@ -54,6 +56,7 @@ data Received is json.Json { readings: List<Reading> }
 with scenarios, Peers = FakeServices {}
 
 fn billed() -> Text { Peers.billed.sorted().join(", ") }
+fn plates() -> Text { Peers.charges.map(charge => charge.0).sorted().join(", ") }
 fn reviewed() -> Text { Peers.reviewed.sorted().join(", ") }
 
 // ## Running the worker
@@ -78,8 +81,11 @@ fn report(readings: [Reading]) {
   for one in readings { append("in/{one.sensor}.jsonl", json.encode(one)) }
 }
 
-fn vehicle(seq: Int, number: Str) -> List<Reading> {
-  [tag(seq, seq * 2000, number), plate(seq, seq * 2000, number), axles(seq, seq * 2000)]
+fn vehicle(seq: Int, number: Str) -> List<Reading> { car(seq, seq * 2000, number) }
+
+// Waits without skipping any of the worker's rounds, so that it has run for all of that time.
+fn run_for(time: Duration) {
+  for _ in 0..time / 5m { wait(5m) }
 }
 
 fn stop(process: HostProcess) {
@@ -270,6 +276,53 @@ test "a missing folder or a bad option is reported" {
     expect run_command("--gantry m7 --streams nowhere --state state").exit_code == 1
     expect run_command("{arguments} --window 0s").exit_code == 2
     expect run_command("--gantry m.7 --streams in --state state").exit_code == 2
+  })
+}
+
+// ## Sensors that use a number again
+
+test "a car is billed after its sensors reboot, and no line counts twice, however late" {
+  set_time_limit(120s)
+  at_gantry(() => {
+    misdated = each(List<Reading>(), car(2, year_9999, "Z"))
+    first = start_command(arguments)
+    report(car(1, 0, "A") + misdated)
+    wait(1m)
+    report(car(1, 60_000, "B"))
+    wait(1m)
+    expect plates() == if misdated.is_empty() { "A, B" } else { "A, B, Z" }
+    stop(first)
+
+    since = checkpoint()
+    second = start_command(arguments)
+    run_for(2h)
+    report(car(1, 0, "A") + misdated + car(1, 60_000, "B"))
+    wait(1m)
+    expect since.outgoing_calls("POST").is_empty()
+
+    report(car(1, 7_400_000, "C") + car(2, 7_420_000, "D"))
+    wait(1m)
+    expect plates().starts_with("A, B, C, D") and reviewed() == ""
+    stop(second)
+  })
+}
+
+test "two lanes whose sensors share names are both billed, under ids that don't need the state" {
+  at_gantry(() => {
+    report(car(1, 60_000, "A") + car(1, 0, "B", lane: 2))
+    first = start_command(arguments)
+    wait(35s)
+    expect plates() == "A, B" and reviewed() == ""
+    stop(first)
+
+    // The fake refuses a reading that comes under a second id.
+    since = checkpoint()
+    for name in ["a", "p", "t"] { write_file("in/{name}.jsonl", "") }
+    report(car(1, 0, "B", lane: 2) + car(1, 60_000, "A"))
+    second = start_command("--gantry m7 --streams in --state empty")
+    wait(35s)
+    expect since.outgoing_calls("POST /bills").size == 2 and plates() == "A, B"
+    stop(second)
   })
 }
 

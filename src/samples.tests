@@ -3,6 +3,8 @@
 import format
 import ./reading { AxleRead, Detail, PlateRead, Reading, TagRead }
 
+pub const year_9999 = 251_580_000_000_000
+
 fn sample(sensor: Str, seq: Int, ms: Int, lane: Int, detail: Detail) -> Reading {
   at = Moment.from_ms(1_803_891_600_000 + ms)  // From 2027-03-01 at 09:00.
   Reading { sensor, seq, lane, at, detail: format.Flat(detail) }
@@ -19,6 +21,11 @@ pub fn plate(seq: Int, ms: Int, number: Str, lane: Int = 1, confidence: Int = 99
 
 pub fn axles(seq: Int, ms: Int, lane: Int = 1, count: Int = 2) -> Reading {
   sample("a", seq, ms, lane, :axles(AxleRead { axles: count }))
+}
+
+// A whole car, as all three sensors see it at one time.
+pub fn car(seq: Int, ms: Int, number: Str, lane: Int = 1) -> List<Reading> {
+  [tag(seq, ms, number, lane), plate(seq, ms, number, lane, confidence: 97), axles(seq, ms, lane)]
 }
 
 pub fn names(readings: [Reading]) -> Text { readings.map(one => "{one.sensor}{one.seq}").join("+") }
