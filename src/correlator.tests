@@ -1,4 +1,4 @@
-import ./samples { Drawn, axles, names, plate, tag }
+import ./samples { Drawn, axles, names, plate, tag, year_9999 }
 
 const rules = Rules { gantry: "m7", tolerance: 400ms, settle: 2s, window: 30s }
 
@@ -10,6 +10,10 @@ fn after(readings: [Reading]) -> Correlator {
 
 fn Correlator.take_in(edit self, readings: [Reading]) {
   for one in readings { expect @accept(one) is :new }
+}
+
+fn Correlator.restart(edit self) {
+  self = bytes.try_decode<Correlator>(bytes.encode(self)) else panic("it reads back")
 }
 
 // Lets time pass, and describes the passages that close.
@@ -146,9 +150,7 @@ test "each reading is in one passage, each passage is one vehicle, and no plate 
     arrived_at.push(now)
     gantry.take_in([sent[seq]])
     if step.repeats_earlier { expect gantry.accept(sent[seq / 2]) is :repeat }
-    if step.restarts {
-      gantry = bytes.try_decode<Correlator>(bytes.encode(gantry)) else panic("it reads back")
-    }
+    if step.restarts { gantry.restart() }
 
     now += pause_unit * step.pause
     gantry.pass_time(pause_unit * step.pause)
@@ -272,4 +274,56 @@ test "when readings straggle but none is lost, each bill has its own vehicle's a
     has_room = times.count(other => (other - ms).abs() <= 800) == 1
     if has_room { expect billed.has("V{n}") }
   }
+}
+
+// ## Sensors that use a number again
+
+type Mishap = nothing | reboot | wrong_date | late_line | replay | restart
+data Event { drawn: Drawn, pause: Choice, mishap: Mishap }
+
+test "however sensors reboot or share a name, each different line is in exactly one passage" (
+  events: List<Event>,
+  has_one_name: Bool,
+) {
+  var gantry = Correlator(), lines = List<Reading>(), passages = List<Passage>()
+  var now = 0s, counts = Map<(Int, Bool), Int>()
+  for event in events {
+    source = (Int(event.drawn.kind), event.drawn.is_left)
+    if event.mishap is :reboot { counts[source] = 0 }
+    counts.increment(source)
+    var line = event.drawn.reading(counts[source])
+    if has_one_name { line.sensor = "all" }
+    line.at += now
+    match event.mishap {
+      :wrong_date => line.at += [5m, 90m, 5h, 24h * 30, year_9999 * 1ms][event.pause]
+      :late_line => line.at -= 20m
+      :replay => for earlier in lines { _ = gantry.accept(earlier) }
+      :restart => gantry.restart()
+      :nothing | :reboot => {}
+    }
+
+    _ = gantry.accept(line)
+    if not lines.any(earlier => is_repeat(line, earlier)) { lines.push(line) }
+
+    pause = [0s, 1m, 25m, 2h, 24h * 21][event.pause]
+    for part in [min(pause, 30s), pause - min(pause, 30s)] {
+      gantry.pass_time(part)
+      passages.append(gantry.close_due(rules))
+    }
+
+    now += pause
+  }
+
+  gantry.pass_time(rules.window)
+  passages.append(gantry.close_due(rules))
+  placed = passages.flat_map(one => one.readings)
+  expect placed.size == lines.size and lines.all(line => placed.has(line))
+  expect Set.of(passages.map(one => one.id)).size == passages.size
+}
+
+fn is_repeat(line: Reading, earlier: Reading) -> Bool {
+  (line.sensor, line.seq, line.lane, line.at)
+      == (earlier.sensor, earlier.seq, earlier.lane, earlier.at)
+    and (line.tag() is none) == (earlier.tag() is none)
+    and (line.axles() is none) == (earlier.axles() is none)
 }
