@@ -4,10 +4,6 @@
 - **Will the real billing service keep idempotency keys for good?** When a reply is lost, nothing on
   this side can tell whether the passage was billed. The worker sends it again under the same key,
   perhaps days later, and relies on billing to give the same answer and not charge again.
-- **Can the real sensors number their readings?** The worker tells a repeat by the sensor's name and
-  the reading's number, so that it knows one however late it comes. If a sensor restarts its count
-  under its old name, or two share a name, readings are dropped as repeats, which breaks rule 1, and
-  not all of them are logged. The alternative is to remember every reading's contents for a set time.
 - **May a vehicle be billed without all three readings?** The spec doesn't say. For now it may, once
   its window has closed, if it has an axle count and either a tag or a confident plate.
 - **Should readings that are over five minutes late be billed?** For now they are, so that a lane's
@@ -26,7 +22,7 @@
   numbers (see Limits in README.md).
 
 ## Rules that must always hold
-1. Every reading ends up in exactly one passage, even if it comes late or twice.
+1. Every reading ends up in exactly one passage, even if it comes late or twice, or its sensor reboots.
 2. Nobody is charged twice for one passage, whatever is retried or restarted.
 3. Nobody is charged on a guess. A reading that could fit either of two vehicles waits for more
    evidence, and if none comes it goes to review with the candidates.
@@ -37,19 +33,19 @@
 ## Other rules
 - A line that isn't a valid reading is logged with its file and number, and skipped. A line isn't
   read until it has its newline.
-- A reading whose sensor has used its `seq` before is dropped as a repeat. If it's newer than all that
-  the sensor has sent, it can't be one, so that's logged.
 - Names of sensors and gantries are 1 to 64 letters, digits, hyphens or underscores.
 - Plates are compared and billed without spaces or hyphens, and with a to z in capitals.
 - A tag and a camera that name different plates are taken for two vehicles, so both are reviewed.
 - Each side of an unresolved match is a passage of its own, and lists the others as candidates.
-- A passage's id is the gantry, sensor and `seq` of its axle count, or else of its earliest reading.
+- A passage's id is the gantry, and then the sensor, `seq`, kind, lane and time (in microseconds since
+  1970) of its axle count, or else of its earliest reading, with dots between them.
 - Windows only run while the worker does, and don't depend on the sensors' clocks.
 - A reading that arrives within five minutes of a passage's closing is matched against that passage's
   readings, however long its own window is. A later one may be judged without them.
 - `--settle` runs from the arrival of a passage's last reading, but never past the end of its window.
 - A passage waits out its window, instead of settling, while one of its sensors has a gap in its
-  numbers just before a reading that's still open. Sensors are taken to count from 1.
+  numbers just before a reading that's still open. Sensors are taken to count from 1, and to have
+  started again when a new reading has a number that they've used.
 - Each service gets at most four calls at once. A failed call is tried again after 0.25 to 0.5 s, which
   grows to at most 30 s while calls keep failing. Retry-After stops all new calls to that service, for
   up to ten minutes, or until a restart. Passages may arrive in any order.

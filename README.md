@@ -22,9 +22,10 @@ The worker follows every `.jsonl` file in the `--streams` folder. Each line is o
     {"kind":"plate","sensor":"camera","seq":1,"lane":1,"at":"2027-03-01T09:00:00.090Z","plate":"AB123","confidence":97}
     {"kind":"axles","sensor":"road","seq":1,"lane":1,"at":"2027-03-01T09:00:00.050Z","axles":2}
 
-A tag carries the plate that it's registered to. Each sensor counts its readings in `seq`, which is
-how repeats are known, so **a sensor that restarts its count has to take a new name.** To rotate a
-file, give it another name that ends in `.jsonl`, and delete it once the worker has read it.
+A tag carries the plate that it's registered to. Each sensor counts its readings in `seq`. A line is
+a repeat, and is dropped, if an earlier one had the same sensor, `seq`, kind, lane and time. So a
+sensor may reboot and count again, or share its name (see Limits). To rotate a file, give it another
+name that ends in `.jsonl`, and delete it once the worker has read it.
 
 ## How readings are matched
 Tags and camera readings that name one plate, in one lane at one moment, are one vehicle. An axle
@@ -67,8 +68,8 @@ The numbers are those of the rules in NOTES.md. The proofs are about calls that 
 rule out a panic. They count time as the worker reports it, and compare plates in their plain spelling.
 
 Proved:
-- **One passage for each reading (1).** A sensor's reading number is taken in the first time that it
-  comes, and never again. Each open reading either stays open or goes into exactly one passage, which
+- **One passage for each reading (1).** A reading is never taken in twice, and taking one in doesn't
+  make any other a repeat. Each open reading either stays open or goes into exactly one passage, which
   goes into the outbox. No round of closing leaves a reading open past its window.
 - **One bill for each trip (2).** A bill holds every remembered reading that names its plate or tag
   within 10 s, in any lane, so there's no bill if one of those has been sent on. A closed reading is
@@ -94,6 +95,7 @@ Checked at run time: when the state file is read, it's tested for what those pro
 that no id is used twice. One that fails is reported as damaged.
 
 Only tested:
+- That forgetting readings makes no new one look like a repeat, except as Limits says.
 - That clear vehicles are grouped and paired, and not sent to review needlessly. The pairing is
   compared with a model that tries every way.
 - Waiting for a gap in a sensor's numbers, and that bills have the right axles when readings straggle.
@@ -105,6 +107,12 @@ Only tested:
   test/traffic.py runs the built one on traffic whose truth is known, with lost and late readings.
 
 ## Limits
+- A reading is remembered for an hour of running. After that, the worker only keeps which numbers its
+  sensor used on that day (UTC), and the periods in which that sensor reported its kind in its lane,
+  where gaps of up to 30 minutes are filled in. **A line that fits both is dropped as a repeat,** and
+  the log says how many were. So a new reading is lost if its sensor's name has used its number on the
+  same day, and it's dated among readings that came over an hour before it. What's kept grows by a few
+  dozen bytes for each day of each sensor, each longer gap, and each number that never comes.
 - Among tailgaters, if one's axle count is lost and so are another's tag and plate, the rest looks
   like one vehicle fewer, and a bill can have its neighbor's axle count. That happened to 4 bills in
   300,000 made-up vehicles. Each still named a vehicle that had passed, once.
@@ -119,3 +127,10 @@ Only tested:
 - If a lane's sensors all give the same time, every vehicle is a candidate for every count. A backlog
   of 1,000 such vehicles took 1.3 GB of memory, and 2,000 took 5.4 GB. That grows with the square, and
   a restart meets the same backlog, so move that lane's lines out of the folder first.
+
+## Upgrading from short ids
+Earlier builds made ids such as `m7.road.1`. Their state is read, and its passages keep their ids, but
+they can't read it again afterwards.
+- They kept just each sensor's numbers and its newest time. A line with one of those numbers, dated no
+  later than that, is dropped as a repeat. If that time was far in the future, rename the sensor.
+- Don't read lines that they billed with an empty state folder, as those would be billed under new ids.

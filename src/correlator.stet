@@ -1,9 +1,12 @@
 // Holds readings until their passage can be closed. It uses no ports, and is told when time passes.
+part upgrade
+
 import bytes { Bytes }
 import ./matching { Group, has_whole_trip, is_near, is_one_vehicle }
 import ./number_set { NumberSet }
 import ./passage { Charge, Outcome, Passage }
 import ./reading { Name, Reading, ReadingId }
+import ./seen { Arrival, OldSensor, Seen }
 
 pub data Rules {
   gantry: Name,
@@ -19,35 +22,32 @@ pub type Span = Duration where it > 0s, "must be more than zero"
 const memory = 5m
 
 data Held { reading: Reading, since: Duration }
-data Sensor { numbers: NumberSet, latest: Moment }
 
 pub type Correlator {
   // Windows run on the time that the worker has been running. So they aren't used up while it's
   // stopped, and a sensor's wrong clock can't hold one open.
   elapsed: Duration = 0s,
-  sensors: Map<Text, Sensor> = Map(),
+  seen: Seen = Seen(),
+  numbers: Map<Text, NumberSet> = Map(),  // each sensor's, since it last started counting
   open: Map<ReadingId, Held> = Map(),
   closed: List<Held> = [],
 }
   claim every id, held in @open { held.reading.id() == id }
   // All that it holds is known as a repeat if it comes again, and nothing is both open and closed.
-  claim every id, _ in @open { is_recorded(@sensors, id) }
+  claim every id, _ in @open { @seen.has(id) }
   claim every held in @closed {
-    is_recorded(@sensors, held.reading.id()) and not @open.has(held.reading.id())
+    @seen.has(held.reading.id()) and not @open.has(held.reading.id())
   }
 
-pub Correlator is Bytes
-
-// `reused_number` is a number that was seen before, on a reading too recent to be a repeat.
-pub type Arrival = new | repeat | reused_number
-
-spec fn is_recorded(sensors: Map<Text, Sensor>, id: ReadingId) -> Bool {
-  sensors.get(id.sensor) is some(sensor) and sensor.numbers.has(id.seq)
+pub Correlator is Bytes {
+  version = 2
+  fn upgrade(take old: CorrelatorV1) -> Correlator { old.upgraded() }
 }
 
-spec fn Correlator.has_seen(self, id: ReadingId) -> Bool { is_recorded(@sensors, id) }
+spec fn Correlator.has_seen(self, id: ReadingId) -> Bool { @seen.has(id) }
 
-// This reading has gone into a passage. Once that's true, it stays true.
+// This reading has gone into a passage, or can't be told from one that has. Once that's true, it
+// stays true.
 pub spec fn Correlator.has_closed(self, id: ReadingId) -> Bool {
   @has_seen(id) and not @open.has(id)
 }
@@ -74,20 +74,22 @@ pub fn Correlator.accept(edit self, take arrived: Reading) -> Arrival {
   claim @closed == old @closed and @elapsed == old @elapsed
   claim every id: ReadingId { @has_closed(id) == (old self).has_closed(id) }
 
-  first = Sensor { numbers: NumberSet.new(), latest: arrived.at }
-  edit sensor = @sensors.get_or_insert(arrived.sensor, first)
-  if not sensor.numbers.add(arrived.seq) {
-    return if arrived.at > sensor.latest { :reused_number } else { :repeat }
-  }
-
-  sensor.latest = max(sensor.latest, arrived.at)
   id = arrived.id()
+  arrival = @seen.add(id, @elapsed)
+  if arrival is not :new { return arrival }
+
+  // After a reboot, the numbers of the last count would hide the gaps in this one.
+  edit numbers = @numbers.get_or_insert(id.sensor, NumberSet())
+  if numbers.has(id.seq) { numbers = NumberSet() }
+  _ = numbers.add(id.seq)
+
   @open[id] = Held { reading: arrived, since: @elapsed }
   :new
 }
 
 pub fn Correlator.pass_time(edit self, time: Duration) {
-  claim identical(@open, old @open) and identical(@sensors, old @sensors)
+  claim identical(@open, old @open)
+  claim every id: ReadingId { not (old self).has_seen(id) or @has_seen(id) }
   claim @elapsed == old @elapsed + time
 
   // A closed reading is kept for five minutes, and then while any that came in that time is open.
@@ -103,6 +105,7 @@ pub fn Correlator.pass_time(edit self, time: Duration) {
   var earliest_arrival = @elapsed
   for _, held in @open { earliest_arrival = min(earliest_arrival, held.since) }
   @closed.retain(held => earliest_arrival - held.since < memory)
+  @seen.forget_old(@elapsed)
 }
 
 spec fn copies_in(readings: [Reading], id: ReadingId) -> Int {
@@ -200,7 +203,7 @@ pub fn Correlator.close_due(edit self, rules: Rules) -> List<Passage> {
   claim every one in result { (old self).may_close(one.readings, one.outcome, rules) }
   claim every _, held in @open { @elapsed - held.since < rules.window }
 
-  claim identical(@sensors, old @sensors) and @elapsed == old @elapsed
+  claim identical(@seen, old @seen) and @elapsed == old @elapsed
 
   if @open.is_empty() { return [] }
 
@@ -335,7 +338,7 @@ fn Correlator.outcome_if_due(self, group: Group, lagging: Set<Text>, rules: Rule
 fn Correlator.lagging_sensors(self) -> Set<Text> {
   var lagging = Set<Text>()
   for id, _ in @open {
-    if id.seq > 1 and not @sensors[id.sensor].numbers.has(id.seq - 1) { lagging.add(id.sensor) }
+    if id.seq > 1 and not @numbers[id.sensor].has(id.seq - 1) { lagging.add(id.sensor) }
   }
 
   lagging

@@ -1,4 +1,4 @@
-import ./samples { Drawn, axles, names, plate, tag, year_9999 }
+import ./samples { Drawn, axles, car, names, plate, tag, year_9999 }
 
 const rules = Rules { gantry: "m7", tolerance: 400ms, settle: 2s, window: 30s }
 
@@ -120,13 +120,13 @@ test "closed readings are forgotten even if some reading is always open" {
   }
 }
 
-test "a repeat is dropped however late it is, and a reused number is noticed" {
+test "a repeat is dropped however late it is, and a reused number is a new reading" {
   var gantry = after([tag(1, 0, "A"), axles(1, 0)])
   expect gantry.accept(axles(1, 0)) is :repeat
   expect gantry.wait(30s) == "bill a1+t1"
   expect gantry.wait(24h * 365) == ""
-  expect gantry.accept(axles(1, 0)) is :repeat and gantry.accept(axles(1, 9000)) is :reused_number
-  expect gantry.open_count() == 0
+  expect gantry.accept(axles(1, 0)) is :presumed_repeat and gantry.open_count() == 0
+  expect gantry.accept(axles(1, 9000)) is :new
 }
 
 test "a reading dated far in the future doesn't wait for that day, or hurry the others" {
@@ -149,7 +149,11 @@ test "each reading is in one passage, each passage is one vehicle, and no plate 
     sent.push(step.drawn.reading(seq))
     arrived_at.push(now)
     gantry.take_in([sent[seq]])
-    if step.repeats_earlier { expect gantry.accept(sent[seq / 2]) is :repeat }
+    if step.repeats_earlier {
+      is_recent = now - arrived_at[seq / 2] < 1h
+      expect gantry.accept(sent[seq / 2]) == if is_recent { :repeat } else { :presumed_repeat }
+    }
+
     if step.restarts { gantry.restart() }
 
     now += pause_unit * step.pause
@@ -202,6 +206,13 @@ test "nor for those of the lorry ahead, while that one's plate is on the way" {
 test "a gap after a vehicle's own readings can change its count too" {
   var gantry = after([axles(1, 0), plate(1, 400, "A"), plate(2, 250, "B"), tag(1, 250, "B")])
   gantry.take_in([axles(3, 700)])
+  expect gantry.wait(10s) == ""
+}
+
+test "a gap is waited for after a reboot too, though the last count had that number" {
+  var gantry = after(car(1, -60_000, "A") + car(2, -50_000, "B"))
+  expect gantry.wait(2s) == "bill a1+p1+t1, bill a2+p2+t2"
+  gantry.take_in([tag(1, 0, "CAR"), plate(1, 20, "CAR"), axles(2, 350, count: 5)])
   expect gantry.wait(10s) == ""
 }
 

@@ -26,8 +26,8 @@ test "a passage is sent until it's answered, with the same key, and then has a r
   Http.replies = [web.reply(500), :timed_out, web.reply(201)]
   Dispatch.offer([bill(1)])
   run_for(5m)
-  expect Http.sent.size == 3 and Http.sent.all(call => call.header("idempotency-key") == "m7.a.1")
-  expect Dispatch.collect_receipts() == Map.of_pairs([("m7.a.1", :taken)])
+  expect Http.sent.size == 3 and Http.sent.all(call => call.header("idempotency-key") == bill(1).id)
+  expect Dispatch.collect_receipts() == Map.of_pairs([(bill(1).id, :taken)])
   expect Dispatch.collect_receipts().is_empty()
 }
 
@@ -35,7 +35,7 @@ test "a refusal is final" {
   Http.replies = [web.reply(422)]
   Dispatch.offer([bill(1)])
   run_for(5m)
-  expect Http.sent.size == 1 and Dispatch.collect_receipts().get("m7.a.1") == :refused
+  expect Http.sent.size == 1 and Dispatch.collect_receipts().get(bill(1).id) == :refused
 }
 
 test "a service that keeps failing is called a few times a minute, however many are waiting" {
@@ -136,7 +136,7 @@ test "a passage that always fails holds up no other" {
     },
   )
 
-  expect Dispatch.collect_receipts().keys() == ["m7.a.2"]
+  expect Dispatch.collect_receipts().keys() == [bill(2).id]
 }
 
 test "one service's Retry-After doesn't hold back the other" {

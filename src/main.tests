@@ -243,12 +243,11 @@ test "--tolerance sets how far a count can be from its vehicle" {
 test "a line that can't be used is logged, and the rest are read" {
   at_gantry(() => {
     append("in/a.jsonl", "garbage")
-    report(vehicle(1, "A") + [axles(1, 9000)])
+    report(vehicle(1, "A"))
     process = start_command(early)
     expect becomes_true(4s, () => billed() == "a1+p1+t1")
     stop(process)
     expect process.stderr().contains(`"a.jsonl", line 1: skipped, as it isn't a reading`)
-    expect process.stderr().contains(`"a.jsonl", line 3: skipped, as its sensor has used that seq`)
   })
 }
 
@@ -304,6 +303,7 @@ test "a car is billed after its sensors reboot, and no line counts twice, howeve
     wait(1m)
     expect plates().starts_with("A, B, C, D") and reviewed() == ""
     stop(second)
+    expect second.stderr().contains("repeats of forgotten readings: {6 + misdated.size}\n")
   })
 }
 
@@ -323,6 +323,26 @@ test "two lanes whose sensors share names are both billed, under ids that don't 
     wait(35s)
     expect since.outgoing_calls("POST /bills").size == 2 and plates() == "A, B"
     stop(second)
+  })
+}
+
+// ## State that an older build saved
+
+// That build billed GONE (seq 1, an hour before the samples begin) and forgot it, and then billed
+// RECENT (2, at -104 s). It still had to send the bill for UNSENT (3, at -102 s), and a review of
+// a tag (5, at -200 s) that fits 21 counts. The readings of OPEN (4, at -100 s) were open.
+const version_1: [u8] = embed "version-1.state"
+
+test "after an upgrade, saved passages keep their ids, and old lines are still repeats" {
+  at_gantry(() => {
+    write_file("state/state", version_1)
+    report(car(1, -3600_000, "GONE") + car(2, -104_000, "RECENT") + car(4, -100_000, "OPEN"))
+    report(car(1, 0, "REBOOT"))
+    process = start_command(arguments)
+    wait(35s)
+    stop(process)
+    expect plates() == "OPEN, REBOOT, UNSENT" and reviewed() == "ambiguous t5"
+    expect Peers.bill_ids.has("m7.a.3") and Peers.bodies.has(("review", "m7.t.5"))
   })
 }
 

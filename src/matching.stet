@@ -109,7 +109,8 @@ pub fn group(readings: [Reading], tolerance: Duration) -> List<Group> {
     not found.twins.is_empty() or has_whole_trip(found.readings, readings)
   }
 
-  ordered = readings.sorted_by(each => (each.lane, each.at, each.sensor[..], each.seq))
+  ordered =
+    readings.sorted_by(each => (each.lane, each.at, each.sensor[..], each.seq, Int(each.kind())))
   counts = ordered.filter(each => each.axles() is not none)
   var groups = pair_with_counts(sightings_in(ordered, tolerance), counts, tolerance)
   add_twins(edit groups, tolerance)

@@ -9,7 +9,7 @@ test "a taken passage leaves, a refused one goes to review, and the rest stay" {
   var outbox = Outbox()
   expect outbox.update([bill(1), bill(2), bill(3)], Map()) == [bill(1), bill(2), bill(3)]
 
-  receipts: Map<Text, Receipt> = Map.of_pairs([("m7.a.1", :taken), ("m7.a.2", :refused)])
+  receipts: Map<Text, Receipt> = Map.of_pairs([(bill(1).id, :taken), (bill(2).id, :refused)])
   refused = Passage("m7", [axles(2, 0)], :review(Doubt { reason: :refused }))
   expect outbox.update([bill(4)], receipts) == [refused, bill(4)]
   expect outbox.passages == [bill(3), refused, bill(4)]

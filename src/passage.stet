@@ -36,7 +36,13 @@ pub fn Passage.new(gantry: Name, take readings: Readings, take outcome: Outcome)
     and result.readings == old readings
     and result.outcome == old outcome
 
-  Passage { id: "{gantry}.{readings[0].sensor}.{readings[0].seq}", gantry, readings, outcome }
+  ReadingId { sensor, seq, kind, lane, at } = readings[0].id()
+  Passage {
+    id: "{gantry}.{sensor}.{seq}.{kind.name}.{lane}.{at.micros()}",
+    gantry,
+    readings,
+    outcome,
+  }
 }
 
 pub spec fn Passage.has_reading(self, id: ReadingId) -> Bool {
@@ -46,12 +52,18 @@ pub spec fn Passage.has_reading(self, id: ReadingId) -> Bool {
 pub spec fn Passage.source(self) -> ReadingId { @readings[0].id() }
 
 pub spec fn Passage.is_named_for_source(self) -> Bool {
+  first = @readings[0]
+  @id == "{@gantry}.{first.sensor}.{first.seq}.{first.kind().name}.{first.lane}.{first.at.micros()}"
+}
+
+// A passage that was saved in version 1 of the state keeps the id that it had.
+pub spec fn Passage.has_old_id(self) -> Bool {
   @id == "{@gantry}.{@readings[0].sensor}.{@readings[0].seq}"
 }
 
 // Names have no dots, so an id can only be read in one way.
 pub proof fn id_names_one_reading(one: Passage, other: Passage) {
-  require one.is_named_for_source(), other.is_named_for_source()
+  require one.is_named_for_source(), other.is_named_for_source() or other.has_old_id()
   claim if one.id == other.id { one.source() == other.source() }
 }
 

@@ -37,4 +37,5 @@ test "a twin or an earlier passage stops a bill, and is shown to the reviewer" {
     == :review(Doubt { reason: :late, candidates: [earlier] })
 }
 
-expect Passage("m7", [axles(41, 0), tag(1, 0, "A")], doubt(:late)).id == "m7.a.41"
+expect Passage("m7", [axles(41, 0), tag(1, 0, "A")], doubt(:late)).id
+  == "m7.a.41.axles.1.1803891600000000"

@@ -11,7 +11,7 @@ pub type TagNumber = Text where not it.is_blank(), "can't be blank"
 pub type Percent = Int where 0 <= it <= 100
 pub type AxleCount = Int where it >= 1
 
-// A sensor counts its readings in `seq`, and never uses a number again for another reading.
+// A sensor counts its readings in `seq`, and starts again when it reboots.
 pub data Reading { sensor: Name, seq: Size, lane: Size, at: Moment, detail: format.Flat<Detail> }
 
 pub Reading is Json, Bytes
@@ -24,7 +24,10 @@ pub data TagRead { tag: TagNumber, plate: PlateNumber }
 pub data PlateRead { plate: PlateNumber, confidence: Percent }
 pub data AxleRead { axles: AxleCount }
 
-pub data ReadingId { sensor: Text, seq: Size }
+pub type Kind = tag | plate | axles
+
+// Two lines are one reading just when they agree on all of this.
+pub data ReadingId { sensor: Text, seq: Size, kind: Kind, lane: Size, at: Moment }
 
 fn is_name(text: Str) -> Bool {
   1 <= text.size <= 64
@@ -36,7 +39,17 @@ fn plain_plate(plate: Str) -> Text { plate.replace(" ", "").replace("-", "").upp
 
 pub fn parse(line: [u8]) -> Reading { json.decode<Reading>(line) }
 
-pub fn Reading.id(self) -> ReadingId { ReadingId { sensor: @sensor, seq: @seq } }
+pub fn Reading.id(self) -> ReadingId {
+  ReadingId { sensor: @sensor, seq: @seq, kind: @kind(), lane: @lane, at: @at }
+}
+
+pub fn Reading.kind(self) -> Kind {
+  match @detail.value {
+    :tag(_) => :tag
+    :plate(_) => :plate
+    :axles(_) => :axles
+  }
+}
 
 // Returns the plate that this reading names, spelled for comparing. An axle count names none.
 pub fn Reading.plate(self) -> Text? {

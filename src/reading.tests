@@ -15,7 +15,8 @@ test "each kind of reading is read, and written back as it came" {
     line("axles", `"axles":5`),
   )
   found = parse(text)
-  expect found.id() == ReadingId { sensor: "north-1", seq: 7 } and found.lane == 2
+  expect found.id() is ReadingId { sensor: "north-1", seq: 7, lane: 2, .. }
+  expect found.id().at == found.at and text.starts_with(`{"kind":"` + found.id().kind.name)
   expect json.encode(found) == text
   expect bytes.try_decode<Reading>(bytes.encode(found)) == found
 }

@@ -28,14 +28,16 @@ fn delivered(sent: Passage, status: u16) -> Delivery {
 
 test "a bill says whom to charge, and a review has the reason and the candidates" {
   expect body_of(bill())
-    == `{"id":"m7.a.1","gantry":"m7","lane":1,"at":"2027-03-01T09:00:00.000Z",`
+    == `{"id":"m7.a.1.axles.1.1803891600000000",`
+      + `"gantry":"m7","lane":1,"at":"2027-03-01T09:00:00.000Z",`
       + `"axles":2,"plate":"A","tag":"T-A","readings":[`
       + axles_json
       + ","
       + tag_json
       + `]}`
   expect body_of(case())
-    == `{"id":"m7.t.4","gantry":"m7","lane":1,"at":"2027-03-01T09:00:00.020Z",`
+    == `{"id":"m7.t.4.tag.1.1803891600020000",`
+      + `"gantry":"m7","lane":1,"at":"2027-03-01T09:00:00.020Z",`
       + `"reason":"ambiguous","readings":[`
       + tag_json
       + `],"candidates":[{"score":95,"readings":[`

@@ -10,6 +10,7 @@ import ./follower { Follower, Line }
 import ./outbox { Outbox }
 import ./passage { Passage, have_own_ids }
 import ./reading { ReadingId }
+import ./seen { Arrival }
 import ./services { Services }
 
 const shortest_pause = 250ms
@@ -22,7 +23,7 @@ pub data Setup { streams: Path, state_folder: Path, rules: Rules, services: Serv
 type State { follower: Follower, correlator: Correlator, outbox: Outbox }
   // No passage that closes later can have the id of one that's waiting.
   claim every one in @outbox.passages {
-    one.is_named_for_source() and @correlator.has_closed(one.source())
+    (one.is_named_for_source() or one.has_old_id()) and @correlator.has_closed(one.source())
   }
 
 State is Bytes { is_saved = true }
@@ -141,20 +142,29 @@ fn State.advance(edit self, rules: Rules, receipts: Map<Text, Receipt>) -> List<
 fn read_streams(edit from: Follower, folder: Path, edit into: Correlator) -> Bool {
   claim every id: ReadingId { into.has_closed(id) == (old into).has_closed(id) }
 
-  from.read_new(folder, line => take_in(edit into, line))
+  // A whole file may be read again, so these are counted and not logged one by one.
+  var presumed = 0
+  has_news = from.read_new(folder, line => {
+    if take_in(edit into, line) is some(:presumed_repeat) { presumed += 1 }
+  })
+
+  if presumed > 0 {
+    Log.line("lines skipped as repeats of forgotten readings: {presumed}")
+  }
+
+  has_news
 }
 
 // A line that can't be used is logged, and stays in its file for the operator.
-fn take_in(edit into: Correlator, line: Line) {
+fn take_in(edit into: Correlator, line: Line) -> Arrival? {
   claim every id: ReadingId { into.has_closed(id) == (old into).has_closed(id) }
 
   arrived = reading.parse(line.text) catch e {
-    return Log.line("{line.file}, line {line.number}: skipped, as it isn't a reading: {e}")
+    Log.line("{line.file}, line {line.number}: skipped, as it isn't a reading: {e}")
+    return none
   }
 
-  if into.accept(arrived) is :reused_number {
-    Log.line("{line.file}, line {line.number}: skipped, as its sensor has used that seq before")
-  }
+  into.accept(arrived)
 }
 
 // If a passage were sent first, a crash could put its readings into a second, different one.
