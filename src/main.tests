@@ -326,6 +326,42 @@ test "two lanes whose sensors share names are both billed, under ids that don't 
   })
 }
 
+// ## Readings that come long after their trip's bill
+
+fn seen_again(seq: Int, ms: Int, number: Str) -> List<Reading> {
+  [tag(seq, ms, number, lane: 2), axles(seq, ms, lane: 2)]
+}
+
+test "fifty minutes and a restart after its bill, a trip isn't billed again, but others are" {
+  set_time_limit(120s)
+  at_gantry(() => {
+    first = start_command(arguments)
+    report(car(1, 0, "A"))
+    expect becomes_true(35s, () => plates() == "A")
+    stop(first)
+
+    second = start_command(arguments)
+    run_for(50m)
+    report(seen_again(2, 0, "A") + car(3, 5000, "C", lane: 2))
+    wait(35s)
+    expect plates() == "A, C" and reviewed() == "seen_twice a2+t2"
+    stop(second)
+  })
+}
+
+test "a forgotten trip isn't billed again, and a wrongly dated bill holds up no other" {
+  set_time_limit(120s)
+  at_gantry(() => {
+    process = start_command(arguments)
+    report(car(1, 0, "A") + car(2, year_9999, "Z"))
+    run_for(65m)
+    report(seen_again(3, 0, "A") + car(4, 3 * 3600_000, "D", lane: 2))
+    wait(35s)
+    expect plates() == "A, D, Z" and reviewed() == "too_old a3+t3"
+    stop(process)
+  })
+}
+
 // ## State that an older build saved
 
 // That build billed GONE (seq 1, an hour before the samples begin) and forgot it, and then billed
@@ -343,6 +379,19 @@ test "after an upgrade, saved passages keep their ids, and old lines are still r
     stop(process)
     expect plates() == "OPEN, REBOOT, UNSENT" and reviewed() == "ambiguous t5"
     expect Peers.bill_ids.has("m7.a.3") and Peers.bodies.has(("review", "m7.t.5"))
+  })
+}
+
+test "after an upgrade, a trip that the older build billed isn't billed again" {
+  at_gantry(() => {
+    write_file("state/state", version_1)
+    process = start_command(arguments)
+    run_for(each(0s, 10m))
+    report(seen_again(30, -3600_000, "GONE") + seen_again(31, -104_000, "RECENT"))
+    wait(35s)
+    stop(process)
+    expect plates() == "OPEN, UNSENT"
+    expect reviewed() == "ambiguous t5, seen_twice a31+t31, too_old a30+t30"
   })
 }
 
