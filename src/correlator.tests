@@ -142,9 +142,9 @@ test "each reading is in one passage, each passage is one vehicle, and no plate 
   steps: List<Step>,
 ) {
   tried = Rules { ..rules, window: each(1s, 30s, 310s) }
-  pause_unit = each(1s, 30s)
+  pause_unit = each(1s, 30s, 10m)
   var gantry = Correlator(), sent = List<Reading>(), passages = List<Passage>()
-  var now = 0s, arrived_at = List<Duration>(), closed_at = List<Duration>()
+  var now = 0s, arrived_at = List<Duration>()
   for seq, step in steps {
     sent.push(step.drawn.reading(seq))
     arrived_at.push(now)
@@ -159,17 +159,15 @@ test "each reading is in one passage, each passage is one vehicle, and no plate 
     now += pause_unit * step.pause
     gantry.pass_time(pause_unit * step.pause)
     passages.append(gantry.close_due(tried))
-    closed_at.grow_to(passages.size, now)
   }
 
   gantry.pass_time(tried.window)
   passages.append(gantry.close_due(tried))
-  closed_at.grow_to(passages.size, now + tried.window)
   expect passages.flat_map(one => one.readings).sorted_by(one => one.seq) == sent
   expect Set.of(passages.map(one => one.id)).size == passages.size
 
-  var billed = Map<Text, Duration>()
-  for index, closed in passages {
+  var billed = Set<Text>()
+  for closed in passages {
     first = closed.readings[0]
     expect closed.readings.count(one => one.axles() is not none) <= 1
     expect Set.of(closed.readings.filter_map(one => one.plate())).size <= 1
@@ -177,11 +175,8 @@ test "each reading is in one passage, each passage is one vehicle, and no plate 
     :bill(charge) = closed.outcome else continue
     expect closed.readings.all(one => (one.at - first.at).abs() <= 400ms)
 
-    // All the readings are within three seconds, so one plate can only have made one trip. It's
-    // only billed again on readings that all came five minutes or more after its last bill.
-    if billed.put(charge.plate, closed_at[index]) is some(earlier) {
-      expect closed.readings.all(one => arrived_at[one.seq] - earlier >= 5m)
-    }
+    // All the readings are within three seconds, so one plate can only have made one trip.
+    expect billed.add(charge.plate)
   }
 }
 
@@ -337,4 +332,52 @@ fn is_repeat(line: Reading, earlier: Reading) -> Bool {
       == (earlier.sensor, earlier.seq, earlier.lane, earlier.at)
     and (line.tag() is none) == (earlier.tag() is none)
     and (line.axles() is none) == (earlier.axles() is none)
+}
+
+// ## Readings that come long after their trip's bill
+
+// A whole car, in a lane of its own. Its plate and its tag are drawn apart.
+data Report {
+  plate: Choice,
+  tag: Choice,
+  time: Choice,
+  skew: Choice,
+  pause: Choice,
+  restarts: Bool,
+}
+
+test "a trip is billed once, however late it's seen again, and other trips are billed" (
+  reports: List<Report>,
+) {
+  var gantry = Correlator(), now = 0s, sent = List<Reading>(), bills = List<(Passage, Duration)>()
+  for lane, one in reports {
+    ms = [0, 10_000, 10_500, 3600_000, year_9999][one.time]
+    seen = tag(lane, ms, "V{one.plate}", lane, number: "T{one.tag}")
+    count = axles(lane, ms + [0, 0, 0, 400, -400][one.skew], lane)
+    gantry.take_in([seen, count])
+    gantry.pass_time(30s)
+    [closed] = gantry.close_due(rules) else panic("it's one vehicle")
+
+    is_billed = closed.outcome is :bill(_)
+    if bills.any(((bill, _)) => are_one_trip(bill.readings[1], seen)) { expect not is_billed }
+
+    // It may only be held back by its own trip, or by the time of a bill that's an hour old.
+    has_doubt = sent.any(earlier => are_one_trip(earlier, seen))
+      or bills.any(
+        ((bill, when)) => now - when >= 1h and (bill.readings[1].at - seen.at).abs() < 11s
+      )
+    expect is_billed or has_doubt
+
+    now += 30s
+    sent.push(seen)
+    if is_billed { bills.push((closed, now)) }
+    pause = [0s, 308s, 59m, 1h, 24h * 30][one.pause]
+    gantry.pass_time(pause)
+    now += pause
+    if one.restarts { gantry.restart() }
+  }
+}
+
+fn are_one_trip(one: Reading, other: Reading) -> Bool {
+  (one.plate() == other.plate() or one.tag() == other.tag()) and (one.at - other.at).abs() <= 10s
 }
