@@ -6,10 +6,6 @@
   perhaps days later, and relies on billing to give the same answer and not charge again.
 - **May a vehicle be billed without all three readings?** The spec doesn't say. For now it may, once
   its window has closed, if it has an axle count and either a tag or a confident plate.
-- **Should readings that are over five minutes late be billed?** For now they are, so that a lane's
-  backlog doesn't all go to review after an outage. But the earlier bills are forgotten by then, so
-  rule 2 can break if two lanes saw one vehicle, and one of them reports that late. The alternatives
-  are to review all such readings, or to have billing refuse a plate's second bill within 10 s.
 - **Should a number that never comes send nearby bills to review?** For now they're billed when their
   window closes, though the lost reading may have been that vehicle's own count (rule 3). Reviewing
   them would only help where a lost reading leaves a gap.
@@ -23,7 +19,7 @@
 
 ## Rules that must always hold
 1. Every reading ends up in exactly one passage, even if it comes late or twice, or its sensor reboots.
-2. Nobody is charged twice for one passage, whatever is retried or restarted.
+2. No trip is billed twice, whatever is retried or restarted, and however late its other readings come.
 3. Nobody is charged on a guess. A reading that could fit either of two vehicles waits for more
    evidence, and if none comes it goes to review with the candidates.
 4. A passage is one vehicle: one lane, one moment, one plate and one axle count.
@@ -41,7 +37,8 @@
   1970) of its axle count, or else of its earliest reading, with dots between them.
 - Windows only run while the worker does, and don't depend on the sensors' clocks.
 - A reading that arrives within five minutes of a passage's closing is matched against that passage's
-  readings, however long its own window is. A later one may be judged without them.
+  readings, however long its own window is. A later one may be judged without them, so a review that
+  repeats an older bill's trip is `seen_twice` with no candidate, even if it couldn't have been billed.
 - `--settle` runs from the arrival of a passage's last reading, but never past the end of its window.
 - A passage waits out its window, instead of settling, while one of its sensors has a gap in its
   numbers just before a reading that's still open. Sensors are taken to count from 1, and to have

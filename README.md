@@ -40,10 +40,11 @@ more. Otherwise it's reviewed:
 |-|-|
 | `ambiguous` | It could belong with any of its candidates. |
 | `late` | The rest of the vehicle's readings have already been sent on. |
-| `seen_twice` | Its plate or tag was also seen within 10 s, in any lane. |
+| `seen_twice` | Its plate or tag was also seen or billed within 10 s, in any lane. |
 | `unidentified` | There's no tag or plate. |
 | `no_axle_count` | There's no axle count. |
 | `two_tags` | The vehicle showed two different tags. |
+| `too_old` | It would be billed, but it's from the time of a bill that's been forgotten. |
 | `unsure_plate` | There's no tag, and the camera wasn't confident. |
 | `refused` | Billing won't charge it. |
 
@@ -72,8 +73,9 @@ Proved:
   make any other a repeat. Each open reading either stays open or goes into exactly one passage, which
   goes into the outbox. No round of closing leaves a reading open past its window.
 - **One bill for each trip (2).** A bill holds every remembered reading that names its plate or tag
-  within 10 s, in any lane, so there's no bill if one of those has been sent on. A closed reading is
-  remembered for five minutes, and then while any reading that arrived in that time is open.
+  within 10 s, in any lane. None of its readings is that close to a reading of an earlier bill with
+  the same plate or tag, however long ago that was. A closed reading is remembered for five minutes,
+  and then while any reading that arrived in that time is open.
 - **One id for each passage (2, 5).** An id spells out a reading that's in no other passage, and no
   two passages in a saved outbox share one. Every attempt has the passage's id as its key.
 - **No guessing (3).** If one group of readings could have another's axle count, it goes to review
@@ -119,8 +121,10 @@ Only tested:
 - The same can happen if those readings come after the window. With `--settle`, it can happen if they
   come after that, and no gap in the numbers gives them away. There's none if a late reading is its
   sensor's newest, or if readings are numbered as they're sent and not as they're made.
-- A vehicle can be billed again if a second axle count and a second tag or plate reading of the same
-  trip all arrive five minutes or more after its passage closed.
+- A bill is remembered for an hour of running. After that only its time is kept, in periods where gaps
+  of up to 30 minutes are filled in. A passage with a reading within 10 s and the tolerance of such a
+  period is `too_old`. So a lane that's over an hour behind the others mostly goes to review. A wrongly
+  dated bill only holds up the vehicles that pass that close to its date.
 - A file is known by its name and the last 4 KB that were read from it. If it's edited further back,
   or replaced by one with those bytes in the same place, rename it to have it read again.
 - A backlog is held in memory. One of 100,000 vehicles took 390 MB, and was cleared in 35 s.
@@ -133,4 +137,6 @@ Earlier builds made ids such as `m7.road.1`. Their state is read, and its passag
 they can't read it again afterwards.
 - They kept just each sensor's numbers and its newest time. A line with one of those numbers, dated no
   later than that, is dropped as a repeat. If that time was far in the future, rename the sensor.
+- They kept no bills, so a trip from before the upgrade is `seen_twice` or `too_old`. A trip that they
+  had forgotten can still be billed again if it's dated in the future, or after what they had open.
 - Don't read lines that they billed with an empty state folder, as those would be billed under new ids.

@@ -2,6 +2,7 @@
 part upgrade
 
 import bytes { Bytes }
+import ./ledger { Ledger }
 import ./matching { Group, has_whole_trip, is_near, is_one_vehicle }
 import ./number_set { NumberSet }
 import ./passage { Charge, Outcome, Passage }
@@ -31,6 +32,7 @@ pub type Correlator {
   numbers: Map<Text, NumberSet> = Map(),  // each sensor's, since it last started counting
   open: Map<ReadingId, Held> = Map(),
   closed: List<Held> = [],
+  ledger: Ledger = Ledger(),
 }
   claim every id, held in @open { held.reading.id() == id }
   // All that it holds is known as a repeat if it comes again, and nothing is both open and closed.
@@ -71,7 +73,7 @@ pub fn Correlator.accept(edit self, take arrived: Reading) -> Arrival {
     }
   }
 
-  claim @closed == old @closed and @elapsed == old @elapsed
+  claim @closed == old @closed and @elapsed == old @elapsed and identical(@ledger, old @ledger)
   claim every id: ReadingId { @has_closed(id) == (old self).has_closed(id) }
 
   id = arrived.id()
@@ -90,6 +92,7 @@ pub fn Correlator.accept(edit self, take arrived: Reading) -> Arrival {
 pub fn Correlator.pass_time(edit self, time: Duration) {
   claim identical(@open, old @open)
   claim every id: ReadingId { not (old self).has_seen(id) or @has_seen(id) }
+  claim every one: Reading { not (old @ledger).bars(one) or @ledger.bars(one) }
   claim @elapsed == old @elapsed + time
 
   // A closed reading is kept for five minutes, and then while any that came in that time is open.
@@ -105,6 +108,7 @@ pub fn Correlator.pass_time(edit self, time: Duration) {
   var earliest_arrival = @elapsed
   for _, held in @open { earliest_arrival = min(earliest_arrival, held.since) }
   @closed.retain(held => earliest_arrival - held.since < memory)
+  @ledger.forget_old(earliest_arrival)
   @seen.forget_old(@elapsed)
 }
 
@@ -195,6 +199,15 @@ pub fn Correlator.close_due(edit self, rules: Rules) -> List<Passage> {
     if one.outcome is :bill(_) { has_whole_trip(one.readings, (old self).remembered()) }
   }
 
+  // No bill is for a trip that an earlier round billed, however long ago.
+  claim every one in result {
+    if one.outcome is :bill(_) {
+      (old @ledger).allows(one.readings) and every each in one.readings { @ledger.bars(each) }
+    }
+  }
+
+  claim every one: Reading { not (old @ledger).bars(one) or @ledger.bars(one) }
+
   // What it closes is remembered from now, and nothing is forgotten.
   claim every one in result { @has_just_closed(one.readings) }
   claim (old @closed).is_prefix_of(@closed)
@@ -280,6 +293,11 @@ fn Correlator.close_if_due(edit self, group: Group, lagging: Set<Text>, rules: R
     (result is some(one) and one.has_reading(id)) == ((old @open).has(id) and not @open.has(id))
   }
 
+  claim if result is some(one) and one.outcome is :bill(_) {
+    (old @ledger).allows(one.readings) and every each in one.readings { @ledger.bars(each) }
+  }
+
+  claim every one: Reading { not (old @ledger).bars(one) or @ledger.bars(one) }
   claim if result is some(one) { @has_just_closed(one.readings) }
   claim (old @closed).is_prefix_of(@closed)
   claim every id, held in @open { (old @open).get(id) == held }
@@ -293,7 +311,9 @@ fn Correlator.close_if_due(edit self, group: Group, lagging: Set<Text>, rules: R
 
   // The readings that have waited are all among those that were open.
   prove (old self).may_close(readings, outcome, rules)
-  Passage(rules.gantry, readings, outcome)
+  closed = Passage(rules.gantry, readings, outcome)
+  if outcome is :bill(_) { @ledger.record(closed.id, readings, @elapsed) }
+  closed
 }
 
 fn Correlator.remembered(self) -> List<Reading> {
@@ -318,12 +338,14 @@ fn Correlator.outcome_if_due(self, group: Group, lagging: Set<Text>, rules: Rule
 
   claim if result is some(:bill(charge)) {
     justifies(group.readings, charge, rules.tolerance)
+      and @ledger.allows(group.readings)
       and every one in group.readings { @open.has(one.id()) }
   }
 
   arrivals = group.readings.filter_map(one => @open.get(one.id())?.since)
   first_arrival = try arrivals.min()
-  outcome = passage.judge(group, group.readings.filter(one => not @open.has(one.id())))
+  already_sent = group.readings.filter(one => not @open.has(one.id()))
+  outcome = passage.judge(group, already_sent, @ledger.standing(group.readings, rules.tolerance))
   if @elapsed - first_arrival >= rules.window { return outcome }
 
   is_settled = outcome is :bill(_)

@@ -103,12 +103,32 @@ test "a bill is remembered for as long as its twin waits, however long the windo
   expect gantry.wait(long.window, long) == "seen_twice a2+t2?a1+p1+t1"
 }
 
-test "readings that come five minutes after a bill are judged without it" {
+test "a bill is remembered for an hour, and then while a reading that came in that time is open" {
+  (pause, reason) = each((5m, "seen_twice"), (1h - 1ms, "seen_twice"), (1h, "too_old"))
   var gantry = after([tag(1, 0, "A"), plate(1, 0, "A"), axles(1, 0)])
   expect gantry.wait(2s) == "bill a1+p1+t1"
-  expect gantry.wait(5m) == ""
+  expect gantry.wait(pause) == ""
   gantry.take_in([tag(2, 0, "A", lane: 2), axles(2, 0, lane: 2)])
-  expect gantry.wait(30s) == "bill a2+t2"
+  expect gantry.wait(30s) == "{reason} a2+t2"
+}
+
+test "any vehicle within 10 s of a forgotten bill is too old, and one well clear of it isn't" {
+  var gantry = after([tag(1, -400, "A"), axles(1, 0)])
+  expect gantry.wait(30s) == "bill a1+t1" and gantry.wait(1h) == ""
+  gantry.take_in(car(2, 10_000, "B", lane: 2) + car(3, 10_001, "C", lane: 3))
+  expect gantry.wait(30s) == "too_old a2+p2+t2, bill a3+p3+t3"
+}
+
+test "a bill with a wrong date holds up none of the traffic before or after that time" {
+  minutes_ahead = each(20, 45, 89, 91, 150)
+  var gantry = after(car(1, minutes_ahead * 60_000 + 30_000, "Z"))
+  expect gantry.wait(30s) == "bill a1+p1+t1"
+  for seq in 2..240 {
+    gantry.take_in(car(seq, seq * 60_000, "V{seq}"))
+    expect gantry.wait(1m) == "bill a{seq}+p{seq}+t{seq}"
+  }
+
+  expect gantry.wait(1h) == "" and bytes.encode(gantry).size < 600
 }
 
 test "closed readings are forgotten even if some reading is always open" {
@@ -380,4 +400,34 @@ test "a trip is billed once, however late it's seen again, and other trips are b
 
 fn are_one_trip(one: Reading, other: Reading) -> Bool {
   (one.plate() == other.plate() or one.tag() == other.tag()) and (one.at - other.at).abs() <= 10s
+}
+
+// ## Version 1 of the state
+
+// It took in these readings, and has since forgotten all but those that are open.
+fn upgraded_after(gone: [Reading], open: [Reading]) -> Correlator {
+  var sensors = Map<Text, OldSensor>()
+  for one in gone + open {
+    edit sensor =
+      sensors.get_or_insert(one.sensor, OldSensor { numbers: NumberSet(), latest: one.at })
+    _ = sensor.numbers.add(one.seq)
+    sensor.latest = max(sensor.latest, one.at)
+  }
+
+  held = Map.of(open, one => (old_id(one), Held { reading: one, since: 0s }))
+  var gantry = CorrelatorV1 { sensors, open: held }.upgraded()
+  gantry.finish_upgrade(axles(1, 600_000).at)
+  gantry
+}
+
+test "a wrong date in the old state holds up no traffic, and no old trip is billed again" {
+  var gantry = upgraded_after(car(1, 0, "A") + car(2, year_9999, "Z"), [])
+  gantry.take_in(car(3, 0, "A", lane: 2) + car(4, 600_000, "B") + car(5, year_9999, "Z", lane: 2))
+  expect gantry.wait(30s) == "bill a4+p4+t4, too_old a3+p3+t3, too_old a5+p5+t5"
+}
+
+test "if the old state had forgotten nothing, no trip is too old" {
+  var gantry = upgraded_after([], car(1, 60_000, "A"))
+  gantry.take_in(car(2, 0, "B", lane: 2))
+  expect gantry.wait(30s) == "bill a1+p1+t1, bill a2+p2+t2"
 }

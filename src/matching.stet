@@ -258,7 +258,22 @@ fn counts_that_fit(sighting: [Reading], counts: [Reading], tolerance: Duration) 
   fitting
 }
 
-type Identity = plate(Text) | tag(Text)
+pub type Identity = plate(Text) | tag(Text)
+
+// Returns what this reading names its vehicle by.
+pub fn identities(one: Reading) -> List<Identity> {
+  claim every identity: Identity {
+    result.has(identity) == match identity {
+      :plate(plate) => one.plate() == plate
+      :tag(tag) => one.tag() == tag
+    }
+  }
+
+  var found = List<Identity>()
+  if one.plate() is some(plate) { found.push(:plate(plate)) }
+  if one.tag() is some(tag) { found.push(:tag(tag)) }
+  found
+}
 
 data Mention { at: Moment, sighting: Size, identity: Identity }
 

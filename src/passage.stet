@@ -1,6 +1,7 @@
 // A passage, and the rule that sends it to billing or to review.
 import bytes { Bytes }
 import json { Json }
+import ./ledger { Standing }
 import ./matching { Candidate, Group }
 import ./reading { AxleCount, Name, Reading, ReadingId }
 
@@ -26,6 +27,7 @@ pub type Reason =
   | two_tags       // Either account could be the one to charge.
   | unsure_plate   // There's no tag, and the camera wasn't confident.
   | refused        // Billing won't charge it.
+  | too_old        // A bill from the same time has been forgotten, and may have been for this trip.
 
 pub Reason is Json
 
@@ -74,14 +76,16 @@ pub spec fn have_own_ids(passages: [Passage]) -> Bool {
 }
 
 // `already_sent` has those of the group's readings that are in an earlier passage.
-pub fn judge(group: Group, already_sent: [Reading]) -> Outcome {
+pub fn judge(group: Group, already_sent: [Reading], standing: Standing) -> Outcome {
   // A reading that could fit another vehicle goes to review, with all of its candidates.
   claim if not group.fits.is_empty() {
     result is :review(doubt) and doubt.candidates.starts_with(group.fits)
   }
 
   // Nothing is billed that has been sent on before, or that may be billed in another lane.
-  claim if result is :bill(_) { already_sent.is_empty() and group.twins.is_empty() }
+  claim if result is :bill(_) {
+    already_sent.is_empty() and group.twins.is_empty() and standing is :unbilled
+  }
 
   // Nobody pays unless their tag or their plate was surely read, or for axles that weren't counted.
   claim if result is :bill(charge) {
@@ -103,6 +107,7 @@ pub fn judge(group: Group, already_sent: [Reading]) -> Outcome {
   claim if group.fits.is_empty()
       and group.twins.is_empty()
       and already_sent.is_empty()
+      and standing is :unbilled
       and group.readings.any(one => one.axles() is not none)
       and group.readings.count(one => one.tag() is not none) == 1 {
     result is :bill(_)
@@ -115,9 +120,13 @@ pub fn judge(group: Group, already_sent: [Reading]) -> Outcome {
 
   if not group.fits.is_empty() { return :review(Doubt { reason: :ambiguous, candidates }) }
   if not already_sent.is_empty() { return :review(Doubt { reason: :late, candidates }) }
-  if not group.twins.is_empty() { return :review(Doubt { reason: :seen_twice, candidates }) }
+  if not group.twins.is_empty() or standing is :billed {
+    return :review(Doubt { reason: :seen_twice, candidates })
+  }
 
-  :bill(charge_for(group.readings) catch reason { return :review(Doubt { reason }) })
+  charge = charge_for(group.readings) catch reason { return :review(Doubt { reason }) }
+  if standing is :maybe_billed { return :review(Doubt { reason: :too_old }) }
+  :bill(charge)
 }
 
 fn charge_for(readings: [Reading]) -> Charge fails Reason {

@@ -1,6 +1,6 @@
 import ./samples { axles, plate, tag }
 
-fn judged(readings: [Reading]) -> Outcome { judge(Group { readings }, []) }
+fn judged(readings: [Reading]) -> Outcome { judge(Group { readings }, [], :unbilled) }
 fn doubt(reason: Reason) -> Outcome { :review(Doubt { reason }) }
 
 test "a tag and an axle count are billed, however unsure the camera was" {
@@ -29,12 +29,18 @@ test "two reads of a tag are billed, and two different tags are reviewed" {
 test "a twin or an earlier passage stops a bill, and is shown to the reviewer" {
   readings: List<Reading> = [axles(1, 0), tag(1, 0, "A")]
   twin = Candidate { score: 50, readings: [tag(2, 200, "A", lane: 2)] }
-  expect judge(Group { readings, twins: [twin] }, [])
+  expect judge(Group { readings, twins: [twin] }, [], :unbilled)
     == :review(Doubt { reason: :seen_twice, candidates: [twin] })
 
   earlier = Candidate { score: 100, readings: [axles(1, 0)] }
-  expect judge(Group { readings }, [axles(1, 0)])
+  expect judge(Group { readings }, [axles(1, 0)], :billed)
     == :review(Doubt { reason: :late, candidates: [earlier] })
+}
+
+test "only a passage that would be billed is too old" {
+  expect judge(Group { readings: [axles(1, 0), tag(1, 0, "A")] }, [], :maybe_billed)
+    == doubt(:too_old)
+  expect judge(Group { readings: [tag(1, 0, "A")] }, [], :maybe_billed) == doubt(:no_axle_count)
 }
 
 expect Passage("m7", [axles(41, 0), tag(1, 0, "A")], doubt(:late)).id

@@ -22,8 +22,16 @@ pub fn Periods.new() -> Periods { Periods {} }
 pub fn Periods.has(self, time: Moment) -> Bool {
   claim result == @holds(time)
 
-  next = @periods.partition_point(period => period.last < time)
-  next < @periods.size and @periods[next].first <= time
+  @has_near(time, 0s)
+}
+
+pub fn Periods.has_near(self, time: Moment, margin: Duration) -> Bool {
+  claim result == any period in @periods {
+    period.first - time <= margin and time - period.last <= margin
+  }
+
+  next = @periods.partition_point(period => time - period.last > margin)
+  next < @periods.size and @periods[next].first - time <= margin
 }
 
 pub fn Periods.add(edit self, time: Moment) {

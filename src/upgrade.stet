@@ -45,5 +45,39 @@ fn CorrelatorV1.upgraded(self) -> Correlator {
   for name, sensor in @sensors { numbers[name] = sensor.numbers }
 
   seen = Seen.upgraded(recent, @sensors)
-  Correlator { elapsed: @elapsed, seen, numbers, open, closed: @closed }
+  Correlator { elapsed: @elapsed, seen, numbers, open, closed: @closed, ledger: @ledger() }
+}
+
+// Version 1 kept no bills, so any reading that it closed may have been in one.
+fn CorrelatorV1.ledger(self) -> Ledger {
+  var ledger = Ledger(), held_numbers = Map<Text, NumberSet>(), first_open = Map<Text, Moment>()
+  for held in @closed {
+    ledger.record(none, [held.reading], @elapsed)
+    _ = held_numbers.get_or_insert(held.reading.sensor, NumberSet()).add(held.reading.seq)
+  }
+
+  for id, held in @open {
+    _ = held_numbers.get_or_insert(id.sensor, NumberSet()).add(id.seq)
+    first_open[id.sensor] = min(first_open.get(id.sensor) else held.reading.at, held.reading.at)
+  }
+
+  // What a sensor had forgotten is taken to be older than what it had open.
+  for name, sensor in @sensors {
+    if held_numbers.get(name) == sensor.numbers { continue }
+    if first_open.get(name) is some(first) {
+      ledger.presume_billed_before(first - matching.shortest_return)
+    } else {
+      ledger.presume_billed_before(sensor.latest)
+      ledger.presume_billed_at(sensor.latest)
+    }
+  }
+
+  ledger
+}
+
+// An upgrade can't read the clock, so this is called at each start.
+pub fn Correlator.finish_upgrade(edit self, now: Moment) {
+  claim every id: ReadingId { @has_closed(id) == (old self).has_closed(id) }
+
+  @ledger.presume_nothing_after(now)
 }
