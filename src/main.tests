@@ -18,6 +18,7 @@ shared type FakeServices {
   bill_ids: List<Text> = [],
   charges: List<(Text, Text)> = [],  // each bill's plate and axles
   reviewed: List<Text> = [],
+  cases: Map<Text, Text> = Map(),  // the last review's body, for each reason
 }
 
 FakeServices is Peers {
@@ -45,6 +46,7 @@ FakeServices is Peers {
       @charges.push((request.text_at("plate"), request.text_at("axles")))
     } else {
       @reviewed.push("{request.text_at("reason")} {names(readings)}")
+      @cases[request.text_at("reason")] = request.body
     }
 
     FakeResponse { status: 201 }
@@ -52,11 +54,17 @@ FakeServices is Peers {
 }
 
 data Received is json.Json { readings: List<Reading> }
+data Case is json.Json { earlier_bills: List<Text> }
 
 with scenarios, Peers = FakeServices {}
 
 fn billed() -> Text { Peers.billed.sorted().join(", ") }
 fn plates() -> Text { Peers.charges.map(charge => charge.0).sorted().join(", ") }
+
+fn case(reason: Str) -> Case {
+  json.decode<Case>(Peers.cases[reason]) catch e { panic("{e}") }
+}
+
 fn reviewed() -> Text { Peers.reviewed.sorted().join(", ") }
 
 // ## Running the worker
@@ -345,7 +353,36 @@ test "fifty minutes and a restart after its bill, a trip isn't billed again, but
     report(seen_again(2, 0, "A") + car(3, 5000, "C", lane: 2))
     wait(35s)
     expect plates() == "A, C" and reviewed() == "seen_twice a2+t2"
+    expect case("seen_twice").earlier_bills == [Peers.bill_ids[0]]
     stop(second)
+  })
+}
+
+test "a late plate's review names its vehicle's bill, and a stray count's names none" {
+  at_gantry(() => {
+    process = start_command(arguments)
+    report([tag(1, 0, "A"), axles(1, 0)])
+    wait(90s)
+    report([plate(1, 50, "A"), axles(2, 100_000)])
+    wait(35s)
+    expect billed() == "a1+t1" and reviewed() == "late p1, unidentified a2"
+    expect case("late").earlier_bills == Peers.bill_ids
+    expect case("unidentified").earlier_bills.is_empty()
+    stop(process)
+  })
+}
+
+test "a bill that was refused is named in other reviews, and not in its own" {
+  at_gantry(() => {
+    process = start_command(arguments)
+    report(car(1, 0, "UNKNOWN"))
+    wait(10m)
+    report(seen_again(2, 0, "UNKNOWN"))
+    wait(35s)
+    expect reviewed() == "refused a1+p1+t1, seen_twice a2+t2"
+    expect case("refused").earlier_bills.is_empty()
+    expect case("seen_twice").earlier_bills == ["m7.a.1.axles.1.1803891600000000"]
+    stop(process)
   })
 }
 
