@@ -399,7 +399,47 @@ test "a trip is billed once, however late it's seen again, and other trips are b
 }
 
 fn are_one_trip(one: Reading, other: Reading) -> Bool {
-  (one.plate() == other.plate() or one.tag() == other.tag()) and (one.at - other.at).abs() <= 10s
+  has_same_name = (one.plate() is not none and one.plate() == other.plate())
+    or (one.tag() is not none and one.tag() == other.tag())
+  has_same_name and (one.at - other.at).abs() <= 10s
+}
+
+// A reading, and perhaps a count with it. Five pauses are still short of an hour.
+data Round { drawn: Drawn, has_count: Bool, time: Choice, pause: Choice }
+
+test "a review names just the bills that share a trip with its readings or its candidates" (
+  rounds: [Round; 6],
+) {
+  var gantry = Correlator(), bills = List<Passage>()
+  for index, round in rounds {
+    var one = round.drawn.reading(2 * (6 - index))
+    one.at += [0s, 0s, 0s, 9s, 18s][round.time]
+    gantry.take_in([one])
+    if round.has_count {
+      gantry.take_in([Reading { ..axles(one.seq + 1, 0, one.lane), at: one.at }])
+    }
+
+    gantry.pass_time(30s)
+    passages = gantry.close_due(rules)
+    bills.append(passages.filter(closed => closed.outcome is :bill(_)))
+    for closed in passages {
+      :review(doubt) = closed.outcome else continue
+      shown = closed.readings + doubt.candidates.flat_map(candidate => candidate.readings)
+      related = bills.filter(bill => bill.readings.any(a => shown.any(b => are_one_trip(a, b))))
+      expect doubt.earlier_bills == related.map(bill => bill.id).sorted()
+    }
+
+    gantry.pass_time(2m * round.pause)
+  }
+}
+
+test "a review names a bill that only its candidate shares a trip with" {
+  var gantry = after([tag(1, 0, "A"), axles(1, 0)])
+  expect gantry.wait(30s) == "bill a1+t1"
+  gantry.take_in([axles(2, 100)])
+  gantry.pass_time(30s)
+  [Passage { outcome: :review(doubt), .. }] = gantry.close_due(rules) else panic("it's in doubt")
+  expect doubt.earlier_bills == ["m7.a.1.axles.1.1803891600000000"]
 }
 
 // ## Version 1 of the state

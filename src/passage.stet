@@ -16,7 +16,11 @@ pub type Readings = List<Reading> where it.size > 0
 pub type Outcome = bill(Charge) | review(Doubt)
 
 pub data Charge { plate: Text, tag: Text?, axles: AxleCount }
-pub data Doubt { reason: Reason, candidates: List<Candidate> = [] }
+pub data Doubt {
+  reason: Reason,
+  candidates: List<Candidate> = [],
+  earlier_bills: List<Text> = [],  // the ids of bills that may be for the same trip
+}
 
 pub type Reason =
   | ambiguous      // It could belong with any of the candidates.
