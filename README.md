@@ -57,8 +57,10 @@ Each call is a JSON `POST` with a bearer token, and has the passage's `id` as it
 Both bodies have `id`, `gantry`, `lane`, `at` and `readings`.
 
 - `BILLING_URL/bills` also gets `axles`, `plate`, and `tag` if there was one.
-- `REVIEW_URL/reviews` also gets `reason` and `candidates`. A candidate has its `readings`, and a
-  `score` that falls from 100 at the same instant to 0 at the tolerance.
+- `REVIEW_URL/reviews` also gets `reason`, `candidates` and `earlier_bills`. A candidate has its
+  `readings`, and a `score` that falls from 100 at the same instant to 0 at the tolerance.
+  `earlier_bills` has the sorted ids of the other remembered bills, whatever billing answered, that
+  share a plate or tag, within 10 s, with a reading in the review or its listed candidates.
 
 A 2xx means that the passage was taken. A 422 from billing means that it wasn't charged and won't be,
 and it goes to review. After anything else, or 5 s with no answer, it's sent again, for as long as it
@@ -103,7 +105,7 @@ Only tested:
 - Waiting for a gap in a sensor's numbers, and that bills have the right axles when readings straggle.
   Without `--settle`, that's tested however they're numbered, if none is lost or later than the window.
 - Following the files, reading their lines, the plain spelling of plates, the options, keeping time,
-  the candidates' scores, the calls' bodies, the retries, and carrying on after a stop.
+  the candidates' scores, `earlier_bills`, the calls' bodies, the retries, and carrying on after a stop.
 - That the parts together lose no reading and bill nothing twice. The whole program is run against
   fake services through simulated outages, lost replies, kills, power cuts and disk failures, and
   test/traffic.py runs the built one on traffic whose truth is known, with lost and late readings.
@@ -139,4 +141,5 @@ they can't read it again afterwards.
   later than that, is dropped as a repeat. If that time was far in the future, rename the sensor.
 - They kept no bills, so a trip from before the upgrade is `seen_twice` or `too_old`. A trip that they
   had forgotten can still be billed again if it's dated in the future, or after what they had open.
+  Their bills are in no review's `earlier_bills`.
 - Don't read lines that they billed with an empty state folder, as those would be billed under new ids.

@@ -306,8 +306,12 @@ fn Correlator.close_if_due(edit self, group: Group, lagging: Set<Text>, rules: R
       == (old self).copies_open(id)
   }
 
-  outcome = try @outcome_if_due(group, lagging, rules)
+  var outcome = try @outcome_if_due(group, lagging, rules)
   readings = @close(group.readings)
+  if edit outcome is :review(doubt) {
+    shown = readings + doubt.candidates.flat_map(candidate => candidate.readings)
+    doubt.earlier_bills = @ledger.bills_for(shown)
+  }
 
   // The readings that have waited are all among those that were open.
   prove (old self).may_close(readings, outcome, rules)

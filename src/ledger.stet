@@ -58,6 +58,11 @@ pub fn Ledger.standing(self, readings: [Reading], tolerance: Duration) -> Standi
   if is_too_old { :maybe_billed } else { :unbilled }
 }
 
+// Returns the sorted ids of the remembered bills that share a trip with any of these readings.
+pub fn Ledger.bills_for(self, readings: [Reading]) -> List<Text> {
+  Set.of(readings.flat_map(one => @marks_near(one)).filter_map(mark => mark.bill)).keys().sorted()
+}
+
 fn Ledger.marks_near(self, one: Reading) -> List<Mark> {
   var near = List<Mark>()
   for identity in identities(one) {

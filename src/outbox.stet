@@ -50,6 +50,7 @@ fn for_review(refused: Passage) -> Passage {
     and result.readings == refused.readings
   claim result.outcome is :review(_)
 
+  // It has no earlier bills, since its own is the only one that its trip can have.
   Passage { ..refused, outcome: :review(Doubt { reason: :refused }) }
 }
 

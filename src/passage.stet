@@ -16,6 +16,7 @@ pub type Readings = List<Reading> where it.size > 0
 pub type Outcome = bill(Charge) | review(Doubt)
 
 pub data Charge { plate: Text, tag: Text?, axles: AxleCount }
+
 pub data Doubt {
   reason: Reason,
   candidates: List<Candidate> = [],

@@ -37,6 +37,7 @@ data Case {
   reason: Reason,
   readings: List<Reading>,
   candidates: List<Candidate>,
+  earlier_bills: List<Text>,
 }
 
 Bill is Json
@@ -113,6 +114,7 @@ fn body_of(sent: Passage) -> Text {
       reason: doubt.reason,
       readings,
       candidates: doubt.candidates,
+      earlier_bills: doubt.earlier_bills,
     })
   }
 }

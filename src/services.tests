@@ -7,7 +7,11 @@ fn bill() -> Passage {
 
 fn case() -> Passage {
   candidates: List<Candidate> = [Candidate { score: 95, readings: [axles(1, 0)] }]
-  Passage("m7", [tag(4, 20, "A")], :review(Doubt { reason: :ambiguous, candidates }))
+  Passage("m7", [tag(4, 20, "A")], :review(Doubt {
+    reason: :ambiguous,
+    candidates,
+    earlier_bills: ["b"],
+  }))
 }
 
 const axles_json =
@@ -42,7 +46,7 @@ test "a bill says whom to charge, and a review has the reason and the candidates
       + tag_json
       + `],"candidates":[{"score":95,"readings":[`
       + axles_json
-      + `]}]}`
+      + `]}],"earlier_bills":["b"]}`
 }
 
 test "a 2xx means that the passage was taken" {
