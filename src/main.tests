@@ -4,6 +4,7 @@ import server/scenarios {
   FakeResponse, HostProcess, PeerRequest, Peers, becomes_true, checkpoint, peer_address, read_file,
   run_command, set_disk_fault, set_peer, start_command, wait, write_file,
 }
+import ./matching { Candidate }
 import ./reading { Reading }
 import ./samples { axles, car, names, plate, tag, year_9999 }
 
@@ -54,7 +55,12 @@ FakeServices is Peers {
 }
 
 data Received is json.Json { readings: List<Reading> }
-data Case is json.Json { earlier_bills: List<Text> }
+
+data Case is json.Json {
+  candidates: List<Candidate>,
+  candidate_count: Int,
+  earlier_bills: List<Text>,
+}
 
 with scenarios, Peers = FakeServices {}
 
@@ -367,7 +373,8 @@ test "a late plate's review names its vehicle's bill, and a stray count's names 
     wait(35s)
     expect billed() == "a1+t1" and reviewed() == "late p1, unidentified a2"
     expect case("late").earlier_bills == Peers.bill_ids
-    expect case("unidentified").earlier_bills.is_empty()
+    expect case("late").candidates.size == 1 and case("late").candidate_count == 1
+    expect case("unidentified") == Case { candidates: [], candidate_count: 0, earlier_bills: [] }
     stop(process)
   })
 }
@@ -399,6 +406,24 @@ test "a forgotten trip isn't billed again, and a wrongly dated bill holds up no 
   })
 }
 
+// ## A clock that's stuck
+
+test "each review of a stuck lane lists 20 candidates and counts them all, and other lanes go on" {
+  at_gantry(() => {
+    for seq in 1..=25 { report(car(seq, 0, "V{seq}")) }
+    report(car(26, 0, "OTHER", lane: 2))
+    process = start_command("{arguments} --window 1s")
+    wait(5s)
+    stop(process)
+    expect plates() == "OTHER" and Peers.reviewed.size == 50
+    for (service, _), body in Peers.bodies {
+      if service != "review" { continue }
+      review = json.decode<Case>(body) catch e { panic("{e}") }
+      expect review.candidates.size == 20 and review.candidate_count == 25
+    }
+  })
+}
+
 // ## State that an older build saved
 
 // That build billed GONE (seq 1, an hour before the samples begin) and forgot it, and then billed
@@ -416,6 +441,7 @@ test "after an upgrade, saved passages keep their ids, and old lines are still r
     stop(process)
     expect plates() == "OPEN, REBOOT, UNSENT" and reviewed() == "ambiguous t5"
     expect Peers.bill_ids.has("m7.a.3") and Peers.bodies.has(("review", "m7.t.5"))
+    expect case("ambiguous").candidates.size == 20 and case("ambiguous").candidate_count == 21
   })
 }
 
