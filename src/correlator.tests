@@ -442,6 +442,40 @@ test "a review names a bill that only its candidate shares a trip with" {
   expect doubt.earlier_bills == ["m7.a.1.axles.1.1803891600000000"]
 }
 
+// ## Crowds
+
+type Crowd = Int where 0 <= it <= 30
+
+test "however many it could belong with, a review lists the 20 with the highest scores" (
+  times: [Choice; 60],
+  vehicles: Crowd,
+  counts: Crowd,
+  has_twin: Bool,
+) {
+  // All of these are near enough to fit, and so is the twin's time.
+  ms = times.map(time => time * 100)
+  tags = List.filled_by(vehicles + 2, seq => tag(seq, ms[seq], "V{seq}"))
+  counted = List.filled_by(counts + 1, seq => axles(seq, ms[59 - seq]))
+  twin = tag(99, ms[30], "V0", lane: 2)
+  var gantry = after(tags + counted)
+  if has_twin { gantry.take_in([twin]) }
+
+  gantry.pass_time(30s)
+  for closed in gantry.close_due(rules) {
+    [own] = closed.readings else panic("nothing can be paired")
+    :review(doubt) = closed.outcome else panic("nothing can be billed")
+    if own == twin { continue }
+    var others = if counted.has(own) { copy tags } else { copy counted }
+    if has_twin and own == tags[0] { others.push(twin) }
+
+    scores = others.map(other => 100 - (other.at - own.at).abs() / 4ms).sorted().reversed()
+    expect doubt.reason is :ambiguous
+    expect doubt.candidates.map(one => Int(one.score)).sorted().reversed() == scores.first_items(20)
+    expect Set.of(doubt.candidates.map(one => one.readings[0].id())).size == doubt.candidates.size
+    expect doubt.candidates.all(one => others.has(one.readings[0]))
+  }
+}
+
 // ## Version 1 of the state
 
 // It took in these readings, and has since forgotten all but those that are open.
