@@ -9,8 +9,6 @@
 - **Should a number that never comes send nearby bills to review?** For now they're billed when their
   window closes, though the lost reading may have been that vehicle's own count (rule 3). Reviewing
   them would only help where a lost reading leaves a gap.
-- **May a review list just some of its candidates?** For now it lists all, so a backlog from a lane
-  whose clock is stuck can use up the memory, and stop every lane (see Limits in README.md).
 - **Does the state file need a checksum?** It has none, so damage that leaves it well formed, such as
   a changed letter in a plate, is billed as it stands. Older builds couldn't read a file that had one.
 - **Is it all right that a bill takes 30 s?** The spec sets no time, so every bill waits out its

@@ -57,8 +57,9 @@ Each call is a JSON `POST` with a bearer token, and has the passage's `id` as it
 Both bodies have `id`, `gantry`, `lane`, `at` and `readings`.
 
 - `BILLING_URL/bills` also gets `axles`, `plate`, and `tag` if there was one.
-- `REVIEW_URL/reviews` also gets `reason`, `candidates` and `earlier_bills`. A candidate has its
-  `readings`, and a `score` that falls from 100 at the same instant to 0 at the tolerance.
+- `REVIEW_URL/reviews` also gets `reason`, `candidates`, `candidate_count` and `earlier_bills`. A
+  candidate has its `readings`, and a `score` that falls from 100 at the same instant to 0 at the
+  tolerance. Only the 20 with the highest scores are listed, and `candidate_count` counts them all.
   `earlier_bills` has the sorted ids of the other remembered bills, whatever billing answered, that
   share a plate or tag, within 10 s, with a reading in the review or its listed candidates.
 
@@ -81,9 +82,9 @@ Proved:
 - **One id for each passage (2, 5).** An id spells out a reading that's in no other passage, and no
   two passages in a saved outbox share one. Every attempt has the passage's id as its key.
 - **No guessing (3).** If one group of readings could have another's axle count, it goes to review
-  with the other as a candidate, and so does the other, unless each has a count and a plate of its own
-  and they couldn't swap. However else a vehicle and its rivals could all be paired, it would get the
-  same count. This is about the readings that are known when each passage closes.
+  with the other as a candidate, or with 20 others, and so does the other, unless each has a count and
+  a plate of its own and they couldn't swap. However else a vehicle and its rivals could all be paired,
+  it would get the same count. This is about the readings that are known when each passage closes.
 - **Waiting (3).** Nothing closes until its first reading has waited out the window, except a bill with
   a tag, a plate and a count that have each waited for `--settle`, or for the window without it.
 - **One vehicle in each passage (4).** It has one lane, at most one plate and at most one axle count.
@@ -105,7 +106,8 @@ Only tested:
 - Waiting for a gap in a sensor's numbers, and that bills have the right axles when readings straggle.
   Without `--settle`, that's tested however they're numbered, if none is lost or later than the window.
 - Following the files, reading their lines, the plain spelling of plates, the options, keeping time,
-  the candidates' scores, `earlier_bills`, the calls' bodies, the retries, and carrying on after a stop.
+  the candidates' scores, which 20 are listed, `candidate_count`, `earlier_bills`, the calls' bodies,
+  the retries, and carrying on after a stop.
 - That the parts together lose no reading and bill nothing twice. The whole program is run against
   fake services through simulated outages, lost replies, kills, power cuts and disk failures, and
   test/traffic.py runs the built one on traffic whose truth is known, with lost and late readings.
@@ -131,8 +133,7 @@ Only tested:
   or replaced by one with those bytes in the same place, rename it to have it read again.
 - A backlog is held in memory. One of 100,000 vehicles took 390 MB, and was cleared in 35 s.
 - If a lane's sensors all give the same time, every vehicle is a candidate for every count. A backlog
-  of 1,000 such vehicles took 1.3 GB of memory, and 2,000 took 5.4 GB. That grows with the square, and
-  a restart meets the same backlog, so move that lane's lines out of the folder first.
+  of 2,000 such vehicles took 123 MB of memory, and 5,000 took 706 MB. That grows with the square.
 
 ## Upgrading from short ids
 Earlier builds made ids such as `m7.road.1`. Their state is read, and its passages keep their ids, but

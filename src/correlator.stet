@@ -151,11 +151,12 @@ spec fn Correlator.has_just_closed(self, readings: [Reading]) -> Bool {
   every one in readings { @closed.has(Held { reading: one, since: @elapsed }) }
 }
 
-// The passage comes from this group, and if that has rivals, it's a review that lists them all.
+// The passage comes from this group, and if that has rivals, it's a review that lists them.
 spec fn shows_rivals(closed: Passage, own: Group, groups: [Group], tolerance: Duration) -> Bool {
   (every one in closed.readings { own.readings.has(one) }) and every other in groups {
     if matching.are_rivals(own.readings, other.readings, tolerance) {
-      closed.outcome is :review(doubt) and matching.lists(doubt.candidates, other.readings)
+      closed.outcome is :review(doubt)
+        and matching.lists(doubt.candidates, doubt.unlisted, other.readings)
     }
   }
 }
@@ -283,8 +284,10 @@ fn Correlator.close_if_due(edit self, group: Group, lagging: Set<Text>, rules: R
   }
 
   claim if result is some(one) {
-    every rival in group.fits {
-      one.outcome is :review(doubt) and doubt.candidates.has(rival)
+    every rival: List<Reading> {
+      if matching.lists(group.fits, group.unlisted_fits, rival) {
+        one.outcome is :review(doubt) and matching.lists(doubt.candidates, doubt.unlisted, rival)
+      }
     }
   }
 

@@ -469,7 +469,7 @@ test "however many it could belong with, a review lists the 20 with the highest 
     if has_twin and own == tags[0] { others.push(twin) }
 
     scores = others.map(other => 100 - (other.at - own.at).abs() / 4ms).sorted().reversed()
-    expect doubt.reason is :ambiguous
+    expect doubt.reason is :ambiguous and doubt.candidates.size + doubt.unlisted == others.size
     expect doubt.candidates.map(one => Int(one.score)).sorted().reversed() == scores.first_items(20)
     expect Set.of(doubt.candidates.map(one => one.readings[0].id())).size == doubt.candidates.size
     expect doubt.candidates.all(one => others.has(one.readings[0]))

@@ -10,6 +10,8 @@ import ./reading { Percent, Reading }
 // A plate or a tag can't really pass twice in this time, whatever the lane.
 pub const shortest_return = 10s
 
+const max_candidates = 20
+
 // Other readings that a group may belong with. The score only ranks them for a reviewer.
 pub data Candidate { score: Percent, readings: List<Reading> }
 
@@ -18,6 +20,8 @@ pub data Group {
   readings: List<Reading>,
   // The groups that it fits, when it can't be paired with one of them for sure.
   fits: List<Candidate> = [],
+  // How many more it fits, whose scores are no higher.
+  unlisted_fits: Size = 0,
   // The groups that name the same plate or tag, too soon for another trip.
   twins: List<Candidate> = [],
 }
@@ -79,8 +83,9 @@ pub spec fn are_rivals(one: [Reading], other: [Reading], tolerance: Duration) ->
     }
 }
 
-pub spec fn lists(candidates: [Candidate], readings: [Reading]) -> Bool {
-  any one in candidates { one.readings == readings }
+// These readings are a candidate, unless the list is full and says that it leaves some out.
+pub spec fn lists(candidates: [Candidate], unlisted: Int, readings: [Reading]) -> Bool {
+  (any one in candidates { one.readings == readings }) or (candidates.size == 20 and unlisted > 0)
 }
 
 // `tolerance` is how far a vehicle's tag or plate can be, in time, from its axle count.
@@ -100,7 +105,9 @@ pub fn group(readings: [Reading], tolerance: Duration) -> List<Group> {
   // A group has each of its rivals as a candidate.
   claim every found in result {
     every other in result {
-      if are_rivals(found.readings, other.readings, tolerance) { lists(found.fits, other.readings) }
+      if are_rivals(found.readings, other.readings, tolerance) {
+        lists(found.fits, found.unlisted_fits, other.readings)
+      }
     }
   }
 
@@ -145,7 +152,9 @@ fn pair_with_counts(
 
   claim every found in result {
     every other in result {
-      if are_rivals(found.readings, other.readings, tolerance) { lists(found.fits, other.readings) }
+      if are_rivals(found.readings, other.readings, tolerance) {
+        lists(found.fits, found.unlisted_fits, other.readings)
+      }
     }
   }
 
@@ -162,9 +171,11 @@ fn pair_with_counts(
       if pairs[index] is some(count) {
         Group { readings: [counts[count]] + sighting }
       } else {
+        listed = shortlist(fits[index], count => score(counts[count..=count], sighting, tolerance))
         Group {
           readings: sighting,
-          fits: fits[index].map(count => candidate([counts[count]], sighting, tolerance)),
+          fits: listed.map(count => candidate([counts[count]], sighting, tolerance)),
+          unlisted_fits: fits[index].size - listed.size,
         }
       }
     )
@@ -177,9 +188,12 @@ fn pair_with_counts(
     }
 
     if claimants.any(index => pairs[index] == count) { continue }
+    readings: List<Reading> = [counts[count]]
+    listed = shortlist(claimants, index => score(sightings[index], readings, tolerance))
     groups.push(Group {
-      readings: [counts[count]],
-      fits: claimants.map(index => candidate(sightings[index], [counts[count]], tolerance)),
+      readings,
+      fits: listed.map(index => candidate(sightings[index], readings, tolerance)),
+      unlisted_fits: claimants.size - listed.size,
     })
   }
 
@@ -189,7 +203,9 @@ fn pair_with_counts(
 
   prove every found in groups {
     every other in groups {
-      if are_rivals(found.readings, other.readings, tolerance) { lists(found.fits, other.readings) }
+      if are_rivals(found.readings, other.readings, tolerance) {
+        lists(found.fits, found.unlisted_fits, other.readings)
+      }
     }
   } by {
     rival_is_listed(layout, found, other, tolerance)
@@ -279,7 +295,9 @@ data Mention { at: Moment, sighting: Size, identity: Identity }
 
 fn add_twins(edit groups: [Group], tolerance: Duration) {
   claim every index, found in old groups {
-    groups[index].readings == found.readings and groups[index].fits == found.fits
+    groups[index].readings == found.readings
+      and groups[index].fits == found.fits
+      and groups[index].unlisted_fits == found.unlisted_fits
   }
 
   claim every found in groups {
@@ -364,14 +382,30 @@ fn mentions_in(groups: [Group]) -> List<Mention> {
   mentions
 }
 
-// The score falls from 100 at the same instant to 0 at the tolerance, by the two farthest readings.
+// Returns all of a few items, or else those with the highest scores. Ties go to the earlier one.
+pub fn shortlist<T: Copy + Equal>(items: [T], score_of: fn(T) -> Percent) -> List<T> {
+  claim result.size == min(items.size, 20)
+  claim if items.size <= 20 { result == items }
+  claim every one in result { items.has(one) }
+
+  if items.size <= max_candidates { return items }
+  var ranked = copy items
+  ranked.sort_by_int(one => -score_of(one))
+  ranked.first_items(max_candidates)
+}
+
 fn candidate(readings: [Reading], near: [Reading], tolerance: Duration) -> Candidate {
   claim result.readings == readings
 
+  Candidate { score: score(readings, near, tolerance), readings }
+}
+
+// The score falls from 100 at the same instant to 0 at the tolerance, by the two farthest readings.
+fn score(readings: [Reading], near: [Reading], tolerance: Duration) -> Percent {
   var gap = 0s
   for one in readings {
     for other in near { gap = max(gap, (one.at - other.at).abs()) }
   }
 
-  Candidate { score: if gap >= tolerance { 0 } else { 100 - gap * 100 / tolerance }, readings }
+  if gap >= tolerance { 0 } else { 100 - gap * 100 / tolerance }
 }

@@ -20,6 +20,7 @@ pub data Charge { plate: Text, tag: Text?, axles: AxleCount }
 pub data Doubt {
   reason: Reason,
   candidates: List<Candidate> = [],
+  unlisted: Size = 0,              // how many more candidates there are
   earlier_bills: List<Text> = [],  // the ids of bills that may be for the same trip
 }
 
@@ -82,10 +83,16 @@ pub spec fn have_own_ids(passages: [Passage]) -> Bool {
 
 // `already_sent` has those of the group's readings that are in an earlier passage.
 pub fn judge(group: Group, already_sent: [Reading], standing: Standing) -> Outcome {
-  // A reading that could fit another vehicle goes to review, with all of its candidates.
+  // A reading that could fit another vehicle goes to review, with its candidates or 20 of them.
   claim if not group.fits.is_empty() {
-    result is :review(doubt) and doubt.candidates.starts_with(group.fits)
+    result is :review(doubt)
+      and doubt.reason is :ambiguous
+      and doubt.unlisted >= group.unlisted_fits
+      and (doubt.candidates.starts_with(group.fits)
+        or (doubt.candidates.size == 20 and doubt.unlisted > 0))
   }
+
+  claim if result is :review(doubt) { doubt.candidates.size <= 20 }
 
   // Nothing is billed that has been sent on before, or that may be billed in another lane.
   claim if result is :bill(_) {
@@ -118,20 +125,27 @@ pub fn judge(group: Group, already_sent: [Reading], standing: Standing) -> Outco
     result is :bill(_)
   }
 
-  var candidates = group.fits + group.twins
-  if not already_sent.is_empty() {
-    candidates.push(Candidate { score: 100, readings: already_sent })
+  if not group.fits.is_empty() {
+    return review_with_candidates(:ambiguous, group, already_sent)
   }
 
-  if not group.fits.is_empty() { return :review(Doubt { reason: :ambiguous, candidates }) }
-  if not already_sent.is_empty() { return :review(Doubt { reason: :late, candidates }) }
+  if not already_sent.is_empty() { return review_with_candidates(:late, group, already_sent) }
   if not group.twins.is_empty() or standing is :billed {
-    return :review(Doubt { reason: :seen_twice, candidates })
+    return review_with_candidates(:seen_twice, group, already_sent)
   }
 
   charge = charge_for(group.readings) catch reason { return :review(Doubt { reason }) }
   if standing is :maybe_billed { return :review(Doubt { reason: :too_old }) }
   :bill(charge)
+}
+
+fn review_with_candidates(reason: Reason, group: Group, already_sent: [Reading]) -> Outcome {
+  var all = group.fits + group.twins
+  if not already_sent.is_empty() { all.push(Candidate { score: 100, readings: already_sent }) }
+
+  candidates = matching.shortlist(all, one => one.score)
+  unlisted = group.unlisted_fits + all.size - candidates.size
+  :review(Doubt { reason, candidates, unlisted })
 }
 
 fn charge_for(readings: [Reading]) -> Charge fails Reason {

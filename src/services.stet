@@ -37,6 +37,7 @@ data Case {
   reason: Reason,
   readings: List<Reading>,
   candidates: List<Candidate>,
+  candidate_count: Int,
   earlier_bills: List<Text>,
 }
 
@@ -113,7 +114,9 @@ fn body_of(sent: Passage) -> Text {
       at,
       reason: doubt.reason,
       readings,
-      candidates: doubt.candidates,
+      // A review from version 1 of the state still has all of its candidates.
+      candidates: matching.shortlist(doubt.candidates, one => one.score),
+      candidate_count: doubt.candidates.size + doubt.unlisted,
       earlier_bills: doubt.earlier_bills,
     })
   }

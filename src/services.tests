@@ -46,7 +46,7 @@ test "a bill says whom to charge, and a review has the reason and the candidates
       + tag_json
       + `],"candidates":[{"score":95,"readings":[`
       + axles_json
-      + `]}],"earlier_bills":["b"]}`
+      + `]}],"candidate_count":1,"earlier_bills":["b"]}`
 }
 
 test "a 2xx means that the passage was taken" {

@@ -69,7 +69,7 @@ spec fn Layout.has_sighting_group(self, found: Group, index: Int) -> Bool {
     and match @pairs[index] {
       some(count) => count < @counts.size and found.readings == [@counts[count]] + @sightings[index]
       none => found.readings == @sightings[index] and every count in @fits[index] {
-        count < @counts.size and lists(found.fits, [@counts[count]])
+        count < @counts.size and lists(found.fits, found.unlisted_fits, [@counts[count]])
       }
     }
 }
@@ -80,7 +80,7 @@ spec fn Layout.has_count_group(self, found: Group, count: Size) -> Bool {
     and found.readings == [@counts[count]]
     and not @pairs.has(count)
     and every index, sighting in @sightings {
-      not @fits[index].has(count) or lists(found.fits, sighting)
+      not @fits[index].has(count) or lists(found.fits, found.unlisted_fits, sighting)
     }
 }
 
@@ -97,6 +97,6 @@ proof fn group_is_one_vehicle(layout: Layout, found: Group, tolerance: Duration)
 proof fn rival_is_listed(layout: Layout, found: Group, other: Group, tolerance: Duration) {
   require layout.is_sound(tolerance), layout.has_group(found), layout.has_group(other)
   claim if are_rivals(found.readings, other.readings, tolerance) {
-    lists(found.fits, other.readings)
+    lists(found.fits, found.unlisted_fits, other.readings)
   }
 }
