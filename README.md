@@ -132,8 +132,9 @@ Only tested:
 - A file is known by its name and the last 4 KB that were read from it. If it's edited further back,
   or replaced by one with those bytes in the same place, rename it to have it read again.
 - A backlog is held in memory. One of 100,000 vehicles took 390 MB, and was cleared in 35 s.
-- If a lane's sensors all give the same time, every vehicle is a candidate for every count. A backlog
-  of 2,000 such vehicles took 123 MB of memory, and 5,000 took 706 MB. That grows with the square.
+- If a lane's sensors all give the same time, every vehicle fits every count. A backlog of 2,000 such
+  vehicles took 67 MB and 5 s, and 10,000 took 317 MB and 36 s. The time grows with the square, and
+  delays the other lanes. If many of them also have one plate, each review lists all of its readings.
 
 ## Upgrading from short ids
 Earlier builds made ids such as `m7.road.1`. Their state is read, and its passages keep their ids, but

@@ -4,7 +4,7 @@
 // An axle count names no plate, so it's matched to a sighting by its lane and time alone.
 part proofs/matching
 
-import ./pairing
+import ./pairing { Run }
 import ./reading { Percent, Reading }
 
 // A plate or a tag can't really pass twice in this time, whatever the lane.
@@ -171,22 +171,24 @@ fn pair_with_counts(
       if pairs[index] is some(count) {
         Group { readings: [counts[count]] + sighting }
       } else {
-        listed = shortlist(fits[index], count => score(counts[count..=count], sighting, tolerance))
+        fitting = fits[index].list()
+        listed = shortlist(fitting, count => score(counts[count..=count], sighting, tolerance))
         Group {
           readings: sighting,
           fits: listed.map(count => candidate([counts[count]], sighting, tolerance)),
-          unlisted_fits: fits[index].size - listed.size,
+          unlisted_fits: fitting.size - listed.size,
         }
       }
     )
   }
 
-  for count, claimants in pairing.claimants(fits, counts.size) {
+  for count, vehicles in pairing.claimant_runs(fits, counts.size) {
     invariant every found in groups { layout.has_group(found) }
     invariant every done in 0..count {
       any found in groups { found.readings.has(counts[done]) }
     }
 
+    claimants = pairing.claimants(count, vehicles, fits)
     if claimants.any(index => pairs[index] == count) { continue }
     readings: List<Reading> = [counts[count]]
     listed = shortlist(claimants, index => score(sightings[index], readings, tolerance))
@@ -257,7 +259,7 @@ fn sightings_in(ordered: [Reading], tolerance: Duration) -> List<List<Reading>> 
 }
 
 // A count has to be near all of a sighting's readings, so each one narrows the choice.
-fn counts_that_fit(sighting: [Reading], counts: [Reading], tolerance: Duration) -> List<Size> {
+fn counts_that_fit(sighting: [Reading], counts: [Reading], tolerance: Duration) -> Run {
   proved require is_sighting(sighting, tolerance) and is_in_order(counts) and tolerance > 0s
   claim every index: Size {
     result.has(index)
@@ -269,9 +271,7 @@ fn counts_that_fit(sighting: [Reading], counts: [Reading], tolerance: Duration) 
   latest = sighting[0].at + tolerance
   from = counts.partition_point(count => (count.lane, count.at) < (lane, earliest))
   to = counts.partition_point(count => (count.lane, count.at) <= (lane, latest))
-  fitting = List.filled_by(to - from, offset => Size(from + offset))
-  prove every index in from..to { fitting[index - from] == index }
-  fitting
+  Run { from, to }
 }
 
 pub type Identity = plate(Text) | tag(Text)

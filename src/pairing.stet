@@ -4,8 +4,22 @@
 // only if there's exactly one way to give each of its vehicles a count, with none left over.
 // Otherwise a reading is missing, and any pair in it could be off by one vehicle.
 
+// The indexes from `from` up to `to`. If a lane's clock is stuck, every vehicle fits every count,
+// and lists of them would take memory by the square of their number.
+pub data Run { from: Size, to: Size } where from <= to
+
+pub fn Run.has(self, index: Int) -> Bool { @from <= index < @to }
+
+pub fn Run.list(self) -> List<Size> {
+  claim every index: Size { result.has(index) == @has(index) }
+
+  indexes = List.filled_by(@to - @from, offset => Size(@from + offset))
+  prove every index in @from..@to { indexes[index - @from] == index }
+  indexes
+}
+
 // Each vehicle that has a count could have made it, and no count goes to two.
-pub spec fn is_possible(pairs: [Size?], fits: [List<Size>]) -> Bool {
+pub spec fn is_possible(pairs: [Size?], fits: [Run]) -> Bool {
   pairs.size == fits.size and every vehicle in 0..fits.size {
     if pairs[vehicle] is some(count) {
       fits[vehicle].has(count)
@@ -15,10 +29,10 @@ pub spec fn is_possible(pairs: [Size?], fits: [List<Size>]) -> Bool {
 }
 
 // If two vehicles could have made the same count, neither is paired without the other.
-pub spec fn leaves_no_rival(pairs: [Size?], fits: [List<Size>]) -> Bool {
+pub spec fn leaves_no_rival(pairs: [Size?], fits: [Run]) -> Bool {
   pairs.size == fits.size and every vehicle in 0..fits.size {
     every rival in 0..fits.size {
-      every count in fits[vehicle] {
+      every count in fits[vehicle].from..fits[vehicle].to {
         if pairs[vehicle] is not none and fits[rival].has(count) { pairs[rival] is not none }
       }
     }
@@ -26,14 +40,16 @@ pub spec fn leaves_no_rival(pairs: [Size?], fits: [List<Size>]) -> Bool {
 }
 
 // Every count that a paired vehicle could have made belongs to some vehicle.
-pub spec fn leaves_no_count(pairs: [Size?], fits: [List<Size>]) -> Bool {
+pub spec fn leaves_no_count(pairs: [Size?], fits: [Run]) -> Bool {
   pairs.size == fits.size and every vehicle in 0..fits.size {
-    every count in fits[vehicle] { pairs[vehicle] is none or pairs.has(count) }
+    every count in fits[vehicle].from..fits[vehicle].to {
+      pairs[vehicle] is none or pairs.has(count)
+    }
   }
 }
 
 // No two vehicles could each have made the other's count.
-pub spec fn allows_no_swap(pairs: [Size?], fits: [List<Size>]) -> Bool {
+pub spec fn allows_no_swap(pairs: [Size?], fits: [Run]) -> Bool {
   pairs.size == fits.size and every vehicle in 0..fits.size {
     every rival in 0..fits.size {
       if rival != vehicle and pairs[vehicle] is some(own) and pairs[rival] is some(theirs) {
@@ -43,11 +59,9 @@ pub spec fn allows_no_swap(pairs: [Size?], fits: [List<Size>]) -> Bool {
   }
 }
 
-// `fits` lists the counts that each vehicle could have. Returns each vehicle's count, if it's sure.
-pub fn pair_up(fits: [List<Size>], count_total: Size) -> List<Size?> {
-  require every counts in fits {
-    every count in counts { count < count_total }
-  }
+// `fits` has the counts that each vehicle could have. Returns each vehicle's count, if it's sure.
+pub fn pair_up(fits: [Run], count_total: Size) -> List<Size?> {
+  require every counts in fits { counts.to <= count_total }
 
   claim is_possible(result, fits) and leaves_no_rival(result, fits) and allows_no_swap(result, fits)
   claim leaves_no_count(result, fits)
@@ -57,7 +71,7 @@ pub fn pair_up(fits: [List<Size>], count_total: Size) -> List<Size?> {
     if is_possible(other, fits) and leaves_no_rival(other, fits) { agree(result, other) }
   }
 
-  rivals = claimants(fits, count_total)
+  rivals = claimant_runs(fits, count_total)
   var pairs = eliminate(fits, rivals), doubtful = left_over(pairs, fits, count_total)
 
   // Doubt about a count spreads to each vehicle that fits it, and on to that one's other counts.
@@ -73,7 +87,7 @@ pub fn pair_up(fits: [List<Size>], count_total: Size) -> List<Size?> {
     }
 
     invariant every vehicle in 0..fits.size {
-      every count in fits[vehicle] {
+      every count in fits[vehicle].from..fits[vehicle].to {
         if has_spread[count] {
           pairs[vehicle] is none
         } else {
@@ -84,7 +98,7 @@ pub fn pair_up(fits: [List<Size>], count_total: Size) -> List<Size?> {
 
     if has_spread[doubted] { continue }
     has_spread[doubted] = true
-    doubtful.append(unpair(edit pairs, rivals[doubted], fits))
+    doubtful.append(unpair(edit pairs, claimants(doubted, rivals[doubted], fits), fits))
   }
 
   pairs
@@ -96,55 +110,61 @@ spec fn agree(pairs: [Size?], other: [Size?]) -> Bool {
   }
 }
 
-// Returns the vehicles that each count could belong to.
-pub fn claimants(fits: [List<Size>], count_total: Size) -> List<List<Size>> {
+// Returns, for each count, the run from the first vehicle that could have made it to the last.
+pub fn claimant_runs(fits: [Run], count_total: Size) -> List<Run> {
   claim result.size == count_total
   claim every count in 0..count_total {
-    every vehicle: Size {
-      result[count].has(vehicle) == (vehicle < fits.size and fits[vehicle].has(count))
-    }
+    every vehicle in 0..fits.size { not fits[vehicle].has(count) or result[count].has(vehicle) }
   }
 
-  var vehicles = List.filled(count_total, List<Size>())
+  var runs = List.filled(count_total, Run { from: 0, to: 0 })
   for vehicle, counts in fits {
-    for at, fitting in counts {
+    for fitting in counts.from..counts.to {
       invariant every count in 0..count_total {
-        every other: Size {
-          vehicles[count].has(other)
-            == if other == vehicle {
-              counts[..at].has(count)
-            } else {
-              other < vehicle and fits[other].has(count)
-            }
-        }
+        runs[count].to <= vehicle + 1
+          and (not (counts.from <= count < fitting) or runs[count].has(vehicle))
+          and every other in 0..vehicle { not fits[other].has(count) or runs[count].has(other) }
       }
 
-      vehicles[fitting].push(vehicle)
+      from = if runs[fitting].to == 0 { vehicle } else { runs[fitting].from }
+      runs[fitting] = Run { from, to: vehicle + 1 }
     }
   }
 
-  vehicles
+  runs
+}
+
+// Returns those of the vehicles that could have made this count.
+pub fn claimants(count: Size, vehicles: Run, fits: [Run]) -> List<Size> {
+  claim every vehicle: Size {
+    result.has(vehicle)
+      == (vehicles.has(vehicle) and vehicle < fits.size and fits[vehicle].has(count))
+  }
+
+  vehicles.list().filter(vehicle => fits[vehicle].has(count))
 }
 
 // A vehicle with one choice left takes it, which may leave others with one. This pairs the whole of
 // a tangle just when there's only one way to do so.
-fn eliminate(fits: [List<Size>], rivals: [List<Size>]) -> List<Size?> {
+fn eliminate(fits: [Run], rivals: [Run]) -> List<Size?> {
   claim is_possible(result, fits) and allows_no_swap(result, fits)
   claim every other: List<Size?> {
     if is_possible(other, fits) and leaves_no_rival(other, fits) { agree(result, other) }
   }
 
   var pairs = List<Size?>.filled(fits.size, none), is_taken = List.filled(rivals.size, false)
-  var choices_left = fits.map(counts => Int(counts.size)), forced = List<Size>()
-  for vehicle, counts in fits {
-    if counts.size == 1 { forced.push(vehicle) }
+  var choices_left = fits.map(counts => counts.to - counts.from), forced = List<Size>()
+  for vehicle, choices in choices_left {
+    if choices == 1 { forced.push(vehicle) }
   }
 
   while forced.pop() is some(vehicle) {
     invariant is_possible(pairs, fits) and allows_no_swap(pairs, fits)
     invariant every count in 0..is_taken.size { is_taken[count] == pairs.has(count) }
     invariant every paired in 0..fits.size {
-      every count in fits[paired] { pairs[paired] is none or is_taken.get(count) != false }
+      every count in fits[paired].from..fits[paired].to {
+        pairs[paired] is none or is_taken.get(count) != false
+      }
     }
 
     invariant every other: List<Size?> {
@@ -152,10 +172,10 @@ fn eliminate(fits: [List<Size>], rivals: [List<Size>]) -> List<Size?> {
     }
 
     // A rival may have taken its last choice in the meantime.
-    [count] = fits[vehicle].filter(choice => not is_taken[choice]) else continue
+    [count] = fits[vehicle].list().filter(choice => not is_taken[choice]) else continue
     pairs[vehicle] = count
     is_taken[count] = true
-    for rival in rivals[count] {
+    for rival in claimants(count, rivals[count], fits) {
       choices_left[rival] -= 1
       if choices_left[rival] == 1 { forced.push(rival) }
     }
@@ -165,41 +185,45 @@ fn eliminate(fits: [List<Size>], rivals: [List<Size>]) -> List<Size?> {
 }
 
 // Returns the counts that no vehicle has, and those that a vehicle without one could have made.
-fn left_over(pairs: [Size?], fits: [List<Size>], count_total: Size) -> List<Size> {
+fn left_over(pairs: [Size?], fits: [Run], count_total: Size) -> List<Size> {
   require pairs.size == fits.size
   claim every count in 0..count_total { pairs.has(count) or result.has(count) }
   claim every vehicle in 0..fits.size {
-    every count in fits[vehicle] { pairs[vehicle] is not none or result.has(count) }
+    every count in fits[vehicle].from..fits[vehicle].to {
+      pairs[vehicle] is not none or result.has(count)
+    }
   }
 
-  var counts = List<Size>(), is_taken = List.filled(count_total, false)
+  var is_taken = List.filled(count_total, false), is_wanted = List.filled(count_total, false)
   for vehicle, pair in pairs {
     invariant every count in 0..count_total { not is_taken[count] or pairs.has(count) }
 
-    if pair is some(count) { is_taken[count] = true } else { counts.extend(fits[vehicle]) }
+    if pair is some(count) {
+      is_taken[count] = true
+    } else {
+      for count in fits[vehicle].from..fits[vehicle].to { is_wanted[count] = true }
+    }
   }
 
-  for count in 0..count_total {
-    if not is_taken[count] { counts.push(count) }
-  }
-
-  counts
+  Run { from: 0, to: count_total }.list().filter(count => is_wanted[count] or not is_taken[count])
 }
 
 // Takes away these vehicles' counts. Returns all the counts that those who had one could have made.
-fn unpair(edit pairs: [Size?], vehicles: [Size], fits: [List<Size>]) -> List<Size> {
+fn unpair(edit pairs: [Size?], vehicles: [Size], fits: [Run]) -> List<Size> {
   require pairs.size == fits.size
   claim every vehicle in 0..fits.size {
     pairs[vehicle] == if vehicles.has(vehicle) { none } else { (old pairs)[vehicle] }
   }
 
   claim every vehicle in 0..fits.size {
-    every count in fits[vehicle] { pairs[vehicle] == (old pairs)[vehicle] or result.has(count) }
+    every count in fits[vehicle].from..fits[vehicle].to {
+      pairs[vehicle] == (old pairs)[vehicle] or result.has(count)
+    }
   }
 
   var counts = List<Size>()
   for vehicle in vehicles {
-    if pairs[vehicle].take() is not none { counts.extend(fits[vehicle]) }
+    if pairs[vehicle].take() is not none { counts.append(fits[vehicle].list()) }
   }
 
   counts

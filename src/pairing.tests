@@ -1,19 +1,28 @@
-test "a vehicle with one count to itself is paired" {
-  expect pair_up([[1], [], [0]], 3) == [1, none, 0]
+// Each vehicle's counts are next to each other, since they're in order of time.
+fn paired(fits: [List<Size>], count_total: Size) -> List<Size?> {
+  runs = fits.map(counts => Run {
+    from: counts.first() else 0,
+    to: (counts.first() else 0) + counts.size,
+  })
+
+  expect runs.map(run => run.list()) == fits
+  pair_up(runs, count_total)
 }
 
-test "a count that's spoken for leaves the other one" { expect pair_up([[0, 1], [1]], 2) == [0, 1] }
+test "a vehicle with one count to itself is paired" {
+  expect paired([[1], [], [0]], 3) == [1, none, 0]
+}
+
+test "a count that's spoken for leaves the other one" { expect paired([[0, 1], [1]], 2) == [0, 1] }
 
 test "nothing is paired if there's a choice, or too few of either" {
-  expect pair_up([[0, 1]], 2) == [none]
-  expect pair_up([[0], [0]], 1) == [none, none]
-  expect pair_up([[0, 1], [0, 1]], 2) == [none, none]
-  expect pair_up([[0], [0, 1, 2]], 3) == [none, none]
+  expect paired([[0, 1]], 2) == [none]
+  expect paired([[0], [0]], 1) == [none, none]
+  expect paired([[0, 1], [0, 1]], 2) == [none, none]
+  expect paired([[0], [0, 1, 2]], 3) == [none, none]
 }
 
-test "one tangle's doubt doesn't spread to another" {
-  expect pair_up([[0, 1], [2]], 3) == [none, 2]
-}
+test "one tangle's doubt doesn't spread to another" { expect paired([[0, 1], [2]], 3) == [none, 2] }
 
 // ## A plain model, which tries every way
 
@@ -43,13 +52,17 @@ fn plain_pair(fits: [List<Size>], vehicle: Size) -> Size? {
   only[0]
 }
 
-test "it agrees with the model on every case of four vehicles and three counts" {
-  for code in 0..4096 {
-    fits = List.filled_by(4, vehicle => {
-      all: List<Size> = [0, 1, 2]
-      all.filter(count => ((code >> (vehicle * 3 + count)) & 1) == 1)
-    })
+test "it agrees with the model on every case of four vehicles and three or four counts" {
+  var choices: List<List<Size>> = [[]]
+  for from in 0..4 {
+    for to in from + 1..=4 { choices.push(Run { from, to }.list()) }
+  }
 
-    expect pair_up(fits, 3) == List.filled_by(4, vehicle => plain_pair(fits, vehicle))
+  for code in 0..choices.size.pow(4) {
+    fits = List.filled_by(4, vehicle => choices[code / choices.size.pow(vehicle) % choices.size])
+    for total in 3..=4 {
+      if fits.any(counts => counts.has(total)) { continue }
+      expect paired(fits, total) == List.filled_by(4, vehicle => plain_pair(fits, vehicle))
+    }
   }
 }

@@ -40,7 +40,7 @@ spec fn is_mentioned(one: Reading, sighting: Size, mentions: [Mention]) -> Bool 
 spec data Layout {
   sightings: List<List<Reading>>,
   counts: List<Reading>,
-  fits: List<List<Size>>,
+  fits: List<Run>,
   pairs: List<Size?>,
 }
 
@@ -68,9 +68,10 @@ spec fn Layout.has_sighting_group(self, found: Group, index: Int) -> Bool {
     and @fits.size == @pairs.size
     and match @pairs[index] {
       some(count) => count < @counts.size and found.readings == [@counts[count]] + @sightings[index]
-      none => found.readings == @sightings[index] and every count in @fits[index] {
-        count < @counts.size and lists(found.fits, found.unlisted_fits, [@counts[count]])
-      }
+      none => found.readings == @sightings[index]
+        and every count in @fits[index].from..@fits[index].to {
+          count < @counts.size and lists(found.fits, found.unlisted_fits, [@counts[count]])
+        }
     }
 }
 
