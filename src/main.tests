@@ -406,6 +406,39 @@ test "a forgotten trip isn't billed again, and a wrongly dated bill holds up no 
   })
 }
 
+// ## Readings that make no sense
+
+test "a plate or an axle count that makes no sense is reviewed, and not billed" {
+  vehicles: [(Str, Int)] = [
+    ("?", 2),
+    ("\t", 2),
+    ("AB?23", 2),
+    ("ЖК 123", 2),
+    ("AB1", 1),
+    ("AB1", 21),
+    ("AB1", 1_000_000_000_000_000),
+    ("AB1", 20),
+    ("?", 21),
+  ]
+  at_gantry(() => {
+    for index, (number, count) in vehicles {
+      seq = index + 1
+      report([
+        plate(seq, seq * 20_000, number, confidence: 97),
+        axles(seq, seq * 20_000, count: count),
+      ])
+    }
+
+    process = start_command(arguments)
+    wait(35s)
+    stop(process)
+    expect Peers.charges.sorted() == [("AB1", "20"), ("ЖК123", "2")]
+    expect reviewed()
+      == "odd_axle_count a5+p5, odd_axle_count a6+p6, odd_axle_count a7+p7, "
+        + "unsure_plate a1+p1, unsure_plate a2+p2, unsure_plate a3+p3, unsure_plate a9+p9"
+  })
+}
+
 // ## A clock that's stuck
 
 test "each review of a stuck lane lists 20 candidates and counts them all, and other lanes go on" {
