@@ -130,6 +130,7 @@ spec fn justifies(readings: [Reading], charge: Charge, tolerance: Duration) -> B
     }
   })
     and any one in readings { one.tag() is not none or (one.confidence() else 0) >= 90 }
+    and charge.makes_sense()
     and (charge.tag is none or any one in readings { one.tag() == charge.tag })
     and every one in readings { one.tag() is none or one.tag() == charge.tag }
 }

@@ -1,6 +1,7 @@
 // A passage, and the rule that sends it to billing or to review.
 import bytes { Bytes }
 import json { Json }
+import unicode
 import ./ledger { Standing }
 import ./matching { Candidate, Group }
 import ./reading { AxleCount, Name, Reading, ReadingId }
@@ -81,6 +82,15 @@ pub spec fn have_own_ids(passages: [Passage]) -> Bool {
   }
 }
 
+// It could be a real vehicle's.
+pub spec fn Charge.makes_sense(self) -> Bool {
+  2 <= @axles <= 20
+    and (any char in @plate.chars { unicode.is_letter(char) or unicode.is_digit(char) })
+    and every char in @plate.chars {
+      char != '?' and char != '*' and unicode.category(char) != :control
+    }
+}
+
 // `already_sent` has those of the group's readings that are in an earlier passage.
 pub fn judge(group: Group, already_sent: [Reading], standing: Standing) -> Outcome {
   // A reading that could fit another vehicle goes to review, with its candidates or 20 of them.
@@ -114,6 +124,8 @@ pub fn judge(group: Group, already_sent: [Reading], standing: Standing) -> Outco
     (charge.tag is none or any one in group.readings { one.tag() == charge.tag })
       and every one in group.readings { one.tag() is none or one.tag() == charge.tag }
   }
+
+  claim if result is :bill(charge) { charge.makes_sense() }
 
   // A vehicle with one tag and an axle count is billed, if nothing else casts doubt on it.
   claim if group.fits.is_empty()
