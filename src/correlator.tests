@@ -1,3 +1,4 @@
+import time
 import ./samples { Drawn, axles, car, names, plate, tag, year_9999 }
 
 const rules = Rules { gantry: "m7", tolerance: 400ms, settle: 2s, window: 30s }
@@ -312,7 +313,7 @@ test "however sensors reboot or share a name, each different line is in exactly 
   has_one_name: Bool,
 ) {
   var gantry = Correlator(), lines = List<Reading>(), passages = List<Passage>()
-  var now = 0s, counts = Map<(Int, Bool), Int>()
+  var now = 0s, counts = Map<(Int, Bool), Int>(), arrived_at = List<Duration>()
   for event in events {
     source = (Int(event.drawn.kind), event.drawn.is_left)
     if event.mishap is :reboot { counts[source] = 0 }
@@ -329,7 +330,15 @@ test "however sensors reboot or share a name, each different line is in exactly 
     }
 
     _ = gantry.accept(line)
-    if not lines.any(earlier => is_repeat(line, earlier)) { lines.push(line) }
+    old_lines = lines[..arrived_at.count(arrival => now - arrival >= 1h)]
+    if not lines.any(earlier => is_repeat(line, earlier)) {
+      if is_past_telling(line, old_lines) {
+        expect events.any(other => other.mishap is :wrong_date)
+      } else {
+        lines.push(line)
+        arrived_at.push(now)
+      }
+    }
 
     pause = [0s, 1m, 25m, 2h, 24h * 21][event.pause]
     for part in [min(pause, 30s), pause - min(pause, 30s)] {
@@ -352,6 +361,21 @@ fn is_repeat(line: Reading, earlier: Reading) -> Bool {
       == (earlier.sensor, earlier.seq, earlier.lane, earlier.at)
     and (line.tag() is none) == (earlier.tag() is none)
     and (line.axles() is none) == (earlier.axles() is none)
+}
+
+// This is the limit that README.md gives.
+fn is_past_telling(line: Reading, forgotten: [Reading]) -> Bool {
+  own = forgotten.filter(one => one.sensor == line.sensor)
+  times = own.filter(one => one.kind() == line.kind() and one.lane == line.lane).map(one => one.at)
+  own.any(one => one.seq == line.seq and time.date(one.at) == time.date(line.at))
+    and times.any(first => times.any(last => first <= line.at <= last and last - first <= 30m))
+}
+
+test "a clock that runs ahead, and a second reboot on one day, can hide a new reading" {
+  var gantry = after([axles(1, 90 * 60_000), axles(2, 116 * 60_000)])
+  gantry.pass_time(102m)
+  expect gantry.accept(axles(1, 102 * 60_000)) is :presumed_repeat
+  expect gantry.accept(axles(3, 102 * 60_000)) is :new
 }
 
 // ## Readings that come long after their trip's bill
