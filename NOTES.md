@@ -27,6 +27,7 @@
 ## Other rules
 - A line that isn't a valid reading is logged with its file and number, and skipped. A line isn't
   read until it has its newline.
+- A count below 1, or a plate of just spaces and hyphens, isn't a valid reading.
 - Names of sensors and gantries are 1 to 64 letters, digits, hyphens or underscores.
 - Plates are compared and billed without spaces or hyphens, and with a to z in capitals.
 - A tag and a camera that name different plates are taken for two vehicles, so both are reviewed.

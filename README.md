@@ -45,7 +45,8 @@ more. Otherwise it's reviewed:
 | `no_axle_count` | There's no axle count. |
 | `two_tags` | The vehicle showed two different tags. |
 | `too_old` | It would be billed, but it's from the time of a bill that's been forgotten. |
-| `unsure_plate` | There's no tag, and the camera wasn't confident. |
+| `unsure_plate` | There's no tag, and the camera wasn't confident. Or the plate has no letter or digit of any alphabet, or has a `?`, a `*` or a control character. |
+| `odd_axle_count` | It would be billed, but its count isn't from 2 to 20. |
 | `refused` | Billing won't charge it. |
 
 With `--settle 2s`, a clear passage with all three readings is billed 2 s after the last of them
@@ -90,7 +91,8 @@ Proved:
 - **One vehicle in each passage (4).** It has one lane, at most one plate and at most one axle count.
   A bill has the count that it charges for, and the rest of its readings name the plate that it
   charges, within the tolerance of that count. One of them is a tag or a confident camera reading, and
-  the tag that it charges is its only one. A group with one tag, a count and no doubts gets a bill.
+  the tag that it charges is its only one. Its count is from 2 to 20, and its plate has a letter or a
+  digit, and no `?`, `*` or control character. A group with one tag, a count and no doubts gets a bill.
 - **Nothing is given up (5, 6).** A passage is written to the state file before it's handed over for
   sending. A courier only gives it a receipt after a 2xx, or billing's 422. Each round keeps every
   passage for which it collected no receipt, and the outbox turns a refused one into a review.

@@ -269,13 +269,17 @@ data Vehicle { headway: Choice, offset: Choice, has_tag: Bool, delays: [Choice; 
 test "when readings straggle but none is lost, each bill has its own vehicle's axles" (
   traffic: List<Vehicle>,
 ) {
-  // Vehicle n has the plate "Vn" and n + 1 axles. An arrival is its second and its reading.
+  // Vehicle n has the plate "Vn", its count's number is n + 1, and it has 2 to 20 axles. An arrival
+  // is its second and its reading.
   var arrivals = List<(Int, Reading)>(), times = List<Int>(), tags_read = 0
   for n, vehicle in traffic {
     ms = (times.last() else 0) + [250, 350, 450, 700, 2000][vehicle.headway]
     seen_ms = ms + [0, 150, -150, 400, -400][vehicle.offset]
     times.push(ms)
-    var readings: List<Reading> = [axles(n + 1, ms, count: n + 1), plate(n + 1, seen_ms, "V{n}")]
+    var readings: List<Reading> = [
+      axles(n + 1, ms, count: 2 + n % 19),
+      plate(n + 1, seen_ms, "V{n}"),
+    ]
     if vehicle.has_tag {
       tags_read += 1
       readings.push(tag(tags_read, seen_ms, "V{n}"))
@@ -292,7 +296,8 @@ test "when readings straggle but none is lost, each bill has its own vehicle's a
     gantry.pass_time(1s)
     for closed in gantry.close_due(rules) {
       :bill(charge) = closed.outcome else continue
-      expect charge.plate == "V{charge.axles - 1}" and billed.add(charge.plate)
+      n = closed.readings[0].seq - 1
+      expect charge.plate == "V{n}" and charge.axles == 2 + n % 19 and billed.add(charge.plate)
     }
   }
 

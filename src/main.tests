@@ -217,11 +217,11 @@ test "with no options, readings that come within the window never give a bill th
   delays = [0s, 3s, 25s]
   var arrivals = List<(Duration, Reading)>(), ms = 0
   for index, one in traffic {
-    n = index + 1
+    n = index + 2
     ms += [350, 450, 2000][one.headway]
-    arrivals.push((delays[one.count_delay], axles(n, ms, count: n)))
-    arrivals.push((delays[one.plate_delay], tag(n, ms, "V{n}")))
-    arrivals.push((delays[one.plate_delay], plate(n, ms, "V{n}")))
+    arrivals.push((delays[one.count_delay], axles(index + 1, ms, count: n)))
+    arrivals.push((delays[one.plate_delay], tag(index + 1, ms, "V{n}")))
+    arrivals.push((delays[one.plate_delay], plate(index + 1, ms, "V{n}")))
   }
 
   at_gantry(() => {

@@ -9,6 +9,9 @@ import ./reading { AxleCount, Name, Reading, ReadingId }
 // Below this, the camera's reading isn't enough to bill a vehicle that showed no tag.
 const min_confidence = 90
 
+const min_axles = 2
+const max_axles = 20
+
 // `id` is the idempotency key of every call that's made for this passage.
 pub data Passage { id: Text, gantry: Name, readings: Readings, outcome: Outcome }
 pub Passage is Bytes
@@ -26,15 +29,16 @@ pub data Doubt {
 }
 
 pub type Reason =
-  | ambiguous      // It could belong with any of the candidates.
-  | late           // The rest of the vehicle's readings have already been sent on.
-  | seen_twice     // The same plate or tag was seen moments apart.
-  | unidentified   // There's no tag or plate.
-  | no_axle_count  // There's nothing to set the toll by.
-  | two_tags       // Either account could be the one to charge.
-  | unsure_plate   // There's no tag, and the camera wasn't confident.
-  | refused        // Billing won't charge it.
-  | too_old        // A bill from the same time has been forgotten, and may have been for this trip.
+  | ambiguous       // It could belong with any of the candidates.
+  | late            // The rest of the vehicle's readings have already been sent on.
+  | seen_twice      // The same plate or tag was seen moments apart.
+  | unidentified    // There's no tag or plate.
+  | no_axle_count   // There's nothing to set the toll by.
+  | two_tags        // Either account could be the one to charge.
+  | unsure_plate    // It's garbled, or there's no tag and the camera wasn't confident.
+  | refused         // Billing won't charge it.
+  | too_old         // A forgotten bill from the same time may have been for this trip.
+  | odd_axle_count  // No vehicle has that many axles, or that few.
 
 pub Reason is Json
 
@@ -133,7 +137,11 @@ pub fn judge(group: Group, already_sent: [Reading], standing: Standing) -> Outco
       and already_sent.is_empty()
       and standing is :unbilled
       and group.readings.any(one => one.axles() is not none)
-      and group.readings.count(one => one.tag() is not none) == 1 {
+      and group.readings.count(one => one.tag() is not none) == 1
+      and (every one in group.readings { 2 <= (one.axles() else 2) <= 20 })
+      and (every one in group.readings {
+        if one.plate() is some(plate) { is_legible(plate) } else { true }
+      }) {
     result is :bill(_)
   }
 
@@ -148,7 +156,18 @@ pub fn judge(group: Group, already_sent: [Reading], standing: Standing) -> Outco
 
   charge = charge_for(group.readings) catch reason { return :review(Doubt { reason }) }
   if standing is :maybe_billed { return :review(Doubt { reason: :too_old }) }
+  if not is_legible(charge.plate) { return :review(Doubt { reason: :unsure_plate }) }
+  if not (min_axles <= charge.axles <= max_axles) {
+    return :review(Doubt { reason: :odd_axle_count })
+  }
+
   :bill(charge)
+}
+
+fn is_legible(plate: Str) -> Bool {
+  chars = plate.char_list()
+  chars.any(char => unicode.is_letter(char) or unicode.is_digit(char))
+    and not chars.any(char => char is '?' | '*' or unicode.category(char) is :control)
 }
 
 fn review_with_candidates(reason: Reason, group: Group, already_sent: [Reading]) -> Outcome {

@@ -43,5 +43,17 @@ test "only a passage that would be billed is too old" {
   expect judge(Group { readings: [tag(1, 0, "A")] }, [], :maybe_billed) == doubt(:no_axle_count)
 }
 
+test "a garbled plate is reviewed, even on a tag, and any alphabet's letters or digits will do" {
+  garbled = each("*", "A*1", "...", "\u{a0}", "A\u{7f}", "A\u{85}", "A\n")
+  expect judged([axles(1, 0), tag(1, 0, garbled)]) == doubt(:unsure_plate)
+  expect judged([axles(1, 0), tag(1, 0, each("7", "٣٤", "京·A", "Ж"))]) is :bill(_)
+}
+
+test "a trip that may have been billed is reviewed for that, before its plate or its count" {
+  odd = Group { readings: [axles(1, 0, count: 21), plate(1, 0, "?")] }
+  expect judge(odd, [], :billed) == doubt(:seen_twice)
+  expect judge(odd, [], :maybe_billed) == doubt(:too_old)
+}
+
 expect Passage("m7", [axles(41, 0), tag(1, 0, "A")], doubt(:late)).id
   == "m7.a.41.axles.1.1803891600000000"
