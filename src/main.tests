@@ -265,6 +265,23 @@ test "a line that can't be used is logged, and the rest are read" {
   })
 }
 
+test "a folder among the streams stops neither the worker nor its next start" {
+  at_gantry(() => {
+    first = start_command(arguments)
+    wait(1s)
+    write_file("in/old.jsonl/a.jsonl", "{json.encode(axles(9, 9000))}\n")
+    wait(1s)
+    report(car(1, 0, "A"))
+    expect becomes_true(35s, () => plates() == "A")
+    stop(first)
+
+    second = start_command(arguments)
+    report(car(2, 60_000, "B"))
+    expect becomes_true(35s, () => plates() == "A, B") and reviewed() == ""
+    stop(second)
+  })
+}
+
 test "a second worker can't use the same state" {
   at_gantry(() => {
     process = start_command(arguments)
