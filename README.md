@@ -16,7 +16,9 @@ start with the same `--state` carries on. It exits with 1 if it can't read its s
 with 2 for a bad option or setting. A URL has to be https, unless it's on this machine.
 
 ## The streams
-The worker follows every `.jsonl` file in the `--streams` folder. Each line is one reading:
+The worker follows every `.jsonl` file in the `--streams` folder, and ignores folders. A pipe, a link
+that leads out of the folder or an unreadable file with such a name may hold readings, so it stops the
+worker with 1. Each line is one reading:
 
     {"kind":"tag","sensor":"radio","seq":1,"lane":1,"at":"2027-03-01T09:00:00.000Z","tag":"T-88","plate":"AB 123"}
     {"kind":"plate","sensor":"camera","seq":1,"lane":1,"at":"2027-03-01T09:00:00.090Z","plate":"AB123","confidence":97}

@@ -28,8 +28,12 @@ pub fn Follower.read_new(edit self, folder: Path, handle: fn(Line)) -> Bool {
 
   var has_news = false
   for name in names {
+    // Anything but a folder may hold readings, so it's an error if that can't be read.
+    path: Path = "{folder}/{name}"
+    if io.stat(path)?.kind is some(:folder) { continue }
+
     // If it has just been renamed, the next listing has its new name.
-    file = io.open("{folder}/{name}") catch io.Error { reason: :missing, .. } { continue }
+    file = io.open(path) catch io.Error { reason: :missing, .. } { continue }
     @positions.get_or_insert(name, Position {}).read_on(file, (number, text) => {
       has_news = true
       handle(Line { file: name, number, text })

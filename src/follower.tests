@@ -1,3 +1,4 @@
+import file_details
 import system { FakeDisk }
 
 with Fs, Disk, FileInfo, FileControl = FakeDisk.new()
@@ -95,6 +96,31 @@ test "a byte-order mark doesn't make a file look new each time" {
 test "a missing folder is an error, and not a quiet road" {
   var follower = Follower()
   expect follower.news() fails io.Error { reason: :missing, .. }
+}
+
+test "a folder is ignored, even one that can't be read" {
+  var follower = Follower()
+  put("b.jsonl", "one\n")
+  io.make_folders("in/a.jsonl")
+  file_details.set_metadata(io.Folder.open_to_edit("in"), "a.jsonl", mode: each(0o755, 0))
+  expect follower.news() == "b.jsonl:1:one"
+}
+
+test "a file that can't be read is an error, and so is a link that leads out of the folder" {
+  var follower = Follower()
+  put("a.jsonl", "one\n")
+  if each(true, false) {
+    file_details.set_metadata(io.Folder.open_to_edit("in"), "a.jsonl", mode: 0)
+  } else {
+    io.make_folders("elsewhere")
+    io.save("elsewhere/b.jsonl", "two\n")
+    file_details.make_symlink(
+      if each(true, false) { "../elsewhere" } else { "../elsewhere/b.jsonl" },
+      "in/b.jsonl",
+    )
+  }
+
+  expect follower.news() fails io.Error { reason: :denied, .. }
 }
 
 type Word = Int where 0 <= it < 4
