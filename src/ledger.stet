@@ -12,8 +12,12 @@ const memory = 1h
 // A reading at this time went into a bill. Version 1 of the state didn't say which.
 data Mark { at: Moment, bill: Text?, since: Duration }
 
+// Marks are filed by 10 s of their time, so that a plate that keeps coming back is quick to look
+// up.
+data Slot { identity: Identity, number: Int }
+
 pub type Ledger {
-  marks: Map<Identity, List<Mark>> = Map(),
+  marks: Map<Slot, List<Mark>> = Map(),
   forgotten: Periods = Periods(),
   unknown_until: Moment? = none,  // Version 1 may have billed any trip before this.
 }
@@ -23,9 +27,12 @@ pub Ledger is Bytes
 // What the ledger knows of a passage's trip.
 pub type Standing = unbilled | billed | maybe_billed
 
+fn slot_number(at: Moment) -> Int { at.micros().floor_div(shortest_return.micros()) }
+
 spec fn Ledger.covers(self, identity: Identity, at: Moment) -> Bool {
   @forgotten.holds(at)
-    or (@marks.get(identity) is some(marks) and any mark in marks { mark.at == at })
+    or (@marks.get(Slot { identity, number: slot_number(at) }) is some(marks)
+      and any mark in marks { mark.at == at })
 }
 
 // No other reading of this one's trip can be billed. Once that's true, it stays true.
@@ -66,8 +73,10 @@ pub fn Ledger.bills_for(self, readings: [Reading]) -> List<Text> {
 fn Ledger.marks_near(self, one: Reading) -> List<Mark> {
   var near = List<Mark>()
   for identity in identities(one) {
-    marks = @marks.get(identity) else continue
-    near.append(marks.filter(mark => (mark.at - one.at).abs() <= shortest_return))
+    for number in slot_number(one.at) - 1..slot_number(one.at) + 2 {
+      marks = @marks.get(Slot { identity, number }) else continue
+      near.append(marks.filter(mark => (mark.at - one.at).abs() <= shortest_return))
+    }
   }
 
   near
@@ -79,7 +88,8 @@ pub fn Ledger.record(edit self, bill: Str?, readings: [Reading], now: Duration) 
 
   for one in readings {
     for identity in identities(one) {
-      @marks.get_or_insert(identity, []).push_unique(Mark { at: one.at, bill, since: now })
+      slot = Slot { identity, number: slot_number(one.at) }
+      @marks.get_or_insert(slot, []).push_unique(Mark { at: one.at, bill, since: now })
     }
   }
 }
