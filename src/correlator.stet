@@ -1,11 +1,11 @@
 // Holds readings until their passage can be closed. It uses no ports, and is told when time passes.
-part upgrade
+part upgrade, proofs/correlator
 
 import bytes { Bytes }
 import ./ledger { Ledger }
 import ./matching { Group, has_whole_trip, is_near, is_one_vehicle }
 import ./number_set { NumberSet }
-import ./passage { Charge, Outcome, Passage }
+import ./passage { Charge, Doubt, Outcome, Passage }
 import ./reading { Name, Reading, ReadingId }
 import ./seen { Arrival, OldSensor, Seen }
 
@@ -124,6 +124,7 @@ spec fn Correlator.copies_open(self, id: ReadingId) -> Int {
 // that's charged, all in the count's lane and within the tolerance of it. One of those is sure, and
 // any tag is the one that's charged.
 spec fn justifies(readings: [Reading], charge: Charge, tolerance: Duration) -> Bool {
+  opaque
   (any count in readings {
     count.axles() == charge.axles and every one in readings {
       one == count or (one.plate() == charge.plate and is_near(one, count, tolerance))
@@ -141,6 +142,7 @@ spec fn Correlator.has_waited(self, one: Reading, time: Duration) -> Bool {
 
 // Only a bill with all three kinds of reading, all settled, closes before its window has ended.
 spec fn Correlator.may_close(self, readings: [Reading], outcome: Outcome, rules: Rules) -> Bool {
+  opaque
   (any one in readings { @has_waited(one, rules.window) })
     or (outcome is :bill(_)
       and (any one in readings { one.detail.value is :tag(_) })
@@ -247,12 +249,23 @@ pub fn Correlator.close_due(edit self, rules: Rules) -> List<Passage> {
       if one.outcome is :bill(_) { has_whole_trip(one.readings, known) }
     }
 
+    invariant every one: Reading { not (old @ledger).bars(one) or @ledger.bars(one) }
+    invariant every one in passages {
+      if one.outcome is :bill(_) {
+        (old @ledger).allows(one.readings) and every each in one.readings { @ledger.bars(each) }
+      }
+    }
+
+    invariant every one in passages { (old self).may_close(one.readings, one.outcome, rules) }
     invariant every id, held in @open { (old @open).get(id) == held }
     invariant every earlier in groups[..done] {
       every one in earlier.readings { not @has_waited(one, rules.window) }
     }
 
-    passages.push(@close_if_due(group, lagging, rules) else continue)
+    spec before = self
+    closed = @close_if_due(group, lagging, rules) else continue
+    proof could_close_at_start(old self, before, closed, rules)
+    passages.push(closed)
   }
 
   prove every one in passages {
@@ -310,18 +323,29 @@ fn Correlator.close_if_due(edit self, group: Group, lagging: Set<Text>, rules: R
       == (old self).copies_open(id)
   }
 
-  var outcome = try @outcome_if_due(group, lagging, rules)
+  outcome = try @outcome_if_due(group, lagging, rules)
   readings = @close(group.readings)
-  if edit outcome is :review(doubt) {
-    shown = readings + doubt.candidates.flat_map(candidate => candidate.readings)
-    doubt.earlier_bills = @ledger.bills_for(shown)
-  }
 
   // The readings that have waited are all among those that were open.
   prove (old self).may_close(readings, outcome, rules)
-  closed = Passage(rules.gantry, readings, outcome)
+  proof part_is_one_vehicle(readings, group.readings, rules.tolerance)
+  proof same_readings_justify(readings, group.readings, outcome, rules.tolerance)
+  closed = Passage(rules.gantry, readings, with_earlier_bills(outcome, readings, @ledger))
   if outcome is :bill(_) { @ledger.record(closed.id, readings, @elapsed) }
   closed
+}
+
+fn with_earlier_bills(outcome: Outcome, readings: [Reading], bills: Ledger) -> Outcome {
+  claim match outcome {
+    :bill(_) => result == outcome
+    :review(doubt) => result is :review(named)
+      and named.candidates == doubt.candidates
+      and named.unlisted == doubt.unlisted
+  }
+
+  :review(doubt) = outcome else return outcome
+  shown = readings + doubt.candidates.flat_map(candidate => candidate.readings)
+  :review(Doubt { ..doubt, earlier_bills: bills.bills_for(shown) })
 }
 
 fn Correlator.remembered(self) -> List<Reading> {
@@ -347,7 +371,16 @@ fn Correlator.outcome_if_due(self, group: Group, lagging: Set<Text>, rules: Rule
   claim if result is some(:bill(charge)) {
     justifies(group.readings, charge, rules.tolerance)
       and @ledger.allows(group.readings)
+      and group.twins.is_empty()
       and every one in group.readings { @open.has(one.id()) }
+  }
+
+  claim if result is some(outcome) {
+    every rival: List<Reading> {
+      if matching.lists(group.fits, group.unlisted_fits, rival) {
+        outcome is :review(doubt) and matching.lists(doubt.candidates, doubt.unlisted, rival)
+      }
+    }
   }
 
   arrivals = group.readings.filter_map(one => @open.get(one.id())?.since)

@@ -3,7 +3,7 @@
 // A bill's plate and tag are remembered for an hour. After that only its time is kept, and nothing
 // else from that time can be billed.
 import bytes { Bytes }
-import ./matching { Identity, identities, is_same_trip, shortest_return }
+import ./matching { Identity, is_same_trip, shortest_return }
 import ./periods { Periods }
 import ./reading { Reading }
 
@@ -12,8 +12,7 @@ const memory = 1h
 // A reading at this time went into a bill. Version 1 of the state didn't say which.
 data Mark { at: Moment, bill: Text?, since: Duration }
 
-// Marks are filed by 10 s of their time, so that a plate that keeps coming back is quick to look
-// up.
+// Marks are filed by 10 s of their time, or a plate that keeps coming back would be slow to find.
 data Slot { identity: Identity, number: Int }
 
 pub type Ledger {
@@ -29,14 +28,18 @@ pub type Standing = unbilled | billed | maybe_billed
 
 fn slot_number(at: Moment) -> Int { at.micros().floor_div(shortest_return.micros()) }
 
+spec fn Ledger.is_marked(self, identity: Identity, at: Moment) -> Bool {
+  @marks.get(Slot { identity, number: slot_number(at) }) is some(marks)
+    and any mark in marks { mark.at == at }
+}
+
 spec fn Ledger.covers(self, identity: Identity, at: Moment) -> Bool {
-  @forgotten.holds(at)
-    or (@marks.get(Slot { identity, number: slot_number(at) }) is some(marks)
-      and any mark in marks { mark.at == at })
+  @forgotten.holds(at) or @is_marked(identity, at)
 }
 
 // No other reading of this one's trip can be billed. Once that's true, it stays true.
 pub spec fn Ledger.bars(self, one: Reading) -> Bool {
+  opaque
   (if one.plate() is some(plate) { @covers(:plate(plate), one.at) } else { true })
     and (if one.tag() is some(tag) { @covers(:tag(tag), one.at) } else { true })
 }
@@ -55,8 +58,7 @@ pub fn Ledger.standing(self, readings: [Reading], tolerance: Duration) -> Standi
 
   if readings.any(one => not @marks_near(one).is_empty()) { return :billed }
 
-  // A bill's own time is its axle count's, which can be the tolerance away from those that are
-  // kept.
+  // A bill's own time is its count's, which can be the tolerance away from its plate's or tag's.
   is_too_old = readings.any(one => {
     @forgotten.has_near(one.at, shortest_return + tolerance)
       or (@unknown_until is some(until) and one.at < until)
@@ -71,41 +73,88 @@ pub fn Ledger.bills_for(self, readings: [Reading]) -> List<Text> {
 }
 
 fn Ledger.marks_near(self, one: Reading) -> List<Mark> {
-  var near = List<Mark>()
-  for identity in identities(one) {
-    for number in slot_number(one.at) - 1..slot_number(one.at) + 2 {
-      marks = @marks.get(Slot { identity, number }) else continue
-      near.append(marks.filter(mark => (mark.at - one.at).abs() <= shortest_return))
+  claim every earlier: Reading {
+    if result.is_empty() and is_same_trip(one, earlier) and @bars(earlier) {
+      @forgotten.holds(earlier.at)
     }
   }
 
+  var near = List<Mark>()
+  if one.plate() is some(plate) { near.append(@marks_of(:plate(plate), one.at)) }
+  if one.tag() is some(tag) { near.append(@marks_of(:tag(tag), one.at)) }
   near
+}
+
+fn Ledger.marks_of(self, identity: Identity, near: Moment) -> List<Mark> {
+  claim every at: Moment {
+    if @is_marked(identity, at) and at - near <= 10s and near - at <= 10s { not result.is_empty() }
+  }
+
+  own = slot_number(near)
+  var found = List<Mark>()
+  for number in own - 1..own + 2 {
+    invariant every at: Moment {
+      if @is_marked(identity, at) and own - 1 <= slot_number(at) < number {
+        any mark in found { mark.at == at }
+      }
+    }
+
+    found.extend(@marks.get(Slot { identity, number }) else continue)
+  }
+
+  found.filter(mark => (mark.at - near).abs() <= shortest_return)
 }
 
 pub fn Ledger.record(edit self, bill: Str?, readings: [Reading], now: Duration) {
   claim every one in readings { @bars(one) }
   claim every one: Reading { not (old self).bars(one) or @bars(one) }
 
-  for one in readings {
-    for identity in identities(one) {
-      slot = Slot { identity, number: slot_number(one.at) }
-      @marks.get_or_insert(slot, []).push_unique(Mark { at: one.at, bill, since: now })
-    }
+  for done, one in readings {
+    invariant every earlier in readings[..done] { @bars(earlier) }
+    invariant every other: Reading { not (old self).bars(other) or @bars(other) }
+
+    mark = Mark { at: one.at, bill, since: now }
+    if one.plate() is some(plate) { @add(:plate(plate), mark) }
+    if one.tag() is some(tag) { @add(:tag(tag), mark) }
   }
+}
+
+fn Ledger.add(edit self, identity: Identity, mark: Mark) {
+  claim @covers(identity, mark.at)
+  claim every other: Identity {
+    every at: Moment { not (old self).covers(other, at) or @covers(other, at) }
+  }
+
+  @marks.get_or_insert(Slot { identity, number: slot_number(mark.at) }, []).push_unique(mark)
 }
 
 pub fn Ledger.forget_old(edit self, now: Duration) {
   claim every one: Reading { not (old self).bars(one) or @bars(one) }
 
-  for _, edit marks in @marks {
-    for mark in marks {
-      if now - mark.since >= memory { @forgotten.add(mark.at) }
+  for _, marks in @marks {
+    invariant every at: Moment { not (old @forgotten).holds(at) or @forgotten.holds(at) }
+    invariant every slot, kept in @marks {
+      _rest.has(slot) or not are_old(kept, now) or every mark in kept { @forgotten.holds(mark.at) }
     }
 
-    marks.retain(mark => now - mark.since < memory)
+    if are_old(marks, now) { add_times(edit @forgotten, marks) }
   }
 
-  @marks.retain((_, marks) => not marks.is_empty())
+  @marks.retain((_, marks) => not are_old(marks, now))
+}
+
+fn are_old(marks: [Mark], now: Duration) -> Bool { marks.all(mark => now - mark.since >= memory) }
+
+fn add_times(edit periods: Periods, marks: [Mark]) {
+  claim every mark in marks { periods.holds(mark.at) }
+  claim every at: Moment { not (old periods).holds(at) or periods.holds(at) }
+
+  for done, mark in marks {
+    invariant every earlier in marks[..done] { periods.holds(earlier.at) }
+    invariant every at: Moment { not (old periods).holds(at) or periods.holds(at) }
+
+    periods.add(mark.at)
+  }
 }
 
 // ## Bills that version 1 of the state had forgotten

@@ -182,13 +182,24 @@ fn pair_with_counts(
     )
   }
 
+  prove layout.is_sound(tolerance)
+  prove every index, sighting in sightings {
+    every one in sighting { groups[index].readings.has(one) }
+  }
+
+  spec named = groups
   for count, vehicles in pairing.claimant_runs(fits, counts.size) {
+    invariant named.is_prefix_of(groups)
     invariant every found in groups { layout.has_group(found) }
     invariant every done in 0..count {
       any found in groups { found.readings.has(counts[done]) }
     }
 
     claimants = pairing.claimants(count, vehicles, fits)
+    prove every index: Size {
+      claimants.has(index) == (index < fits.size and fits[index].has(count))
+    }
+
     if claimants.any(index => pairs[index] == count) { continue }
     readings: List<Reading> = [counts[count]]
     listed = shortlist(claimants, index => score(sightings[index], readings, tolerance))
@@ -197,6 +208,8 @@ fn pair_with_counts(
       fits: listed.map(index => candidate(sightings[index], readings, tolerance)),
       unlisted_fits: claimants.size - listed.size,
     })
+
+    prove layout.has_count_group(groups[groups.size - 1], count)
   }
 
   prove every found in groups { is_one_vehicle(found.readings, tolerance) } by {
@@ -275,21 +288,6 @@ fn counts_that_fit(sighting: [Reading], counts: [Reading], tolerance: Duration) 
 }
 
 pub type Identity = plate(Text) | tag(Text)
-
-// Returns what this reading names its vehicle by.
-pub fn identities(one: Reading) -> List<Identity> {
-  claim every identity: Identity {
-    result.has(identity) == match identity {
-      :plate(plate) => one.plate() == plate
-      :tag(tag) => one.tag() == tag
-    }
-  }
-
-  var found = List<Identity>()
-  if one.plate() is some(plate) { found.push(:plate(plate)) }
-  if one.tag() is some(tag) { found.push(:tag(tag)) }
-  found
-}
 
 data Mention { at: Moment, sighting: Size, identity: Identity }
 

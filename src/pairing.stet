@@ -197,11 +197,24 @@ fn left_over(pairs: [Size?], fits: [Run], count_total: Size) -> List<Size> {
   var is_taken = List.filled(count_total, false), is_wanted = List.filled(count_total, false)
   for vehicle, pair in pairs {
     invariant every count in 0..count_total { not is_taken[count] or pairs.has(count) }
+    invariant every earlier in 0..vehicle {
+      every count in fits[earlier].from..fits[earlier].to {
+        pairs[earlier] is not none or (count < count_total and is_wanted[count])
+      }
+    }
 
     if pair is some(count) {
       is_taken[count] = true
     } else {
-      for count in fits[vehicle].from..fits[vehicle].to { is_wanted[count] = true }
+      spec before = is_wanted
+      for count in fits[vehicle].from..fits[vehicle].to {
+        invariant every other in 0..count_total { not before[other] or is_wanted[other] }
+        invariant every other in fits[vehicle].from..count {
+          other < count_total and is_wanted[other]
+        }
+
+        is_wanted[count] = true
+      }
     }
   }
 

@@ -88,6 +88,7 @@ pub spec fn have_own_ids(passages: [Passage]) -> Bool {
 
 // It could be a real vehicle's.
 pub spec fn Charge.makes_sense(self) -> Bool {
+  opaque
   2 <= @axles <= 20
     and (any char in @plate.chars { unicode.is_letter(char) or unicode.is_digit(char) })
     and every char in @plate.chars {
