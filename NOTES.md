@@ -1,19 +1,8 @@
 # Notes
 
 ## Open questions
-- **Will the real billing service keep idempotency keys for good?** When a reply is lost, nothing on
-  this side can tell whether the passage was billed. The worker sends it again under the same key,
-  perhaps days later, and relies on billing to give the same answer and not charge again.
-- **May a vehicle be billed without all three readings?** The spec doesn't say. For now it may, once
-  its window has closed, if it has an axle count and either a tag or a confident plate.
-- **Should a number that never comes send nearby bills to review?** For now they're billed when their
-  window closes, though the lost reading may have been that vehicle's own count (rule 3). Reviewing
-  them would only help where a lost reading leaves a gap.
-- **Does the state file need a checksum?** It has none, so damage that leaves it well formed, such as
-  a changed letter in a plate, is billed as it stands. Older builds couldn't read a file that had one.
-- **Is it all right that a bill takes 30 s?** The spec sets no time, so every bill waits out its
-  window. `--settle 2s` is quicker, but can break rule 3 if readings are late and leave no gap in the
-  numbers (see Limits in README.md).
+- **Should a count of 0, or a plate of just spaces and hyphens, go to review?** For now such a line
+  isn't a valid reading, so it's logged and skipped, and its vehicle is judged without it.
 
 ## Rules that must always hold
 1. Every reading ends up in exactly one passage, even if it comes late or twice, or its sensor reboots.
@@ -27,7 +16,6 @@
 ## Other rules
 - A line that isn't a valid reading is logged with its file and number, and skipped. A line isn't
   read until it has its newline.
-- A count below 1, or a plate of just spaces and hyphens, isn't a valid reading.
 - Names of sensors and gantries are 1 to 64 letters, digits, hyphens or underscores.
 - Plates are compared and billed without spaces or hyphens, and with a to z in capitals.
 - A tag and a camera that name different plates are taken for two vehicles, so both are reviewed.

@@ -68,7 +68,8 @@ Both bodies have `id`, `gantry`, `lane`, `at` and `readings`.
 
 A 2xx means that the passage was taken. A 422 from billing means that it wasn't charged and won't be,
 and it goes to review. After anything else, or 5 s with no answer, it's sent again, for as long as it
-takes. **A service has to act on each key only once, and give a repeat the same answer.**
+takes. **A service has to act on each key only once, and give a repeat the same answer.** Billing
+keeps its keys for good, as a passage may be sent again days later.
 
 ## What's proved, and what's tested
 The numbers are those of the rules in NOTES.md. The proofs are about calls that return, so they don't
@@ -104,7 +105,8 @@ Checked at run time: when the state file is read, it's tested for what those pro
 that no id is used twice. One that fails is reported as damaged.
 
 Only tested:
-- That forgetting readings makes no new one look like a repeat, except as Limits says.
+- That a new reading isn't taken for a repeat, except as Limits says.
+- That a bill is remembered for an hour, when a passage is `too_old`, and what an upgrade presumes.
 - That clear vehicles are grouped and paired, and not sent to review needlessly. The pairing is
   compared with a model that tries every way.
 - Waiting for a gap in a sensor's numbers, and that bills have the right axles when readings straggle.
@@ -125,16 +127,21 @@ Only tested:
   dozen bytes for each day of each sensor, each longer gap, and each number that never comes.
 - Among tailgaters, if one's axle count is lost and so are another's tag and plate, the rest looks
   like one vehicle fewer, and a bill can have its neighbor's axle count. That happened to 4 bills in
-  300,000 made-up vehicles. Each still named a vehicle that had passed, once.
+  300,000 made-up vehicles. Each still named a vehicle that had passed, once. A number that never
+  comes sends nothing to review, even if it was such a count.
 - The same can happen if those readings come after the window. With `--settle`, it can happen if they
   come after that, and no gap in the numbers gives them away. There's none if a late reading is its
   sensor's newest, or if readings are numbered as they're sent and not as they're made.
 - A bill is remembered for an hour of running. After that only its time is kept, in periods where gaps
   of up to 30 minutes are filled in. A passage with a reading within 10 s and the tolerance of such a
-  period is `too_old`. So a lane that's over an hour behind the others mostly goes to review. A wrongly
-  dated bill only holds up the vehicles that pass that close to its date.
+  period is `too_old`. So a lane that's over an hour behind the others mostly goes to review. One
+  wrongly dated bill only holds up the vehicles that pass that close to its date. But if a lane's clock
+  stays over an hour fast, its bills come to cover the present, and hold up every lane.
 - A file is known by its name and the last 4 KB that were read from it. If it's edited further back,
   or replaced by one with those bytes in the same place, rename it to have it read again.
+- The state file has no checksum, so damage that leaves it well formed, such as a changed letter in a
+  plate, is billed as it stands. It's written whole, and has about 270 bytes for each vehicle of the
+  last hour.
 - A backlog is held in memory. One of 100,000 vehicles took 390 MB, and was cleared in 35 s.
 - If a lane's sensors all give the same time, every vehicle fits every count. A backlog of 2,000 such
   vehicles took 67 MB and 5 s, and 10,000 took 317 MB and 36 s. The time grows with the square, and
