@@ -328,7 +328,6 @@ fn Correlator.close_if_due(edit self, group: Group, lagging: Set<Text>, rules: R
 
   // The readings that have waited are all among those that were open.
   prove (old self).may_close(readings, outcome, rules)
-  proof part_is_one_vehicle(readings, group.readings, rules.tolerance)
   proof same_readings_justify(readings, group.readings, outcome, rules.tolerance)
   closed = Passage(rules.gantry, readings, with_earlier_bills(outcome, readings, @ledger))
   if outcome is :bill(_) { @ledger.record(closed.id, readings, @elapsed) }

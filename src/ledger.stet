@@ -111,7 +111,6 @@ pub fn Ledger.record(edit self, bill: Str?, readings: [Reading], now: Duration) 
 
   for done, one in readings {
     invariant every earlier in readings[..done] { @bars(earlier) }
-    invariant every other: Reading { not (old self).bars(other) or @bars(other) }
 
     mark = Mark { at: one.at, bill, since: now }
     if one.plate() is some(plate) { @add(:plate(plate), mark) }
@@ -149,12 +148,7 @@ fn add_times(edit periods: Periods, marks: [Mark]) {
   claim every mark in marks { periods.holds(mark.at) }
   claim every at: Moment { not (old periods).holds(at) or periods.holds(at) }
 
-  for done, mark in marks {
-    invariant every earlier in marks[..done] { periods.holds(earlier.at) }
-    invariant every at: Moment { not (old periods).holds(at) or periods.holds(at) }
-
-    periods.add(mark.at)
-  }
+  for mark in marks { periods.add(mark.at) }
 }
 
 // ## Bills that version 1 of the state had forgotten

@@ -13,9 +13,7 @@ pub fn Run.has(self, index: Int) -> Bool { @from <= index < @to }
 pub fn Run.list(self) -> List<Size> {
   claim every index: Size { result.has(index) == @has(index) }
 
-  indexes = List.filled_by(@to - @from, offset => Size(@from + offset))
-  prove every index in @from..@to { indexes[index - @from] == index }
-  indexes
+  List.filled_by(@to - @from, offset => Size(@from + offset))
 }
 
 // Each vehicle that has a count could have made it, and no count goes to two.
@@ -206,15 +204,7 @@ fn left_over(pairs: [Size?], fits: [Run], count_total: Size) -> List<Size> {
     if pair is some(count) {
       is_taken[count] = true
     } else {
-      spec before = is_wanted
-      for count in fits[vehicle].from..fits[vehicle].to {
-        invariant every other in 0..count_total { not before[other] or is_wanted[other] }
-        invariant every other in fits[vehicle].from..count {
-          other < count_total and is_wanted[other]
-        }
-
-        is_wanted[count] = true
-      }
+      for count in fits[vehicle].from..fits[vehicle].to { is_wanted[count] = true }
     }
   }
 

@@ -61,10 +61,6 @@ pub fn Seen.forget_old(edit self, now: Duration) {
   claim every id: ReadingId { not (old self).has(id) or @has(id) }
 
   for id, since in @recent {
-    invariant every other: ReadingId {
-      not (old @forgotten).may_have(other) or @forgotten.may_have(other)
-    }
-
     invariant every other, came in @recent {
       _rest.has(other) or now - came < memory or @forgotten.may_have(other)
     }

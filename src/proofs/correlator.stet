@@ -1,11 +1,6 @@
 // The lemmas that carry a group's facts over to its passage, and to the start of its round.
 part of correlator
 
-proof fn part_is_one_vehicle(part: [Reading], all: [Reading], tolerance: Duration) {
-  require is_one_vehicle(all, tolerance), every one in part { all.has(one) }
-  claim is_one_vehicle(part, tolerance)
-}
-
 proof fn same_readings_justify(
   one: [Reading],
   other: [Reading],
