@@ -1,27 +1,37 @@
 # Notes
 
 ## Open questions
-- **Should a count of 0, or a plate of just spaces and hyphens, go to review?** For now such a line
-  isn't a valid reading, so it's logged and skipped, and its vehicle is judged without it.
+None.
 
 ## Rules that must always hold
 1. Every reading ends up in exactly one passage, even if it comes late or twice, or its sensor reboots.
-2. No trip is billed twice, whatever is retried or restarted, and however late its other readings come.
+2. No trip is billed twice, whatever is retried or restarted, however late its other readings come, and
+   whenever `--join-strays` is turned on or off.
 3. Nobody is charged on a guess. A reading that could fit either of two vehicles waits for more
    evidence, and if none comes it goes to review with the candidates.
-4. A passage is one vehicle: one lane, one moment, one plate and one axle count.
+4. A passage is one vehicle: one lane, one moment, one plate and one axle count. A stray that has
+   been joined counts as having its vehicle's lane and plate.
 5. No passage is forgotten. Each is sent until billing or review has taken it.
 6. Stopping the worker loses nothing, and the next start carries on where it left off.
+7. A misread never decides who pays, and a confident camera reading is never overruled.
+8. A stray that could belong to either of two vehicles joins neither.
 
 ## Other rules
 - A line that isn't a valid reading is logged with its file and number, and skipped. A line isn't
   read until it has its newline.
 - Names of sensors and gantries are 1 to 64 letters, digits, hyphens or underscores.
 - Plates are compared and billed without spaces or hyphens, and with a to z in capitals.
-- A tag and a camera that name different plates are taken for two vehicles, so both are reviewed.
+- A tag and a camera that name different plates are taken for two vehicles, so both are reviewed,
+  unless `--join-strays` finds an echo or a misread.
+- Echoes are found once, by the plates that the cameras spelled, and then misreads. So an unsure
+  reading in another lane stops a tag of that plate from being an echo, even if it's then a misread.
+- Strays are found afresh whenever a passage is judged. So a reading that has been sent on may be
+  `joined` as a later review's candidate though it wasn't in its own passage, or the other way round.
+- A `joined` member in a stream's line is ignored, like any other that isn't a reading's.
 - Each side of an unresolved match is a passage of its own, and lists the others as candidates.
 - A passage's id is the gantry, and then the sensor, `seq`, kind, lane and time (in microseconds since
-  1970) of its axle count, or else of its earliest reading, with dots between them.
+  1970) of its axle count, or else of its earliest reading, with dots between them. An echo gives the
+  lane that heard it.
 - Windows only run while the worker does, and don't depend on the sensors' clocks.
 - A reading that arrives within five minutes of a passage's closing is matched against that passage's
   readings, however long its own window is. A later one may be judged without them, so a review that

@@ -29,6 +29,9 @@ a repeat, and is dropped, if an earlier one had the same sensor, `seq`, kind, la
 sensor may reboot and count again, or share its name (see Limits). To rotate a file, give it another
 name that ends in `.jsonl`, and delete it once the worker has read it.
 
+A line that isn't a valid reading is logged and skipped, and its vehicle is judged without it. That
+includes a count of 0, and a blank plate, which is one with nothing but spaces and hyphens.
+
 ## How readings are matched
 Tags and camera readings that name one plate, in one lane at one moment, are one vehicle. An axle
 count fits that vehicle if it's within `--tolerance` (400 ms) of all of them. Where several fit, being
