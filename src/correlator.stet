@@ -22,7 +22,8 @@ pub type Span = Duration where it > 0s, "must be more than zero"
 // reading could be given to the wrong vehicle just because the right one had gone.
 const memory = 5m
 
-data Held { reading: Reading, since: Duration }
+// Readings are held as they came, since the next one to come may change which of them are strays.
+data Held { reading: Reading, since: Duration } where reading.joined is none
 
 pub type Correlator {
   // Windows run on the time that the worker has been running. So they aren't used up while it's

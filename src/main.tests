@@ -508,6 +508,22 @@ test "after an upgrade, a trip that the older build billed isn't billed again" {
   })
 }
 
+// The last build that joined no strays still had to send the bill for UNSENT (at -60 s), and three
+// reviews of a car whose plate was misread (at -30 s). Another such car was open (AB123, at 0).
+const version_2: [u8] = embed "version-2.state"
+
+test "state from before strays could be joined still opens" {
+  at_gantry(() => {
+    write_file("state/state", version_2)
+    process = start_command(arguments)
+    wait(35s)
+    stop(process)
+    expect plates() == "UNSENT"
+    expect reviewed()
+      == "ambiguous a2, ambiguous a3, ambiguous p1, ambiguous p2, ambiguous t2, ambiguous t3"
+  })
+}
+
 // ## Failures
 
 test "billing's outage holds up no review, and its passages outlast a restart" {

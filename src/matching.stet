@@ -29,7 +29,9 @@ pub data Group {
 pub spec fn is_count(one: Reading) -> Bool { one.detail.value is :axles(_) }
 
 pub spec fn is_near(one: Reading, other: Reading, limit: Duration) -> Bool {
-  one.lane == other.lane and one.at - other.at <= limit and other.at - one.at <= limit
+  one.counted_lane() == other.counted_lane()
+    and one.at - other.at <= limit
+    and other.at - one.at <= limit
 }
 
 // One lane, one moment, one plate and one axle count, though the plate or the count may be missing.
@@ -116,12 +118,18 @@ pub fn group(readings: [Reading], tolerance: Duration) -> List<Group> {
     not found.twins.is_empty() or has_whole_trip(found.readings, readings)
   }
 
-  ordered =
-    readings.sorted_by(each => (each.lane, each.at, each.sensor[..], each.seq, Int(each.kind())))
+  ordered = in_order(readings)
   counts = ordered.filter(each => each.axles() is not none)
   var groups = pair_with_counts(sightings_in(ordered, tolerance), counts, tolerance)
   add_twins(edit groups, tolerance)
   groups
+}
+
+// The last part of the key is for an echo that's otherwise just like a tag in its new lane.
+fn in_order(readings: [Reading]) -> List<Reading> {
+  readings.sorted_by(
+    each => (each.counted_lane(), each.at, each.sensor[..], each.seq, Int(each.kind()), each.lane)
+  )
 }
 
 // Makes a group of each sighting, with its count if that's sure, and then of each count that's
@@ -253,11 +261,11 @@ fn sightings_in(ordered: [Reading], tolerance: Duration) -> List<List<Reading>> 
 
     invariant every place, index in latest {
       index < sightings.size
-        and sightings[index][0].lane == place.0
+        and sightings[index][0].counted_lane() == place.0
         and sightings[index][0].plate() == place.1
     }
 
-    key = (each.lane, each.plate() else continue)
+    key = (each.counted_lane(), each.plate() else continue)
 
     // A tag and a plate can be on opposite sides of their axle count.
     if latest.get(key) is some(index) and each.at - sightings[index][0].at <= tolerance * 2 {
@@ -279,11 +287,11 @@ fn counts_that_fit(sighting: [Reading], counts: [Reading], tolerance: Duration) 
       == (index < counts.size and every one in sighting { is_near(one, counts[index], tolerance) })
   }
 
-  lane = sighting[0].lane
+  lane = sighting[0].counted_lane()
   earliest = sighting[sighting.size - 1].at - tolerance
   latest = sighting[0].at + tolerance
-  from = counts.partition_point(count => (count.lane, count.at) < (lane, earliest))
-  to = counts.partition_point(count => (count.lane, count.at) <= (lane, latest))
+  from = counts.partition_point(count => (count.counted_lane(), count.at) < (lane, earliest))
+  to = counts.partition_point(count => (count.counted_lane(), count.at) <= (lane, latest))
   Run { from, to }
 }
 

@@ -1,4 +1,4 @@
-import ./samples { Drawn, axles, names, plate, tag }
+import ./samples { Drawn, as_echo, as_misread, axles, names, plate, tag }
 
 // Writes each group's readings, then "?" and each one that it fits, and "=" and each twin.
 fn grouped(readings: [Reading]) -> Text {
@@ -50,6 +50,22 @@ test "a plate or a tag that's back within ten seconds has a twin" {
   expect grouped(first[..] + [plate(1, 10_000, "A", lane: 2)]) == "a1+t1=p1 p1=a1+t1"
   expect grouped(first[..] + [plate(1, 10_001, "A", lane: 2)]) == "a1+t1 p1"
   expect grouped(first[..] + [tag(2, 0, "B", lane: 2, number: "T-A")]) == "a1+t1=t2 t2=a1+t1"
+}
+
+test "an echo is grouped in the lane that it counts as having, and is no rival in its own" {
+  echo = as_echo(tag(1, 50, "A", lane: 2), 1)
+  expect grouped([echo, plate(1, 0, "A"), axles(1, 0), plate(2, 0, "B", lane: 2), axles(2, 0, 2)])
+    == "a1+p1+t1 a2+p2"
+}
+
+test "a tag and its echo are in one order, even if only their lanes tell them apart" {
+  both = [tag(1, 0, "A"), as_echo(tag(1, 0, "A", lane: 2), 1)]
+  expect group(both, 400ms) == group(both.reversed(), 400ms)
+}
+
+test "a misread is grouped with its tag, and is no twin of the plate that it spelled" {
+  misread = as_misread(plate(1, 90, "B", confidence: 89), "A")
+  expect grouped([tag(1, 0, "A"), misread, axles(1, 0), tag(2, 3000, "B")]) == "a1+t1+p1 t2"
 }
 
 test "each reading is in one group, whatever their order" (drawn: List<Drawn>) {

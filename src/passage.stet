@@ -4,10 +4,7 @@ import json { Json }
 import unicode
 import ./ledger { Standing }
 import ./matching { Candidate, Group }
-import ./reading { AxleCount, Name, Reading, ReadingId }
-
-// Below this, the camera's reading isn't enough to bill a vehicle that showed no tag.
-const min_confidence = 90
+import ./reading { AxleCount, Name, Reading, ReadingId, min_confidence }
 
 const min_axles = 2
 const max_axles = 20

@@ -11,10 +11,26 @@ pub type TagNumber = Text where not it.is_blank(), "can't be blank"
 pub type Percent = Int where 0 <= it <= 100
 pub type AxleCount = Int where it >= 1
 
-// A sensor counts its readings in `seq`, and starts again when it reboots.
-pub data Reading { sensor: Name, seq: Size, lane: Size, at: Moment, detail: format.Flat<Detail> }
+// Below this, the camera's reading isn't enough to bill a vehicle that showed no tag.
+pub const min_confidence = 90
 
-pub Reading is Json, Bytes
+// A sensor counts its readings in `seq`, and starts again when it reboots. All but `joined` is as
+// the sensor gave it, so match by `counted_lane()` and `plate()`.
+pub data Reading {
+  sensor: Name,
+  seq: Size,
+  lane: Size,
+  at: Moment,
+  detail: format.Flat<Detail>,
+  joined: Frozen<Join>? = none,  // Few readings have one, so it's kept out of line.
+} where can_join(detail.value, joined)
+
+// A line can't say that it's joined.
+pub Reading is Json { skip joined }
+pub Reading is Bytes
+
+// What a stray reading counts as having, in place of its own.
+pub type Join = echo(lane: Size) | misread(plate: Text)
 
 pub type Detail = tag(TagRead) | plate(PlateRead) | axles(AxleRead)
 pub Detail is Json { tag = :member("kind") }
@@ -34,6 +50,15 @@ fn is_name(text: Str) -> Bool {
     and text.bytes.all(byte => byte.is_letter() or byte.is_digit() or byte is '-' | '_')
 }
 
+// A tag's plate and a confident camera's are never overruled, and only a tag changes lanes.
+fn can_join(detail: Detail, joined: Frozen<Join>?) -> Bool {
+  match joined {
+    none => true
+    some(:echo(_)) => detail is :tag(_)
+    some(:misread(_)) => detail is :plate(read) and read.confidence < min_confidence
+  }
+}
+
 // Tag issuers and cameras write one plate in different ways, such as "ab-123" and "AB 123".
 fn plain_plate(plate: Str) -> Text { plate.replace(" ", "").replace("-", "").upper_ascii() }
 
@@ -51,11 +76,15 @@ pub fn Reading.kind(self) -> Kind {
   }
 }
 
-// Returns the plate that this reading names, spelled for comparing. An axle count names none.
+pub fn Reading.counted_lane(self) -> Size {
+  if @joined is some(:echo(lane)) { lane } else { @lane }
+}
+
+// Returns the plate that this counts as naming, spelled for comparing. An axle count names none.
 pub fn Reading.plate(self) -> Text? {
   match @detail.value {
     :tag(read) => plain_plate(read.plate)
-    :plate(read) => plain_plate(read.plate)
+    :plate(read) => if @joined is some(:misread(plate)) { plate } else { plain_plate(read.plate) }
     :axles(_) => none
   }
 }

@@ -21,6 +21,12 @@ test "each kind of reading is read, and written back as it came" {
   expect bytes.try_decode<Reading>(bytes.encode(found)) == found
 }
 
+test "a line can't say that it's joined" {
+  joined = each(`"echo"`, `{"echo":1}`, `7`)
+  expect parse(line("tag", `"tag":"T-88","plate":"AB123","joined":` + joined))
+    == parse(line("tag", `"tag":"T-88","plate":"AB123"`))
+}
+
 test "a plate's case, spaces and hyphens don't matter" {
   expect parse(line("tag", `"tag":"T-88","plate":"AB 123"`)).plate() == "AB123"
   expect parse(line("plate", `"plate":"ab-123","confidence":97`)).plate() == "AB123"

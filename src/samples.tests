@@ -1,7 +1,7 @@
 // Readings for tests. Each kind has its own sensor, whose name is a letter, so that a reading can
 // be written as "t1", "p1" or "a1". Times are in milliseconds.
 import format
-import ./reading { AxleRead, Detail, PlateRead, Reading, TagRead }
+import ./reading { AxleRead, Detail, Join, PlateRead, Reading, TagRead }
 
 pub const year_9999 = 251_580_000_000_000
 
@@ -26,6 +26,14 @@ pub fn axles(seq: Int, ms: Int, lane: Int = 1, count: Int = 2) -> Reading {
 // A whole car, as all three sensors see it at one time.
 pub fn car(seq: Int, ms: Int, number: Str, lane: Int = 1) -> List<Reading> {
   [tag(seq, ms, number, lane), plate(seq, ms, number, lane, confidence: 97), axles(seq, ms, lane)]
+}
+
+pub fn as_echo(one: Reading, lane: Int) -> Reading {
+  Reading { ..one, joined: Frozen.of(Join.echo(lane)) }
+}
+
+pub fn as_misread(one: Reading, of: Str) -> Reading {
+  Reading { ..one, joined: Frozen.of(Join.misread(of)) }
 }
 
 pub fn names(readings: [Reading]) -> Text { readings.map(one => "{one.sensor}{one.seq}").join("+") }

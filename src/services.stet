@@ -1,4 +1,5 @@
 // The billing and review services. README.md says what each has to do.
+import format
 import json { Json }
 import web
 import ./matching { Candidate }
@@ -26,7 +27,7 @@ data Bill {
   axles: Int,
   plate: Text,
   tag: Text?,
-  readings: List<Reading>,
+  readings: List<Listed>,
 }
 
 data Case {
@@ -35,11 +36,15 @@ data Case {
   lane: Size,
   at: Moment,
   reason: Reason,
-  readings: List<Reading>,
-  candidates: List<Candidate>,
+  readings: List<Listed>,
+  candidates: List<ListedCandidate>,
   candidate_count: Int,
   earlier_bills: List<Text>,
 }
+
+// A disputed bill has to show what the sensors really said, so a stray keeps its lane and plate.
+data Listed { reading: format.Flat<Reading>, joined: Text? }
+data ListedCandidate { score: Int, readings: List<Listed> }
 
 Bill is Json
 Case is Json
@@ -94,8 +99,10 @@ fn requested_wait(answer: web.SendResult) -> Duration {
 }
 
 fn body_of(sent: Passage) -> Text {
-  Passage { id, gantry, readings, outcome } = sent
-  Reading { lane, at, .. } = readings[0]
+  Passage { id, gantry, outcome, .. } = sent
+  lane = sent.readings[0].counted_lane()
+  at = sent.readings[0].at
+  readings = sent.readings.map(listed)
   match outcome {
     :bill(charge) => json.encode(Bill {
       id,
@@ -115,9 +122,23 @@ fn body_of(sent: Passage) -> Text {
       reason: doubt.reason,
       readings,
       // A review from version 1 of the state still has all of its candidates.
-      candidates: matching.shortlist(doubt.candidates, one => one.score),
+      candidates: matching.shortlist(doubt.candidates, one => one.score).map(listed_candidate),
       candidate_count: doubt.candidates.size + doubt.unlisted,
       earlier_bills: doubt.earlier_bills,
     })
   }
+}
+
+fn listed(one: Reading) -> Listed {
+  joined: Text? = match one.joined {
+    none => none
+    some(:echo(_)) => "echo"
+    some(:misread(_)) => "misread"
+  }
+
+  Listed { reading: format.Flat(one), joined }
+}
+
+fn listed_candidate(one: Candidate) -> ListedCandidate {
+  ListedCandidate { score: one.score, readings: one.readings.map(listed) }
 }

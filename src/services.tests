@@ -1,5 +1,5 @@
 import ./passage { Charge, Doubt }
-import ./samples { axles, tag }
+import ./samples { as_echo, as_misread, axles, plate, tag }
 
 fn bill() -> Passage {
   Passage("m7", [axles(1, 0), tag(4, 20, "A")], :bill(Charge { plate: "A", tag: "T-A", axles: 2 }))
@@ -47,6 +47,20 @@ test "a bill says whom to charge, and a review has the reason and the candidates
       + `],"candidates":[{"score":95,"readings":[`
       + axles_json
       + `]}],"candidate_count":1,"earlier_bills":["b"]}`
+}
+
+test "a stray is listed as it came, among candidates too, and its passage has its vehicle's lane" {
+  misread = as_misread(plate(1, 0, "a-8", lane: 2, confidence: 60), "A")
+  candidates: List<Candidate> = [Candidate { score: 100, readings: [misread] }]
+  sent = Passage("m7", [as_echo(tag(4, 20, "A"), 2)], :review(Doubt { reason: :late, candidates }))
+  expect body_of(sent)
+    == `{"id":"m7.t.4.tag.1.1803891600020000",`
+      + `"gantry":"m7","lane":2,"at":"2027-03-01T09:00:00.020Z","reason":"late","readings":[`
+      + tag_json.replace(`"tag":"T-A"`, `"joined":"echo","tag":"T-A"`)
+      + `],"candidates":[{"score":100,"readings":[`
+      + `{"kind":"plate","sensor":"p","seq":1,"lane":2,"at":"2027-03-01T09:00:00.000Z",`
+      + `"joined":"misread","plate":"a-8","confidence":60}`
+      + `]}],"candidate_count":1,"earlier_bills":[]}`
 }
 
 test "a 2xx means that the passage was taken" {

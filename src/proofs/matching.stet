@@ -14,7 +14,8 @@ spec fn is_sighting(readings: [Reading], tolerance: Duration) -> Bool {
 spec fn is_in_order(readings: [Reading]) -> Bool {
   every later in 0..readings.size {
     every earlier in 0..later {
-      (readings[earlier].lane, readings[earlier].at) <= (readings[later].lane, readings[later].at)
+      (readings[earlier].counted_lane(), readings[earlier].at)
+        <= (readings[later].counted_lane(), readings[later].at)
     }
   }
 }
