@@ -8,12 +8,14 @@ import ./number_set { NumberSet }
 import ./passage { Charge, Doubt, Outcome, Passage }
 import ./reading { Name, Reading, ReadingId }
 import ./seen { Arrival, OldSensor, Seen }
+import ./strays
 
 pub data Rules {
   gantry: Name,
   tolerance: Span,  // how far a vehicle's tag or plate can be from its axle count
   settle: Span,     // how long a complete, clear passage waits for a rival to turn up
   window: Span,     // how long any other reading waits for more evidence
+  join_strays: Bool = false,
 }
 
 pub type Span = Duration where it > 0s, "must be more than zero"
@@ -192,7 +194,7 @@ pub fn Correlator.close_due(edit self, rules: Rules) -> List<Passage> {
   }
 
   // A reading that could fit either of two vehicles goes to review with the candidates.
-  claim if matching.group((old self).remembered(), rules.tolerance) returns groups {
+  claim if matching.group((old self).matched(rules), rules.tolerance) returns groups {
     every one in result {
       any own in groups { shows_rivals(one, own, groups, rules.tolerance) }
     }
@@ -201,7 +203,7 @@ pub fn Correlator.close_due(edit self, rules: Rules) -> List<Passage> {
   // A bill takes every remembered reading of its vehicle's trip, in any lane. So none of those is
   // in another bill, earlier or later.
   claim every one in result {
-    if one.outcome is :bill(_) { has_whole_trip(one.readings, (old self).remembered()) }
+    if one.outcome is :bill(_) { has_whole_trip(one.readings, (old self).matched(rules)) }
   }
 
   // No bill is for a trip that an earlier round billed, however long ago.
@@ -226,7 +228,7 @@ pub fn Correlator.close_due(edit self, rules: Rules) -> List<Passage> {
   if @open.is_empty() { return [] }
 
   var passages = List<Passage>()
-  known = @remembered()
+  known = @matched(rules)
   lagging = @lagging_sensors()
   groups = matching.group(known, rules.tolerance)
   for done, group in groups {
@@ -348,6 +350,11 @@ fn with_earlier_bills(outcome: Outcome, readings: [Reading], bills: Ledger) -> O
   :review(Doubt { ..doubt, earlier_bills: bills.bills_for(shown) })
 }
 
+// Returns the readings that are matched against each other in a round.
+fn Correlator.matched(self, rules: Rules) -> List<Reading> {
+  if rules.join_strays { strays.join(@remembered(), rules.tolerance) } else { @remembered() }
+}
+
 fn Correlator.remembered(self) -> List<Reading> {
   claim every _, held in @open { result.has(held.reading) }
   claim every held in @closed { result.has(held.reading) }
@@ -391,6 +398,7 @@ fn Correlator.outcome_if_due(self, group: Group, lagging: Set<Text>, rules: Rule
 
   is_settled = outcome is :bill(_)
     and passage.is_complete(group.readings)
+    and group.readings.all(one => one.joined is none)
     and arrivals.all(arrival => @elapsed - arrival >= rules.settle)
     and not group.readings.any(one => lagging.has(one.sensor))
   if is_settled { outcome } else { none }
@@ -429,7 +437,7 @@ fn Correlator.close(edit self, readings: [Reading]) -> List<Reading> {
 
     held = @open.swap_remove(closing.id()) else continue
     @closed.push(Held { reading: held.reading, since: @elapsed })
-    taken.push(held.reading)
+    taken.push(closing)
   }
 
   taken

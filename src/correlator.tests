@@ -505,6 +505,32 @@ test "however many it could belong with, a review lists the 20 with the highest 
   }
 }
 
+// ## Strays
+
+const joining = Rules { ..rules, join_strays: true }
+
+test "a passage with an echo waits out its window, and the one that it left settles" {
+  var gantry = after(car(1, 0, "A") + car(2, 100, "B", lane: 2) + [tag(3, 50, "A", lane: 2)])
+  expect gantry.wait(2s, joining) == "bill a2+p2+t2"
+  expect gantry.wait(27_999ms, joining) == ""
+  expect gantry.wait(1ms, joining) == "bill a1+p1+t1+t3"
+}
+
+test "a tag that was billed in the lane that heard it isn't billed again as an echo" {
+  var gantry = after([tag(1, 0, "A", lane: 2), axles(1, 0, lane: 2)])
+  expect gantry.wait(30s, each(rules, joining)) == "bill a1+t1"
+  gantry.take_in([plate(1, 0, "A"), axles(2, 0)])
+  expect gantry.wait(30s, joining) == "late a2+p1?t1"
+}
+
+test "an echo that was billed isn't billed again in its own lane once the option is off" {
+  var gantry = after([tag(1, 0, "A", lane: 2), plate(1, 0, "A"), axles(1, 0)])
+  expect gantry.wait(30s, joining) == "bill a1+p1+t1"
+  gantry.restart()
+  gantry.take_in([axles(2, 0, lane: 2)])
+  expect gantry.wait(30s) == "late a2?a1+p1?t1"
+}
+
 // ## Version 1 of the state
 
 // It took in these readings, and has since forgotten all but those that are open.

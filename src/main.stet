@@ -13,12 +13,13 @@ import ./worker
 // Joins a toll gantry's readings into passages, and sends each to billing or to review. Set
 // BILLING_URL, BILLING_TOKEN, REVIEW_URL and REVIEW_TOKEN.
 data Options {
-  gantry: Name,             // this gantry's name, which begins each passage's id
-  streams: cli.File,        // the folder of .jsonl files that the sensors add to
-  state: cli.File,          // the folder to keep unfinished work in
+  gantry: Name,  // this gantry's name, which begins each passage's id
+  streams: cli.File,  // the folder of .jsonl files that the sensors add to
+  state: cli.File,  // the folder to keep unfinished work in
   tolerance: Span = 400ms,  // how far a vehicle's tag or plate can be from its axle count
-  window: Span = 30s,       // how long a passage waits for more evidence
-  settle: Span?,            // bill a complete, clear passage this soon, and risk a wrong count
+  window: Span = 30s,  // how long a passage waits for more evidence
+  settle: Span?,  // bill a complete, clear passage this soon, and risk a wrong count
+  join_strays: Bool,  // join misread plates, and tags heard in the next lane, to their vehicles
 }
 
 Options is cli.Cli {
@@ -40,14 +41,14 @@ const grace = 30s
 
 fn main() -> u8 {
   options = cli.read<Options>("gantry") catch e { return cli.report(e) }
-  Options { gantry, tolerance, window, .. } = options
+  Options { gantry, tolerance, window, join_strays, .. } = options
 
   // A late reading may give no sign that it's coming, so only the whole window is safe.
   settle = options.settle else window
   setup = worker.Setup {
     streams: options.streams.path(),
     state_folder: options.state.path(),
-    rules: Rules { gantry, tolerance, settle, window },
+    rules: Rules { gantry, tolerance, settle, window, join_strays },
     services: services.from_env() catch e { return io.report(2, "gantry: {e}") },
   }
 

@@ -474,6 +474,115 @@ test "each review of a stuck lane lists 20 candidates and counts them all, and o
   })
 }
 
+// ## Strays
+
+const joining = "{arguments} --join-strays"
+
+fn tag_a(seq: Int, ms: Int, lane: Int = 1) -> Reading { tag(seq, ms, "AB123", lane, number: "T1") }
+
+fn car_a() -> List<Reading> {
+  [tag_a(1, 0), plate(1, 0, "AB123", confidence: 97), axles(1, 0)]
+}
+
+// Runs the worker until these readings have all been sent on.
+fn judge(readings: [Reading], command: Str = joining) {
+  report(readings)
+  process = start_command(command)
+  wait(35s)
+  stop(process)
+}
+
+data Sent is json.Json {
+  lane: Int,
+  tag: Text?,
+  readings: List<Listed>,
+  candidates: List<SentCandidate> = [],
+}
+
+data SentCandidate { readings: List<Listed> }
+data Listed { sensor: Text, seq: Int, lane: Int, plate: Text?, joined: Text? }
+
+fn sent(body: Str) -> Sent {
+  json.decode<Sent>(body) catch e { panic("{e}") }
+}
+
+fn bill_of(number: Str) -> Sent {
+  index = Peers.charges.find_where(charge => charge.0 == number) else panic("it wasn't billed")
+  sent(Peers.bodies[("billing", Peers.bill_ids[index])])
+}
+
+// Describes each reading that has the member `joined`.
+fn joined_in(readings: [Listed]) -> Text {
+  readings
+    .filter_map(one => "{try one.joined} {one.sensor}{one.seq} in {one.lane}: {try one.plate}")
+    .join(", ")
+}
+
+fn nothing_is_joined() -> Bool { Peers.bodies.all((_, body) => not body.contains("joined")) }
+
+test "an echo is billed with its own vehicle, and doesn't hold up the one in the lane that heard it" {
+  (own, first) = each((car_a(), "a1+p1+t1+t2"), (copy car_a()[1..], "a1+p1+t2"))
+  at_gantry(() => {
+    judge(own + [tag_a(2, 50, 2), plate(2, 100, "CD456", 2, 97), axles(2, 100, 2, count: 5)])
+    expect billed() == "{first}, a2+p2" and reviewed() == ""
+    expect Peers.charges.sorted() == [("AB123", "2"), ("CD456", "5")]
+    bill = bill_of("AB123")
+    expect bill.lane == 1 and bill.tag == "T1" and joined_in(bill.readings) == "echo t2 in 2: AB123"
+    expect bill_of("CD456").lane == 2 and joined_in(bill_of("CD456").readings) == ""
+  })
+}
+
+test "without --join-strays, an echo holds up both vehicles" {
+  at_gantry(() => {
+    beside = [tag_a(2, 50, 2), plate(2, 100, "CD456", 2, 97), axles(2, 100, 2, count: 5)]
+    judge(car_a() + beside, arguments)
+    expect billed() == "" and nothing_is_joined()
+    expect reviewed() == "ambiguous a2, ambiguous p2, ambiguous t2, seen_twice a1+p1+t1"
+  })
+}
+
+test "an echo isn't taken for the vehicle whose plate couldn't be read" {
+  at_gantry(() => {
+    judge(car_a() + [tag_a(2, 50, 2), plate(2, 100, "?", 2, 0), axles(2, 100, 2, count: 5)])
+    expect billed() == "a1+p1+t1+t2" and reviewed() == "unsure_plate a2+p2"
+    expect Peers.charges == [("AB123", "2")]
+    expect joined_in(bill_of("AB123").readings) == "echo t2 in 2: AB123"
+    expect joined_in(sent(Peers.cases["unsure_plate"]).readings) == ""
+  })
+}
+
+test "a tag that's two lanes away, or whose plate that lane read too, is seen twice" {
+  beside: List<Reading> = each([tag_a(2, 50, 3)], [plate(2, 50, "AB123", 2, 40), tag_a(2, 50, 2)])
+  at_gantry(() => {
+    judge(car_a() + beside)
+    expect reviewed() == "seen_twice a1+p1+t1, seen_twice {names(beside)}"
+    expect billed() == "" and nothing_is_joined()
+  })
+}
+
+test "a passage that begins with an echo has the camera's lane, and the echo's own in its id" {
+  at_gantry(() => {
+    judge([tag_a(1, 0, 2), plate(1, 50, "AB123", confidence: 97)])
+    expect billed() == "" and reviewed() == "no_axle_count t1+p1"
+    expect sent(Peers.bodies[("review", "m7.t.1.tag.2.1803891600000000")]).lane == 1
+  })
+}
+
+test "an echo that comes after its vehicle's bill is late" {
+  at_gantry(() => {
+    process = start_command(joining)
+    report(car_a())
+    wait(90s)
+    report([tag_a(2, 50, 2)])
+    wait(35s)
+    stop(process)
+    expect billed() == "a1+p1+t1" and reviewed() == "late t2"
+    review = sent(Peers.cases["late"])
+    expect review.lane == 1 and joined_in(review.readings) == "echo t2 in 2: AB123"
+    expect case("late").earlier_bills == Peers.bill_ids
+  })
+}
+
 // ## State that an older build saved
 
 // That build billed GONE (seq 1, an hour before the samples begin) and forgot it, and then billed
