@@ -531,6 +531,20 @@ test "an echo that was billed isn't billed again in its own lane once the option
   expect gantry.wait(30s) == "late a2?a1+p1?t1"
 }
 
+test "a misread's bill is remembered under its tag's plate, and not the one that it spelled" {
+  var gantry = after([tag(1, 0, "AB"), plate(1, 0, "A8", confidence: 60), axles(1, 0)])
+  expect gantry.wait(30s, joining) == "bill a1+p1+t1" and gantry.wait(5m, joining) == ""
+  gantry.take_in(car(2, 0, "A8", lane: 2) + [plate(3, 0, "AB", lane: 3), axles(3, 0, lane: 3)])
+  expect gantry.wait(30s, each(rules, joining)) == "bill a2+p2+t2, seen_twice a3+p3"
+}
+
+test "a misread stops being one if a rival turns up in its window" {
+  var gantry = after([tag(1, 0, "AB"), plate(1, 0, "A8", confidence: 60), axles(1, 0)])
+  expect gantry.wait(29s, joining) == ""
+  gantry.take_in([tag(2, 0, "A9")])
+  expect gantry.wait(1s, joining) == "ambiguous p1?a1, ambiguous t1?a1, ambiguous a1?p1?t1?t2"
+}
+
 // ## Version 1 of the state
 
 // It took in these readings, and has since forgotten all but those that are open.

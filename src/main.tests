@@ -583,6 +583,107 @@ test "an echo that comes after its vehicle's bill is late" {
   })
 }
 
+// A's tag and count, and what the camera made of its plate.
+fn misread_a(spelled: Str = "A8123", confidence: Int = 89) -> List<Reading> {
+  [tag_a(1, 0), axles(1, 0), plate(1, 90, spelled, confidence: confidence)]
+}
+
+test "a misread is billed with its vehicle's tag, and listed as it came" {
+  (number, spelled) = each(
+    ("AB123", "A8123"),
+    ("AB123", "ab-12"),
+    ("AB123", "AB1234"),
+    ("AB123", "A??28"),
+    ("AB123", "?"),
+    ("ЖК123", "ЖН123"),
+  )
+  at_gantry(() => {
+    judge([tag(1, 0, number, number: "T1"), axles(1, 0), plate(1, 90, spelled, confidence: 89)])
+    expect billed() == "a1+t1+p1" and reviewed() == ""
+    expect Peers.charges.size == 1 and Peers.charges[0].1 == "2" and bill_of(number).tag == "T1"
+    expect joined_in(bill_of(number).readings) == "misread p1 in 1: {spelled}"
+  })
+}
+
+test "without --join-strays, a misread makes three cases" {
+  at_gantry(() => {
+    judge(misread_a(), arguments)
+    expect billed() == "" and reviewed() == "ambiguous a1, ambiguous p1, ambiguous t1"
+    expect nothing_is_joined()
+  })
+}
+
+test "a confident reading, one that's too unlike the tag, or one with a rival isn't joined" {
+  (readings, cases) = each(
+    (misread_a(confidence: 90), 3),
+    (misread_a("A8128"), 3),
+    (misread_a("BA123"), 3),
+    (misread_a("XY?99"), 3),
+    (misread_a() + [plate(2, 0, "AB123", confidence: 97)], 3),
+    (misread_a() + [tag(2, 100, "A8124", number: "T2")], 4),
+  )
+  at_gantry(() => {
+    judge(readings)
+    expect billed() == "" and nothing_is_joined()
+    expect Peers.reviewed.size == cases and Peers.reviewed.all(one => one.starts_with("ambiguous "))
+  })
+}
+
+test "an unsure reading that could be the next vehicle's isn't joined" {
+  at_gantry(() => {
+    judge([tag_a(1, 0), axles(1, 0), plate(1, 300, "A8123", 1, 60), axles(2, 600, count: 5)])
+    expect billed() == "a1+t1" and reviewed() == "unsure_plate a2+p1" and nothing_is_joined()
+    expect Peers.charges == [("AB123", "2")]
+  })
+}
+
+fn real_a8123() -> List<Reading> {
+  [tag(2, 3000, "A8123", 3, number: "T3"), plate(2, 3000, "A8123", 3, 97), axles(2, 3000, 3)]
+}
+
+test "a misread doesn't hold up the vehicle that has the plate that it spelled" {
+  at_gantry(() => {
+    judge(misread_a() + real_a8123())
+    expect plates() == "A8123, AB123" and reviewed() == ""
+  })
+}
+
+test "with --settle, a passage with a misread still waits out its window" {
+  at_gantry(() => {
+    report(misread_a() + real_a8123())
+    process = start_command("{joining} --settle 2s")
+    wait(3s)
+    expect plates() == "A8123"
+    wait(26s)
+    expect plates() == "A8123"
+    expect becomes_true(4s, () => plates() == "A8123, AB123") and reviewed() == ""
+    stop(process)
+  })
+}
+
+test "a misread that comes after its vehicle's bill is late" {
+  at_gantry(() => {
+    process = start_command(joining)
+    report([tag_a(1, 0), axles(1, 0)])
+    wait(90s)
+    report([plate(1, 90, "A8123", confidence: 60)])
+    wait(35s)
+    stop(process)
+    expect billed() == "a1+t1" and reviewed() == "late p1"
+    expect joined_in(sent(Peers.cases["late"]).readings) == "misread p1 in 1: A8123"
+    expect case("late").candidates.size == 1 and case("late").earlier_bills == Peers.bill_ids
+  })
+}
+
+test "a tag that comes after its misread was reviewed is late, and its candidate is joined" {
+  at_gantry(() => {
+    judge(misread_a()[1..])
+    judge([tag_a(1, 0)])
+    expect billed() == "" and reviewed() == "late t1, unsure_plate a1+p1"
+    expect joined_in(sent(Peers.cases["late"]).candidates[0].readings) == "misread p1 in 1: A8123"
+  })
+}
+
 // ## State that an older build saved
 
 // That build billed GONE (seq 1, an hour before the samples begin) and forgot it, and then billed

@@ -126,7 +126,7 @@ pub fn group(readings: [Reading], tolerance: Duration) -> List<Group> {
 }
 
 // The last part of the key is for an echo that's otherwise just like a tag in its new lane.
-fn in_order(readings: [Reading]) -> List<Reading> {
+pub fn in_order(readings: [Reading]) -> List<Reading> {
   readings.sorted_by(
     each => (each.counted_lane(), each.at, each.sensor[..], each.seq, Int(each.kind()), each.lane)
   )
@@ -237,7 +237,7 @@ fn pair_with_counts(
   groups
 }
 
-fn sightings_in(ordered: [Reading], tolerance: Duration) -> List<List<Reading>> {
+pub fn sightings_in(ordered: [Reading], tolerance: Duration) -> List<List<Reading>> {
   proved require is_in_order(ordered) and tolerance > 0s
   claim every sighting in result { is_sighting(sighting, tolerance) }
   claim every sighting in result {
@@ -280,7 +280,7 @@ fn sightings_in(ordered: [Reading], tolerance: Duration) -> List<List<Reading>> 
 }
 
 // A count has to be near all of a sighting's readings, so each one narrows the choice.
-fn counts_that_fit(sighting: [Reading], counts: [Reading], tolerance: Duration) -> Run {
+pub fn counts_that_fit(sighting: [Reading], counts: [Reading], tolerance: Duration) -> Run {
   proved require is_sighting(sighting, tolerance) and is_in_order(counts) and tolerance > 0s
   claim every index: Size {
     result.has(index)

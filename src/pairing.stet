@@ -10,6 +10,8 @@ pub data Run { from: Size, to: Size } where from <= to
 
 pub fn Run.has(self, index: Int) -> Bool { @from <= index < @to }
 
+pub fn Run.size(self) -> Size { @to - @from }
+
 pub fn Run.list(self) -> List<Size> {
   claim every index: Size { result.has(index) == @has(index) }
 
