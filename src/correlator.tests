@@ -1,5 +1,5 @@
 import time
-import ./samples { Drawn, axles, car, names, plate, tag, year_9999 }
+import ./samples { Drawn, Strayed, axles, car, names, plate, readings_of, tag, year_9999 }
 
 const rules = Rules { gantry: "m7", tolerance: 400ms, settle: 2s, window: 30s }
 
@@ -543,6 +543,46 @@ test "a misread stops being one if a rival turns up in its window" {
   expect gantry.wait(29s, joining) == ""
   gantry.take_in([tag(2, 0, "A9")])
   expect gantry.wait(1s, joining) == "ambiguous p1?a1, ambiguous t1?a1, ambiguous a1?p1?t1?t2"
+}
+
+// What follows a reading's arrival.
+data Turn { place: Choice, pause: Pause, toggles: Bool }
+
+test "however strays straggle and the option changes, none is lost, pays or is billed twice" (
+  traffic: [Strayed; 4],
+  turns: [Turn; 16],
+) {
+  readings = readings_of(traffic)
+  order =
+    List.filled_by(readings.size, index => index).sorted_by(index => index + turns[index].place)
+  var gantry = Correlator(), tried = joining, passages = List<Passage>()
+  for index in order {
+    gantry.take_in([readings[index]])
+    if turns[index].toggles {
+      gantry.restart()
+      tried.join_strays = not tried.join_strays
+    }
+
+    gantry.pass_time([0s, 0s, 0s, 0s, 0s, 0s, 0s, 0s, 2s, 30s, 30s, 6m, 2h][turns[index].pause])
+    closed = gantry.close_due(tried)
+    expect tried.join_strays or closed.all(one => one.readings.all(each => each.joined is none))
+    passages.append(closed)
+  }
+
+  gantry.pass_time(30s)
+  passages.append(gantry.close_due(tried))
+  placed = passages.flat_map(one => one.readings).map(one => Reading { ..one, joined: none })
+  expect placed.size == readings.size and readings.all(one => placed.has(one))
+
+  // All the readings are within ten seconds, so one plate can only have made one trip.
+  var billed = Set<Text>()
+  for closed in passages {
+    :bill(charge) = closed.outcome else continue
+    expect billed.add(charge.plate)
+    sure = closed.readings.filter(one => one.kind() is :tag or (one.confidence() else 0) >= 90)
+    expect not sure.is_empty()
+    expect sure.all(one => Reading { ..one, joined: none }.plate() == charge.plate)
+  }
 }
 
 // ## Version 1 of the state

@@ -684,6 +684,42 @@ test "a tag that comes after its misread was reviewed is late, and its candidate
   })
 }
 
+test "readings that were open when --join-strays was turned on or off go by the new setting" {
+  (before, after) = each((arguments, joining), (joining, arguments))
+  at_gantry(() => {
+    report(misread_a())
+    first = start_command(before)
+    wait(5s)
+    stop(first)
+
+    judge([], after)
+    if after == joining {
+      expect billed() == "a1+t1+p1" and reviewed() == ""
+      expect joined_in(bill_of("AB123").readings) == "misread p1 in 1: A8123"
+    } else {
+      expect billed() == "" and Peers.reviewed.size == 3 and nothing_is_joined()
+    }
+  })
+}
+
+test "a bill with a misread is sent again unchanged without --join-strays, and only that" {
+  at_gantry(() => {
+    failing = checkpoint()
+    set_peer("billing", :status(503))
+    judge(misread_a())
+    refused = failing.outgoing_calls("POST /bills")[0]
+
+    since = checkpoint()
+    set_peer("billing", :ok)
+    judge([], arguments)
+    judge(misread_a(), arguments)
+    [again] = since.outgoing_calls("POST") else panic("it's sent once more")
+    expect again.body == refused.body
+    expect again.header("idempotency-key") == refused.header("idempotency-key")
+    expect joined_in(bill_of("AB123").readings) == "misread p1 in 1: A8123" and reviewed() == ""
+  })
+}
+
 // ## State that an older build saved
 
 // That build billed GONE (seq 1, an hour before the samples begin) and forgot it, and then billed
@@ -731,6 +767,15 @@ test "state from before strays could be joined still opens" {
     expect plates() == "UNSENT"
     expect reviewed()
       == "ambiguous a2, ambiguous a3, ambiguous p1, ambiguous p2, ambiguous t2, ambiguous t3"
+  })
+}
+
+test "with --join-strays, its open readings are joined, and its passages are sent as they were" {
+  at_gantry(() => {
+    write_file("state/state", version_2)
+    judge([])
+    expect plates() == "AB123, UNSENT" and reviewed() == "ambiguous a2, ambiguous p1, ambiguous t2"
+    expect Peers.bodies.count((_, body) => body.contains("joined")) == 1
   })
 }
 

@@ -52,3 +52,47 @@ pub fn Drawn.reading(self, seq: Int) -> Reading {
     else => axles(seq, @tick * 200, lane)
   }
 }
+
+type Spelling = Int where 0 <= it < 5
+
+// A generated vehicle, whose tag may be heard in other lanes and whose plate may be misread. Its
+// readings are often enough together that strays are joined, and often enough among others'.
+pub data Strayed {
+  lane: Few,
+  tick: Tick,
+  number: Few,
+  spelled: Spelling,
+  is_confident: Bool,
+  heard_in: Spelling,
+  skews: [Spelling; 2],
+  lost: Tick,
+}
+
+fn Strayed.readings(self) -> List<Reading> {
+  ms = @tick * 400
+  lane = @lane + 1
+  tag_ms = ms + [0, 0, -400, 400, 1][@skews[0]]
+  plate_ms = ms + [0, 0, -400, 400, -1][@skews[1]]
+  number = ["AB1", "AB2", "CD"][@number]
+  spelled = [number, number, "AB2", "?", "C?1"][@spelled]
+  var readings: List<Reading> = [
+    axles(0, ms, lane),
+    plate(0, plate_ms, spelled, lane, if @is_confident { 90 } else { 89 }),
+  ]
+
+  tag_lanes: List<List<Int>> = [[lane], [lane], [lane, lane + 1], [lane - 1], [lane + 2]]
+  for tag_lane in tag_lanes[@heard_in] { readings.push(tag(0, tag_ms, number, tag_lane)) }
+  if @lost < readings.size { _ = readings.remove(@lost) }
+  readings
+}
+
+// Each sensor numbers its readings from 1.
+pub fn readings_of(traffic: [Strayed]) -> List<Reading> {
+  var readings = traffic.flat_map(vehicle => vehicle.readings()), counted = Map<Text, Int>()
+  for edit one in readings {
+    counted.increment(one.sensor)
+    one.seq = counted[one.sensor]
+  }
+
+  readings
+}

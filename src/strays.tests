@@ -1,4 +1,4 @@
-import ./samples { as_echo, as_misread, axles, car, names, plate, tag }
+import ./samples { Strayed, as_echo, as_misread, axles, car, names, plate, readings_of, tag }
 
 // Names the readings that are joined.
 fn strays(readings: [Reading]) -> Text {
@@ -81,4 +81,73 @@ test "misreads are looked for once the echoes have moved" {
 test "a misread still stops a tag of the plate that it spelled from being an echo" {
   three = [tag(1, 0, "AB123"), axles(1, 0), unsure(1, 90, "A8123")]
   expect strays(three + [plate(2, 0, "A8123", lane: 3), tag(2, 0, "A8123", lane: 4)]) == "p1"
+}
+
+// ## A slow model, from README.md's words
+
+fn is_within(one: Reading, other: Reading, limit: Duration) -> Bool {
+  (one.at - other.at).abs() <= limit
+}
+
+fn model_echo(one: Reading, all: [Reading]) -> Reading {
+  cameras = all.filter(
+    other => other.kind() is :plate
+      and other.plate() == one.plate()
+      and is_within(one, other, 800ms)
+  )
+  [lane] = Set.of(cameras.map(camera => camera.lane)).keys() else return one
+  is_echo = one.kind() is :tag
+    and (lane == one.lane + 1 or lane == one.lane - 1)
+    and cameras.any(camera => (camera.confidence() else 0) >= 90)
+  if is_echo { as_echo(one, lane) } else { one }
+}
+
+fn model_fits(sighting: [Reading], count: Reading) -> Bool {
+  count.kind() is :axles
+    and sighting.all(one => one.counted_lane() == count.lane and is_within(one, count, 400ms))
+}
+
+fn model_misread(one: Reading, sightings: [List<Reading>], all: [Reading]) -> Reading {
+  own = sightings.first_where(sighting => sighting.has(one)) else return one
+  if not own.all(each => each.kind() is :plate and (each.confidence() else 0) < 90) { return one }
+  [count] = all.filter(each => model_fits(own, each)) else return one
+  [tags] = sightings.filter(other => other != own and model_fits(other, count)) else return one
+  if not tags.all(each => each.kind() is :tag) { return one }
+  if all.any(each => each != count and model_fits(tags, each)) { return one }
+
+  (some(spelled), some(number)) = (one.plate(), tags[0].plate()) else panic("both name plates")
+  if model_resembles(spelled, number) { as_misread(one, number) } else { one }
+}
+
+fn model_resembles(spelled: Str, number: Str) -> Bool {
+  spelled.char_list().all(char => char is '?' | '*')
+    or edits(spelled.char_list(), number.char_list()) <= 1
+}
+
+fn edits(seen: [Char], real: [Char]) -> Int {
+  if seen.is_empty() or real.is_empty() { return seen.size + real.size }
+  change = if seen[0] == real[0] or seen[0] == '?' { 0 } else { 1 }
+  min(change + edits(seen[1..], real[1..]), 1 + min(edits(seen[1..], real), edits(seen, real[1..])))
+}
+
+test "strays are just those that the model finds, whatever their order" (traffic: List<Strayed>) {
+  readings = readings_of(traffic.first_items(12))
+  moved = readings.map(one => model_echo(one, readings))
+  sightings = matching.sightings_in(matching.in_order(moved), 400ms)
+  expected = moved.map(one => model_misread(one, sightings, moved))
+  expect join(readings, 400ms) == expected
+  expect join(readings.reversed(), 400ms) == expected.reversed()
+}
+
+test "every pair of short plates is compared as the model does" {
+  var plates: List<Text> = [""]
+  for index in 0..85 {
+    for char in ["A", "Ж", "?", "*"] { plates.push(plates[index] + char) }
+  }
+
+  for spelled in plates[1..] {
+    for number in plates[1..] {
+      expect could_be_misread(spelled, number) == model_resembles(spelled, number)
+    }
+  }
 }
