@@ -1,6 +1,6 @@
 #!/usr/bin/env python3
-# Runs the built worker on a backlog from a lane whose clock is stuck, and prints its peak memory.
-# VEHICLES sets the size.
+# Runs the built worker on a backlog from a lane whose clock is stuck, without --join-strays and with
+# it, and prints its peak memory. VEHICLES sets the size.
 import collections
 import http.server
 import json
@@ -49,20 +49,22 @@ threading.Thread(target=server.serve_forever, daemon=True).start()
 
 url = f"http://127.0.0.1:{server.server_port}"
 env = dict(os.environ, BILLING_URL=url, BILLING_TOKEN="test", REVIEW_URL=url, REVIEW_TOKEN="test")
-command = [os.environ["PROGRAM"], *"--gantry m7 --streams in --state state --window 1s".split()]
-began = time.monotonic()
-with open("log", "w") as log:
-    worker = subprocess.Popen(command, env=env, stderr=log)
-try:
-    while len(passages) < 2 * VEHICLES + 1:
-        assert worker.poll() is None and time.monotonic() < began + 60 + VEHICLES / 50, len(passages)
-        time.sleep(0.05)
-    worker.send_signal(signal.SIGTERM)
-    assert worker.wait(30) == 0
-finally:
-    worker.kill()
+for state, options in (("apart", []), ("joined", ["--join-strays"])):
+    passages.clear()
+    command = [os.environ["PROGRAM"], *f"--gantry m7 --streams in --state {state} --window 1s".split(), *options]
+    began = time.monotonic()
+    with open("log", "w") as log:
+        worker = subprocess.Popen(command, env=env, stderr=log)
+    try:
+        while len(passages) < 2 * VEHICLES + 1:
+            assert worker.poll() is None and time.monotonic() < began + 60 + VEHICLES / 50, len(passages)
+            time.sleep(0.05)
+        worker.send_signal(signal.SIGTERM)
+        assert worker.wait(30) == 0
+    finally:
+        worker.kill()
 
-peak = resource.getrusage(resource.RUSAGE_CHILDREN).ru_maxrss // 1024
-print(f"{VEHICLES} vehicles took {time.monotonic() - began:.0f} s and {peak} MB")
-sent = collections.Counter(passages.values())
-assert sent == {f"V{VEHICLES + 1}": 1, ("ambiguous", 20, VEHICLES): 2 * VEHICLES}, sent
+    peak = resource.getrusage(resource.RUSAGE_CHILDREN).ru_maxrss // 1024
+    print(f"{state}: {VEHICLES} vehicles took {time.monotonic() - began:.0f} s and at most {peak} MB")
+    sent = collections.Counter(passages.values())
+    assert sent == {f"V{VEHICLES + 1}": 1, ("ambiguous", 20, VEHICLES): 2 * VEHICLES}, sent
