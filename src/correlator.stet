@@ -123,9 +123,11 @@ spec fn Correlator.copies_open(self, id: ReadingId) -> Int {
   if @open.has(id) { 1 } else { 0 }
 }
 
+spec fn is_sure(one: Reading) -> Bool { one.tag() is not none or (one.confidence() else 0) >= 90 }
+
 // The readings are the axle count that's charged for, and tags or camera readings of the plate
-// that's charged, all in the count's lane and within the tolerance of it. One of those is sure, and
-// any tag is the one that's charged.
+// that's charged, all in the count's lane and within the tolerance of it. One of those is sure, all
+// that are sure really gave that plate, and any tag is the one that's charged.
 spec fn justifies(readings: [Reading], charge: Charge, tolerance: Duration) -> Bool {
   opaque
   (any count in readings {
@@ -133,7 +135,8 @@ spec fn justifies(readings: [Reading], charge: Charge, tolerance: Duration) -> B
       one == count or (one.plate() == charge.plate and is_near(one, count, tolerance))
     }
   })
-    and any one in readings { one.tag() is not none or (one.confidence() else 0) >= 90 }
+    and any one in readings { is_sure(one) }
+    and (every one in readings { not is_sure(one) or one.as_it_came().plate() == charge.plate })
     and charge.makes_sense()
     and (charge.tag is none or any one in readings { one.tag() == charge.tag })
     and every one in readings { one.tag() is none or one.tag() == charge.tag }
@@ -143,18 +146,21 @@ spec fn Correlator.has_waited(self, one: Reading, time: Duration) -> Bool {
   @open.get(one.id()) is some(held) and @elapsed - held.since >= time
 }
 
-// Only a bill with all three kinds of reading, all settled, closes before its window has ended.
+// Only a bill with all three kinds of reading, all settled and none joined, closes before its
+// window has ended.
 spec fn Correlator.may_close(self, readings: [Reading], outcome: Outcome, rules: Rules) -> Bool {
   opaque
   (any one in readings { @has_waited(one, rules.window) })
     or (outcome is :bill(_)
       and (any one in readings { one.detail.value is :tag(_) })
       and (any one in readings { one.detail.value is :plate(_) })
-      and every one in readings { @has_waited(one, rules.settle) })
+      and every one in readings { @has_waited(one, rules.settle) and one.joined is none })
 }
 
 spec fn Correlator.has_just_closed(self, readings: [Reading]) -> Bool {
-  every one in readings { @closed.has(Held { reading: one, since: @elapsed }) }
+  every one in readings {
+    @closed.has(Held { reading: one.as_it_came(), since: @elapsed })
+  }
 }
 
 // The passage comes from this group, and if that has rivals, it's a review that lists them.
@@ -177,6 +183,13 @@ pub fn Correlator.close_due(edit self, rules: Rules) -> List<Passage> {
 
   claim every id: ReadingId {
     @has_closed(id) == ((old self).has_closed(id) or any one in result { one.has_reading(id) })
+  }
+
+  // Its readings are as they came, and none is joined unless that was asked for.
+  claim every one in result {
+    every each in one.readings {
+      (old self).is_known(each) and (rules.join_strays or each.joined is none)
+    }
   }
 
   // Each passage is named for a reading that has never been in another.
@@ -284,6 +297,7 @@ pub fn Correlator.close_due(edit self, rules: Rules) -> List<Passage> {
 fn Correlator.close_if_due(edit self, group: Group, lagging: Set<Text>, rules: Rules) -> Passage? {
   proved require is_one_vehicle(group.readings, rules.tolerance)
   proved require every one in group.readings { @is_known(one) }
+  proved require strays.is_consistent(group.readings)
   claim if result is some(one) { is_one_vehicle(one.readings, rules.tolerance) }
   claim if result is some(one) and one.outcome is :bill(charge) {
     justifies(one.readings, charge, rules.tolerance)
@@ -352,20 +366,31 @@ fn with_earlier_bills(outcome: Outcome, readings: [Reading], bills: Ledger) -> O
 
 // Returns the readings that are matched against each other in a round.
 fn Correlator.matched(self, rules: Rules) -> List<Reading> {
+  claim every _, held in @open {
+    any one in result { one.as_it_came() == held.reading }
+  }
+
+  claim every held in @closed {
+    any one in result { one.as_it_came() == held.reading }
+  }
+
+  claim every one in result { @is_known(one) and (rules.join_strays or one.joined is none) }
+  claim strays.is_consistent(result)
+
   if rules.join_strays { strays.join(@remembered(), rules.tolerance) } else { @remembered() }
 }
 
 fn Correlator.remembered(self) -> List<Reading> {
   claim every _, held in @open { result.has(held.reading) }
   claim every held in @closed { result.has(held.reading) }
-  claim every one in result { @is_known(one) }
+  claim every one in result { @is_known(one) and one.joined is none }
 
   @open.map((_, held) => held.reading) + @closed.map(held => held.reading)
 }
 
 // No other reading is open under this one's id.
 spec fn Correlator.is_known(self, one: Reading) -> Bool {
-  if @open.get(one.id()) is some(held) { held.reading == one } else { true }
+  if @open.get(one.id()) is some(held) { held.reading == one.as_it_came() } else { true }
 }
 
 fn Correlator.outcome_if_due(self, group: Group, lagging: Set<Text>, rules: Rules) -> Outcome? {
@@ -417,7 +442,7 @@ fn Correlator.lagging_sensors(self) -> Set<Text> {
 
 // Closes those of the readings that are open, and returns them.
 fn Correlator.close(edit self, readings: [Reading]) -> List<Reading> {
-  proved require every one in readings { @is_known(one) }
+  proved require strays.is_consistent(readings) and every one in readings { @is_known(one) }
   claim every one: Reading {
     result.has(one) == (readings.has(one) and (old @open).has(one.id()))
   }
@@ -432,7 +457,10 @@ fn Correlator.close(edit self, readings: [Reading]) -> List<Reading> {
   var taken = List<Reading>()
   for done, closing in readings {
     invariant every id, held in @open { (old @open).get(id) == held }
-    invariant every id, held in old @open { @open.has(id) or taken.has(held.reading) }
+    invariant every one in readings {
+      taken.has(one) == ((old @open).has(one.id()) and not @open.has(one.id()))
+    }
+
     invariant every one in readings[..done] { not @open.has(one.id()) }
 
     held = @open.swap_remove(closing.id()) else continue

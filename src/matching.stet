@@ -127,6 +127,8 @@ pub fn group(readings: [Reading], tolerance: Duration) -> List<Group> {
 
 // The last part of the key is for an echo that's otherwise just like a tag in its new lane.
 pub fn in_order(readings: [Reading]) -> List<Reading> {
+  claim is_in_order(result) and every one: Reading { result.has(one) == readings.has(one) }
+
   readings.sorted_by(
     each => (each.counted_lane(), each.at, each.sensor[..], each.seq, Int(each.kind()), each.lane)
   )

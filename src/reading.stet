@@ -76,6 +76,8 @@ pub fn Reading.kind(self) -> Kind {
   }
 }
 
+pub spec fn Reading.as_it_came(self) -> Reading { Reading { ..self, joined: none } }
+
 pub fn Reading.counted_lane(self) -> Size {
   if @joined is some(:echo(lane)) { lane } else { @lane }
 }

@@ -2,14 +2,54 @@
 //
 // An *echo* is a tag that was heard in the lane next to its vehicle's. A *misread* is a sighting in
 // which the camera, unsure of itself, got a tagged vehicle's plate wrong.
+part proofs/strays
+
 import unicode
-import ./matching
+import ./matching { is_count, is_near }
 import ./pairing
 import ./reading { Join, Reading, min_confidence }
+
+// No reading is joined in two ways.
+pub spec fn is_consistent(readings: [Reading]) -> Bool {
+  every one in readings {
+    every other in readings { one == other or one.as_it_came() != other.as_it_came() }
+  }
+}
+
+// The camera named this tag's plate, in any lane, within twice the tolerance of it.
+spec fn shows_plate_of(camera: Reading, tag: Reading, tolerance: Duration) -> Bool {
+  camera.confidence() is not none
+    and camera.plate() == tag.plate()
+    and camera.at - tag.at <= tolerance * 2
+    and tag.at - camera.at <= tolerance * 2
+}
+
+spec fn is_echo(one: Reading, lane: Int, all: [Reading], tolerance: Duration) -> Bool {
+  one.tag() is not none
+    and (lane == one.lane + 1 or lane == one.lane - 1)
+    and (every camera in all {
+      not shows_plate_of(camera, one, tolerance) or camera.lane == lane
+    })
+    and any camera in all {
+      shows_plate_of(camera, one, tolerance) and (camera.confidence() else 0) >= 90
+    }
+}
 
 // Returns the same readings in the same order, with the strays among them joined.
 pub fn join(readings: [Reading], tolerance: Duration) -> List<Reading> {
   require tolerance > 0s
+  proved require every one in readings { one.joined is none }
+  claim result.size == readings.size
+  claim every index, one in result { one.as_it_came() == readings[index] }
+  claim is_consistent(result)
+
+  // A tag moves just when it's an echo, and then no camera in another lane has named its plate.
+  claim every one in result {
+    every lane: Size {
+      (one.joined is some(:echo(moved_to)) and moved_to == lane)
+        == is_echo(one.as_it_came(), lane, readings, tolerance)
+    }
+  }
 
   join_misreads(join_echoes(readings, tolerance), tolerance)
 }
@@ -20,8 +60,21 @@ pub fn join(readings: [Reading], tolerance: Duration) -> List<Reading> {
 data Shot { plate: Text, at: Moment, lane: Size, is_confident: Bool }
 
 fn join_echoes(readings: [Reading], tolerance: Duration) -> List<Reading> {
+  proved require tolerance > 0s and every one in readings { one.joined is none }
+  claim result.size == readings.size
+  claim every index, one in result { one.as_it_came() == readings[index] }
+  claim every one in result { one.joined is not some(:misread(_)) }
+  claim is_consistent(result)
+  claim every one in result {
+    every lane: Size {
+      (one.joined is some(:echo(moved_to)) and moved_to == lane)
+        == is_echo(one.as_it_came(), lane, readings, tolerance)
+    }
+  }
+
   var shots = readings.filter_map(shot_of)
   shots.sort_by(shot => (shot.plate[..], shot.at))
+  prove are_shots_of(shots, readings)
   readings.map(one => match echoed_lane(one, shots, tolerance) {
     some(lane) => Reading { ..one, joined: Frozen.of(Join.echo(lane)) }
     none => one
@@ -35,28 +88,60 @@ fn shot_of(one: Reading) -> Shot? {
 
 // Returns the camera's lane, if this is an echo.
 fn echoed_lane(one: Reading, shots: [Shot], tolerance: Duration) -> Size? {
-  if one.tag() is none { return none }
-  plate = try one.plate()
-  from =
-    shots.partition_point(shot => (shot.plate[..], shot.at) < (plate[..], one.at - tolerance * 2))
-  to = shots.partition_point(
-    shot => (shot.plate[..], shot.at) <= (plate[..], one.at + tolerance * 2)
-  )
+  proved require tolerance > 0s and are_in_order(shots)
+  claim every all: List<Reading> {
+    every lane: Size {
+      if are_shots_of(shots, all) { (result == lane) == is_echo(one, lane, all, tolerance) }
+    }
+  }
 
-  near = shots[from..to]
+  if one.tag() is none { return none }
+  near = shots_near(try one.plate(), one.at, tolerance * 2, shots)
   lane = (try near.first()).lane
-  is_echo = (lane - one.lane).abs() == 1
+  is_stray = (lane - one.lane).abs() == 1
     and near.all(shot => shot.lane == lane)
     and near.any(shot => shot.is_confident)
-  if is_echo { lane } else { none }
+  if is_stray { lane } else { none }
+}
+
+fn shots_near(plate: Text, at: Moment, limit: Duration, shots: [Shot]) -> [Shot] {
+  proved require limit > 0s and are_in_order(shots)
+  claim every shot: Shot {
+    result.has(shot)
+      == (shots.has(shot)
+        and shot.plate == plate
+        and shot.at - at <= limit
+        and at - shot.at <= limit)
+  }
+
+  from = shots.partition_point(shot => (shot.plate[..], shot.at) < (plate[..], at - limit))
+  to = shots.partition_point(shot => (shot.plate[..], shot.at) <= (plate[..], at + limit))
+  shots[from..to]
 }
 
 // ## Misreads
 
 fn join_misreads(readings: [Reading], tolerance: Duration) -> List<Reading> {
+  proved require tolerance > 0s and is_consistent(readings)
+  claim result.size == readings.size and is_consistent(result)
+  claim every index, one in result {
+    one == readings[index]
+      or (one.joined is some(:misread(_)) and one.as_it_came() == readings[index].as_it_came())
+  }
+
+  claim if matching.sightings_in(matching.in_order(readings), tolerance) returns found {
+    every index, one in result {
+      if one != readings[index] and one.joined is some(:misread(plate)) {
+        has_one_owner(readings[index], plate, found, readings, tolerance)
+      }
+    }
+  }
+
   ordered = matching.in_order(readings)
   counts = ordered.filter(one => one.axles() is not none)
-  misreads = misreads_among(matching.sightings_in(ordered, tolerance), counts, tolerance)
+  sightings = matching.sightings_in(ordered, tolerance)
+  misreads = misreads_among(sightings, counts, tolerance)
+  prove every one, plate in misreads { has_one_owner(one, plate, sightings, readings, tolerance) }
   readings.map(one => match misreads.get(one) {
     some(plate) => Reading { ..one, joined: Frozen.of(Join.misread(plate)) }
     none => one
@@ -69,9 +154,20 @@ fn misreads_among(
   counts: [Reading],
   tolerance: Duration,
 ) -> Map<Reading, Text> {
+  proved require tolerance > 0s and matching.is_in_order(counts)
+  proved require every count in counts { is_count(count) }
+  proved require every sighting in sightings { matching.is_sighting(sighting, tolerance) }
+  claim every one, plate in result {
+    (one.confidence() else 100) < 90 and has_one_owner(one, plate, sightings, counts, tolerance)
+  }
+
   fits = sightings.map(sighting => matching.counts_that_fit(sighting, counts, tolerance))
   var misreads = Map<Reading, Text>()
   for count, vehicles in pairing.claimant_runs(fits, counts.size) {
+    invariant every one, plate in misreads {
+      (one.confidence() else 100) < 90 and has_one_owner(one, plate, sightings, counts, tolerance)
+    }
+
     [first, second] = pairing.claimants(count, vehicles, fits) else continue
     if fits[first].size() > 1 or fits[second].size() > 1 { continue }
 
@@ -82,6 +178,19 @@ fn misreads_among(
     }
 
     plate = intended_plate(sightings[camera], sightings[tags]) else continue
+    prove every index in 0..fits.size {
+      fits[index].has(count) == (index == camera or index == tags)
+    }
+
+    prove are_alone_with(
+      counts[count],
+      sightings[camera],
+      sightings[tags],
+      sightings,
+      counts,
+      tolerance,
+    )
+    prove every one in sightings[camera] { has_one_owner(one, plate, sightings, counts, tolerance) }
     for one in sightings[camera] { misreads[one] = plate }
   }
 
@@ -90,6 +199,12 @@ fn misreads_among(
 
 // Returns the plate of `tags`, if they're all tags and `camera` could be an unsure reading of it.
 fn intended_plate(camera: [Reading], tags: [Reading]) -> Text? {
+  claim if result is some(plate) {
+    (every one in camera { (one.confidence() else 100) < 90 })
+      and (every one in tags { one.tag() is not none })
+      and tags[0].plate() == plate
+  }
+
   is_unsure = camera.all(one => one.confidence() is some(percent) and percent < min_confidence)
   if not is_unsure or tags.any(one => one.tag() is none) { return none }
 

@@ -2,7 +2,7 @@
 part of matching
 
 // Tags and camera readings of one plate, in one lane at one moment, from the first to the last.
-spec fn is_sighting(readings: [Reading], tolerance: Duration) -> Bool {
+pub spec fn is_sighting(readings: [Reading], tolerance: Duration) -> Bool {
   readings.size > 0 and every one in readings {
     not is_count(one)
       and one.plate() == readings[0].plate()
@@ -11,7 +11,7 @@ spec fn is_sighting(readings: [Reading], tolerance: Duration) -> Bool {
   }
 }
 
-spec fn is_in_order(readings: [Reading]) -> Bool {
+pub spec fn is_in_order(readings: [Reading]) -> Bool {
   every later in 0..readings.size {
     every earlier in 0..later {
       (readings[earlier].counted_lane(), readings[earlier].at)
