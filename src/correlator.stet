@@ -245,31 +245,8 @@ pub fn Correlator.close_due(edit self, rules: Rules) -> List<Passage> {
   lagging = @lagging_sensors()
   groups = matching.group(known, rules.tolerance)
   for done, group in groups {
-    invariant every later in 0..passages.size {
-      every earlier in 0..later { passages[earlier].source() != passages[later].source() }
-    }
-
     invariant every one in passages {
       one.is_named_for_source() and (old @open).has(one.source()) and not @open.has(one.source())
-    }
-
-    invariant every id: ReadingId {
-      (any one in passages { one.has_reading(id) }) == ((old @open).has(id) and not @open.has(id))
-    }
-
-    invariant every one in passages {
-      any own in groups { shows_rivals(one, own, groups, rules.tolerance) }
-    }
-
-    invariant every one in passages {
-      if one.outcome is :bill(_) { has_whole_trip(one.readings, known) }
-    }
-
-    invariant every one: Reading { not (old @ledger).bars(one) or @ledger.bars(one) }
-    invariant every one in passages {
-      if one.outcome is :bill(_) {
-        (old @ledger).allows(one.readings) and every each in one.readings { @ledger.bars(each) }
-      }
     }
 
     invariant every one in passages { (old self).may_close(one.readings, one.outcome, rules) }

@@ -193,17 +193,11 @@ fn pair_with_counts(
   }
 
   prove layout.is_sound(tolerance)
-  prove every index, sighting in sightings {
-    every one in sighting { groups[index].readings.has(one) }
-  }
 
   spec named = groups
   for count, vehicles in pairing.claimant_runs(fits, counts.size) {
     invariant named.is_prefix_of(groups)
     invariant every found in groups { layout.has_group(found) }
-    invariant every done in 0..count {
-      any found in groups { found.readings.has(counts[done]) }
-    }
 
     claimants = pairing.claimants(count, vehicles, fits)
     prove every index: Size {

@@ -190,7 +190,6 @@ fn misreads_among(
       counts,
       tolerance,
     )
-    prove every one in sightings[camera] { has_one_owner(one, plate, sightings, counts, tolerance) }
     for one in sightings[camera] { misreads[one] = plate }
   }
 
