@@ -58,6 +58,34 @@ With `--settle 2s`, a clear passage with all three readings is billed 2 s after 
 arrived, unless a gap in one of its sensors' numbers shows that a reading is still on its way. That's
 only safe if no reading is ever later than that (see Limits), so it's off by default.
 
+## Joining strays
+One wrong character from the camera makes three cases of one car, and a tag that the next lane hears
+holds up two cars. `--join-strays` joins such readings to their vehicles. Of 7,000 made-up vehicles,
+with 5% of plates misread and 3% of tags heard next door, it left 43 unbilled in place of 671. It can
+give a vehicle its neighbor's count (see Limits), and it's off by default.
+
+Plates are compared in their plain spelling. A *sighting* is the tags and camera readings that name
+one plate, in one lane at one moment.
+
+**Echoes.** Take the camera readings, in any lane, that name a tag's plate within twice the tolerance
+of it. The tag is an echo if they're all in one lane, that lane's number differs from the tag's by 1,
+and one of them has a confidence of 90 or more. It then counts as heard in the camera's lane, and is
+nobody's rival in its own.
+
+**Misreads.** Once the echoes have moved, a sighting is a misread if all of this holds:
+- It has only camera readings, each with a confidence under 90.
+- It fits exactly one axle count. Just one other sighting fits that count, and that one has only tags,
+  and fits no other count.
+- Its plate has no letter or digit, or matches the tags' with at most one character (a code point)
+  changed, added or dropped. A `?` from the camera matches any one character for free.
+
+It then counts as naming the tags' plate, and the plate that it spelled holds up nobody.
+
+The passage is judged as any other, by the lane and plate that its readings count as having, but it
+waits out its window even with `--settle`. Readings that have been sent on, and are still matched
+against, take part too, so a stray that comes after its vehicle's bill is `late`. The option may be
+turned on or off at any start. Open readings go by the new setting, and closed passages don't change.
+
 ## The services
 Each call is a JSON `POST` with a bearer token, and has the passage's `id` as its `Idempotency-Key`.
 Both bodies have `id`, `gantry`, `lane`, `at` and `readings`.
@@ -69,6 +97,10 @@ Both bodies have `id`, `gantry`, `lane`, `at` and `readings`.
   `earlier_bills` has the sorted ids of the other remembered bills, whatever billing answered, that
   share a plate or tag, within 10 s, with a reading in the review or its listed candidates.
 
+A joined reading is listed with the lane and plate that its sensor gave, and `"joined":"echo"` or
+`"joined":"misread"`, among candidates too. No other reading has that member. A passage's `lane` is the
+one that its readings count as having, while ids and repeats go by a reading as it came.
+
 A 2xx means that the passage was taken. A 422 from billing means that it wasn't charged and won't be,
 and it goes to review. After anything else, or 5 s with no answer, it's sent again, for as long as it
 takes. **A service has to act on each key only once, and give a repeat the same answer.** Billing
@@ -77,6 +109,7 @@ keeps its keys for good, as a passage may be sent again days later.
 ## What's proved, and what's tested
 The numbers are those of the rules in NOTES.md. The proofs are about calls that return, so they don't
 rule out a panic. They count time as the worker reports it, and compare plates in their plain spelling.
+A joined reading has the lane and plate that it counts as having when its passage closes.
 
 Proved:
 - **One passage for each reading (1).** A reading is never taken in twice, and taking one in doesn't
@@ -93,25 +126,36 @@ Proved:
   a plate of its own and they couldn't swap. However else a vehicle and its rivals could all be paired,
   it would get the same count. This is about the readings that are known when each passage closes.
 - **Waiting (3).** Nothing closes until its first reading has waited out the window, except a bill with
-  a tag, a plate and a count that have each waited for `--settle`, or for the window without it.
+  a tag, a plate and a count that have each waited for `--settle`, or for the window without it, and
+  none of which is joined.
 - **One vehicle in each passage (4).** It has one lane, at most one plate and at most one axle count.
   A bill has the count that it charges for, and the rest of its readings name the plate that it
   charges, within the tolerance of that count. One of them is a tag or a confident camera reading, and
   the tag that it charges is its only one. Its count is from 2 to 20, and its plate has a letter or a
   digit, and no `?`, `*` or control character. A group with one tag, a count and no doubts gets a bill.
+- **A misread never decides who pays (7).** Every bill has a tag or a confident camera reading, and all
+  of those that it has really gave the plate that it charges. Joining changes nothing that a sensor
+  said, and without `--join-strays` no reading of a passage that closes is joined.
+- **A stray has only one vehicle (8).** A tag is joined just when the rule for echoes says so. A camera
+  reading is only joined if its sighting shares a count with tags of the plate that it's given, neither
+  fits another count, and no third sighting fits theirs. That's about the sightings that were found.
 - **Nothing is given up (5, 6).** A passage is written to the state file before it's handed over for
   sending. A courier only gives it a receipt after a 2xx, or billing's 422. Each round keeps every
   passage for which it collected no receipt, and the outbox turns a refused one into a review.
   Carrying the receipts from the couriers to the outbox, and the last save at a stop, are only tested.
 
 Checked at run time: when the state file is read, it's tested for what those proofs rely on, such as
-that no id is used twice. One that fails is reported as damaged.
+that no id is used twice. One that fails is reported as damaged. That only an unsure camera reading is
+joined as a misread is also checked on every call.
 
 Only tested:
 - That a new reading isn't taken for a repeat, except as Limits says.
 - That a bill is remembered for an hour, when a passage is `too_old`, and what an upgrade presumes.
 - That clear vehicles are grouped and paired, and not sent to review needlessly. The pairing is
   compared with a model that tries every way.
+- That misreads are found, and which plates are alike enough, both against a slow model. That the
+  option reaches the matching, and that the calls show `joined`. test/strays.py runs the built program
+  on traffic with strays, whose truth is known.
 - Waiting for a gap in a sensor's numbers, and that bills have the right axles when readings straggle.
   Without `--settle`, that's tested however they're numbered, if none is lost or later than the window.
 - Following the files, reading their lines, the plain spelling of plates, the options, keeping time,
@@ -135,6 +179,14 @@ Only tested:
 - The same can happen if those readings come after the window. With `--settle`, it can happen if they
   come after that, and no gap in the numbers gives them away. There's none if a late reading is its
   sensor's newest, or if readings are numbered as they're sent and not as they're made.
+- With `--join-strays`, a vehicle can also get its neighbor's count in these ways. Each bill still names
+  a plate that a tag or a confident camera gave, and shows what the sensors said.
+  - A tagged vehicle's count and plate are lost or late, and a tailgater with no tag has a plate that's
+    read unsurely, as nothing legible or as nearly the same. That's taken for a misread.
+  - A tag is heard only in the next lane, and its own lane's camera misses its plate, so it's no echo.
+    If the vehicle there has no tag and such a plate, the tag gets that vehicle's count.
+  - A camera confidently names a plate from the next lane, whose own camera misses it. The tag is taken
+    for an echo, and can get a count in the wrong lane. Its own count is left for a tailgater.
 - A bill is remembered for an hour of running. After that only its time is kept, in periods where gaps
   of up to 30 minutes are filled in. A passage with a reading within 10 s and the tolerance of such a
   period is `too_old`. So a lane that's over an hour behind the others mostly goes to review. One
@@ -145,10 +197,15 @@ Only tested:
 - The state file has no checksum, so damage that leaves it well formed, such as a changed letter in a
   plate, is billed as it stands. It's written whole, and has about 270 bytes for each vehicle of the
   last hour.
-- A backlog is held in memory. One of 100,000 vehicles took 390 MB, and was cleared in 35 s.
+- A backlog is held in memory. One of 100,000 vehicles took about 420 MB, and was cleared in about a
+  minute, with `--join-strays` or without.
 - If a lane's sensors all give the same time, every vehicle fits every count. A backlog of 2,000 such
-  vehicles took 67 MB and 5 s, and 10,000 took 317 MB and 36 s. The time grows with the square, and
-  delays the other lanes. If many of them also have one plate, each review lists all of its readings.
+  vehicles took 74 MB and 5 s, and 10,000 took 351 MB and 36 s, or a second more with `--join-strays`.
+  The time grows with the square, and delays the other lanes. If many of them also have one plate, each
+  review lists all of its readings.
+
+## Upgrading to `--join-strays`
+State from the build before it is read as it is. That build can't read state that this one has saved.
 
 ## Upgrading from short ids
 Earlier builds made ids such as `m7.road.1`. Their state is read, and its passages keep their ids, but
