@@ -1,20 +1,25 @@
 # Notes
 
 ## Open questions
-None.
+- Does a new offset apply to readings that have been sent on? The ticket doesn't say, and the worker
+  can't tell whether the clock was off all along or has just moved. For now they're matched against by
+  the new offset, and for rule 2 a bill holds its trip at both times (see below). So a vehicle may be
+  reviewed that a true clock would have billed. README.md's Limits say when.
 
 ## Rules that must always hold
 1. Every reading ends up in exactly one passage, even if it comes late or twice, or its sensor reboots.
 2. No trip is billed twice, whatever is retried or restarted, however late its other readings come, and
-   whenever `--join-strays` is turned on or off.
+   whenever `--join-strays` is turned on or off, or an offset is added, adjusted or dropped.
 3. Nobody is charged on a guess. A reading that could fit either of two vehicles waits for more
    evidence, and if none comes it goes to review with the candidates.
 4. A passage is one vehicle: one lane, one moment, one plate and one axle count. A stray that has
-   been joined counts as having its vehicle's lane and plate.
+   been joined counts as having its vehicle's lane and plate, and every reading its corrected time.
 5. No passage is forgotten. Each is sent until billing or review has taken it.
 6. Stopping the worker loses nothing, and the next start carries on where it left off.
 7. A misread never decides who pays, and a confident camera reading is never overruled.
 8. A stray that could belong to either of two vehicles joins neither.
+9. Readings from a clock that's off, with the offset that makes up for it, get the bills and review
+   reasons that a true clock's would. Rule 2 comes first where the two clash.
 
 ## Other rules
 - A line that isn't a valid reading is logged with its file and number, and skipped. A line isn't
@@ -31,7 +36,11 @@ None.
 - Each side of an unresolved match is a passage of its own, and lists the others as candidates.
 - A passage's id is the gantry, and then the sensor, `seq`, kind, lane and time (in microseconds since
   1970) of its axle count, or else of its earliest reading, with dots between them. An echo gives the
-  lane that heard it.
+  lane that heard it. The earliest is found by corrected times, but the id has the time that its sensor gave.
+- A reading that has been sent on is matched against by the current offset, and has that `offset_ms` as a
+  later review's candidate, whatever it had in its own passage.
+- For `seen_twice`, `too_old` and `earlier_bills`, a billed tag or plate counts both at the corrected time
+  that it was billed with, and at the time that its sensor's current offset gives it.
 - Windows only run while the worker does, and don't depend on the sensors' clocks.
 - A reading that arrives within five minutes of a passage's closing is matched against that passage's
   readings, however long its own window is. A later one may be judged without them, so a review that
