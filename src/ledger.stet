@@ -40,8 +40,8 @@ spec fn Ledger.covers(self, identity: Identity, at: Moment) -> Bool {
 // No other reading of this one's trip can be billed. Once that's true, it stays true.
 pub spec fn Ledger.bars(self, one: Reading) -> Bool {
   opaque
-  (if one.plate() is some(plate) { @covers(:plate(plate), one.at) } else { true })
-    and (if one.tag() is some(tag) { @covers(:tag(tag), one.at) } else { true })
+  (if one.plate() is some(plate) { @covers(:plate(plate), one.corrected_at()) } else { true })
+    and (if one.tag() is some(tag) { @covers(:tag(tag), one.corrected_at()) } else { true })
 }
 
 pub spec fn Ledger.allows(self, readings: [Reading]) -> Bool {
@@ -60,8 +60,8 @@ pub fn Ledger.standing(self, readings: [Reading], tolerance: Duration) -> Standi
 
   // A bill's own time is its count's, which can be the tolerance away from its plate's or tag's.
   is_too_old = readings.any(one => {
-    @forgotten.has_near(one.at, shortest_return + tolerance)
-      or (@unknown_until is some(until) and one.at < until)
+    @forgotten.has_near(one.corrected_at(), shortest_return + tolerance)
+      or (@unknown_until is some(until) and one.corrected_at() < until)
   })
 
   if is_too_old { :maybe_billed } else { :unbilled }
@@ -75,13 +75,13 @@ pub fn Ledger.bills_for(self, readings: [Reading]) -> List<Text> {
 fn Ledger.marks_near(self, one: Reading) -> List<Mark> {
   claim every earlier: Reading {
     if result.is_empty() and is_same_trip(one, earlier) and @bars(earlier) {
-      @forgotten.holds(earlier.at)
+      @forgotten.holds(earlier.corrected_at())
     }
   }
 
   var near = List<Mark>()
-  if one.plate() is some(plate) { near.append(@marks_of(:plate(plate), one.at)) }
-  if one.tag() is some(tag) { near.append(@marks_of(:tag(tag), one.at)) }
+  if one.plate() is some(plate) { near.append(@marks_of(:plate(plate), one.corrected_at())) }
+  if one.tag() is some(tag) { near.append(@marks_of(:tag(tag), one.corrected_at())) }
   near
 }
 
@@ -112,7 +112,7 @@ pub fn Ledger.record(edit self, bill: Str?, readings: [Reading], now: Duration) 
   for done, one in readings {
     invariant every earlier in readings[..done] { @bars(earlier) }
 
-    mark = Mark { at: one.at, bill, since: now }
+    mark = Mark { at: one.corrected_at(), bill, since: now }
     if one.plate() is some(plate) { @add(:plate(plate), mark) }
     if one.tag() is some(tag) { @add(:tag(tag), mark) }
   }

@@ -779,6 +779,20 @@ test "with --join-strays, its open readings are joined, and its passages are sen
   })
 }
 
+// The last build that had no offsets billed GONE (at -2 h) and reviewed a plate from the sensor
+// "slow" (at -4 h), and forgot both. It billed RECENT (at -10 m), whose readings it then forgot,
+// and still had to send the bill for UNSENT. A's tag and count (at 0) and its plate (at 500) were
+// open.
+const before_offsets: [u8] = embed "before-offsets.state"
+
+test "state from before there were offsets still opens" {
+  at_gantry(() => {
+    write_file("state/state", before_offsets)
+    judge([], arguments)
+    expect plates() == "UNSENT" and reviewed() == "no_axle_count t4+p4, unidentified a4"
+  })
+}
+
 // ## Failures
 
 test "billing's outage holds up no review, and its passages outlast a restart" {

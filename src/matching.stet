@@ -30,8 +30,8 @@ pub spec fn is_count(one: Reading) -> Bool { one.detail.value is :axles(_) }
 
 pub spec fn is_near(one: Reading, other: Reading, limit: Duration) -> Bool {
   one.counted_lane() == other.counted_lane()
-    and one.at - other.at <= limit
-    and other.at - one.at <= limit
+    and one.corrected_at() - other.corrected_at() <= limit
+    and other.corrected_at() - one.corrected_at() <= limit
 }
 
 // One lane, one moment, one plate and one axle count, though the plate or the count may be missing.
@@ -51,8 +51,8 @@ pub spec fn is_one_vehicle(readings: [Reading], tolerance: Duration) -> Bool {
 pub spec fn is_same_trip(one: Reading, other: Reading) -> Bool {
   ((one.plate() is not none and one.plate() == other.plate())
       or (one.tag() is not none and one.tag() == other.tag()))
-    and one.at - other.at <= 10s
-    and other.at - one.at <= 10s
+    and one.corrected_at() - other.corrected_at() <= 10s
+    and other.corrected_at() - one.corrected_at() <= 10s
 }
 
 // No reading outside `part` is from the same trip as one inside it.
@@ -130,7 +130,14 @@ pub fn in_order(readings: [Reading]) -> List<Reading> {
   claim is_in_order(result) and every one: Reading { result.has(one) == readings.has(one) }
 
   readings.sorted_by(
-    each => (each.counted_lane(), each.at, each.sensor[..], each.seq, Int(each.kind()), each.lane)
+    each => (
+      each.counted_lane(),
+      each.corrected_at(),
+      each.sensor[..],
+      each.seq,
+      Int(each.kind()),
+      each.lane,
+    )
   )
 }
 
@@ -264,7 +271,8 @@ pub fn sightings_in(ordered: [Reading], tolerance: Duration) -> List<List<Readin
     key = (each.counted_lane(), each.plate() else continue)
 
     // A tag and a plate can be on opposite sides of their axle count.
-    if latest.get(key) is some(index) and each.at - sightings[index][0].at <= tolerance * 2 {
+    if latest.get(key) is some(index)
+        and each.corrected_at() - sightings[index][0].corrected_at() <= tolerance * 2 {
       sightings[index].push(each)
     } else {
       latest[key] = sightings.size
@@ -284,10 +292,13 @@ pub fn counts_that_fit(sighting: [Reading], counts: [Reading], tolerance: Durati
   }
 
   lane = sighting[0].counted_lane()
-  earliest = sighting[sighting.size - 1].at - tolerance
-  latest = sighting[0].at + tolerance
-  from = counts.partition_point(count => (count.counted_lane(), count.at) < (lane, earliest))
-  to = counts.partition_point(count => (count.counted_lane(), count.at) <= (lane, latest))
+  earliest = sighting[sighting.size - 1].corrected_at() - tolerance
+  latest = sighting[0].corrected_at() + tolerance
+  from =
+    counts.partition_point(count => (count.counted_lane(), count.corrected_at()) < (lane, earliest))
+  to = counts.partition_point(
+    count => (count.counted_lane(), count.corrected_at()) <= (lane, latest)
+  )
   Run { from, to }
 }
 
@@ -372,7 +383,7 @@ fn mentions_in(groups: [Group]) -> List<Mention> {
         every one in groups[index].readings { is_mentioned(one, index, mentions) }
       }
 
-      at = each.at
+      at = each.corrected_at()
       if each.plate() is some(plate) {
         mentions.push(Mention { at, sighting, identity: :plate(plate) })
       }
@@ -406,7 +417,9 @@ fn candidate(readings: [Reading], near: [Reading], tolerance: Duration) -> Candi
 fn score(readings: [Reading], near: [Reading], tolerance: Duration) -> Percent {
   var gap = 0s
   for one in readings {
-    for other in near { gap = max(gap, (one.at - other.at).abs()) }
+    for other in near {
+      gap = max(gap, (one.corrected_at() - other.corrected_at()).abs())
+    }
   }
 
   if gap >= tolerance { 0 } else { 100 - gap * 100 / tolerance }

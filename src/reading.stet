@@ -11,11 +11,14 @@ pub type TagNumber = Text where not it.is_blank(), "can't be blank"
 pub type Percent = Int where 0 <= it <= 100
 pub type AxleCount = Int where it >= 1
 
+// What's added to a sensor's times, to make up for its clock.
+pub type Offset = Duration where -24h <= it <= 24h
+
 // Below this, the camera's reading isn't enough to bill a vehicle that showed no tag.
 pub const min_confidence = 90
 
-// A sensor counts its readings in `seq`, and starts again when it reboots. All but `joined` is as
-// the sensor gave it, so match by `counted_lane()` and `plate()`.
+// A sensor counts its readings in `seq`, and starts again when it reboots. All but `joined` and
+// `offset` is as the sensor gave it, so match by `counted_lane()`, `corrected_at()` and `plate()`.
 pub data Reading {
   sensor: Name,
   seq: Size,
@@ -23,10 +26,11 @@ pub data Reading {
   at: Moment,
   detail: format.Flat<Detail>,
   joined: Frozen<Join>? = none,  // Few readings have one, so it's kept out of line.
+  offset: Offset = 0s,
 } where can_join(detail.value, joined)
 
-// A line can't say that it's joined.
-pub Reading is Json { skip joined }
+// A line can't say that it's joined, or give its own offset.
+pub Reading is Json { skip joined, offset }
 pub Reading is Bytes
 
 // What a stray reading counts as having, in place of its own.
@@ -76,7 +80,11 @@ pub fn Reading.kind(self) -> Kind {
   }
 }
 
-pub spec fn Reading.as_it_came(self) -> Reading { Reading { ..self, joined: none } }
+pub spec fn Reading.as_it_came(self) -> Reading { Reading { ..self, joined: none, offset: 0s } }
+
+pub spec fn Reading.unjoined(self) -> Reading { Reading { ..self, joined: none } }
+
+pub fn Reading.corrected_at(self) -> Moment { @at + @offset }
 
 pub fn Reading.counted_lane(self) -> Size {
   if @joined is some(:echo(lane)) { lane } else { @lane }

@@ -27,6 +27,11 @@ test "a line can't say that it's joined" {
     == parse(line("tag", `"tag":"T-88","plate":"AB123"`))
 }
 
+test "a line can't give its own offset" {
+  member = each(`"offset_ms":500`, `"offset_ms":"x"`, `"offset":"1s"`)
+  expect parse(line("axles", `"axles":2,` + member)) == parse(line("axles", `"axles":2`))
+}
+
 test "a plate's case, spaces and hyphens don't matter" {
   expect parse(line("tag", `"tag":"T-88","plate":"AB 123"`)).plate() == "AB123"
   expect parse(line("plate", `"plate":"ab-123","confidence":97`)).plate() == "AB123"

@@ -42,8 +42,9 @@ data Case {
   earlier_bills: List<Text>,
 }
 
-// A disputed bill has to show what the sensors really said, so a stray keeps its lane and plate.
-data Listed { reading: format.Flat<Reading>, joined: Text? }
+// A disputed bill has to show what the sensors really said, so a reading keeps its lane, plate and
+// time.
+data Listed { reading: format.Flat<Reading>, joined: Text?, offset_ms: Int? }
 data ListedCandidate { score: Int, readings: List<Listed> }
 
 Bill is Json
@@ -101,7 +102,7 @@ fn requested_wait(answer: web.SendResult) -> Duration {
 fn body_of(sent: Passage) -> Text {
   Passage { id, gantry, outcome, .. } = sent
   lane = sent.readings[0].counted_lane()
-  at = sent.readings[0].at
+  at = sent.readings[0].corrected_at()
   readings = sent.readings.map(listed)
   match outcome {
     :bill(charge) => json.encode(Bill {
@@ -136,7 +137,8 @@ fn listed(one: Reading) -> Listed {
     some(:misread(_)) => "misread"
   }
 
-  Listed { reading: format.Flat(one), joined }
+  offset_ms: Int? = if one.offset == 0s { none } else { one.offset.ms() }
+  Listed { reading: format.Flat(one), joined, offset_ms }
 }
 
 fn listed_candidate(one: Candidate) -> ListedCandidate {

@@ -63,6 +63,18 @@ test "a stray is listed as it came, among candidates too, and its passage has it
       + `]}],"candidate_count":1,"earlier_bills":[]}`
 }
 
+test "a reading is listed with its own time and its offset, and its passage has the corrected time" {
+  count = Reading { ..axles(1, 0), offset: 18s }
+  doubt = Doubt { reason: :late, candidates: [Candidate { score: 100, readings: [count] }] }
+  expect body_of(Passage("m7", [Reading { ..tag(4, 20, "A"), offset: -500ms }], :review(doubt)))
+    == `{"id":"m7.t.4.tag.1.1803891600020000",`
+      + `"gantry":"m7","lane":1,"at":"2027-03-01T08:59:59.520Z","reason":"late","readings":[`
+      + tag_json.replace(`"tag":"T-A"`, `"offset_ms":-500,"tag":"T-A"`)
+      + `],"candidates":[{"score":100,"readings":[`
+      + axles_json.replace(`"axles":2`, `"offset_ms":18000,"axles":2`)
+      + `]}],"candidate_count":1,"earlier_bills":[]}`
+}
+
 test "a 2xx means that the passage was taken" {
   expect delivered(each(bill(), case()), each(200, 201, 204)) is :taken
 }

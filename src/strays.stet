@@ -9,7 +9,7 @@ import ./matching { is_count, is_near }
 import ./pairing
 import ./reading { Join, Reading, min_confidence }
 
-// No reading is joined in two ways.
+// No reading is joined or corrected in two ways.
 pub spec fn is_consistent(readings: [Reading]) -> Bool {
   every one in readings {
     every other in readings { one == other or one.as_it_came() != other.as_it_came() }
@@ -20,8 +20,8 @@ pub spec fn is_consistent(readings: [Reading]) -> Bool {
 spec fn shows_plate_of(camera: Reading, tag: Reading, tolerance: Duration) -> Bool {
   camera.confidence() is not none
     and camera.plate() == tag.plate()
-    and camera.at - tag.at <= tolerance * 2
-    and tag.at - camera.at <= tolerance * 2
+    and camera.corrected_at() - tag.corrected_at() <= tolerance * 2
+    and tag.corrected_at() - camera.corrected_at() <= tolerance * 2
 }
 
 spec fn is_echo(one: Reading, lane: Int, all: [Reading], tolerance: Duration) -> Bool {
@@ -38,16 +38,16 @@ spec fn is_echo(one: Reading, lane: Int, all: [Reading], tolerance: Duration) ->
 // Returns the same readings in the same order, with the strays among them joined.
 pub fn join(readings: [Reading], tolerance: Duration) -> List<Reading> {
   require tolerance > 0s
-  proved require every one in readings { one.joined is none }
+  proved require is_consistent(readings) and every one in readings { one.joined is none }
   claim result.size == readings.size
-  claim every index, one in result { one.as_it_came() == readings[index] }
+  claim every index, one in result { one.unjoined() == readings[index] }
   claim is_consistent(result)
 
   // A tag moves just when it's an echo, and then no camera in another lane has named its plate.
   claim every one in result {
     every lane: Size {
       (one.joined is some(:echo(moved_to)) and moved_to == lane)
-        == is_echo(one.as_it_came(), lane, readings, tolerance)
+        == is_echo(one.unjoined(), lane, readings, tolerance)
     }
   }
 
@@ -60,15 +60,16 @@ pub fn join(readings: [Reading], tolerance: Duration) -> List<Reading> {
 data Shot { plate: Text, at: Moment, lane: Size, is_confident: Bool }
 
 fn join_echoes(readings: [Reading], tolerance: Duration) -> List<Reading> {
-  proved require tolerance > 0s and every one in readings { one.joined is none }
+  proved require tolerance > 0s and is_consistent(readings)
+  proved require every one in readings { one.joined is none }
   claim result.size == readings.size
-  claim every index, one in result { one.as_it_came() == readings[index] }
+  claim every index, one in result { one.unjoined() == readings[index] }
   claim every one in result { one.joined is not some(:misread(_)) }
   claim is_consistent(result)
   claim every one in result {
     every lane: Size {
       (one.joined is some(:echo(moved_to)) and moved_to == lane)
-        == is_echo(one.as_it_came(), lane, readings, tolerance)
+        == is_echo(one.unjoined(), lane, readings, tolerance)
     }
   }
 
@@ -83,7 +84,7 @@ fn join_echoes(readings: [Reading], tolerance: Duration) -> List<Reading> {
 
 fn shot_of(one: Reading) -> Shot? {
   is_confident = (try one.confidence()) >= min_confidence
-  Shot { plate: try one.plate(), at: one.at, lane: one.lane, is_confident }
+  Shot { plate: try one.plate(), at: one.corrected_at(), lane: one.lane, is_confident }
 }
 
 // Returns the camera's lane, if this is an echo.
@@ -96,7 +97,7 @@ fn echoed_lane(one: Reading, shots: [Shot], tolerance: Duration) -> Size? {
   }
 
   if one.tag() is none { return none }
-  near = shots_near(try one.plate(), one.at, tolerance * 2, shots)
+  near = shots_near(try one.plate(), one.corrected_at(), tolerance * 2, shots)
   lane = (try near.first()).lane
   is_stray = (lane - one.lane).abs() == 1
     and near.all(shot => shot.lane == lane)
@@ -126,7 +127,7 @@ fn join_misreads(readings: [Reading], tolerance: Duration) -> List<Reading> {
   claim result.size == readings.size and is_consistent(result)
   claim every index, one in result {
     one == readings[index]
-      or (one.joined is some(:misread(_)) and one.as_it_came() == readings[index].as_it_came())
+      or (one.joined is some(:misread(_)) and one.unjoined() == readings[index].unjoined())
   }
 
   claim if matching.sightings_in(matching.in_order(readings), tolerance) returns found {

@@ -7,15 +7,17 @@ pub spec fn is_sighting(readings: [Reading], tolerance: Duration) -> Bool {
     not is_count(one)
       and one.plate() == readings[0].plate()
       and is_near(one, readings[0], tolerance * 2)
-      and readings[0].at <= one.at <= readings[readings.size - 1].at
+      and readings[0].corrected_at()
+        <= one.corrected_at()
+        <= readings[readings.size - 1].corrected_at()
   }
 }
 
 pub spec fn is_in_order(readings: [Reading]) -> Bool {
   every later in 0..readings.size {
     every earlier in 0..later {
-      (readings[earlier].counted_lane(), readings[earlier].at)
-        <= (readings[later].counted_lane(), readings[later].at)
+      (readings[earlier].counted_lane(), readings[earlier].corrected_at())
+        <= (readings[later].counted_lane(), readings[later].corrected_at())
     }
   }
 }
@@ -26,12 +28,12 @@ spec fn has_twin(twins: Set<(Size, Size)>, index: Int) -> Bool {
 
 spec fn is_mentioned(one: Reading, sighting: Size, mentions: [Mention]) -> Bool {
   (if one.plate() is some(plate) {
-    mentions.has(Mention { at: one.at, sighting, identity: :plate(plate) })
+    mentions.has(Mention { at: one.corrected_at(), sighting, identity: :plate(plate) })
   } else {
     true
   })
     and (if one.tag() is some(tag) {
-      mentions.has(Mention { at: one.at, sighting, identity: :tag(tag) })
+      mentions.has(Mention { at: one.corrected_at(), sighting, identity: :tag(tag) })
     } else {
       true
     })
