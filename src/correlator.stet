@@ -5,6 +5,7 @@ import bytes { Bytes }
 import ./ledger { Ledger }
 import ./matching { Group, has_whole_trip, is_near, is_one_vehicle }
 import ./number_set { NumberSet }
+import ./offsets { Offsets }
 import ./passage { Charge, Doubt, Outcome, Passage }
 import ./reading { Name, Reading, ReadingId }
 import ./seen { Arrival, OldSensor, Seen }
@@ -16,6 +17,7 @@ pub data Rules {
   settle: Span,     // how long a complete, clear passage waits for a rival to turn up
   window: Span,     // how long any other reading waits for more evidence
   join_strays: Bool = false,
+  offsets: Offsets = Offsets {},
 }
 
 pub type Span = Duration where it > 0s, "must be more than zero"
@@ -24,8 +26,10 @@ pub type Span = Duration where it > 0s, "must be more than zero"
 // reading could be given to the wrong vehicle just because the right one had gone.
 const memory = 5m
 
-// Readings are held as they came, since the next one to come may change which of them are strays.
-data Held { reading: Reading, since: Duration } where reading.joined is none
+// Readings are held as they came, since the next one to come may change which of them are strays,
+// and the next start may change the offsets.
+data Held { reading: Reading, since: Duration }
+  where reading.joined is none and reading.offset == 0s
 
 pub type Correlator {
   // Windows run on the time that the worker has been running. So they aren't used up while it's
@@ -192,6 +196,11 @@ pub fn Correlator.close_due(edit self, rules: Rules) -> List<Passage> {
     }
   }
 
+  // Each has its own sensor's offset, as it is in this run.
+  claim every one in result {
+    every each in one.readings { each.offset == rules.offsets.get(each.sensor) }
+  }
+
   // Each passage is named for a reading that has never been in another.
   claim passage.have_own_ids(result)
   claim every one in result {
@@ -352,17 +361,21 @@ fn Correlator.matched(self, rules: Rules) -> List<Reading> {
   }
 
   claim every one in result { @is_known(one) and (rules.join_strays or one.joined is none) }
+  claim every one in result { one.offset == rules.offsets.get(one.sensor) }
   claim strays.is_consistent(result)
 
-  if rules.join_strays { strays.join(@remembered(), rules.tolerance) } else { @remembered() }
+  corrected = @remembered(rules.offsets)
+  if rules.join_strays { strays.join(corrected, rules.tolerance) } else { corrected }
 }
 
-fn Correlator.remembered(self) -> List<Reading> {
-  claim every _, held in @open { result.has(held.reading) }
-  claim every held in @closed { result.has(held.reading) }
+fn Correlator.remembered(self, offsets: Offsets) -> List<Reading> {
+  claim every _, held in @open { result.has(offsets.correct(held.reading)) }
+  claim every held in @closed { result.has(offsets.correct(held.reading)) }
   claim every one in result { @is_known(one) and one.joined is none }
+  claim every one in result { one.offset == offsets.get(one.sensor) }
 
-  @open.map((_, held) => held.reading) + @closed.map(held => held.reading)
+  @open.map((_, held) => offsets.correct(held.reading))
+    + @closed.map(held => offsets.correct(held.reading))
 }
 
 // No other reading is open under this one's id.

@@ -6,6 +6,7 @@ import sockets
 import web
 import ./correlator { Rules, Span }
 import ./dispatch
+import ./offsets { Offsets, SensorOffset }
 import ./reading { Name }
 import ./services
 import ./worker
@@ -20,12 +21,14 @@ data Options {
   window: Span = 30s,  // how long a passage waits for more evidence
   settle: Span?,  // bill a complete, clear passage this soon, and risk a wrong count
   join_strays: Bool,  // join misread plates, and tags heard in the next lane, to their vehicles
+  offsets: List<SensorOffset>,  // add this to a sensor's times, as in camera=-500ms
 }
 
 Options is cli.Cli {
   gantry as "--gantry NAME"
   streams as "--streams FOLDER"
   state as "--state FOLDER"
+  offsets as "--offset SENSOR=AMOUNT"
 }
 
 // Only the couriers call the services, and they're only given passages that are in the saved state.
@@ -42,13 +45,15 @@ const grace = 30s
 fn main() -> u8 {
   options = cli.read<Options>("gantry") catch e { return cli.report(e) }
   Options { gantry, tolerance, window, join_strays, .. } = options
+  offsets = Offsets.from(options.offsets)
+    else return cli.report(cli.invalid("gantry", "--offset names a sensor twice"))
 
   // A late reading may give no sign that it's coming, so only the whole window is safe.
   settle = options.settle else window
   setup = worker.Setup {
     streams: options.streams.path(),
     state_folder: options.state.path(),
-    rules: Rules { gantry, tolerance, settle, window, join_strays },
+    rules: Rules { gantry, tolerance, settle, window, join_strays, offsets },
     services: services.from_env() catch e { return io.report(2, "gantry: {e}") },
   }
 

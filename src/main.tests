@@ -494,13 +494,23 @@ fn judge(readings: [Reading], command: Str = joining) {
 
 data Sent is json.Json {
   lane: Int,
+  at: Moment,
   tag: Text?,
   readings: List<Listed>,
   candidates: List<SentCandidate> = [],
 }
 
-data SentCandidate { readings: List<Listed> }
-data Listed { sensor: Text, seq: Int, lane: Int, plate: Text?, joined: Text? }
+data SentCandidate { score: Int, readings: List<Listed> }
+
+data Listed {
+  sensor: Text,
+  seq: Int,
+  lane: Int,
+  at: Moment,
+  plate: Text?,
+  joined: Text?,
+  offset_ms: Int?,
+}
 
 fn sent(body: Str) -> Sent {
   json.decode<Sent>(body) catch e { panic("{e}") }
@@ -717,6 +727,158 @@ test "a bill with a misread is sent again unchanged without --join-strays, and o
     expect again.body == refused.body
     expect again.header("idempotency-key") == refused.header("idempotency-key")
     expect joined_in(bill_of("AB123").readings) == "misread p1 in 1: A8123" and reviewed() == ""
+  })
+}
+
+// ## Clocks that are off
+
+fn ms_of(at: Moment) -> Int { (at - axles(1, 0).at).ms() }
+
+// Describes each reading's time, and its `offset_ms` if it has one.
+fn times_in(readings: [Listed]) -> Text {
+  readings
+    .map(one => "{one.sensor} {ms_of(one.at)}{one.offset_ms.map(ms => " by {ms}") else ""}")
+    .join(", ")
+}
+
+fn fast_camera() -> List<Reading> {
+  [tag_a(1, 0), axles(1, 0), plate(1, 500, "AB123", confidence: 97)]
+}
+
+test "an offset brings a reading to its vehicle, where it's listed as it came" {
+  (offset, times) =
+    each(("p=-500ms", "a 0, p 500 by -500, t 0"), ("p=-100ms", "a 0, t 0, p 500 by -100"))
+  at_gantry(() => {
+    judge(fast_camera(), "{arguments} --offset {offset}")
+    expect Peers.charges == [("AB123", "2")] and reviewed() == ""
+    expect bill_of("AB123").tag == "T1" and times_in(bill_of("AB123").readings) == times
+  })
+}
+
+test "an offset that's too small, or zero, or for another name, doesn't" {
+  offset = each("p=-99ms", "p=0s", "P=-500ms")
+  at_gantry(() => {
+    judge(fast_camera(), "{arguments} --offset {offset}")
+    expect billed() == "" and reviewed() == "no_axle_count t1+p1, unidentified a1"
+    expect Peers.bodies.any((_, body) => body.contains("offset")) == (offset == "p=-99ms")
+  })
+}
+
+test "each sensor has its own offset, and a passage's time is corrected but its id isn't" {
+  at_gantry(() => {
+    readings = [tag_a(1, 0), plate(1, 3600_000, "AB123", confidence: 97), axles(1, -18_000)]
+    judge(readings, "{arguments} --offset p=-3600s --offset a={each("+18s", "18s")}")
+    expect Peers.bill_ids == ["m7.a.1.axles.1.1803891582000000"] and reviewed() == ""
+    expect ms_of(bill_of("AB123").at) == 0
+    expect times_in(bill_of("AB123").readings) == "a -18000 by 18000, p 3600000 by -3600000, t 0"
+  })
+}
+
+test "with its offset, a camera that's one vehicle behind gives each its own count" {
+  at_gantry(() => {
+    seen: List<Reading> = [plate(1, 1000, "AB123", 1, 97), plate(2, 2000, "CD456", 1, 97)]
+    judge(seen + [axles(1, 0), axles(2, 1000, count: 5)], "{arguments} --offset p=-1s")
+    expect Peers.charges.sorted() == [("AB123", "2"), ("CD456", "5")] and reviewed() == ""
+  })
+}
+
+test "candidates are scored by corrected times, and listed with their offsets" {
+  at_gantry(() => {
+    readings = [axles(1, 0), axles(2, 300, count: 5), plate(1, 600, "AB123", confidence: 97)]
+    judge(readings, "{arguments} --offset p=-500ms")
+    expect billed() == "" and reviewed() == "ambiguous a1, ambiguous a2, ambiguous p1"
+    reviews = Peers.bodies.map((_, body) => {
+      candidates = sent(body).candidates.map(one => "{times_in(one.readings)} scores {one.score}")
+      "at {ms_of(sent(body).at)}: {candidates.join(", ")}"
+    })
+
+    expect reviews.sorted() == [
+      "at 0: p 600 by -500 scores 75",
+      "at 100: a 0 scores 75, a 300 scores 50",
+      "at 300: p 600 by -500 scores 50",
+    ]
+  })
+}
+
+test "a misread is found by its corrected time" {
+  at_gantry(() => {
+    judge([tag_a(1, 0), axles(1, 0), plate(1, 2090, "A8123", 1, 60)], "{joining} --offset p=-2s")
+    expect plates() == "AB123" and reviewed() == ""
+    expect joined_in(bill_of("AB123").readings) == "misread p1 in 1: A8123"
+    expect times_in(bill_of("AB123").readings) == "a 0, t 0, p 2090 by -2000"
+  })
+}
+
+test "a tag is seen twice within 10 s of corrected time" {
+  (amount, bills, reviews) = each(
+    ("-5s", "", "seen_twice a1+p1+t1, seen_twice radio31"),
+    ("-4999ms", "a1+p1+t1", "no_axle_count radio31"),
+  )
+  at_gantry(() => {
+    again = Reading { ..tag_a(1, 15_000, 3), sensor: "radio3" }
+    judge(car_a() + [again], "{arguments} --offset radio3={amount}")
+    expect billed() == bills and reviewed() == reviews
+  })
+}
+
+test "a bad offset stops the worker from starting" {
+  at_gantry(() => {
+    report(car_a())
+    for value in [
+      "p", "p=500", "p=1.5s", "p=1h", "p=86401s", "=1s", "cam.1=1s", "p=1s --offset p=1s",
+      "p=0s --offset p=1s",
+    ] {
+      run = run_command("{arguments} --offset {value}")
+      expect run.exit_code == 2 and run.stderr.contains("--offset") and Peers.bodies.is_empty()
+    }
+
+    judge([], "{arguments} --offset p=-86400s")
+    expect billed() == "a1+t1" and reviewed() == "no_axle_count p1"
+  })
+}
+
+test "readings that were open when an offset was added, adjusted or dropped go by the new one" {
+  settings = ["", " --offset p=1s", " --offset p=-500ms"]
+  (before, after) = (each(0..3), each(0..3))
+  at_gantry(() => {
+    report(fast_camera())
+    first = start_command("{arguments}{settings[before]}")
+    wait(5s)
+    stop(first)
+
+    judge([], "{arguments}{settings[after]}")
+    if after == 2 {
+      expect times_in(bill_of("AB123").readings) == "a 0, p 500 by -500, t 0" and reviewed() == ""
+    } else if after == 1 {
+      expect billed() == "" and reviewed() == "seen_twice a1+t1, seen_twice p1"
+    } else {
+      expect billed() == "" and reviewed() == "no_axle_count t1+p1, unidentified a1"
+      expect times_in(sent(Peers.cases["no_axle_count"]).readings) == "t 0, p 500"
+    }
+  })
+}
+
+test "under another offset, a bill is sent again unchanged, and its lines are still repeats" {
+  at_gantry(() => {
+    failing = checkpoint()
+    set_peer("billing", :status(503))
+    judge(fast_camera(), "{arguments} --offset p=-500ms")
+    refused = failing.outgoing_calls("POST /bills")[0]
+
+    since = checkpoint()
+    set_peer("billing", :ok)
+    judge(fast_camera(), each(arguments, "{arguments} --offset a=500ms --offset t=500ms"))
+    [again] = since.outgoing_calls("POST") else panic("it's sent once more")
+    expect again.body == refused.body
+  })
+}
+
+test "a reading that has been sent on is matched against by its sensor's new offset" {
+  at_gantry(() => {
+    judge([plate(1, 3600_000, "AB123")], arguments)
+    judge([tag_a(1, 0), axles(1, 0)], "{arguments} --offset p=-3600s")
+    expect billed() == "" and reviewed() == "late a1+t1, no_axle_count p1"
+    expect times_in(sent(Peers.cases["late"]).candidates[0].readings) == "p 3600000 by -3600000"
   })
 }
 
