@@ -228,10 +228,12 @@ pub fn Correlator.close_due(edit self, rules: Rules) -> List<Passage> {
     if one.outcome is :bill(_) { has_whole_trip(one.readings, (old self).matched(rules)) }
   }
 
-  // No bill is for a trip that an earlier round billed, however long ago.
+  // No bill is for a trip that an earlier round billed, however long ago, by the offsets that it
+  // had or by these.
   claim every one in result {
     if one.outcome is :bill(_) {
-      (old @ledger).allows(one.readings) and every each in one.readings { @ledger.bars(each) }
+      (old @ledger).allows(one.readings, rules.offsets)
+        and every each in one.readings { @ledger.bars(each) }
     }
   }
 
@@ -314,7 +316,8 @@ fn Correlator.close_if_due(edit self, group: Group, lagging: Set<Text>, rules: R
   }
 
   claim if result is some(one) and one.outcome is :bill(_) {
-    (old @ledger).allows(one.readings) and every each in one.readings { @ledger.bars(each) }
+    (old @ledger).allows(one.readings, rules.offsets)
+      and every each in one.readings { @ledger.bars(each) }
   }
 
   claim every one: Reading { not (old @ledger).bars(one) or @ledger.bars(one) }
@@ -332,12 +335,18 @@ fn Correlator.close_if_due(edit self, group: Group, lagging: Set<Text>, rules: R
   // The readings that have waited are all among those that were open.
   prove (old self).may_close(readings, outcome, rules)
   proof same_readings_justify(readings, group.readings, outcome, rules.tolerance)
-  closed = Passage(rules.gantry, readings, with_earlier_bills(outcome, readings, @ledger))
+  closed =
+    Passage(rules.gantry, readings, with_earlier_bills(outcome, readings, @ledger, rules.offsets))
   if outcome is :bill(_) { @ledger.record(closed.id, readings, @elapsed) }
   closed
 }
 
-fn with_earlier_bills(outcome: Outcome, readings: [Reading], bills: Ledger) -> Outcome {
+fn with_earlier_bills(
+  outcome: Outcome,
+  readings: [Reading],
+  bills: Ledger,
+  offsets: Offsets,
+) -> Outcome {
   claim match outcome {
     :bill(_) => result == outcome
     :review(doubt) => result is :review(named)
@@ -347,7 +356,7 @@ fn with_earlier_bills(outcome: Outcome, readings: [Reading], bills: Ledger) -> O
 
   :review(doubt) = outcome else return outcome
   shown = readings + doubt.candidates.flat_map(candidate => candidate.readings)
-  :review(Doubt { ..doubt, earlier_bills: bills.bills_for(shown) })
+  :review(Doubt { ..doubt, earlier_bills: bills.bills_for(shown, offsets) })
 }
 
 // Returns the readings that are matched against each other in a round.
@@ -392,7 +401,7 @@ fn Correlator.outcome_if_due(self, group: Group, lagging: Set<Text>, rules: Rule
 
   claim if result is some(:bill(charge)) {
     justifies(group.readings, charge, rules.tolerance)
-      and @ledger.allows(group.readings)
+      and @ledger.allows(group.readings, rules.offsets)
       and group.twins.is_empty()
       and every one in group.readings { @open.has(one.id()) }
   }
@@ -408,7 +417,8 @@ fn Correlator.outcome_if_due(self, group: Group, lagging: Set<Text>, rules: Rule
   arrivals = group.readings.filter_map(one => @open.get(one.id())?.since)
   first_arrival = try arrivals.min()
   already_sent = group.readings.filter(one => not @open.has(one.id()))
-  outcome = passage.judge(group, already_sent, @ledger.standing(group.readings, rules.tolerance))
+  standing = @ledger.standing(group.readings, rules.tolerance, rules.offsets)
+  outcome = passage.judge(group, already_sent, standing)
   if @elapsed - first_arrival >= rules.window { return outcome }
 
   is_settled = outcome is :bill(_)

@@ -1,4 +1,6 @@
+import arrays
 import time
+import ./reading { Offset }
 import ./samples { Drawn, Strayed, axles, car, names, plate, readings_of, tag, year_9999 }
 
 const rules = Rules { gantry: "m7", tolerance: 400ms, settle: 2s, window: 30s }
@@ -582,6 +584,131 @@ test "however strays straggle and the option changes, none is lost, pays or is b
     sure = closed.readings.filter(one => one.kind() is :tag or (one.confidence() else 0) >= 90)
     expect not sure.is_empty()
     expect sure.all(one => Reading { ..one, joined: none }.plate() == charge.plate)
+  }
+}
+
+// ## Clocks that are off
+
+// The offsets are those of the radio, the camera and the road sensor.
+fn offset_by(amounts: [Duration; 3]) -> Rules {
+  var offsets = Offsets {}
+  for index, sensor in ["t", "p", "a"] { offsets.by_sensor[sensor] = Offset(amounts[index]) }
+  Rules { ..rules, offsets }
+}
+
+// A's tag and a count, from another lane's sensors, which have no offset.
+fn beside(ms: Int) -> List<Reading> {
+  [Reading { ..tag(1, ms, "A", 2), sensor: "u" }, Reading { ..axles(1, ms, 2), sensor: "b" }]
+}
+
+test "a lane's late readings aren't billed again after its offsets are added, adjusted or dropped" {
+  (first, second) = each((0s, -1h), (0s, 24h), (1h, 1h + 11s), (-1h, 0s))
+  (pause, reason) = each((5m, "seen_twice"), (1h, "too_old"))
+  var gantry = after(car(1, 0, "A"))
+  expect gantry.wait(30s, offset_by([first; 3])) == "bill a1+p1+t1" and gantry.wait(pause) == ""
+  gantry.restart()
+  gantry.take_in(car(2, 50, "A"))
+  expect gantry.wait(30s, offset_by([second; 3])) == "{reason} a2+p2+t2"
+}
+
+test "a bill holds its trip at the time that it had and the one that it has now, and no other" {
+  (pause, reason, margin) = each((5m, "seen_twice", 10_000), (1h, "too_old", 10_400))
+  (ms, is_held) = each((0, false), (100_000, true), (-200_000, true))
+  skew = each(-margin - 1, -margin, margin, margin + 1)
+  var gantry = after(car(1, 0, "A"))
+  expect gantry.wait(30s, offset_by([100s; 3])) == "bill a1+p1+t1" and gantry.wait(pause) == ""
+  gantry.take_in(beside(ms + skew))
+  expect gantry.wait(30s, offset_by([-200s; 3]))
+    == if is_held and skew.abs() == margin { "{reason} b1+u1" } else { "bill b1+u1" }
+}
+
+test "a bill isn't moved by the offset of a sensor that didn't name its vehicle" {
+  var gantry = after([tag(1, 0, "A"), axles(1, 0)])
+  expect gantry.wait(30s) == "bill a1+t1" and gantry.wait(each(0s, 5m, 1h)) == ""
+  gantry.take_in(beside(60_000))
+  expect gantry.wait(30s, offset_by([0s, 1m, 1m])) == "bill b1+u1"
+}
+
+test "a review names a bill once, at either of its times" {
+  var gantry = after(car(1, 0, "A"))
+  expect gantry.wait(30s, offset_by([1m; 3])) == "bill a1+p1+t1"
+  gantry.take_in(beside(each(60_000, 3600_000)))
+  gantry.pass_time(30s)
+  [Passage { outcome: :review(doubt), .. }] =
+    gantry.close_due(offset_by([1h; 3])) else panic("it's in doubt")
+  expect doubt.reason is :seen_twice and doubt.earlier_bills == ["m7.a.1.axles.1.1803891600000000"]
+}
+
+test "a bill is forgotten on time, though a slow clock gave its time to the vehicle's next trip" {
+  slow = offset_by([1m; 3])
+  var gantry = after(car(1, 0, "A"))
+  expect gantry.wait(30s, slow) == "bill a1+p1+t1"
+  gantry.take_in(car(2, 60_000, "A"))
+  expect gantry.wait(1m, slow) == "bill a2+p2+t2" and gantry.wait(59m, slow) == ""
+  gantry.take_in(beside(60_000) + car(3, 60_000, "A", lane: 3))
+  expect gantry.wait(30s, slow) == "too_old b1+u1, seen_twice a3+p3+t3"
+}
+
+const errors = [0s, -500ms, 11s, -1h, 24h]
+const trip_times = [0s, 0s, 11s, 22s, 1h]
+const pauses = [0s, 0s, 0s, 0s, 0s, 0s, 0s, 0s, 2s, 30s, 6m, 40m, 1h]
+
+// What comes of a vehicle's readings, of which it has up to four.
+data Trip { vehicle: Strayed, time: Choice, pauses: [Pause; 4] }
+
+fn with_true_clock(one: Reading) -> Reading {
+  Reading { ..one, at: one.at + one.offset, offset: 0s }
+}
+
+// Describes all of a passage but the ids, which have the sensors' own times.
+fn answer_of(closed: Passage) -> (List<Reading>, Outcome) {
+  var outcome = copy closed.outcome
+  if edit outcome is :review(doubt) {
+    for edit one in doubt.candidates { one.readings = one.readings.map(with_true_clock) }
+    doubt.earlier_bills = doubt.earlier_bills.map(id => "{id.cut_last('.').0}")
+  }
+
+  (closed.readings.map(with_true_clock), outcome)
+}
+
+test "clocks that are off, with the offsets that make up for it, give what true ones do" (
+  trips: [Trip; 8],
+  drawn_errors: [Choice; 3],
+  join_strays: Bool,
+) {
+  plain = Rules { ..rules, join_strays }
+  correcting = Rules { ..offset_by(arrays.map(drawn_errors, drawn => -errors[drawn])), join_strays }
+  var right = Correlator(), wrong = Correlator(), counted = Map<Text, Int>()
+  for trip in trips {
+    for index, drawn in readings_of([trip.vehicle]) {
+      counted.increment(drawn.sensor)
+      one = Reading { ..drawn, seq: counted[drawn.sensor], at: drawn.at + trip_times[trip.time] }
+      right.take_in([one])
+      wrong.take_in([Reading { ..one, at: one.at + errors[drawn_errors[Int(one.kind())]] }])
+
+      right.pass_time(pauses[trip.pauses[index]])
+      wrong.pass_time(pauses[trip.pauses[index]])
+      expect wrong.close_due(correcting).map(answer_of) == right.close_due(plain).map(answer_of)
+    }
+  }
+}
+
+// A start of the worker, in which one offset is given for all three sensors, and they see a car.
+data Start { offset: Choice, plate: Choice, time: Choice, pause: Choice }
+
+test "however the offsets change, sensors that see a vehicle twice at one time get one bill" (
+  starts: List<Start>,
+) {
+  var gantry = Correlator(), billed = Set<(Text, Moment)>()
+  for index, start in starts {
+    gantry.take_in(car(index + 1, trip_times[start.time].ms(), "V{start.plate}", lane: index))
+    gantry.pass_time(30s)
+    [closed] = gantry.close_due(offset_by([errors[start.offset]; 3])) else panic("it's one vehicle")
+    if closed.outcome is :bill(charge) { expect billed.add((charge.plate, closed.readings[0].at)) }
+    expect not billed.is_empty()
+
+    gantry.pass_time([0s, 0s, 6m, 59m, 1h][start.pause])
+    gantry.restart()
   }
 }
 

@@ -2,22 +2,29 @@
 //
 // A bill's plate and tag are remembered for an hour. After that only its time is kept, and nothing
 // else from that time can be billed.
+//
+// If a sensor's offset has changed since a bill, its clock may have moved, or have been off all
+// along. So the bill counts both at the time that it had, and at the one that it would have now.
 import bytes { Bytes }
-import ./matching { Identity, is_same_trip, shortest_return }
+import ./matching { Identity, has_same_name, is_same_trip, shortest_return }
+import ./offsets { Offsets }
 import ./periods { Periods }
-import ./reading { Reading }
+import ./reading { Offset, Reading }
 
 const memory = 1h
 
-// A reading at this time went into a bill. Version 1 of the state didn't say which.
-data Mark { at: Moment, bill: Text?, since: Duration }
+// A reading to which `sensor` gave this time went into a bill, with this offset. Version 1 of the
+// state didn't say which bill, and state from before there were offsets didn't say which sensor.
+data Mark { at: Moment, bill: Text?, since: Duration, sensor: Text? = none, offset: Offset = 0s }
 
 // Marks are filed by 10 s of their time, or a plate that keeps coming back would be slow to find.
+// Each is under both its sensor's time and its corrected one, which are mostly in the same slot.
 data Slot { identity: Identity, number: Int }
 
 pub type Ledger {
   marks: Map<Slot, List<Mark>> = Map(),
-  forgotten: Periods = Periods(),
+  forgotten: Periods = Periods(),  // corrected times, as they were billed
+  forgotten_by_sensor: Map<Text, Periods> = Map(),  // the same, as the sensors gave them
   unknown_until: Moment? = none,  // Version 1 may have billed any trip before this.
 }
 
@@ -28,81 +35,133 @@ pub type Standing = unbilled | billed | maybe_billed
 
 fn slot_number(at: Moment) -> Int { at.micros().floor_div(shortest_return.micros()) }
 
-spec fn Ledger.is_marked(self, identity: Identity, at: Moment) -> Bool {
-  @marks.get(Slot { identity, number: slot_number(at) }) is some(marks)
-    and any mark in marks { mark.at == at }
+fn Mark.corrected_at(self) -> Moment { @at + @offset }
+
+// Here and below, `at` is by the clock of the sensor that's named, or else is a corrected time.
+spec fn Mark.has_time(self, clock: Text?, at: Moment) -> Bool {
+  if clock is none { @corrected_at() == at } else { @sensor == clock and @at == at }
 }
 
-spec fn Ledger.covers(self, identity: Identity, at: Moment) -> Bool {
-  @forgotten.holds(at) or @is_marked(identity, at)
+spec fn Ledger.is_marked(self, identity: Identity, clock: Text?, at: Moment) -> Bool {
+  @marks.get(Slot { identity, number: slot_number(at) }) is some(marks)
+    and any mark in marks { mark.has_time(clock, at) }
+}
+
+spec fn Ledger.has_forgotten(self, clock: Text?, at: Moment) -> Bool {
+  match clock {
+    none => @forgotten.holds(at)
+    some(sensor) => @forgotten_by_sensor.get(sensor) is some(times) and times.holds(at)
+  }
+}
+
+spec fn Ledger.covers(self, identity: Identity, clock: Text?, at: Moment) -> Bool {
+  @has_forgotten(clock, at) or @is_marked(identity, clock, at)
+}
+
+spec fn Ledger.covers_both_times(self, identity: Identity, one: Reading) -> Bool {
+  @covers(identity, none, one.corrected_at()) and @covers(identity, one.sensor, one.at)
 }
 
 // No other reading of this one's trip can be billed. Once that's true, it stays true.
 pub spec fn Ledger.bars(self, one: Reading) -> Bool {
   opaque
-  (if one.plate() is some(plate) { @covers(:plate(plate), one.corrected_at()) } else { true })
-    and (if one.tag() is some(tag) { @covers(:tag(tag), one.corrected_at()) } else { true })
+  (if one.plate() is some(plate) { @covers_both_times(:plate(plate), one) } else { true })
+    and (if one.tag() is some(tag) { @covers_both_times(:tag(tag), one) } else { true })
 }
 
-pub spec fn Ledger.allows(self, readings: [Reading]) -> Bool {
+// They're one trip by the offset that `earlier` had, or by the one that its sensor has now.
+spec fn repeats_trip(one: Reading, earlier: Reading, offsets: Offsets) -> Bool {
+  is_same_trip(one, earlier)
+    or (has_same_name(one, earlier)
+      and -10s <= earlier.at - one.corrected_at() + offsets.get(earlier.sensor) <= 10s)
+}
+
+pub spec fn Ledger.allows(self, readings: [Reading], offsets: Offsets) -> Bool {
   every one in readings {
-    every earlier: Reading { not (@bars(earlier) and is_same_trip(one, earlier)) }
+    every earlier: Reading { not (@bars(earlier) and repeats_trip(one, earlier, offsets)) }
   }
 }
 
 pub fn Ledger.new() -> Ledger { Ledger {} }
 
-pub fn Ledger.standing(self, readings: [Reading], tolerance: Duration) -> Standing {
+pub fn Ledger.standing(
+  self,
+  readings: [Reading],
+  tolerance: Duration,
+  offsets: Offsets,
+) -> Standing {
   require tolerance > 0s
-  claim if result is :unbilled { @allows(readings) }
+  claim if result is :unbilled { @allows(readings, offsets) }
 
-  if readings.any(one => not @marks_near(one).is_empty()) { return :billed }
+  if readings.any(one => not @marks_near(one, offsets).is_empty()) { return :billed }
 
   // A bill's own time is its count's, which can be the tolerance away from its plate's or tag's.
   is_too_old = readings.any(one => {
-    @forgotten.has_near(one.corrected_at(), shortest_return + tolerance)
+    @has_forgotten_near(one.corrected_at(), shortest_return + tolerance, offsets)
       or (@unknown_until is some(until) and one.corrected_at() < until)
   })
 
   if is_too_old { :maybe_billed } else { :unbilled }
 }
 
-// Returns the sorted ids of the remembered bills that share a trip with any of these readings.
-pub fn Ledger.bills_for(self, readings: [Reading]) -> List<Text> {
-  Set.of(readings.flat_map(one => @marks_near(one)).filter_map(mark => mark.bill)).keys().sorted()
+fn Ledger.has_forgotten_near(self, near: Moment, margin: Duration, offsets: Offsets) -> Bool {
+  @forgotten.has_near(near, margin)
+    or @forgotten_by_sensor.any(
+      (sensor, times) => times.has_near(near - offsets.get(sensor), margin)
+    )
 }
 
-fn Ledger.marks_near(self, one: Reading) -> List<Mark> {
+// Returns the sorted ids of the remembered bills that share a trip with any of these readings.
+pub fn Ledger.bills_for(self, readings: [Reading], offsets: Offsets) -> List<Text> {
+  near = readings.flat_map(one => @marks_near(one, offsets))
+  Set.of(near.filter_map(mark => mark.bill)).keys().sorted()
+}
+
+fn Ledger.marks_near(self, one: Reading, offsets: Offsets) -> List<Mark> {
   claim every earlier: Reading {
     if result.is_empty() and is_same_trip(one, earlier) and @bars(earlier) {
       @forgotten.holds(earlier.corrected_at())
     }
   }
 
+  at = one.corrected_at()
   var near = List<Mark>()
-  if one.plate() is some(plate) { near.append(@marks_of(:plate(plate), one.corrected_at())) }
-  if one.tag() is some(tag) { near.append(@marks_of(:tag(tag), one.corrected_at())) }
+  if one.plate() is some(plate) { near.append(@marks_of(:plate(plate), at, offsets)) }
+  if one.tag() is some(tag) { near.append(@marks_of(:tag(tag), at, offsets)) }
   near
 }
 
-fn Ledger.marks_of(self, identity: Identity, near: Moment) -> List<Mark> {
+fn Ledger.marks_of(self, identity: Identity, near: Moment, offsets: Offsets) -> List<Mark> {
   claim every at: Moment {
-    if @is_marked(identity, at) and at - near <= 10s and near - at <= 10s { not result.is_empty() }
+    if @is_marked(identity, none, at) and at - near <= 10s and near - at <= 10s {
+      not result.is_empty()
+    }
   }
 
-  own = slot_number(near)
   var found = List<Mark>()
-  for number in own - 1..own + 2 {
-    invariant every at: Moment {
-      if @is_marked(identity, at) and own - 1 <= slot_number(at) < number {
-        any mark in found { mark.at == at }
-      }
-    }
-
+  for number in slots_near(near, offsets) {
     found.extend(@marks.get(Slot { identity, number }) else continue)
   }
 
-  found.filter(mark => (mark.at - near).abs() <= shortest_return)
+  found.filter(mark => mark.is_near(near, offsets))
+}
+
+// Returns the numbers of the slots around this time, and around what each sensor's clock said then.
+fn slots_near(near: Moment, offsets: Offsets) -> List<Int> {
+  var numbers = List<Int>()
+  add_slots_around(edit numbers, near)
+  for _, offset in offsets.by_sensor { add_slots_around(edit numbers, near - offset) }
+  numbers
+}
+
+fn add_slots_around(edit numbers: List<Int>, at: Moment) {
+  own = slot_number(at)
+  for number in own - 1..own + 2 { numbers.push_unique(number) }
+}
+
+fn Mark.is_near(self, near: Moment, offsets: Offsets) -> Bool {
+  (@corrected_at() - near).abs() <= shortest_return
+    or (@sensor is some(sensor) and (@at - near + offsets.get(sensor)).abs() <= shortest_return)
 }
 
 pub fn Ledger.record(edit self, bill: Str?, readings: [Reading], now: Duration) {
@@ -112,43 +171,57 @@ pub fn Ledger.record(edit self, bill: Str?, readings: [Reading], now: Duration) 
   for done, one in readings {
     invariant every earlier in readings[..done] { @bars(earlier) }
 
-    mark = Mark { at: one.corrected_at(), bill, since: now }
+    mark = Mark { at: one.at, bill, since: now, sensor: one.sensor, offset: one.offset }
     if one.plate() is some(plate) { @add(:plate(plate), mark) }
     if one.tag() is some(tag) { @add(:tag(tag), mark) }
   }
 }
 
 fn Ledger.add(edit self, identity: Identity, mark: Mark) {
-  claim @covers(identity, mark.at)
+  claim @covers(identity, none, mark.corrected_at())
+  claim mark.sensor is none or @covers(identity, mark.sensor, mark.at)
   claim every other: Identity {
-    every at: Moment { not (old self).covers(other, at) or @covers(other, at) }
+    every clock: Text? {
+      every at: Moment {
+        not (old self).covers(other, clock, at) or @covers(other, clock, at)
+      }
+    }
   }
 
-  @marks.get_or_insert(Slot { identity, number: slot_number(mark.at) }, []).push_unique(mark)
+  for at in [mark.at, mark.corrected_at()] {
+    @marks.get_or_insert(Slot { identity, number: slot_number(at) }, []).push_unique(mark)
+  }
 }
 
 pub fn Ledger.forget_old(edit self, now: Duration) {
   claim every one: Reading { not (old self).bars(one) or @bars(one) }
 
-  for _, marks in @marks {
-    invariant every at: Moment { not (old @forgotten).holds(at) or @forgotten.holds(at) }
-    invariant every slot, kept in @marks {
-      _rest.has(slot) or not are_old(kept, now) or every mark in kept { @forgotten.holds(mark.at) }
-    }
-
-    if are_old(marks, now) { add_times(edit @forgotten, marks) }
+  // With offsets, a slot can have the marks of two bills, of which only one is old.
+  var aged = List<Mark>()
+  for _, edit marks in @marks {
+    aged.append(marks.filter(mark => mark.is_old(now)))
+    marks.retain(mark => not mark.is_old(now))
   }
 
-  @marks.retain((_, marks) => not are_old(marks, now))
+  @marks.retain((_, marks) => not marks.is_empty())
+  for mark in aged { @keep_times(mark) }
 }
 
-fn are_old(marks: [Mark], now: Duration) -> Bool { marks.all(mark => now - mark.since >= memory) }
+fn Mark.is_old(self, now: Duration) -> Bool { now - @since >= memory }
 
-fn add_times(edit periods: Periods, marks: [Mark]) {
-  claim every mark in marks { periods.holds(mark.at) }
-  claim every at: Moment { not (old periods).holds(at) or periods.holds(at) }
+fn Ledger.keep_times(edit self, mark: Mark) {
+  claim every clock: Text? {
+    every at: Moment {
+      if mark.has_time(clock, at) or (old self).has_forgotten(clock, at) {
+        @has_forgotten(clock, at)
+      }
+    }
+  }
 
-  for mark in marks { periods.add(mark.at) }
+  @forgotten.add(mark.corrected_at())
+  if mark.sensor is some(sensor) {
+    @forgotten_by_sensor.get_or_insert(sensor, Periods()).add(mark.at)
+  }
 }
 
 // ## Bills that version 1 of the state had forgotten

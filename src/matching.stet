@@ -47,10 +47,14 @@ pub spec fn is_one_vehicle(readings: [Reading], tolerance: Duration) -> Bool {
   }
 }
 
+pub spec fn has_same_name(one: Reading, other: Reading) -> Bool {
+  (one.plate() is not none and one.plate() == other.plate())
+    or (one.tag() is not none and one.tag() == other.tag())
+}
+
 // Both name one plate or one tag, in any lanes, too close together to be two trips.
 pub spec fn is_same_trip(one: Reading, other: Reading) -> Bool {
-  ((one.plate() is not none and one.plate() == other.plate())
-      or (one.tag() is not none and one.tag() == other.tag()))
+  has_same_name(one, other)
     and one.corrected_at() - other.corrected_at() <= 10s
     and other.corrected_at() - one.corrected_at() <= 10s
 }
