@@ -741,3 +741,9 @@ test "if the old state had forgotten nothing, no trip is too old" {
   gantry.take_in(car(2, 0, "B", lane: 2))
   expect gantry.wait(30s) == "bill a1+p1+t1, bill a2+p2+t2"
 }
+
+test "an offset doesn't get an old trip billed again" {
+  var gantry = upgraded_after(car(1, 0, "A") + car(2, year_9999, "Z"), [])
+  gantry.take_in(car(3, 0, "A", lane: 2) + car(4, 600_000, "B") + car(5, year_9999, "Z", lane: 2))
+  expect gantry.wait(30s, offset_by([1h; 3])) == "bill a4+p4+t4, too_old a3+p3+t3, too_old a5+p5+t5"
+}

@@ -10,6 +10,7 @@ import ./matching { Identity, has_same_name, is_same_trip, shortest_return }
 import ./offsets { Offsets }
 import ./periods { Periods }
 import ./reading { Offset, Reading }
+import ./seen { Seen }
 
 const memory = 1h
 
@@ -26,6 +27,7 @@ pub type Ledger {
   forgotten: Periods = Periods(),  // corrected times, as they were billed
   forgotten_by_sensor: Map<Text, Periods> = Map(),  // the same, as the sensors gave them
   unknown_until: Moment? = none,  // Version 1 may have billed any trip before this.
+  has_found_sensors: Bool = false,
 }
 
 pub Ledger is Bytes
@@ -98,7 +100,7 @@ pub fn Ledger.standing(
   // A bill's own time is its count's, which can be the tolerance away from its plate's or tag's.
   is_too_old = readings.any(one => {
     @has_forgotten_near(one.corrected_at(), shortest_return + tolerance, offsets)
-      or (@unknown_until is some(until) and one.corrected_at() < until)
+      or (@unknown_until is some(until) and min(one.at, one.corrected_at()) < until)
   })
 
   if is_too_old { :maybe_billed } else { :unbilled }
@@ -222,6 +224,39 @@ fn Ledger.keep_times(edit self, mark: Mark) {
   if mark.sensor is some(sensor) {
     @forgotten_by_sensor.get_or_insert(sensor, Periods()).add(mark.at)
   }
+}
+
+// ## Bills from before there were offsets
+
+// They didn't keep their sensors, so each is put down to all that saw a tag or a plate at its time.
+pub fn Ledger.find_sensors(edit self, seen: Seen) {
+  claim every one: Reading { not (old self).bars(one) or @bars(one) }
+
+  if @has_found_sensors { return }
+  @has_found_sensors = true
+  for (identity, mark) in @marks_with_sensors(seen) { @add(identity, mark) }
+  for (sensor, times) in seen.forgotten_witnesses() {
+    @forgotten_by_sensor.get_or_insert(sensor, Periods()).add_overlap(times, @forgotten)
+  }
+}
+
+fn Ledger.marks_with_sensors(self, seen: Seen) -> List<(Identity, Mark)> {
+  recent = seen.recent_witnesses()
+  forgotten = seen.forgotten_witnesses()
+  var found = List<(Identity, Mark)>()
+  for slot, marks in @marks {
+    for mark in marks.filter(mark => mark.sensor is none) {
+      var sensors = List<Text>()
+      if recent.get(mark.at) is some(witnesses) { sensors.extend(witnesses) }
+      for (sensor, times) in forgotten {
+        if times.has(mark.at) { sensors.push(sensor) }
+      }
+
+      for sensor in sensors { found.push((slot.identity, Mark { ..mark, sensor })) }
+    }
+  }
+
+  found
 }
 
 // ## Bills that version 1 of the state had forgotten

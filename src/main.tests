@@ -955,6 +955,34 @@ test "state from before there were offsets still opens" {
   })
 }
 
+test "with an offset, its open readings are corrected, and its passages are sent as they were" {
+  at_gantry(() => {
+    write_file("state/state", before_offsets)
+    judge([], "{arguments} --offset p=-500ms")
+    expect plates() == "AB123, UNSENT" and reviewed() == ""
+    expect times_in(bill_of("UNSENT").readings) == "a -60000, p -60000, t -60000"
+  })
+}
+
+test "an offset doesn't get a trip that it billed, or had forgotten, billed again" {
+  at_gantry(() => {
+    write_file("state/state", before_offsets)
+    late = seen_again(30, -7200_000, "GONE") + seen_again(31, -600_000, "RECENT")
+    judge(late, "{arguments} --offset t=3600s --offset a=3600s --offset p=3599500ms")
+    expect plates() == "AB123, UNSENT" and reviewed() == "seen_twice a31+t31, too_old a30+t30"
+    expect case("seen_twice").earlier_bills == ["m7.a.2.axles.1.1803891000000000"]
+  })
+}
+
+test "its bills aren't moved by the offset of a sensor that had no part in them" {
+  at_gantry(() => {
+    write_file("state/state", before_offsets)
+    later = seen_again(30, 0, "GONE") + seen_again(31, 6600_000, "RECENT")
+    judge(later, "{arguments} --offset slow=7200s --offset unheard=7200s --offset p=-500ms")
+    expect plates() == "AB123, GONE, RECENT, UNSENT" and reviewed() == ""
+  })
+}
+
 // ## Failures
 
 test "billing's outage holds up no review, and its passages outlast a restart" {

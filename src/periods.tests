@@ -13,3 +13,14 @@ test "it has the times that were added, and those between two that are 30 minute
       == ticks.any(before => ticks.any(after => before <= tick <= after and after - before <= 3))
   }
 }
+
+test "an overlap has just the times that are in both" (ticks: List<Tick>, others: List<Tick>) {
+  var one = Periods(), other = Periods(), both = Periods()
+  for tick in ticks { one.add(at(tick)) }
+  for tick in others { other.add(at(tick)) }
+
+  both.add_overlap(one, other)
+  for tick in -1..=24 {
+    expect both.has(at(tick)) == (one.has(at(tick)) and other.has(at(tick)))
+  }
+}

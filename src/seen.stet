@@ -71,6 +71,32 @@ pub fn Seen.forget_old(edit self, now: Duration) {
   @recent.retain((_, since) => now - since < memory)
 }
 
+// Returns the sensors that read a tag or a plate at each time, of the readings that are remembered.
+pub fn Seen.recent_witnesses(self) -> Map<Moment, List<Text>> {
+  var witnesses = Map<Moment, List<Text>>()
+  for id, _ in @recent {
+    if id.kind is not :axles { witnesses.get_or_insert(id.at, []).push_unique(id.sensor) }
+  }
+
+  witnesses
+}
+
+// Returns when each sensor may have read a tag or a plate that's been forgotten.
+pub fn Seen.forgotten_witnesses(self) -> List<(Text, Periods)> {
+  var witnesses = List<(Text, Periods)>()
+  for source, times in @forgotten.times {
+    if source.kind is not :axles { witnesses.push((source.sensor, times)) }
+  }
+
+  for name, sensor in @forgotten.old_sensors {
+    var times = Periods()
+    times.add(sensor.latest)
+    witnesses.push((name, times))
+  }
+
+  witnesses
+}
+
 fn day_of(id: ReadingId) -> SensorDay {
   SensorDay { sensor: id.sensor, day: id.at.round_down(24h) }
 }

@@ -81,4 +81,5 @@ pub fn Correlator.finish_upgrade(edit self, now: Moment) {
   claim every one: Reading { not (old @ledger).bars(one) or @ledger.bars(one) }
 
   @ledger.presume_nothing_after(now)
+  @ledger.find_sensors(@seen)
 }
