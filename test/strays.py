@@ -1,6 +1,7 @@
 #!/usr/bin/env python3
 # Runs the built worker on a backlog in which 5% of plates are misread and 3% of tags are also heard
-# in the next lane, without --join-strays and with it. VEHICLES sets the size.
+# in the next lane, without --join-strays and with it, and then with every sensor's clock off and an
+# --offset for each. VEHICLES sets the size.
 import collections
 import datetime
 import http.server
@@ -24,10 +25,14 @@ crowded = set()  # Vehicles that tailgate, or are tailgated.
 counters = collections.Counter()
 
 
+def stamp(time):
+    return time.isoformat(timespec="milliseconds").replace("+00:00", "Z")
+
+
 def report(vehicle, kind, lane, ms, stray=None, **fields):
     sensor = f"{kind}-{lane}"
     counters[sensor] += 1
-    at = (START + datetime.timedelta(milliseconds=ms)).isoformat(timespec="milliseconds").replace("+00:00", "Z")
+    at = stamp(START + datetime.timedelta(milliseconds=ms))
     line = dict(kind=kind, sensor=sensor, seq=counters[sensor], lane=lane, at=at, **fields)
     truth[sensor, counters[sensor]] = (vehicle, line, stray)
 
@@ -53,8 +58,6 @@ for vehicle in range(VEHICLES):
         report(vehicle, "tag", lane ^ 1, ms + rng.randrange(-150, 150), "echo", tag=f"T{vehicle}", plate=plate)
 
 os.mkdir("in")
-with open("in/all.jsonl", "w") as stream:
-    stream.writelines(json.dumps(line) + "\n" for _, line, _ in truth.values())
 
 # ## The services
 
@@ -87,10 +90,14 @@ env = dict(os.environ, BILLING_URL=url, BILLING_TOKEN="test", REVIEW_URL=url, RE
 
 
 # Returns the vehicles that were billed.
-def run(state, *options):
+def run(state, *options, offsets={}):
+    with open("in/all.jsonl", "w") as stream:
+        stream.writelines(json.dumps(line) + "\n" for _, line, _ in truth.values())
     passages.clear()
     arrived.clear()
     command = [os.environ["PROGRAM"], *f"--gantry m7 --streams in --state {state} --window 1s".split(), *options]
+    for sensor, ms in offsets.items():
+        command += ["--offset", f"{sensor}={ms}ms"]
     began = time.monotonic()
     with open("log", "a") as log:
         worker = subprocess.Popen(command, env=env, stderr=log)
@@ -108,6 +115,7 @@ def run(state, *options):
     for path, body in passages.values():
         for one in body["readings"]:
             vehicle, line, stray = truth[one["sensor"], one["seq"]]
+            assert one.pop("offset_ms", None) == offsets.get(one["sensor"]), one
             assert one == line or (options and one == line | dict(joined=stray)), one
             if path == "/bills":
                 assert one.get("joined") == stray, body
@@ -124,3 +132,19 @@ def run(state, *options):
 apart, joined = run("apart"), run("joined", "--join-strays")
 assert apart <= joined, "joining holds up no vehicle"
 assert set(range(VEHICLES)) - crowded <= joined, "every vehicle with room is billed"
+
+
+def answers():
+    return {
+        tuple((one["sensor"], one["seq"]) for one in body["readings"]): (path, body["at"], body.get("reason"))
+        for path, body in passages.values()
+    }
+
+
+expected = answers()
+offsets = {sensor: rng.choice([-500, 1250, 18_000, -3_600_000, 86_400_000]) for sensor in counters}
+for _, line, _ in truth.values():
+    at = datetime.datetime.fromisoformat(line["at"].replace("Z", "+00:00"))
+    line["at"] = stamp(at - datetime.timedelta(milliseconds=offsets[line["sensor"]]))
+run("offset", "--join-strays", offsets=offsets)
+assert answers() == expected, "the offsets make up for the clocks"
