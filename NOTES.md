@@ -41,6 +41,8 @@
   later review's candidate, whatever it had in its own passage.
 - For `seen_twice`, `too_old` and `earlier_bills`, a billed tag or plate counts both at the corrected time
   that it was billed with, and at the time that its sensor's current offset gives it.
+- A passage isn't billed, but is `too_old`, if an offset takes a reading past the times that can be held,
+  which end some 18,000 years either side of 1970.
 - Windows only run while the worker does, and don't depend on the sensors' clocks.
 - A reading that arrives within five minutes of a passage's closing is matched against that passage's
   readings, however long its own window is. A later one may be judged without them, so a review that

@@ -649,6 +649,25 @@ test "a bill is forgotten on time, though a slow clock gave its time to the vehi
   expect gantry.wait(30s, slow) == "too_old b1+u1, seen_twice a3+p3+t3"
 }
 
+test "an offset doesn't get a trip billed again by moving it past the last time that there is" {
+  last = Moment.from_seconds(576_460_752_303)
+  var gantry = after(car(1, 0, "A").map(one => Reading { ..one, at: last }))
+  expect gantry.wait(30s, offset_by([-1h; 3])) == "bill a1+p1+t1" and gantry.wait(5m) == ""
+  gantry.take_in(car(2, 0, "A").map(one => Reading { ..one, at: last }))
+  expect gantry.wait(30s, offset_by([1h; 3])) == "too_old a2+p2+t2"
+}
+
+test "when clocks go back and offsets make up for it, an hour holds up nobody, but more does" {
+  (jump, answer) = each((1h, "bill"), (2h, "too_old"))
+  var gantry = Correlator()
+  for seq in 1..150 {
+    error = if seq < 130 { 0s } else { jump }
+    gantry.take_in(car(seq, seq * 60_000 - error.ms(), "V{seq}"))
+    expect gantry.wait(1m, offset_by([error; 3]))
+      == "{if seq < 130 { "bill" } else { answer }} a{seq}+p{seq}+t{seq}"
+  }
+}
+
 const errors = [0s, -500ms, 11s, -1h, 24h]
 const trip_times = [0s, 0s, 11s, 22s, 1h]
 const pauses = [0s, 0s, 0s, 0s, 0s, 0s, 0s, 0s, 2s, 30s, 6m, 40m, 1h]

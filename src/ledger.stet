@@ -37,11 +37,19 @@ pub type Standing = unbilled | billed | maybe_billed
 
 fn slot_number(at: Moment) -> Int { at.micros().floor_div(shortest_return.micros()) }
 
+// Times end some 18,000 years from now. One that's corrected past that can't be compared with
+// bills.
+fn is_in_range(one: Reading) -> Bool { one.corrected_at() - one.at == one.offset }
+
 fn Mark.corrected_at(self) -> Moment { @at + @offset }
 
 // Here and below, `at` is by the clock of the sensor that's named, or else is a corrected time.
 spec fn Mark.has_time(self, clock: Text?, at: Moment) -> Bool {
   if clock is none { @corrected_at() == at } else { @sensor == clock and @at == at }
+}
+
+spec fn is_close(clock: Text?, at: Moment, near: Moment, offsets: Offsets) -> Bool {
+  -10s <= at - near + (if clock is some(sensor) { offsets.get(sensor) } else { 0s }) <= 10s
 }
 
 spec fn Ledger.is_marked(self, identity: Identity, clock: Text?, at: Moment) -> Bool {
@@ -80,8 +88,21 @@ spec fn repeats_trip(one: Reading, earlier: Reading, offsets: Offsets) -> Bool {
 
 pub spec fn Ledger.allows(self, readings: [Reading], offsets: Offsets) -> Bool {
   every one in readings {
-    every earlier: Reading { not (@bars(earlier) and repeats_trip(one, earlier, offsets)) }
+    is_in_range(one)
+      and every earlier: Reading { not (@bars(earlier) and repeats_trip(one, earlier, offsets)) }
   }
+}
+
+// Whatever its offset was and is, a sensor that saw a vehicle twice in 10 s gets it only one bill.
+pub proof fn no_offset_bills_again(
+  bills: Ledger,
+  billed: Reading,
+  late: Reading,
+  offsets: Offsets,
+) {
+  require bills.bars(billed), has_same_name(late, billed), late.sensor == billed.sensor
+  require -10s <= late.at - billed.at <= 10s
+  claim not bills.allows([offsets.correct(late)], offsets)
 }
 
 pub fn Ledger.new() -> Ledger { Ledger {} }
@@ -101,12 +122,21 @@ pub fn Ledger.standing(
   is_too_old = readings.any(one => {
     @has_forgotten_near(one.corrected_at(), shortest_return + tolerance, offsets)
       or (@unknown_until is some(until) and min(one.at, one.corrected_at()) < until)
+      or not is_in_range(one)
   })
 
   if is_too_old { :maybe_billed } else { :unbilled }
 }
 
 fn Ledger.has_forgotten_near(self, near: Moment, margin: Duration, offsets: Offsets) -> Bool {
+  claim every clock: Text? {
+    every at: Moment {
+      if margin >= 10s and @has_forgotten(clock, at) and is_close(clock, at, near, offsets) {
+        result
+      }
+    }
+  }
+
   @forgotten.has_near(near, margin)
     or @forgotten_by_sensor.any(
       (sensor, times) => times.has_near(near - offsets.get(sensor), margin)
@@ -126,6 +156,15 @@ fn Ledger.marks_near(self, one: Reading, offsets: Offsets) -> List<Mark> {
     }
   }
 
+  claim every earlier: Reading {
+    if result.is_empty()
+        and has_same_name(one, earlier)
+        and is_close(earlier.sensor, earlier.at, one.corrected_at(), offsets)
+        and @bars(earlier) {
+      @has_forgotten(earlier.sensor, earlier.at)
+    }
+  }
+
   at = one.corrected_at()
   var near = List<Mark>()
   if one.plate() is some(plate) { near.append(@marks_of(:plate(plate), at, offsets)) }
@@ -134,14 +173,25 @@ fn Ledger.marks_near(self, one: Reading, offsets: Offsets) -> List<Mark> {
 }
 
 fn Ledger.marks_of(self, identity: Identity, near: Moment, offsets: Offsets) -> List<Mark> {
-  claim every at: Moment {
-    if @is_marked(identity, none, at) and at - near <= 10s and near - at <= 10s {
-      not result.is_empty()
+  claim every clock: Text? {
+    every at: Moment {
+      if @is_marked(identity, clock, at) and is_close(clock, at, near, offsets) {
+        not result.is_empty()
+      }
     }
   }
 
   var found = List<Mark>()
-  for number in slots_near(near, offsets) {
+  numbers = slots_near(near, offsets)
+  for done, number in numbers {
+    invariant every clock: Text? {
+      every at: Moment {
+        if @is_marked(identity, clock, at) and numbers[..done].has(slot_number(at)) {
+          any mark in found { mark.has_time(clock, at) }
+        }
+      }
+    }
+
     found.extend(@marks.get(Slot { identity, number }) else continue)
   }
 
@@ -150,13 +200,35 @@ fn Ledger.marks_of(self, identity: Identity, near: Moment, offsets: Offsets) -> 
 
 // Returns the numbers of the slots around this time, and around what each sensor's clock said then.
 fn slots_near(near: Moment, offsets: Offsets) -> List<Int> {
+  claim every clock: Text? {
+    every at: Moment {
+      not is_close(clock, at, near, offsets) or result.has(slot_number(at))
+    }
+  }
+
   var numbers = List<Int>()
   add_slots_around(edit numbers, near)
-  for _, offset in offsets.by_sensor { add_slots_around(edit numbers, near - offset) }
+  for _, offset in offsets.by_sensor {
+    invariant every clock: Text? {
+      every at: Moment {
+        if is_close(clock, at, near, offsets) {
+          numbers.has(slot_number(at)) or (clock is some(sensor) and _rest.has(sensor))
+        }
+      }
+    }
+
+    add_slots_around(edit numbers, near - offset)
+  }
+
   numbers
 }
 
 fn add_slots_around(edit numbers: List<Int>, at: Moment) {
+  claim every number in old numbers { numbers.has(number) }
+  claim every other: Moment {
+    if -10s <= other - at <= 10s { numbers.has(slot_number(other)) }
+  }
+
   own = slot_number(at)
   for number in own - 1..own + 2 { numbers.push_unique(number) }
 }
@@ -198,15 +270,37 @@ fn Ledger.add(edit self, identity: Identity, mark: Mark) {
 pub fn Ledger.forget_old(edit self, now: Duration) {
   claim every one: Reading { not (old self).bars(one) or @bars(one) }
 
-  // With offsets, a slot can have the marks of two bills, of which only one is old.
+  aged = take_old(edit @marks, now)
+  for done, mark in aged {
+    invariant every clock: Text? {
+      every at: Moment {
+        if (old self).has_forgotten(clock, at)
+            or any one in aged[..done] { one.has_time(clock, at) } {
+          @has_forgotten(clock, at)
+        }
+      }
+    }
+
+    @keep_times(mark)
+  }
+}
+
+// With offsets, a slot can have the marks of two bills, of which only one is old.
+fn take_old(edit slots: Map<Slot, List<Mark>>, now: Duration) -> List<Mark> {
+  claim every slot, marks in old slots {
+    every mark in marks {
+      result.has(mark) or (slots.get(slot) is some(kept) and kept.has(mark))
+    }
+  }
+
   var aged = List<Mark>()
-  for _, edit marks in @marks {
+  for _, edit marks in slots {
     aged.append(marks.filter(mark => mark.is_old(now)))
     marks.retain(mark => not mark.is_old(now))
   }
 
-  @marks.retain((_, marks) => not marks.is_empty())
-  for mark in aged { @keep_times(mark) }
+  slots.retain((_, marks) => not marks.is_empty())
+  aged
 }
 
 fn Mark.is_old(self, now: Duration) -> Bool { now - @since >= memory }
