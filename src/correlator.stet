@@ -260,6 +260,7 @@ pub fn Correlator.close_due(edit self, rules: Rules) -> List<Passage> {
       one.is_named_for_source() and (old @open).has(one.source()) and not @open.has(one.source())
     }
 
+    // Each passage was already due when the round began.
     invariant every one in passages { (old self).may_close(one.readings, one.outcome, rules) }
     invariant every id, held in @open { (old @open).get(id) == held }
     invariant every earlier in groups[..done] {
