@@ -86,6 +86,24 @@ waits out its window even with `--settle`. Readings that have been sent on, and 
 against, take part too, so a stray that comes after its vehicle's bill is `late`. The option may be
 turned on or off at any start. Open readings go by the new setting, and closed passages don't change.
 
+## A sensor whose clock is off
+`--offset SENSOR=AMOUNT` adds the amount to the time of each of that sensor's readings, of any kind and
+in any lane. For a camera that's 500 ms fast and a road sensor that's 18 s slow, give:
+
+    --offset camera=-500ms --offset road=+18s
+
+The amount is a whole number with an optional sign, followed by `ms` or `s`, and is at most 86,400 s
+either way. A sensor may be named once. Its name is matched exactly, and need never turn up in the
+streams. If it begins with a hyphen, write `--offset=-cam=1s`.
+
+Readings are matched by these corrected times: for sightings, counts, scores, strays and the 10 s of
+`seen_twice`. A passage's `at` is a corrected time too. Windows and `--settle` run as before.
+
+Offsets may be added, adjusted or dropped at any start. Open readings go by the new ones, and so do
+those that have been sent on and are still matched against. Closed passages are sent unchanged. So that
+its trip isn't billed again, a bill counts both at the time that it had and at the one that it would
+have now (see Limits).
+
 ## The services
 Each call is a JSON `POST` with a bearer token, and has the passage's `id` as its `Idempotency-Key`.
 Both bodies have `id`, `gantry`, `lane`, `at` and `readings`.
@@ -101,6 +119,9 @@ A joined reading is listed with the lane and plate that its sensor gave, and `"j
 `"joined":"misread"`, among candidates too. No other reading has that member. A passage's `lane` is the
 one that its readings count as having, while ids and repeats go by a reading as it came.
 
+A reading is always listed with the `at` that its sensor gave. If its offset isn't zero it also has
+`offset_ms`, the amount in milliseconds, among candidates too. An `offset_ms` in a stream is ignored.
+
 A 2xx means that the passage was taken. A 422 from billing means that it wasn't charged and won't be,
 and it goes to review. After anything else, or 5 s with no answer, it's sent again, for as long as it
 takes. **A service has to act on each key only once, and give a repeat the same answer.** Billing
@@ -109,7 +130,8 @@ keeps its keys for good, as a passage may be sent again days later.
 ## What's proved, and what's tested
 The numbers are those of the rules in NOTES.md. The proofs are about calls that return, so they don't
 rule out a panic. They count time as the worker reports it, and compare plates in their plain spelling.
-A joined reading has the lane and plate that it counts as having when its passage closes.
+A joined reading has the lane and plate that it counts as having when its passage closes, and a
+reading's time is its corrected one.
 
 Proved:
 - **One passage for each reading (1).** A reading is never taken in twice, and taking one in doesn't
@@ -119,6 +141,10 @@ Proved:
   within 10 s, in any lane. None of its readings is that close to a reading of an earlier bill with
   the same plate or tag, however long ago that was. A closed reading is remembered for five minutes,
   and then while any reading that arrived in that time is open.
+- **Offsets (2).** Each reading of a passage that closes has its sensor's current offset, and keeps the
+  time that its sensor gave. The 10 s from an earlier bill hold both by the offsets that it had and by
+  the current ones. So a plate or tag that one sensor gave twice within 10 s, by its own clock, isn't
+  in two bills, however the offsets change. Finding the sensors of an earlier build's bills is only tested.
 - **One id for each passage (2, 5).** An id spells out a reading that's in no other passage, and no
   two passages in a saved outbox share one. Every attempt has the passage's id as its key.
 - **No guessing (3).** If one group of readings could have another's axle count, it goes to review
@@ -156,6 +182,8 @@ Only tested:
 - That misreads are found, and which plates are alike enough, both against a slow model. That the
   option reaches the matching, and that the calls show `joined`. test/strays.py runs the built program
   on traffic with strays, whose truth is known.
+- That offsets which make up for the clocks give what true clocks do (9), on generated traffic and in
+  test/strays.py. That `--offset` reaches the matching, and that the calls show `offset_ms`.
 - Waiting for a gap in a sensor's numbers, and that bills have the right axles when readings straggle.
   Without `--settle`, that's tested however they're numbered, if none is lost or later than the window.
 - Following the files, reading their lines, the plain spelling of plates, the options, keeping time,
@@ -192,11 +220,20 @@ Only tested:
   period is `too_old`. So a lane that's over an hour behind the others mostly goes to review. One
   wrongly dated bill only holds up the vehicles that pass that close to its date. But if a lane's clock
   stays over an hour fast, its bills come to cover the present, and hold up every lane.
+- When an offset changes, the worker can't tell whether the clock was off all along or has just moved.
+  So a vehicle is `seen_twice` if it really passes again within 10 s of where the new offset puts its
+  earlier bill. And if the offset of a radio or camera that has had bills goes up by more than an hour,
+  because its clock went back that far, its forgotten bills come to cover the present. Every lane's
+  bills are then `too_old`, for up to as long as the clock went back. A jump of just an hour doesn't do
+  that at the default window, but can if `--settle` or `--window` is about 10 s or less.
+- An offset is for all of a sensor's readings. After its clock jumps, those from before the jump that
+  are still open, or come late, are wrongly dated by the new offset. They can pair with another vehicle's,
+  and their trip can be billed again if its bill had only other sensors' readings.
 - A file is known by its name and the last 4 KB that were read from it. If it's edited further back,
   or replaced by one with those bytes in the same place, rename it to have it read again.
 - The state file has no checksum, so damage that leaves it well formed, such as a changed letter in a
-  plate, is billed as it stands. It's written whole, and has about 270 bytes for each vehicle of the
-  last hour.
+  plate, is billed as it stands. It's written whole, and has about 310 bytes for each vehicle of the
+  last hour, or about twice that if its sensors have offsets of 10 s or more.
 - A backlog is held in memory. One of 100,000 vehicles took about 420 MB, and was cleared in about a
   minute, with `--join-strays` or without.
 - If a lane's sensors all give the same time, every vehicle fits every count. A backlog of 2,000 such
@@ -204,8 +241,10 @@ Only tested:
   The time grows with the square, and delays the other lanes. If many of them also have one plate, each
   review lists all of its readings.
 
-## Upgrading to `--join-strays`
-State from the build before it is read as it is. That build can't read state that this one has saved.
+## Upgrading to `--join-strays` or `--offset`
+State from the builds before them still opens. Those builds can't read state that this one has saved.
+They didn't keep which sensors a bill came from, so it moves with the offset of any sensor that may
+have read a tag or a plate at its time.
 
 ## Upgrading from short ids
 Earlier builds made ids such as `m7.road.1`. Their state is read, and its passages keep their ids, but
