@@ -144,7 +144,8 @@ Proved:
 - **Offsets (2).** Each reading of a passage that closes has its sensor's current offset, and keeps the
   time that its sensor gave. The 10 s from an earlier bill hold both by the offsets that it had and by
   the current ones. So a plate or tag that one sensor gave twice within 10 s, by its own clock, isn't
-  in two bills, however the offsets change. Finding the sensors of an earlier build's bills is only tested.
+  in two bills, however the offsets change. For a bill that a build without offsets saved, this and
+  the rule above rest on finding its sensors at the first start, which is only tested.
 - **One id for each passage (2, 5).** An id spells out a reading that's in no other passage, and no
   two passages in a saved outbox share one. Every attempt has the passage's id as its key.
 - **No guessing (3).** If one group of readings could have another's axle count, it goes to review
