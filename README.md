@@ -128,63 +128,67 @@ takes. **A service has to act on each key only once, and give a repeat the same 
 keeps its keys for good, as a passage may be sent again days later.
 
 ## What's proved, and what's tested
-The numbers are those of the rules in NOTES.md. The proofs are about calls that return, so they don't
-rule out a panic. They count time as the worker reports it, and compare plates in their plain spelling.
-A joined reading has the lane and plate that it counts as having when its passage closes, and a
-reading's time is its corrected one.
+The numbers are those of the rules in NOTES.md. For all of the proofs:
+- They're about the readings that the worker holds when a passage closes, and not about what really
+  passed. They go by plain spellings, corrected times, and the lane and plate that a joined stray counts
+  as having. So a reading that's lost, late or wrongly dated can still lead to a wrong bill (see Limits).
+  So can one that has been sent on, if its sensor's clock then jumps and the offset is changed to match.
+- They show that a bill follows the rules, but not that a clear vehicle gets one. That's only tested.
+- They take the worker's word for how much time has passed, and they don't rule out a panic.
 
 Proved:
-- **One passage for each reading (1).** A reading is never taken in twice, and taking one in doesn't
-  make any other a repeat. Each open reading either stays open or goes into exactly one passage, which
-  goes into the outbox. No round of closing leaves a reading open past its window.
-- **One bill for each trip (2).** A bill holds every remembered reading that names its plate or tag
-  within 10 s, in any lane. None of its readings is that close to a reading of an earlier bill with
-  the same plate or tag, however long ago that was. A closed reading is remembered for five minutes,
-  and then while any reading that arrived in that time is open.
-- **Offsets (2).** Each reading of a passage that closes has its sensor's current offset, and keeps the
-  time that its sensor gave. The 10 s from an earlier bill hold both by the offsets that it had and by
-  the current ones. So a plate or tag that one sensor gave twice within 10 s, by its own clock, isn't
-  in two bills, however the offsets change. For a bill that a build without offsets saved, this and
-  the rule above rest on finding its sensors at the first start, which is only tested.
-- **One id for each passage (2, 5).** An id spells out a reading that's in no other passage, and no
-  two passages in a saved outbox share one. Every attempt has the passage's id as its key.
-- **No guessing (3).** If one group of readings could have another's axle count, it goes to review
-  with the other as a candidate, or with 20 others, and so does the other, unless each has a count and
-  a plate of its own and they couldn't swap. However else a vehicle and its rivals could all be paired,
-  it would get the same count. This is about the readings that are known when each passage closes.
-- **Waiting (3).** Nothing closes until its first reading has waited out the window, except a bill with
-  a tag, a plate and a count that have each waited for `--settle`, or for the window without it, and
-  none of which is joined.
+- **One passage for each reading (1).** No reading is taken in twice. Once it's taken in, it stays open
+  until it goes into exactly one passage, which is queued for sending. A check for due passages leaves
+  none open past its window. That a new reading isn't dropped as a repeat is only tested (see Limits).
+- **One bill for each trip (2).** Two readings of one plate or tag, within 10 s in any lanes, are never
+  in two bills, however late the second comes. A bill has every such reading that the worker still
+  holds. A reading is held for five minutes after its passage closes, and then while any that arrived
+  in that time is open.
+- **Changing an offset (2).** A passage closes with its sensors' current offsets, and keeps the times
+  that they gave. An earlier bill guards its 10 s both by the offsets that it had and by the current
+  ones. So if one sensor gave a plate or tag twice within 10 s, by its own clock, no change of offsets
+  puts those in two bills. If two sensors gave it, a change can (see Limits).
+- **One id for each passage (2, 5).** An id names a reading that's in no other passage, and no two
+  passages that are saved for sending share one. Every attempt has the passage's id as its key.
+- **No guessing (3).** If a tag or plate fits the count in another group of readings, neither group is
+  billed, unless each has a plate and a count and they couldn't swap counts. Each one's review lists the
+  other, unless its list of 20 is full. A vehicle is only given a count if it gets the same one however
+  it and its rivals are paired.
+- **Waiting (3).** A passage only closes once its first reading has waited out the window. The exception
+  is a bill with a tag, a plate and a count that have each waited for `--settle`, and no joined reading.
 - **One vehicle in each passage (4).** It has one lane, at most one plate and at most one axle count.
-  A bill has the count that it charges for, and the rest of its readings name the plate that it
-  charges, within the tolerance of that count. One of them is a tag or a confident camera reading, and
-  the tag that it charges is its only one. Its count is from 2 to 20, and its plate has a letter or a
-  digit, and no `?`, `*` or control character. A group with one tag, a count and no doubts gets a bill.
-- **A misread never decides who pays (7).** Every bill has a tag or a confident camera reading, and all
-  of those that it has really gave the plate that it charges. Joining changes nothing that a sensor
-  said, and without `--join-strays` no reading of a passage that closes is joined.
-- **A stray has only one vehicle (8).** A tag is joined just when the rule for echoes says so. A camera
-  reading is only joined if its sighting shares a count with tags of the plate that it's given, neither
-  fits another count, and no third sighting fits theirs. That's about the sightings that were found.
-- **Nothing is given up (5, 6).** A passage is written to the state file before it's handed over for
-  sending. A courier only gives it a receipt after a 2xx, or billing's 422. Each round keeps every
-  passage for which it collected no receipt, and the outbox turns a refused one into a review.
-  Carrying the receipts from the couriers to the outbox, and the last save at a stop, are only tested.
+  A bill charges for its own count, which is from 2 to 20. Its other readings are within the tolerance
+  of that count, and name the plate that it charges. That plate has a letter or a digit, and no `?`,
+  `*` or control character. If it has tags, they're all the one that it charges.
+- **A misread never decides who pays (7).** Every bill has a tag or a confident camera reading, and each
+  of those really gave the plate that it charges. Joining changes nothing that a sensor said, and
+  without `--join-strays` no passage closes with a joined reading.
+- **A stray has only one vehicle (8).** A tag is joined just when the rule for echoes says so. A sighting
+  is only taken for a misread if it shares a count with tags of the plate that it's given, neither fits
+  another count, and no third sighting fits theirs. That the right sightings and tolerance reach this
+  step is only tested.
+- **No passage is dropped unanswered (5, 6).** It's saved before it's sent. It only counts as answered
+  after a 2xx, or billing's 422, and is kept until then. One that billing refused becomes a review.
+  That it does get sent, and sent again after a failure or a restart, is only tested. So are passing
+  each answer from the call to the saved queue, and the last save at a stop.
+
+The two rules about second bills are proved for bills that this build made. For one that an earlier
+build made, they rest on the upgrade, which is only tested, and has a gap (see Upgrading from short ids).
 
 Checked at run time: when the state file is read, it's tested for what those proofs rely on, such as
 that no id is used twice. One that fails is reported as damaged. That only an unsure camera reading is
 joined as a misread is also checked on every call.
 
 Only tested:
-- That a new reading isn't taken for a repeat, except as Limits says.
 - That a bill is remembered for an hour, when a passage is `too_old`, and what an upgrade presumes.
-- That clear vehicles are grouped and paired, and not sent to review needlessly. The pairing is
+- That clear vehicles are grouped, paired and billed, and not sent to review needlessly. The pairing is
   compared with a model that tries every way.
 - That misreads are found, and which plates are alike enough, both against a slow model. That the
   option reaches the matching, and that the calls show `joined`. test/strays.py runs the built program
   on traffic with strays, whose truth is known.
-- That offsets which make up for the clocks give what true clocks do (9), on generated traffic and in
-  test/strays.py. That `--offset` reaches the matching, and that the calls show `offset_ms`.
+- That offsets which make up for steady errors give what true clocks do (9), on generated traffic and
+  in test/strays.py. That doesn't always hold once a clock has jumped or an offset has changed. That
+  `--offset` reaches the matching, and that the calls show `offset_ms`.
 - Waiting for a gap in a sensor's numbers, and that bills have the right axles when readings straggle.
   Without `--settle`, that's tested however they're numbered, if none is lost or later than the window.
 - Following the files, reading their lines, the plain spelling of plates, the options, keeping time,
