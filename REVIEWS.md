@@ -60,3 +60,77 @@ ticket's "must hold" for offsets.
 
 Earlier tickets accepted these, which are as README.md says: a changed letter in the state file is
 billed, a lane that's over an hour behind is `too_old`, and its reused numbers are dropped as repeats.
+
+## 2027-01-07, a second review of the same code (6d4d2ed)
+This one looked where the first didn't. Times and defaults are as above, except that runs with many
+vehicles, the upgrades and bug 5 used a window of 1 or 2 s. A *whole* vehicle has a tag, a plate and a
+count, all at one time. The made-up traffic has 20,000 vehicles in four lanes, of which 80% have tags
+and 5% follow 300 to 500 ms behind another. None of its readings is lost or late.
+
+**Tried, with no fault found.** The built worker was given:
+- State that three older builds had really run up, two of them with short ids, holding forgotten,
+  recent, unsent and open passages. No trip was billed twice, and unsent bills kept their ids. But see bug 4.
+- Streams and state folders replaced while it ran, a link to the streams pointed elsewhere, file names
+  that aren't UTF-8, a file copied and emptied, lines written a byte at a time, and 10,000 files.
+- Lines with a byte-order mark, CR LF, time zones, nanoseconds, and extra members of 20 MB or 100,000 levels.
+- Numbers that wrap, fall, never change or are random, a tag parked for an hour, and an unbroken convoy
+  of 10,000. Each took under 20 s.
+- URLs with paths and queries, 1xx, chunked and 40 MB replies, a 422 while review was down and then a
+  kill, and 14 kills aimed at saves.
+
+### Bugs
+**1. When the camera can't read two plates in a row, a car is billed for the lorry ahead.**
+- Input: a lorry with no tag gives a count of 5 at 0, and the camera gives "???" at 0 with confidence 10.
+  A car behind it gives CAR's tag and a count of 2 at 350, and the camera gives "???" again at 450, with
+  confidence 10. Nothing is lost, late or outside the tolerance of its own count.
+- Right answer: `ambiguous` reviews and no bill. CAR's tag fits both counts, and two unreadable plates say
+  nothing of which is whose (rule 3). That's what happens if the second is spelled "??".
+- What it did: it **billed CAR for 5 axles**, though its own count is at the very instant of its tag. The
+  count of 2 went to review as `unsure_plate`, in one passage with both vehicles' camera readings (against
+  rule 4), and with no candidate or earlier bill to warn the reviewer. It's the same with `--join-strays`,
+  and with "UNREAD" at confidence 0.
+- On the made-up traffic, 4 bills had the wrong axles when 30% of plates were "???", and 42 when all were,
+  as in fog. Without `--join-strays`, that's 42 of only 568 bills. None was wrong when neighbors'
+  unreadable plates were spelled differently. README.md's Limits don't name this case.
+
+**2. One more reading of a tag makes two vehicles pay each other's tolls.**
+- Input: whole CAR, with 2 axles, is at 0, and whole LORRY, with 5, is at 390. The radio hears CAR's tag
+  a second time at 450, under a new `seq`. Or, with `--join-strays`, lane 2 hears it at 450, which is an
+  echo by README.md's rule.
+- Right answer: `ambiguous` reviews and no bill, as without that reading (rule 3). Each vehicle has a tag
+  and a plate at the very instant of its own count, and nothing is lost, late or wrongly dated.
+- What it did: it **billed CAR for 5 axles and LORRY for 2**, and sent nothing to review. So it did with no
+  second tag, but CAR's plate at 401.
+- On the made-up traffic, with 10% of tags heard again 100 to 600 ms after their count, 10 bills had the
+  wrong axles. With none heard again, none did.
+- This follows README.md's rule that a count has to be within the tolerance of all of a vehicle's
+  readings, so the rule itself allows the harm. Its Limits don't name it, even among the three ways
+  that `--join-strays` can give a neighbor's count.
+
+**3. After a restart, bills that billing keeps rejecting hold up new ones for minutes.**
+- Input: 2,000 whole cars, 2 s apart. Billing answers 400 for every twentieth, each time, and 201 at once
+  for the rest, with no Retry-After. Once the 1,900 are billed, the worker is stopped and started again,
+  and one new car passes.
+- Right answer: the new car is billed within seconds of its window's end, since billing is up. Before the
+  restart, with the same 100 bills still failing, a new car took 4 s.
+- What it did: the new car's bill was first sent after **441 s**. With 200 failing bills, it still hadn't
+  been sent after eight minutes, when the run was ended. Such bills are kept for good, so every restart
+  is open to this.
+
+**4. Upgrading from short ids with a slow camera's offset stops billing for as long as it's slow.**
+- Input: the camera has always been an hour slow. The build at 3691160 bills a car at 0 by its tag and
+  count, runs for five and a half minutes, and bills two more. It's stopped at 360,000, and this build
+  starts on its state with `--offset camera=3600s`. New whole cars pass at 400,000, 1,800,000, 3,900,000
+  and 4,000,000, with each plate dated an hour earlier. All of these dates are in the past.
+- Right answer: four bills, which is what a true clock gets after the same upgrade (rule 9), and what
+  state from 37e5bb2 gets with the same offset. README.md only holds back trips from before the upgrade.
+- What it did: the first three were `too_old`. Only the last, over an hour after the upgrade, was billed.
+
+**5. A `late` review's candidate scores 100, however far away it is.** This one is minor.
+- Input: A's tag and plate at 0 are reviewed as `no_axle_count`. Then a count of 2 at 390 arrives.
+- Right answer: its `late` review gives that candidate 3, as an `ambiguous` one does at that distance.
+  README.md says that a score "falls from 100 at the same instant to 0 at the tolerance".
+- What it did: the score was 100, which tells the reviewer that a bare fit is a perfect one.
+
+### Known gaps, for the owner to decide
+There are none to add to the list above.
