@@ -730,6 +730,65 @@ test "a bill with a misread is sent again unchanged without --join-strays, and o
   })
 }
 
+// ## A count that's nearer
+
+fn lorry(seq: Int, ms: Int) -> List<Reading> {
+  [tag(seq, ms, "LORRY"), plate(seq, ms, "LORRY", confidence: 97), axles(seq, ms, count: 5)]
+}
+
+fn names_in(readings: [Listed]) -> Text { readings.map(one => "{one.sensor}{one.seq}").join("+") }
+
+// Names the candidates of the review that has this reading.
+fn candidates_of(one: Reading) -> Text {
+  key = Peers.owners[json.encode(one)]
+  sent(Peers.bodies[("review", key)]).candidates.map(each => names_in(each.readings)).join(", ")
+}
+
+fn all_are_ambiguous() -> Bool { Peers.reviewed.all(one => one.starts_with("ambiguous ")) }
+
+test "a car with one reading that's too late for its own count doesn't swap tolls with a lorry" {
+  late_plate: List<Reading> = [tag(1, 0, "CAR"), plate(1, 401, "CAR", 1, 97), axles(1, 0)]
+  (own, option) = each(
+    (car(1, 0, "CAR") + [tag(3, 450, "CAR")], ""),
+    (car(1, 0, "CAR") + [tag(3, 450, "CAR", lane: 2)], " --join-strays"),
+    (late_plate, ""),
+  )
+  at_gantry(() => {
+    judge(own + lorry(2, 390), "{arguments}{option}")
+    expect billed() == "" and Peers.reviewed.size == 4 and all_are_ambiguous()
+    expect candidates_of(own[0]) == "a1, a2"
+  })
+}
+
+test "when the camera can't read two plates in a row, a car isn't billed for the lorry ahead" {
+  spelled = each("???", "UNREAD")
+  at_gantry(() => {
+    fog: List<Reading> = [plate(1, 0, spelled, 1, 10), plate(2, 450, spelled, 1, 10)]
+    judge(
+      fog + [axles(1, 0, count: 5), tag(1, 350, "CAR"), axles(2, 350)],
+      each(arguments, joining),
+    )
+    expect billed() == "" and Peers.reviewed.size == 4 and all_are_ambiguous()
+    expect candidates_of(tag(1, 350, "CAR")) == "a1, a2"
+  })
+}
+
+test "a count that's just as near casts no doubt, but one that's a millisecond nearer does" {
+  ms = each(300, 299)
+  at_gantry(() => {
+    ahead: List<Reading> = [axles(1, 0), tag(1, -100, "CAR"), plate(1, -100, "CAR", 1, 97)]
+    judge(
+      ahead + [axles(2, 600, count: 5), tag(2, ms, "LORRY"), plate(2, 300, "LORRY", 1, 97)],
+      arguments,
+    )
+    if ms == 300 {
+      expect Peers.charges.sorted() == [("CAR", "2"), ("LORRY", "5")] and reviewed() == ""
+    } else {
+      expect billed() == "" and Peers.reviewed.size == 4 and all_are_ambiguous()
+    }
+  })
+}
+
 // ## Clocks that are off
 
 fn ms_of(at: Moment) -> Int { (at - axles(1, 0).at).ms() }
