@@ -3,7 +3,7 @@ part upgrade, proofs/correlator
 
 import bytes { Bytes }
 import ./ledger { Ledger }
-import ./matching { Group, has_whole_trip, is_near, is_one_vehicle }
+import ./matching { Group, has_nearest_count, has_whole_trip, is_near, is_one_vehicle }
 import ./number_set { NumberSet }
 import ./offsets { Offsets }
 import ./passage { Charge, Doubt, Outcome, Passage }
@@ -213,6 +213,11 @@ pub fn Correlator.close_due(edit self, rules: Rules) -> List<Passage> {
   claim every one in result { is_one_vehicle(one.readings, rules.tolerance) }
   claim every one in result {
     if one.outcome is :bill(charge) { justifies(one.readings, charge, rules.tolerance) }
+  }
+
+  // Nobody is billed for a count if another, open or sent on, is nearer to one of their readings.
+  claim every one in result {
+    if one.outcome is :bill(_) { has_nearest_count(one.readings, (old self).matched(rules)) }
   }
 
   // A reading that could fit either of two vehicles goes to review with the candidates.

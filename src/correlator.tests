@@ -310,6 +310,35 @@ test "when readings straggle but none is lost, each bill has its own vehicle's a
   }
 }
 
+// ## Readings that are far from their count
+
+// `again` is how long after its count a vehicle's tag is heard again, and `skew` how far from it
+// the camera is.
+data Follower { headway: Choice, again: Choice, skew: Choice, has_tag: Bool, is_legible: Bool }
+
+test "if each vehicle has one reading on time, no other reading gets it a neighbor's axles" (
+  traffic: [Follower; 4],
+  join_strays: Bool,
+) {
+  // Vehicle n has the plate "Vn" and n axles.
+  var gantry = Correlator(), ms = 0
+  for index, vehicle in traffic {
+    n = index + 2
+    ms += [300, 350, 390, 450, 2000][vehicle.headway]
+    skew = if vehicle.has_tag { [0, 100, -100, 401, -450][vehicle.skew] } else { 0 }
+    (spelled, confidence) = if vehicle.is_legible { ("V{n}", 97) } else { ("???", 10) }
+    gantry.take_in([axles(n, ms, count: n), plate(n, ms + skew, spelled, 1, confidence)])
+    if not vehicle.has_tag { continue }
+    again = [0, 0, 200, 450, 600][vehicle.again]
+    gantry.take_in([tag(2 * n, ms, "V{n}"), tag(2 * n + 1, ms + again, "V{n}")])
+  }
+
+  gantry.pass_time(30s)
+  for closed in gantry.close_due(Rules { ..rules, join_strays }) {
+    if closed.outcome is :bill(charge) { expect charge.plate == "V{charge.axles}" }
+  }
+}
+
 // ## Sensors that use a number again
 
 type Mishap = nothing | reboot | wrong_date | late_line | replay | restart

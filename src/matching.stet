@@ -34,6 +34,23 @@ pub spec fn is_near(one: Reading, other: Reading, limit: Duration) -> Bool {
     and other.corrected_at() - one.corrected_at() <= limit
 }
 
+spec fn distance(one: Reading, other: Reading) -> Duration {
+  max(one.corrected_at() - other.corrected_at(), other.corrected_at() - one.corrected_at())
+}
+
+// `other` is a count in the same lane as `count`, and is nearer to one of the tags or plates.
+pub spec fn is_nearer(other: Reading, count: Reading, readings: [Reading]) -> Bool {
+  is_count(other)
+    and other.counted_lane() == count.counted_lane()
+    and any seen in readings { not is_count(seen) and distance(seen, other) < distance(seen, count) }
+}
+
+pub spec fn has_nearest_count(readings: [Reading], all: [Reading]) -> Bool {
+  every count in readings {
+    every other in all { not (is_count(count) and is_nearer(other, count, readings)) }
+  }
+}
+
 // One lane, one moment, one plate and one axle count, though the plate or the count may be missing.
 pub spec fn is_one_vehicle(readings: [Reading], tolerance: Duration) -> Bool {
   every one in readings {
