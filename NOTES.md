@@ -1,6 +1,8 @@
 # Notes
 
 ## Open questions
+- If a nearer count doesn't fit a vehicle, is the vehicle that it does fit one of its rivals? For now
+  it is, so both are reviewed. Otherwise one would be billed for a count that's the other's candidate.
 - Does a new offset apply to readings that have been sent on? The ticket doesn't say, and the worker
   can't tell whether the clock was off all along or has just moved. For now they're matched against by
   the new offset, and for rule 2 a bill holds its trip at both times (see below). So a vehicle may be
@@ -20,6 +22,7 @@
 8. A stray that could belong to either of two vehicles joins neither.
 9. Readings from a clock that's off, with the offset that makes up for it, get the bills and review
    reasons that a true clock's would. Rule 2 comes first where the two clash.
+10. Nobody is billed for a count if the worker holds another that's nearer to one of their readings.
 
 ## Other rules
 - A line that isn't a valid reading is logged with its file and number, and skipped. A line isn't
@@ -34,6 +37,8 @@
   `joined` as a later review's candidate though it wasn't in its own passage, or the other way round.
 - A `joined` member in a stream's line is ignored, like any other that isn't a reading's.
 - Each side of an unresolved match is a passage of its own, and lists the others as candidates.
+- A vehicle that's unresolved anyway also has as a candidate any count that's nearer to one of its
+  readings than all that fit. A vehicle that fits no count has none.
 - A passage's id is the gantry, and then the sensor, `seq`, kind, lane and time (in microseconds since
   1970) of its axle count, or else of its earliest reading, with dots between them. An echo gives the
   lane that heard it. The earliest is found by corrected times, but the id has the time that its sensor gave.

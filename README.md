@@ -37,6 +37,10 @@ Tags and camera readings that name one plate, in one lane at one moment, are one
 count fits that vehicle if it's within `--tolerance` (400 ms) of all of them. Where several fit, being
 nearer settles nothing. They're paired only if there's exactly one way to give each vehicle a count.
 
+Being nearer does cast doubt. A vehicle isn't given a count if another in its lane, open or sent on, is
+nearer to one of its tags or camera readings. A tie casts no doubt. The vehicle is then unresolved, and
+so are its rivals for either count. Its review lists the nearer count, even if that doesn't fit.
+
 A passage waits for more evidence until `--window` (30 s) has passed since its first reading arrived.
 Then it's billed if it's clear, and has an axle count, and a tag or a plate with a confidence of 90 or
 more. Otherwise it's reviewed:
@@ -154,6 +158,8 @@ Proved:
   billed, unless each has a plate and a count and they couldn't swap counts. Each one's review lists the
   other, unless its list of 20 is full. A vehicle is only given a count if it gets the same one however
   it and its rivals are paired.
+- **No nearer count (10).** Nobody is billed for a count if the worker holds another in that lane that's
+  nearer to one of their tags or camera readings. That the review lists that count is only tested.
 - **Waiting (3).** A passage only closes once its first reading has waited out the window. The exception
   is a bill with a tag, a plate and a count that have each waited for `--settle`, and no joined reading.
 - **One vehicle in each passage (4).** It has one lane, at most one plate and at most one axle count.

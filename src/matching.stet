@@ -18,7 +18,7 @@ pub data Candidate { score: Percent, readings: List<Reading> }
 pub data Group {
   // The axle count is first, if there is one, and then the rest in order of time.
   readings: List<Reading>,
-  // The groups that it fits, when it can't be paired with one of them for sure.
+  // The groups that it fits, and any nearer count, when it can't be paired with one for sure.
   fits: List<Candidate> = [],
   // How many more it fits, whose scores are no higher.
   unlisted_fits: Size = 0,
@@ -40,9 +40,9 @@ spec fn distance(one: Reading, other: Reading) -> Duration {
 
 // `other` is a count in the same lane as `count`, and is nearer to one of the tags or plates.
 pub spec fn is_nearer(other: Reading, count: Reading, readings: [Reading]) -> Bool {
-  is_count(other)
-    and other.counted_lane() == count.counted_lane()
-    and any seen in readings { not is_count(seen) and distance(seen, other) < distance(seen, count) }
+  is_count(other) and other.counted_lane() == count.counted_lane() and any seen in readings {
+    not is_count(seen) and distance(seen, other) < distance(seen, count)
+  }
 }
 
 pub spec fn has_nearest_count(readings: [Reading], all: [Reading]) -> Bool {
@@ -125,6 +125,9 @@ pub fn group(readings: [Reading], tolerance: Duration) -> List<Group> {
     every one in found.readings { readings.has(one) }
   }
 
+  // No vehicle is given a count if another is nearer to one of its readings.
+  claim every found in result { has_nearest_count(found.readings, readings) }
+
   // A group has each of its rivals as a candidate.
   claim every found in result {
     every other in result {
@@ -172,6 +175,7 @@ fn pair_with_counts(
   proved require tolerance > 0s and every sighting in sightings { is_sighting(sighting, tolerance) }
   proved require is_in_order(counts) and every count in counts { is_count(count) }
   claim every found in result { is_one_vehicle(found.readings, tolerance) }
+  claim every found in result { has_nearest_count(found.readings, counts) }
   claim every one in counts {
     any found in result { found.readings.has(one) }
   }
@@ -197,7 +201,7 @@ fn pair_with_counts(
   }
 
   fits = sightings.map(sighting => counts_that_fit(sighting, counts, tolerance))
-  pairs = pairing.pair_up(fits, counts.size)
+  Pairing { pairs, choices, rivals } = sure_pairs(sightings, counts, fits)
   spec layout = Layout { sightings, counts, fits, pairs }
 
   var groups = List<Group>()
@@ -209,7 +213,7 @@ fn pair_with_counts(
       if pairs[index] is some(count) {
         Group { readings: [counts[count]] + sighting }
       } else {
-        fitting = fits[index].list()
+        fitting = choices[index].list()
         listed = shortlist(fitting, count => score(counts[count..=count], sighting, tolerance))
         Group {
           readings: sighting,
@@ -223,13 +227,13 @@ fn pair_with_counts(
   prove layout.is_sound(tolerance)
 
   spec named = groups
-  for count, vehicles in pairing.claimant_runs(fits, counts.size) {
+  for count, vehicles in rivals {
     invariant named.is_prefix_of(groups)
     invariant every found in groups { layout.has_group(found) }
 
-    claimants = pairing.claimants(count, vehicles, fits)
+    claimants = pairing.claimants(count, vehicles, choices)
     prove every index: Size {
-      claimants.has(index) == (index < fits.size and fits[index].has(count))
+      claimants.has(index) == (index < fits.size and choices[index].has(count))
     }
 
     if claimants.any(index => pairs[index] == count) { continue }
@@ -248,6 +252,10 @@ fn pair_with_counts(
     group_is_one_vehicle(layout, found, tolerance)
   }
 
+  prove every found in groups { has_nearest_count(found.readings, counts) } by {
+    group_has_nearest_count(layout, found, tolerance)
+  }
+
   prove every found in groups {
     every other in groups {
       if are_rivals(found.readings, other.readings, tolerance) {
@@ -259,6 +267,87 @@ fn pair_with_counts(
   }
 
   groups
+}
+
+// For each sighting, `pairs` has its count if that's sure, and `choices` those that it could belong
+// with. For each count, `rivals` spans the sightings that have it as a choice.
+data Pairing { pairs: List<Size?>, choices: List<Run>, rivals: List<Run> }
+
+// Being nearer settles nothing, but it casts doubt, even if the nearer count doesn't fit.
+fn sure_pairs(sightings: [List<Reading>], counts: [Reading], fits: [Run]) -> Pairing {
+  proved require fits.size == sightings.size and is_in_order(counts)
+  proved require every fit in fits { fit.to <= counts.size }
+  claim pairing.is_possible(result.pairs, fits) and pairing.allows_no_swap(result.pairs, fits)
+  claim pairing.leaves_no_rival(result.pairs, fits) and pairing.leaves_no_count(result.pairs, fits)
+  claim are_nearest(result.pairs, sightings, counts)
+  claim result.choices.size == fits.size and result.rivals.size == counts.size
+  claim every index, own in result.choices {
+    own.from <= fits[index].from and fits[index].to <= own.to <= counts.size
+  }
+
+  claim every count in 0..counts.size {
+    every index, own in result.choices { not own.has(count) or result.rivals[count].has(index) }
+  }
+
+  var pairs = pairing.pair_up(fits, counts.size)
+  choices = List.filled_by(
+    fits.size,
+    index => with_nearer_counts(fits[index], pairs[index], sightings[index], counts),
+  )
+
+  var doubtful = List<Size>()
+  for index, sighting in sightings {
+    invariant every done in 0..index {
+      if pairs[done] is some(count) {
+        doubtful.has(count) or is_nearest(counts[count], sightings[done], counts)
+      }
+    }
+
+    is_doubted = match pairs[index] {
+      some(count) => sighting.any(one => counts_nearer(one, counts[count], counts).size() > 0)
+      none => choices[index] != fits[index]
+    }
+
+    if is_doubted { doubtful.append(choices[index].list()) }
+  }
+
+  rivals = pairing.claimant_runs(choices, counts.size)
+  pairing.spread_doubt(edit pairs, doubtful, fits, rivals)
+  Pairing { pairs, choices, rivals }
+}
+
+// Adds the counts that are nearer to one of the sighting's readings than its pair is, or if it has
+// no pair, than all that fit.
+fn with_nearer_counts(fit: Run, pair: Size?, sighting: [Reading], counts: [Reading]) -> Run {
+  proved require is_in_order(counts) and fit.to <= counts.size
+  claim result.from <= fit.from and fit.to <= result.to <= counts.size
+
+  if fit.size() == 0 { return fit }
+  earlier = counts_nearer(sighting[0], counts[pair else fit.from], counts)
+  later = counts_nearer(sighting[sighting.size - 1], counts[pair else (fit.to - 1)], counts)
+  Run { from: min(fit.from, earlier.from), to: max(fit.to, later.to) }
+}
+
+// Returns the counts in the lane of `than` that are nearer to `one` than it is.
+fn counts_nearer(one: Reading, than: Reading, counts: [Reading]) -> Run {
+  proved require is_in_order(counts)
+  claim result.to <= counts.size
+  claim every index, count in counts {
+    result.has(index)
+      == (count.counted_lane() == than.counted_lane()
+        and distance(one, count) < distance(one, than))
+  }
+
+  lane = than.counted_lane()
+  at = one.corrected_at()
+  gap = (than.corrected_at() - at).abs()
+  from = counts.partition_point(
+    count => (count.counted_lane(), count.corrected_at() - at) <= (lane, -gap)
+  )
+  to = counts.partition_point(
+    count => (count.counted_lane(), count.corrected_at() - at) < (lane, gap)
+  )
+  Run { from, to: max(from, to) }
 }
 
 pub fn sightings_in(ordered: [Reading], tolerance: Duration) -> List<List<Reading>> {

@@ -40,6 +40,29 @@ test "the vehicle's own plate settles it too" {
   expect grouped([axles(1, 0), tag(1, 250, "A"), axles(2, 500), plate(1, 0, "A")]) == "a1+p1+t1 a2"
 }
 
+test "a nearer count casts doubt and is a candidate, even if it doesn't fit" {
+  expect grouped([axles(1, 0), tag(1, 251, "A"), axles(2, 500), plate(1, 0, "A")])
+    == "p1+t1?a1:38?a2:0 a1?p1+t1:38 a2?p1+t1:0"
+  expect grouped([axles(1, 0), tag(1, 249, "A"), axles(2, 500), plate(1, 500, "A")])
+    == "t1+p1?a1:0?a2:38 a1?t1+p1:0 a2?t1+p1:38"
+}
+
+test "a nearer count in another lane casts no doubt" {
+  expect grouped([axles(1, 0), tag(1, 300, "A"), axles(2, 300, lane: each(0, 2))])
+    .starts_with("a1+t1 ")
+}
+
+test "the vehicle that fits the nearer count is a rival" {
+  expect grouped([axles(1, 0), plate(1, 0, "A"), tag(1, 251, "A"), axles(2, 500), tag(2, 500, "B")])
+    == "p1+t1?a1:38?a2:0 t2?a2:100 a1?p1+t1:38 a2?p1+t1:0?t2:100"
+}
+
+test "a vehicle that's unresolved anyway lists a count that's nearer than all that fit" {
+  rivals = [axles(1, 0), plate(1, 0, "A"), tag(2, 0, "B"), axles(2, 500)]
+  expect grouped(rivals + [tag(1, 251, "A")]).contains("p1+t1?a1:38?a2:0 ")
+  expect grouped(rivals + [tag(1, 250, "A")]).contains("p1+t1?a1:38 ")
+}
+
 test "a tag and a plate that disagree both claim the count" {
   expect grouped([tag(1, 0, "A"), plate(1, 200, "B"), axles(1, 0)])
     == "t1?a1:100 p1?a1:50 a1?t1:100?p1:50"

@@ -72,18 +72,39 @@ pub fn pair_up(fits: [Run], count_total: Size) -> List<Size?> {
   }
 
   rivals = claimant_runs(fits, count_total)
-  var pairs = eliminate(fits, rivals), doubtful = left_over(pairs, fits, count_total)
+  var pairs = eliminate(fits, rivals)
+  spread_doubt(edit pairs, left_over(pairs, fits, count_total), fits, rivals)
+  pairs
+}
 
-  // Doubt about a count spreads to each vehicle that fits it, and on to that one's other counts.
-  var has_spread = List.filled(count_total, false)
-  spec eliminated = pairs
+// Doubt about a count spreads to each vehicle that fits it, and on to that one's other counts. None
+// of those vehicles keeps its count. `rivals` has each count's claimants, and may have others.
+pub fn spread_doubt(edit pairs: [Size?], counts: [Size], fits: [Run], rivals: [Run]) {
+  proved require pairs.size == fits.size and every own in fits { own.to <= rivals.size }
+  proved require every count in 0..rivals.size {
+    every vehicle in 0..fits.size { not fits[vehicle].has(count) or rivals[count].has(vehicle) }
+  }
+
+  claim every vehicle in 0..fits.size {
+    pairs[vehicle] is none or pairs[vehicle] == (old pairs)[vehicle]
+  }
+
+  claim every vehicle in 0..fits.size {
+    every count in fits[vehicle].from..fits[vehicle].to {
+      if counts.has(count) or pairs[vehicle] != (old pairs)[vehicle] {
+        every rival in 0..fits.size { not fits[rival].has(count) or pairs[rival] is none }
+      }
+    }
+  }
+
+  var doubtful = copy counts, has_spread = List.filled(rivals.size, false)
   while doubtful.pop() is some(doubted) {
-    invariant every count in 0..count_total {
-      eliminated.has(count) or doubtful.has(count) or has_spread[count]
+    invariant every count in 0..rivals.size {
+      not counts.has(count) or doubtful.has(count) or has_spread[count]
     }
 
     invariant every vehicle in 0..fits.size {
-      pairs[vehicle] is none or pairs[vehicle] == eliminated[vehicle]
+      pairs[vehicle] is none or pairs[vehicle] == (old pairs)[vehicle]
     }
 
     invariant every vehicle in 0..fits.size {
@@ -91,7 +112,7 @@ pub fn pair_up(fits: [Run], count_total: Size) -> List<Size?> {
         if has_spread[count] {
           pairs[vehicle] is none
         } else {
-          pairs[vehicle] is not none or doubtful.has(count)
+          pairs[vehicle] == (old pairs)[vehicle] or doubtful.has(count)
         }
       }
     }
@@ -100,8 +121,6 @@ pub fn pair_up(fits: [Run], count_total: Size) -> List<Size?> {
     has_spread[doubted] = true
     doubtful.append(unpair(edit pairs, claimants(doubted, rivals[doubted], fits), fits))
   }
-
-  pairs
 }
 
 spec fn agree(pairs: [Size?], other: [Size?]) -> Bool {

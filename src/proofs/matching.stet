@@ -22,6 +22,18 @@ pub spec fn is_in_order(readings: [Reading]) -> Bool {
   }
 }
 
+spec fn is_nearest(count: Reading, sighting: [Reading], counts: [Reading]) -> Bool {
+  every other in counts { not is_nearer(other, count, sighting) }
+}
+
+spec fn are_nearest(pairs: [Size?], sightings: [List<Reading>], counts: [Reading]) -> Bool {
+  pairs.size == sightings.size and every index, sighting in sightings {
+    if pairs[index] is some(count) {
+      count < counts.size and is_nearest(counts[count], sighting, counts)
+    }
+  }
+}
+
 spec fn has_twin(twins: Set<(Size, Size)>, index: Int) -> Bool {
   any pair in twins { pair.0 == index }
 }
@@ -63,6 +75,7 @@ spec fn Layout.is_sound(self, tolerance: Duration) -> Bool {
     and pairing.leaves_no_rival(@pairs, @fits)
     and pairing.allows_no_swap(@pairs, @fits)
     and pairing.leaves_no_count(@pairs, @fits)
+    and are_nearest(@pairs, @sightings, @counts)
 }
 
 spec fn Layout.has_sighting_group(self, found: Group, index: Int) -> Bool {
@@ -96,6 +109,11 @@ spec fn Layout.has_group(self, found: Group) -> Bool {
 proof fn group_is_one_vehicle(layout: Layout, found: Group, tolerance: Duration) {
   require layout.is_sound(tolerance), layout.has_group(found)
   claim is_one_vehicle(found.readings, tolerance)
+}
+
+proof fn group_has_nearest_count(layout: Layout, found: Group, tolerance: Duration) {
+  require layout.is_sound(tolerance), layout.has_group(found)
+  claim has_nearest_count(found.readings, layout.counts)
 }
 
 proof fn rival_is_listed(layout: Layout, found: Group, other: Group, tolerance: Duration) {
