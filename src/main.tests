@@ -941,6 +941,41 @@ test "a reading that has been sent on is matched against by its sensor's new off
   })
 }
 
+// ## Offsets that were in force a short while ago
+
+test "after a change of offset, a late plate isn't billed again, but the next vehicle is billed" {
+  (before, after, error) = each(("", " --offset p=30s", -30_000), (" --offset p=-30s", "", 0))
+  at_gantry(() => {
+    judge([tag(1, 0, "A"), axles(1, 0)], "{arguments}{before}")
+    late: List<Reading> = [plate(1, 30_000 + error, "A", 1, 97), axles(2, 30_000, count: 5)]
+    next = [tag(2, 40_000, "B"), plate(2, 40_000 + error, "B", 1, 97), axles(3, 40_000)]
+    judge(late + next, "{arguments}{after}")
+    expect billed() == "a1+t1, a3+p2+t2" and reviewed() == "seen_twice a2+p1"
+    expect case("seen_twice").earlier_bills == [Peers.bill_ids[0]]
+  })
+}
+
+test "readings that were open at a change of offset aren't billed as two trips" {
+  at_gantry(() => {
+    report(car(1, 0, "A"))
+    first = start_command(arguments)
+    wait(5s)
+    stop(first)
+
+    judge([axles(2, 60_000, count: 5)], "{arguments} --offset t=60s")
+    expect billed() == "" and reviewed() == "seen_twice a1+p1, seen_twice a2+t1"
+  })
+}
+
+test "if every start has had an offset, a vehicle that comes back by that much is billed again" {
+  at_gantry(() => {
+    slow = "{arguments} --offset p=3600s"
+    judge([tag(1, 0, "A"), axles(1, 0)], slow)
+    judge([plate(1, 0, "A", confidence: 97), axles(2, 3600_000)], slow)
+    expect billed() == "a1+t1, a2+p1" and reviewed() == ""
+  })
+}
+
 // ## State that an older build saved
 
 // That build billed GONE (seq 1, an hour before the samples begin) and forgot it, and then billed
@@ -1039,6 +1074,29 @@ test "its bills aren't moved by the offset of a sensor that had no part in them"
     later = seen_again(30, 0, "GONE") + seen_again(31, 6600_000, "RECENT")
     judge(later, "{arguments} --offset slow=7200s --offset unheard=7200s --offset p=-500ms")
     expect plates() == "AB123, GONE, RECENT, UNSENT" and reviewed() == ""
+  })
+}
+
+// The last build that kept no record of its offsets ran with p=-60s. It billed OLD1 (seq 2, at 0),
+// and A by its tag and count (3, at 200 s). It still had to send the bill for UNSENT (1, at -200
+// s).
+const first_offsets: [u8] = embed "first-offsets.state"
+
+test "state with no record of its offsets still opens, and its bills are sent as they were" {
+  at_gantry(() => {
+    write_file("state/state", first_offsets)
+    judge([], arguments)
+    expect plates() == "UNSENT" and reviewed() == ""
+    expect times_in(bill_of("UNSENT").readings) == "a -200000, p -140000 by -60000, t -200000"
+  })
+}
+
+test "its trips aren't billed again by the offsets that its bills show, or by none" {
+  (ms, offset, corrected) = each((260_000, "0s", 260_000), (200_000, "30s", 230_000))
+  at_gantry(() => {
+    write_file("state/state", first_offsets)
+    judge([plate(3, ms, "A"), axles(4, corrected, count: 5)], "{arguments} --offset p={offset}")
+    expect plates() == "UNSENT" and reviewed() == "seen_twice a4+p3"
   })
 }
 
