@@ -760,6 +760,77 @@ test "however the offsets change, sensors that see a vehicle twice at one time g
   }
 }
 
+// Does what the worker does when it starts.
+fn Correlator.start_with(edit self, _under: Rules) {
+  @restart()
+  @finish_upgrade(axles(1, 0).at)
+}
+
+// A start with its own offsets for the radio and the camera, in which one of them sees A. That
+// reading may still be open at the next start.
+data Visit { radio: Choice, camera: Choice, is_tag: Bool, time: Choice, pause: Choice }
+
+fn are_one_trip_by(offsets: Offsets, one: Reading, other: Reading) -> Bool {
+  (one.at + offsets.get(one.sensor) - (other.at + offsets.get(other.sensor))).abs() <= 10s
+}
+
+test "a trip gets one bill by any offsets of the last hour, and no other offsets hold one up" (
+  visits: [Visit; 6],
+) {
+  amounts = [0s, 0s, 30s, -30s, 1h]
+  var gantry = Correlator(), now = 0s, sent = List<Reading>(), waiting = List<Reading>()
+  var starts = List<(Offsets, Duration)>(), bills = List<(Reading, Text, Duration)>()
+  for lane, visit in visits {
+    under = offset_by([amounts[visit.radio], amounts[visit.camera], 0s])
+    gantry.start_with(under)
+    ms = [0, 10_000, 30_000, 40_001, 3600_000][visit.time]
+    seen = if visit.is_tag { tag(lane, ms, "A", lane) } else { plate(lane, ms, "A", lane) }
+    gantry.take_in([seen])
+    waiting.push(seen)
+    sent.push(seen)
+    if visit.pause == 0 {
+      starts.push((under.offsets, now))
+      continue
+    }
+
+    // Each waiting reading finds a count where these offsets put it.
+    for one in replace(edit waiting, []) {
+      at = one.at + under.offsets.get(one.sensor)
+      gantry.take_in([Reading { ..axles(one.seq, 0, one.lane), at }])
+    }
+
+    recent = starts.filter(start => now - start.1 < 1h).map(start => start.0) + [under.offsets]
+    gantry.pass_time(30s)
+    for closed in gantry.close_due(under) {
+      own = closed.readings[1]
+      trips = bills.filter(((billed, _, when)) => {
+        now - when < 1h
+          and (recent.any(offsets => are_one_trip_by(offsets, own, billed))
+            or (own.corrected_at() - billed.corrected_at()).abs() <= 10s)
+      })
+
+      if closed.outcome is :review(doubt) {
+        expect doubt.candidates.size > 0 or doubt.earlier_bills.size == trips.size
+        expect trips.all(trip => doubt.earlier_bills.has(trip.1))
+        has_twin = sent.any(other => {
+          other.id() != own.id() and recent.any(offsets => are_one_trip_by(offsets, own, other))
+        })
+
+        is_old = bills.any(((_, _, when)) => now - when >= 1h)
+        expect if doubt.reason is :too_old { is_old } else { has_twin or not trips.is_empty() }
+      } else {
+        expect trips.is_empty()
+        bills.push((own, closed.id, now + 30s))
+      }
+    }
+
+    pause = [0s, 0s, 6m, 29m, 59m][visit.pause]
+    gantry.pass_time(pause)
+    now += 30s + pause
+    starts.push((under.offsets, now))
+  }
+}
+
 // ## Version 1 of the state
 
 // It took in these readings, and has since forgotten all but those that are open.
