@@ -1,6 +1,9 @@
 # Notes
 
 ## Open questions
+- What if a reading repeats a forgotten bill's trip only by the last hour's offsets? The ticket says both
+  that it's never billed again, and that those offsets make nothing `too_old`. Only the bill's time is
+  left, and holding that would stop other vehicles. So for now it can be billed (see README.md's Limits).
 - If a nearer count doesn't fit a vehicle, is the vehicle that it does fit one of its rivals? For now
   it is, so both are reviewed. Otherwise one would be billed for a count that's the other's candidate.
 - Does a new offset apply to readings that have been sent on? The ticket doesn't say, and the worker
@@ -11,7 +14,8 @@
 ## Rules that must always hold
 1. Every reading ends up in exactly one passage, even if it comes late or twice, or its sensor reboots.
 2. No trip is billed twice, whatever is retried or restarted, however late its other readings come, and
-   whenever `--join-strays` is turned on or off, or an offset is added, adjusted or dropped.
+   whenever `--join-strays` is turned on or off, or an offset is added, adjusted or dropped. That goes
+   by today's offsets, and by any of the last hour.
 3. Nobody is charged on a guess. A reading that could fit either of two vehicles waits for more
    evidence, and if none comes it goes to review with the candidates.
 4. A passage is one vehicle: one lane, one moment, one plate and one axle count. A stray that has
@@ -46,6 +50,7 @@
   later review's candidate, whatever it had in its own passage.
 - For `seen_twice`, `too_old` and `earlier_bills`, a billed tag or plate counts both at the corrected time
   that it was billed with, and at the time that its sensor's current offset gives it.
+- An earlier start's offsets count for an hour, and then while any reading that arrived in that time is open.
 - A passage isn't billed, but is `too_old`, if an offset takes a reading past the times that can be held,
   which end some 18,000 years either side of 1970.
 - Windows only run while the worker does, and don't depend on the sensors' clocks.

@@ -108,6 +108,10 @@ those that have been sent on and are still matched against. Closed passages are 
 its trip isn't billed again, a bill counts both at the time that it had and at the one that it would
 have now (see Limits).
 
+Two readings of one plate or tag are also one trip if they're within 10 s by the offsets of any start
+that was running in the last hour of running. A start that had none counts too. That holds for
+`seen_twice` and `earlier_bills`, and makes nothing `too_old`.
+
 ## The services
 Each call is a JSON `POST` with a bearer token, and has the passage's `id` as its `Idempotency-Key`.
 Both bodies have `id`, `gantry`, `lane`, `at` and `readings`.
@@ -151,7 +155,9 @@ Proved:
 - **Changing an offset (2).** A passage closes with its sensors' current offsets, and keeps the times
   that they gave. An earlier bill guards its 10 s both by the offsets that it had and by the current
   ones. So if one sensor gave a plate or tag twice within 10 s, by its own clock, no change of offsets
-  puts those in two bills. If two sensors gave it, a change can (see Limits).
+  puts those in two bills. Whichever sensors gave them, two that are within 10 s by an earlier start's
+  offsets aren't in two bills either, while that start's end and the first bill are under an hour old
+  (see Limits). That each start records its offsets is only tested.
 - **One id for each passage (2, 5).** An id names a reading that's in no other passage, and no two
   passages that are saved for sending share one. Every attempt has the passage's id as its key.
 - **No guessing (3).** If a tag or plate fits the count in another group of readings, neither group is
@@ -186,7 +192,7 @@ that no id is used twice. One that fails is reported as damaged. That only an un
 joined as a misread is also checked on every call.
 
 Only tested:
-- That a bill is remembered for an hour, when a passage is `too_old`, and what an upgrade presumes.
+- That bills and offsets are forgotten on time, when a passage is `too_old`, and what an upgrade presumes.
 - That clear vehicles are grouped, paired and billed, and not sent to review needlessly. The pairing is
   compared with a model that tries every way.
 - That misreads are found, and which plates are alike enough, both against a slow model. That the
@@ -232,14 +238,15 @@ Only tested:
   wrongly dated bill only holds up the vehicles that pass that close to its date. But if a lane's clock
   stays over an hour fast, its bills come to cover the present, and hold up every lane.
 - When an offset changes, the worker can't tell whether the clock was off all along or has just moved.
-  So a vehicle is `seen_twice` if it really passes again within 10 s of where the new offset puts its
-  earlier bill. And if the offset of a radio or camera that has had bills goes up by more than an hour,
+  So a vehicle is `seen_twice` if it really passes again within 10 s of its earlier bill by the new
+  offsets, or by any of the last hour. And if the offset of a radio or camera that has had bills goes up by more than an hour,
   because its clock went back that far, its forgotten bills come to cover the present. Every lane's
   bills are then `too_old`, for up to as long as the clock went back. A jump of just an hour doesn't do
   that at the default window, but can if `--settle` or `--window` is about 10 s or less.
 - An offset is for all of a sensor's readings. After its clock jumps, those from before the jump that
-  are still open, or come late, are wrongly dated by the new offset. They can pair with another vehicle's,
-  and their trip can be billed again if its bill had only other sensors' readings.
+  are still open, or come late, are wrongly dated by the new offset. They can pair with another vehicle's.
+  If their trip's bill had only other sensors' readings, it can be billed again once the old offsets
+  have been gone for an hour, or once that bill is forgotten, as old offsets make nothing `too_old`.
 - A file is known by its name and the last 4 KB that were read from it. If it's edited further back,
   or replaced by one with those bytes in the same place, rename it to have it read again.
 - The state file has no checksum, so damage that leaves it well formed, such as a changed letter in a
@@ -252,10 +259,12 @@ Only tested:
   The time grows with the square, and delays the other lanes. If many of them also have one plate, each
   review lists all of its readings.
 
-## Upgrading to `--join-strays` or `--offset`
-State from the builds before them still opens. Those builds can't read state that this one has saved.
-They didn't keep which sensors a bill came from, so it moves with the offset of any sensor that may
-have read a tag or a plate at its time.
+## Upgrading
+State from earlier builds still opens. Those builds can't read state that this one has saved.
+- They didn't record each start's offsets. So for an hour, they're taken to have run with none, and with
+  those that their remembered bills' tags and plates had. Any others that they had guard no trip.
+- Those from before `--offset` didn't keep which sensors a bill came from, so it moves with the offset
+  of any sensor that may have read a tag or a plate at its time.
 
 ## Upgrading from short ids
 Earlier builds made ids such as `m7.road.1`. Their state is read, and its passages keep their ids, but

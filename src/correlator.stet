@@ -5,7 +5,7 @@ import bytes { Bytes }
 import ./ledger { Ledger }
 import ./matching { Group, has_nearest_count, has_whole_trip, is_near, is_one_vehicle }
 import ./number_set { NumberSet }
-import ./offsets { Offsets }
+import ./offsets { History, Offsets, EarlierStart }
 import ./passage { Charge, Doubt, Outcome, Passage }
 import ./reading { Name, Reading, ReadingId }
 import ./seen { Arrival, OldSensor, Seen }
@@ -40,6 +40,7 @@ pub type Correlator {
   open: Map<ReadingId, Held> = Map(),
   closed: List<Held> = [],
   ledger: Ledger = Ledger(),
+  history: History = History(),
 }
   claim every id, held in @open { held.reading.id() == id }
   // All that it holds is known as a repeat if it comes again, and nothing is both open and closed.
@@ -64,6 +65,18 @@ pub spec fn Correlator.has_closed(self, id: ReadingId) -> Bool {
 pub fn Correlator.new() -> Correlator { Correlator {} }
 
 pub fn Correlator.open_count(self) -> Size { @open.size }
+
+// This is called at each start, so that a later one still knows these offsets.
+pub fn Correlator.note_offsets(edit self, offsets: Offsets) {
+  claim @history.latest == offsets and (old @history).earlier.is_prefix_of(@history.earlier)
+  claim if old @history.latest is some(before) and before != offsets {
+    @history.earlier.has(EarlierStart { offsets: before, until: @elapsed })
+  }
+
+  claim identical(self, Correlator { ..old self, history: @history })
+
+  @history.begin(offsets, @elapsed)
+}
 
 pub fn Correlator.accept(edit self, take arrived: Reading) -> Arrival {
   // A reading is taken in the first time that it comes, and never again.
@@ -109,6 +122,19 @@ pub fn Correlator.pass_time(edit self, time: Duration) {
     }
   }
 
+  // A bill, and an earlier start's offsets, are remembered for an hour.
+  claim every one: Reading {
+    every since: Duration {
+      if (old @ledger).remembers(one, since) and @elapsed - since < 1h {
+        @ledger.remembers(one, since)
+      }
+    }
+  }
+
+  claim @history.latest == old @history.latest and every start in old @history.earlier {
+    if @elapsed - start.until < 1h { @history.earlier.has(start) }
+  }
+
   @elapsed += time
 
   // A reading is judged when its window ends, against all that was remembered when it came.
@@ -116,6 +142,7 @@ pub fn Correlator.pass_time(edit self, time: Duration) {
   for _, held in @open { earliest_arrival = min(earliest_arrival, held.since) }
   @closed.retain(held => earliest_arrival - held.since < memory)
   @ledger.forget_old(earliest_arrival)
+  @history.forget_old(earliest_arrival)
   @seen.forget_old(@elapsed)
 }
 
@@ -221,16 +248,25 @@ pub fn Correlator.close_due(edit self, rules: Rules) -> List<Passage> {
   }
 
   // A reading that could fit either of two vehicles goes to review with the candidates.
-  claim if matching.group((old self).matched(rules), rules.tolerance) returns groups {
+  claim if matching.group(
+    (old self).matched(rules),
+    rules.tolerance,
+    (old self).recent_offsets(rules),
+  ) returns groups {
     every one in result {
       any own in groups { shows_rivals(one, own, groups, rules.tolerance) }
     }
   }
 
-  // A bill takes every remembered reading of its vehicle's trip, in any lane. So none of those is
-  // in another bill, earlier or later.
+  // A bill takes every remembered reading of its vehicle's trip, in any lane, by these offsets and
+  // by each earlier start's. So none of those is in another bill, earlier or later.
   claim every one in result {
-    if one.outcome is :bill(_) { has_whole_trip(one.readings, (old self).matched(rules)) }
+    if one.outcome is :bill(_) {
+      has_whole_trip(one.readings, (old self).matched(rules), rules.offsets)
+        and every start in @history.earlier {
+          has_whole_trip(one.readings, (old self).matched(rules), start.offsets)
+        }
+    }
   }
 
   // No bill is for a trip that an earlier round billed, however long ago, by the offsets that it
@@ -243,6 +279,16 @@ pub fn Correlator.close_due(edit self, rules: Rules) -> List<Passage> {
   }
 
   claim every one: Reading { not (old @ledger).bars(one) or @ledger.bars(one) }
+
+  // Nor is any for the trip of a remembered bill, by an earlier start's offsets.
+  claim every one in result {
+    if one.outcome is :bill(_) {
+      (old @ledger).allows_by(one.readings, @history)
+        and every each in one.readings { @ledger.remembers(each, @elapsed) }
+    }
+  }
+
+  claim @ledger.remembers_all_of(old @ledger) and identical(@history, old @history)
 
   // What it closes is remembered from now, and nothing is forgotten.
   claim every one in result { @has_just_closed(one.readings) }
@@ -259,7 +305,7 @@ pub fn Correlator.close_due(edit self, rules: Rules) -> List<Passage> {
   var passages = List<Passage>()
   known = @matched(rules)
   lagging = @lagging_sensors()
-  groups = matching.group(known, rules.tolerance)
+  groups = matching.group(known, rules.tolerance, @recent_offsets(rules))
   for done, group in groups {
     invariant every one in passages {
       one.is_named_for_source() and (old @open).has(one.source()) and not @open.has(one.source())
@@ -326,7 +372,13 @@ fn Correlator.close_if_due(edit self, group: Group, lagging: Set<Text>, rules: R
       and every each in one.readings { @ledger.bars(each) }
   }
 
+  claim if result is some(one) and one.outcome is :bill(_) {
+    (old @ledger).allows_by(one.readings, @history)
+      and every each in one.readings { @ledger.remembers(each, @elapsed) }
+  }
+
   claim every one: Reading { not (old @ledger).bars(one) or @ledger.bars(one) }
+  claim @ledger.remembers_all_of(old @ledger)
   claim if result is some(one) { @has_just_closed(one.readings) }
   claim (old @closed).is_prefix_of(@closed)
   claim every id, held in @open { (old @open).get(id) == held }
@@ -341,16 +393,15 @@ fn Correlator.close_if_due(edit self, group: Group, lagging: Set<Text>, rules: R
   // The readings that have waited are all among those that were open.
   prove (old self).may_close(readings, outcome, rules)
   proof same_readings_justify(readings, group.readings, outcome, rules.tolerance)
-  closed =
-    Passage(rules.gantry, readings, with_earlier_bills(outcome, readings, @ledger, rules.offsets))
+  closed = Passage(rules.gantry, readings, @with_earlier_bills(outcome, readings, rules.offsets))
   if outcome is :bill(_) { @ledger.record(closed.id, readings, @elapsed) }
   closed
 }
 
-fn with_earlier_bills(
+fn Correlator.with_earlier_bills(
+  self,
   outcome: Outcome,
   readings: [Reading],
-  bills: Ledger,
   offsets: Offsets,
 ) -> Outcome {
   claim match outcome {
@@ -362,7 +413,11 @@ fn with_earlier_bills(
 
   :review(doubt) = outcome else return outcome
   shown = readings + doubt.candidates.flat_map(candidate => candidate.readings)
-  :review(Doubt { ..doubt, earlier_bills: bills.bills_for(shown, offsets) })
+  :review(Doubt { ..doubt, earlier_bills: @ledger.bills_for(shown, offsets, @history) })
+}
+
+fn Correlator.recent_offsets(self, rules: Rules) -> List<Offsets> {
+  [rules.offsets] + @history.earlier.map(start => start.offsets)
 }
 
 // Returns the readings that are matched against each other in a round.
@@ -408,6 +463,7 @@ fn Correlator.outcome_if_due(self, group: Group, lagging: Set<Text>, rules: Rule
   claim if result is some(:bill(charge)) {
     justifies(group.readings, charge, rules.tolerance)
       and @ledger.allows(group.readings, rules.offsets)
+      and @ledger.allows_by(group.readings, @history)
       and group.twins.is_empty()
       and every one in group.readings { @open.has(one.id()) }
   }
@@ -423,7 +479,7 @@ fn Correlator.outcome_if_due(self, group: Group, lagging: Set<Text>, rules: Rule
   arrivals = group.readings.filter_map(one => @open.get(one.id())?.since)
   first_arrival = try arrivals.min()
   already_sent = group.readings.filter(one => not @open.has(one.id()))
-  standing = @ledger.standing(group.readings, rules.tolerance, rules.offsets)
+  standing = @ledger.standing(group.readings, rules.tolerance, rules.offsets, @history)
   outcome = passage.judge(group, already_sent, standing)
   if @elapsed - first_arrival >= rules.window { return outcome }
 

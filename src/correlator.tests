@@ -761,9 +761,32 @@ test "however the offsets change, sensors that see a vehicle twice at one time g
 }
 
 // Does what the worker does when it starts.
-fn Correlator.start_with(edit self, _under: Rules) {
+fn Correlator.start_with(edit self, under: Rules) {
   @restart()
   @finish_upgrade(axles(1, 0).at)
+  @note_offsets(under.offsets)
+}
+
+test "a start's offsets count for an hour after they've gone, and make nothing too old" {
+  (pause, answer) = each(
+    (1h - 1ms, "seen_twice a1+t1?a2+p1, seen_twice a2+p1?a1+t1"),
+    (1h, "bill a1+t1, bill a2+p1"),
+  )
+  slow = offset_by([0s, 30s, 0s])
+  var gantry = Correlator()
+  gantry.start_with(rules)
+  gantry.take_in(beside(-30_000))
+  expect gantry.wait(30s) == "bill b1+u1" and gantry.wait(2h) == ""
+  gantry.start_with(slow)
+  gantry.take_in([plate(9, -30_000, "B", lane: 3), axles(9, 0, lane: 3)])
+  expect gantry.wait(30s, slow) == "bill a9+p9" and gantry.wait(pause - 30s, slow) == ""
+  gantry.take_in([
+    tag(1, 600_000, "A"),
+    axles(1, 600_000),
+    plate(1, 600_000, "A"),
+    axles(2, 630_000),
+  ])
+  expect gantry.wait(30s, slow) == answer
 }
 
 // A start with its own offsets for the radio and the camera, in which one of them sees A. That

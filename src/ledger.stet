@@ -5,9 +5,10 @@
 //
 // If a sensor's offset has changed since a bill, its clock may have moved, or have been off all
 // along. So the bill counts both at the time that it had, and at the one that it would have now.
+// While it's remembered, it's also compared by the offsets of each recent start.
 import bytes { Bytes }
 import ./matching { Identity, has_same_name, is_same_trip, shortest_return }
-import ./offsets { Offsets }
+import ./offsets { History, Offsets }
 import ./periods { Periods }
 import ./reading { Offset, Reading }
 import ./seen { Seen }
@@ -79,6 +80,42 @@ pub spec fn Ledger.bars(self, one: Reading) -> Bool {
     and (if one.tag() is some(tag) { @covers_both_times(:tag(tag), one) } else { true })
 }
 
+spec fn Ledger.has_mark(self, identity: Identity, one: Reading, since: Duration) -> Bool {
+  @marks.get(Slot { identity, number: slot_number(one.at) }) is some(marks)
+    and any mark in marks { mark.has_time(one.sensor, one.at) and mark.since >= since }
+}
+
+// This reading's plate and tag are known to have been billed, and will be for an hour from `since`.
+pub spec fn Ledger.remembers(self, one: Reading, since: Duration) -> Bool {
+  opaque
+  (if one.plate() is some(plate) { @has_mark(:plate(plate), one, since) } else { true })
+    and (if one.tag() is some(tag) { @has_mark(:tag(tag), one, since) } else { true })
+}
+
+pub spec fn Ledger.remembers_all_of(self, earlier: Ledger) -> Bool {
+  every one: Reading {
+    every since: Duration { not earlier.remembers(one, since) or @remembers(one, since) }
+  }
+}
+
+spec fn is_one_trip_by(offsets: Offsets, one: Reading, earlier: Reading) -> Bool {
+  has_same_name(one, earlier)
+    and is_close(earlier.sensor, earlier.at, offsets.time_of(one), offsets)
+}
+
+// By no earlier start's offsets is one of these readings from the trip of a remembered bill.
+pub spec fn Ledger.allows_by(self, readings: [Reading], history: History) -> Bool {
+  every one in readings {
+    every start in history.earlier {
+      every earlier: Reading {
+        every since: Duration {
+          not (@remembers(earlier, since) and is_one_trip_by(start.offsets, one, earlier))
+        }
+      }
+    }
+  }
+}
+
 // They're one trip by the offset that `earlier` had, or by the one that its sensor has now.
 spec fn repeats_trip(one: Reading, earlier: Reading, offsets: Offsets) -> Bool {
   is_same_trip(one, earlier)
@@ -112,11 +149,12 @@ pub fn Ledger.standing(
   readings: [Reading],
   tolerance: Duration,
   offsets: Offsets,
+  history: History,
 ) -> Standing {
   require tolerance > 0s
-  claim if result is :unbilled { @allows(readings, offsets) }
+  claim if result is :unbilled { @allows(readings, offsets) and @allows_by(readings, history) }
 
-  if readings.any(one => not @marks_near(one, offsets).is_empty()) { return :billed }
+  if readings.any(one => not @marks_of_trip(one, offsets, history).is_empty()) { return :billed }
 
   // A bill's own time is its count's, which can be the tolerance away from its plate's or tag's.
   is_too_old = readings.any(one => {
@@ -144,9 +182,32 @@ fn Ledger.has_forgotten_near(self, near: Moment, margin: Duration, offsets: Offs
 }
 
 // Returns the sorted ids of the remembered bills that share a trip with any of these readings.
-pub fn Ledger.bills_for(self, readings: [Reading], offsets: Offsets) -> List<Text> {
-  near = readings.flat_map(one => @marks_near(one, offsets))
+pub fn Ledger.bills_for(
+  self,
+  readings: [Reading],
+  offsets: Offsets,
+  history: History,
+) -> List<Text> {
+  near = readings.flat_map(one => @marks_of_trip(one, offsets, history))
   Set.of(near.filter_map(mark => mark.bill)).keys().sorted()
+}
+
+fn Ledger.marks_of_trip(self, one: Reading, offsets: Offsets, history: History) -> List<Mark> {
+  @marks_near(one, offsets) + history.earlier.flat_map(start => @marks_by(start.offsets, one))
+}
+
+// Both this reading and the marks go by these offsets, whichever they had.
+fn Ledger.marks_by(self, offsets: Offsets, one: Reading) -> List<Mark> {
+  claim every earlier: Reading {
+    every since: Duration {
+      if @remembers(earlier, since) and is_one_trip_by(offsets, one, earlier) {
+        not result.is_empty()
+      }
+    }
+  }
+
+  near = @marks_near(offsets.correct(one), offsets)
+  near.filter(mark => mark.is_near_by(offsets, offsets.time_of(one)))
 }
 
 fn Ledger.marks_near(self, one: Reading, offsets: Offsets) -> List<Mark> {
@@ -165,6 +226,16 @@ fn Ledger.marks_near(self, one: Reading, offsets: Offsets) -> List<Mark> {
     }
   }
 
+  claim every earlier: Reading {
+    every since: Duration {
+      if has_same_name(one, earlier)
+          and is_close(earlier.sensor, earlier.at, one.corrected_at(), offsets)
+          and @remembers(earlier, since) {
+        any mark in result { mark.has_time(earlier.sensor, earlier.at) }
+      }
+    }
+  }
+
   at = one.corrected_at()
   var near = List<Mark>()
   if one.plate() is some(plate) { near.append(@marks_of(:plate(plate), at, offsets)) }
@@ -176,7 +247,7 @@ fn Ledger.marks_of(self, identity: Identity, near: Moment, offsets: Offsets) -> 
   claim every clock: Text? {
     every at: Moment {
       if @is_marked(identity, clock, at) and is_close(clock, at, near, offsets) {
-        not result.is_empty()
+        any mark in result { mark.has_time(clock, at) }
       }
     }
   }
@@ -234,16 +305,21 @@ fn add_slots_around(edit numbers: List<Int>, at: Moment) {
 }
 
 fn Mark.is_near(self, near: Moment, offsets: Offsets) -> Bool {
-  (@corrected_at() - near).abs() <= shortest_return
-    or (@sensor is some(sensor) and (@at - near + offsets.get(sensor)).abs() <= shortest_return)
+  (@corrected_at() - near).abs() <= shortest_return or @is_near_by(offsets, near)
+}
+
+fn Mark.is_near_by(self, offsets: Offsets, near: Moment) -> Bool {
+  @sensor is some(sensor) and (@at - near + offsets.get(sensor)).abs() <= shortest_return
 }
 
 pub fn Ledger.record(edit self, bill: Str?, readings: [Reading], now: Duration) {
-  claim every one in readings { @bars(one) }
+  claim every one in readings { @bars(one) and @remembers(one, now) }
+  claim @remembers_all_of(old self)
   claim every one: Reading { not (old self).bars(one) or @bars(one) }
 
   for done, one in readings {
-    invariant every earlier in readings[..done] { @bars(earlier) }
+    invariant every earlier in readings[..done] { @bars(earlier) and @remembers(earlier, now) }
+    invariant @remembers_all_of(old self)
 
     mark = Mark { at: one.at, bill, since: now, sensor: one.sensor, offset: one.offset }
     if one.plate() is some(plate) { @add(:plate(plate), mark) }
@@ -262,6 +338,16 @@ fn Ledger.add(edit self, identity: Identity, mark: Mark) {
     }
   }
 
+  claim @remembers_all_of(old self) and every one: Reading {
+    not mark.has_time(one.sensor, one.at) or @has_mark(identity, one, mark.since)
+  }
+
+  claim every other: Identity {
+    every one: Reading {
+      not (old self).has_mark(other, one, mark.since) or @has_mark(other, one, mark.since)
+    }
+  }
+
   for at in [mark.at, mark.corrected_at()] {
     @marks.get_or_insert(Slot { identity, number: slot_number(at) }, []).push_unique(mark)
   }
@@ -269,6 +355,11 @@ fn Ledger.add(edit self, identity: Identity, mark: Mark) {
 
 pub fn Ledger.forget_old(edit self, now: Duration) {
   claim every one: Reading { not (old self).bars(one) or @bars(one) }
+  claim every one: Reading {
+    every since: Duration {
+      if (old self).remembers(one, since) and now - since < 1h { @remembers(one, since) }
+    }
+  }
 
   aged = take_old(edit @marks, now)
   for done, mark in aged {
@@ -289,7 +380,7 @@ pub fn Ledger.forget_old(edit self, now: Duration) {
 fn take_old(edit slots: Map<Slot, List<Mark>>, now: Duration) -> List<Mark> {
   claim every slot, marks in old slots {
     every mark in marks {
-      result.has(mark) or (slots.get(slot) is some(kept) and kept.has(mark))
+      (result.has(mark) and mark.is_old(now)) or (slots.get(slot) is some(kept) and kept.has(mark))
     }
   }
 
@@ -320,11 +411,26 @@ fn Ledger.keep_times(edit self, mark: Mark) {
   }
 }
 
+// ## Bills from before offsets were recorded
+
+// Returns the offsets that the remembered bills had, once for each time that any is seen to change.
+pub fn Ledger.offsets_shown(self) -> List<Offsets> {
+  var starts = List<Offsets>(), shown = Offsets {}
+  for mark in @marks.values().flat_map(marks => marks).sorted_by(mark => mark.since) {
+    sensor = mark.sensor else continue
+    if shown.by_sensor.get(sensor) is some(offset) and offset != mark.offset { starts.push(shown) }
+    shown.by_sensor[sensor] = mark.offset
+  }
+
+  starts + [shown]
+}
+
 // ## Bills from before there were offsets
 
 // They didn't keep their sensors, so each is put down to all that saw a tag or a plate at its time.
 pub fn Ledger.find_sensors(edit self, seen: Seen) {
   claim every one: Reading { not (old self).bars(one) or @bars(one) }
+  claim @remembers_all_of(old self)
 
   if @has_found_sensors { return }
   @has_found_sensors = true

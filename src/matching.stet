@@ -4,6 +4,7 @@
 // An axle count names no plate, so it's matched to a sighting by its lane and time alone.
 part proofs/matching
 
+import ./offsets { Offsets }
 import ./pairing { Run }
 import ./reading { Percent, Reading }
 
@@ -76,10 +77,16 @@ pub spec fn is_same_trip(one: Reading, other: Reading) -> Bool {
     and other.corrected_at() - one.corrected_at() <= 10s
 }
 
-// No reading outside `part` is from the same trip as one inside it.
-pub spec fn has_whole_trip(part: [Reading], all: [Reading]) -> Bool {
+// By these offsets, no reading outside `part` is from the same trip as one inside it.
+pub spec fn has_whole_trip(part: [Reading], all: [Reading], offsets: Offsets) -> Bool {
+  opaque
   every one in part {
-    every other in all { not is_same_trip(one, other) or part.has(other) }
+    every other in all {
+      if has_same_name(one, other)
+          and -10s <= offsets.time_of(one) - offsets.time_of(other) <= 10s {
+        part.has(other)
+      }
+    }
   }
 }
 
@@ -111,8 +118,9 @@ pub spec fn lists(candidates: [Candidate], unlisted: Int, readings: [Reading]) -
   (any one in candidates { one.readings == readings }) or (candidates.size == 20 and unlisted > 0)
 }
 
-// `tolerance` is how far a vehicle's tag or plate can be, in time, from its axle count.
-pub fn group(readings: [Reading], tolerance: Duration) -> List<Group> {
+// `tolerance` is how far a vehicle's tag or plate can be, in time, from its axle count. Twins are
+// looked for by each of the `recent` offsets, in place of those that the readings have.
+pub fn group(readings: [Reading], tolerance: Duration, recent: [Offsets]) -> List<Group> {
   require tolerance > 0s
   claim every found in result { is_one_vehicle(found.readings, tolerance) }
 
@@ -139,13 +147,24 @@ pub fn group(readings: [Reading], tolerance: Duration) -> List<Group> {
 
   // A group with no twins has every reading of its vehicle's trip.
   claim every found in result {
-    not found.twins.is_empty() or has_whole_trip(found.readings, readings)
+    every offsets in recent {
+      not found.twins.is_empty() or has_whole_trip(found.readings, readings, offsets)
+    }
   }
 
   ordered = in_order(readings)
   counts = ordered.filter(each => each.axles() is not none)
   var groups = pair_with_counts(sightings_in(ordered, tolerance), counts, tolerance)
-  add_twins(edit groups, tolerance)
+  prove every one in readings {
+    any found in groups { found.readings.has(one) }
+  }
+
+  prove every found in groups { has_nearest_count(found.readings, readings) }
+  add_twins(edit groups, tolerance, recent)
+  prove every one in readings {
+    any found in groups { found.readings.has(one) }
+  }
+
   groups
 }
 
@@ -416,7 +435,7 @@ pub type Identity = plate(Text) | tag(Text)
 
 data Mention { at: Moment, sighting: Size, identity: Identity }
 
-fn add_twins(edit groups: [Group], tolerance: Duration) {
+fn add_twins(edit groups: [Group], tolerance: Duration, recent: [Offsets]) {
   claim every index, found in old groups {
     groups[index].readings == found.readings
       and groups[index].fits == found.fits
@@ -425,11 +444,19 @@ fn add_twins(edit groups: [Group], tolerance: Duration) {
 
   claim every found in groups {
     every other in groups {
-      not found.twins.is_empty() or has_whole_trip(found.readings, other.readings)
+      every offsets in recent {
+        not found.twins.is_empty() or has_whole_trip(found.readings, other.readings, offsets)
+      }
     }
   }
 
-  twins = twins_in(groups)
+  var twins = Set<(Size, Size)>()
+  for done, offsets in recent {
+    invariant every earlier in recent[..done] { has_all_twins(twins, groups, earlier) }
+
+    twins.add_all(twins_in(groups, offsets))
+  }
+
   for (index, twin) in twins {
     invariant every pair in twins {
       _rest.has(pair) or (groups.get(pair.0) is some(found) and not found.twins.is_empty())
@@ -441,14 +468,10 @@ fn add_twins(edit groups: [Group], tolerance: Duration) {
 }
 
 // Returns the pairs of groups that follow each other too soon with one identity, both ways round.
-fn twins_in(groups: [Group]) -> Set<(Size, Size)> {
-  claim every index, found in groups {
-    every other in groups {
-      has_twin(result, index) or has_whole_trip(found.readings, other.readings)
-    }
-  }
+fn twins_in(groups: [Group], offsets: Offsets) -> Set<(Size, Size)> {
+  claim has_all_twins(result, groups, offsets)
 
-  var mentions = mentions_in(groups)
+  var mentions = mentions_in(groups, offsets)
   mentions.sort_by(mention => mention.at)
   var twins = Set<(Size, Size)>(), previous = Map<Identity, Size>()
   for done, mention in mentions {
@@ -481,19 +504,21 @@ fn twins_in(groups: [Group]) -> Set<(Size, Size)> {
   twins
 }
 
-fn mentions_in(groups: [Group]) -> List<Mention> {
+fn mentions_in(groups: [Group], offsets: Offsets) -> List<Mention> {
   claim every index in 0..groups.size {
-    every one in groups[index].readings { is_mentioned(one, index, result) }
+    every one in groups[index].readings { is_mentioned(one, offsets.time_of(one), index, result) }
   }
 
   var mentions = List<Mention>()
   for sighting, found in groups {
     for each in found.readings {
       invariant every index in 0..sighting {
-        every one in groups[index].readings { is_mentioned(one, index, mentions) }
+        every one in groups[index].readings {
+          is_mentioned(one, offsets.time_of(one), index, mentions)
+        }
       }
 
-      at = each.corrected_at()
+      at = offsets.time_of(each)
       if each.plate() is some(plate) {
         mentions.push(Mention { at, sighting, identity: :plate(plate) })
       }

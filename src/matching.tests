@@ -1,8 +1,10 @@
 import ./samples { Drawn, as_echo, as_misread, axles, names, plate, tag }
 
+const no_offsets: List<Offsets> = [Offsets {}]
+
 // Writes each group's readings, then "?" and each one that it fits, and "=" and each twin.
 fn grouped(readings: [Reading]) -> Text {
-  group(readings, 400ms)
+  group(readings, 400ms, no_offsets)
     .map(found => {
       fits = found.fits.map(other => "?{names(other.readings)}:{other.score}")
       twins = found.twins.map(other => "={names(other.readings)}")
@@ -83,7 +85,7 @@ test "an echo is grouped in the lane that it counts as having, and is no rival i
 
 test "a tag and its echo are in one order, even if only their lanes tell them apart" {
   both = [tag(1, 0, "A"), as_echo(tag(1, 0, "A", lane: 2), 1)]
-  expect group(both, 400ms) == group(both.reversed(), 400ms)
+  expect group(both, 400ms, no_offsets) == group(both.reversed(), 400ms, no_offsets)
 }
 
 test "a misread is grouped with its tag, and is no twin of the plate that it spelled" {
@@ -93,7 +95,7 @@ test "a misread is grouped with its tag, and is no twin of the plate that it spe
 
 test "each reading is in one group, whatever their order" (drawn: List<Drawn>) {
   readings = List.filled_by(drawn.size, seq => drawn[seq].reading(seq))
-  groups = group(readings, 400ms)
+  groups = group(readings, 400ms, no_offsets)
   expect groups.flat_map(found => found.readings).sorted_by(one => one.seq) == readings
-  expect group(readings.reversed(), 400ms) == groups
+  expect group(readings.reversed(), 400ms, no_offsets) == groups
 }

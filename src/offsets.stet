@@ -1,5 +1,9 @@
-// What the operator has said of the sensors' clocks, for one run of the worker.
+// What the operator has said of the sensors' clocks, at this start of the worker and at recent
+// ones.
+import bytes { Bytes }
 import ./reading { Name, Offset, Reading }
+
+const memory = 1h
 
 // One --offset option, such as "camera=-500ms".
 pub data SensorOffset { sensor: Name, amount: Offset }
@@ -36,6 +40,37 @@ pub fn Offsets.from(given: [SensorOffset]) -> Offsets? {
 
 pub fn Offsets.get(self, sensor: Text) -> Offset { @by_sensor.get(sensor) else 0s }
 
+pub fn Offsets.time_of(self, one: Reading) -> Moment { one.at + @get(one.sensor) }
+
 pub fn Offsets.correct(self, one: Reading) -> Reading {
   Reading { ..one, offset: @get(one.sensor) }
+}
+
+// `until` is how long the worker had been running when other offsets took the place of these.
+pub data EarlierStart { offsets: Offsets, until: Duration }
+
+pub type History {
+  pub readonly latest: Offsets? = none,
+  pub readonly earlier: List<EarlierStart> = [],
+}
+
+pub History is Bytes
+
+pub fn History.new() -> History { History {} }
+
+pub fn History.begin(edit self, offsets: Offsets, now: Duration) {
+  claim @latest == offsets and (old @earlier).is_prefix_of(@earlier)
+  claim if old @latest is some(before) and before != offsets {
+    @earlier.has(EarlierStart { offsets: before, until: now })
+  }
+
+  if @latest is some(before) and before != offsets {
+    @earlier.push(EarlierStart { offsets: before, until: now })
+  }
+
+  @latest = offsets
+}
+
+pub fn History.forget_old(edit self, now: Duration) {
+  @earlier.retain(start => now - start.until < memory)
 }

@@ -79,7 +79,16 @@ fn CorrelatorV1.ledger(self) -> Ledger {
 pub fn Correlator.finish_upgrade(edit self, now: Moment) {
   claim every id: ReadingId { @has_closed(id) == (old self).has_closed(id) }
   claim every one: Reading { not (old @ledger).bars(one) or @ledger.bars(one) }
+  claim @ledger.remembers_all_of(old @ledger)
+  claim if old @history.latest is not none { identical(@history, old @history) }
 
   @ledger.presume_nothing_after(now)
   @ledger.find_sensors(@seen)
+
+  // A build that didn't record its offsets may have had none, or those that its bills show.
+  has_run = @elapsed > 0s or not @open.is_empty()
+  if has_run and @history.latest is none {
+    @history.begin(Offsets {}, @elapsed)
+    for offsets in @ledger.offsets_shown() { @history.begin(offsets, @elapsed) }
+  }
 }

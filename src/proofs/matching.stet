@@ -38,14 +38,22 @@ spec fn has_twin(twins: Set<(Size, Size)>, index: Int) -> Bool {
   any pair in twins { pair.0 == index }
 }
 
-spec fn is_mentioned(one: Reading, sighting: Size, mentions: [Mention]) -> Bool {
+spec fn has_all_twins(twins: Set<(Size, Size)>, groups: [Group], offsets: Offsets) -> Bool {
+  every index, found in groups {
+    every other in groups {
+      has_twin(twins, index) or has_whole_trip(found.readings, other.readings, offsets)
+    }
+  }
+}
+
+spec fn is_mentioned(one: Reading, at: Moment, sighting: Size, mentions: [Mention]) -> Bool {
   (if one.plate() is some(plate) {
-    mentions.has(Mention { at: one.corrected_at(), sighting, identity: :plate(plate) })
+    mentions.has(Mention { at, sighting, identity: :plate(plate) })
   } else {
     true
   })
     and (if one.tag() is some(tag) {
-      mentions.has(Mention { at: one.corrected_at(), sighting, identity: :tag(tag) })
+      mentions.has(Mention { at, sighting, identity: :tag(tag) })
     } else {
       true
     })
