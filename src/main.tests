@@ -976,6 +976,28 @@ test "if every start has had an offset, a vehicle that comes back by that much i
   })
 }
 
+// ## Readings that a new offset has moved
+
+// After the camera has jumped, CAR fits two counts, and OLD1's plate lands on the first of them.
+fn after_jump(seq: Int, camera_ms: Int) -> List<Reading> {
+  [
+    axles(seq, 60_000),
+    tag(seq, 60_300, "CAR"),
+    plate(seq, camera_ms, "CAR", confidence: 97),
+    axles(seq + 1, 60_550, count: 5),
+  ]
+}
+
+test "after a clock jumps, an old vehicle's plate doesn't settle which count is a car's" {
+  (before, after, ms) = each(("", " --offset p=60s", 0), (" --offset p=-60s", "", 60_000))
+  at_gantry(() => {
+    judge([tag(1, 0, "OLD1"), plate(1, ms, "OLD1", 1, 97), axles(1, 0)], "{arguments}{before}")
+    judge(after_jump(2, ms + 300), "{arguments}{after}")
+    expect plates() == "OLD1" and reviewed() == "ambiguous a2, ambiguous a3, ambiguous p2+t2"
+    expect candidates_of(tag(2, 60_300, "CAR")) == "a2, a3"
+  })
+}
+
 // ## State that an older build saved
 
 // That build billed GONE (seq 1, an hour before the samples begin) and forgot it, and then billed
@@ -1097,6 +1119,14 @@ test "its trips aren't billed again by the offsets that its bills show, or by no
     write_file("state/state", first_offsets)
     judge([plate(3, ms, "A"), axles(4, corrected, count: 5)], "{arguments} --offset p={offset}")
     expect plates() == "UNSENT" and reviewed() == "seen_twice a4+p3"
+  })
+}
+
+test "a reading that it had sent on may have been moved, and settles nothing" {
+  at_gantry(() => {
+    write_file("state/state", first_offsets)
+    judge(after_jump(4, 60_300), arguments)
+    expect plates() == "UNSENT" and reviewed() == "ambiguous a4, ambiguous a5, ambiguous p4+t4"
   })
 }
 
