@@ -854,6 +854,55 @@ test "a trip gets one bill by any offsets of the last hour, and no other offsets
   }
 }
 
+// ## Readings that a new offset has moved
+
+// One reading, in a crowded second and a half.
+data Blip { kind: Choice, lane: Choice, plate: Choice, time: Pause }
+
+fn Blip.reading(self, seq: Int) -> Reading {
+  (ms, lane, number) = (@time * 125, [1, 1, 1, 1, 2][@lane], ["AB", "AC", "DE", "FG", "HI"][@plate])
+  match @kind {
+    0 => tag(seq, ms, number, lane)
+    1 => plate(seq, ms, number, lane)
+    2 => plate(seq, ms, number, lane, confidence: 60)
+    else => axles(seq, ms, lane)
+  }
+}
+
+// Returns the count and the plate of each bill.
+fn bills_after(take gantry: Correlator, under: Rules) -> List<(Reading, Text)> {
+  gantry.pass_time(30s)
+  gantry.close_due(under).filter_map(closed => {
+    :bill(charge) = closed.outcome else return none
+    (closed.readings[0], charge.plate)
+  })
+}
+
+test "nobody is billed, for any count, who wouldn't be without the readings that were moved" (
+  earlier: [Blip; 3],
+  others: [Blip; 3],
+  times: [Pause; 2],
+  join_strays: Bool,
+) {
+  var gantry = Correlator(), moving = Rules { ..rules, join_strays }
+  moving.offsets.by_sensor["old"] = 1m
+  for seq, blip in earlier {
+    one = blip.reading(seq)
+    gantry.take_in([Reading { ..one, sensor: "old", at: one.at - 1m }])
+  }
+
+  _ = gantry.wait(30s)
+  gantry.start_with(moving)
+  for seq, blip in others { gantry.take_in([blip.reading(seq)]) }
+  ms = times[0] * 125
+  gantry.take_in([tag(3, ms, "AB"), axles(3, ms + (times[1] - 6) * 50)])
+
+  var without = copy gantry
+  without.closed.clear()
+  expected = bills_after(without, moving)
+  expect bills_after(gantry, moving).all(bill => expected.has(bill))
+}
+
 // ## Version 1 of the state
 
 // It took in these readings, and has since forgotten all but those that are open.
