@@ -6,10 +6,6 @@
   left, and holding that would stop other vehicles. So for now it can be billed (see README.md's Limits).
 - If a nearer count doesn't fit a vehicle, is the vehicle that it does fit one of its rivals? For now
   it is, so both are reviewed. Otherwise one would be billed for a count that's the other's candidate.
-- Does a new offset apply to readings that have been sent on? The ticket doesn't say, and the worker
-  can't tell whether the clock was off all along or has just moved. For now they're matched against by
-  the new offset, and for rule 2 a bill holds its trip at both times (see below). So a vehicle may be
-  reviewed that a true clock would have billed. README.md's Limits say when.
 
 ## Rules that must always hold
 1. Every reading ends up in exactly one passage, even if it comes late or twice, or its sensor reboots.
@@ -27,6 +23,7 @@
 9. Readings from a clock that's off, with the offset that makes up for it, get the bills and review
    reasons that a true clock's would. Rule 2 comes first where the two clash.
 10. Nobody is billed for a count if the worker holds another that's nearer to one of their readings.
+11. A reading that was sent on, and that a new offset has moved, gets nobody a bill.
 
 ## Other rules
 - A line that isn't a valid reading is logged with its file and number, and skipped. A line isn't
@@ -48,6 +45,8 @@
   lane that heard it. The earliest is found by corrected times, but the id has the time that its sensor gave.
 - A reading that has been sent on is matched against by the current offset, and has that `offset_ms` as a
   later review's candidate, whatever it had in its own passage.
+- It counts as moved while its sensor's offset differs from the one that it was sent on with, by any amount.
+- Near a moved reading, an echo counts in both of its lanes, and a stray holds up the plate that it spelled.
 - For `seen_twice`, `too_old` and `earlier_bills`, a billed tag or plate counts both at the corrected time
   that it was billed with, and at the time that its sensor's current offset gives it.
 - An earlier start's offsets count for an hour, and then while any reading that arrived in that time is open.

@@ -112,6 +112,11 @@ Two readings of one plate or tag are also one trip if they're within 10 s by the
 that was running in the last hour of running. A start that had none counts too. That holds for
 `seen_twice` and `earlier_bills`, and makes nothing `too_old`.
 
+A reading that has been sent on, and that a new offset has moved, may only cast doubt. A vehicle is
+`ambiguous` if it wouldn't be billed, for the same count, without such readings. It also is if one is in
+its lane, and linked to it by readings that are at most twice the tolerance apart. So some vehicles are
+reviewed needlessly while those readings are matched against, which is for about five minutes.
+
 ## The services
 Each call is a JSON `POST` with a bearer token, and has the passage's `id` as its `Idempotency-Key`.
 Both bodies have `id`, `gantry`, `lane`, `at` and `readings`.
@@ -140,7 +145,6 @@ The numbers are those of the rules in NOTES.md. For all of the proofs:
 - They're about the readings that the worker holds when a passage closes, and not about what really
   passed. They go by plain spellings, corrected times, and the lane and plate that a joined stray counts
   as having. So a reading that's lost, late or wrongly dated can still lead to a wrong bill (see Limits).
-  So can one that has been sent on, if its sensor's clock then jumps and the offset is changed to match.
 - They show that a bill follows the rules, but not that a clear vehicle gets one. That's only tested.
 - They take the worker's word for how much time has passed, and they don't rule out a panic.
 
@@ -158,6 +162,9 @@ Proved:
   puts those in two bills. Whichever sensors gave them, two that are within 10 s by an earlier start's
   offsets aren't in two bills either, while that start's end and the first bill are under an hour old
   (see Limits). That each start records its offsets is only tested.
+- **Moved readings only cast doubt (11).** If an offset has moved readings that were sent on, then with
+  all of those left out, each bill's readings are still one group, with no rival and no other sighting
+  of its trip. That this holds with just some left out, and that the reason is `ambiguous`, is only tested.
 - **One id for each passage (2, 5).** An id names a reading that's in no other passage, and no two
   passages that are saved for sending share one. Every attempt has the passage's id as its key.
 - **No guessing (3).** If a tag or plate fits the count in another group of readings, neither group is
@@ -263,6 +270,7 @@ Only tested:
 State from earlier builds still opens. Those builds can't read state that this one has saved.
 - They didn't record each start's offsets. So for an hour, they're taken to have run with none, and with
   those that their remembered bills' tags and plates had. Any others that they had guard no trip.
+- They didn't keep the offset that a reading was sent on with, so all that they still held count as moved.
 - Those from before `--offset` didn't keep which sensors a bill came from, so it moves with the offset
   of any sensor that may have read a tag or a plate at its time.
 

@@ -1,5 +1,5 @@
 // Holds readings until their passage can be closed. It uses no ports, and is told when time passes.
-part upgrade, proofs/correlator
+part moved, upgrade, proofs/correlator
 
 import bytes { Bytes }
 import ./ledger { Ledger }
@@ -7,7 +7,7 @@ import ./matching { Group, has_nearest_count, has_whole_trip, is_near, is_one_ve
 import ./number_set { NumberSet }
 import ./offsets { History, Offsets, EarlierStart }
 import ./passage { Charge, Doubt, Outcome, Passage }
-import ./reading { Name, Reading, ReadingId }
+import ./reading { Name, Offset, Reading, ReadingId }
 import ./seen { Arrival, OldSensor, Seen }
 import ./strays
 
@@ -27,8 +27,9 @@ pub type Span = Duration where it > 0s, "must be more than zero"
 const memory = 5m
 
 // Readings are held as they came, since the next one to come may change which of them are strays,
-// and the next start may change the offsets.
-data Held { reading: Reading, since: Duration }
+// and the next start may change the offsets. `sent_with` is the offset that a closed one had,
+// unless a build that didn't keep it closed it.
+data Held { reading: Reading, since: Duration, sent_with: Offset? = none }
   where reading.joined is none and reading.offset == 0s
 
 pub type Correlator {
@@ -190,7 +191,7 @@ spec fn Correlator.may_close(self, readings: [Reading], outcome: Outcome, rules:
 
 spec fn Correlator.has_just_closed(self, readings: [Reading]) -> Bool {
   every one in readings {
-    @closed.has(Held { reading: one.as_it_came(), since: @elapsed })
+    @closed.has(Held { reading: one.as_it_came(), since: @elapsed, sent_with: one.offset })
   }
 }
 
@@ -248,13 +249,21 @@ pub fn Correlator.close_due(edit self, rules: Rules) -> List<Passage> {
   }
 
   // A reading that could fit either of two vehicles goes to review with the candidates.
-  claim if matching.group(
+  claim if (old self).groups(
     (old self).matched(rules),
-    rules.tolerance,
     (old self).recent_offsets(rules),
+    rules,
   ) returns groups {
     every one in result {
       any own in groups { shows_rivals(one, own, groups, rules.tolerance) }
+    }
+  }
+
+  // Without the readings that an offset has moved, a bill's vehicle would have the same count.
+  claim if (old self).has_moved(rules.offsets)
+      and (old self).unaided_groups(rules) returns unaided {
+    every one in result {
+      one.outcome is not :bill(_) or is_clear_in(unaided, one.readings)
     }
   }
 
@@ -305,7 +314,8 @@ pub fn Correlator.close_due(edit self, rules: Rules) -> List<Passage> {
   var passages = List<Passage>()
   known = @matched(rules)
   lagging = @lagging_sensors()
-  groups = matching.group(known, rules.tolerance, @recent_offsets(rules))
+  recent = @recent_offsets(rules)
+  groups = @groups(known, recent, rules)
   for done, group in groups {
     invariant every one in passages {
       one.is_named_for_source() and (old @open).has(one.source()) and not @open.has(one.source())
@@ -318,9 +328,14 @@ pub fn Correlator.close_due(edit self, rules: Rules) -> List<Passage> {
       every one in earlier.readings { not @has_waited(one, rules.window) }
     }
 
+    invariant every one in passages {
+      one.outcome is not :bill(_) or (old self).is_bill_among(groups, one.readings)
+    }
+
     spec before = self
     closed = @close_if_due(group, lagging, rules) else continue
     proof could_close_at_start(old self, before, closed, rules)
+    proof could_bill_at_start(old self, before, closed, group, groups)
     passages.push(closed)
   }
 
@@ -330,6 +345,7 @@ pub fn Correlator.close_due(edit self, rules: Rules) -> List<Passage> {
     passage.id_names_one_reading(one, other)
   }
 
+  proof bills_are_sound(old self, passages, groups, known, recent, rules.tolerance)
   prove every one in known { not @has_waited(one, rules.window) }
   passages
 }
@@ -346,7 +362,7 @@ fn Correlator.close_if_due(edit self, group: Group, lagging: Set<Text>, rules: R
   claim if result is some(one) { (old self).may_close(one.readings, one.outcome, rules) }
   claim every one in group.readings { not @has_waited(one, rules.window) }
   claim if result is some(one) and one.outcome is :bill(_) {
-    group.twins.is_empty()
+    (old self).may_bill(group)
       and every each: Reading { one.readings.has(each) == group.readings.has(each) }
   }
 
@@ -526,7 +542,7 @@ fn Correlator.close(edit self, readings: [Reading]) -> List<Reading> {
     invariant every one in readings[..done] { not @open.has(one.id()) }
 
     held = @open.swap_remove(closing.id()) else continue
-    @closed.push(Held { reading: held.reading, since: @elapsed })
+    @closed.push(Held { reading: held.reading, since: @elapsed, sent_with: closing.offset })
     taken.push(closing)
   }
 

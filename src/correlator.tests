@@ -856,6 +856,72 @@ test "a trip gets one bill by any offsets of the last hour, and no other offsets
 
 // ## Readings that a new offset has moved
 
+// Sends on these readings, dated a minute early, and starts again with offsets that make up for it.
+fn after_moving(readings: [Reading], under: Rules) -> Correlator {
+  var gantry = after(readings.map(one => Reading { ..one, sensor: "old", at: one.at - 1m }))
+  _ = gantry.wait(30s)
+  gantry.start_with(under)
+  gantry
+}
+
+fn moving(join_strays: Bool = false) -> Rules {
+  Rules {
+    ..rules,
+    join_strays,
+    offsets: Offsets { by_sensor: Map.of_pairs([("old", Offset(1m))]) },
+  }
+}
+
+test "a moved reading casts doubt within twice the tolerance, in its own lane" {
+  (ms, answer) =
+    each((800, "ambiguous t1?a1, bill a2+t2, ambiguous a1?t1"), (801, "bill a1+t1, bill a2+t2"))
+  side = each(1, -1)
+  var gantry = after_moving([tag(1, side * ms, "OLD")], moving())
+  gantry.take_in([tag(1, 0, "A"), axles(1, 0), tag(2, 0, "B", lane: 2), axles(2, 0, lane: 2)])
+  expect gantry.wait(30s, moving()) == answer
+}
+
+test "a moved reading doesn't hide the doubt that another casts" {
+  var gantry = after_moving([tag(1, 500, "B"), tag(2, 500, "C")], moving())
+  gantry.take_in([tag(1, 0, "A"), axles(1, 0), tag(2, 375, "B"), axles(2, 425)])
+  expect gantry.wait(30s, moving()).starts_with("ambiguous t1?a1, ")
+}
+
+test "nor does it by making an echo of it" {
+  var gantry = after_moving([tag(1, 0, "B"), plate(2, 0, "B", lane: 2)], moving(true))
+  gantry.take_in([tag(1, 0, "A"), axles(1, 0)])
+  expect gantry.wait(30s, moving(true)) == "ambiguous t1?a1, ambiguous a1?t1"
+}
+
+test "nor by making a misread of it" {
+  var gantry =
+    after_moving([tag(1, 900, "AC"), plate(2, 900, "AB", 1, 60), axles(3, 900)], moving(true))
+  gantry.take_in([tag(1, 0, "AB"), axles(1, 0)])
+  expect gantry.wait(30s, moving(true)) == "ambiguous t1?a1, ambiguous a1?t1"
+}
+
+test "a moved count that's nearer casts doubt" {
+  var gantry = after_moving([axles(1, 500)], moving())
+  gantry.take_in([plate(1, 0, "A"), tag(1, 300, "A"), axles(1, 0)])
+  expect gantry.wait(30s, moving()) == "ambiguous p1+t1?a1?old1, ambiguous a1?p1+t1"
+}
+
+test "a moved reading doesn't free a vehicle by making a misread of its twin" {
+  var gantry = after_moving([tag(1, 0, "AB", lane: 3)], moving(true))
+  gantry.take_in([plate(1, 0, "A8", 3, 60), axles(1, 0, lane: 3), tag(2, 0, "A8"), axles(2, 0)])
+  expect gantry.wait(30s, moving(true)) == "ambiguous t2?a2, late a1+p1?old1, ambiguous a2?t2"
+}
+
+test "a reading that was sent on with today's offset still settles which count is whose" {
+  slow = offset_by([0s, 1m, 0s])
+  var gantry = after([plate(1, -60_000, "OLD"), axles(1, 0)])
+  expect gantry.wait(30s, slow) == "bill a1+p1"
+  gantry.start_with(each(slow, rules))
+  gantry.start_with(slow)
+  gantry.take_in([tag(2, 300, "A"), axles(2, 550)])
+  expect gantry.wait(30s, slow) == "bill a2+t2"
+}
+
 // One reading, in a crowded second and a half.
 data Blip { kind: Choice, lane: Choice, plate: Choice, time: Pause }
 
@@ -878,29 +944,23 @@ fn bills_after(take gantry: Correlator, under: Rules) -> List<(Reading, Text)> {
   })
 }
 
-test "nobody is billed, for any count, who wouldn't be without the readings that were moved" (
+test "nobody is billed, for any count, who wouldn't be without some of the readings that were moved" (
   earlier: [Blip; 3],
   others: [Blip; 3],
   times: [Pause; 2],
   join_strays: Bool,
 ) {
-  var gantry = Correlator(), moving = Rules { ..rules, join_strays }
-  moving.offsets.by_sensor["old"] = 1m
-  for seq, blip in earlier {
-    one = blip.reading(seq)
-    gantry.take_in([Reading { ..one, sensor: "old", at: one.at - 1m }])
-  }
-
-  _ = gantry.wait(30s)
-  gantry.start_with(moving)
+  under = moving(join_strays)
+  var gantry = after_moving(List.filled_by(3, seq => earlier[seq].reading(seq)), under)
   for seq, blip in others { gantry.take_in([blip.reading(seq)]) }
   ms = times[0] * 125
   gantry.take_in([tag(3, ms, "AB"), axles(3, ms + (times[1] - 6) * 50)])
 
   var without = copy gantry
-  without.closed.clear()
-  expected = bills_after(without, moving)
-  expect bills_after(gantry, moving).all(bill => expected.has(bill))
+  is_kept = [each(false, true), each(false, true), each(false, true)]
+  without.closed.retain(held => is_kept[held.reading.seq])
+  expected = bills_after(without, under)
+  expect bills_after(gantry, under).all(bill => expected.has(bill))
 }
 
 // ## Version 1 of the state

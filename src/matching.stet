@@ -47,6 +47,7 @@ pub spec fn is_nearer(other: Reading, count: Reading, readings: [Reading]) -> Bo
 }
 
 pub spec fn has_nearest_count(readings: [Reading], all: [Reading]) -> Bool {
+  opaque
   every count in readings {
     every other in all { not (is_count(count) and is_nearer(other, count, readings)) }
   }
@@ -118,43 +119,48 @@ pub spec fn lists(candidates: [Candidate], unlisted: Int, readings: [Reading]) -
   (any one in candidates { one.readings == readings }) or (candidates.size == 20 and unlisted > 0)
 }
 
-// `tolerance` is how far a vehicle's tag or plate can be, in time, from its axle count. Twins are
-// looked for by each of the `recent` offsets, in place of those that the readings have.
-pub fn group(readings: [Reading], tolerance: Duration, recent: [Offsets]) -> List<Group> {
-  require tolerance > 0s
-  claim every found in result { is_one_vehicle(found.readings, tolerance) }
-
+pub spec fn are_groups_of(
+  groups: [Group],
+  readings: [Reading],
+  tolerance: Duration,
+  recent: [Offsets],
+) -> Bool {
   // Each reading is in a group, and nothing else is.
-  claim every one in readings {
-    any found in result { found.readings.has(one) }
-  }
-
-  claim every found in result {
-    every one in found.readings { readings.has(one) }
-  }
-
-  // No vehicle is given a count if another is nearer to one of its readings.
-  claim every found in result { has_nearest_count(found.readings, readings) }
-
-  // A group has each of its rivals as a candidate.
-  claim every found in result {
-    every other in result {
-      if are_rivals(found.readings, other.readings, tolerance) {
-        lists(found.fits, found.unlisted_fits, other.readings)
-      }
+  (every one in readings {
+    any found in groups { found.readings.has(one) }
+  })
+    and every found in groups {
+      (every one in found.readings { readings.has(one) })
+        and is_one_vehicle(found.readings, tolerance)
+        and has_nearest_count(found.readings, readings)
+        // A group has each of its rivals as a candidate.
+        and (every other in groups {
+          if are_rivals(found.readings, other.readings, tolerance) {
+            lists(found.fits, found.unlisted_fits, other.readings)
+          }
+        })
+        // A group with no twins has every reading of its vehicle's trip.
+        and every offsets in recent {
+          not found.twins.is_empty() or has_whole_trip(found.readings, readings, offsets)
+        }
     }
-  }
+}
 
-  // A group with no twins has every reading of its vehicle's trip.
-  claim every found in result {
-    every offsets in recent {
-      not found.twins.is_empty() or has_whole_trip(found.readings, readings, offsets)
-    }
-  }
+// `tolerance` is how far a vehicle's tag or plate can be, in time, from its axle count. Twins are
+// looked for by each of the `recent` offsets, in place of those that the readings have. No vehicle
+// is given a count that's `doubted`.
+pub fn group(
+  readings: [Reading],
+  tolerance: Duration,
+  recent: [Offsets],
+  doubted: Set<Reading> = Set(),
+) -> List<Group> {
+  require tolerance > 0s
+  claim are_groups_of(result, readings, tolerance, recent)
 
   ordered = in_order(readings)
   counts = ordered.filter(each => each.axles() is not none)
-  var groups = pair_with_counts(sightings_in(ordered, tolerance), counts, tolerance)
+  var groups = pair_with_counts(sightings_in(ordered, tolerance), counts, tolerance, doubted)
   prove every one in readings {
     any found in groups { found.readings.has(one) }
   }
@@ -184,12 +190,30 @@ pub fn in_order(readings: [Reading]) -> List<Reading> {
   )
 }
 
+// Splits the readings at each change of lane, and each gap of over twice the tolerance. Nothing in
+// one crowd bears on how another is paired.
+pub fn crowds(readings: [Reading], tolerance: Duration) -> List<List<Reading>> {
+  var found = List<List<Reading>>()
+  for one in in_order(readings) {
+    if found.last()?.last() is some(last)
+        and last.counted_lane() == one.counted_lane()
+        and one.corrected_at() - last.corrected_at() <= tolerance * 2 {
+      found[found.size - 1].push(one)
+    } else {
+      found.push([one])
+    }
+  }
+
+  found
+}
+
 // Makes a group of each sighting, with its count if that's sure, and then of each count that's
 // left.
 fn pair_with_counts(
   sightings: [List<Reading>],
   counts: [Reading],
   tolerance: Duration,
+  doubted: Set<Reading>,
 ) -> List<Group> {
   proved require tolerance > 0s and every sighting in sightings { is_sighting(sighting, tolerance) }
   proved require is_in_order(counts) and every count in counts { is_count(count) }
@@ -220,7 +244,7 @@ fn pair_with_counts(
   }
 
   fits = sightings.map(sighting => counts_that_fit(sighting, counts, tolerance))
-  Pairing { pairs, choices, rivals } = sure_pairs(sightings, counts, fits)
+  Pairing { pairs, choices, rivals } = sure_pairs(sightings, counts, fits, doubted)
   spec layout = Layout { sightings, counts, fits, pairs }
 
   var groups = List<Group>()
@@ -293,7 +317,12 @@ fn pair_with_counts(
 data Pairing { pairs: List<Size?>, choices: List<Run>, rivals: List<Run> }
 
 // Being nearer settles nothing, but it casts doubt, even if the nearer count doesn't fit.
-fn sure_pairs(sightings: [List<Reading>], counts: [Reading], fits: [Run]) -> Pairing {
+fn sure_pairs(
+  sightings: [List<Reading>],
+  counts: [Reading],
+  fits: [Run],
+  doubted: Set<Reading>,
+) -> Pairing {
   proved require fits.size == sightings.size and is_in_order(counts)
   proved require every fit in fits { fit.to <= counts.size }
   claim pairing.is_possible(result.pairs, fits) and pairing.allows_no_swap(result.pairs, fits)
@@ -323,7 +352,8 @@ fn sure_pairs(sightings: [List<Reading>], counts: [Reading], fits: [Run]) -> Pai
     }
 
     is_doubted = match pairs[index] {
-      some(count) => sighting.any(one => counts_nearer(one, counts[count], counts).size() > 0)
+      some(count) => doubted.has(counts[count])
+        or sighting.any(one => counts_nearer(one, counts[count], counts).size() > 0)
       none => choices[index] != fits[index]
     }
 
