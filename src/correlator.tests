@@ -963,6 +963,38 @@ test "nobody is billed, for any count, who wouldn't be without some of the readi
   expect bills_after(gantry, under).all(bill => expected.has(bill))
 }
 
+// ## A lane whose clocks are fast
+
+// A whole car passes now, in a lane whose own sensors are fast by `lead`. Returns true if it's
+// billed.
+fn Correlator.bills_car(edit self, seq: Int, lane: Int, lead: Duration, under: Rules) -> Bool {
+  readings = car(seq, (@elapsed + lead).ms(), "V{seq}-{lane}", lane)
+  @take_in(readings.map(one => Reading { ..one, sensor: "{one.sensor}-{lane}" }))
+  @pass_time(30s)
+  @close_due(under) is [Passage { outcome: :bill(_), .. }]
+}
+
+fn correcting_lane_2(lead: Duration) -> Rules {
+  var offsets = Offsets {}
+  for sensor in ["t-2", "p-2", "a-2"] { offsets.by_sensor[sensor] = Offset(-lead) }
+  Rules { ..rules, offsets }
+}
+
+test "a lane whose clocks are hours fast stops no billing, even once it's given offsets" {
+  (lead, restarts) = each((2h, false), (1h, false), (2h, true))
+  var gantry = Correlator(), under = rules
+  gantry.start_with(under)
+  for minute in 0..240 {
+    if restarts and minute == 90 {
+      under = correcting_lane_2(lead)
+      gantry.start_with(under)
+    }
+
+    expect gantry.bills_car(minute + 1, 2, lead, under)
+    expect gantry.bills_car(minute + 1, 1, 0s, under)
+  }
+}
+
 // ## Version 1 of the state
 
 // It took in these readings, and has since forgotten all but those that are open.

@@ -998,6 +998,26 @@ test "after a clock jumps, an old vehicle's plate doesn't settle which count is 
   })
 }
 
+// ## A lane whose clocks are fast
+//
+// The machine's clock starts at the time from which the samples' are counted.
+
+test "a bill that's dated ahead of the machine's clock is remembered for that much longer" {
+  set_time_limit(120s)
+  (lead, pause, reason) = each((0s, 90m, "too_old"), (2h, 90m, "seen_twice"), (2h, 4h, "too_old"))
+  at_gantry(() => {
+    process = start_command(arguments)
+    report(car(1, lead.ms(), "A"))
+    expect becomes_true(35s, () => plates() == "A")
+    run_for(pause)
+    report(seen_again(2, lead.ms(), "A"))
+    wait(35s)
+    stop(process)
+    expect plates() == "A" and reviewed() == "{reason} a2+t2"
+    expect (case(reason).earlier_bills == Peers.bill_ids) == (reason == "seen_twice")
+  })
+}
+
 // ## State that an older build saved
 
 // That build billed GONE (seq 1, an hour before the samples begin) and forgot it, and then billed
