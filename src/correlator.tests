@@ -995,6 +995,29 @@ test "a lane whose clocks are hours fast stops no billing, even once it's given 
   }
 }
 
+type Minutes = Int where 0 <= it <= 1440
+
+test "no lane that's up to a day fast holds up a vehicle, whenever it's given offsets" (
+  leads: [Minutes; 2],
+  corrected_at: Minutes?,
+) {
+  // Cars come often enough that the gaps between forgotten bills are filled in.
+  var gantry = Correlator(), under = rules
+  gantry.start_with(under)
+  for round in 0..max(leads[0], leads[1]) / 28 + 6 {
+    if corrected_at is some(minute) and minute / 28 == round {
+      under = correcting_lane_2(1m * leads[0])
+      gantry.start_with(under)
+    }
+
+    for index, lead in [0, leads[0], leads[1]] {
+      expect gantry.bills_car(round + 1, index + 1, 1m * lead, under)
+    }
+
+    gantry.pass_time(28m - 90s)
+  }
+}
+
 // ## Version 1 of the state
 
 // It took in these readings, and has since forgotten all but those that are open.
