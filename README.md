@@ -58,6 +58,10 @@ more. Otherwise it's reviewed:
 | `odd_axle_count` | It would be billed, but its count isn't from 2 to 20. |
 | `refused` | Billing won't charge it. |
 
+A bill is remembered for an hour of running. If its `at` is up to a day ahead of the machine's own clock
+when it's made, it's remembered for that much longer. So a lane whose clocks are fast doesn't make the
+other lanes' vehicles `too_old`.
+
 With `--settle 2s`, a clear passage with all three readings is billed 2 s after the last of them
 arrived, unless a gap in one of its sensors' numbers shows that a reading is still on its way. That's
 only safe if no reading is ever later than that (see Limits), so it's off by default.
@@ -199,7 +203,8 @@ that no id is used twice. One that fails is reported as damaged. That only an un
 joined as a misread is also checked on every call.
 
 Only tested:
-- That bills and offsets are forgotten on time, when a passage is `too_old`, and what an upgrade presumes.
+- That bills and offsets are forgotten on time, how much longer a bill that's dated ahead is remembered,
+  when a passage is `too_old`, and what an upgrade presumes.
 - That clear vehicles are grouped, paired and billed, and not sent to review needlessly. The pairing is
   compared with a model that tries every way.
 - That misreads are found, and which plates are alike enough, both against a slow model. That the
@@ -239,11 +244,11 @@ Only tested:
     If the vehicle there has no tag and such a plate, the tag gets that vehicle's count.
   - A camera confidently names a plate from the next lane, whose own camera misses it. The tag is taken
     for an echo, and can get a count in the wrong lane. Its own count is left for a tailgater.
-- A bill is remembered for an hour of running. After that only its time is kept, in periods where gaps
+- Once a bill is forgotten, only its time is kept, in periods where gaps
   of up to 30 minutes are filled in. A passage with a reading within 10 s and the tolerance of such a
   period is `too_old`. So a lane that's over an hour behind the others mostly goes to review. One
   wrongly dated bill only holds up the vehicles that pass that close to its date. But if a lane's clock
-  stays over an hour fast, its bills come to cover the present, and hold up every lane.
+  stays over a day ahead of the machine's, its bills come to cover the present, and hold up every lane.
 - When an offset changes, the worker can't tell whether the clock was off all along or has just moved.
   So a vehicle is `seen_twice` if it really passes again within 10 s of its earlier bill by the new
   offsets, or by any of the last hour. And if the offset of a radio or camera that has had bills goes up by more than an hour,
@@ -258,7 +263,8 @@ Only tested:
   or replaced by one with those bytes in the same place, rename it to have it read again.
 - The state file has no checksum, so damage that leaves it well formed, such as a changed letter in a
   plate, is billed as it stands. It's written whole, and has about 310 bytes for each vehicle of the
-  last hour, or about twice that if its sensors have offsets of 10 s or more.
+  last hour, or about twice that if its sensors have offsets of 10 s or more. A lane that's fast adds
+  its vehicles for as long as it's ahead, unless offsets make up for that.
 - A backlog is held in memory. One of 100,000 vehicles took about 420 MB, and was cleared in about a
   minute, with `--join-strays` or without.
 - If a lane's sensors all give the same time, every vehicle fits every count. A backlog of 2,000 such
@@ -271,6 +277,8 @@ State from earlier builds still opens. Those builds can't read state that this o
 - They didn't record each start's offsets. So for an hour, they're taken to have run with none, and with
   those that their remembered bills' tags and plates had. Any others that they had guard no trip.
 - They didn't keep the offset that a reading was sent on with, so all that they still held count as moved.
+- Their bills are remembered for just the hour, however they were dated. So if a lane was over an hour
+  fast, its old bills still make vehicles `too_old`, until the last of their dates has passed.
 - Those from before `--offset` didn't keep which sensors a bill came from, so it moves with the offset
   of any sensor that may have read a tag or a plate at its time.
 

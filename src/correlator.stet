@@ -206,8 +206,8 @@ spec fn shows_rivals(closed: Passage, own: Group, groups: [Group], tolerance: Du
 }
 
 // Closes the passages that are due. Read the streams to their ends first, or a window could close
-// on a reading whose partner has already arrived.
-pub fn Correlator.close_due(edit self, rules: Rules) -> List<Passage> {
+// on a reading whose partner has already arrived. `now` is by the machine's clock.
+pub fn Correlator.close_due(edit self, rules: Rules, now: Moment) -> List<Passage> {
   // Each open reading either stays open or goes into exactly one passage, and no other does.
   claim every id: ReadingId {
     result.sum(one => copies_in(one.readings, id)) + @copies_open(id) == (old self).copies_open(id)
@@ -293,7 +293,7 @@ pub fn Correlator.close_due(edit self, rules: Rules) -> List<Passage> {
   claim every one in result {
     if one.outcome is :bill(_) {
       (old @ledger).allows_by(one.readings, @history)
-        and every each in one.readings { @ledger.remembers(each, @elapsed) }
+        and every each in one.readings { @ledger.remembers(each, @hour_start(one, now)) }
     }
   }
 
@@ -333,7 +333,7 @@ pub fn Correlator.close_due(edit self, rules: Rules) -> List<Passage> {
     }
 
     spec before = self
-    closed = @close_if_due(group, lagging, rules) else continue
+    closed = @close_if_due(group, lagging, rules, now) else continue
     proof could_close_at_start(old self, before, closed, rules)
     proof could_bill_at_start(old self, before, closed, group, groups)
     passages.push(closed)
@@ -350,7 +350,13 @@ pub fn Correlator.close_due(edit self, rules: Rules) -> List<Passage> {
   passages
 }
 
-fn Correlator.close_if_due(edit self, group: Group, lagging: Set<Text>, rules: Rules) -> Passage? {
+fn Correlator.close_if_due(
+  edit self,
+  group: Group,
+  lagging: Set<Text>,
+  rules: Rules,
+  now: Moment,
+) -> Passage? {
   proved require is_one_vehicle(group.readings, rules.tolerance)
   proved require every one in group.readings { @is_known(one) }
   proved require strays.is_consistent(group.readings)
@@ -390,7 +396,7 @@ fn Correlator.close_if_due(edit self, group: Group, lagging: Set<Text>, rules: R
 
   claim if result is some(one) and one.outcome is :bill(_) {
     (old @ledger).allows_by(one.readings, @history)
-      and every each in one.readings { @ledger.remembers(each, @elapsed) }
+      and every each in one.readings { @ledger.remembers(each, @hour_start(one, now)) }
   }
 
   claim every one: Reading { not (old @ledger).bars(one) or @ledger.bars(one) }
@@ -410,8 +416,18 @@ fn Correlator.close_if_due(edit self, group: Group, lagging: Set<Text>, rules: R
   prove (old self).may_close(readings, outcome, rules)
   proof same_readings_justify(readings, group.readings, outcome, rules.tolerance)
   closed = Passage(rules.gantry, readings, @with_earlier_bills(outcome, readings, rules.offsets))
-  if outcome is :bill(_) { @ledger.record(closed.id, readings, @elapsed) }
+  if outcome is :bill(_) {
+    @ledger.record(closed.id, readings, @hour_start(closed, now))
+  }
+
   closed
+}
+
+// Returns the running time from which a bill that's made now is remembered for an hour.
+fn Correlator.hour_start(self, bill: Passage, now: Moment) -> Duration {
+  claim result >= @elapsed
+
+  @elapsed + ledger.extra_memory(bill.readings[0].corrected_at(), now)
 }
 
 fn Correlator.with_earlier_bills(

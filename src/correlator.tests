@@ -5,6 +5,9 @@ import ./samples { Drawn, Strayed, axles, car, names, plate, readings_of, tag, y
 
 const rules = Rules { gantry: "m7", tolerance: 400ms, settle: 2s, window: 30s }
 
+// The machine's clock, in tests whose bills aren't meant to be ahead of it.
+const next_year = axles(1, 0).at + 24h * 365
+
 fn after(readings: [Reading]) -> Correlator {
   var correlator = Correlator()
   correlator.take_in(readings)
@@ -22,7 +25,7 @@ fn Correlator.restart(edit self) {
 // Lets time pass, and describes the passages that close.
 fn Correlator.wait(edit self, time: Duration, under: Rules = rules) -> Text {
   @pass_time(time)
-  @close_due(under)
+  @close_due(under, next_year)
     .map(closed => match closed.outcome {
       :bill(_) => "bill {names(closed.readings)}"
       :review(doubt) => {
@@ -181,11 +184,11 @@ test "each reading is in one passage, each passage is one vehicle, and no plate 
 
     now += pause_unit * step.pause
     gantry.pass_time(pause_unit * step.pause)
-    passages.append(gantry.close_due(tried))
+    passages.append(gantry.close_due(tried, next_year))
   }
 
   gantry.pass_time(tried.window)
-  passages.append(gantry.close_due(tried))
+  passages.append(gantry.close_due(tried, next_year))
   expect passages.flat_map(one => one.readings).sorted_by(one => one.seq) == sent
   expect Set.of(passages.map(one => one.id)).size == passages.size
 
@@ -296,7 +299,7 @@ test "when readings straggle but none is lost, each bill has its own vehicle's a
   for second in 0..(times.last() else 0) / 1000 + 60 {
     gantry.take_in(arrivals.filter(arrival => arrival.0 == second).map(arrival => arrival.1))
     gantry.pass_time(1s)
-    for closed in gantry.close_due(rules) {
+    for closed in gantry.close_due(rules, next_year) {
       :bill(charge) = closed.outcome else continue
       n = closed.readings[0].seq - 1
       expect charge.plate == "V{n}" and charge.axles == 2 + n % 19 and billed.add(charge.plate)
@@ -334,7 +337,7 @@ test "if each vehicle has one reading on time, no other reading gets it a neighb
   }
 
   gantry.pass_time(30s)
-  for closed in gantry.close_due(Rules { ..rules, join_strays }) {
+  for closed in gantry.close_due(Rules { ..rules, join_strays }, next_year) {
     if closed.outcome is :bill(charge) { expect charge.plate == "V{charge.axles}" }
   }
 }
@@ -379,14 +382,14 @@ test "however sensors reboot or share a name, each different line is in exactly 
     pause = [0s, 1m, 25m, 2h, 24h * 21][event.pause]
     for part in [min(pause, 30s), pause - min(pause, 30s)] {
       gantry.pass_time(part)
-      passages.append(gantry.close_due(rules))
+      passages.append(gantry.close_due(rules, next_year))
     }
 
     now += pause
   }
 
   gantry.pass_time(rules.window)
-  passages.append(gantry.close_due(rules))
+  passages.append(gantry.close_due(rules, next_year))
   placed = passages.flat_map(one => one.readings)
   expect placed.size == lines.size and lines.all(line => placed.has(line))
   expect Set.of(passages.map(one => one.id)).size == passages.size
@@ -436,7 +439,7 @@ test "a trip is billed once, however late it's seen again, and other trips are b
     count = axles(lane, ms + [0, 0, 0, 400, -400][one.skew], lane)
     gantry.take_in([seen, count])
     gantry.pass_time(30s)
-    [closed] = gantry.close_due(rules) else panic("it's one vehicle")
+    [closed] = gantry.close_due(rules, next_year) else panic("it's one vehicle")
 
     is_billed = closed.outcome is :bill(_)
     if bills.any(((bill, _)) => are_one_trip(bill.readings[1], seen)) { expect not is_billed }
@@ -480,7 +483,7 @@ test "a review names just the bills that share a trip with its readings or its c
     }
 
     gantry.pass_time(30s)
-    passages = gantry.close_due(rules)
+    passages = gantry.close_due(rules, next_year)
     bills.append(passages.filter(closed => closed.outcome is :bill(_)))
     for closed in passages {
       :review(doubt) = closed.outcome else continue
@@ -498,7 +501,8 @@ test "a review names a bill that only its candidate shares a trip with" {
   expect gantry.wait(30s) == "bill a1+t1"
   gantry.take_in([axles(2, 100)])
   gantry.pass_time(30s)
-  [Passage { outcome: :review(doubt), .. }] = gantry.close_due(rules) else panic("it's in doubt")
+  [Passage { outcome: :review(doubt), .. }] =
+    gantry.close_due(rules, next_year) else panic("it's in doubt")
   expect doubt.earlier_bills == ["m7.a.1.axles.1.1803891600000000"]
 }
 
@@ -521,7 +525,7 @@ test "however many it could belong with, a review lists the 20 with the highest 
   if has_twin { gantry.take_in([twin]) }
 
   gantry.pass_time(30s)
-  for closed in gantry.close_due(rules) {
+  for closed in gantry.close_due(rules, next_year) {
     [own] = closed.readings else panic("nothing can be paired")
     :review(doubt) = closed.outcome else panic("nothing can be billed")
     if own == twin { continue }
@@ -595,13 +599,13 @@ test "however strays straggle and the option changes, none is lost, pays or is b
     }
 
     gantry.pass_time([0s, 0s, 0s, 0s, 0s, 0s, 0s, 0s, 2s, 30s, 30s, 6m, 2h][turns[index].pause])
-    closed = gantry.close_due(tried)
+    closed = gantry.close_due(tried, next_year)
     expect tried.join_strays or closed.all(one => one.readings.all(each => each.joined is none))
     passages.append(closed)
   }
 
   gantry.pass_time(30s)
-  passages.append(gantry.close_due(tried))
+  passages.append(gantry.close_due(tried, next_year))
   placed = passages.flat_map(one => one.readings).map(one => Reading { ..one, joined: none })
   expect placed.size == readings.size and readings.all(one => placed.has(one))
 
@@ -664,7 +668,7 @@ test "a review names a bill once, at either of its times" {
   gantry.take_in(beside(each(60_000, 3600_000)))
   gantry.pass_time(30s)
   [Passage { outcome: :review(doubt), .. }] =
-    gantry.close_due(offset_by([1h; 3])) else panic("it's in doubt")
+    gantry.close_due(offset_by([1h; 3]), next_year) else panic("it's in doubt")
   expect doubt.reason is :seen_twice and doubt.earlier_bills == ["m7.a.1.axles.1.1803891600000000"]
 }
 
@@ -736,7 +740,8 @@ test "clocks that are off, with the offsets that make up for it, give what true 
 
       right.pass_time(pauses[trip.pauses[index]])
       wrong.pass_time(pauses[trip.pauses[index]])
-      expect wrong.close_due(correcting).map(answer_of) == right.close_due(plain).map(answer_of)
+      expect wrong.close_due(correcting, next_year).map(answer_of)
+        == right.close_due(plain, next_year).map(answer_of)
     }
   }
 }
@@ -751,7 +756,8 @@ test "however the offsets change, sensors that see a vehicle twice at one time g
   for index, start in starts {
     gantry.take_in(car(index + 1, trip_times[start.time].ms(), "V{start.plate}", lane: index))
     gantry.pass_time(30s)
-    [closed] = gantry.close_due(offset_by([errors[start.offset]; 3])) else panic("it's one vehicle")
+    [closed] = gantry.close_due(offset_by([errors[start.offset]; 3]), next_year)
+      else panic("it's one vehicle")
     if closed.outcome is :bill(charge) { expect billed.add((charge.plate, closed.readings[0].at)) }
     expect not billed.is_empty()
 
@@ -824,7 +830,7 @@ test "a trip gets one bill by any offsets of the last hour, and no other offsets
 
     recent = starts.filter(start => now - start.1 < 1h).map(start => start.0) + [under.offsets]
     gantry.pass_time(30s)
-    for closed in gantry.close_due(under) {
+    for closed in gantry.close_due(under, next_year) {
       own = closed.readings[1]
       trips = bills.filter(((billed, _, when)) => {
         now - when < 1h
@@ -938,7 +944,7 @@ fn Blip.reading(self, seq: Int) -> Reading {
 // Returns the count and the plate of each bill.
 fn bills_after(take gantry: Correlator, under: Rules) -> List<(Reading, Text)> {
   gantry.pass_time(30s)
-  gantry.close_due(under).filter_map(closed => {
+  gantry.close_due(under, next_year).filter_map(closed => {
     :bill(charge) = closed.outcome else return none
     (closed.readings[0], charge.plate)
   })
@@ -971,7 +977,7 @@ fn Correlator.bills_car(edit self, seq: Int, lane: Int, lead: Duration, under: R
   readings = car(seq, (@elapsed + lead).ms(), "V{seq}-{lane}", lane)
   @take_in(readings.map(one => Reading { ..one, sensor: "{one.sensor}-{lane}" }))
   @pass_time(30s)
-  @close_due(under) is [Passage { outcome: :bill(_), .. }]
+  @close_due(under, axles(1, 0).at + @elapsed) is [Passage { outcome: :bill(_), .. }]
 }
 
 fn correcting_lane_2(lead: Duration) -> Rules {
@@ -993,6 +999,21 @@ test "a lane whose clocks are hours fast stops no billing, even once it's given 
     expect gantry.bills_car(minute + 1, 2, lead, under)
     expect gantry.bills_car(minute + 1, 1, 0s, under)
   }
+}
+
+test "a bill is remembered for longer by just how far it's dated ahead, if that's at most a day" {
+  (lead, extra) = each((-1h, 0s), (1ms, 1ms), (2h, 2h), (24h, 24h), (24h + 1ms, 0s))
+  (pause, reason) = each((1h - 1ms, "seen_twice"), (1h, "too_old"))
+
+  // Its date is its corrected time.
+  slow = offset_by([3h; 3])
+  var gantry = after(car(1, -3 * 3600_000, "A"))
+  gantry.pass_time(30s)
+  expect gantry.close_due(slow, axles(1, 0).at - lead).size == 1
+  gantry.restart()
+  gantry.pass_time(extra + pause)
+  gantry.take_in(beside(0))
+  expect gantry.wait(30s, slow) == "{reason} b1+u1"
 }
 
 type Minutes = Int where 0 <= it <= 1440

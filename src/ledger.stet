@@ -1,7 +1,8 @@
 // What has been billed, so that no trip is billed again.
 //
 // A bill's plate and tag are remembered for an hour. After that only its time is kept, and nothing
-// else from that time can be billed.
+// else from that time can be billed. For a bill that's dated ahead, the hour starts at that date,
+// or a lane whose clocks are fast would stop the others when they caught up with it.
 //
 // If a sensor's offset has changed since a bill, its clock may have moved, or have been off all
 // along. So the bill counts both at the time that it had, and at the one that it would have now.
@@ -14,9 +15,11 @@ import ./reading { Offset, Reading }
 import ./seen { Seen }
 
 const memory = 1h
+const longest_lead = 24h
 
-// A reading to which `sensor` gave this time went into a bill, with this offset. Version 1 of the
-// state didn't say which bill, and state from before there were offsets didn't say which sensor.
+// A reading to which `sensor` gave this time went into a bill, with this offset. Its hour runs from
+// `since`. Version 1 of the state didn't say which bill, and state from before there were offsets
+// didn't say which sensor.
 data Mark { at: Moment, bill: Text?, since: Duration, sensor: Text? = none, offset: Offset = 0s }
 
 // Marks are filed by 10 s of their time, or a plate that keeps coming back would be slow to find.
@@ -312,16 +315,22 @@ fn Mark.is_near_by(self, offsets: Offsets, near: Moment) -> Bool {
   @sensor is some(sensor) and (@at - near + offsets.get(sensor)).abs() <= shortest_return
 }
 
-pub fn Ledger.record(edit self, bill: Str?, readings: [Reading], now: Duration) {
-  claim every one in readings { @bars(one) and @remembers(one, now) }
+// Returns how much longer than the hour a bill with this date is remembered, if it's made `now`.
+pub fn extra_memory(dated: Moment, now: Moment) -> Duration {
+  lead = dated - now
+  if 0s < lead <= longest_lead { lead } else { 0s }
+}
+
+pub fn Ledger.record(edit self, bill: Str?, readings: [Reading], since: Duration) {
+  claim every one in readings { @bars(one) and @remembers(one, since) }
   claim @remembers_all_of(old self)
   claim every one: Reading { not (old self).bars(one) or @bars(one) }
 
   for done, one in readings {
-    invariant every earlier in readings[..done] { @bars(earlier) and @remembers(earlier, now) }
+    invariant every earlier in readings[..done] { @bars(earlier) and @remembers(earlier, since) }
     invariant @remembers_all_of(old self)
 
-    mark = Mark { at: one.at, bill, since: now, sensor: one.sensor, offset: one.offset }
+    mark = Mark { at: one.at, bill, since, sensor: one.sensor, offset: one.offset }
     if one.plate() is some(plate) { @add(:plate(plate), mark) }
     if one.tag() is some(tag) { @add(:tag(tag), mark) }
   }

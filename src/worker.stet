@@ -107,14 +107,19 @@ fn State.run_round(edit self, setup: Setup, file: Path) {
 
   has_news = read_streams(edit @follower, setup.streams, edit @correlator)
   receipts = Dispatch.collect_receipts()
-  to_send = @advance(setup.rules, receipts)
+  to_send = @advance(setup.rules, receipts, Clock.now())
   if has_news or not receipts.is_empty() or not to_send.is_empty() {
     save_and_send(file, self, to_send)
   }
 }
 
 // Moves the passages that are due to the outbox, and returns those that now have to be sent.
-fn State.advance(edit self, rules: Rules, receipts: Map<Text, Receipt>) -> List<Passage> {
+fn State.advance(
+  edit self,
+  rules: Rules,
+  receipts: Map<Text, Receipt>,
+  now: Moment,
+) -> List<Passage> {
   proved require have_own_ids(@outbox.passages)
   claim have_own_ids(@outbox.passages)
   claim every one in result { @outbox.passages.has(one) }
@@ -130,7 +135,7 @@ fn State.advance(edit self, rules: Rules, receipts: Map<Text, Receipt>) -> List<
 
   claim every one in old @outbox.passages { @outbox.passages.has(one) or receipts.has(one.id) }
 
-  closed = @correlator.close_due(rules)
+  closed = @correlator.close_due(rules, now)
   prove every one in closed {
     every other in @outbox.passages { one.id != other.id }
   } by {
