@@ -195,8 +195,9 @@ Proved:
   That it does get sent, and sent again after a failure or a restart, is only tested. So are passing
   each answer from the call to the saved queue, and the last save at a stop.
 
-The two rules about second bills are proved for bills that this build made. For one that an earlier
-build made, they rest on the upgrade, which is only tested, and has a gap (see Upgrading from short ids).
+For a bill that a build from before `--offset` saved, it's proved that its trip is never billed again at
+the time that it had. That it also moves with an offset rests on finding its sensors, which is only tested.
+So is all that's presumed of a bill from a build with short ids, and that has a gap (see below).
 
 Checked at run time: when the state file is read, it's tested for what those proofs rely on, such as
 that no id is used twice. One that fails is reported as damaged. That only an unsure camera reading is

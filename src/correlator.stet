@@ -113,7 +113,7 @@ pub fn Correlator.accept(edit self, take arrived: Reading) -> Arrival {
 pub fn Correlator.pass_time(edit self, time: Duration) {
   claim identical(@open, old @open)
   claim every id: ReadingId { not (old self).has_seen(id) or @has_seen(id) }
-  claim every one: Reading { not (old @ledger).bars(one) or @ledger.bars(one) }
+  claim @ledger.bars_all_of(old @ledger)
   claim @elapsed == old @elapsed + time
 
   // A closed reading is kept for five minutes, and then while any that came in that time is open.
@@ -287,7 +287,7 @@ pub fn Correlator.close_due(edit self, rules: Rules, now: Moment) -> List<Passag
     }
   }
 
-  claim every one: Reading { not (old @ledger).bars(one) or @ledger.bars(one) }
+  claim @ledger.bars_all_of(old @ledger)
 
   // Nor is any for the trip of a remembered bill, by an earlier start's offsets.
   claim every one in result {
@@ -399,7 +399,7 @@ fn Correlator.close_if_due(
       and every each in one.readings { @ledger.remembers(each, @hour_start(one, now)) }
   }
 
-  claim every one: Reading { not (old @ledger).bars(one) or @ledger.bars(one) }
+  claim @ledger.bars_all_of(old @ledger)
   claim @ledger.remembers_all_of(old @ledger)
   claim if result is some(one) { @has_just_closed(one.readings) }
   claim (old @closed).is_prefix_of(@closed)

@@ -83,6 +83,21 @@ pub spec fn Ledger.bars(self, one: Reading) -> Bool {
     and (if one.tag() is some(tag) { @covers_both_times(:tag(tag), one) } else { true })
 }
 
+// The same, at just the time that it was billed with. Of a bill from before there were offsets,
+// that's all that's sure.
+pub spec fn Ledger.bars_as_billed(self, one: Reading) -> Bool {
+  opaque
+  (if one.plate() is some(plate) { @covers(:plate(plate), none, one.corrected_at()) } else { true })
+    and (if one.tag() is some(tag) { @covers(:tag(tag), none, one.corrected_at()) } else { true })
+}
+
+pub spec fn Ledger.bars_all_of(self, earlier: Ledger) -> Bool {
+  every one: Reading {
+    (not earlier.bars(one) or @bars(one))
+      and (not earlier.bars_as_billed(one) or @bars_as_billed(one))
+  }
+}
+
 spec fn Ledger.has_mark(self, identity: Identity, one: Reading, since: Duration) -> Bool {
   @marks.get(Slot { identity, number: slot_number(one.at) }) is some(marks)
     and any mark in marks { mark.has_time(one.sensor, one.at) and mark.since >= since }
@@ -128,8 +143,10 @@ spec fn repeats_trip(one: Reading, earlier: Reading, offsets: Offsets) -> Bool {
 
 pub spec fn Ledger.allows(self, readings: [Reading], offsets: Offsets) -> Bool {
   every one in readings {
-    is_in_range(one)
-      and every earlier: Reading { not (@bars(earlier) and repeats_trip(one, earlier, offsets)) }
+    is_in_range(one) and every earlier: Reading {
+      not (@bars(earlier) and repeats_trip(one, earlier, offsets))
+        and not (@bars_as_billed(earlier) and is_same_trip(one, earlier))
+    }
   }
 }
 
@@ -143,6 +160,28 @@ pub proof fn no_offset_bills_again(
   require bills.bars(billed), has_same_name(late, billed), late.sensor == billed.sensor
   require -10s <= late.at - billed.at <= 10s
   claim not bills.allows([offsets.correct(late)], offsets)
+}
+
+// This is what a build without offsets kept of a billed plate or tag, as it's read today.
+spec fn Ledger.has_old_bill(self, identity: Identity, at: Moment) -> Bool {
+  @forgotten.holds(at)
+    or (@marks.get(Slot { identity, number: slot_number(at) }) is some(marks)
+      and any mark in marks { mark.at == at and mark.offset == 0s })
+}
+
+// Such a bill's trip isn't billed again at the time that it had, whether or not its sensors are
+// found.
+pub proof fn old_bill_is_not_repeated(
+  saved: Ledger,
+  later: Ledger,
+  billed: Reading,
+  late: Reading,
+  offsets: Offsets,
+) {
+  require billed.offset == 0s, is_same_trip(late, billed), later.bars_all_of(saved)
+  require if billed.plate() is some(plate) { saved.has_old_bill(:plate(plate), billed.at) }
+  require if billed.tag() is some(tag) { saved.has_old_bill(:tag(tag), billed.at) }
+  claim not later.allows([late], offsets)
 }
 
 pub fn Ledger.new() -> Ledger { Ledger {} }
@@ -215,7 +254,9 @@ fn Ledger.marks_by(self, offsets: Offsets, one: Reading) -> List<Mark> {
 
 fn Ledger.marks_near(self, one: Reading, offsets: Offsets) -> List<Mark> {
   claim every earlier: Reading {
-    if result.is_empty() and is_same_trip(one, earlier) and @bars(earlier) {
+    if result.is_empty()
+        and is_same_trip(one, earlier)
+        and (@bars(earlier) or @bars_as_billed(earlier)) {
       @forgotten.holds(earlier.corrected_at())
     }
   }
@@ -324,7 +365,7 @@ pub fn extra_memory(dated: Moment, now: Moment) -> Duration {
 pub fn Ledger.record(edit self, bill: Str?, readings: [Reading], since: Duration) {
   claim every one in readings { @bars(one) and @remembers(one, since) }
   claim @remembers_all_of(old self)
-  claim every one: Reading { not (old self).bars(one) or @bars(one) }
+  claim @bars_all_of(old self)
 
   for done, one in readings {
     invariant every earlier in readings[..done] { @bars(earlier) and @remembers(earlier, since) }
@@ -363,7 +404,7 @@ fn Ledger.add(edit self, identity: Identity, mark: Mark) {
 }
 
 pub fn Ledger.forget_old(edit self, now: Duration) {
-  claim every one: Reading { not (old self).bars(one) or @bars(one) }
+  claim @bars_all_of(old self)
   claim every one: Reading {
     every since: Duration {
       if (old self).remembers(one, since) and now - since < 1h { @remembers(one, since) }
@@ -438,7 +479,7 @@ pub fn Ledger.offsets_shown(self) -> List<Offsets> {
 
 // They didn't keep their sensors, so each is put down to all that saw a tag or a plate at its time.
 pub fn Ledger.find_sensors(edit self, seen: Seen) {
-  claim every one: Reading { not (old self).bars(one) or @bars(one) }
+  claim @bars_all_of(old self)
   claim @remembers_all_of(old self)
 
   if @has_found_sensors { return }

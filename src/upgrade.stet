@@ -78,7 +78,7 @@ fn CorrelatorV1.ledger(self) -> Ledger {
 // An upgrade can't read the clock, so this is called at each start.
 pub fn Correlator.finish_upgrade(edit self, now: Moment) {
   claim every id: ReadingId { @has_closed(id) == (old self).has_closed(id) }
-  claim every one: Reading { not (old @ledger).bars(one) or @ledger.bars(one) }
+  claim @ledger.bars_all_of(old @ledger)
   claim @ledger.remembers_all_of(old @ledger)
   claim if old @history.latest is not none { identical(@history, old @history) }
 
