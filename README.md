@@ -214,6 +214,8 @@ Only tested:
 - That offsets which make up for steady errors give what true clocks do (9), on generated traffic and
   in test/strays.py. That doesn't always hold once a clock has jumped or an offset has changed. That
   `--offset` reaches the matching, and that the calls show `offset_ms`.
+- That bills have the right axles in fog, when tags are heard again, and after a clock jumps. test/neighbors.py
+  runs the built program on such traffic, whose truth is known.
 - Waiting for a gap in a sensor's numbers, and that bills have the right axles when readings straggle.
   Without `--settle`, that's tested however they're numbered, if none is lost or later than the window.
 - Following the files, reading their lines, the plain spelling of plates, the options, keeping time,
