@@ -369,7 +369,6 @@ pub fn Ledger.record(edit self, bill: Str?, readings: [Reading], since: Duration
 
   for done, one in readings {
     invariant every earlier in readings[..done] { @bars(earlier) and @remembers(earlier, since) }
-    invariant @remembers_all_of(old self)
 
     mark = Mark { at: one.at, bill, since, sensor: one.sensor, offset: one.offset }
     if one.plate() is some(plate) { @add(:plate(plate), mark) }

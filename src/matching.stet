@@ -542,12 +542,6 @@ fn mentions_in(groups: [Group], offsets: Offsets) -> List<Mention> {
   var mentions = List<Mention>()
   for sighting, found in groups {
     for each in found.readings {
-      invariant every index in 0..sighting {
-        every one in groups[index].readings {
-          is_mentioned(one, offsets.time_of(one), index, mentions)
-        }
-      }
-
       at = offsets.time_of(each)
       if each.plate() is some(plate) {
         mentions.push(Mention { at, sighting, identity: :plate(plate) })

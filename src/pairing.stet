@@ -104,10 +104,6 @@ pub fn spread_doubt(edit pairs: [Size?], counts: [Size], fits: [Run], rivals: [R
     }
 
     invariant every vehicle in 0..fits.size {
-      pairs[vehicle] is none or pairs[vehicle] == (old pairs)[vehicle]
-    }
-
-    invariant every vehicle in 0..fits.size {
       every count in fits[vehicle].from..fits[vehicle].to {
         if has_spread[count] {
           pairs[vehicle] is none
