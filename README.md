@@ -280,8 +280,8 @@ State from earlier builds still opens. Those builds can't read state that this o
 - They didn't record each start's offsets. So for an hour, they're taken to have run with none, and with
   those that their remembered bills' tags and plates had. Any others that they had guard no trip.
 - They didn't keep the offset that a reading was sent on with, so all that they still held count as moved.
-- Their bills are remembered for just the hour, however they were dated. So if a lane was over an hour
-  fast, its old bills still make vehicles `too_old`, until the last of their dates has passed.
+- A bill of theirs that's still dated ahead is remembered for that much longer, unless they had forgotten
+  it. So if a lane was over an hour fast, vehicles are `too_old` until those bills' dates have passed.
 - Those from before `--offset` didn't keep which sensors a bill came from, so it moves with the offset
   of any sensor that may have read a tag or a plate at its time.
 

@@ -1016,6 +1016,20 @@ test "a bill is remembered for longer by just how far it's dated ahead, if that'
   expect gantry.wait(30s, slow) == "{reason} b1+u1"
 }
 
+test "so is one that an earlier build made, by how far it's ahead at the first start" {
+  (pause, reason) = each((3h - 1ms, "seen_twice"), (3h, "too_old"))
+  var gantry = after(car(1, 0, "A") + car(2, 7200_000, "B"))
+  expect gantry.wait(30s) == "bill a1+p1+t1, bill a2+p2+t2"
+  gantry.start_with(rules)
+  gantry.pass_time(1h)
+  gantry.take_in(car(3, 0, "A", lane: 2))
+  expect gantry.wait(30s) == "too_old a3+p3+t3"
+  gantry.start_with(rules)
+  gantry.pass_time(pause - 1h - 30s)
+  gantry.take_in(car(4, 7200_000, "B", lane: 2))
+  expect gantry.wait(30s) == "{reason} a4+p4+t4"
+}
+
 type Minutes = Int where 0 <= it <= 1440
 
 test "no lane that's up to a day fast holds up a vehicle, whenever it's given offsets" (

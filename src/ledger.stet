@@ -460,7 +460,7 @@ fn Ledger.keep_times(edit self, mark: Mark) {
   }
 }
 
-// ## Bills from before offsets were recorded
+// ## Bills from before each start's offsets were recorded
 
 // Returns the offsets that the remembered bills had, once for each time that any is seen to change.
 pub fn Ledger.offsets_shown(self) -> List<Offsets> {
@@ -472,6 +472,18 @@ pub fn Ledger.offsets_shown(self) -> List<Offsets> {
   }
 
   starts + [shown]
+}
+
+// Those builds gave a bill just the hour, however it was dated.
+pub fn Ledger.keep_those_ahead(edit self, now: Moment, elapsed: Duration) {
+  claim @bars_all_of(old self) and @remembers_all_of(old self)
+
+  for _, edit marks in @marks { marks = marks.map(mark => mark.kept_if_ahead(now, elapsed)) }
+}
+
+fn Mark.kept_if_ahead(self, now: Moment, elapsed: Duration) -> Mark {
+  extra = extra_memory(@corrected_at(), now)
+  if extra == 0s { self } else { Mark { ..self, since: max(@since, elapsed + extra) } }
 }
 
 // ## Bills from before there were offsets

@@ -90,5 +90,6 @@ pub fn Correlator.finish_upgrade(edit self, now: Moment) {
   if has_run and @history.latest is none {
     @history.begin(Offsets {}, @elapsed)
     for offsets in @ledger.offsets_shown() { @history.begin(offsets, @elapsed) }
+    @ledger.keep_those_ahead(now, @elapsed)
   }
 }
