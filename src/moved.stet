@@ -41,6 +41,14 @@ fn Correlator.moved_ids(self, offsets: Offsets) -> Set<ReadingId> {
 
 // Returns the groups that there would be without the readings that have moved.
 fn Correlator.unaided_groups(self, rules: Rules) -> List<Group> {
+  claim every found in result {
+    every one in found.readings {
+      every held in @closed {
+        held.reading.id() != one.id() or held.sent_with == rules.offsets.get(held.reading.sensor)
+      }
+    }
+  }
+
   moved = @moved_ids(rules.offsets)
   unmoved = @remembered(rules.offsets).filter(one => not moved.has(one.id()))
   known = if rules.join_strays { strays.join(unmoved, rules.tolerance) } else { unmoved }
