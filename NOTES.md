@@ -21,9 +21,10 @@
 7. A misread never decides who pays, and a confident camera reading is never overruled.
 8. A stray that could belong to either of two vehicles joins neither.
 9. Readings from a clock that's off, with the offset that makes up for it, get the bills and review
-   reasons that a true clock's would. Rule 2 comes first where the two clash.
+   reasons that a true clock's would. Rules 2 and 11 come first where they clash with this.
 10. Nobody is billed for a count if the worker holds another that's nearer to one of their readings.
-11. A reading that was sent on, and that a new offset has moved, gets nobody a bill.
+11. A reading that was sent on, and that a new offset has moved, may only cast doubt. Nobody is billed
+    who wouldn't be, for the same count, without it.
 
 ## Other rules
 - A line that isn't a valid reading is logged with its file and number, and skipped. A line isn't

@@ -112,8 +112,8 @@ those that have been sent on and are still matched against. Closed passages are 
 its trip isn't billed again, a bill counts both at the time that it had and at the one that it would
 have now (see Limits).
 
-Two readings of one plate or tag are also one trip if they're within 10 s by the offsets of any start
-that was running in the last hour of running. A start that had none counts too. That holds for
+Two readings of one plate or tag are also one trip if they're within 10 s by any start's offsets that
+were in force in the last hour of running. A start that had none counts too. That holds for
 `seen_twice` and `earlier_bills`, and makes nothing `too_old`.
 
 A reading that has been sent on, and that a new offset has moved, may only cast doubt. A vehicle is
@@ -166,9 +166,10 @@ Proved:
   puts those in two bills. Whichever sensors gave them, two that are within 10 s by an earlier start's
   offsets aren't in two bills either, while that start's end and the first bill are under an hour old
   (see Limits). That each start records its offsets is only tested.
-- **Moved readings only cast doubt (11).** If an offset has moved readings that were sent on, then with
-  all of those left out, each bill's readings are still one group, with no rival and no other sighting
-  of its trip. That this holds with just some left out, and that the reason is `ambiguous`, is only tested.
+- **Moved readings only cast doubt (11).** If an offset has moved readings that were sent on, then in
+  a matching that has none of those, each bill's readings are still one group, with no rival and no other
+  sighting of its trip. That this matching has all the other readings is only tested. So are leaving out
+  just some of the moved ones, and that the reason is `ambiguous`.
 - **One id for each passage (2, 5).** An id names a reading that's in no other passage, and no two
   passages that are saved for sending share one. Every attempt has the passage's id as its key.
 - **No guessing (3).** If a tag or plate fits the count in another group of readings, neither group is
@@ -214,8 +215,8 @@ Only tested:
 - That offsets which make up for steady errors give what true clocks do (9), on generated traffic and
   in test/strays.py. That doesn't always hold once a clock has jumped or an offset has changed. That
   `--offset` reaches the matching, and that the calls show `offset_ms`.
-- That bills have the right axles in fog, when tags are heard again, and after a clock jumps. test/neighbors.py
-  runs the built program on such traffic, whose truth is known.
+- That bills have the right axles in fog, when tags are heard again, and after a clock jumps.
+  test/neighbors.py runs the built program on such traffic, whose truth is known.
 - Waiting for a gap in a sensor's numbers, and that bills have the right axles when readings straggle.
   Without `--settle`, that's tested however they're numbered, if none is lost or later than the window.
 - Following the files, reading their lines, the plain spelling of plates, the options, keeping time,
@@ -239,6 +240,8 @@ Only tested:
 - The same can happen if those readings come after the window. With `--settle`, it can happen if they
   come after that, and no gap in the numbers gives them away. There's none if a late reading is its
   sensor's newest, or if readings are numbered as they're sent and not as they're made.
+- A nearer count only shows up a wrong one if some reading is nearer to the vehicle's own. If they're
+  all as near to a neighbor's, and one is too far from its own count, the vehicle can get the neighbor's.
 - With `--join-strays`, a vehicle can also get its neighbor's count in these ways. Each bill still names
   a plate that a tag or a confident camera gave, and shows what the sensors said.
   - A tagged vehicle's count and plate are lost or late, and a tailgater with no tag has a plate that's
@@ -247,21 +250,23 @@ Only tested:
     If the vehicle there has no tag and such a plate, the tag gets that vehicle's count.
   - A camera confidently names a plate from the next lane, whose own camera misses it. The tag is taken
     for an echo, and can get a count in the wrong lane. Its own count is left for a tailgater.
-- Once a bill is forgotten, only its time is kept, in periods where gaps
-  of up to 30 minutes are filled in. A passage with a reading within 10 s and the tolerance of such a
-  period is `too_old`. So a lane that's over an hour behind the others mostly goes to review. One
-  wrongly dated bill only holds up the vehicles that pass that close to its date. But if a lane's clock
-  stays over a day ahead of the machine's, its bills come to cover the present, and hold up every lane.
+- Once a bill is forgotten, only its time is kept, in periods where gaps of up to 30 minutes are filled
+  in. A passage with a reading within 10 s and the tolerance of such a period is `too_old`. So a lane
+  that's over an hour behind the others mostly goes to review. One wrongly dated bill only holds up the
+  vehicles that pass that close to its date. But if a lane's clock stays over a day ahead of the
+  machine's, its bills come to cover the present, and hold up every lane.
 - When an offset changes, the worker can't tell whether the clock was off all along or has just moved.
   So a vehicle is `seen_twice` if it really passes again within 10 s of its earlier bill by the new
-  offsets, or by any of the last hour. And if the offset of a radio or camera that has had bills goes up by more than an hour,
-  because its clock went back that far, its forgotten bills come to cover the present. Every lane's
-  bills are then `too_old`, for up to as long as the clock went back. A jump of just an hour doesn't do
-  that at the default window, but can if `--settle` or `--window` is about 10 s or less.
+  offsets, or by any of the last hour.
+- If the offset of a radio or camera that has had bills goes up by more than an hour, because its clock
+  went back that far, its forgotten bills come to cover the present. Every lane's bills are then
+  `too_old`, for up to as long as the clock went back. A jump of just an hour doesn't do that at the
+  default window, but can if `--settle` or `--window` is about 10 s or less.
 - An offset is for all of a sensor's readings. After its clock jumps, those from before the jump that
-  are still open, or come late, are wrongly dated by the new offset. They can pair with another vehicle's.
-  If their trip's bill had only other sensors' readings, it can be billed again once the old offsets
-  have been gone for an hour, or once that bill is forgotten, as old offsets make nothing `too_old`.
+  are still open, or come late, are wrongly dated by the new offset. They can pair with another vehicle's,
+  and don't count as moved. If their trip's bill had only other sensors' readings, it can be billed
+  again once the old offsets have been gone for an hour. So it can once that bill is forgotten, since
+  old offsets make nothing `too_old`.
 - A file is known by its name and the last 4 KB that were read from it. If it's edited further back,
   or replaced by one with those bytes in the same place, rename it to have it read again.
 - The state file has no checksum, so damage that leaves it well formed, such as a changed letter in a
