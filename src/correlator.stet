@@ -5,7 +5,7 @@ import bytes { Bytes }
 import ./ledger { Ledger }
 import ./matching { Group, has_nearest_count, has_whole_trip, is_near, is_one_vehicle }
 import ./number_set { NumberSet }
-import ./offsets { History, Offsets, EarlierStart }
+import ./offsets { EarlierStart, History, Offsets }
 import ./passage { Charge, Doubt, Outcome, Passage }
 import ./reading { Name, Offset, Reading, ReadingId }
 import ./seen { Arrival, OldSensor, Seen }

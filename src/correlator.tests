@@ -1,4 +1,3 @@
-import arrays
 import time
 import ./reading { Offset }
 import ./samples { Drawn, Strayed, axles, car, names, plate, readings_of, tag, year_9999 }
@@ -729,7 +728,8 @@ test "clocks that are off, with the offsets that make up for it, give what true 
   join_strays: Bool,
 ) {
   plain = Rules { ..rules, join_strays }
-  correcting = Rules { ..offset_by(arrays.map(drawn_errors, drawn => -errors[drawn])), join_strays }
+  [radio, camera, road] = drawn_errors
+  correcting = Rules { ..offset_by([-errors[radio], -errors[camera], -errors[road]]), join_strays }
   var right = Correlator(), wrong = Correlator(), counted = Map<Text, Int>()
   for trip in trips {
     for index, drawn in readings_of([trip.vehicle]) {
