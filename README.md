@@ -166,7 +166,7 @@ Proved:
   puts those in two bills. Whichever sensors gave them, two that are within 10 s by an earlier start's
   offsets aren't in two bills either, while that start's end and the first bill are under an hour old
   (see Limits). That each start records its offsets is only tested.
-- **Moved readings only cast doubt (11).** If an offset has moved readings that were sent on, then in
+- **Moved readings only cast doubt (8).** If an offset has moved readings that were sent on, then in
   a matching that has none of those, each bill's readings are still one group, with no rival and no other
   sighting of its trip. That this matching has all the other readings is only tested. So are leaving out
   just some of the moved ones, and that the reason is `ambiguous`.
@@ -176,7 +176,7 @@ Proved:
   billed, unless each has a plate and a count and they couldn't swap counts. Each one's review lists the
   other, unless its list of 20 is full. A vehicle is only given a count if it gets the same one however
   it and its rivals are paired.
-- **No nearer count (10).** Nobody is billed for a count if the worker holds another in that lane that's
+- **No nearer count (3).** Nobody is billed for a count if the worker holds another in that lane that's
   nearer to one of their tags or camera readings. That the review lists that count is only tested.
 - **Waiting (3).** A passage only closes once its first reading has waited out the window. The exception
   is a bill with a tag, a plate and a count that have each waited for `--settle`, and no joined reading.
@@ -184,14 +184,14 @@ Proved:
   A bill charges for its own count, which is from 2 to 20. Its other readings are within the tolerance
   of that count, and name the plate that it charges. That plate has a letter or a digit, and no `?`,
   `*` or control character. If it has tags, they're all the one that it charges.
-- **A misread never decides who pays (7).** Every bill has a tag or a confident camera reading, and each
+- **A misread never decides who pays (6).** Every bill has a tag or a confident camera reading, and each
   of those really gave the plate that it charges. Joining changes nothing that a sensor said, and
   without `--join-strays` no passage closes with a joined reading.
-- **A stray has only one vehicle (8).** A tag is joined just when the rule for echoes says so. A sighting
+- **A stray has only one vehicle (6).** A tag is joined just when the rule for echoes says so. A sighting
   is only taken for a misread if it shares a count with tags of the plate that it's given, neither fits
   another count, and no third sighting fits theirs. That the right sightings and tolerance reach this
   step is only tested.
-- **No passage is dropped unanswered (5, 6).** It's saved before it's sent. It only counts as answered
+- **No passage is dropped unanswered (5).** It's saved before it's sent. It only counts as answered
   after a 2xx, or billing's 422, and is kept until then. One that billing refused becomes a review.
   That it does get sent, and sent again after a failure or a restart, is only tested. So are passing
   each answer from the call to the saved queue, and the last save at a stop.
@@ -212,7 +212,7 @@ Only tested:
 - That misreads are found, and which plates are alike enough, both against a slow model. That the
   option reaches the matching, and that the calls show `joined`. test/strays.py runs the built program
   on traffic with strays, whose truth is known.
-- That offsets which make up for steady errors give what true clocks do (9), on generated traffic and
+- That offsets which make up for steady errors give what true clocks do (7), on generated traffic and
   in test/strays.py. That doesn't always hold once a clock has jumped or an offset has changed. That
   `--offset` reaches the matching, and that the calls show `offset_ms`.
 - That bills have the right axles in fog, when tags are heard again, and after a clock jumps.
