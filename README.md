@@ -279,6 +279,14 @@ Only tested:
   vehicles took 74 MB and 5 s, and 10,000 took 351 MB and 36 s, or a second more with `--join-strays`.
   The time grows with the square, and delays the other lanes. If many of them also have one plate, each
   review lists all of its readings.
+- A line that's cut short takes the next one with it, if its sensor writes on with no newline.
+- A trip that has gone to review can still be billed, if its other readings come over five minutes later.
+- Two vehicles' unreadable plates that are spelled alike can share one review.
+- A `late` review scores the rest of its vehicle as 100, however far away that is.
+- A `seen_twice` review may not list or count every other sighting.
+- After a restart, bills that billing keeps rejecting can hold up new ones for minutes.
+- An upgrade from short ids, with a slow camera's offset, makes vehicles `too_old` for as long as the
+  camera is slow.
 
 ## Upgrading
 State from earlier builds still opens. Those builds can't read state that this one has saved.
