@@ -1,77 +1,144 @@
 // These tests run the real main against fake services, on a simulated disk, network and clock.
+import format
 import json
 import server/scenarios {
   FakeResponse, HostProcess, PeerRequest, Peers, becomes_true, checkpoint, peer_address, read_file,
   run_command, set_disk_fault, set_peer, start_command, wait, write_file,
 }
-import ./matching { Candidate }
-import ./reading { Reading }
+import ./reading { Percent, Reading }
 import ./samples { axles, car, names, plate, tag, year_9999 }
 
 // ## The fake services
 
-// `bodies` has each service's calls by their keys, and `owners` the passage that each reading is
-// in, by its JSON.
+// A call's body. A bill has the members from `plate` to `axles`, and a review has those after them.
+data Body is json.Json {
+  id: Text,
+  lane: Int,
+  at: Moment,
+  readings: List<Listed>,
+  plate: Text = "",
+  tag: Text?,
+  axles: Int = 0,
+  reason: Text = "",
+  candidates: List<ListedCandidate> = [],
+  candidate_count: Int = 0,
+  earlier_bills: List<Text> = [],
+}
+
+data ListedCandidate { score: Percent, readings: List<Listed> }
+data Listed { reading: format.Flat<Reading>, joined: Text?, offset_ms: Int? }
+
+// `calls` has each body as it came, by its service and its key, and `owners` the key of the passage
+// that each reading is in. `bills` and `reviews` have what was taken, without the repeats.
 shared type FakeServices {
-  bodies: Map<(Text, Text), Text> = Map(),
-  owners: Map<Text, Text> = Map(),
-  billed: List<Text> = [],
-  bill_ids: List<Text> = [],
-  charges: List<(Text, Text)> = [],  // each bill's plate and axles
-  reviewed: List<Text> = [],
-  cases: Map<Text, Text> = Map(),  // the last review's body, for each reason
+  calls: Map<(Text, Text), Text> = Map(),
+  owners: Map<Reading, Text> = Map(),
+  bills: List<Body> = [],
+  reviews: List<Body> = [],
 }
 
 FakeServices is Peers {
   fn respond(edit self, request: PeerRequest) -> FakeResponse {
     is_bill = request.peer == "billing"
+    body = json.decode<Body>(request.body) catch e { panic("{e}") }
     expect request.route == ["POST", if is_bill { "bills" } else { "reviews" }]
     expect request.header("authorization") == "Bearer {request.peer}-token"
-    key = request.text_at("id")
-    expect request.header("idempotency-key") == key
+    expect request.header("idempotency-key") == body.id
+
+    // A review has these members even if they're empty.
+    for member in ["candidates", "candidate_count", "earlier_bills"] {
+      expect is_bill or request.body.contains("\"{member}\":")
+    }
 
     // No reading is in two passages, and a passage never changes.
-    readings = json.decode<Received>(request.body).readings catch e { panic("{e}") }
-    for one in readings { expect @owners.get_or_insert(json.encode(one), key) == key }
-    is_repeat = @bodies.has((request.peer, key))
-    expect @bodies.get_or_insert((request.peer, key), request.body) == request.body
+    for one in readings_in(body.readings) { expect @owners.get_or_insert(one, body.id) == body.id }
+    is_repeat = @calls.has((request.peer, body.id))
+    expect @calls.get_or_insert((request.peer, body.id), request.body) == request.body
 
     // A passage only goes to both services if billing has refused it.
-    if is_bill and request.text_at("plate") == "UNKNOWN" { return FakeResponse { status: 422 } }
+    if is_bill and body.plate == "UNKNOWN" { return FakeResponse { status: 422 } }
     if is_repeat { return FakeResponse {} }
-    expect not @bill_ids.has(key)
+    expect not @bills.any(bill => bill.id == body.id)
     if is_bill {
-      expect not @bodies.has(("review", key))
-      @billed.push(names(readings))
-      @bill_ids.push(key)
-      @charges.push((request.text_at("plate"), request.text_at("axles")))
+      expect not @calls.has(("review", body.id))
+      @bills.push(body)
     } else {
-      @reviewed.push("{request.text_at("reason")} {names(readings)}")
-      @cases[request.text_at("reason")] = request.body
+      @reviews.push(body)
     }
 
     FakeResponse { status: 201 }
   }
 }
 
-data Received is json.Json { readings: List<Reading> }
-
-data Case is json.Json {
-  candidates: List<Candidate>,
-  candidate_count: Int,
-  earlier_bills: List<Text>,
-}
-
 with scenarios, Peers = FakeServices {}
 
-fn billed() -> Text { Peers.billed.sorted().join(", ") }
-fn plates() -> Text { Peers.charges.map(charge => charge.0).sorted().join(", ") }
+// ## What the services were sent
 
-fn case(reason: Str) -> Case {
-  json.decode<Case>(Peers.cases[reason]) catch e { panic("{e}") }
+fn readings_in(listed: [Listed]) -> List<Reading> { listed.map(one => one.reading.value) }
+
+fn billed() -> Text {
+  Peers.bills.map(bill => names(readings_in(bill.readings))).sorted().join(", ")
 }
 
-fn reviewed() -> Text { Peers.reviewed.sorted().join(", ") }
+fn plates() -> Text { Peers.bills.map(bill => bill.plate).sorted().join(", ") }
+fn charges() -> List<(Text, Int)> { Peers.bills.map(bill => (bill.plate, bill.axles)).sorted() }
+fn bill_ids() -> List<Text> { Peers.bills.map(bill => bill.id) }
+
+fn bill_of(number: Str) -> Body {
+  Peers.bills.first_where(bill => bill.plate == number) else panic("it wasn't billed")
+}
+
+fn reviewed() -> Text {
+  Peers.reviews
+    .map(review => "{review.reason} {names(readings_in(review.readings))}")
+    .sorted()
+    .join(", ")
+}
+
+fn review_for(reason: Str) -> Body {
+  Peers.reviews.last_where(review => review.reason == reason)
+    else panic("no review has that reason")
+}
+
+fn review_of(one: Reading) -> Body {
+  Peers.reviews.first_where(review => review.id == Peers.owners[one])
+    else panic("it wasn't reviewed")
+}
+
+fn candidates_of(one: Reading) -> Text {
+  review_of(one).candidates.map(candidate => names(readings_in(candidate.readings))).join(", ")
+}
+
+fn all_are_ambiguous() -> Bool { Peers.reviews.all(review => review.reason == "ambiguous") }
+fn nothing_is_joined() -> Bool { Peers.calls.all((_, body) => not body.contains("joined")) }
+
+// Describes each reading that has the member `joined`, with the plate as it's listed.
+fn joined_in(readings: [Listed]) -> Text {
+  readings
+    .filter_map(listed => {
+      one = listed.reading.value
+      spelled: Str = match one.detail.value {
+        :tag(read) => read.plate
+        :plate(read) => read.plate
+        :axles(_) => "no plate"
+      }
+
+      "{try listed.joined} {one.sensor}{one.seq} in {one.lane}: {spelled}"
+    })
+    .join(", ")
+}
+
+fn ms_of(at: Moment) -> Int { (at - axles(1, 0).at).ms() }
+
+// Describes each reading's time, and its `offset_ms` if it has one.
+fn times_in(readings: [Listed]) -> Text {
+  readings
+    .map(listed => {
+      one = listed.reading.value
+      "{one.sensor} {ms_of(one.at)}{listed.offset_ms.map(ms => " by {ms}") else ""}"
+    })
+    .join(", ")
+}
 
 // ## Running the worker
 
@@ -237,10 +304,10 @@ test "with no options, readings that come within the window never give a bill th
     wait(32s)
     stop(process)
     expect Peers.owners.size == arrivals.size
-    for (number, count) in Peers.charges { expect number == "V{count}" }
+    for (number, count) in charges() { expect number == "V{count}" }
 
     // A count that's 450 ms away doesn't fit, so then there's no doubt about any of them.
-    if traffic.all(one => one.headway > 0) { expect Peers.charges.size == traffic.size }
+    if traffic.all(one => one.headway > 0) { expect Peers.bills.size == traffic.size }
   })
 }
 
@@ -376,7 +443,7 @@ test "fifty minutes and a restart after its bill, a trip isn't billed again, but
     report(seen_again(2, 0, "A") + car(3, 5000, "C", lane: 2))
     wait(35s)
     expect plates() == "A, C" and reviewed() == "seen_twice a2+t2"
-    expect case("seen_twice").earlier_bills == [Peers.bill_ids[0]]
+    expect review_for("seen_twice").earlier_bills == [bill_ids()[0]]
     stop(second)
   })
 }
@@ -389,9 +456,10 @@ test "a late plate's review names its vehicle's bill, and a stray count's names 
     report([plate(1, 50, "A"), axles(2, 100_000)])
     wait(35s)
     expect billed() == "a1+t1" and reviewed() == "late p1, unidentified a2"
-    expect case("late").earlier_bills == Peers.bill_ids
-    expect case("late").candidates.size == 1 and case("late").candidate_count == 1
-    expect case("unidentified") == Case { candidates: [], candidate_count: 0, earlier_bills: [] }
+    expect review_for("late").earlier_bills == bill_ids()
+    expect review_for("late").candidates.size == 1 and review_for("late").candidate_count == 1
+    expect review_for("unidentified")
+      is Body { candidates: [], candidate_count: 0, earlier_bills: [], .. }
     stop(process)
   })
 }
@@ -404,8 +472,8 @@ test "a bill that was refused is named in other reviews, and not in its own" {
     report(seen_again(2, 0, "UNKNOWN"))
     wait(35s)
     expect reviewed() == "refused a1+p1+t1, seen_twice a2+t2"
-    expect case("refused").earlier_bills.is_empty()
-    expect case("seen_twice").earlier_bills == ["m7.a.1.axles.1.1803891600000000"]
+    expect review_for("refused").earlier_bills.is_empty()
+    expect review_for("seen_twice").earlier_bills == ["m7.a.1.axles.1.1803891600000000"]
     stop(process)
   })
 }
@@ -449,7 +517,7 @@ test "a plate or an axle count that makes no sense is reviewed, and not billed" 
     process = start_command(arguments)
     wait(35s)
     stop(process)
-    expect Peers.charges.sorted() == [("AB1", "20"), ("ЖК123", "2")]
+    expect charges() == [("AB1", 20), ("ЖК123", 2)]
     expect reviewed()
       == "odd_axle_count a5+p5, odd_axle_count a6+p6, odd_axle_count a7+p7, "
         + "unsure_plate a1+p1, unsure_plate a2+p2, unsure_plate a3+p3, unsure_plate a9+p9"
@@ -465,10 +533,8 @@ test "each review of a stuck lane lists 20 candidates and counts them all, and o
     process = start_command("{arguments} --window 1s")
     wait(5s)
     stop(process)
-    expect plates() == "OTHER" and Peers.reviewed.size == 50
-    for (service, _), body in Peers.bodies {
-      if service != "review" { continue }
-      review = json.decode<Case>(body) catch e { panic("{e}") }
+    expect plates() == "OTHER" and Peers.reviews.size == 50
+    for review in Peers.reviews {
       expect review.candidates.size == 20 and review.candidate_count == 25
     }
   })
@@ -492,50 +558,12 @@ fn judge(readings: [Reading], command: Str = joining) {
   stop(process)
 }
 
-data Sent is json.Json {
-  lane: Int,
-  at: Moment,
-  tag: Text?,
-  readings: List<Listed>,
-  candidates: List<SentCandidate> = [],
-}
-
-data SentCandidate { score: Int, readings: List<Listed> }
-
-data Listed {
-  sensor: Text,
-  seq: Int,
-  lane: Int,
-  at: Moment,
-  plate: Text?,
-  joined: Text?,
-  offset_ms: Int?,
-}
-
-fn sent(body: Str) -> Sent {
-  json.decode<Sent>(body) catch e { panic("{e}") }
-}
-
-fn bill_of(number: Str) -> Sent {
-  index = Peers.charges.find_where(charge => charge.0 == number) else panic("it wasn't billed")
-  sent(Peers.bodies[("billing", Peers.bill_ids[index])])
-}
-
-// Describes each reading that has the member `joined`.
-fn joined_in(readings: [Listed]) -> Text {
-  readings
-    .filter_map(one => "{try one.joined} {one.sensor}{one.seq} in {one.lane}: {try one.plate}")
-    .join(", ")
-}
-
-fn nothing_is_joined() -> Bool { Peers.bodies.all((_, body) => not body.contains("joined")) }
-
 test "an echo is billed with its own vehicle, and doesn't hold up the one in the lane that heard it" {
   (own, first) = each((car_a(), "a1+p1+t1+t2"), (copy car_a()[1..], "a1+p1+t2"))
   at_gantry(() => {
     judge(own + [tag_a(2, 50, 2), plate(2, 100, "CD456", 2, 97), axles(2, 100, 2, count: 5)])
     expect billed() == "{first}, a2+p2" and reviewed() == ""
-    expect Peers.charges.sorted() == [("AB123", "2"), ("CD456", "5")]
+    expect charges() == [("AB123", 2), ("CD456", 5)]
     bill = bill_of("AB123")
     expect bill.lane == 1 and bill.tag == "T1" and joined_in(bill.readings) == "echo t2 in 2: AB123"
     expect bill_of("CD456").lane == 2 and joined_in(bill_of("CD456").readings) == ""
@@ -555,9 +583,9 @@ test "an echo isn't taken for the vehicle whose plate couldn't be read" {
   at_gantry(() => {
     judge(car_a() + [tag_a(2, 50, 2), plate(2, 100, "?", 2, 0), axles(2, 100, 2, count: 5)])
     expect billed() == "a1+p1+t1+t2" and reviewed() == "unsure_plate a2+p2"
-    expect Peers.charges == [("AB123", "2")]
+    expect charges() == [("AB123", 2)]
     expect joined_in(bill_of("AB123").readings) == "echo t2 in 2: AB123"
-    expect joined_in(sent(Peers.cases["unsure_plate"]).readings) == ""
+    expect joined_in(review_for("unsure_plate").readings) == ""
   })
 }
 
@@ -574,7 +602,7 @@ test "a passage that begins with an echo has the camera's lane, and the echo's o
   at_gantry(() => {
     judge([tag_a(1, 0, 2), plate(1, 50, "AB123", confidence: 97)])
     expect billed() == "" and reviewed() == "no_axle_count t1+p1"
-    expect sent(Peers.bodies[("review", "m7.t.1.tag.2.1803891600000000")]).lane == 1
+    expect review_for("no_axle_count") is Body { id: "m7.t.1.tag.2.1803891600000000", lane: 1, .. }
   })
 }
 
@@ -587,9 +615,9 @@ test "an echo that comes after its vehicle's bill is late" {
     wait(35s)
     stop(process)
     expect billed() == "a1+p1+t1" and reviewed() == "late t2"
-    review = sent(Peers.cases["late"])
+    review = review_for("late")
     expect review.lane == 1 and joined_in(review.readings) == "echo t2 in 2: AB123"
-    expect case("late").earlier_bills == Peers.bill_ids
+    expect review_for("late").earlier_bills == bill_ids()
   })
 }
 
@@ -610,7 +638,7 @@ test "a misread is billed with its vehicle's tag, and listed as it came" {
   at_gantry(() => {
     judge([tag(1, 0, number, number: "T1"), axles(1, 0), plate(1, 90, spelled, confidence: 89)])
     expect billed() == "a1+t1+p1" and reviewed() == ""
-    expect Peers.charges.size == 1 and Peers.charges[0].1 == "2" and bill_of(number).tag == "T1"
+    expect charges() == [(number, 2)] and bill_of(number).tag == "T1"
     expect joined_in(bill_of(number).readings) == "misread p1 in 1: {spelled}"
   })
 }
@@ -635,7 +663,7 @@ test "a confident reading, one that's too unlike the tag, or one with a rival is
   at_gantry(() => {
     judge(readings)
     expect billed() == "" and nothing_is_joined()
-    expect Peers.reviewed.size == cases and Peers.reviewed.all(one => one.starts_with("ambiguous "))
+    expect Peers.reviews.size == cases and all_are_ambiguous()
   })
 }
 
@@ -643,7 +671,7 @@ test "an unsure reading that could be the next vehicle's isn't joined" {
   at_gantry(() => {
     judge([tag_a(1, 0), axles(1, 0), plate(1, 300, "A8123", 1, 60), axles(2, 600, count: 5)])
     expect billed() == "a1+t1" and reviewed() == "unsure_plate a2+p1" and nothing_is_joined()
-    expect Peers.charges == [("AB123", "2")]
+    expect charges() == [("AB123", 2)]
   })
 }
 
@@ -680,8 +708,9 @@ test "a misread that comes after its vehicle's bill is late" {
     wait(35s)
     stop(process)
     expect billed() == "a1+t1" and reviewed() == "late p1"
-    expect joined_in(sent(Peers.cases["late"]).readings) == "misread p1 in 1: A8123"
-    expect case("late").candidates.size == 1 and case("late").earlier_bills == Peers.bill_ids
+    expect joined_in(review_for("late").readings) == "misread p1 in 1: A8123"
+    expect review_for("late").candidates.size == 1
+      and review_for("late").earlier_bills == bill_ids()
   })
 }
 
@@ -690,7 +719,7 @@ test "a tag that comes after its misread was reviewed is late, and its candidate
     judge(misread_a()[1..])
     judge([tag_a(1, 0)])
     expect billed() == "" and reviewed() == "late t1, unsure_plate a1+p1"
-    expect joined_in(sent(Peers.cases["late"]).candidates[0].readings) == "misread p1 in 1: A8123"
+    expect joined_in(review_for("late").candidates[0].readings) == "misread p1 in 1: A8123"
   })
 }
 
@@ -707,7 +736,7 @@ test "readings that were open when --join-strays was turned on or off go by the 
       expect billed() == "a1+t1+p1" and reviewed() == ""
       expect joined_in(bill_of("AB123").readings) == "misread p1 in 1: A8123"
     } else {
-      expect billed() == "" and Peers.reviewed.size == 3 and nothing_is_joined()
+      expect billed() == "" and Peers.reviews.size == 3 and nothing_is_joined()
     }
   })
 }
@@ -736,16 +765,6 @@ fn lorry(seq: Int, ms: Int) -> List<Reading> {
   [tag(seq, ms, "LORRY"), plate(seq, ms, "LORRY", confidence: 97), axles(seq, ms, count: 5)]
 }
 
-fn names_in(readings: [Listed]) -> Text { readings.map(one => "{one.sensor}{one.seq}").join("+") }
-
-// Names the candidates of the review that has this reading.
-fn candidates_of(one: Reading) -> Text {
-  key = Peers.owners[json.encode(one)]
-  sent(Peers.bodies[("review", key)]).candidates.map(each => names_in(each.readings)).join(", ")
-}
-
-fn all_are_ambiguous() -> Bool { Peers.reviewed.all(one => one.starts_with("ambiguous ")) }
-
 test "a car with one reading that's too late for its own count doesn't swap tolls with a lorry" {
   late_plate: List<Reading> = [tag(1, 0, "CAR"), plate(1, 401, "CAR", 1, 97), axles(1, 0)]
   (own, option) = each(
@@ -755,7 +774,7 @@ test "a car with one reading that's too late for its own count doesn't swap toll
   )
   at_gantry(() => {
     judge(own + lorry(2, 390), "{arguments}{option}")
-    expect billed() == "" and Peers.reviewed.size == 4 and all_are_ambiguous()
+    expect billed() == "" and Peers.reviews.size == 4 and all_are_ambiguous()
     expect candidates_of(own[0]) == "a1, a2"
   })
 }
@@ -768,7 +787,7 @@ test "when the camera can't read two plates in a row, a car isn't billed for the
       fog + [axles(1, 0, count: 5), tag(1, 350, "CAR"), axles(2, 350)],
       each(arguments, joining),
     )
-    expect billed() == "" and Peers.reviewed.size == 4 and all_are_ambiguous()
+    expect billed() == "" and Peers.reviews.size == 4 and all_are_ambiguous()
     expect candidates_of(tag(1, 350, "CAR")) == "a1, a2"
   })
 }
@@ -782,23 +801,14 @@ test "a count that's just as near casts no doubt, but one that's a millisecond n
       arguments,
     )
     if ms == 300 {
-      expect Peers.charges.sorted() == [("CAR", "2"), ("LORRY", "5")] and reviewed() == ""
+      expect charges() == [("CAR", 2), ("LORRY", 5)] and reviewed() == ""
     } else {
-      expect billed() == "" and Peers.reviewed.size == 4 and all_are_ambiguous()
+      expect billed() == "" and Peers.reviews.size == 4 and all_are_ambiguous()
     }
   })
 }
 
 // ## Clocks that are off
-
-fn ms_of(at: Moment) -> Int { (at - axles(1, 0).at).ms() }
-
-// Describes each reading's time, and its `offset_ms` if it has one.
-fn times_in(readings: [Listed]) -> Text {
-  readings
-    .map(one => "{one.sensor} {ms_of(one.at)}{one.offset_ms.map(ms => " by {ms}") else ""}")
-    .join(", ")
-}
 
 fn fast_camera() -> List<Reading> {
   [tag_a(1, 0), axles(1, 0), plate(1, 500, "AB123", confidence: 97)]
@@ -809,7 +819,7 @@ test "an offset brings a reading to its vehicle, where it's listed as it came" {
     each(("p=-500ms", "a 0, p 500 by -500, t 0"), ("p=-100ms", "a 0, t 0, p 500 by -100"))
   at_gantry(() => {
     judge(fast_camera(), "{arguments} --offset {offset}")
-    expect Peers.charges == [("AB123", "2")] and reviewed() == ""
+    expect charges() == [("AB123", 2)] and reviewed() == ""
     expect bill_of("AB123").tag == "T1" and times_in(bill_of("AB123").readings) == times
   })
 }
@@ -819,7 +829,7 @@ test "an offset that's too small, or zero, or for another name, doesn't" {
   at_gantry(() => {
     judge(fast_camera(), "{arguments} --offset {offset}")
     expect billed() == "" and reviewed() == "no_axle_count t1+p1, unidentified a1"
-    expect Peers.bodies.any((_, body) => body.contains("offset")) == (offset == "p=-99ms")
+    expect Peers.calls.any((_, body) => body.contains("offset")) == (offset == "p=-99ms")
   })
 }
 
@@ -827,7 +837,7 @@ test "each sensor has its own offset, and a passage's time is corrected but its 
   at_gantry(() => {
     readings = [tag_a(1, 0), plate(1, 3600_000, "AB123", confidence: 97), axles(1, -18_000)]
     judge(readings, "{arguments} --offset p=-3600s --offset a={each("+18s", "18s")}")
-    expect Peers.bill_ids == ["m7.a.1.axles.1.1803891582000000"] and reviewed() == ""
+    expect bill_ids() == ["m7.a.1.axles.1.1803891582000000"] and reviewed() == ""
     expect ms_of(bill_of("AB123").at) == 0
     expect times_in(bill_of("AB123").readings) == "a -18000 by 18000, p 3600000 by -3600000, t 0"
   })
@@ -837,7 +847,7 @@ test "with its offset, a camera that's one vehicle behind gives each its own cou
   at_gantry(() => {
     seen: List<Reading> = [plate(1, 1000, "AB123", 1, 97), plate(2, 2000, "CD456", 1, 97)]
     judge(seen + [axles(1, 0), axles(2, 1000, count: 5)], "{arguments} --offset p=-1s")
-    expect Peers.charges.sorted() == [("AB123", "2"), ("CD456", "5")] and reviewed() == ""
+    expect charges() == [("AB123", 2), ("CD456", 5)] and reviewed() == ""
   })
 }
 
@@ -846,9 +856,9 @@ test "candidates are scored by corrected times, and listed with their offsets" {
     readings = [axles(1, 0), axles(2, 300, count: 5), plate(1, 600, "AB123", confidence: 97)]
     judge(readings, "{arguments} --offset p=-500ms")
     expect billed() == "" and reviewed() == "ambiguous a1, ambiguous a2, ambiguous p1"
-    reviews = Peers.bodies.map((_, body) => {
-      candidates = sent(body).candidates.map(one => "{times_in(one.readings)} scores {one.score}")
-      "at {ms_of(sent(body).at)}: {candidates.join(", ")}"
+    reviews = Peers.reviews.map(review => {
+      candidates = review.candidates.map(one => "{times_in(one.readings)} scores {one.score}")
+      "at {ms_of(review.at)}: {candidates.join(", ")}"
     })
 
     expect reviews.sorted() == [
@@ -888,7 +898,7 @@ test "a bad offset stops the worker from starting" {
       "p=0s --offset p=1s",
     ] {
       run = run_command("{arguments} --offset {value}")
-      expect run.exit_code == 2 and run.stderr.contains("--offset") and Peers.bodies.is_empty()
+      expect run.exit_code == 2 and run.stderr.contains("--offset") and Peers.calls.is_empty()
     }
 
     judge([], "{arguments} --offset p=-86400s")
@@ -912,7 +922,7 @@ test "readings that were open when an offset was added, adjusted or dropped go b
       expect billed() == "" and reviewed() == "seen_twice a1+t1, seen_twice p1"
     } else {
       expect billed() == "" and reviewed() == "no_axle_count t1+p1, unidentified a1"
-      expect times_in(sent(Peers.cases["no_axle_count"]).readings) == "t 0, p 500"
+      expect times_in(review_for("no_axle_count").readings) == "t 0, p 500"
     }
   })
 }
@@ -937,7 +947,7 @@ test "a reading that has been sent on is matched against by its sensor's new off
     judge([plate(1, 3600_000, "AB123")], arguments)
     judge([tag_a(1, 0), axles(1, 0)], "{arguments} --offset p=-3600s")
     expect billed() == "" and reviewed() == "late a1+t1, no_axle_count p1"
-    expect times_in(sent(Peers.cases["late"]).candidates[0].readings) == "p 3600000 by -3600000"
+    expect times_in(review_for("late").candidates[0].readings) == "p 3600000 by -3600000"
   })
 }
 
@@ -951,7 +961,7 @@ test "after a change of offset, a late plate isn't billed again, but the next ve
     next = [tag(2, 40_000, "B"), plate(2, 40_000 + error, "B", 1, 97), axles(3, 40_000)]
     judge(late + next, "{arguments}{after}")
     expect billed() == "a1+t1, a3+p2+t2" and reviewed() == "seen_twice a2+p1"
-    expect case("seen_twice").earlier_bills == [Peers.bill_ids[0]]
+    expect review_for("seen_twice").earlier_bills == [bill_ids()[0]]
   })
 }
 
@@ -1014,7 +1024,7 @@ test "a bill that's dated ahead of the machine's clock is remembered for that mu
     wait(35s)
     stop(process)
     expect plates() == "A" and reviewed() == "{reason} a2+t2"
-    expect (case(reason).earlier_bills == Peers.bill_ids) == (reason == "seen_twice")
+    expect (review_for(reason).earlier_bills == bill_ids()) == (reason == "seen_twice")
   })
 }
 
@@ -1034,8 +1044,9 @@ test "after an upgrade, saved passages keep their ids, and old lines are still r
     wait(35s)
     stop(process)
     expect plates() == "OPEN, REBOOT, UNSENT" and reviewed() == "ambiguous t5"
-    expect Peers.bill_ids.has("m7.a.3") and Peers.bodies.has(("review", "m7.t.5"))
-    expect case("ambiguous").candidates.size == 20 and case("ambiguous").candidate_count == 21
+    expect bill_ids().has("m7.a.3") and Peers.calls.has(("review", "m7.t.5"))
+    expect review_for("ambiguous").candidates.size == 20
+      and review_for("ambiguous").candidate_count == 21
   })
 }
 
@@ -1073,7 +1084,7 @@ test "with --join-strays, its open readings are joined, and its passages are sen
     write_file("state/state", version_2)
     judge([])
     expect plates() == "AB123, UNSENT" and reviewed() == "ambiguous a2, ambiguous p1, ambiguous t2"
-    expect Peers.bodies.count((_, body) => body.contains("joined")) == 1
+    expect Peers.calls.count((_, body) => body.contains("joined")) == 1
   })
 }
 
@@ -1106,7 +1117,7 @@ test "an offset doesn't get a trip that it billed, or had forgotten, billed agai
     late = seen_again(30, -7200_000, "GONE") + seen_again(31, -600_000, "RECENT")
     judge(late, "{arguments} --offset t=3600s --offset a=3600s --offset p=3599500ms")
     expect plates() == "AB123, UNSENT" and reviewed() == "seen_twice a31+t31, too_old a30+t30"
-    expect case("seen_twice").earlier_bills == ["m7.a.2.axles.1.1803891000000000"]
+    expect review_for("seen_twice").earlier_bills == ["m7.a.2.axles.1.1803891000000000"]
   })
 }
 
@@ -1270,7 +1281,7 @@ test "many passages at once get through two flaky services" {
     process = start_command("{arguments} --window 3s")
     expect becomes_true(
       5m,
-      () => Peers.owners.size == 60 and Peers.billed.size == 10 and Peers.reviewed.size == 10,
+      () => Peers.owners.size == 60 and Peers.bills.size == 10 and Peers.reviews.size == 10,
     )
     stop(process)
   })
