@@ -144,6 +144,7 @@ fn times_in(readings: [Listed]) -> Text {
 
 const arguments = "--gantry m7 --streams in --state state"
 const early = "{arguments} --settle 2s"
+const joining = "{arguments} --join-strays"
 
 fn at_gantry(scene: fn()) {
   settings: [Str] = [
@@ -174,7 +175,23 @@ fn stop(process: HostProcess) {
   expect process.wait_for_exit(1s) == 0
 }
 
-// ## Tests
+// Reports these readings, and runs the worker until all that it holds has been sent on.
+fn run_on(readings: [Reading], command: Str = arguments) {
+  report(readings)
+  process = start_command(command)
+  wait(35s)
+  stop(process)
+}
+
+// Reports these readings, and stops the worker while they're still open.
+fn leave_open(readings: [Reading], command: Str = arguments) {
+  report(readings)
+  process = start_command(command)
+  wait(5s)
+  stop(process)
+}
+
+// ## Windows, options and restarts
 
 test "a clear passage is billed when its window closes" {
   at_gantry(() => {
@@ -246,7 +263,7 @@ test "a car whose own count straggles is billed for it, and not for the next lor
   })
 }
 
-test "with --settle as long as --window, that holds however the readings are numbered" {
+test "with --settle as long as --window, a car gets its own late count however it's numbered" {
   at_gantry(() => {
     process = start_command("{arguments} --settle 30s")
     report([tag(1, 0, "CAR"), plate(1, 20, "CAR"), axles(1, 350, count: 5)])
@@ -407,20 +424,14 @@ test "a car is billed after its sensors reboot, and no line counts twice, howeve
 
 test "two lanes whose sensors share names are both billed, under ids that don't need the state" {
   at_gantry(() => {
-    report(car(1, 60_000, "A") + car(1, 0, "B", lane: 2))
-    first = start_command(arguments)
-    wait(35s)
+    run_on(car(1, 60_000, "A") + car(1, 0, "B", lane: 2))
     expect plates() == "A, B" and reviewed() == ""
-    stop(first)
 
     // The fake refuses a reading that comes under a second id.
     since = checkpoint()
     for name in ["a", "p", "t"] { write_file("in/{name}.jsonl", "") }
-    report(car(1, 0, "B", lane: 2) + car(1, 60_000, "A"))
-    second = start_command("--gantry m7 --streams in --state empty")
-    wait(35s)
+    run_on(car(1, 0, "B", lane: 2) + car(1, 60_000, "A"), "--gantry m7 --streams in --state empty")
     expect since.outgoing_calls("POST /bills").size == 2 and plates() == "A, B"
-    stop(second)
   })
 }
 
@@ -514,9 +525,7 @@ test "a plate or an axle count that makes no sense is reviewed, and not billed" 
       ])
     }
 
-    process = start_command(arguments)
-    wait(35s)
-    stop(process)
+    run_on([])
     expect charges() == [("AB1", 20), ("ЖК123", 2)]
     expect reviewed()
       == "odd_axle_count a5+p5, odd_axle_count a6+p6, odd_axle_count a7+p7, "
@@ -542,26 +551,19 @@ test "each review of a stuck lane lists 20 candidates and counts them all, and o
 
 // ## Strays
 
-const joining = "{arguments} --join-strays"
-
 fn tag_a(seq: Int, ms: Int, lane: Int = 1) -> Reading { tag(seq, ms, "AB123", lane, number: "T1") }
 
 fn car_a() -> List<Reading> {
   [tag_a(1, 0), plate(1, 0, "AB123", confidence: 97), axles(1, 0)]
 }
 
-// Runs the worker until these readings have all been sent on.
-fn judge(readings: [Reading], command: Str = joining) {
-  report(readings)
-  process = start_command(command)
-  wait(35s)
-  stop(process)
-}
-
 test "an echo is billed with its own vehicle, and doesn't hold up the one in the lane that heard it" {
   (own, first) = each((car_a(), "a1+p1+t1+t2"), (copy car_a()[1..], "a1+p1+t2"))
   at_gantry(() => {
-    judge(own + [tag_a(2, 50, 2), plate(2, 100, "CD456", 2, 97), axles(2, 100, 2, count: 5)])
+    run_on(
+      own + [tag_a(2, 50, 2), plate(2, 100, "CD456", 2, 97), axles(2, 100, 2, count: 5)],
+      joining,
+    )
     expect billed() == "{first}, a2+p2" and reviewed() == ""
     expect charges() == [("AB123", 2), ("CD456", 5)]
     bill = bill_of("AB123")
@@ -573,7 +575,7 @@ test "an echo is billed with its own vehicle, and doesn't hold up the one in the
 test "without --join-strays, an echo holds up both vehicles" {
   at_gantry(() => {
     beside = [tag_a(2, 50, 2), plate(2, 100, "CD456", 2, 97), axles(2, 100, 2, count: 5)]
-    judge(car_a() + beside, arguments)
+    run_on(car_a() + beside)
     expect billed() == "" and nothing_is_joined()
     expect reviewed() == "ambiguous a2, ambiguous p2, ambiguous t2, seen_twice a1+p1+t1"
   })
@@ -581,7 +583,10 @@ test "without --join-strays, an echo holds up both vehicles" {
 
 test "an echo isn't taken for the vehicle whose plate couldn't be read" {
   at_gantry(() => {
-    judge(car_a() + [tag_a(2, 50, 2), plate(2, 100, "?", 2, 0), axles(2, 100, 2, count: 5)])
+    run_on(
+      car_a() + [tag_a(2, 50, 2), plate(2, 100, "?", 2, 0), axles(2, 100, 2, count: 5)],
+      joining,
+    )
     expect billed() == "a1+p1+t1+t2" and reviewed() == "unsure_plate a2+p2"
     expect charges() == [("AB123", 2)]
     expect joined_in(bill_of("AB123").readings) == "echo t2 in 2: AB123"
@@ -592,7 +597,7 @@ test "an echo isn't taken for the vehicle whose plate couldn't be read" {
 test "a tag that's two lanes away, or whose plate that lane read too, is seen twice" {
   beside: List<Reading> = each([tag_a(2, 50, 3)], [plate(2, 50, "AB123", 2, 40), tag_a(2, 50, 2)])
   at_gantry(() => {
-    judge(car_a() + beside)
+    run_on(car_a() + beside, joining)
     expect reviewed() == "seen_twice a1+p1+t1, seen_twice {names(beside)}"
     expect billed() == "" and nothing_is_joined()
   })
@@ -600,7 +605,7 @@ test "a tag that's two lanes away, or whose plate that lane read too, is seen tw
 
 test "a passage that begins with an echo has the camera's lane, and the echo's own in its id" {
   at_gantry(() => {
-    judge([tag_a(1, 0, 2), plate(1, 50, "AB123", confidence: 97)])
+    run_on([tag_a(1, 0, 2), plate(1, 50, "AB123", confidence: 97)], joining)
     expect billed() == "" and reviewed() == "no_axle_count t1+p1"
     expect review_for("no_axle_count") is Body { id: "m7.t.1.tag.2.1803891600000000", lane: 1, .. }
   })
@@ -636,7 +641,10 @@ test "a misread is billed with its vehicle's tag, and listed as it came" {
     ("ЖК123", "ЖН123"),
   )
   at_gantry(() => {
-    judge([tag(1, 0, number, number: "T1"), axles(1, 0), plate(1, 90, spelled, confidence: 89)])
+    run_on(
+      [tag(1, 0, number, number: "T1"), axles(1, 0), plate(1, 90, spelled, confidence: 89)],
+      joining,
+    )
     expect billed() == "a1+t1+p1" and reviewed() == ""
     expect charges() == [(number, 2)] and bill_of(number).tag == "T1"
     expect joined_in(bill_of(number).readings) == "misread p1 in 1: {spelled}"
@@ -645,7 +653,7 @@ test "a misread is billed with its vehicle's tag, and listed as it came" {
 
 test "without --join-strays, a misread makes three cases" {
   at_gantry(() => {
-    judge(misread_a(), arguments)
+    run_on(misread_a())
     expect billed() == "" and reviewed() == "ambiguous a1, ambiguous p1, ambiguous t1"
     expect nothing_is_joined()
   })
@@ -661,7 +669,7 @@ test "a confident reading, one that's too unlike the tag, or one with a rival is
     (misread_a() + [tag(2, 100, "A8124", number: "T2")], 4),
   )
   at_gantry(() => {
-    judge(readings)
+    run_on(readings, joining)
     expect billed() == "" and nothing_is_joined()
     expect Peers.reviews.size == cases and all_are_ambiguous()
   })
@@ -669,7 +677,10 @@ test "a confident reading, one that's too unlike the tag, or one with a rival is
 
 test "an unsure reading that could be the next vehicle's isn't joined" {
   at_gantry(() => {
-    judge([tag_a(1, 0), axles(1, 0), plate(1, 300, "A8123", 1, 60), axles(2, 600, count: 5)])
+    run_on(
+      [tag_a(1, 0), axles(1, 0), plate(1, 300, "A8123", 1, 60), axles(2, 600, count: 5)],
+      joining,
+    )
     expect billed() == "a1+t1" and reviewed() == "unsure_plate a2+p1" and nothing_is_joined()
     expect charges() == [("AB123", 2)]
   })
@@ -681,7 +692,7 @@ fn real_a8123() -> List<Reading> {
 
 test "a misread doesn't hold up the vehicle that has the plate that it spelled" {
   at_gantry(() => {
-    judge(misread_a() + real_a8123())
+    run_on(misread_a() + real_a8123(), joining)
     expect plates() == "A8123, AB123" and reviewed() == ""
   })
 }
@@ -716,8 +727,8 @@ test "a misread that comes after its vehicle's bill is late" {
 
 test "a tag that comes after its misread was reviewed is late, and its candidate is joined" {
   at_gantry(() => {
-    judge(misread_a()[1..])
-    judge([tag_a(1, 0)])
+    run_on(misread_a()[1..], joining)
+    run_on([tag_a(1, 0)], joining)
     expect billed() == "" and reviewed() == "late t1, unsure_plate a1+p1"
     expect joined_in(review_for("late").candidates[0].readings) == "misread p1 in 1: A8123"
   })
@@ -726,12 +737,8 @@ test "a tag that comes after its misread was reviewed is late, and its candidate
 test "readings that were open when --join-strays was turned on or off go by the new setting" {
   (before, after) = each((arguments, joining), (joining, arguments))
   at_gantry(() => {
-    report(misread_a())
-    first = start_command(before)
-    wait(5s)
-    stop(first)
-
-    judge([], after)
+    leave_open(misread_a(), before)
+    run_on([], after)
     if after == joining {
       expect billed() == "a1+t1+p1" and reviewed() == ""
       expect joined_in(bill_of("AB123").readings) == "misread p1 in 1: A8123"
@@ -745,13 +752,13 @@ test "a bill with a misread is sent again unchanged without --join-strays, and o
   at_gantry(() => {
     failing = checkpoint()
     set_peer("billing", :status(503))
-    judge(misread_a())
+    run_on(misread_a(), joining)
     refused = failing.outgoing_calls("POST /bills")[0]
 
     since = checkpoint()
     set_peer("billing", :ok)
-    judge([], arguments)
-    judge(misread_a(), arguments)
+    run_on([])
+    run_on(misread_a())
     [again] = since.outgoing_calls("POST") else panic("it's sent once more")
     expect again.body == refused.body
     expect again.header("idempotency-key") == refused.header("idempotency-key")
@@ -773,7 +780,7 @@ test "a car with one reading that's too late for its own count doesn't swap toll
     (late_plate, ""),
   )
   at_gantry(() => {
-    judge(own + lorry(2, 390), "{arguments}{option}")
+    run_on(own + lorry(2, 390), "{arguments}{option}")
     expect billed() == "" and Peers.reviews.size == 4 and all_are_ambiguous()
     expect candidates_of(own[0]) == "a1, a2"
   })
@@ -783,7 +790,7 @@ test "when the camera can't read two plates in a row, a car isn't billed for the
   spelled = each("???", "UNREAD")
   at_gantry(() => {
     fog: List<Reading> = [plate(1, 0, spelled, 1, 10), plate(2, 450, spelled, 1, 10)]
-    judge(
+    run_on(
       fog + [axles(1, 0, count: 5), tag(1, 350, "CAR"), axles(2, 350)],
       each(arguments, joining),
     )
@@ -796,10 +803,7 @@ test "a count that's just as near casts no doubt, but one that's a millisecond n
   ms = each(300, 299)
   at_gantry(() => {
     ahead: List<Reading> = [axles(1, 0), tag(1, -100, "CAR"), plate(1, -100, "CAR", 1, 97)]
-    judge(
-      ahead + [axles(2, 600, count: 5), tag(2, ms, "LORRY"), plate(2, 300, "LORRY", 1, 97)],
-      arguments,
-    )
+    run_on(ahead + [axles(2, 600, count: 5), tag(2, ms, "LORRY"), plate(2, 300, "LORRY", 1, 97)])
     if ms == 300 {
       expect charges() == [("CAR", 2), ("LORRY", 5)] and reviewed() == ""
     } else {
@@ -818,16 +822,16 @@ test "an offset brings a reading to its vehicle, where it's listed as it came" {
   (offset, times) =
     each(("p=-500ms", "a 0, p 500 by -500, t 0"), ("p=-100ms", "a 0, t 0, p 500 by -100"))
   at_gantry(() => {
-    judge(fast_camera(), "{arguments} --offset {offset}")
+    run_on(fast_camera(), "{arguments} --offset {offset}")
     expect charges() == [("AB123", 2)] and reviewed() == ""
     expect bill_of("AB123").tag == "T1" and times_in(bill_of("AB123").readings) == times
   })
 }
 
-test "an offset that's too small, or zero, or for another name, doesn't" {
+test "an offset that's too small, zero or for another name leaves a reading apart from its vehicle" {
   offset = each("p=-99ms", "p=0s", "P=-500ms")
   at_gantry(() => {
-    judge(fast_camera(), "{arguments} --offset {offset}")
+    run_on(fast_camera(), "{arguments} --offset {offset}")
     expect billed() == "" and reviewed() == "no_axle_count t1+p1, unidentified a1"
     expect Peers.calls.any((_, body) => body.contains("offset")) == (offset == "p=-99ms")
   })
@@ -836,7 +840,7 @@ test "an offset that's too small, or zero, or for another name, doesn't" {
 test "each sensor has its own offset, and a passage's time is corrected but its id isn't" {
   at_gantry(() => {
     readings = [tag_a(1, 0), plate(1, 3600_000, "AB123", confidence: 97), axles(1, -18_000)]
-    judge(readings, "{arguments} --offset p=-3600s --offset a={each("+18s", "18s")}")
+    run_on(readings, "{arguments} --offset p=-3600s --offset a={each("+18s", "18s")}")
     expect bill_ids() == ["m7.a.1.axles.1.1803891582000000"] and reviewed() == ""
     expect ms_of(bill_of("AB123").at) == 0
     expect times_in(bill_of("AB123").readings) == "a -18000 by 18000, p 3600000 by -3600000, t 0"
@@ -846,7 +850,7 @@ test "each sensor has its own offset, and a passage's time is corrected but its 
 test "with its offset, a camera that's one vehicle behind gives each its own count" {
   at_gantry(() => {
     seen: List<Reading> = [plate(1, 1000, "AB123", 1, 97), plate(2, 2000, "CD456", 1, 97)]
-    judge(seen + [axles(1, 0), axles(2, 1000, count: 5)], "{arguments} --offset p=-1s")
+    run_on(seen + [axles(1, 0), axles(2, 1000, count: 5)], "{arguments} --offset p=-1s")
     expect charges() == [("AB123", 2), ("CD456", 5)] and reviewed() == ""
   })
 }
@@ -854,7 +858,7 @@ test "with its offset, a camera that's one vehicle behind gives each its own cou
 test "candidates are scored by corrected times, and listed with their offsets" {
   at_gantry(() => {
     readings = [axles(1, 0), axles(2, 300, count: 5), plate(1, 600, "AB123", confidence: 97)]
-    judge(readings, "{arguments} --offset p=-500ms")
+    run_on(readings, "{arguments} --offset p=-500ms")
     expect billed() == "" and reviewed() == "ambiguous a1, ambiguous a2, ambiguous p1"
     reviews = Peers.reviews.map(review => {
       candidates = review.candidates.map(one => "{times_in(one.readings)} scores {one.score}")
@@ -871,7 +875,7 @@ test "candidates are scored by corrected times, and listed with their offsets" {
 
 test "a misread is found by its corrected time" {
   at_gantry(() => {
-    judge([tag_a(1, 0), axles(1, 0), plate(1, 2090, "A8123", 1, 60)], "{joining} --offset p=-2s")
+    run_on([tag_a(1, 0), axles(1, 0), plate(1, 2090, "A8123", 1, 60)], "{joining} --offset p=-2s")
     expect plates() == "AB123" and reviewed() == ""
     expect joined_in(bill_of("AB123").readings) == "misread p1 in 1: A8123"
     expect times_in(bill_of("AB123").readings) == "a 0, t 0, p 2090 by -2000"
@@ -885,7 +889,7 @@ test "a tag is seen twice within 10 s of corrected time" {
   )
   at_gantry(() => {
     again = Reading { ..tag_a(1, 15_000, 3), sensor: "radio3" }
-    judge(car_a() + [again], "{arguments} --offset radio3={amount}")
+    run_on(car_a() + [again], "{arguments} --offset radio3={amount}")
     expect billed() == bills and reviewed() == reviews
   })
 }
@@ -901,7 +905,7 @@ test "a bad offset stops the worker from starting" {
       expect run.exit_code == 2 and run.stderr.contains("--offset") and Peers.calls.is_empty()
     }
 
-    judge([], "{arguments} --offset p=-86400s")
+    run_on([], "{arguments} --offset p=-86400s")
     expect billed() == "a1+t1" and reviewed() == "no_axle_count p1"
   })
 }
@@ -910,12 +914,8 @@ test "readings that were open when an offset was added, adjusted or dropped go b
   settings = ["", " --offset p=1s", " --offset p=-500ms"]
   (before, after) = (each(0..3), each(0..3))
   at_gantry(() => {
-    report(fast_camera())
-    first = start_command("{arguments}{settings[before]}")
-    wait(5s)
-    stop(first)
-
-    judge([], "{arguments}{settings[after]}")
+    leave_open(fast_camera(), "{arguments}{settings[before]}")
+    run_on([], "{arguments}{settings[after]}")
     if after == 2 {
       expect times_in(bill_of("AB123").readings) == "a 0, p 500 by -500, t 0" and reviewed() == ""
     } else if after == 1 {
@@ -931,12 +931,12 @@ test "under another offset, a bill is sent again unchanged, and its lines are st
   at_gantry(() => {
     failing = checkpoint()
     set_peer("billing", :status(503))
-    judge(fast_camera(), "{arguments} --offset p=-500ms")
+    run_on(fast_camera(), "{arguments} --offset p=-500ms")
     refused = failing.outgoing_calls("POST /bills")[0]
 
     since = checkpoint()
     set_peer("billing", :ok)
-    judge(fast_camera(), each(arguments, "{arguments} --offset a=500ms --offset t=500ms"))
+    run_on(fast_camera(), each(arguments, "{arguments} --offset a=500ms --offset t=500ms"))
     [again] = since.outgoing_calls("POST") else panic("it's sent once more")
     expect again.body == refused.body
   })
@@ -944,8 +944,8 @@ test "under another offset, a bill is sent again unchanged, and its lines are st
 
 test "a reading that has been sent on is matched against by its sensor's new offset" {
   at_gantry(() => {
-    judge([plate(1, 3600_000, "AB123")], arguments)
-    judge([tag_a(1, 0), axles(1, 0)], "{arguments} --offset p=-3600s")
+    run_on([plate(1, 3600_000, "AB123")])
+    run_on([tag_a(1, 0), axles(1, 0)], "{arguments} --offset p=-3600s")
     expect billed() == "" and reviewed() == "late a1+t1, no_axle_count p1"
     expect times_in(review_for("late").candidates[0].readings) == "p 3600000 by -3600000"
   })
@@ -956,10 +956,10 @@ test "a reading that has been sent on is matched against by its sensor's new off
 test "after a change of offset, a late plate isn't billed again, but the next vehicle is billed" {
   (before, after, error) = each(("", " --offset p=30s", -30_000), (" --offset p=-30s", "", 0))
   at_gantry(() => {
-    judge([tag(1, 0, "A"), axles(1, 0)], "{arguments}{before}")
+    run_on([tag(1, 0, "A"), axles(1, 0)], "{arguments}{before}")
     late: List<Reading> = [plate(1, 30_000 + error, "A", 1, 97), axles(2, 30_000, count: 5)]
     next = [tag(2, 40_000, "B"), plate(2, 40_000 + error, "B", 1, 97), axles(3, 40_000)]
-    judge(late + next, "{arguments}{after}")
+    run_on(late + next, "{arguments}{after}")
     expect billed() == "a1+t1, a3+p2+t2" and reviewed() == "seen_twice a2+p1"
     expect review_for("seen_twice").earlier_bills == [bill_ids()[0]]
   })
@@ -967,12 +967,8 @@ test "after a change of offset, a late plate isn't billed again, but the next ve
 
 test "readings that were open at a change of offset aren't billed as two trips" {
   at_gantry(() => {
-    report(car(1, 0, "A"))
-    first = start_command(arguments)
-    wait(5s)
-    stop(first)
-
-    judge([axles(2, 60_000, count: 5)], "{arguments} --offset t=60s")
+    leave_open(car(1, 0, "A"))
+    run_on([axles(2, 60_000, count: 5)], "{arguments} --offset t=60s")
     expect billed() == "" and reviewed() == "seen_twice a1+p1, seen_twice a2+t1"
   })
 }
@@ -980,8 +976,8 @@ test "readings that were open at a change of offset aren't billed as two trips" 
 test "if every start has had an offset, a vehicle that comes back by that much is billed again" {
   at_gantry(() => {
     slow = "{arguments} --offset p=3600s"
-    judge([tag(1, 0, "A"), axles(1, 0)], slow)
-    judge([plate(1, 0, "A", confidence: 97), axles(2, 3600_000)], slow)
+    run_on([tag(1, 0, "A"), axles(1, 0)], slow)
+    run_on([plate(1, 0, "A", confidence: 97), axles(2, 3600_000)], slow)
     expect billed() == "a1+t1, a2+p1" and reviewed() == ""
   })
 }
@@ -1001,8 +997,8 @@ fn after_jump(seq: Int, camera_ms: Int) -> List<Reading> {
 test "after a clock jumps, an old vehicle's plate doesn't settle which count is a car's" {
   (before, after, ms) = each(("", " --offset p=60s", 0), (" --offset p=-60s", "", 60_000))
   at_gantry(() => {
-    judge([tag(1, 0, "OLD1"), plate(1, ms, "OLD1", 1, 97), axles(1, 0)], "{arguments}{before}")
-    judge(after_jump(2, ms + 300), "{arguments}{after}")
+    run_on([tag(1, 0, "OLD1"), plate(1, ms, "OLD1", 1, 97), axles(1, 0)], "{arguments}{before}")
+    run_on(after_jump(2, ms + 300), "{arguments}{after}")
     expect plates() == "OLD1" and reviewed() == "ambiguous a2, ambiguous a3, ambiguous p2+t2"
     expect candidates_of(tag(2, 60_300, "CAR")) == "a2, a3"
   })
@@ -1039,10 +1035,7 @@ test "after an upgrade, saved passages keep their ids, and old lines are still r
   at_gantry(() => {
     write_file("state/state", version_1)
     report(car(1, -3600_000, "GONE") + car(2, -104_000, "RECENT") + car(4, -100_000, "OPEN"))
-    report(car(1, 0, "REBOOT"))
-    process = start_command(arguments)
-    wait(35s)
-    stop(process)
+    run_on(car(1, 0, "REBOOT"))
     expect plates() == "OPEN, REBOOT, UNSENT" and reviewed() == "ambiguous t5"
     expect bill_ids().has("m7.a.3") and Peers.calls.has(("review", "m7.t.5"))
     expect review_for("ambiguous").candidates.size == 20
@@ -1070,9 +1063,7 @@ const version_2: [u8] = embed "version-2.state"
 test "state from before strays could be joined still opens" {
   at_gantry(() => {
     write_file("state/state", version_2)
-    process = start_command(arguments)
-    wait(35s)
-    stop(process)
+    run_on([])
     expect plates() == "UNSENT"
     expect reviewed()
       == "ambiguous a2, ambiguous a3, ambiguous p1, ambiguous p2, ambiguous t2, ambiguous t3"
@@ -1082,7 +1073,7 @@ test "state from before strays could be joined still opens" {
 test "with --join-strays, its open readings are joined, and its passages are sent as they were" {
   at_gantry(() => {
     write_file("state/state", version_2)
-    judge([])
+    run_on([], joining)
     expect plates() == "AB123, UNSENT" and reviewed() == "ambiguous a2, ambiguous p1, ambiguous t2"
     expect Peers.calls.count((_, body) => body.contains("joined")) == 1
   })
@@ -1097,7 +1088,7 @@ const before_offsets: [u8] = embed "before-offsets.state"
 test "state from before there were offsets still opens" {
   at_gantry(() => {
     write_file("state/state", before_offsets)
-    judge([], arguments)
+    run_on([])
     expect plates() == "UNSENT" and reviewed() == "no_axle_count t4+p4, unidentified a4"
   })
 }
@@ -1105,7 +1096,7 @@ test "state from before there were offsets still opens" {
 test "with an offset, its open readings are corrected, and its passages are sent as they were" {
   at_gantry(() => {
     write_file("state/state", before_offsets)
-    judge([], "{arguments} --offset p=-500ms")
+    run_on([], "{arguments} --offset p=-500ms")
     expect plates() == "AB123, UNSENT" and reviewed() == ""
     expect times_in(bill_of("UNSENT").readings) == "a -60000, p -60000, t -60000"
   })
@@ -1115,7 +1106,7 @@ test "an offset doesn't get a trip that it billed, or had forgotten, billed agai
   at_gantry(() => {
     write_file("state/state", before_offsets)
     late = seen_again(30, -7200_000, "GONE") + seen_again(31, -600_000, "RECENT")
-    judge(late, "{arguments} --offset t=3600s --offset a=3600s --offset p=3599500ms")
+    run_on(late, "{arguments} --offset t=3600s --offset a=3600s --offset p=3599500ms")
     expect plates() == "AB123, UNSENT" and reviewed() == "seen_twice a31+t31, too_old a30+t30"
     expect review_for("seen_twice").earlier_bills == ["m7.a.2.axles.1.1803891000000000"]
   })
@@ -1125,7 +1116,7 @@ test "its bills aren't moved by the offset of a sensor that had no part in them"
   at_gantry(() => {
     write_file("state/state", before_offsets)
     later = seen_again(30, 0, "GONE") + seen_again(31, 6600_000, "RECENT")
-    judge(later, "{arguments} --offset slow=7200s --offset unheard=7200s --offset p=-500ms")
+    run_on(later, "{arguments} --offset slow=7200s --offset unheard=7200s --offset p=-500ms")
     expect plates() == "AB123, GONE, RECENT, UNSENT" and reviewed() == ""
   })
 }
@@ -1138,7 +1129,7 @@ const first_offsets: [u8] = embed "first-offsets.state"
 test "state with no record of its offsets still opens, and its bills are sent as they were" {
   at_gantry(() => {
     write_file("state/state", first_offsets)
-    judge([], arguments)
+    run_on([])
     expect plates() == "UNSENT" and reviewed() == ""
     expect times_in(bill_of("UNSENT").readings) == "a -200000, p -140000 by -60000, t -200000"
   })
@@ -1148,7 +1139,7 @@ test "its trips aren't billed again by the offsets that its bills show, or by no
   (ms, offset, corrected) = each((260_000, "0s", 260_000), (200_000, "30s", 230_000))
   at_gantry(() => {
     write_file("state/state", first_offsets)
-    judge([plate(3, ms, "A"), axles(4, corrected, count: 5)], "{arguments} --offset p={offset}")
+    run_on([plate(3, ms, "A"), axles(4, corrected, count: 5)], "{arguments} --offset p={offset}")
     expect plates() == "UNSENT" and reviewed() == "seen_twice a4+p3"
   })
 }
@@ -1156,7 +1147,7 @@ test "its trips aren't billed again by the offsets that its bills show, or by no
 test "a reading that it had sent on may have been moved, and settles nothing" {
   at_gantry(() => {
     write_file("state/state", first_offsets)
-    judge(after_jump(4, 60_300), arguments)
+    run_on(after_jump(4, 60_300))
     expect plates() == "UNSENT" and reviewed() == "ambiguous a4, ambiguous a5, ambiguous p4+t4"
   })
 }
@@ -1209,9 +1200,7 @@ test "what was delivered isn't sent again after a restart, even if the streams a
       write_file("in/copy-{name}.jsonl", read_file("in/{name}.jsonl") else panic("it's there"))
     }
 
-    second = start_command(arguments)
-    wait(35s)
-    stop(second)
+    run_on([])
     expect since.outgoing_calls("POST").size == 1
   })
 }
