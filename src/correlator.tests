@@ -1,6 +1,9 @@
 import time
 import ./reading { Offset }
-import ./samples { Drawn, Strayed, axles, car, names, plate, readings_of, tag, year_9999 }
+import ./samples {
+  Drawn, Strayed, axles, from_second_sensors, names, plate, readings_of, tag, tag_and_count,
+  vehicle, year_9999,
+}
 
 const rules = Rules { gantry: "m7", tolerance: 400ms, settle: 2s, window: 30s }
 
@@ -120,16 +123,16 @@ test "a bill is remembered for an hour, and then while a reading that came in th
 test "any vehicle within 10 s of a forgotten bill is too old, and one well clear of it isn't" {
   var gantry = after([tag(1, -400, "A"), axles(1, 0)])
   expect gantry.wait(30s) == "bill a1+t1" and gantry.wait(1h) == ""
-  gantry.take_in(car(2, 10_000, "B", lane: 2) + car(3, 10_001, "C", lane: 3))
+  gantry.take_in(vehicle(2, 10_000, "B", lane: 2) + vehicle(3, 10_001, "C", lane: 3))
   expect gantry.wait(30s) == "too_old a2+p2+t2, bill a3+p3+t3"
 }
 
 test "a bill with a wrong date holds up none of the traffic before or after that time" {
   minutes_ahead = each(20, 45, 89, 91, 150)
-  var gantry = after(car(1, minutes_ahead * 60_000 + 30_000, "Z"))
+  var gantry = after(vehicle(1, minutes_ahead * 60_000 + 30_000, "Z"))
   expect gantry.wait(30s) == "bill a1+p1+t1"
   for seq in 2..240 {
-    gantry.take_in(car(seq, seq * 60_000, "V{seq}"))
+    gantry.take_in(vehicle(seq, seq * 60_000, "V{seq}"))
     expect gantry.wait(1m) == "bill a{seq}+p{seq}+t{seq}"
   }
 
@@ -230,7 +233,7 @@ test "a gap after a vehicle's own readings can change its count too" {
 }
 
 test "a gap is waited for after a reboot too, though the last count had that number" {
-  var gantry = after(car(1, -60_000, "A") + car(2, -50_000, "B"))
+  var gantry = after(vehicle(1, -60_000, "A") + vehicle(2, -50_000, "B"))
   expect gantry.wait(2s) == "bill a1+p1+t1, bill a2+p2+t2"
   gantry.take_in([tag(1, 0, "CAR"), plate(1, 20, "CAR"), axles(2, 350, count: 5)])
   expect gantry.wait(10s) == ""
@@ -544,7 +547,8 @@ test "however many it could belong with, a review lists the 20 with the highest 
 const joining = Rules { ..rules, join_strays: true }
 
 test "a passage with an echo waits out its window, and the one that it left settles" {
-  var gantry = after(car(1, 0, "A") + car(2, 100, "B", lane: 2) + [tag(3, 50, "A", lane: 2)])
+  var gantry =
+    after(vehicle(1, 0, "A") + vehicle(2, 100, "B", lane: 2) + [tag(3, 50, "A", lane: 2)])
   expect gantry.wait(2s, joining) == "bill a2+p2+t2"
   expect gantry.wait(27_999ms, joining) == ""
   expect gantry.wait(1ms, joining) == "bill a1+p1+t1+t3"
@@ -568,7 +572,7 @@ test "an echo that was billed isn't billed again in its own lane once the option
 test "a misread's bill is remembered under its tag's plate, and not the one that it spelled" {
   var gantry = after([tag(1, 0, "AB"), plate(1, 0, "A8", confidence: 60), axles(1, 0)])
   expect gantry.wait(30s, joining) == "bill a1+p1+t1" and gantry.wait(5m, joining) == ""
-  gantry.take_in(car(2, 0, "A8", lane: 2) + [plate(3, 0, "AB", lane: 3), axles(3, 0, lane: 3)])
+  gantry.take_in(vehicle(2, 0, "A8", lane: 2) + [plate(3, 0, "AB", lane: 3), axles(3, 0, lane: 3)])
   expect gantry.wait(30s, each(rules, joining)) == "bill a2+p2+t2, seen_twice a3+p3"
 }
 
@@ -628,18 +632,13 @@ fn offset_by(amounts: [Duration; 3]) -> Rules {
   Rules { ..rules, offsets }
 }
 
-// A's tag and a count, from another lane's sensors, which have no offset.
-fn beside(ms: Int) -> List<Reading> {
-  [Reading { ..tag(1, ms, "A", 2), sensor: "u" }, Reading { ..axles(1, ms, 2), sensor: "b" }]
-}
-
 test "a lane's late readings aren't billed again after its offsets are added, adjusted or dropped" {
   (first, second) = each((0s, -1h), (0s, 24h), (1h, 1h + 11s), (-1h, 0s))
   (pause, reason) = each((5m, "seen_twice"), (1h, "too_old"))
-  var gantry = after(car(1, 0, "A"))
+  var gantry = after(vehicle(1, 0, "A"))
   expect gantry.wait(30s, offset_by([first; 3])) == "bill a1+p1+t1" and gantry.wait(pause) == ""
   gantry.restart()
-  gantry.take_in(car(2, 50, "A"))
+  gantry.take_in(vehicle(2, 50, "A"))
   expect gantry.wait(30s, offset_by([second; 3])) == "{reason} a2+p2+t2"
 }
 
@@ -647,9 +646,9 @@ test "a bill holds its trip at the time that it had and the one that it has now,
   (pause, reason, margin) = each((5m, "seen_twice", 10_000), (1h, "too_old", 10_400))
   (ms, is_held) = each((0, false), (100_000, true), (-200_000, true))
   skew = each(-margin - 1, -margin, margin, margin + 1)
-  var gantry = after(car(1, 0, "A"))
+  var gantry = after(vehicle(1, 0, "A"))
   expect gantry.wait(30s, offset_by([100s; 3])) == "bill a1+p1+t1" and gantry.wait(pause) == ""
-  gantry.take_in(beside(ms + skew))
+  gantry.take_in(from_second_sensors(tag_and_count(1, ms + skew, "A", lane: 2)))
   expect gantry.wait(30s, offset_by([-200s; 3]))
     == if is_held and skew.abs() == margin { "{reason} b1+u1" } else { "bill b1+u1" }
 }
@@ -657,14 +656,14 @@ test "a bill holds its trip at the time that it had and the one that it has now,
 test "a bill isn't moved by the offset of a sensor that didn't name its vehicle" {
   var gantry = after([tag(1, 0, "A"), axles(1, 0)])
   expect gantry.wait(30s) == "bill a1+t1" and gantry.wait(each(0s, 5m, 1h)) == ""
-  gantry.take_in(beside(60_000))
+  gantry.take_in(from_second_sensors(tag_and_count(1, 60_000, "A", lane: 2)))
   expect gantry.wait(30s, offset_by([0s, 1m, 1m])) == "bill b1+u1"
 }
 
 test "a review names a bill once, at either of its times" {
-  var gantry = after(car(1, 0, "A"))
+  var gantry = after(vehicle(1, 0, "A"))
   expect gantry.wait(30s, offset_by([1m; 3])) == "bill a1+p1+t1"
-  gantry.take_in(beside(each(60_000, 3600_000)))
+  gantry.take_in(from_second_sensors(tag_and_count(1, each(60_000, 3600_000), "A", lane: 2)))
   gantry.pass_time(30s)
   [Passage { outcome: :review(doubt), .. }] =
     gantry.close_due(offset_by([1h; 3]), next_year) else panic("it's in doubt")
@@ -673,19 +672,21 @@ test "a review names a bill once, at either of its times" {
 
 test "a bill is forgotten on time, though a slow clock gave its time to the vehicle's next trip" {
   slow = offset_by([1m; 3])
-  var gantry = after(car(1, 0, "A"))
+  var gantry = after(vehicle(1, 0, "A"))
   expect gantry.wait(30s, slow) == "bill a1+p1+t1"
-  gantry.take_in(car(2, 60_000, "A"))
+  gantry.take_in(vehicle(2, 60_000, "A"))
   expect gantry.wait(1m, slow) == "bill a2+p2+t2" and gantry.wait(59m, slow) == ""
-  gantry.take_in(beside(60_000) + car(3, 60_000, "A", lane: 3))
+  gantry.take_in(
+    from_second_sensors(tag_and_count(1, 60_000, "A", lane: 2)) + vehicle(3, 60_000, "A", lane: 3)
+  )
   expect gantry.wait(30s, slow) == "too_old b1+u1, seen_twice a3+p3+t3"
 }
 
 test "an offset doesn't get a trip billed again by moving it past the last time that there is" {
   last = Moment.from_seconds(576_460_752_303)
-  var gantry = after(car(1, 0, "A").map(one => Reading { ..one, at: last }))
+  var gantry = after(vehicle(1, 0, "A").map(one => Reading { ..one, at: last }))
   expect gantry.wait(30s, offset_by([-1h; 3])) == "bill a1+p1+t1" and gantry.wait(5m) == ""
-  gantry.take_in(car(2, 0, "A").map(one => Reading { ..one, at: last }))
+  gantry.take_in(vehicle(2, 0, "A").map(one => Reading { ..one, at: last }))
   expect gantry.wait(30s, offset_by([1h; 3])) == "too_old a2+p2+t2"
 }
 
@@ -694,7 +695,7 @@ test "when clocks go back and offsets make up for it, an hour holds up nobody, b
   var gantry = Correlator()
   for seq in 1..150 {
     error = if seq < 130 { 0s } else { jump }
-    gantry.take_in(car(seq, seq * 60_000 - error.ms(), "V{seq}"))
+    gantry.take_in(vehicle(seq, seq * 60_000 - error.ms(), "V{seq}"))
     expect gantry.wait(1m, offset_by([error; 3]))
       == "{if seq < 130 { "bill" } else { answer }} a{seq}+p{seq}+t{seq}"
   }
@@ -754,7 +755,7 @@ test "however the offsets change, sensors that see a vehicle twice at one time g
 ) {
   var gantry = Correlator(), billed = Set<(Text, Moment)>()
   for index, start in starts {
-    gantry.take_in(car(index + 1, trip_times[start.time].ms(), "V{start.plate}", lane: index))
+    gantry.take_in(vehicle(index + 1, trip_times[start.time].ms(), "V{start.plate}", lane: index))
     gantry.pass_time(30s)
     [closed] = gantry.close_due(offset_by([errors[start.offset]; 3]), next_year)
       else panic("it's one vehicle")
@@ -781,7 +782,7 @@ test "a start's offsets count for an hour after they've gone, and make nothing t
   slow = offset_by([0s, 30s, 0s])
   var gantry = Correlator()
   gantry.start_with(rules)
-  gantry.take_in(beside(-30_000))
+  gantry.take_in(from_second_sensors(tag_and_count(1, -30_000, "A", lane: 2)))
   expect gantry.wait(30s) == "bill b1+u1" and gantry.wait(2h) == ""
   gantry.start_with(slow)
   gantry.take_in([plate(9, -30_000, "B", lane: 3), axles(9, 0, lane: 3)])
@@ -974,7 +975,7 @@ test "nobody is billed, for any count, who wouldn't be without some of the readi
 // A whole car passes now, in a lane whose own sensors are fast by `lead`. Returns true if it's
 // billed.
 fn Correlator.bills_car(edit self, seq: Int, lane: Int, lead: Duration, under: Rules) -> Bool {
-  readings = car(seq, (@elapsed + lead).ms(), "V{seq}-{lane}", lane)
+  readings = vehicle(seq, (@elapsed + lead).ms(), "V{seq}-{lane}", lane)
   @take_in(readings.map(one => Reading { ..one, sensor: "{one.sensor}-{lane}" }))
   @pass_time(30s)
   @close_due(under, axles(1, 0).at + @elapsed) is [Passage { outcome: :bill(_), .. }]
@@ -1007,26 +1008,26 @@ test "a bill is remembered for longer by just how far it's dated ahead, if that'
 
   // Its date is its corrected time.
   slow = offset_by([3h; 3])
-  var gantry = after(car(1, -3 * 3600_000, "A"))
+  var gantry = after(vehicle(1, -3 * 3600_000, "A"))
   gantry.pass_time(30s)
   expect gantry.close_due(slow, axles(1, 0).at - lead).size == 1
   gantry.restart()
   gantry.pass_time(extra + pause)
-  gantry.take_in(beside(0))
+  gantry.take_in(from_second_sensors(tag_and_count(1, 0, "A", lane: 2)))
   expect gantry.wait(30s, slow) == "{reason} b1+u1"
 }
 
 test "so is one that an earlier build made, by how far it's ahead at the first start" {
   (pause, reason) = each((3h - 1ms, "seen_twice"), (3h, "too_old"))
-  var gantry = after(car(1, 0, "A") + car(2, 7200_000, "B"))
+  var gantry = after(vehicle(1, 0, "A") + vehicle(2, 7200_000, "B"))
   expect gantry.wait(30s) == "bill a1+p1+t1, bill a2+p2+t2"
   gantry.start_with(rules)
   gantry.pass_time(1h)
-  gantry.take_in(car(3, 0, "A", lane: 2))
+  gantry.take_in(vehicle(3, 0, "A", lane: 2))
   expect gantry.wait(30s) == "too_old a3+p3+t3"
   gantry.start_with(rules)
   gantry.pass_time(pause - 1h - 30s)
-  gantry.take_in(car(4, 7200_000, "B", lane: 2))
+  gantry.take_in(vehicle(4, 7200_000, "B", lane: 2))
   expect gantry.wait(30s) == "{reason} a4+p4+t4"
 }
 
@@ -1072,19 +1073,23 @@ fn upgraded_after(gone: [Reading], open: [Reading]) -> Correlator {
 }
 
 test "a wrong date in the old state holds up no traffic, and no old trip is billed again" {
-  var gantry = upgraded_after(car(1, 0, "A") + car(2, year_9999, "Z"), [])
-  gantry.take_in(car(3, 0, "A", lane: 2) + car(4, 600_000, "B") + car(5, year_9999, "Z", lane: 2))
+  var gantry = upgraded_after(vehicle(1, 0, "A") + vehicle(2, year_9999, "Z"), [])
+  gantry.take_in(
+    vehicle(3, 0, "A", lane: 2) + vehicle(4, 600_000, "B") + vehicle(5, year_9999, "Z", lane: 2)
+  )
   expect gantry.wait(30s) == "bill a4+p4+t4, too_old a3+p3+t3, too_old a5+p5+t5"
 }
 
 test "if the old state had forgotten nothing, no trip is too old" {
-  var gantry = upgraded_after([], car(1, 60_000, "A"))
-  gantry.take_in(car(2, 0, "B", lane: 2))
+  var gantry = upgraded_after([], vehicle(1, 60_000, "A"))
+  gantry.take_in(vehicle(2, 0, "B", lane: 2))
   expect gantry.wait(30s) == "bill a1+p1+t1, bill a2+p2+t2"
 }
 
 test "an offset doesn't get an old trip billed again" {
-  var gantry = upgraded_after(car(1, 0, "A") + car(2, year_9999, "Z"), [])
-  gantry.take_in(car(3, 0, "A", lane: 2) + car(4, 600_000, "B") + car(5, year_9999, "Z", lane: 2))
+  var gantry = upgraded_after(vehicle(1, 0, "A") + vehicle(2, year_9999, "Z"), [])
+  gantry.take_in(
+    vehicle(3, 0, "A", lane: 2) + vehicle(4, 600_000, "B") + vehicle(5, year_9999, "Z", lane: 2)
+  )
   expect gantry.wait(30s, offset_by([1h; 3])) == "bill a4+p4+t4, too_old a3+p3+t3, too_old a5+p5+t5"
 }

@@ -6,7 +6,7 @@ import server/scenarios {
   run_command, set_disk_fault, set_peer, start_command, wait, write_file,
 }
 import ./reading { Percent, Reading }
-import ./samples { axles, car, names, plate, tag, year_9999 }
+import ./samples { axles, names, plate, tag, tag_and_count, vehicle, year_9999 }
 
 // ## The fake services
 
@@ -163,8 +163,6 @@ fn report(readings: [Reading]) {
   for one in readings { append("in/{one.sensor}.jsonl", json.encode(one)) }
 }
 
-fn vehicle(seq: Int, number: Str) -> List<Reading> { car(seq, seq * 2000, number) }
-
 // Waits without skipping any of the worker's rounds, so that it has run for all of that time.
 fn run_for(time: Duration) {
   for _ in 0..time / 5m { wait(5m) }
@@ -195,7 +193,7 @@ fn leave_open(readings: [Reading], command: Str = arguments) {
 
 test "a clear passage is billed when its window closes" {
   at_gantry(() => {
-    report(vehicle(1, "A"))
+    report(vehicle(1, 2000, "A"))
     process = start_command(each(arguments, "{arguments} --settle 1h"))
     wait(29s)
     expect billed() == ""
@@ -207,7 +205,11 @@ test "a clear passage is billed when its window closes" {
 test "--settle bills a clear passage promptly, while a doubtful one waits for its window to close" {
   at_gantry(() => {
     process = start_command(early)
-    report(vehicle(1, "A") + vehicle(1, "A") + [axles(2, 9000), tag(2, 9250, "B"), axles(3, 9500)])
+    report(
+      vehicle(1, 2000, "A")
+        + vehicle(1, 2000, "A")
+        + [axles(2, 9000), tag(2, 9250, "B"), axles(3, 9500)]
+    )
     wait(4s)
     expect billed() == "a1+p1+t1"
     wait(25s)
@@ -238,7 +240,7 @@ test "a stop saves open readings, and their window doesn't run while the worker 
 
 test "with a long window, and across a restart, a tag in the next lane isn't billed again" {
   at_gantry(() => {
-    report(vehicle(1, "A"))
+    report(vehicle(1, 2000, "A"))
     first = start_command("{early} --window 310s")
     expect becomes_true(4s, () => billed() == "a1+p1+t1")
     stop(first)
@@ -341,7 +343,7 @@ test "--tolerance sets how far a count can be from its vehicle" {
 test "a line that can't be used is logged, and the rest are read" {
   at_gantry(() => {
     append("in/a.jsonl", "garbage")
-    report(vehicle(1, "A"))
+    report(vehicle(1, 2000, "A"))
     process = start_command(early)
     expect becomes_true(4s, () => billed() == "a1+p1+t1")
     stop(process)
@@ -355,12 +357,12 @@ test "a folder among the streams stops neither the worker nor its next start" {
     wait(1s)
     write_file("in/old.jsonl/a.jsonl", "{json.encode(axles(9, 9000))}\n")
     wait(1s)
-    report(car(1, 0, "A"))
+    report(vehicle(1, 0, "A"))
     expect becomes_true(35s, () => plates() == "A")
     stop(first)
 
     second = start_command(arguments)
-    report(car(2, 60_000, "B"))
+    report(vehicle(2, 60_000, "B"))
     expect becomes_true(35s, () => plates() == "A, B") and reviewed() == ""
     stop(second)
   })
@@ -398,11 +400,11 @@ test "a missing folder or a bad option is reported" {
 test "a car is billed after its sensors reboot, and no line counts twice, however late" {
   set_time_limit(120s)
   at_gantry(() => {
-    misdated = each(List<Reading>(), car(2, year_9999, "Z"))
+    misdated = each(List<Reading>(), vehicle(2, year_9999, "Z"))
     first = start_command(arguments)
-    report(car(1, 0, "A") + misdated)
+    report(vehicle(1, 0, "A") + misdated)
     wait(1m)
-    report(car(1, 60_000, "B"))
+    report(vehicle(1, 60_000, "B"))
     wait(1m)
     expect plates() == if misdated.is_empty() { "A, B" } else { "A, B, Z" }
     stop(first)
@@ -410,11 +412,11 @@ test "a car is billed after its sensors reboot, and no line counts twice, howeve
     since = checkpoint()
     second = start_command(arguments)
     run_for(2h)
-    report(car(1, 0, "A") + misdated + car(1, 60_000, "B"))
+    report(vehicle(1, 0, "A") + misdated + vehicle(1, 60_000, "B"))
     wait(1m)
     expect since.outgoing_calls("POST").is_empty()
 
-    report(car(1, 7_400_000, "C") + car(2, 7_420_000, "D"))
+    report(vehicle(1, 7_400_000, "C") + vehicle(2, 7_420_000, "D"))
     wait(1m)
     expect plates().starts_with("A, B, C, D") and reviewed() == ""
     stop(second)
@@ -424,34 +426,33 @@ test "a car is billed after its sensors reboot, and no line counts twice, howeve
 
 test "two lanes whose sensors share names are both billed, under ids that don't need the state" {
   at_gantry(() => {
-    run_on(car(1, 60_000, "A") + car(1, 0, "B", lane: 2))
+    run_on(vehicle(1, 60_000, "A") + vehicle(1, 0, "B", lane: 2))
     expect plates() == "A, B" and reviewed() == ""
 
     // The fake refuses a reading that comes under a second id.
     since = checkpoint()
     for name in ["a", "p", "t"] { write_file("in/{name}.jsonl", "") }
-    run_on(car(1, 0, "B", lane: 2) + car(1, 60_000, "A"), "--gantry m7 --streams in --state empty")
+    run_on(
+      vehicle(1, 0, "B", lane: 2) + vehicle(1, 60_000, "A"),
+      "--gantry m7 --streams in --state empty",
+    )
     expect since.outgoing_calls("POST /bills").size == 2 and plates() == "A, B"
   })
 }
 
 // ## Readings that come long after their trip's bill
 
-fn seen_again(seq: Int, ms: Int, number: Str) -> List<Reading> {
-  [tag(seq, ms, number, lane: 2), axles(seq, ms, lane: 2)]
-}
-
 test "fifty minutes and a restart after its bill, a trip isn't billed again, but others are" {
   set_time_limit(120s)
   at_gantry(() => {
     first = start_command(arguments)
-    report(car(1, 0, "A"))
+    report(vehicle(1, 0, "A"))
     expect becomes_true(35s, () => plates() == "A")
     stop(first)
 
     second = start_command(arguments)
     run_for(50m)
-    report(seen_again(2, 0, "A") + car(3, 5000, "C", lane: 2))
+    report(tag_and_count(2, 0, "A", lane: 2) + vehicle(3, 5000, "C", lane: 2))
     wait(35s)
     expect plates() == "A, C" and reviewed() == "seen_twice a2+t2"
     expect review_for("seen_twice").earlier_bills == [bill_ids()[0]]
@@ -462,7 +463,7 @@ test "fifty minutes and a restart after its bill, a trip isn't billed again, but
 test "a late plate's review names its vehicle's bill, and a stray count's names none" {
   at_gantry(() => {
     process = start_command(arguments)
-    report([tag(1, 0, "A"), axles(1, 0)])
+    report(tag_and_count(1, 0, "A"))
     wait(90s)
     report([plate(1, 50, "A"), axles(2, 100_000)])
     wait(35s)
@@ -478,9 +479,9 @@ test "a late plate's review names its vehicle's bill, and a stray count's names 
 test "a bill that was refused is named in other reviews, and not in its own" {
   at_gantry(() => {
     process = start_command(arguments)
-    report(car(1, 0, "UNKNOWN"))
+    report(vehicle(1, 0, "UNKNOWN"))
     wait(10m)
-    report(seen_again(2, 0, "UNKNOWN"))
+    report(tag_and_count(2, 0, "UNKNOWN", lane: 2))
     wait(35s)
     expect reviewed() == "refused a1+p1+t1, seen_twice a2+t2"
     expect review_for("refused").earlier_bills.is_empty()
@@ -493,9 +494,9 @@ test "a forgotten trip isn't billed again, and a wrongly dated bill holds up no 
   set_time_limit(120s)
   at_gantry(() => {
     process = start_command(arguments)
-    report(car(1, 0, "A") + car(2, year_9999, "Z"))
+    report(vehicle(1, 0, "A") + vehicle(2, year_9999, "Z"))
     run_for(65m)
-    report(seen_again(3, 0, "A") + car(4, 3 * 3600_000, "D", lane: 2))
+    report(tag_and_count(3, 0, "A", lane: 2) + vehicle(4, 3 * 3600_000, "D", lane: 2))
     wait(35s)
     expect plates() == "A, D, Z" and reviewed() == "too_old a3+t3"
     stop(process)
@@ -537,8 +538,8 @@ test "a plate or an axle count that makes no sense is reviewed, and not billed" 
 
 test "each review of a stuck lane lists 20 candidates and counts them all, and other lanes go on" {
   at_gantry(() => {
-    for seq in 1..=25 { report(car(seq, 0, "V{seq}")) }
-    report(car(26, 0, "OTHER", lane: 2))
+    for seq in 1..=25 { report(vehicle(seq, 0, "V{seq}")) }
+    report(vehicle(26, 0, "OTHER", lane: 2))
     process = start_command("{arguments} --window 1s")
     wait(5s)
     stop(process)
@@ -551,31 +552,28 @@ test "each review of a stuck lane lists 20 candidates and counts them all, and o
 
 // ## Strays
 
-fn tag_a(seq: Int, ms: Int, lane: Int = 1) -> Reading { tag(seq, ms, "AB123", lane, number: "T1") }
-
-fn car_a() -> List<Reading> {
-  [tag_a(1, 0), plate(1, 0, "AB123", confidence: 97), axles(1, 0)]
-}
-
 test "an echo is billed with its own vehicle, and doesn't hold up the one in the lane that heard it" {
-  (own, first) = each((car_a(), "a1+p1+t1+t2"), (copy car_a()[1..], "a1+p1+t2"))
+  (own, first) =
+    each((vehicle(1, 0, "AB123"), "a1+p1+t1+t2"), (copy vehicle(1, 0, "AB123")[1..], "a1+p1+t2"))
   at_gantry(() => {
     run_on(
-      own + [tag_a(2, 50, 2), plate(2, 100, "CD456", 2, 97), axles(2, 100, 2, count: 5)],
+      own + [tag(2, 50, "AB123", 2), plate(2, 100, "CD456", 2, 97), axles(2, 100, 2, count: 5)],
       joining,
     )
     expect billed() == "{first}, a2+p2" and reviewed() == ""
     expect charges() == [("AB123", 2), ("CD456", 5)]
     bill = bill_of("AB123")
-    expect bill.lane == 1 and bill.tag == "T1" and joined_in(bill.readings) == "echo t2 in 2: AB123"
+    expect bill.lane == 1
+      and bill.tag == "T-AB123"
+      and joined_in(bill.readings) == "echo t2 in 2: AB123"
     expect bill_of("CD456").lane == 2 and joined_in(bill_of("CD456").readings) == ""
   })
 }
 
 test "without --join-strays, an echo holds up both vehicles" {
   at_gantry(() => {
-    beside = [tag_a(2, 50, 2), plate(2, 100, "CD456", 2, 97), axles(2, 100, 2, count: 5)]
-    run_on(car_a() + beside)
+    beside = [tag(2, 50, "AB123", 2), plate(2, 100, "CD456", 2, 97), axles(2, 100, 2, count: 5)]
+    run_on(vehicle(1, 0, "AB123") + beside)
     expect billed() == "" and nothing_is_joined()
     expect reviewed() == "ambiguous a2, ambiguous p2, ambiguous t2, seen_twice a1+p1+t1"
   })
@@ -584,7 +582,8 @@ test "without --join-strays, an echo holds up both vehicles" {
 test "an echo isn't taken for the vehicle whose plate couldn't be read" {
   at_gantry(() => {
     run_on(
-      car_a() + [tag_a(2, 50, 2), plate(2, 100, "?", 2, 0), axles(2, 100, 2, count: 5)],
+      vehicle(1, 0, "AB123")
+        + [tag(2, 50, "AB123", 2), plate(2, 100, "?", 2, 0), axles(2, 100, 2, count: 5)],
       joining,
     )
     expect billed() == "a1+p1+t1+t2" and reviewed() == "unsure_plate a2+p2"
@@ -595,9 +594,10 @@ test "an echo isn't taken for the vehicle whose plate couldn't be read" {
 }
 
 test "a tag that's two lanes away, or whose plate that lane read too, is seen twice" {
-  beside: List<Reading> = each([tag_a(2, 50, 3)], [plate(2, 50, "AB123", 2, 40), tag_a(2, 50, 2)])
+  beside: List<Reading> =
+    each([tag(2, 50, "AB123", 3)], [plate(2, 50, "AB123", 2, 40), tag(2, 50, "AB123", 2)])
   at_gantry(() => {
-    run_on(car_a() + beside, joining)
+    run_on(vehicle(1, 0, "AB123") + beside, joining)
     expect reviewed() == "seen_twice a1+p1+t1, seen_twice {names(beside)}"
     expect billed() == "" and nothing_is_joined()
   })
@@ -605,7 +605,7 @@ test "a tag that's two lanes away, or whose plate that lane read too, is seen tw
 
 test "a passage that begins with an echo has the camera's lane, and the echo's own in its id" {
   at_gantry(() => {
-    run_on([tag_a(1, 0, 2), plate(1, 50, "AB123", confidence: 97)], joining)
+    run_on([tag(1, 0, "AB123", 2), plate(1, 50, "AB123", confidence: 97)], joining)
     expect billed() == "" and reviewed() == "no_axle_count t1+p1"
     expect review_for("no_axle_count") is Body { id: "m7.t.1.tag.2.1803891600000000", lane: 1, .. }
   })
@@ -614,9 +614,9 @@ test "a passage that begins with an echo has the camera's lane, and the echo's o
 test "an echo that comes after its vehicle's bill is late" {
   at_gantry(() => {
     process = start_command(joining)
-    report(car_a())
+    report(vehicle(1, 0, "AB123"))
     wait(90s)
-    report([tag_a(2, 50, 2)])
+    report([tag(2, 50, "AB123", 2)])
     wait(35s)
     stop(process)
     expect billed() == "a1+p1+t1" and reviewed() == "late t2"
@@ -628,7 +628,7 @@ test "an echo that comes after its vehicle's bill is late" {
 
 // A's tag and count, and what the camera made of its plate.
 fn misread_a(spelled: Str = "A8123", confidence: Int = 89) -> List<Reading> {
-  [tag_a(1, 0), axles(1, 0), plate(1, 90, spelled, confidence: confidence)]
+  [tag(1, 0, "AB123"), axles(1, 0), plate(1, 90, spelled, confidence: confidence)]
 }
 
 test "a misread is billed with its vehicle's tag, and listed as it came" {
@@ -678,7 +678,7 @@ test "a confident reading, one that's too unlike the tag, or one with a rival is
 test "an unsure reading that could be the next vehicle's isn't joined" {
   at_gantry(() => {
     run_on(
-      [tag_a(1, 0), axles(1, 0), plate(1, 300, "A8123", 1, 60), axles(2, 600, count: 5)],
+      [tag(1, 0, "AB123"), axles(1, 0), plate(1, 300, "A8123", 1, 60), axles(2, 600, count: 5)],
       joining,
     )
     expect billed() == "a1+t1" and reviewed() == "unsure_plate a2+p1" and nothing_is_joined()
@@ -686,20 +686,16 @@ test "an unsure reading that could be the next vehicle's isn't joined" {
   })
 }
 
-fn real_a8123() -> List<Reading> {
-  [tag(2, 3000, "A8123", 3, number: "T3"), plate(2, 3000, "A8123", 3, 97), axles(2, 3000, 3)]
-}
-
 test "a misread doesn't hold up the vehicle that has the plate that it spelled" {
   at_gantry(() => {
-    run_on(misread_a() + real_a8123(), joining)
+    run_on(misread_a() + vehicle(2, 3000, "A8123", lane: 3), joining)
     expect plates() == "A8123, AB123" and reviewed() == ""
   })
 }
 
 test "with --settle, a passage with a misread still waits out its window" {
   at_gantry(() => {
-    report(misread_a() + real_a8123())
+    report(misread_a() + vehicle(2, 3000, "A8123", lane: 3))
     process = start_command("{joining} --settle 2s")
     wait(3s)
     expect plates() == "A8123"
@@ -713,7 +709,7 @@ test "with --settle, a passage with a misread still waits out its window" {
 test "a misread that comes after its vehicle's bill is late" {
   at_gantry(() => {
     process = start_command(joining)
-    report([tag_a(1, 0), axles(1, 0)])
+    report(tag_and_count(1, 0, "AB123"))
     wait(90s)
     report([plate(1, 90, "A8123", confidence: 60)])
     wait(35s)
@@ -728,7 +724,7 @@ test "a misread that comes after its vehicle's bill is late" {
 test "a tag that comes after its misread was reviewed is late, and its candidate is joined" {
   at_gantry(() => {
     run_on(misread_a()[1..], joining)
-    run_on([tag_a(1, 0)], joining)
+    run_on([tag(1, 0, "AB123")], joining)
     expect billed() == "" and reviewed() == "late t1, unsure_plate a1+p1"
     expect joined_in(review_for("late").candidates[0].readings) == "misread p1 in 1: A8123"
   })
@@ -768,19 +764,15 @@ test "a bill with a misread is sent again unchanged without --join-strays, and o
 
 // ## A count that's nearer
 
-fn lorry(seq: Int, ms: Int) -> List<Reading> {
-  [tag(seq, ms, "LORRY"), plate(seq, ms, "LORRY", confidence: 97), axles(seq, ms, count: 5)]
-}
-
 test "a car with one reading that's too late for its own count doesn't swap tolls with a lorry" {
   late_plate: List<Reading> = [tag(1, 0, "CAR"), plate(1, 401, "CAR", 1, 97), axles(1, 0)]
   (own, option) = each(
-    (car(1, 0, "CAR") + [tag(3, 450, "CAR")], ""),
-    (car(1, 0, "CAR") + [tag(3, 450, "CAR", lane: 2)], " --join-strays"),
+    (vehicle(1, 0, "CAR") + [tag(3, 450, "CAR")], ""),
+    (vehicle(1, 0, "CAR") + [tag(3, 450, "CAR", lane: 2)], " --join-strays"),
     (late_plate, ""),
   )
   at_gantry(() => {
-    run_on(own + lorry(2, 390), "{arguments}{option}")
+    run_on(own + vehicle(2, 390, "LORRY", count: 5), "{arguments}{option}")
     expect billed() == "" and Peers.reviews.size == 4 and all_are_ambiguous()
     expect candidates_of(own[0]) == "a1, a2"
   })
@@ -815,7 +807,7 @@ test "a count that's just as near casts no doubt, but one that's a millisecond n
 // ## Clocks that are off
 
 fn fast_camera() -> List<Reading> {
-  [tag_a(1, 0), axles(1, 0), plate(1, 500, "AB123", confidence: 97)]
+  [tag(1, 0, "AB123"), axles(1, 0), plate(1, 500, "AB123", confidence: 97)]
 }
 
 test "an offset brings a reading to its vehicle, where it's listed as it came" {
@@ -824,7 +816,7 @@ test "an offset brings a reading to its vehicle, where it's listed as it came" {
   at_gantry(() => {
     run_on(fast_camera(), "{arguments} --offset {offset}")
     expect charges() == [("AB123", 2)] and reviewed() == ""
-    expect bill_of("AB123").tag == "T1" and times_in(bill_of("AB123").readings) == times
+    expect bill_of("AB123").tag == "T-AB123" and times_in(bill_of("AB123").readings) == times
   })
 }
 
@@ -839,7 +831,7 @@ test "an offset that's too small, zero or for another name leaves a reading apar
 
 test "each sensor has its own offset, and a passage's time is corrected but its id isn't" {
   at_gantry(() => {
-    readings = [tag_a(1, 0), plate(1, 3600_000, "AB123", confidence: 97), axles(1, -18_000)]
+    readings = [tag(1, 0, "AB123"), plate(1, 3600_000, "AB123", confidence: 97), axles(1, -18_000)]
     run_on(readings, "{arguments} --offset p=-3600s --offset a={each("+18s", "18s")}")
     expect bill_ids() == ["m7.a.1.axles.1.1803891582000000"] and reviewed() == ""
     expect ms_of(bill_of("AB123").at) == 0
@@ -875,7 +867,10 @@ test "candidates are scored by corrected times, and listed with their offsets" {
 
 test "a misread is found by its corrected time" {
   at_gantry(() => {
-    run_on([tag_a(1, 0), axles(1, 0), plate(1, 2090, "A8123", 1, 60)], "{joining} --offset p=-2s")
+    run_on(
+      [tag(1, 0, "AB123"), axles(1, 0), plate(1, 2090, "A8123", 1, 60)],
+      "{joining} --offset p=-2s",
+    )
     expect plates() == "AB123" and reviewed() == ""
     expect joined_in(bill_of("AB123").readings) == "misread p1 in 1: A8123"
     expect times_in(bill_of("AB123").readings) == "a 0, t 0, p 2090 by -2000"
@@ -888,15 +883,15 @@ test "a tag is seen twice within 10 s of corrected time" {
     ("-4999ms", "a1+p1+t1", "no_axle_count radio31"),
   )
   at_gantry(() => {
-    again = Reading { ..tag_a(1, 15_000, 3), sensor: "radio3" }
-    run_on(car_a() + [again], "{arguments} --offset radio3={amount}")
+    again = Reading { ..tag(1, 15_000, "AB123", 3), sensor: "radio3" }
+    run_on(vehicle(1, 0, "AB123") + [again], "{arguments} --offset radio3={amount}")
     expect billed() == bills and reviewed() == reviews
   })
 }
 
 test "a bad offset stops the worker from starting" {
   at_gantry(() => {
-    report(car_a())
+    report(vehicle(1, 0, "AB123"))
     for value in [
       "p", "p=500", "p=1.5s", "p=1h", "p=86401s", "=1s", "cam.1=1s", "p=1s --offset p=1s",
       "p=0s --offset p=1s",
@@ -945,7 +940,7 @@ test "under another offset, a bill is sent again unchanged, and its lines are st
 test "a reading that has been sent on is matched against by its sensor's new offset" {
   at_gantry(() => {
     run_on([plate(1, 3600_000, "AB123")])
-    run_on([tag_a(1, 0), axles(1, 0)], "{arguments} --offset p=-3600s")
+    run_on(tag_and_count(1, 0, "AB123"), "{arguments} --offset p=-3600s")
     expect billed() == "" and reviewed() == "late a1+t1, no_axle_count p1"
     expect times_in(review_for("late").candidates[0].readings) == "p 3600000 by -3600000"
   })
@@ -956,7 +951,7 @@ test "a reading that has been sent on is matched against by its sensor's new off
 test "after a change of offset, a late plate isn't billed again, but the next vehicle is billed" {
   (before, after, error) = each(("", " --offset p=30s", -30_000), (" --offset p=-30s", "", 0))
   at_gantry(() => {
-    run_on([tag(1, 0, "A"), axles(1, 0)], "{arguments}{before}")
+    run_on(tag_and_count(1, 0, "A"), "{arguments}{before}")
     late: List<Reading> = [plate(1, 30_000 + error, "A", 1, 97), axles(2, 30_000, count: 5)]
     next = [tag(2, 40_000, "B"), plate(2, 40_000 + error, "B", 1, 97), axles(3, 40_000)]
     run_on(late + next, "{arguments}{after}")
@@ -967,7 +962,7 @@ test "after a change of offset, a late plate isn't billed again, but the next ve
 
 test "readings that were open at a change of offset aren't billed as two trips" {
   at_gantry(() => {
-    leave_open(car(1, 0, "A"))
+    leave_open(vehicle(1, 0, "A"))
     run_on([axles(2, 60_000, count: 5)], "{arguments} --offset t=60s")
     expect billed() == "" and reviewed() == "seen_twice a1+p1, seen_twice a2+t1"
   })
@@ -976,7 +971,7 @@ test "readings that were open at a change of offset aren't billed as two trips" 
 test "if every start has had an offset, a vehicle that comes back by that much is billed again" {
   at_gantry(() => {
     slow = "{arguments} --offset p=3600s"
-    run_on([tag(1, 0, "A"), axles(1, 0)], slow)
+    run_on(tag_and_count(1, 0, "A"), slow)
     run_on([plate(1, 0, "A", confidence: 97), axles(2, 3600_000)], slow)
     expect billed() == "a1+t1, a2+p1" and reviewed() == ""
   })
@@ -1013,10 +1008,10 @@ test "a bill that's dated ahead of the machine's clock is remembered for that mu
   (lead, pause, reason) = each((0s, 90m, "too_old"), (2h, 90m, "seen_twice"), (2h, 4h, "too_old"))
   at_gantry(() => {
     process = start_command(arguments)
-    report(car(1, lead.ms(), "A"))
+    report(vehicle(1, lead.ms(), "A"))
     expect becomes_true(35s, () => plates() == "A")
     run_for(pause)
-    report(seen_again(2, lead.ms(), "A"))
+    report(tag_and_count(2, lead.ms(), "A", lane: 2))
     wait(35s)
     stop(process)
     expect plates() == "A" and reviewed() == "{reason} a2+t2"
@@ -1034,8 +1029,10 @@ const version_1: [u8] = embed "version-1.state"
 test "after an upgrade, saved passages keep their ids, and old lines are still repeats" {
   at_gantry(() => {
     write_file("state/state", version_1)
-    report(car(1, -3600_000, "GONE") + car(2, -104_000, "RECENT") + car(4, -100_000, "OPEN"))
-    run_on(car(1, 0, "REBOOT"))
+    report(
+      vehicle(1, -3600_000, "GONE") + vehicle(2, -104_000, "RECENT") + vehicle(4, -100_000, "OPEN")
+    )
+    run_on(vehicle(1, 0, "REBOOT"))
     expect plates() == "OPEN, REBOOT, UNSENT" and reviewed() == "ambiguous t5"
     expect bill_ids().has("m7.a.3") and Peers.calls.has(("review", "m7.t.5"))
     expect review_for("ambiguous").candidates.size == 20
@@ -1048,7 +1045,9 @@ test "after an upgrade, a trip that the older build billed isn't billed again" {
     write_file("state/state", version_1)
     process = start_command(arguments)
     run_for(each(0s, 10m))
-    report(seen_again(30, -3600_000, "GONE") + seen_again(31, -104_000, "RECENT"))
+    report(
+      tag_and_count(30, -3600_000, "GONE", lane: 2) + tag_and_count(31, -104_000, "RECENT", lane: 2)
+    )
     wait(35s)
     stop(process)
     expect plates() == "OPEN, UNSENT"
@@ -1105,7 +1104,8 @@ test "with an offset, its open readings are corrected, and its passages are sent
 test "an offset doesn't get a trip that it billed, or had forgotten, billed again" {
   at_gantry(() => {
     write_file("state/state", before_offsets)
-    late = seen_again(30, -7200_000, "GONE") + seen_again(31, -600_000, "RECENT")
+    late =
+      tag_and_count(30, -7200_000, "GONE", lane: 2) + tag_and_count(31, -600_000, "RECENT", lane: 2)
     run_on(late, "{arguments} --offset t=3600s --offset a=3600s --offset p=3599500ms")
     expect plates() == "AB123, UNSENT" and reviewed() == "seen_twice a31+t31, too_old a30+t30"
     expect review_for("seen_twice").earlier_bills == ["m7.a.2.axles.1.1803891000000000"]
@@ -1115,7 +1115,7 @@ test "an offset doesn't get a trip that it billed, or had forgotten, billed agai
 test "its bills aren't moved by the offset of a sensor that had no part in them" {
   at_gantry(() => {
     write_file("state/state", before_offsets)
-    later = seen_again(30, 0, "GONE") + seen_again(31, 6600_000, "RECENT")
+    later = tag_and_count(30, 0, "GONE", lane: 2) + tag_and_count(31, 6600_000, "RECENT", lane: 2)
     run_on(later, "{arguments} --offset slow=7200s --offset unheard=7200s --offset p=-500ms")
     expect plates() == "AB123, GONE, RECENT, UNSENT" and reviewed() == ""
   })
@@ -1157,7 +1157,7 @@ test "a reading that it had sent on may have been moved, and settles nothing" {
 test "billing's outage holds up no review, and its passages outlast a restart" {
   at_gantry(() => {
     set_peer("billing", each(:down, :stall, :status(503), :status(401)))
-    report(vehicle(1, "A") + [axles(2, 9000)])
+    report(vehicle(1, 2000, "A") + [axles(2, 9000)])
     first = start_command(early)
     wait(33s)
     expect reviewed() == "unidentified a2" and billed() == ""
@@ -1175,7 +1175,7 @@ test "when billing charges but replies too late, the retries charge nothing more
   at_gantry(() => {
     since = checkpoint()
     set_peer("billing", :slow(8s))
-    report(vehicle(1, "A"))
+    report(vehicle(1, 2000, "A"))
     process = start_command(early)
     wait(20s)
     expect since.outgoing_calls("POST /bills").size >= 3 and billed() == "a1+p1+t1"
@@ -1190,7 +1190,7 @@ test "when billing charges but replies too late, the retries charge nothing more
 test "what was delivered isn't sent again after a restart, even if the streams are read again" {
   at_gantry(() => {
     since = checkpoint()
-    report(vehicle(1, "A"))
+    report(vehicle(1, 2000, "A"))
     first = start_command(early)
     expect becomes_true(4s, () => billed() == "a1+p1+t1")
     wait(100ms)
@@ -1207,7 +1207,7 @@ test "what was delivered isn't sent again after a restart, even if the streams a
 
 test "nothing is sent that couldn't be saved" {
   at_gantry(() => {
-    report(vehicle(1, "A"))
+    report(vehicle(1, 2000, "A"))
     process = start_command(early)
     wait(1s)
     set_disk_fault(:full)
@@ -1244,7 +1244,7 @@ test "a stop at any moment, however slow the disk, exits with 0 and loses nothin
   set_time_limit(120s)
   at_gantry(() => {
     quick = "{arguments} --window 1s"
-    report(vehicle(1, "A") + [axles(2, 9000)])
+    report(vehicle(1, 2000, "A") + [axles(2, 9000)])
     set_disk_fault(:slow([10ms, 500ms, 6s][sync_time]))
     first = start_command(quick)
     wait(5ms + 100ms * moment)
@@ -1264,7 +1264,7 @@ test "many passages at once get through two flaky services" {
     set_peer("billing", :flaky(30))
     set_peer("review", :flaky(30))
     for seq in 1..=20 {
-      report(vehicle(seq, if seq % 2 == 0 { "UNKNOWN" } else { "V{seq}" }))
+      report(vehicle(seq, seq * 2000, if seq % 2 == 0 { "UNKNOWN" } else { "V{seq}" }))
     }
 
     process = start_command("{arguments} --window 3s")
@@ -1280,7 +1280,9 @@ test "whatever fails, each reading ends up in one passage, and nobody is billed 
   set_time_limit(120s)
   at_gantry(() => {
     quick = "{arguments} --settle 500ms --window 1s"
-    report(vehicle(1, "A") + vehicle(2, "UNKNOWN") + [plate(3, 9000, "C"), axles(3, 9000)])
+    report(
+      vehicle(1, 2000, "A") + vehicle(2, 4000, "UNKNOWN") + [plate(3, 9000, "C"), axles(3, 9000)]
+    )
     simulate(() => {
       first = start_command(quick)
       wait(2s)

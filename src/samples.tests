@@ -23,9 +23,19 @@ pub fn axles(seq: Int, ms: Int, lane: Int = 1, count: Int = 2) -> Reading {
   sample("a", seq, ms, lane, :axles(AxleRead { axles: count }))
 }
 
-// A whole car, as all three sensors see it at one time.
-pub fn car(seq: Int, ms: Int, number: Str, lane: Int = 1) -> List<Reading> {
-  [tag(seq, ms, number, lane), plate(seq, ms, number, lane, confidence: 97), axles(seq, ms, lane)]
+// A whole vehicle, as all three sensors see it at one time.
+pub fn vehicle(seq: Int, ms: Int, number: Str, lane: Int = 1, count: Int = 2) -> List<Reading> {
+  [tag(seq, ms, number, lane), plate(seq, ms, number, lane, 97), axles(seq, ms, lane, count)]
+}
+
+// The same, if the camera misses it.
+pub fn tag_and_count(seq: Int, ms: Int, number: Str, lane: Int = 1) -> List<Reading> {
+  [tag(seq, ms, number, lane), axles(seq, ms, lane)]
+}
+
+// A second set of sensors has the next letters, "u", "q" and "b", and so has its own offsets.
+pub fn from_second_sensors(readings: [Reading]) -> List<Reading> {
+  readings.map(one => Reading { ..one, sensor: ["u", "q", "b"][Int(one.kind())] })
 }
 
 pub fn as_echo(one: Reading, lane: Int) -> Reading {
@@ -88,7 +98,7 @@ fn Strayed.readings(self) -> List<Reading> {
 
 // Each sensor numbers its readings from 1.
 pub fn readings_of(traffic: [Strayed]) -> List<Reading> {
-  var readings = traffic.flat_map(vehicle => vehicle.readings()), counted = Map<Text, Int>()
+  var readings = traffic.flat_map(one => one.readings()), counted = Map<Text, Int>()
   for edit one in readings {
     counted.increment(one.sensor)
     one.seq = counted[one.sensor]

@@ -1,4 +1,4 @@
-import ./samples { Strayed, as_echo, as_misread, axles, car, names, plate, readings_of, tag }
+import ./samples { Strayed, as_echo, as_misread, axles, names, plate, readings_of, tag, vehicle }
 
 // Names the readings that are joined.
 fn strays(readings: [Reading]) -> Text {
@@ -9,7 +9,7 @@ fn strays(readings: [Reading]) -> Text {
 
 test "a tag is an echo in the lane on either side of its camera's, whether or not that heard it" {
   heard = tag(2, 50, "a-1", lane: each(0, 2))
-  own = each(car(1, 0, "A1"), [plate(1, 0, "A1", confidence: 90)])
+  own = each(vehicle(1, 0, "A1"), [plate(1, 0, "A1", confidence: 90)])
   expect join(own + [heard], 400ms) == own + [as_echo(heard, 1)]
 }
 
