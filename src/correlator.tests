@@ -10,6 +10,10 @@ const rules = Rules { gantry: "m7", tolerance: 400ms, settle: 2s, window: 30s }
 // The machine's clock, in tests whose bills aren't meant to be ahead of it.
 const next_year = axles(1, 0).at + 24h * 365
 
+// Generated tests draw these, and use each as an index or a multiple.
+type Choice = Int where 0 <= it < 5
+type Pause = Int where 0 <= it <= 12
+
 fn after(readings: [Reading]) -> Correlator {
   var correlator = Correlator()
   correlator.take_in(readings)
@@ -22,6 +26,13 @@ fn Correlator.take_in(edit self, readings: [Reading]) {
 
 fn Correlator.restart(edit self) {
   self = bytes.try_decode<Correlator>(bytes.encode(self)) else panic("it reads back")
+}
+
+// Does what the worker does when it starts.
+fn Correlator.start_with(edit self, under: Rules) {
+  @restart()
+  @finish_upgrade(axles(1, 0).at)
+  @note_offsets(under.offsets)
 }
 
 // Lets time pass, and describes the passages that close.
@@ -37,6 +48,8 @@ fn Correlator.wait(edit self, time: Duration, under: Rules = rules) -> Text {
     })
     .join(", ")
 }
+
+// ## Windows, settling and memory
 
 test "a complete passage is billed once it has settled" {
   var gantry = after([tag(1, 0, "A"), plate(1, 0, "A"), axles(1, 0)])
@@ -75,7 +88,7 @@ test "a reading that fits two vehicles waits, and is billed when evidence comes"
   expect gantry.wait(10s) == "bill a2+p2"
 }
 
-test "without evidence, it goes to review with both candidates" {
+test "a reading that fits two counts goes to review with both, if no evidence comes" {
   var gantry = after([axles(1, 0), tag(1, 250, "A"), axles(2, 500)])
   expect gantry.wait(30s) == "ambiguous t1?a1?a2, ambiguous a1?t1, ambiguous a2?t1"
 }
@@ -163,7 +176,6 @@ test "a reading dated far in the future doesn't wait for that day, or hurry the 
   expect gantry.wait(1s) == "unidentified a2, unidentified a1"
 }
 
-type Pause = Int where 0 <= it <= 12
 data Step { drawn: Drawn, pause: Pause, repeats_earlier: Bool, restarts: Bool }
 
 test "each reading is in one passage, each passage is one vehicle, and no plate is billed twice" (
@@ -218,7 +230,7 @@ test "a car isn't billed for the axles of the lorry behind, while its own count 
   expect gantry.wait(18s) == "bill a2+p2"
 }
 
-test "nor for those of the lorry ahead, while that one's plate is on the way" {
+test "a car isn't billed for the axles of the lorry ahead, while that one's plate is on the way" {
   var gantry = after([axles(1, -350, count: 5), tag(1, 0, "CAR"), plate(2, 20, "CAR")])
   expect gantry.wait(10s) == ""
   gantry.take_in([axles(2, 0), plate(1, -450, "LORRY")])
@@ -226,13 +238,13 @@ test "nor for those of the lorry ahead, while that one's plate is on the way" {
   expect gantry.wait(18s) == "bill a1+p1"
 }
 
-test "a gap after a vehicle's own readings can change its count too" {
+test "a gap in a sensor's numbers is waited for, even after a vehicle's own readings" {
   var gantry = after([axles(1, 0), plate(1, 400, "A"), plate(2, 250, "B"), tag(1, 250, "B")])
   gantry.take_in([axles(3, 700)])
   expect gantry.wait(10s) == ""
 }
 
-test "a gap is waited for after a reboot too, though the last count had that number" {
+test "a gap is waited for after a reboot, though its sensor had used that number before" {
   var gantry = after(vehicle(1, -60_000, "A") + vehicle(2, -50_000, "B"))
   expect gantry.wait(2s) == "bill a1+p1+t1, bill a2+p2+t2"
   gantry.take_in([tag(1, 0, "CAR"), plate(1, 20, "CAR"), axles(2, 350, count: 5)])
@@ -268,32 +280,30 @@ test "if no number is missing, only a longer settling time waits for the car's o
   expect gantry.wait(1s, patient) == "ambiguous t1+p1?a1?a2, ambiguous a1?t1+p1"
 }
 
-type Choice = Int where 0 <= it < 5
-
 // `delays` has those of the axle count, the plate and the tag.
-data Vehicle { headway: Choice, offset: Choice, has_tag: Bool, delays: [Choice; 3] }
+data Straggler { headway: Choice, offset: Choice, has_tag: Bool, delays: [Choice; 3] }
 
 test "when readings straggle but none is lost, each bill has its own vehicle's axles" (
-  traffic: List<Vehicle>,
+  traffic: List<Straggler>,
 ) {
   // Vehicle n has the plate "Vn", its count's number is n + 1, and it has 2 to 20 axles. An arrival
   // is its second and its reading.
   var arrivals = List<(Int, Reading)>(), times = List<Int>(), tags_read = 0
-  for n, vehicle in traffic {
-    ms = (times.last() else 0) + [250, 350, 450, 700, 2000][vehicle.headway]
-    seen_ms = ms + [0, 150, -150, 400, -400][vehicle.offset]
+  for n, drawn in traffic {
+    ms = (times.last() else 0) + [250, 350, 450, 700, 2000][drawn.headway]
+    seen_ms = ms + [0, 150, -150, 400, -400][drawn.offset]
     times.push(ms)
     var readings: List<Reading> = [
       axles(n + 1, ms, count: 2 + n % 19),
       plate(n + 1, seen_ms, "V{n}"),
     ]
-    if vehicle.has_tag {
+    if drawn.has_tag {
       tags_read += 1
       readings.push(tag(tags_read, seen_ms, "V{n}"))
     }
 
     for kind, one in readings {
-      arrivals.push((ms / 1000 + [0, 0, 3, 10, 25][vehicle.delays[kind]], one))
+      arrivals.push((ms / 1000 + [0, 0, 3, 10, 25][drawn.delays[kind]], one))
     }
   }
 
@@ -319,22 +329,22 @@ test "when readings straggle but none is lost, each bill has its own vehicle's a
 
 // `again` is how long after its count a vehicle's tag is heard again, and `skew` how far from it
 // the camera is.
-data Follower { headway: Choice, again: Choice, skew: Choice, has_tag: Bool, is_legible: Bool }
+data Tailgater { headway: Choice, again: Choice, skew: Choice, has_tag: Bool, is_legible: Bool }
 
 test "if each vehicle has one reading on time, no other reading gets it a neighbor's axles" (
-  traffic: [Follower; 4],
+  traffic: [Tailgater; 4],
   join_strays: Bool,
 ) {
   // Vehicle n has the plate "Vn" and n axles.
   var gantry = Correlator(), ms = 0
-  for index, vehicle in traffic {
+  for index, drawn in traffic {
     n = index + 2
-    ms += [300, 350, 390, 450, 2000][vehicle.headway]
-    skew = if vehicle.has_tag { [0, 100, -100, 401, -450][vehicle.skew] } else { 0 }
-    (spelled, confidence) = if vehicle.is_legible { ("V{n}", 97) } else { ("???", 10) }
+    ms += [300, 350, 390, 450, 2000][drawn.headway]
+    skew = if drawn.has_tag { [0, 100, -100, 401, -450][drawn.skew] } else { 0 }
+    (spelled, confidence) = if drawn.is_legible { ("V{n}", 97) } else { ("???", 10) }
     gantry.take_in([axles(n, ms, count: n), plate(n, ms + skew, spelled, 1, confidence)])
-    if not vehicle.has_tag { continue }
-    again = [0, 0, 200, 450, 600][vehicle.again]
+    if not drawn.has_tag { continue }
+    again = [0, 0, 200, 450, 600][drawn.again]
     gantry.take_in([tag(2 * n, ms, "V{n}"), tag(2 * n + 1, ms + again, "V{n}")])
   }
 
@@ -512,7 +522,7 @@ test "a review names a bill that only its candidate shares a trip with" {
 
 type Crowd = Int where 0 <= it <= 30
 
-test "however many it could belong with, a review lists the 20 with the highest scores" (
+test "however many candidates a review has, it lists the 20 with the highest scores" (
   times: [Choice; 60],
   vehicles: Crowd,
   counts: Crowd,
@@ -767,13 +777,6 @@ test "however the offsets change, sensors that see a vehicle twice at one time g
   }
 }
 
-// Does what the worker does when it starts.
-fn Correlator.start_with(edit self, under: Rules) {
-  @restart()
-  @finish_upgrade(axles(1, 0).at)
-  @note_offsets(under.offsets)
-}
-
 test "a start's offsets count for an hour after they've gone, and make nothing too old" {
   (pause, answer) = each(
     (1h - 1ms, "seen_twice a1+t1?a2+p1, seen_twice a2+p1?a1+t1"),
@@ -894,13 +897,13 @@ test "a moved reading doesn't hide the doubt that another casts" {
   expect gantry.wait(30s, moving()).starts_with("ambiguous t1?a1, ")
 }
 
-test "nor does it by making an echo of it" {
+test "a moved plate doesn't hide the doubt that a moved tag casts by making an echo of it" {
   var gantry = after_moving([tag(1, 0, "B"), plate(2, 0, "B", lane: 2)], moving(true))
   gantry.take_in([tag(1, 0, "A"), axles(1, 0)])
   expect gantry.wait(30s, moving(true)) == "ambiguous t1?a1, ambiguous a1?t1"
 }
 
-test "nor by making a misread of it" {
+test "a moved tag doesn't hide the doubt that a moved plate casts by making a misread of it" {
   var gantry =
     after_moving([tag(1, 900, "AC"), plate(2, 900, "AB", 1, 60), axles(3, 900)], moving(true))
   gantry.take_in([tag(1, 0, "AB"), axles(1, 0)])
@@ -929,11 +932,14 @@ test "a reading that was sent on with today's offset still settles which count i
   expect gantry.wait(30s, slow) == "bill a2+t2"
 }
 
-// One reading, in a crowded second and a half.
-data Blip { kind: Choice, lane: Choice, plate: Choice, time: Pause }
+// A time in a crowded second and a half, in eighths of a second.
+type Tick = Int where 0 <= it <= 12
+
+// One reading from that time.
+data Blip { kind: Choice, lane: Choice, plate: Choice, tick: Tick }
 
 fn Blip.reading(self, seq: Int) -> Reading {
-  (ms, lane, number) = (@time * 125, [1, 1, 1, 1, 2][@lane], ["AB", "AC", "DE", "FG", "HI"][@plate])
+  (ms, lane, number) = (@tick * 125, [1, 1, 1, 1, 2][@lane], ["AB", "AC", "DE", "FG", "HI"][@plate])
   match @kind {
     0 => tag(seq, ms, number, lane)
     1 => plate(seq, ms, number, lane)
@@ -951,17 +957,21 @@ fn bills_after(take gantry: Correlator, under: Rules) -> List<(Reading, Text)> {
   })
 }
 
+// How far a count is from its tag, in twentieths of a second.
+type Skew = Int where -6 <= it <= 6
+
 test "nobody is billed, for any count, who wouldn't be without some of the readings that were moved" (
   earlier: [Blip; 3],
   others: [Blip; 3],
-  times: [Pause; 2],
+  tick: Tick,
+  skew: Skew,
   join_strays: Bool,
 ) {
   under = moving(join_strays)
   var gantry = after_moving(List.filled_by(3, seq => earlier[seq].reading(seq)), under)
   for seq, blip in others { gantry.take_in([blip.reading(seq)]) }
-  ms = times[0] * 125
-  gantry.take_in([tag(3, ms, "AB"), axles(3, ms + (times[1] - 6) * 50)])
+  ms = tick * 125
+  gantry.take_in([tag(3, ms, "AB"), axles(3, ms + skew * 50)])
 
   var without = copy gantry
   is_kept = [each(false, true), each(false, true), each(false, true)]
@@ -1017,7 +1027,7 @@ test "a bill is remembered for longer by just how far it's dated ahead, if that'
   expect gantry.wait(30s, slow) == "{reason} b1+u1"
 }
 
-test "so is one that an earlier build made, by how far it's ahead at the first start" {
+test "an earlier build's bill is remembered for longer by how far it's ahead at the first start" {
   (pause, reason) = each((3h - 1ms, "seen_twice"), (3h, "too_old"))
   var gantry = after(vehicle(1, 0, "A") + vehicle(2, 7200_000, "B"))
   expect gantry.wait(30s) == "bill a1+p1+t1, bill a2+p2+t2"
@@ -1072,7 +1082,7 @@ fn upgraded_after(gone: [Reading], open: [Reading]) -> Correlator {
   gantry
 }
 
-test "a wrong date in the old state holds up no traffic, and no old trip is billed again" {
+test "a wrong date in state with short ids holds up no traffic, and no old trip is billed again" {
   var gantry = upgraded_after(vehicle(1, 0, "A") + vehicle(2, year_9999, "Z"), [])
   gantry.take_in(
     vehicle(3, 0, "A", lane: 2) + vehicle(4, 600_000, "B") + vehicle(5, year_9999, "Z", lane: 2)
@@ -1080,13 +1090,13 @@ test "a wrong date in the old state holds up no traffic, and no old trip is bill
   expect gantry.wait(30s) == "bill a4+p4+t4, too_old a3+p3+t3, too_old a5+p5+t5"
 }
 
-test "if the old state had forgotten nothing, no trip is too old" {
+test "if state with short ids had forgotten nothing, no trip is too old" {
   var gantry = upgraded_after([], vehicle(1, 60_000, "A"))
   gantry.take_in(vehicle(2, 0, "B", lane: 2))
   expect gantry.wait(30s) == "bill a1+p1+t1, bill a2+p2+t2"
 }
 
-test "an offset doesn't get an old trip billed again" {
+test "an offset doesn't get a trip from state with short ids billed again" {
   var gantry = upgraded_after(vehicle(1, 0, "A") + vehicle(2, year_9999, "Z"), [])
   gantry.take_in(
     vehicle(3, 0, "A", lane: 2) + vehicle(4, 600_000, "B") + vehicle(5, year_9999, "Z", lane: 2)

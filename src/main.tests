@@ -1026,7 +1026,7 @@ test "a bill that's dated ahead of the machine's clock is remembered for that mu
 // a tag (5, at -200 s) that fits 21 counts. The readings of OPEN (4, at -100 s) were open.
 const version_1: [u8] = embed "version-1.state"
 
-test "after an upgrade, saved passages keep their ids, and old lines are still repeats" {
+test "after an upgrade from short ids, saved passages keep their ids, and old lines are repeats" {
   at_gantry(() => {
     write_file("state/state", version_1)
     report(
@@ -1040,7 +1040,7 @@ test "after an upgrade, saved passages keep their ids, and old lines are still r
   })
 }
 
-test "after an upgrade, a trip that the older build billed isn't billed again" {
+test "after an upgrade from short ids, a trip that the older build billed isn't billed again" {
   at_gantry(() => {
     write_file("state/state", version_1)
     process = start_command(arguments)
@@ -1069,7 +1069,7 @@ test "state from before strays could be joined still opens" {
   })
 }
 
-test "with --join-strays, its open readings are joined, and its passages are sent as they were" {
+test "state from before --join-strays has its open readings joined, and its passages unchanged" {
   at_gantry(() => {
     write_file("state/state", version_2)
     run_on([], joining)
@@ -1092,7 +1092,7 @@ test "state from before there were offsets still opens" {
   })
 }
 
-test "with an offset, its open readings are corrected, and its passages are sent as they were" {
+test "state from before --offset has its open readings corrected, and its passages unchanged" {
   at_gantry(() => {
     write_file("state/state", before_offsets)
     run_on([], "{arguments} --offset p=-500ms")
@@ -1101,7 +1101,7 @@ test "with an offset, its open readings are corrected, and its passages are sent
   })
 }
 
-test "an offset doesn't get a trip that it billed, or had forgotten, billed again" {
+test "an offset doesn't get a trip from before --offset billed again, even a forgotten one" {
   at_gantry(() => {
     write_file("state/state", before_offsets)
     late =
@@ -1112,7 +1112,7 @@ test "an offset doesn't get a trip that it billed, or had forgotten, billed agai
   })
 }
 
-test "its bills aren't moved by the offset of a sensor that had no part in them" {
+test "a bill from before --offset isn't moved by the offset of a sensor that had no part in it" {
   at_gantry(() => {
     write_file("state/state", before_offsets)
     later = tag_and_count(30, 0, "GONE", lane: 2) + tag_and_count(31, 6600_000, "RECENT", lane: 2)
@@ -1135,7 +1135,7 @@ test "state with no record of its offsets still opens, and its bills are sent as
   })
 }
 
-test "its trips aren't billed again by the offsets that its bills show, or by none" {
+test "state with no record of its offsets guards its trips by those that its bills show, and none" {
   (ms, offset, corrected) = each((260_000, "0s", 260_000), (200_000, "30s", 230_000))
   at_gantry(() => {
     write_file("state/state", first_offsets)
@@ -1144,7 +1144,7 @@ test "its trips aren't billed again by the offsets that its bills show, or by no
   })
 }
 
-test "a reading that it had sent on may have been moved, and settles nothing" {
+test "in state with no record of its offsets, a reading that was sent on settles nothing" {
   at_gantry(() => {
     write_file("state/state", first_offsets)
     run_on(after_jump(4, 60_300))

@@ -33,12 +33,12 @@ test "a tag between two vehicles isn't given to the nearer one" {
   expect grouped([axles(1, 0), tag(1, 100, "A"), axles(2, 500)]) == "t1?a1:75?a2:0 a1?t1:75 a2?t1:0"
 }
 
-test "the other vehicle's reading settles which one it was" {
+test "another vehicle's reading settles which of two counts is a tag's" {
   expect grouped([axles(1, 0), tag(1, 250, "A"), axles(2, 500), plate(1, 600, "B")])
     == "a1+t1 a2+p1"
 }
 
-test "the vehicle's own plate settles it too" {
+test "a vehicle's own plate settles which of two counts is its tag's" {
   expect grouped([axles(1, 0), tag(1, 250, "A"), axles(2, 500), plate(1, 0, "A")]) == "a1+p1+t1 a2"
 }
 

@@ -1,6 +1,6 @@
 type Small = Size where it < 12
 
-test "it agrees with a plain set, in the fewest runs" (numbers: List<Small>) {
+test "a number set agrees with a plain one, in the fewest runs" (numbers: List<Small>) {
   var set = NumberSet {}, plain = Set<Int>()
   for number in numbers { expect set.add(number) == plain.add(number) }
 

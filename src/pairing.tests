@@ -52,7 +52,7 @@ fn plain_pair(fits: [List<Size>], vehicle: Size) -> Size? {
   only[0]
 }
 
-test "it agrees with the model on every case of four vehicles and three or four counts" {
+test "pairing agrees with the model on every case of four vehicles and three or four counts" {
   var choices: List<List<Size>> = [[]]
   for from in 0..4 {
     for to in from + 1..=4 { choices.push(Run { from, to }.list()) }

@@ -2,7 +2,7 @@ type Tick = Int where 0 <= it < 24
 
 fn at(tick: Int) -> Moment { Moment.epoch() + 10m * tick }
 
-test "it has the times that were added, and those between two that are 30 minutes apart or less" (
+test "periods have the times that were added, and those between two at most 30 minutes apart" (
   ticks: List<Tick>,
 ) {
   var set = Periods()
