@@ -3,7 +3,7 @@ import format
 import json
 import server/scenarios {
   FakeResponse, HostProcess, PeerRequest, Peers, becomes_true, checkpoint, peer_address, read_file,
-  run_command, set_disk_fault, set_peer, start_command, wait, write_file,
+  remove_file, run_command, set_disk_fault, set_peer, start_command, wait, write_file,
 }
 import ./reading { Percent, Reading }
 import ./samples { axles, names, plate, tag, tag_and_count, vehicle, year_9999 }
@@ -166,6 +166,7 @@ fn report(readings: [Reading]) {
 // Waits without skipping any of the worker's rounds, so that it has run for all of that time.
 fn run_for(time: Duration) {
   for _ in 0..time / 5m { wait(5m) }
+  wait(time - 5m * (time / 5m))
 }
 
 fn stop(process: HostProcess) {
@@ -235,6 +236,21 @@ test "a stop saves open readings, and their window doesn't run while the worker 
     report([plate(1, 600, "B")])
     expect becomes_true(10s, () => billed() == "a1+t1, a2+p1") and reviewed() == ""
     stop(second)
+  })
+}
+
+test "SIGHUP stops the worker and saves its readings, so the streams aren't needed again" {
+  at_gantry(() => {
+    report(vehicle(1, 0, "A"))
+    first = start_command(arguments)
+    wait(5s)
+    first.signal(:hup)
+    expect first.wait_for_exit(1s) == 0 and Peers.calls.is_empty()
+    expect first.stderr() == "stopped, with open readings: 3, unsent passages: 0\n"
+
+    for name in ["a", "p", "t"] { remove_file("in/{name}.jsonl") }
+    run_on([])
+    expect charges() == [("A", 2)] and reviewed() == ""
   })
 }
 
@@ -348,6 +364,18 @@ test "a line that can't be used is logged, and the rest are read" {
     expect becomes_true(4s, () => billed() == "a1+p1+t1")
     stop(process)
     expect process.stderr().contains(`"a.jsonl", line 1: skipped, as it isn't a reading`)
+  })
+}
+
+test "a line that's cut short takes the next one with it" {
+  at_gantry(() => {
+    write_file("in/a.jsonl", json.encode(axles(1, 0)).first_bytes(30))
+    report([axles(2, 5000), tag(1, 5000, "A")])
+    process = start_command(arguments)
+    wait(35s)
+    stop(process)
+    expect process.stderr().count("skipped") == 1
+    expect billed() == "" and reviewed() == "no_axle_count t1"
   })
 }
 
@@ -476,6 +504,28 @@ test "a late plate's review names its vehicle's bill, and a stray count's names 
   })
 }
 
+test "a late count's review scores the rest of its vehicle as 100, however far away that is" {
+  at_gantry(() => {
+    run_on([tag(1, 0, "A"), plate(1, 0, "A", confidence: 97)])
+    run_on([axles(1, 390)])
+    expect billed() == "" and reviewed() == "late a1, no_axle_count p1+t1"
+    expect candidates_of(axles(1, 390)) == "p1+t1" and review_for("late").candidates[0].score == 100
+  })
+}
+
+test "a reviewed trip is billed if its other readings come six minutes later" {
+  at_gantry(() => {
+    process = start_command(arguments)
+    report([plate(1, 0, "A", confidence: 97)])
+    expect becomes_true(35s, () => reviewed() == "no_axle_count p1")
+    run_for(6m)
+    report(tag_and_count(1, 0, "A"))
+    wait(35s)
+    stop(process)
+    expect billed() == "a1+t1" and plates() == "A" and reviewed() == "no_axle_count p1"
+  })
+}
+
 test "a bill that was refused is named in other reviews, and not in its own" {
   at_gantry(() => {
     process = start_command(arguments)
@@ -531,6 +581,24 @@ test "a plate or an axle count that makes no sense is reviewed, and not billed" 
     expect reviewed()
       == "odd_axle_count a5+p5, odd_axle_count a6+p6, odd_axle_count a7+p7, "
         + "unsure_plate a1+p1, unsure_plate a2+p2, unsure_plate a3+p3, unsure_plate a9+p9"
+  })
+}
+
+test "two tags that are registered to one plate are reviewed together, with no candidate" {
+  at_gantry(() => {
+    run_on(vehicle(1, 0, "A") + [tag(2, 100, "A", number: "other")])
+    expect billed() == "" and reviewed() == "two_tags a1+p1+t1+t2"
+    expect review_for("two_tags") is Body { candidates: [], candidate_count: 0, .. }
+  })
+}
+
+test "of a tag's sightings in three lanes, each review lists just those that are next in time" {
+  (first, second, third) = (tag(1, 0, "A"), tag(2, 10, "A", lane: 3), tag(3, 20, "A", lane: 2))
+  at_gantry(() => {
+    run_on([first, second] + vehicle(3, 20, "A", lane: 2))
+    expect billed() == "" and reviewed() == "seen_twice a3+p3+t3, seen_twice t1, seen_twice t2"
+    expect candidates_of(first) == "t2" and candidates_of(third) == "t2"
+    expect candidates_of(second) == "t1, a3+p3+t3"
   })
 }
 
@@ -804,6 +872,21 @@ test "a count that's just as near casts no doubt, but one that's a millisecond n
   })
 }
 
+test "a nearer count casts doubt even if it has been billed, and the worker restarted" {
+  ms = each(251, 250)
+  at_gantry(() => {
+    run_on(vehicle(1, 500, "LORRY", count: 5))
+    run_on([axles(2, 0), plate(2, 0, "CAR", confidence: 97), tag(2, ms, "CAR")])
+    if ms == 250 {
+      expect charges() == [("CAR", 2), ("LORRY", 5)] and reviewed() == ""
+    } else {
+      expect plates() == "LORRY" and reviewed() == "ambiguous a2, ambiguous p2+t2"
+      expect candidates_of(tag(2, ms, "CAR")) == "a2, a1"
+      expect review_of(tag(2, ms, "CAR")).candidates.map(one => Int(one.score)) == [38, 0]
+    }
+  })
+}
+
 // ## Clocks that are off
 
 fn fast_camera() -> List<Reading> {
@@ -836,6 +919,15 @@ test "each sensor has its own offset, and a passage's time is corrected but its 
     expect bill_ids() == ["m7.a.1.axles.1.1803891582000000"] and reviewed() == ""
     expect ms_of(bill_of("AB123").at) == 0
     expect times_in(bill_of("AB123").readings) == "a -18000 by 18000, p 3600000 by -3600000, t 0"
+  })
+}
+
+test "a sensor whose name begins with a hyphen can have an offset" {
+  at_gantry(() => {
+    seen = Reading { ..plate(1, -1000, "A", confidence: 97), sensor: "-cam" }
+    run_on([axles(1, 0), seen], "{arguments} --offset=-cam=1s")
+    expect charges() == [("A", 2)] and reviewed() == ""
+    expect times_in(bill_of("A").readings) == "a 0, -cam -1000 by 1000"
   })
 }
 
@@ -996,6 +1088,20 @@ test "after a clock jumps, an old vehicle's plate doesn't settle which count is 
     run_on(after_jump(2, ms + 300), "{arguments}{after}")
     expect plates() == "OLD1" and reviewed() == "ambiguous a2, ambiguous a3, ambiguous p2+t2"
     expect candidates_of(tag(2, 60_300, "CAR")) == "a2, a3"
+  })
+}
+
+test "a reading that's moved by a millisecond casts doubt within 800 ms, for five minutes" {
+  (ms, pause, is_billed) = each((801, 0s, false), (802, 0s, true), (801, 6m, true))
+  at_gantry(() => {
+    run_on(vehicle(1, 0, "OLD1"))
+    process = start_command("{arguments} --offset p=1ms")
+    run_for(pause)
+    report(tag_and_count(2, ms, "CAR"))
+    wait(35s)
+    stop(process)
+    expect plates() == if is_billed { "CAR, OLD1" } else { "OLD1" }
+    expect reviewed() == if is_billed { "" } else { "ambiguous a2, ambiguous t2" }
   })
 }
 
