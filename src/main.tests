@@ -166,7 +166,7 @@ fn report(readings: [Reading]) {
 // Waits without skipping any of the worker's rounds, so that it has run for all of that time.
 fn run_for(time: Duration) {
   for _ in 0..time / 5m { wait(5m) }
-  wait(time - 5m * (time / 5m))
+  wait(time % 5m)
 }
 
 fn stop(process: HostProcess) {
@@ -1127,14 +1127,15 @@ test "a bill that's dated ahead of the machine's clock is remembered for that mu
 
 // ## State that an older build saved
 
-// That build billed GONE (seq 1, an hour before the samples begin) and forgot it, and then billed
-// RECENT (2, at -104 s). It still had to send the bill for UNSENT (3, at -102 s), and a review of
-// a tag (5, at -200 s) that fits 21 counts. The readings of OPEN (4, at -100 s) were open.
-const version_1: [u8] = embed "version-1.state"
+// A build with short ids billed GONE (seq 1, an hour before the samples begin) and forgot it, and
+// then billed RECENT (2, at -104 s). It still had to send the bill for UNSENT (3, at -102 s), and a
+// review of a tag (5, at -200 s) that fits 21 counts. The readings of OPEN (4, at -100 s) were
+// open.
+const short_ids: [u8] = embed "upgrades/short-ids.state"
 
 test "after an upgrade from short ids, saved passages keep their ids, and old lines are repeats" {
   at_gantry(() => {
-    write_file("state/state", version_1)
+    write_file("state/state", short_ids)
     report(
       vehicle(1, -3600_000, "GONE") + vehicle(2, -104_000, "RECENT") + vehicle(4, -100_000, "OPEN")
     )
@@ -1148,7 +1149,7 @@ test "after an upgrade from short ids, saved passages keep their ids, and old li
 
 test "after an upgrade from short ids, a trip that the older build billed isn't billed again" {
   at_gantry(() => {
-    write_file("state/state", version_1)
+    write_file("state/state", short_ids)
     process = start_command(arguments)
     run_for(each(0s, 10m))
     report(
@@ -1163,11 +1164,11 @@ test "after an upgrade from short ids, a trip that the older build billed isn't 
 
 // The last build that joined no strays still had to send the bill for UNSENT (at -60 s), and three
 // reviews of a car whose plate was misread (at -30 s). Another such car was open (AB123, at 0).
-const version_2: [u8] = embed "version-2.state"
+const before_strays: [u8] = embed "upgrades/before-strays.state"
 
 test "state from before strays could be joined still opens" {
   at_gantry(() => {
-    write_file("state/state", version_2)
+    write_file("state/state", before_strays)
     run_on([])
     expect plates() == "UNSENT"
     expect reviewed()
@@ -1177,7 +1178,7 @@ test "state from before strays could be joined still opens" {
 
 test "state from before --join-strays has its open readings joined, and its passages unchanged" {
   at_gantry(() => {
-    write_file("state/state", version_2)
+    write_file("state/state", before_strays)
     run_on([], joining)
     expect plates() == "AB123, UNSENT" and reviewed() == "ambiguous a2, ambiguous p1, ambiguous t2"
     expect Peers.calls.count((_, body) => body.contains("joined")) == 1
@@ -1188,7 +1189,7 @@ test "state from before --join-strays has its open readings joined, and its pass
 // "slow" (at -4 h), and forgot both. It billed RECENT (at -10 m), whose readings it then forgot,
 // and still had to send the bill for UNSENT. A's tag and count (at 0) and its plate (at 500) were
 // open.
-const before_offsets: [u8] = embed "before-offsets.state"
+const before_offsets: [u8] = embed "upgrades/before-offsets.state"
 
 test "state from before there were offsets still opens" {
   at_gantry(() => {
@@ -1230,11 +1231,11 @@ test "a bill from before --offset isn't moved by the offset of a sensor that had
 // The last build that kept no record of its offsets ran with p=-60s. It billed OLD1 (seq 2, at 0),
 // and A by its tag and count (3, at 200 s). It still had to send the bill for UNSENT (1, at -200
 // s).
-const first_offsets: [u8] = embed "first-offsets.state"
+const before_history: [u8] = embed "upgrades/before-history.state"
 
 test "state with no record of its offsets still opens, and its bills are sent as they were" {
   at_gantry(() => {
-    write_file("state/state", first_offsets)
+    write_file("state/state", before_history)
     run_on([])
     expect plates() == "UNSENT" and reviewed() == ""
     expect times_in(bill_of("UNSENT").readings) == "a -200000, p -140000 by -60000, t -200000"
@@ -1244,7 +1245,7 @@ test "state with no record of its offsets still opens, and its bills are sent as
 test "state with no record of its offsets guards its trips by those that its bills show, and none" {
   (ms, offset, corrected) = each((260_000, "0s", 260_000), (200_000, "30s", 230_000))
   at_gantry(() => {
-    write_file("state/state", first_offsets)
+    write_file("state/state", before_history)
     run_on([plate(3, ms, "A"), axles(4, corrected, count: 5)], "{arguments} --offset p={offset}")
     expect plates() == "UNSENT" and reviewed() == "seen_twice a4+p3"
   })
@@ -1252,9 +1253,26 @@ test "state with no record of its offsets guards its trips by those that its bil
 
 test "in state with no record of its offsets, a reading that was sent on settles nothing" {
   at_gantry(() => {
-    write_file("state/state", first_offsets)
+    write_file("state/state", before_history)
     run_on(after_jump(4, 60_300))
     expect plates() == "UNSENT" and reviewed() == "ambiguous a4, ambiguous a5, ambiguous p4+t4"
+  })
+}
+
+// A build that recorded its offsets ran with p=-60s, and billed OLD1 (seq 1, at 0) and A's tag and
+// count (2, at 200 s). It then ran with p=30s, and still had to send the bill for UNSENT (3, at
+// -200 s). The tag and count of OPEN (4, at 400 s) were open.
+const with_history: [u8] = embed "upgrades/with-history.state"
+
+test "state with a record of its offsets still opens, and guards its trips by just those" {
+  (ms, bills, reviews) =
+    each((260_000, "OPEN, UNSENT", "seen_twice a5+p3"), (200_000, "A, OPEN, UNSENT", ""))
+  at_gantry(() => {
+    write_file("state/state", with_history)
+    run_on([plate(3, ms, "A"), axles(5, ms + 30_000)], "{arguments} --offset p=30s")
+    expect plates() == bills and reviewed() == reviews
+    expect Peers.reviews.all(review => review.earlier_bills == ["m7.a.2.axles.1.1803891800000000"])
+    expect times_in(bill_of("UNSENT").readings) == "a -200000, p -230000 by 30000, t -200000"
   })
 }
 
