@@ -1,5 +1,5 @@
 // Holds readings until their passage can be closed. It uses no ports, and is told when time passes.
-part moved, upgrade, proofs/correlator
+part moved, proofs/correlator, upgrades/correlator, upgrades/short_ids
 
 import bytes { Bytes }
 import ./ledger { Ledger }
@@ -67,8 +67,23 @@ pub fn Correlator.new() -> Correlator { Correlator {} }
 
 pub fn Correlator.open_count(self) -> Size { @open.size }
 
-// This is called at each start, so that a later one still knows these offsets.
-pub fn Correlator.note_offsets(edit self, offsets: Offsets) {
+// Call this at each start of the worker, before anything else.
+pub fn Correlator.start(edit self, offsets: Offsets, now: Moment) {
+  claim every id: ReadingId { @has_closed(id) == (old self).has_closed(id) }
+  claim @ledger.bars_all_of(old @ledger) and @ledger.remembers_all_of(old @ledger)
+  claim @history.latest == offsets
+  claim if old @history.latest is some(before) {
+    (old @history).earlier.is_prefix_of(@history.earlier)
+      and (before == offsets
+        or @history.earlier.has(EarlierStart { offsets: before, until: @elapsed }))
+  }
+
+  // The upgrade has to come first, since it knows old state by its having no offsets on record.
+  @finish_upgrade(now)
+  @note_offsets(offsets)
+}
+
+fn Correlator.note_offsets(edit self, offsets: Offsets) {
   claim @history.latest == offsets and (old @history).earlier.is_prefix_of(@history.earlier)
   claim if old @history.latest is some(before) and before != offsets {
     @history.earlier.has(EarlierStart { offsets: before, until: @elapsed })

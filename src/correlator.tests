@@ -28,11 +28,9 @@ fn Correlator.restart(edit self) {
   self = bytes.try_decode<Correlator>(bytes.encode(self)) else panic("it reads back")
 }
 
-// Does what the worker does when it starts.
 fn Correlator.start_with(edit self, under: Rules) {
   @restart()
-  @finish_upgrade(axles(1, 0).at)
-  @note_offsets(under.offsets)
+  @start(under.offsets, axles(1, 0).at)
 }
 
 // Lets time pass, and describes the passages that close.
@@ -1064,7 +1062,7 @@ test "no lane that's up to a day fast holds up a vehicle, whenever it's given of
   }
 }
 
-// ## Version 1 of the state
+// ## State with short ids
 
 // It took in these readings, and has since forgotten all but those that are open.
 fn upgraded_after(gone: [Reading], open: [Reading]) -> Correlator {
@@ -1078,7 +1076,7 @@ fn upgraded_after(gone: [Reading], open: [Reading]) -> Correlator {
 
   held = Map.of(open, one => (old_id(one), Held { reading: one, since: 0s }))
   var gantry = CorrelatorV1 { sensors, open: held }.upgraded()
-  gantry.finish_upgrade(axles(1, 600_000).at)
+  gantry.start(Offsets {}, axles(1, 600_000).at)
   gantry
 }
 

@@ -7,6 +7,8 @@
 // If a sensor's offset has changed since a bill, its clock may have moved, or have been off all
 // along. So the bill counts both at the time that it had, and at the one that it would have now.
 // While it's remembered, it's also compared by the offsets of each recent start.
+part upgrades/ledger
+
 import bytes { Bytes }
 import ./matching { Identity, has_same_name, is_same_trip, shortest_return }
 import ./offsets { History, Offsets }
@@ -30,8 +32,8 @@ pub type Ledger {
   marks: Map<Slot, List<Mark>> = Map(),
   forgotten: Periods = Periods(),  // corrected times, as they were billed
   forgotten_by_sensor: Map<Text, Periods> = Map(),  // the same, as the sensors gave them
-  unknown_until: Moment? = none,  // Version 1 may have billed any trip before this.
-  has_found_sensors: Bool = false,
+  unknown_until: Moment? = none,  // A build with short ids may have billed any trip before this.
+  has_found_sensors: Bool = false,  // See upgrades/ledger.stet.
 }
 
 pub Ledger is Bytes
@@ -160,28 +162,6 @@ pub proof fn no_offset_bills_again(
   require bills.bars(billed), has_same_name(late, billed), late.sensor == billed.sensor
   require -10s <= late.at - billed.at <= 10s
   claim not bills.allows([offsets.correct(late)], offsets)
-}
-
-// This is what a build without offsets kept of a billed plate or tag, as it's read today.
-spec fn Ledger.has_old_bill(self, identity: Identity, at: Moment) -> Bool {
-  @forgotten.holds(at)
-    or (@marks.get(Slot { identity, number: slot_number(at) }) is some(marks)
-      and any mark in marks { mark.at == at and mark.offset == 0s })
-}
-
-// Such a bill's trip isn't billed again at the time that it had, whether or not its sensors are
-// found.
-pub proof fn old_bill_is_not_repeated(
-  saved: Ledger,
-  later: Ledger,
-  billed: Reading,
-  late: Reading,
-  offsets: Offsets,
-) {
-  require billed.offset == 0s, is_same_trip(late, billed), later.bars_all_of(saved)
-  require if billed.plate() is some(plate) { saved.has_old_bill(:plate(plate), billed.at) }
-  require if billed.tag() is some(tag) { saved.has_old_bill(:tag(tag), billed.at) }
-  claim not later.allows([late], offsets)
 }
 
 pub fn Ledger.new() -> Ledger { Ledger {} }
@@ -458,77 +438,4 @@ fn Ledger.keep_times(edit self, mark: Mark) {
   if mark.sensor is some(sensor) {
     @forgotten_by_sensor.get_or_insert(sensor, Periods()).add(mark.at)
   }
-}
-
-// ## Bills from before each start's offsets were recorded
-
-// Returns the offsets that the remembered bills had, once for each time that any is seen to change.
-pub fn Ledger.offsets_shown(self) -> List<Offsets> {
-  var starts = List<Offsets>(), shown = Offsets {}
-  for mark in @marks.values().flat_map(marks => marks).sorted_by(mark => mark.since) {
-    sensor = mark.sensor else continue
-    if shown.by_sensor.get(sensor) is some(offset) and offset != mark.offset { starts.push(shown) }
-    shown.by_sensor[sensor] = mark.offset
-  }
-
-  starts + [shown]
-}
-
-// Those builds gave a bill just the hour, however it was dated.
-pub fn Ledger.keep_those_ahead(edit self, now: Moment, elapsed: Duration) {
-  claim @bars_all_of(old self) and @remembers_all_of(old self)
-
-  for _, edit marks in @marks { marks = marks.map(mark => mark.kept_if_ahead(now, elapsed)) }
-}
-
-fn Mark.kept_if_ahead(self, now: Moment, elapsed: Duration) -> Mark {
-  extra = extra_memory(@corrected_at(), now)
-  if extra == 0s { self } else { Mark { ..self, since: max(@since, elapsed + extra) } }
-}
-
-// ## Bills from before there were offsets
-
-// They didn't keep their sensors, so each is put down to all that saw a tag or a plate at its time.
-pub fn Ledger.find_sensors(edit self, seen: Seen) {
-  claim @bars_all_of(old self)
-  claim @remembers_all_of(old self)
-
-  if @has_found_sensors { return }
-  @has_found_sensors = true
-  for (identity, mark) in @marks_with_sensors(seen) { @add(identity, mark) }
-  for (sensor, times) in seen.forgotten_witnesses() {
-    @forgotten_by_sensor.get_or_insert(sensor, Periods()).add_overlap(times, @forgotten)
-  }
-}
-
-fn Ledger.marks_with_sensors(self, seen: Seen) -> List<(Identity, Mark)> {
-  recent = seen.recent_witnesses()
-  forgotten = seen.forgotten_witnesses()
-  var found = List<(Identity, Mark)>()
-  for slot, marks in @marks {
-    for mark in marks.filter(mark => mark.sensor is none) {
-      var sensors = List<Text>()
-      if recent.get(mark.at) is some(witnesses) { sensors.extend(witnesses) }
-      for (sensor, times) in forgotten {
-        if times.has(mark.at) { sensors.push(sensor) }
-      }
-
-      for sensor in sensors { found.push((slot.identity, Mark { ..mark, sensor })) }
-    }
-  }
-
-  found
-}
-
-// ## Bills that version 1 of the state had forgotten
-
-pub fn Ledger.presume_billed_before(edit self, time: Moment) {
-  @unknown_until = max(@unknown_until else time, time)
-}
-
-pub fn Ledger.presume_billed_at(edit self, time: Moment) { @forgotten.add(time) }
-
-// Without this, one wrong date in the old state would send all traffic to review until that day.
-pub fn Ledger.presume_nothing_after(edit self, now: Moment) {
-  @unknown_until = @unknown_until.map(until => min(until, now))
 }

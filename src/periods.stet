@@ -1,5 +1,7 @@
 // A set of times that's kept as periods. Times that are close together are joined, along with all
 // that's between them, so steady traffic takes one period. A wrong date gets one of its own.
+part upgrades/periods
+
 import bytes { Bytes }
 
 // This is well under the hour for which readings and bills are remembered exactly. So by the time
@@ -55,22 +57,5 @@ pub fn Periods.add(edit self, time: Moment) {
     @periods[next].first = time
   } else {
     @periods.insert(next, Period { first: time, last: time })
-  }
-}
-
-// Adds the times that are in both of these.
-pub fn Periods.add_overlap(edit self, one: Periods, other: Periods) {
-  claim every time: Moment { not (old self).holds(time) or @holds(time) }
-
-  for own in one.periods {
-    for theirs in other.periods {
-      first = max(own.first, theirs.first)
-      last = min(own.last, theirs.last)
-      if first > last { continue }
-
-      // These are close enough that all that's between them is added too.
-      for step in 0..=(last - first) / longest_gap { @add(first + longest_gap * step) }
-      @add(last)
-    }
   }
 }

@@ -3,6 +3,8 @@
 // Each reading is remembered for an hour. After that, all that's kept is which numbers its sensor
 // used on that day, and the periods in which that sensor reported its kind in its lane. A line
 // that fits both could be a repeat, so it's taken for one.
+part upgrades/seen
+
 import bytes { Bytes }
 import ./number_set { NumberSet }
 import ./periods { Periods }
@@ -13,9 +15,6 @@ const memory = 1h
 // Numbers aren't kept by lane, since a sensor that sees several would leave a gap after each one.
 data SensorDay { sensor: Text, day: Moment }
 data Source { sensor: Text, kind: Kind, lane: Size }
-
-// All that version 1 of the state kept of a sensor's readings.
-pub data OldSensor { numbers: NumberSet, latest: Moment }
 
 pub type Seen {
   recent: Map<ReadingId, Duration> = Map(),  // when each one came
@@ -34,15 +33,6 @@ pub Forgotten is Bytes
 pub type Arrival = new | repeat | presumed_repeat
 
 pub fn Seen.new() -> Seen { Seen {} }
-
-pub fn Seen.upgraded(
-  take recent: Map<ReadingId, Duration>,
-  take old_sensors: Map<Text, OldSensor>,
-) -> Seen {
-  claim every id, _ in old recent { result.has(id) }
-
-  Seen { recent, forgotten: Forgotten { old_sensors } }
-}
 
 // Returns true if this would be dropped as a repeat. Once that's true, it stays true.
 pub fn Seen.has(self, id: ReadingId) -> Bool { @recent.has(id) or @forgotten.may_have(id) }
@@ -69,32 +59,6 @@ pub fn Seen.forget_old(edit self, now: Duration) {
   }
 
   @recent.retain((_, since) => now - since < memory)
-}
-
-// Returns the sensors that read a tag or a plate at each time, of the readings that are remembered.
-pub fn Seen.recent_witnesses(self) -> Map<Moment, List<Text>> {
-  var witnesses = Map<Moment, List<Text>>()
-  for id, _ in @recent {
-    if id.kind is not :axles { witnesses.get_or_insert(id.at, []).push_unique(id.sensor) }
-  }
-
-  witnesses
-}
-
-// Returns when each sensor may have read a tag or a plate that's been forgotten.
-pub fn Seen.forgotten_witnesses(self) -> List<(Text, Periods)> {
-  var witnesses = List<(Text, Periods)>()
-  for source, times in @forgotten.times {
-    if source.kind is not :axles { witnesses.push((source.sensor, times)) }
-  }
-
-  for name, sensor in @forgotten.old_sensors {
-    var times = Periods()
-    times.add(sensor.latest)
-    witnesses.push((name, times))
-  }
-
-  witnesses
 }
 
 fn day_of(id: ReadingId) -> SensorDay {

@@ -44,8 +44,7 @@ fn start_and_work(setup: Setup) {
 
   file: Path = "{setup.state_folder}/state"
   var state = load(file)
-  state.correlator.finish_upgrade(Clock.now())
-  state.correlator.note_offsets(setup.rules.offsets)
+  state.correlator.start(setup.rules.offsets, Clock.now())
   with Dispatch = Desk() {
     // The last run may have died before its save was safely on the disk, so this saves again.
     save_and_send(file, state, state.outbox.passages)

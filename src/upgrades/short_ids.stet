@@ -1,4 +1,5 @@
-// Reads version 1 of the state, which knew a reading by just its sensor and its number.
+// Reads version 1 of the state. The builds that saved it had short ids, and knew a reading by just
+// its sensor and its number.
 part of correlator
 
 data ReadingIdV1 { sensor: Text, seq: Size }
@@ -73,23 +74,4 @@ fn CorrelatorV1.ledger(self) -> Ledger {
   }
 
   ledger
-}
-
-// An upgrade can't read the clock, so this is called at each start.
-pub fn Correlator.finish_upgrade(edit self, now: Moment) {
-  claim every id: ReadingId { @has_closed(id) == (old self).has_closed(id) }
-  claim @ledger.bars_all_of(old @ledger)
-  claim @ledger.remembers_all_of(old @ledger)
-  claim if old @history.latest is not none { identical(@history, old @history) }
-
-  @ledger.presume_nothing_after(now)
-  @ledger.find_sensors(@seen)
-
-  // A build that didn't record its offsets may have had none, or those that its bills show.
-  has_run = @elapsed > 0s or not @open.is_empty()
-  if has_run and @history.latest is none {
-    @history.begin(Offsets {}, @elapsed)
-    for offsets in @ledger.offsets_shown() { @history.begin(offsets, @elapsed) }
-    @ledger.keep_those_ahead(now, @elapsed)
-  }
 }
