@@ -5,7 +5,7 @@ import bytes { Bytes }
 import ./ledger { Ledger }
 import ./matching { Group, has_nearest_count, has_whole_trip, is_near, is_one_vehicle }
 import ./number_set { NumberSet }
-import ./offsets { EarlierStart, History, Offsets }
+import ./offsets { EarlierStart, History, Offsets, RecentOffsets }
 import ./passage { Charge, Doubt, Outcome, Passage }
 import ./reading { Name, Offset, Reading, ReadingId }
 import ./seen { Arrival, OldSensor, Seen }
@@ -70,7 +70,7 @@ pub fn Correlator.open_count(self) -> Size { @open.size }
 // Call this at each start of the worker, before anything else.
 pub fn Correlator.start(edit self, offsets: Offsets, now: Moment) {
   claim every id: ReadingId { @has_closed(id) == (old self).has_closed(id) }
-  claim @ledger.bars_all_of(old @ledger) and @ledger.remembers_all_of(old @ledger)
+  claim @ledger.guards_all_of(old @ledger) and @ledger.remembers_all_of(old @ledger)
   claim @history.latest == offsets
   claim if old @history.latest is some(before) {
     (old @history).earlier.is_prefix_of(@history.earlier)
@@ -128,7 +128,7 @@ pub fn Correlator.accept(edit self, take arrived: Reading) -> Arrival {
 pub fn Correlator.pass_time(edit self, time: Duration) {
   claim identical(@open, old @open)
   claim every id: ReadingId { not (old self).has_seen(id) or @has_seen(id) }
-  claim @ledger.bars_all_of(old @ledger)
+  claim @ledger.guards_all_of(old @ledger)
   claim @elapsed == old @elapsed + time
 
   // A closed reading is kept for five minutes, and then while any that came in that time is open.
@@ -140,9 +140,9 @@ pub fn Correlator.pass_time(edit self, time: Duration) {
 
   // A bill, and an earlier start's offsets, are remembered for an hour.
   claim every one: Reading {
-    every since: Duration {
-      if (old @ledger).remembers(one, since) and @elapsed - since < 1h {
-        @ledger.remembers(one, since)
+    every hour_start: Duration {
+      if (old @ledger).remembers(one, hour_start) and @elapsed - hour_start < 1h {
+        @ledger.remembers(one, hour_start)
       }
     }
   }
@@ -266,7 +266,7 @@ pub fn Correlator.close_due(edit self, rules: Rules, now: Moment) -> List<Passag
   // A reading that could fit either of two vehicles goes to review with the candidates.
   claim if (old self).groups(
     (old self).matched(rules),
-    (old self).recent_offsets(rules),
+    (old @history).recent(rules.offsets),
     rules,
   ) returns groups {
     every one in result {
@@ -293,26 +293,16 @@ pub fn Correlator.close_due(edit self, rules: Rules, now: Moment) -> List<Passag
     }
   }
 
-  // No bill is for a trip that an earlier round billed, however long ago, by the offsets that it
-  // had or by these.
+  // No bill is for a trip that an earlier round billed, and each is recorded for the later ones.
   claim every one in result {
     if one.outcome is :bill(_) {
-      (old @ledger).allows(one.readings, rules.offsets)
-        and every each in one.readings { @ledger.bars(each) }
+      (old @ledger).allows(one.readings, @history.recent(rules.offsets))
+        and every each in one.readings { @ledger.has_recorded(each, @hour_start(one, now)) }
     }
   }
 
-  claim @ledger.bars_all_of(old @ledger)
-
-  // Nor is any for the trip of a remembered bill, by an earlier start's offsets.
-  claim every one in result {
-    if one.outcome is :bill(_) {
-      (old @ledger).allows_by(one.readings, @history)
-        and every each in one.readings { @ledger.remembers(each, @hour_start(one, now)) }
-    }
-  }
-
-  claim @ledger.remembers_all_of(old @ledger) and identical(@history, old @history)
+  claim @ledger.guards_all_of(old @ledger) and @ledger.remembers_all_of(old @ledger)
+  claim identical(@history, old @history)
 
   // What it closes is remembered from now, and nothing is forgotten.
   claim every one in result { @has_just_closed(one.readings) }
@@ -329,7 +319,7 @@ pub fn Correlator.close_due(edit self, rules: Rules, now: Moment) -> List<Passag
   var passages = List<Passage>()
   known = @matched(rules)
   lagging = @lagging_sensors()
-  recent = @recent_offsets(rules)
+  recent = @history.recent(rules.offsets)
   groups = @groups(known, recent, rules)
   for done, group in groups {
     invariant every one in passages {
@@ -348,7 +338,7 @@ pub fn Correlator.close_due(edit self, rules: Rules, now: Moment) -> List<Passag
     }
 
     spec before = self
-    closed = @close_if_due(group, lagging, rules, now) else continue
+    closed = @close_if_due(group, lagging, recent, rules, now) else continue
     proof could_close_at_start(old self, before, closed, rules)
     proof could_bill_at_start(old self, before, closed, group, groups)
     passages.push(closed)
@@ -369,6 +359,7 @@ fn Correlator.close_if_due(
   edit self,
   group: Group,
   lagging: Set<Text>,
+  recent: RecentOffsets,
   rules: Rules,
   now: Moment,
 ) -> Passage? {
@@ -405,16 +396,11 @@ fn Correlator.close_if_due(
   }
 
   claim if result is some(one) and one.outcome is :bill(_) {
-    (old @ledger).allows(one.readings, rules.offsets)
-      and every each in one.readings { @ledger.bars(each) }
+    (old @ledger).allows(one.readings, recent)
+      and every each in one.readings { @ledger.has_recorded(each, @hour_start(one, now)) }
   }
 
-  claim if result is some(one) and one.outcome is :bill(_) {
-    (old @ledger).allows_by(one.readings, @history)
-      and every each in one.readings { @ledger.remembers(each, @hour_start(one, now)) }
-  }
-
-  claim @ledger.bars_all_of(old @ledger)
+  claim @ledger.guards_all_of(old @ledger)
   claim @ledger.remembers_all_of(old @ledger)
   claim if result is some(one) { @has_just_closed(one.readings) }
   claim (old @closed).is_prefix_of(@closed)
@@ -424,13 +410,13 @@ fn Correlator.close_if_due(
       == (old self).copies_open(id)
   }
 
-  outcome = try @outcome_if_due(group, lagging, rules)
+  outcome = try @outcome_if_due(group, lagging, recent, rules)
   readings = @close(group.readings)
 
   // The readings that have waited are all among those that were open.
   prove (old self).may_close(readings, outcome, rules)
   proof same_readings_justify(readings, group.readings, outcome, rules.tolerance)
-  closed = Passage(rules.gantry, readings, @with_earlier_bills(outcome, readings, rules.offsets))
+  closed = Passage(rules.gantry, readings, @with_earlier_bills(outcome, readings, recent))
   if outcome is :bill(_) {
     @ledger.record(closed.id, readings, @hour_start(closed, now))
   }
@@ -449,7 +435,7 @@ fn Correlator.with_earlier_bills(
   self,
   outcome: Outcome,
   readings: [Reading],
-  offsets: Offsets,
+  recent: RecentOffsets,
 ) -> Outcome {
   claim match outcome {
     :bill(_) => result == outcome
@@ -460,11 +446,7 @@ fn Correlator.with_earlier_bills(
 
   :review(doubt) = outcome else return outcome
   shown = readings + doubt.candidates.flat_map(candidate => candidate.readings)
-  :review(Doubt { ..doubt, earlier_bills: @ledger.bills_for(shown, offsets, @history) })
-}
-
-fn Correlator.recent_offsets(self, rules: Rules) -> List<Offsets> {
-  [rules.offsets] + @history.earlier.map(start => start.offsets)
+  :review(Doubt { ..doubt, earlier_bills: @ledger.bills_for(shown, recent) })
 }
 
 // Returns the readings that are matched against each other in a round.
@@ -500,7 +482,13 @@ spec fn Correlator.is_known(self, one: Reading) -> Bool {
   if @open.get(one.id()) is some(held) { held.reading == one.as_it_came() } else { true }
 }
 
-fn Correlator.outcome_if_due(self, group: Group, lagging: Set<Text>, rules: Rules) -> Outcome? {
+fn Correlator.outcome_if_due(
+  self,
+  group: Group,
+  lagging: Set<Text>,
+  recent: RecentOffsets,
+  rules: Rules,
+) -> Outcome? {
   proved require is_one_vehicle(group.readings, rules.tolerance)
   claim match result {
     some(outcome) => @may_close(group.readings, outcome, rules)
@@ -509,8 +497,7 @@ fn Correlator.outcome_if_due(self, group: Group, lagging: Set<Text>, rules: Rule
 
   claim if result is some(:bill(charge)) {
     justifies(group.readings, charge, rules.tolerance)
-      and @ledger.allows(group.readings, rules.offsets)
-      and @ledger.allows_by(group.readings, @history)
+      and @ledger.allows(group.readings, recent)
       and group.twins.is_empty()
       and every one in group.readings { @open.has(one.id()) }
   }
@@ -526,7 +513,7 @@ fn Correlator.outcome_if_due(self, group: Group, lagging: Set<Text>, rules: Rule
   arrivals = group.readings.filter_map(one => @open.get(one.id())?.since)
   first_arrival = try arrivals.min()
   already_sent = group.readings.filter(one => not @open.has(one.id()))
-  standing = @ledger.standing(group.readings, rules.tolerance, rules.offsets, @history)
+  standing = @ledger.standing(group.readings, rules.tolerance, recent)
   outcome = passage.judge(group, already_sent, standing)
   if @elapsed - first_arrival >= rules.window { return outcome }
 

@@ -1,17 +1,19 @@
 // What has been billed, so that no trip is billed again.
 //
-// A bill's plate and tag are remembered for an hour. After that only its time is kept, and nothing
-// else from that time can be billed. For a bill that's dated ahead, the hour starts at that date,
-// or a lane whose clocks are fast would stop the others when they caught up with it.
+// A bill is *remembered* for an hour, as a mark for each plate and tag in it. Then
+// it's *forgotten*: only its time is kept, and nothing else from that time can be billed. For a
+// bill that's dated ahead, the hour starts at that date, or a lane whose clocks are fast would stop
+// the others when they caught up with it.
 //
 // If a sensor's offset has changed since a bill, its clock may have moved, or have been off all
-// along. So the bill counts both at the time that it had, and at the one that it would have now.
-// While it's remembered, it's also compared by the offsets of each recent start.
-part upgrades/ledger
+// along. So the bill *guards* its trip at two times for good: the corrected time that it had, and
+// its sensor's own time, moved by today's offset. While it's remembered, that second time is also
+// moved by the offsets of each recent start.
+part proofs/ledger, upgrades/ledger
 
 import bytes { Bytes }
 import ./matching { Identity, has_same_name, is_same_trip, shortest_return }
-import ./offsets { History, Offsets }
+import ./offsets { Offsets, RecentOffsets }
 import ./periods { Periods }
 import ./reading { Offset, Reading }
 import ./seen { Seen }
@@ -19,10 +21,16 @@ import ./seen { Seen }
 const memory = 1h
 const longest_lead = 24h
 
-// A reading to which `sensor` gave this time went into a bill, with this offset. Its hour runs from
-// `since`. Version 1 of the state didn't say which bill, and state from before there were offsets
-// didn't say which sensor.
-data Mark { at: Moment, bill: Text?, since: Duration, sensor: Text? = none, offset: Offset = 0s }
+// A reading to which `sensor` gave this time went into a bill, with this offset.
+data Mark {
+  at: Moment,
+  bill: Text?,           // A build with short ids didn't say which.
+  hour_start: Duration,  // in running time, and still to come if the bill was dated ahead
+  sensor: Text? = none,  // A build from before offsets didn't say which.
+  offset: Offset = 0s,
+}
+
+Mark is Bytes { hour_start as "since" }
 
 // Marks are filed by 10 s of their time, or a plate that keeps coming back would be slow to find.
 // Each is under both its sensor's time and its corrected one, which are mostly in the same slot.
@@ -49,107 +57,69 @@ fn is_in_range(one: Reading) -> Bool { one.corrected_at() - one.at == one.offset
 
 fn Mark.corrected_at(self) -> Moment { @at + @offset }
 
-// Here and below, `at` is by the clock of the sensor that's named, or else is a corrected time.
-spec fn Mark.has_time(self, clock: Text?, at: Moment) -> Bool {
-  if clock is none { @corrected_at() == at } else { @sensor == clock and @at == at }
-}
+// ## What a bill guards
 
-spec fn is_close(clock: Text?, at: Moment, near: Moment, offsets: Offsets) -> Bool {
-  -10s <= at - near + (if clock is some(sensor) { offsets.get(sensor) } else { 0s }) <= 10s
-}
-
-spec fn Ledger.is_marked(self, identity: Identity, clock: Text?, at: Moment) -> Bool {
-  @marks.get(Slot { identity, number: slot_number(at) }) is some(marks)
-    and any mark in marks { mark.has_time(clock, at) }
-}
-
-spec fn Ledger.has_forgotten(self, clock: Text?, at: Moment) -> Bool {
-  match clock {
-    none => @forgotten.holds(at)
-    some(sensor) => @forgotten_by_sensor.get(sensor) is some(times) and times.holds(at)
-  }
-}
-
-spec fn Ledger.covers(self, identity: Identity, clock: Text?, at: Moment) -> Bool {
-  @has_forgotten(clock, at) or @is_marked(identity, clock, at)
-}
-
-spec fn Ledger.covers_both_times(self, identity: Identity, one: Reading) -> Bool {
-  @covers(identity, none, one.corrected_at()) and @covers(identity, one.sensor, one.at)
-}
-
-// No other reading of this one's trip can be billed. Once that's true, it stays true.
-pub spec fn Ledger.bars(self, one: Reading) -> Bool {
+// The ledger has this reading's plate and tag at the time that it was billed with, or has forgotten
+// a bill from then. Of a bill from before offsets, that's all that's sure.
+pub spec fn Ledger.guards_corrected_time(self, billed: Reading) -> Bool {
   opaque
-  (if one.plate() is some(plate) { @covers_both_times(:plate(plate), one) } else { true })
-    and (if one.tag() is some(tag) { @covers_both_times(:tag(tag), one) } else { true })
+  @guards(billed, :corrected(billed.corrected_at()))
 }
 
-// The same, at just the time that it was billed with. Of a bill from before there were offsets,
-// that's all that's sure.
-pub spec fn Ledger.bars_as_billed(self, one: Reading) -> Bool {
+// The same, at the time that its sensor gave.
+pub spec fn Ledger.guards_sensor_time(self, billed: Reading) -> Bool {
   opaque
-  (if one.plate() is some(plate) { @covers(:plate(plate), none, one.corrected_at()) } else { true })
-    and (if one.tag() is some(tag) { @covers(:tag(tag), none, one.corrected_at()) } else { true })
+  @guards(billed, :by_sensor(billed.sensor, billed.at))
 }
 
-pub spec fn Ledger.bars_all_of(self, earlier: Ledger) -> Bool {
+// This reading's bill isn't forgotten, and won't be for an hour from `hour_start`.
+pub spec fn Ledger.remembers(self, billed: Reading, hour_start: Duration) -> Bool {
+  opaque
+  (if billed.plate() is some(plate) { @has_mark(:plate(plate), billed, hour_start) } else { true })
+    and (if billed.tag() is some(tag) { @has_mark(:tag(tag), billed, hour_start) } else { true })
+}
+
+// A new bill's reading has all three of those.
+pub spec fn Ledger.has_recorded(self, billed: Reading, hour_start: Duration) -> Bool {
+  @guards_corrected_time(billed) and @guards_sensor_time(billed) and @remembers(billed, hour_start)
+}
+
+pub spec fn Ledger.guards_all_of(self, earlier: Ledger) -> Bool {
   every one: Reading {
-    (not earlier.bars(one) or @bars(one))
-      and (not earlier.bars_as_billed(one) or @bars_as_billed(one))
+    (not earlier.guards_corrected_time(one) or @guards_corrected_time(one))
+      and (not earlier.guards_sensor_time(one) or @guards_sensor_time(one))
   }
-}
-
-spec fn Ledger.has_mark(self, identity: Identity, one: Reading, since: Duration) -> Bool {
-  @marks.get(Slot { identity, number: slot_number(one.at) }) is some(marks)
-    and any mark in marks { mark.has_time(one.sensor, one.at) and mark.since >= since }
-}
-
-// This reading's plate and tag are known to have been billed, and will be for an hour from `since`.
-pub spec fn Ledger.remembers(self, one: Reading, since: Duration) -> Bool {
-  opaque
-  (if one.plate() is some(plate) { @has_mark(:plate(plate), one, since) } else { true })
-    and (if one.tag() is some(tag) { @has_mark(:tag(tag), one, since) } else { true })
 }
 
 pub spec fn Ledger.remembers_all_of(self, earlier: Ledger) -> Bool {
   every one: Reading {
-    every since: Duration { not earlier.remembers(one, since) or @remembers(one, since) }
+    every hour_start: Duration {
+      not earlier.remembers(one, hour_start) or @remembers(one, hour_start)
+    }
   }
 }
 
-spec fn is_one_trip_by(offsets: Offsets, one: Reading, earlier: Reading) -> Bool {
-  has_same_name(one, earlier)
-    and is_close(earlier.sensor, earlier.at, offsets.time_of(one), offsets)
+// This is `is_same_trip`, if both readings had these offsets in place of their own.
+spec fn is_same_trip_by(offsets: Offsets, one: Reading, billed: Reading) -> Bool {
+  has_same_name(one, billed)
+    and -10s <= billed.at - offsets.time_of(one) + offsets.get(billed.sensor) <= 10s
 }
 
-// By no earlier start's offsets is one of these readings from the trip of a remembered bill.
-pub spec fn Ledger.allows_by(self, readings: [Reading], history: History) -> Bool {
-  every one in readings {
-    every start in history.earlier {
-      every earlier: Reading {
-        every since: Duration {
-          not (@remembers(earlier, since) and is_one_trip_by(start.offsets, one, earlier))
-        }
+spec fn Ledger.has_billed_trip_of(self, one: Reading, recent: [Offsets]) -> Bool {
+  any billed: Reading {
+    (@guards_corrected_time(billed) and is_same_trip(one, billed))
+      or (@guards_sensor_time(billed) and is_same_trip_by(recent[0], one, billed))
+      or any hour_start: Duration {
+        @remembers(billed, hour_start)
+          and any offsets in recent { is_same_trip_by(offsets, one, billed) }
       }
-    }
   }
 }
 
-// They're one trip by the offset that `earlier` had, or by the one that its sensor has now.
-spec fn repeats_trip(one: Reading, earlier: Reading, offsets: Offsets) -> Bool {
-  is_same_trip(one, earlier)
-    or (has_same_name(one, earlier)
-      and -10s <= earlier.at - one.corrected_at() + offsets.get(earlier.sensor) <= 10s)
-}
-
-pub spec fn Ledger.allows(self, readings: [Reading], offsets: Offsets) -> Bool {
-  every one in readings {
-    is_in_range(one) and every earlier: Reading {
-      not (@bars(earlier) and repeats_trip(one, earlier, offsets))
-        and not (@bars_as_billed(earlier) and is_same_trip(one, earlier))
-    }
-  }
+// These readings may be billed, as far as the earlier bills go.
+pub spec fn Ledger.allows(self, readings: [Reading], recent: [Offsets]) -> Bool {
+  recent.size > 0
+    and every one in readings { is_in_range(one) and not @has_billed_trip_of(one, recent) }
 }
 
 // Whatever its offset was and is, a sensor that saw a vehicle twice in 10 s gets it only one bill.
@@ -157,12 +127,16 @@ pub proof fn no_offset_bills_again(
   bills: Ledger,
   billed: Reading,
   late: Reading,
-  offsets: Offsets,
+  recent: RecentOffsets,
 ) {
-  require bills.bars(billed), has_same_name(late, billed), late.sensor == billed.sensor
+  require bills.guards_sensor_time(billed),
+    has_same_name(late, billed),
+    late.sensor == billed.sensor
   require -10s <= late.at - billed.at <= 10s
-  claim not bills.allows([offsets.correct(late)], offsets)
+  claim not bills.allows([recent[0].correct(late)], recent)
 }
+
+// ## Looking a trip up
 
 pub fn Ledger.new() -> Ledger { Ledger {} }
 
@@ -170,17 +144,16 @@ pub fn Ledger.standing(
   self,
   readings: [Reading],
   tolerance: Duration,
-  offsets: Offsets,
-  history: History,
+  recent: RecentOffsets,
 ) -> Standing {
   require tolerance > 0s
-  claim if result is :unbilled { @allows(readings, offsets) and @allows_by(readings, history) }
+  claim if result is :unbilled { @allows(readings, recent) }
 
-  if readings.any(one => not @marks_of_trip(one, offsets, history).is_empty()) { return :billed }
+  if readings.any(one => not @marks_of_trip(one, recent).is_empty()) { return :billed }
 
   // A bill's own time is its count's, which can be the tolerance away from its plate's or tag's.
   is_too_old = readings.any(one => {
-    @has_forgotten_near(one.corrected_at(), shortest_return + tolerance, offsets)
+    @has_forgotten_near(one, shortest_return + tolerance, recent[0])
       or (@unknown_until is some(until) and min(one.at, one.corrected_at()) < until)
       or not is_in_range(one)
   })
@@ -188,153 +161,108 @@ pub fn Ledger.standing(
   if is_too_old { :maybe_billed } else { :unbilled }
 }
 
-fn Ledger.has_forgotten_near(self, near: Moment, margin: Duration, offsets: Offsets) -> Bool {
-  claim every clock: Text? {
-    every at: Moment {
-      if margin >= 10s and @has_forgotten(clock, at) and is_close(clock, at, near, offsets) {
-        result
-      }
-    }
+// Returns the sorted ids of the remembered bills that share a trip with any of these readings.
+pub fn Ledger.bills_for(self, readings: [Reading], recent: RecentOffsets) -> List<Text> {
+  marks = readings.flat_map(one => @marks_of_trip(one, recent))
+  Set.of(marks.filter_map(mark => mark.bill)).keys().sorted()
+}
+
+fn Ledger.has_forgotten_near(self, one: Reading, margin: Duration, offsets: Offsets) -> Bool {
+  claim every stamp: Stamp {
+    if margin >= 10s and @has_forgotten(stamp) and stamp.is_close_to(one, offsets) { result }
   }
 
-  @forgotten.has_near(near, margin)
+  near = offsets.time_of(one)
+  @forgotten.has_near(one.corrected_at(), margin)
     or @forgotten_by_sensor.any(
       (sensor, times) => times.has_near(near - offsets.get(sensor), margin)
     )
 }
 
-// Returns the sorted ids of the remembered bills that share a trip with any of these readings.
-pub fn Ledger.bills_for(
-  self,
-  readings: [Reading],
-  offsets: Offsets,
-  history: History,
-) -> List<Text> {
-  near = readings.flat_map(one => @marks_of_trip(one, offsets, history))
-  Set.of(near.filter_map(mark => mark.bill)).keys().sorted()
-}
-
-fn Ledger.marks_of_trip(self, one: Reading, offsets: Offsets, history: History) -> List<Mark> {
-  @marks_near(one, offsets) + history.earlier.flat_map(start => @marks_by(start.offsets, one))
-}
-
-// Both this reading and the marks go by these offsets, whichever they had.
-fn Ledger.marks_by(self, offsets: Offsets, one: Reading) -> List<Mark> {
-  claim every earlier: Reading {
-    every since: Duration {
-      if @remembers(earlier, since) and is_one_trip_by(offsets, one, earlier) {
-        not result.is_empty()
-      }
+// Returns the marks of this reading's plate or tag that are too close to it to be another trip's.
+fn Ledger.marks_of_trip(self, one: Reading, recent: [Offsets]) -> List<Mark> {
+  claim every stamp: Stamp {
+    if result.is_empty() and any offsets in recent { stamp.is_close_to(one, offsets) } {
+      (if one.plate() is some(plate) { not @is_marked(:plate(plate), stamp) } else { true })
+        and (if one.tag() is some(tag) { not @is_marked(:tag(tag), stamp) } else { true })
     }
   }
 
-  near = @marks_near(offsets.correct(one), offsets)
-  near.filter(mark => mark.is_near_by(offsets, offsets.time_of(one)))
+  plate = one.plate() else return []
+  numbers = slots_near(one, recent)
+  var filed = @filed_under(:plate(plate), numbers)
+  if one.tag() is some(tag) { filed.append(@filed_under(:tag(tag), numbers)) }
+  filed.filter(mark => mark.is_near(one, recent))
 }
 
-fn Ledger.marks_near(self, one: Reading, offsets: Offsets) -> List<Mark> {
-  claim every earlier: Reading {
-    if result.is_empty()
-        and is_same_trip(one, earlier)
-        and (@bars(earlier) or @bars_as_billed(earlier)) {
-      @forgotten.holds(earlier.corrected_at())
-    }
-  }
-
-  claim every earlier: Reading {
-    if result.is_empty()
-        and has_same_name(one, earlier)
-        and is_close(earlier.sensor, earlier.at, one.corrected_at(), offsets)
-        and @bars(earlier) {
-      @has_forgotten(earlier.sensor, earlier.at)
-    }
-  }
-
-  claim every earlier: Reading {
-    every since: Duration {
-      if has_same_name(one, earlier)
-          and is_close(earlier.sensor, earlier.at, one.corrected_at(), offsets)
-          and @remembers(earlier, since) {
-        any mark in result { mark.has_time(earlier.sensor, earlier.at) }
-      }
-    }
-  }
-
-  at = one.corrected_at()
-  var near = List<Mark>()
-  if one.plate() is some(plate) { near.append(@marks_of(:plate(plate), at, offsets)) }
-  if one.tag() is some(tag) { near.append(@marks_of(:tag(tag), at, offsets)) }
-  near
+fn Mark.is_near(self, one: Reading, recent: [Offsets]) -> Bool {
+  (@corrected_at() - one.corrected_at()).abs() <= shortest_return
+    or (@sensor is some(sensor)
+      and recent.any(
+        offsets => (@at - offsets.time_of(one) + offsets.get(sensor)).abs() <= shortest_return
+      ))
 }
 
-fn Ledger.marks_of(self, identity: Identity, near: Moment, offsets: Offsets) -> List<Mark> {
-  claim every clock: Text? {
-    every at: Moment {
-      if @is_marked(identity, clock, at) and is_close(clock, at, near, offsets) {
-        any mark in result { mark.has_time(clock, at) }
-      }
+fn Ledger.filed_under(self, identity: Identity, numbers: [Int]) -> List<Mark> {
+  claim every stamp: Stamp {
+    if @is_marked(identity, stamp) and numbers.has(slot_number(stamp.at())) {
+      any mark in result { mark.has(stamp) }
     }
   }
 
   var found = List<Mark>()
-  numbers = slots_near(near, offsets)
   for done, number in numbers {
-    invariant every clock: Text? {
-      every at: Moment {
-        if @is_marked(identity, clock, at) and numbers[..done].has(slot_number(at)) {
-          any mark in found { mark.has_time(clock, at) }
-        }
+    invariant every stamp: Stamp {
+      if @is_marked(identity, stamp) and numbers[..done].has(slot_number(stamp.at())) {
+        any mark in found { mark.has(stamp) }
       }
     }
 
     found.extend(@marks.get(Slot { identity, number }) else continue)
   }
 
-  found.filter(mark => mark.is_near(near, offsets))
+  found
 }
 
-// Returns the numbers of the slots around this time, and around what each sensor's clock said then.
-fn slots_near(near: Moment, offsets: Offsets) -> List<Int> {
-  claim every clock: Text? {
-    every at: Moment {
-      not is_close(clock, at, near, offsets) or result.has(slot_number(at))
-    }
-  }
+// Returns the numbers of the slots around this reading's corrected time, and around what each
+// sensor's clock said then, by each start's offsets.
+fn slots_near(one: Reading, recent: [Offsets]) -> List<Int> {
+  claim every offsets in recent { has_slots_near(result, one, offsets) }
 
   var numbers = List<Int>()
-  add_slots_around(edit numbers, near)
-  for _, offset in offsets.by_sensor {
-    invariant every clock: Text? {
-      every at: Moment {
-        if is_close(clock, at, near, offsets) {
-          numbers.has(slot_number(at)) or (clock is some(sensor) and _rest.has(sensor))
+  add_slots_around(edit numbers, one.corrected_at())
+  for done, offsets in recent {
+    invariant has_slots_around(numbers, one.corrected_at())
+    invariant every earlier in recent[..done] { has_slots_near(numbers, one, earlier) }
+
+    near = offsets.time_of(one)
+    add_slots_around(edit numbers, near)
+    for _, offset in offsets.by_sensor {
+      invariant every stamp: Stamp {
+        if stamp.is_close_to(one, offsets) {
+          numbers.has(slot_number(stamp.at()))
+            or (stamp is :by_sensor(sensor, _) and _rest.has(sensor))
         }
       }
-    }
 
-    add_slots_around(edit numbers, near - offset)
+      add_slots_around(edit numbers, near - offset)
+    }
   }
 
+  numbers.sort()
+  numbers.dedup()
   numbers
 }
 
 fn add_slots_around(edit numbers: List<Int>, at: Moment) {
   claim every number in old numbers { numbers.has(number) }
-  claim every other: Moment {
-    if -10s <= other - at <= 10s { numbers.has(slot_number(other)) }
-  }
+  claim has_slots_around(numbers, at)
 
   own = slot_number(at)
-  for number in own - 1..own + 2 { numbers.push_unique(number) }
+  numbers.extend([own - 1, own, own + 1])
 }
 
-fn Mark.is_near(self, near: Moment, offsets: Offsets) -> Bool {
-  (@corrected_at() - near).abs() <= shortest_return or @is_near_by(offsets, near)
-}
-
-fn Mark.is_near_by(self, offsets: Offsets, near: Moment) -> Bool {
-  @sensor is some(sensor) and (@at - near + offsets.get(sensor)).abs() <= shortest_return
-}
+// ## Recording and forgetting
 
 // Returns how much longer than the hour a bill with this date is remembered, if it's made `now`.
 pub fn extra_memory(dated: Moment, now: Moment) -> Duration {
@@ -342,38 +270,32 @@ pub fn extra_memory(dated: Moment, now: Moment) -> Duration {
   if 0s < lead <= longest_lead { lead } else { 0s }
 }
 
-pub fn Ledger.record(edit self, bill: Str?, readings: [Reading], since: Duration) {
-  claim every one in readings { @bars(one) and @remembers(one, since) }
-  claim @remembers_all_of(old self)
-  claim @bars_all_of(old self)
+pub fn Ledger.record(edit self, bill: Str?, readings: [Reading], hour_start: Duration) {
+  claim every one in readings { @has_recorded(one, hour_start) }
+  claim @guards_all_of(old self) and @remembers_all_of(old self)
 
   for done, one in readings {
-    invariant every earlier in readings[..done] { @bars(earlier) and @remembers(earlier, since) }
+    invariant every earlier in readings[..done] { @has_recorded(earlier, hour_start) }
 
-    mark = Mark { at: one.at, bill, since, sensor: one.sensor, offset: one.offset }
+    mark = Mark { at: one.at, bill, hour_start, sensor: one.sensor, offset: one.offset }
     if one.plate() is some(plate) { @add(:plate(plate), mark) }
     if one.tag() is some(tag) { @add(:tag(tag), mark) }
   }
 }
 
 fn Ledger.add(edit self, identity: Identity, mark: Mark) {
-  claim @covers(identity, none, mark.corrected_at())
-  claim mark.sensor is none or @covers(identity, mark.sensor, mark.at)
+  claim every stamp: Stamp { not mark.has(stamp) or @covers(identity, stamp) }
   claim every other: Identity {
-    every clock: Text? {
-      every at: Moment {
-        not (old self).covers(other, clock, at) or @covers(other, clock, at)
-      }
-    }
+    every stamp: Stamp { not (old self).covers(other, stamp) or @covers(other, stamp) }
   }
 
   claim @remembers_all_of(old self) and every one: Reading {
-    not mark.has_time(one.sensor, one.at) or @has_mark(identity, one, mark.since)
+    not mark.has(:by_sensor(one.sensor, one.at)) or @has_mark(identity, one, mark.hour_start)
   }
 
   claim every other: Identity {
     every one: Reading {
-      not (old self).has_mark(other, one, mark.since) or @has_mark(other, one, mark.since)
+      not (old self).has_mark(other, one, mark.hour_start) or @has_mark(other, one, mark.hour_start)
     }
   }
 
@@ -383,21 +305,20 @@ fn Ledger.add(edit self, identity: Identity, mark: Mark) {
 }
 
 pub fn Ledger.forget_old(edit self, now: Duration) {
-  claim @bars_all_of(old self)
+  claim @guards_all_of(old self)
   claim every one: Reading {
-    every since: Duration {
-      if (old self).remembers(one, since) and now - since < 1h { @remembers(one, since) }
+    every hour_start: Duration {
+      if (old self).remembers(one, hour_start) and now - hour_start < 1h {
+        @remembers(one, hour_start)
+      }
     }
   }
 
   aged = take_old(edit @marks, now)
   for done, mark in aged {
-    invariant every clock: Text? {
-      every at: Moment {
-        if (old self).has_forgotten(clock, at)
-            or any one in aged[..done] { one.has_time(clock, at) } {
-          @has_forgotten(clock, at)
-        }
+    invariant every stamp: Stamp {
+      if (old self).has_forgotten(stamp) or any one in aged[..done] { one.has(stamp) } {
+        @has_forgotten(stamp)
       }
     }
 
@@ -423,15 +344,11 @@ fn take_old(edit slots: Map<Slot, List<Mark>>, now: Duration) -> List<Mark> {
   aged
 }
 
-fn Mark.is_old(self, now: Duration) -> Bool { now - @since >= memory }
+fn Mark.is_old(self, now: Duration) -> Bool { now - @hour_start >= memory }
 
 fn Ledger.keep_times(edit self, mark: Mark) {
-  claim every clock: Text? {
-    every at: Moment {
-      if mark.has_time(clock, at) or (old self).has_forgotten(clock, at) {
-        @has_forgotten(clock, at)
-      }
-    }
+  claim every stamp: Stamp {
+    if mark.has(stamp) or (old self).has_forgotten(stamp) { @has_forgotten(stamp) }
   }
 
   @forgotten.add(mark.corrected_at())

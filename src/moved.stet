@@ -52,7 +52,7 @@ fn Correlator.unaided_groups(self, rules: Rules) -> List<Group> {
   moved = @moved_ids(rules.offsets)
   unmoved = @remembered(rules.offsets).filter(one => not moved.has(one.id()))
   known = if rules.join_strays { strays.join(unmoved, rules.tolerance) } else { unmoved }
-  matching.group(known, rules.tolerance, @recent_offsets(rules))
+  matching.group(known, rules.tolerance, @history.recent(rules.offsets))
 }
 
 // Returns each crowd that has a moved reading, since one of those can hide the doubt that another

@@ -46,6 +46,9 @@ pub fn Offsets.correct(self, one: Reading) -> Reading {
   Reading { ..one, offset: @get(one.sensor) }
 }
 
+// The offsets of each start that still counts. The first are those that are in force now.
+pub type RecentOffsets = List<Offsets> where it.size > 0
+
 // `until` is how long the worker had been running when other offsets took the place of these.
 pub data EarlierStart { offsets: Offsets, until: Duration }
 
@@ -69,6 +72,13 @@ pub fn History.begin(edit self, offsets: Offsets, now: Duration) {
   }
 
   @latest = offsets
+}
+
+pub fn History.recent(self, current: Offsets) -> RecentOffsets {
+  claim result.size == @earlier.size + 1 and result[0] == current
+  claim every start in @earlier { result.has(start.offsets) }
+
+  [current] + @earlier.map(start => start.offsets)
 }
 
 pub fn History.forget_old(edit self, now: Duration) {

@@ -14,7 +14,7 @@ part of correlator
 // needs each step from its own build on.
 fn Correlator.finish_upgrade(edit self, now: Moment) {
   claim every id: ReadingId { @has_closed(id) == (old self).has_closed(id) }
-  claim @ledger.bars_all_of(old @ledger)
+  claim @ledger.guards_all_of(old @ledger)
   claim @ledger.remembers_all_of(old @ledger)
   claim if old @history.latest is not none { identical(@history, old @history) }
 

@@ -22,7 +22,7 @@ pub fn Ledger.is_from_before_offsets(self) -> Bool { not @has_found_sensors }
 
 // Puts each bill down to all the sensors that saw a tag or a plate at its time.
 pub fn Ledger.find_sensors(edit self, seen: Seen) {
-  claim @bars_all_of(old self)
+  claim @guards_all_of(old self)
   claim @remembers_all_of(old self)
 
   @has_found_sensors = true
@@ -65,12 +65,12 @@ pub proof fn old_bill_is_not_repeated(
   later: Ledger,
   billed: Reading,
   late: Reading,
-  offsets: Offsets,
+  recent: RecentOffsets,
 ) {
-  require billed.offset == 0s, is_same_trip(late, billed), later.bars_all_of(saved)
+  require billed.offset == 0s, is_same_trip(late, billed), later.guards_all_of(saved)
   require if billed.plate() is some(plate) { saved.has_old_bill(:plate(plate), billed.at) }
   require if billed.tag() is some(tag) { saved.has_old_bill(:tag(tag), billed.at) }
-  claim not later.allows([late], offsets)
+  claim not later.allows([late], recent)
 }
 
 // ## Before history
@@ -78,7 +78,7 @@ pub proof fn old_bill_is_not_repeated(
 // Returns the offsets that the remembered bills had, once for each time that any is seen to change.
 pub fn Ledger.offsets_shown(self) -> List<Offsets> {
   var starts = List<Offsets>(), shown = Offsets {}
-  for mark in @marks.values().flat_map(marks => marks).sorted_by(mark => mark.since) {
+  for mark in @marks.values().flat_map(marks => marks).sorted_by(mark => mark.hour_start) {
     sensor = mark.sensor else continue
     if shown.by_sensor.get(sensor) is some(offset) and offset != mark.offset { starts.push(shown) }
     shown.by_sensor[sensor] = mark.offset
@@ -89,12 +89,16 @@ pub fn Ledger.offsets_shown(self) -> List<Offsets> {
 
 // Those builds gave a bill just the hour, however it was dated.
 pub fn Ledger.keep_those_ahead(edit self, now: Moment, elapsed: Duration) {
-  claim @bars_all_of(old self) and @remembers_all_of(old self)
+  claim @guards_all_of(old self) and @remembers_all_of(old self)
 
   for _, edit marks in @marks { marks = marks.map(mark => mark.kept_if_ahead(now, elapsed)) }
 }
 
 fn Mark.kept_if_ahead(self, now: Moment, elapsed: Duration) -> Mark {
   extra = extra_memory(@corrected_at(), now)
-  if extra == 0s { self } else { Mark { ..self, since: max(@since, elapsed + extra) } }
+  if extra == 0s {
+    self
+  } else {
+    Mark { ..self, hour_start: max(@hour_start, elapsed + extra) }
+  }
 }
