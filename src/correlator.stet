@@ -384,7 +384,7 @@ fn Correlator.close_if_due(
 
   claim if result is some(one) {
     every rival: List<Reading> {
-      if matching.lists(group.fits, group.unlisted_fits, rival) {
+      if matching.lists(group.possible_partners, group.unlisted_partners, rival) {
         one.outcome is :review(doubt) and matching.lists(doubt.candidates, doubt.unlisted, rival)
       }
     }
@@ -504,7 +504,7 @@ fn Correlator.outcome_if_due(
 
   claim if result is some(outcome) {
     every rival: List<Reading> {
-      if matching.lists(group.fits, group.unlisted_fits, rival) {
+      if matching.lists(group.possible_partners, group.unlisted_partners, rival) {
         outcome is :review(doubt) and matching.lists(doubt.candidates, doubt.unlisted, rival)
       }
     }

@@ -5,7 +5,7 @@
 part proofs/matching
 
 import ./offsets { Offsets }
-import ./pairing { Run }
+import ./pairing { IndexRange }
 import ./reading { Percent, Reading }
 
 // A plate or a tag can't really pass twice in this time, whatever the lane.
@@ -19,10 +19,11 @@ pub data Candidate { score: Percent, readings: List<Reading> }
 pub data Group {
   // The axle count is first, if there is one, and then the rest in order of time.
   readings: List<Reading>,
-  // The groups that it fits, and any nearer count, when it can't be paired with one for sure.
-  fits: List<Candidate> = [],
-  // How many more it fits, whose scores are no higher.
-  unlisted_fits: Size = 0,
+  // The groups that it could belong with, if it can't be paired for sure. That's those that fit it,
+  // and those that are linked to it by a nearer count, which needn't fit.
+  possible_partners: List<Candidate> = [],
+  // How many more of those there are, whose scores are no higher.
+  unlisted_partners: Size = 0,
   // The groups that name the same plate or tag, too soon for another trip.
   twins: List<Candidate> = [],
 }
@@ -136,7 +137,7 @@ pub spec fn are_groups_of(
         // A group has each of its rivals as a candidate.
         and (every other in groups {
           if are_rivals(found.readings, other.readings, tolerance) {
-            lists(found.fits, found.unlisted_fits, other.readings)
+            lists(found.possible_partners, found.unlisted_partners, other.readings)
           }
         })
         // A group with no twins has every reading of its vehicle's trip.
@@ -190,23 +191,6 @@ pub fn in_order(readings: [Reading]) -> List<Reading> {
   )
 }
 
-// Splits the readings at each change of lane, and each gap of over twice the tolerance. Nothing in
-// one crowd bears on how another is paired.
-pub fn crowds(readings: [Reading], tolerance: Duration) -> List<List<Reading>> {
-  var found = List<List<Reading>>()
-  for one in in_order(readings) {
-    if found.last()?.last() is some(last)
-        and last.counted_lane() == one.counted_lane()
-        and one.corrected_at() - last.corrected_at() <= tolerance * 2 {
-      found[found.size - 1].push(one)
-    } else {
-      found.push([one])
-    }
-  }
-
-  found
-}
-
 // Makes a group of each sighting, with its count if that's sure, and then of each count that's
 // left.
 fn pair_with_counts(
@@ -238,7 +222,7 @@ fn pair_with_counts(
   claim every found in result {
     every other in result {
       if are_rivals(found.readings, other.readings, tolerance) {
-        lists(found.fits, found.unlisted_fits, other.readings)
+        lists(found.possible_partners, found.unlisted_partners, other.readings)
       }
     }
   }
@@ -260,8 +244,8 @@ fn pair_with_counts(
         listed = shortlist(fitting, count => score(counts[count..=count], sighting, tolerance))
         Group {
           readings: sighting,
-          fits: listed.map(count => candidate([counts[count]], sighting, tolerance)),
-          unlisted_fits: fitting.size - listed.size,
+          possible_partners: listed.map(count => candidate([counts[count]], sighting, tolerance)),
+          unlisted_partners: fitting.size - listed.size,
         }
       }
     )
@@ -284,8 +268,8 @@ fn pair_with_counts(
     listed = shortlist(claimants, index => score(sightings[index], readings, tolerance))
     groups.push(Group {
       readings,
-      fits: listed.map(index => candidate(sightings[index], readings, tolerance)),
-      unlisted_fits: claimants.size - listed.size,
+      possible_partners: listed.map(index => candidate(sightings[index], readings, tolerance)),
+      unlisted_partners: claimants.size - listed.size,
     })
 
     prove layout.has_count_group(groups[groups.size - 1], count)
@@ -302,7 +286,7 @@ fn pair_with_counts(
   prove every found in groups {
     every other in groups {
       if are_rivals(found.readings, other.readings, tolerance) {
-        lists(found.fits, found.unlisted_fits, other.readings)
+        lists(found.possible_partners, found.unlisted_partners, other.readings)
       }
     }
   } by {
@@ -314,13 +298,14 @@ fn pair_with_counts(
 
 // For each sighting, `pairs` has its count if that's sure, and `choices` those that it could belong
 // with. For each count, `rivals` spans the sightings that have it as a choice.
-data Pairing { pairs: List<Size?>, choices: List<Run>, rivals: List<Run> }
+data Pairing { pairs: List<Size?>, choices: List<IndexRange>, rivals: List<IndexRange> }
 
-// Being nearer settles nothing, but it casts doubt, even if the nearer count doesn't fit.
+// Pairs the sightings with their counts by elimination, and then undoes each pair that's in doubt,
+// along with its rivals'. A nearer count settles nothing, but casts doubt even if it doesn't fit.
 fn sure_pairs(
   sightings: [List<Reading>],
   counts: [Reading],
-  fits: [Run],
+  fits: [IndexRange],
   doubted: Set<Reading>,
 ) -> Pairing {
   proved require fits.size == sightings.size and is_in_order(counts)
@@ -360,25 +345,30 @@ fn sure_pairs(
     if is_doubted { doubtful.append(choices[index].list()) }
   }
 
-  rivals = pairing.claimant_runs(choices, counts.size)
+  rivals = pairing.claimant_ranges(choices, counts.size)
   pairing.spread_doubt(edit pairs, doubtful, fits, rivals)
   Pairing { pairs, choices, rivals }
 }
 
 // Adds the counts that are nearer to one of the sighting's readings than its pair is, or if it has
 // no pair, than all that fit.
-fn with_nearer_counts(fit: Run, pair: Size?, sighting: [Reading], counts: [Reading]) -> Run {
+fn with_nearer_counts(
+  fit: IndexRange,
+  pair: Size?,
+  sighting: [Reading],
+  counts: [Reading],
+) -> IndexRange {
   proved require is_in_order(counts) and fit.to <= counts.size
   claim result.from <= fit.from and fit.to <= result.to <= counts.size
 
   if fit.size() == 0 { return fit }
   earlier = counts_nearer(sighting[0], counts[pair else fit.from], counts)
   later = counts_nearer(sighting[sighting.size - 1], counts[pair else (fit.to - 1)], counts)
-  Run { from: min(fit.from, earlier.from), to: max(fit.to, later.to) }
+  IndexRange { from: min(fit.from, earlier.from), to: max(fit.to, later.to) }
 }
 
 // Returns the counts in the lane of `than` that are nearer to `one` than it is.
-fn counts_nearer(one: Reading, than: Reading, counts: [Reading]) -> Run {
+fn counts_nearer(one: Reading, than: Reading, counts: [Reading]) -> IndexRange {
   proved require is_in_order(counts)
   claim result.to <= counts.size
   claim every index, count in counts {
@@ -396,7 +386,7 @@ fn counts_nearer(one: Reading, than: Reading, counts: [Reading]) -> Run {
   to = counts.partition_point(
     count => (count.counted_lane(), count.corrected_at() - at) < (lane, gap)
   )
-  Run { from, to: max(from, to) }
+  IndexRange { from, to: max(from, to) }
 }
 
 pub fn sightings_in(ordered: [Reading], tolerance: Duration) -> List<List<Reading>> {
@@ -443,7 +433,7 @@ pub fn sightings_in(ordered: [Reading], tolerance: Duration) -> List<List<Readin
 }
 
 // A count has to be near all of a sighting's readings, so each one narrows the choice.
-pub fn counts_that_fit(sighting: [Reading], counts: [Reading], tolerance: Duration) -> Run {
+pub fn counts_that_fit(sighting: [Reading], counts: [Reading], tolerance: Duration) -> IndexRange {
   proved require is_sighting(sighting, tolerance) and is_in_order(counts) and tolerance > 0s
   claim every index: Size {
     result.has(index)
@@ -458,7 +448,7 @@ pub fn counts_that_fit(sighting: [Reading], counts: [Reading], tolerance: Durati
   to = counts.partition_point(
     count => (count.counted_lane(), count.corrected_at()) <= (lane, latest)
   )
-  Run { from, to }
+  IndexRange { from, to }
 }
 
 pub type Identity = plate(Text) | tag(Text)
@@ -468,8 +458,8 @@ data Mention { at: Moment, sighting: Size, identity: Identity }
 fn add_twins(edit groups: [Group], tolerance: Duration, recent: [Offsets]) {
   claim every index, found in old groups {
     groups[index].readings == found.readings
-      and groups[index].fits == found.fits
-      and groups[index].unlisted_fits == found.unlisted_fits
+      and groups[index].possible_partners == found.possible_partners
+      and groups[index].unlisted_partners == found.unlisted_partners
   }
 
   claim every found in groups {

@@ -2,13 +2,13 @@ import ./samples { Drawn, as_echo, as_misread, axles, names, plate, tag }
 
 const no_offsets: List<Offsets> = [Offsets {}]
 
-// Writes each group's readings, then "?" and each one that it fits, and "=" and each twin.
+// Writes each group's readings, then "?" and each possible partner, and "=" and each twin.
 fn grouped(readings: [Reading]) -> Text {
   group(readings, 400ms, no_offsets)
     .map(found => {
-      fits = found.fits.map(other => "?{names(other.readings)}:{other.score}")
+      partners = found.possible_partners.map(other => "?{names(other.readings)}:{other.score}")
       twins = found.twins.map(other => "={names(other.readings)}")
-      names(found.readings) + fits.join("") + twins.join("")
+      names(found.readings) + partners.join("") + twins.join("")
     })
     .join(" ")
 }

@@ -61,7 +61,7 @@ fn Correlator.unaided_groups(self, rules: Rules) -> List<Group> {
 fn Correlator.near_moved(self, known: [Reading], rules: Rules) -> Set<Reading> {
   moved = @moved_ids(rules.offsets)
   heard = known.filter(one => one.joined is not none).map(one => Reading { ..one, joined: none })
-  crowds = matching.crowds(known + heard, rules.tolerance)
+  crowds = crowds_in(known + heard, rules.tolerance)
   var near = Set<Reading>()
   for crowd in crowds.filter(crowd => crowd.any(one => moved.has(one.id()))) { near.extend(crowd) }
 
@@ -70,13 +70,30 @@ fn Correlator.near_moved(self, known: [Reading], rules: Rules) -> Set<Reading> {
   near
 }
 
+// Splits the readings at each change of lane, and each gap of over twice the tolerance. Nothing in
+// one crowd bears on how another is paired.
+fn crowds_in(readings: [Reading], tolerance: Duration) -> List<List<Reading>> {
+  var found = List<List<Reading>>()
+  for one in matching.in_order(readings) {
+    if found.last()?.last() is some(last)
+        and last.counted_lane() == one.counted_lane()
+        and one.corrected_at() - last.corrected_at() <= tolerance * 2 {
+      found[found.size - 1].push(one)
+    } else {
+      found.push([one])
+    }
+  }
+
+  found
+}
+
 fn clear_among(groups: [Group], near_moved: Set<Reading>) -> Set<List<Reading>> {
   claim every readings in result { is_clear_in(groups, readings) }
 
   var clear = Set<List<Reading>>()
   for found in groups {
     if found.readings.any(one => near_moved.has(one)) { continue }
-    if found.fits.is_empty() and found.twins.is_empty() { clear.add(found.readings) }
+    if found.possible_partners.is_empty() and found.twins.is_empty() { clear.add(found.readings) }
   }
 
   clear
@@ -93,7 +110,7 @@ fn Correlator.may_bill(self, found: Group) -> Bool {
 spec fn is_clear_in(groups: [Group], readings: [Reading]) -> Bool {
   opaque
   any found in groups {
-    found.fits.is_empty()
+    found.possible_partners.is_empty()
       and found.twins.is_empty()
       and every one: Reading { found.readings.has(one) == readings.has(one) }
   }

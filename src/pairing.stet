@@ -4,22 +4,22 @@
 // only if there's exactly one way to give each of its vehicles a count, with none left over.
 // Otherwise a reading is missing, and any pair in it could be off by one vehicle.
 
-// The indexes from `from` up to `to`. If a lane's clock is stuck, every vehicle fits every count,
-// and lists of them would take memory by the square of their number.
-pub data Run { from: Size, to: Size } where from <= to
+// The indexes `from..to`, which leave out `to`. If a lane's clock is stuck, every vehicle fits
+// every count, and lists of them would take memory by the square of their number.
+pub data IndexRange { from: Size, to: Size } where from <= to
 
-pub fn Run.has(self, index: Int) -> Bool { @from <= index < @to }
+pub fn IndexRange.has(self, index: Int) -> Bool { @from <= index < @to }
 
-pub fn Run.size(self) -> Size { @to - @from }
+pub fn IndexRange.size(self) -> Size { @to - @from }
 
-pub fn Run.list(self) -> List<Size> {
+pub fn IndexRange.list(self) -> List<Size> {
   claim every index: Size { result.has(index) == @has(index) }
 
   List.filled_by(@to - @from, offset => Size(@from + offset))
 }
 
 // Each vehicle that has a count could have made it, and no count goes to two.
-pub spec fn is_possible(pairs: [Size?], fits: [Run]) -> Bool {
+pub spec fn is_possible(pairs: [Size?], fits: [IndexRange]) -> Bool {
   pairs.size == fits.size and every vehicle in 0..fits.size {
     if pairs[vehicle] is some(count) {
       fits[vehicle].has(count)
@@ -29,7 +29,7 @@ pub spec fn is_possible(pairs: [Size?], fits: [Run]) -> Bool {
 }
 
 // If two vehicles could have made the same count, neither is paired without the other.
-pub spec fn leaves_no_rival(pairs: [Size?], fits: [Run]) -> Bool {
+pub spec fn leaves_no_rival(pairs: [Size?], fits: [IndexRange]) -> Bool {
   pairs.size == fits.size and every vehicle in 0..fits.size {
     every rival in 0..fits.size {
       every count in fits[vehicle].from..fits[vehicle].to {
@@ -40,7 +40,7 @@ pub spec fn leaves_no_rival(pairs: [Size?], fits: [Run]) -> Bool {
 }
 
 // Every count that a paired vehicle could have made belongs to some vehicle.
-pub spec fn leaves_no_count(pairs: [Size?], fits: [Run]) -> Bool {
+pub spec fn leaves_no_count(pairs: [Size?], fits: [IndexRange]) -> Bool {
   pairs.size == fits.size and every vehicle in 0..fits.size {
     every count in fits[vehicle].from..fits[vehicle].to {
       pairs[vehicle] is none or pairs.has(count)
@@ -49,7 +49,7 @@ pub spec fn leaves_no_count(pairs: [Size?], fits: [Run]) -> Bool {
 }
 
 // No two vehicles could each have made the other's count.
-pub spec fn allows_no_swap(pairs: [Size?], fits: [Run]) -> Bool {
+pub spec fn allows_no_swap(pairs: [Size?], fits: [IndexRange]) -> Bool {
   pairs.size == fits.size and every vehicle in 0..fits.size {
     every rival in 0..fits.size {
       if rival != vehicle and pairs[vehicle] is some(own) and pairs[rival] is some(theirs) {
@@ -60,7 +60,7 @@ pub spec fn allows_no_swap(pairs: [Size?], fits: [Run]) -> Bool {
 }
 
 // `fits` has the counts that each vehicle could have. Returns each vehicle's count, if it's sure.
-pub fn pair_up(fits: [Run], count_total: Size) -> List<Size?> {
+pub fn pair_up(fits: [IndexRange], count_total: Size) -> List<Size?> {
   require every counts in fits { counts.to <= count_total }
 
   claim is_possible(result, fits) and leaves_no_rival(result, fits) and allows_no_swap(result, fits)
@@ -71,7 +71,7 @@ pub fn pair_up(fits: [Run], count_total: Size) -> List<Size?> {
     if is_possible(other, fits) and leaves_no_rival(other, fits) { agree(result, other) }
   }
 
-  rivals = claimant_runs(fits, count_total)
+  rivals = claimant_ranges(fits, count_total)
   var pairs = eliminate(fits, rivals)
   spread_doubt(edit pairs, left_over(pairs, fits, count_total), fits, rivals)
   pairs
@@ -79,7 +79,7 @@ pub fn pair_up(fits: [Run], count_total: Size) -> List<Size?> {
 
 // Doubt about a count spreads to each vehicle that fits it, and on to that one's other counts. None
 // of those vehicles keeps its count. `rivals` has each count's claimants, and may have others.
-pub fn spread_doubt(edit pairs: [Size?], counts: [Size], fits: [Run], rivals: [Run]) {
+pub fn spread_doubt(edit pairs: [Size?], counts: [Size], fits: [IndexRange], rivals: [IndexRange]) {
   proved require pairs.size == fits.size and every own in fits { own.to <= rivals.size }
   proved require every count in 0..rivals.size {
     every vehicle in 0..fits.size { not fits[vehicle].has(count) or rivals[count].has(vehicle) }
@@ -125,32 +125,32 @@ spec fn agree(pairs: [Size?], other: [Size?]) -> Bool {
   }
 }
 
-// Returns, for each count, the run from the first vehicle that could have made it to the last.
-pub fn claimant_runs(fits: [Run], count_total: Size) -> List<Run> {
+// Returns, for each count, the range from the first vehicle that could have made it to the last.
+pub fn claimant_ranges(fits: [IndexRange], count_total: Size) -> List<IndexRange> {
   claim result.size == count_total
   claim every count in 0..count_total {
     every vehicle in 0..fits.size { not fits[vehicle].has(count) or result[count].has(vehicle) }
   }
 
-  var runs = List.filled(count_total, Run { from: 0, to: 0 })
+  var ranges = List.filled(count_total, IndexRange { from: 0, to: 0 })
   for vehicle, counts in fits {
     for fitting in counts.from..counts.to {
       invariant every count in 0..count_total {
-        runs[count].to <= vehicle + 1
-          and (not (counts.from <= count < fitting) or runs[count].has(vehicle))
-          and every other in 0..vehicle { not fits[other].has(count) or runs[count].has(other) }
+        ranges[count].to <= vehicle + 1
+          and (not (counts.from <= count < fitting) or ranges[count].has(vehicle))
+          and every other in 0..vehicle { not fits[other].has(count) or ranges[count].has(other) }
       }
 
-      from = if runs[fitting].to == 0 { vehicle } else { runs[fitting].from }
-      runs[fitting] = Run { from, to: vehicle + 1 }
+      from = if ranges[fitting].to == 0 { vehicle } else { ranges[fitting].from }
+      ranges[fitting] = IndexRange { from, to: vehicle + 1 }
     }
   }
 
-  runs
+  ranges
 }
 
 // Returns those of the vehicles that could have made this count.
-pub fn claimants(count: Size, vehicles: Run, fits: [Run]) -> List<Size> {
+pub fn claimants(count: Size, vehicles: IndexRange, fits: [IndexRange]) -> List<Size> {
   claim every vehicle: Size {
     result.has(vehicle)
       == (vehicles.has(vehicle) and vehicle < fits.size and fits[vehicle].has(count))
@@ -161,7 +161,7 @@ pub fn claimants(count: Size, vehicles: Run, fits: [Run]) -> List<Size> {
 
 // A vehicle with one choice left takes it, which may leave others with one. This pairs the whole of
 // a tangle just when there's only one way to do so.
-fn eliminate(fits: [Run], rivals: [Run]) -> List<Size?> {
+fn eliminate(fits: [IndexRange], rivals: [IndexRange]) -> List<Size?> {
   claim is_possible(result, fits) and allows_no_swap(result, fits)
   claim every other: List<Size?> {
     if is_possible(other, fits) and leaves_no_rival(other, fits) { agree(result, other) }
@@ -200,7 +200,7 @@ fn eliminate(fits: [Run], rivals: [Run]) -> List<Size?> {
 }
 
 // Returns the counts that no vehicle has, and those that a vehicle without one could have made.
-fn left_over(pairs: [Size?], fits: [Run], count_total: Size) -> List<Size> {
+fn left_over(pairs: [Size?], fits: [IndexRange], count_total: Size) -> List<Size> {
   require pairs.size == fits.size
   claim every count in 0..count_total { pairs.has(count) or result.has(count) }
   claim every vehicle in 0..fits.size {
@@ -225,11 +225,12 @@ fn left_over(pairs: [Size?], fits: [Run], count_total: Size) -> List<Size> {
     }
   }
 
-  Run { from: 0, to: count_total }.list().filter(count => is_wanted[count] or not is_taken[count])
+  IndexRange { from: 0, to: count_total }.list()
+    .filter(count => is_wanted[count] or not is_taken[count])
 }
 
 // Takes away these vehicles' counts. Returns all the counts that those who had one could have made.
-fn unpair(edit pairs: [Size?], vehicles: [Size], fits: [Run]) -> List<Size> {
+fn unpair(edit pairs: [Size?], vehicles: [Size], fits: [IndexRange]) -> List<Size> {
   require pairs.size == fits.size
   claim every vehicle in 0..fits.size {
     pairs[vehicle] == if vehicles.has(vehicle) { none } else { (old pairs)[vehicle] }

@@ -1,12 +1,12 @@
 // Each vehicle's counts are next to each other, since they're in order of time.
 fn paired(fits: [List<Size>], count_total: Size) -> List<Size?> {
-  runs = fits.map(counts => Run {
+  ranges = fits.map(counts => IndexRange {
     from: counts.first() else 0,
     to: (counts.first() else 0) + counts.size,
   })
 
-  expect runs.map(run => run.list()) == fits
-  pair_up(runs, count_total)
+  expect ranges.map(range => range.list()) == fits
+  pair_up(ranges, count_total)
 }
 
 test "a vehicle with one count to itself is paired" {
@@ -55,7 +55,7 @@ fn plain_pair(fits: [List<Size>], vehicle: Size) -> Size? {
 test "pairing agrees with the model on every case of four vehicles and three or four counts" {
   var choices: List<List<Size>> = [[]]
   for from in 0..4 {
-    for to in from + 1..=4 { choices.push(Run { from, to }.list()) }
+    for to in from + 1..=4 { choices.push(IndexRange { from, to }.list()) }
   }
 
   for code in 0..choices.size.pow(4) {

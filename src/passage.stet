@@ -96,11 +96,11 @@ pub spec fn Charge.makes_sense(self) -> Bool {
 // `already_sent` has those of the group's readings that are in an earlier passage.
 pub fn judge(group: Group, already_sent: [Reading], standing: Standing) -> Outcome {
   // A reading that could fit another vehicle goes to review, with its candidates or 20 of them.
-  claim if not group.fits.is_empty() {
+  claim if not group.possible_partners.is_empty() {
     result is :review(doubt)
       and doubt.reason is :ambiguous
-      and doubt.unlisted >= group.unlisted_fits
-      and (doubt.candidates.starts_with(group.fits)
+      and doubt.unlisted >= group.unlisted_partners
+      and (doubt.candidates.starts_with(group.possible_partners)
         or (doubt.candidates.size == 20 and doubt.unlisted > 0))
   }
 
@@ -130,7 +130,7 @@ pub fn judge(group: Group, already_sent: [Reading], standing: Standing) -> Outco
   claim if result is :bill(charge) { charge.makes_sense() }
 
   // A vehicle with one tag and an axle count is billed, if nothing else casts doubt on it.
-  claim if group.fits.is_empty()
+  claim if group.possible_partners.is_empty()
       and group.twins.is_empty()
       and already_sent.is_empty()
       and standing is :unbilled
@@ -143,7 +143,7 @@ pub fn judge(group: Group, already_sent: [Reading], standing: Standing) -> Outco
     result is :bill(_)
   }
 
-  if not group.fits.is_empty() {
+  if not group.possible_partners.is_empty() {
     return review_with_candidates(:ambiguous, group, already_sent)
   }
 
@@ -169,11 +169,11 @@ fn is_legible(plate: Str) -> Bool {
 }
 
 fn review_with_candidates(reason: Reason, group: Group, already_sent: [Reading]) -> Outcome {
-  var all = group.fits + group.twins
+  var all = group.possible_partners + group.twins
   if not already_sent.is_empty() { all.push(Candidate { score: 100, readings: already_sent }) }
 
   candidates = matching.shortlist(all, one => one.score)
-  unlisted = group.unlisted_fits + all.size - candidates.size
+  unlisted = group.unlisted_partners + all.size - candidates.size
   :review(Doubt { reason, candidates, unlisted })
 }
 

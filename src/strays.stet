@@ -164,7 +164,7 @@ fn misreads_among(
 
   fits = sightings.map(sighting => matching.counts_that_fit(sighting, counts, tolerance))
   var misreads = Map<Reading, Text>()
-  for count, vehicles in pairing.claimant_runs(fits, counts.size) {
+  for count, vehicles in pairing.claimant_ranges(fits, counts.size) {
     invariant every one, plate in misreads {
       (one.confidence() else 100) < 90 and has_one_owner(one, plate, sightings, counts, tolerance)
     }

@@ -63,7 +63,7 @@ spec fn is_mentioned(one: Reading, at: Moment, sighting: Size, mentions: [Mentio
 spec data Layout {
   sightings: List<List<Reading>>,
   counts: List<Reading>,
-  fits: List<Run>,
+  fits: List<IndexRange>,
   pairs: List<Size?>,
 }
 
@@ -94,7 +94,8 @@ spec fn Layout.has_sighting_group(self, found: Group, index: Int) -> Bool {
       some(count) => count < @counts.size and found.readings == [@counts[count]] + @sightings[index]
       none => found.readings == @sightings[index]
         and every count in @fits[index].from..@fits[index].to {
-          count < @counts.size and lists(found.fits, found.unlisted_fits, [@counts[count]])
+          count < @counts.size
+            and lists(found.possible_partners, found.unlisted_partners, [@counts[count]])
         }
     }
 }
@@ -105,7 +106,8 @@ spec fn Layout.has_count_group(self, found: Group, count: Size) -> Bool {
     and found.readings == [@counts[count]]
     and not @pairs.has(count)
     and every index, sighting in @sightings {
-      not @fits[index].has(count) or lists(found.fits, found.unlisted_fits, sighting)
+      not @fits[index].has(count)
+        or lists(found.possible_partners, found.unlisted_partners, sighting)
     }
 }
 
@@ -127,6 +129,6 @@ proof fn group_has_nearest_count(layout: Layout, found: Group, tolerance: Durati
 proof fn rival_is_listed(layout: Layout, found: Group, other: Group, tolerance: Duration) {
   require layout.is_sound(tolerance), layout.has_group(found), layout.has_group(other)
   claim if are_rivals(found.readings, other.readings, tolerance) {
-    lists(found.fits, found.unlisted_fits, other.readings)
+    lists(found.possible_partners, found.unlisted_partners, other.readings)
   }
 }
