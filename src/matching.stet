@@ -148,26 +148,50 @@ pub spec fn are_groups_of(
 }
 
 // `tolerance` is how far a vehicle's tag or plate can be, in time, from its axle count. Twins are
-// looked for by each of the `recent` offsets, in place of those that the readings have. No vehicle
-// is given a count that's `doubted`.
+// looked for by each of the `recent` offsets, in place of those that the readings have.
+//
+// `may_pair` is asked of each count and sighting that would be paired, and can leave them in doubt.
+// It's for moved.stet. A sighting with a twin isn't asked about, so that it stays `seen_twice`.
 pub fn group(
   readings: [Reading],
   tolerance: Duration,
   recent: [Offsets],
-  doubted: Set<Reading> = Set(),
+  may_pair: fn(Reading, [Reading]) -> Bool,
 ) -> List<Group> {
   require tolerance > 0s
   claim are_groups_of(result, readings, tolerance, recent)
+  claim every found in result {
+    if is_paired(found.readings) and found.twins.is_empty() {
+      may_pair(found.readings[0], found.readings[1..])
+    }
+  }
 
   ordered = in_order(readings)
   counts = ordered.filter(each => each.axles() is not none)
-  var groups = pair_with_counts(sightings_in(ordered, tolerance), counts, tolerance, doubted)
+  sightings = sightings_in(ordered, tolerance)
+  twins = twins_among(sightings, recent)
+  twinned = Set.of(twins.map(pair => pair.0))
+  var groups = pair_with_counts(sightings, counts, tolerance, (index, count) => {
+    twinned.has(index) or may_pair(counts[count], sightings[index])
+  })
+
   prove every one in readings {
     any found in groups { found.readings.has(one) }
   }
 
-  prove every found in groups { has_nearest_count(found.readings, readings) }
-  add_twins(edit groups, tolerance, recent)
+  prove every found in groups { has_nearest_count(found.readings, readings) } by {
+    only_counts_are_nearer(found.readings, counts, readings)
+  }
+
+  prove every index in 0..groups.size {
+    every offsets in recent {
+      has_twin(twins, index) or has_whole_trip(groups[index].readings, readings, offsets)
+    }
+  } by {
+    group_has_whole_trip(groups, index, sightings, twins, readings, offsets)
+  }
+
+  add_twins(edit groups, twins, tolerance)
   prove every one in readings {
     any found in groups { found.readings.has(one) }
   }
@@ -197,10 +221,19 @@ fn pair_with_counts(
   sightings: [List<Reading>],
   counts: [Reading],
   tolerance: Duration,
-  doubted: Set<Reading>,
+  may_pair: fn(Size, Size) -> Bool,
 ) -> List<Group> {
   proved require tolerance > 0s and every sighting in sightings { is_sighting(sighting, tolerance) }
   proved require is_in_order(counts) and every count in counts { is_count(count) }
+  claim are_laid_out(result, sightings)
+  claim every index, found in result {
+    if is_paired(found.readings) {
+      index < sightings.size and any count in 0..counts.size {
+        found.readings == [counts[count]] + sightings[index] and may_pair(index, count)
+      }
+    }
+  }
+
   claim every found in result { is_one_vehicle(found.readings, tolerance) }
   claim every found in result { has_nearest_count(found.readings, counts) }
   claim every one in counts {
@@ -228,7 +261,7 @@ fn pair_with_counts(
   }
 
   fits = sightings.map(sighting => counts_that_fit(sighting, counts, tolerance))
-  Pairing { pairs, choices, rivals } = sure_pairs(sightings, counts, fits, doubted)
+  Pairing { pairs, choices, rivals } = sure_pairs(sightings, counts, fits, may_pair)
   spec layout = Layout { sightings, counts, fits, pairs }
 
   var groups = List<Group>()
@@ -306,13 +339,17 @@ fn sure_pairs(
   sightings: [List<Reading>],
   counts: [Reading],
   fits: [IndexRange],
-  doubted: Set<Reading>,
+  may_pair: fn(Size, Size) -> Bool,
 ) -> Pairing {
   proved require fits.size == sightings.size and is_in_order(counts)
   proved require every fit in fits { fit.to <= counts.size }
   claim pairing.is_possible(result.pairs, fits) and pairing.allows_no_swap(result.pairs, fits)
   claim pairing.leaves_no_rival(result.pairs, fits) and pairing.leaves_no_count(result.pairs, fits)
   claim are_nearest(result.pairs, sightings, counts)
+  claim every index, pair in result.pairs {
+    if pair is some(count) { may_pair(index, count) }
+  }
+
   claim result.choices.size == fits.size and result.rivals.size == counts.size
   claim every index, own in result.choices {
     own.from <= fits[index].from and fits[index].to <= own.to <= counts.size
@@ -332,12 +369,13 @@ fn sure_pairs(
   for index, sighting in sightings {
     invariant every done in 0..index {
       if pairs[done] is some(count) {
-        doubtful.has(count) or is_nearest(counts[count], sightings[done], counts)
+        doubtful.has(count)
+          or (is_nearest(counts[count], sightings[done], counts) and may_pair(done, count))
       }
     }
 
     is_doubted = match pairs[index] {
-      some(count) => doubted.has(counts[count])
+      some(count) => not may_pair(index, count)
         or sighting.any(one => counts_nearer(one, counts[count], counts).size() > 0)
       none => choices[index] != fits[index]
     }
@@ -453,29 +491,18 @@ pub fn counts_that_fit(sighting: [Reading], counts: [Reading], tolerance: Durati
 
 pub type Identity = plate(Text) | tag(Text)
 
+// The sighting at this index names a plate or a tag at this time.
 data Mention { at: Moment, sighting: Size, identity: Identity }
 
-fn add_twins(edit groups: [Group], tolerance: Duration, recent: [Offsets]) {
+// The first groups are those of the sightings, in the same order, so `twins` can index them too.
+fn add_twins(edit groups: [Group], twins: Set<(Size, Size)>, tolerance: Duration) {
   claim every index, found in old groups {
     groups[index].readings == found.readings
       and groups[index].possible_partners == found.possible_partners
       and groups[index].unlisted_partners == found.unlisted_partners
   }
 
-  claim every found in groups {
-    every other in groups {
-      every offsets in recent {
-        not found.twins.is_empty() or has_whole_trip(found.readings, other.readings, offsets)
-      }
-    }
-  }
-
-  var twins = Set<(Size, Size)>()
-  for done, offsets in recent {
-    invariant every earlier in recent[..done] { has_all_twins(twins, groups, earlier) }
-
-    twins.add_all(twins_in(groups, offsets))
-  }
+  claim every index, found in groups { not has_twin(twins, index) or not found.twins.is_empty() }
 
   for (index, twin) in twins {
     invariant every pair in twins {
@@ -487,11 +514,25 @@ fn add_twins(edit groups: [Group], tolerance: Duration, recent: [Offsets]) {
   }
 }
 
-// Returns the pairs of groups that follow each other too soon with one identity, both ways round.
-fn twins_in(groups: [Group], offsets: Offsets) -> Set<(Size, Size)> {
-  claim has_all_twins(result, groups, offsets)
+// Returns the pairs of sightings that follow each other too soon with one identity, by any of these
+// offsets. Each pair is there both ways round.
+fn twins_among(sightings: [List<Reading>], recent: [Offsets]) -> Set<(Size, Size)> {
+  claim every offsets in recent { has_all_twins(result, sightings, offsets) }
 
-  var mentions = mentions_in(groups, offsets)
+  var twins = Set<(Size, Size)>()
+  for done, offsets in recent {
+    invariant every earlier in recent[..done] { has_all_twins(twins, sightings, earlier) }
+
+    twins.add_all(twins_by(offsets, sightings))
+  }
+
+  twins
+}
+
+fn twins_by(offsets: Offsets, sightings: [List<Reading>]) -> Set<(Size, Size)> {
+  claim has_all_twins(result, sightings, offsets)
+
+  var mentions = mentions_in(sightings, offsets)
   mentions.sort_by(mention => mention.at)
   var twins = Set<(Size, Size)>(), previous = Map<Identity, Size>()
   for done, mention in mentions {
@@ -524,14 +565,14 @@ fn twins_in(groups: [Group], offsets: Offsets) -> Set<(Size, Size)> {
   twins
 }
 
-fn mentions_in(groups: [Group], offsets: Offsets) -> List<Mention> {
-  claim every index in 0..groups.size {
-    every one in groups[index].readings { is_mentioned(one, offsets.time_of(one), index, result) }
+fn mentions_in(sightings: [List<Reading>], offsets: Offsets) -> List<Mention> {
+  claim every index in 0..sightings.size {
+    every one in sightings[index] { is_mentioned(one, offsets.time_of(one), index, result) }
   }
 
   var mentions = List<Mention>()
-  for sighting, found in groups {
-    for each in found.readings {
+  for sighting, readings in sightings {
+    for each in readings {
       at = offsets.time_of(each)
       if each.plate() is some(plate) {
         mentions.push(Mention { at, sighting, identity: :plate(plate) })

@@ -1,10 +1,12 @@
 import ./samples { Drawn, as_echo, as_misread, axles, names, plate, tag }
 
-const no_offsets: List<Offsets> = [Offsets {}]
+fn groups_of(readings: [Reading]) -> List<Group> {
+  group(readings, 400ms, [Offsets {}], (_, _) => true)
+}
 
 // Writes each group's readings, then "?" and each possible partner, and "=" and each twin.
 fn grouped(readings: [Reading]) -> Text {
-  group(readings, 400ms, no_offsets)
+  groups_of(readings)
     .map(found => {
       partners = found.possible_partners.map(other => "?{names(other.readings)}:{other.score}")
       twins = found.twins.map(other => "={names(other.readings)}")
@@ -85,7 +87,7 @@ test "an echo is grouped in the lane that it counts as having, and is no rival i
 
 test "a tag and its echo are in one order, even if only their lanes tell them apart" {
   both = [tag(1, 0, "A"), as_echo(tag(1, 0, "A", lane: 2), 1)]
-  expect group(both, 400ms, no_offsets) == group(both.reversed(), 400ms, no_offsets)
+  expect groups_of(both) == groups_of(both.reversed())
 }
 
 test "a misread is grouped with its tag, and is no twin of the plate that it spelled" {
@@ -95,7 +97,7 @@ test "a misread is grouped with its tag, and is no twin of the plate that it spe
 
 test "each reading is in one group, whatever their order" (drawn: List<Drawn>) {
   readings = List.filled_by(drawn.size, seq => drawn[seq].reading(seq))
-  groups = group(readings, 400ms, no_offsets)
+  groups = groups_of(readings)
   expect groups.flat_map(found => found.readings).sorted_by(one => one.seq) == readings
-  expect group(readings.reversed(), 400ms, no_offsets) == groups
+  expect groups_of(readings.reversed()) == groups
 }

@@ -18,17 +18,15 @@ fn Correlator.groups(self, known: [Reading], recent: [Offsets], rules: Rules) ->
     every found in result { not @may_bill(found) or is_clear_in(unaided, found.readings) }
   }
 
-  if not @has_moved(rules.offsets) { return matching.group(known, rules.tolerance, recent) }
-  clear = clear_among(@unaided_groups(rules), @near_moved(known, rules))
-
-  // Doubt only takes counts away, so the second time around is the last.
-  var doubted = Set<Reading>()
-  loop {
-    groups = matching.group(known, rules.tolerance, recent, doubted)
-    aided = groups.filter(found => @may_bill(found) and not clear.has(found.readings))
-    if aided.is_empty() { return groups }
-    for found in aided { doubted.extend(found.readings) }
+  if not @has_moved(rules.offsets) {
+    return matching.group(known, rules.tolerance, recent, (_, _) => true)
   }
+
+  clear = clear_among(@unaided_groups(rules), @near_moved(known, rules))
+  matching.group(known, rules.tolerance, recent, (count, sighting) => {
+    readings = [count] + sighting
+    clear.has(readings) or readings.any(one => not @open.has(one.id()))
+  })
 }
 
 fn Correlator.moved_ids(self, offsets: Offsets) -> Set<ReadingId> {
@@ -52,7 +50,7 @@ fn Correlator.unaided_groups(self, rules: Rules) -> List<Group> {
   moved = @moved_ids(rules.offsets)
   unmoved = @remembered(rules.offsets).filter(one => not moved.has(one.id()))
   known = if rules.join_strays { strays.join(unmoved, rules.tolerance) } else { unmoved }
-  matching.group(known, rules.tolerance, @history.recent(rules.offsets))
+  matching.group(known, rules.tolerance, @history.recent(rules.offsets), (_, _) => true)
 }
 
 // Returns each crowd that has a moved reading, since one of those can hide the doubt that another
@@ -99,7 +97,7 @@ fn clear_among(groups: [Group], near_moved: Set<Reading>) -> Set<List<Reading>> 
   clear
 }
 
-fn Correlator.may_bill(self, found: Group) -> Bool {
+spec fn Correlator.may_bill(self, found: Group) -> Bool {
   found.twins.is_empty()
     and found.readings.any(one => one.axles() is not none)
     and found.readings.any(one => one.plate() is not none)

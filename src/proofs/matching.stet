@@ -38,10 +38,24 @@ spec fn has_twin(twins: Set<(Size, Size)>, index: Int) -> Bool {
   any pair in twins { pair.0 == index }
 }
 
-spec fn has_all_twins(twins: Set<(Size, Size)>, groups: [Group], offsets: Offsets) -> Bool {
-  every index, found in groups {
-    every other in groups {
-      has_twin(twins, index) or has_whole_trip(found.readings, other.readings, offsets)
+spec fn has_all_twins(
+  twins: Set<(Size, Size)>,
+  sightings: [List<Reading>],
+  offsets: Offsets,
+) -> Bool {
+  every index, sighting in sightings {
+    every other in sightings {
+      has_twin(twins, index) or has_whole_trip(sighting, other, offsets)
+    }
+  }
+}
+
+// Each sighting is in the group at its own index, and all else in the groups is a count.
+spec fn are_laid_out(groups: [Group], sightings: [List<Reading>]) -> Bool {
+  sightings.size <= groups.size and every index, found in groups {
+    every one: Reading {
+      is_count(one)
+        or found.readings.has(one) == (index < sightings.size and sightings[index].has(one))
     }
   }
 }
@@ -131,4 +145,27 @@ proof fn rival_is_listed(layout: Layout, found: Group, other: Group, tolerance: 
   claim if are_rivals(found.readings, other.readings, tolerance) {
     lists(found.possible_partners, found.unlisted_partners, other.readings)
   }
+}
+
+proof fn only_counts_are_nearer(own: [Reading], counts: [Reading], all: [Reading]) {
+  require has_nearest_count(own, counts), every one in all { not is_count(one) or counts.has(one) }
+  claim has_nearest_count(own, all)
+}
+
+proof fn group_has_whole_trip(
+  groups: [Group],
+  index: Int,
+  sightings: [List<Reading>],
+  twins: Set<(Size, Size)>,
+  all: [Reading],
+  offsets: Offsets,
+) {
+  require 0 <= index < groups.size,
+    are_laid_out(groups, sightings),
+    has_all_twins(twins, sightings, offsets)
+  require every one in all {
+    is_count(one) or any sighting in sightings { sighting.has(one) }
+  }
+
+  claim has_twin(twins, index) or has_whole_trip(groups[index].readings, all, offsets)
 }
