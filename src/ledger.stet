@@ -1,9 +1,9 @@
 // What has been billed, so that no trip is billed again.
 //
-// A bill is *remembered* for an hour, as a mark for each plate and tag in it. Then
-// it's *forgotten*: only its time is kept, and nothing else from that time can be billed. For a
-// bill that's dated ahead, the hour starts at that date, or a lane whose clocks are fast would stop
-// the others when they caught up with it.
+// A bill is *remembered* for an hour, as a mark for each plate and tag in it. After that hour it's
+// *forgotten*: only its time is kept, and nothing else from that time can be billed. For a bill
+// that's dated ahead, the hour starts at that date, or a lane whose clocks are fast would stop the
+// others when they caught up with it.
 //
 // If a sensor's offset has changed since a bill, its clock may have moved, or have been off all
 // along. So the bill *guards* its trip at two times for good: the corrected time that it had, and
@@ -118,6 +118,7 @@ spec fn Ledger.has_billed_trip_of(self, one: Reading, recent: [Offsets]) -> Bool
 
 // These readings may be billed, as far as the earlier bills go.
 pub spec fn Ledger.allows(self, readings: [Reading], recent: [Offsets]) -> Bool {
+  opaque
   recent.size > 0
     and every one in readings { is_in_range(one) and not @has_billed_trip_of(one, recent) }
 }

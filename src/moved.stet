@@ -1,5 +1,6 @@
 // A new offset moves readings that have been sent on. If their sensor's clock has jumped, they were
-// right where they were, and are now among other vehicles. So they may only cast doubt.
+// right where they were, and are now among other vehicles. So they may only cast doubt. This
+// finds which vehicles are clear without them, for `Correlator.groups`.
 part of correlator
 
 fn Held.is_moved(self, offsets: Offsets) -> Bool { @sent_with != offsets.get(@reading.sensor) }
@@ -8,25 +9,6 @@ fn Correlator.has_moved(self, offsets: Offsets) -> Bool {
   claim result == any held in @closed { held.sent_with != offsets.get(held.reading.sensor) }
 
   @closed.any(held => held.is_moved(offsets))
-}
-
-// Sorts the readings into groups, and leaves unresolved each vehicle that may owe its count to one
-// that has moved.
-fn Correlator.groups(self, known: [Reading], recent: [Offsets], rules: Rules) -> List<Group> {
-  claim matching.are_groups_of(result, known, rules.tolerance, recent)
-  claim if @has_moved(rules.offsets) and @unaided_groups(rules) returns unaided {
-    every found in result { not @may_bill(found) or is_clear_in(unaided, found.readings) }
-  }
-
-  if not @has_moved(rules.offsets) {
-    return matching.group(known, rules.tolerance, recent, (_, _) => true)
-  }
-
-  clear = clear_among(@unaided_groups(rules), @near_moved(known, rules))
-  matching.group(known, rules.tolerance, recent, (count, sighting) => {
-    readings = [count] + sighting
-    clear.has(readings) or readings.any(one => not @open.has(one.id()))
-  })
 }
 
 fn Correlator.moved_ids(self, offsets: Offsets) -> Set<ReadingId> {
@@ -48,23 +30,23 @@ fn Correlator.unaided_groups(self, rules: Rules) -> List<Group> {
   }
 
   moved = @moved_ids(rules.offsets)
-  unmoved = @remembered(rules.offsets).filter(one => not moved.has(one.id()))
-  known = if rules.join_strays { strays.join(unmoved, rules.tolerance) } else { unmoved }
-  matching.group(known, rules.tolerance, @history.recent(rules.offsets), (_, _) => true)
+  unmoved = @held_unjoined(rules.offsets).filter(one => not moved.has(one.id()))
+  readings = with_strays_joined(unmoved, rules)
+  matching.group(readings, rules.tolerance, @history.recent(rules.offsets), (_, _) => true)
 }
 
 // Returns each crowd that has a moved reading, since one of those can hide the doubt that another
 // casts. A stray there may owe its joining to one too, so it also counts with its own lane and
 // plate.
-fn Correlator.near_moved(self, known: [Reading], rules: Rules) -> Set<Reading> {
+fn Correlator.near_moved(self, readings: [Reading], rules: Rules) -> Set<Reading> {
   moved = @moved_ids(rules.offsets)
-  heard = known.filter(one => one.joined is not none).map(one => Reading { ..one, joined: none })
-  crowds = crowds_in(known + heard, rules.tolerance)
+  heard = readings.filter(one => one.joined is not none).map(one => Reading { ..one, joined: none })
+  crowds = crowds_in(readings + heard, rules.tolerance)
   var near = Set<Reading>()
   for crowd in crowds.filter(crowd => crowd.any(one => moved.has(one.id()))) { near.extend(crowd) }
 
   spelled = Set.of(heard.filter(one => near.has(one)).filter_map(one => one.plate()))
-  near.extend(known.filter(one => one.plate() is some(plate) and spelled.has(plate)))
+  near.extend(readings.filter(one => one.plate() is some(plate) and spelled.has(plate)))
   near
 }
 
@@ -85,6 +67,8 @@ fn crowds_in(readings: [Reading], tolerance: Duration) -> List<List<Reading>> {
   found
 }
 
+// Returns the readings of each group that has no rival and no twin, and is well clear of those that
+// have moved.
 fn clear_among(groups: [Group], near_moved: Set<Reading>) -> Set<List<Reading>> {
   claim every readings in result { is_clear_in(groups, readings) }
 
@@ -95,21 +79,4 @@ fn clear_among(groups: [Group], near_moved: Set<Reading>) -> Set<List<Reading>> 
   }
 
   clear
-}
-
-spec fn Correlator.may_bill(self, found: Group) -> Bool {
-  found.twins.is_empty()
-    and found.readings.any(one => one.axles() is not none)
-    and found.readings.any(one => one.plate() is not none)
-    and found.readings.all(one => @open.has(one.id()))
-}
-
-// Just these readings are one of the groups, and it has no rival and no twin.
-spec fn is_clear_in(groups: [Group], readings: [Reading]) -> Bool {
-  opaque
-  any found in groups {
-    found.possible_partners.is_empty()
-      and found.twins.is_empty()
-      and every one: Reading { found.readings.has(one) == readings.has(one) }
-  }
 }

@@ -75,8 +75,10 @@ pub fn History.begin(edit self, offsets: Offsets, now: Duration) {
 }
 
 pub fn History.recent(self, current: Offsets) -> RecentOffsets {
-  claim result.size == @earlier.size + 1 and result[0] == current
-  claim every start in @earlier { result.has(start.offsets) }
+  claim identical(result[0], current)
+  claim every start in @earlier {
+    any offsets in result { identical(offsets, start.offsets) }
+  }
 
   [current] + @earlier.map(start => start.offsets)
 }

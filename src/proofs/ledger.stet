@@ -1,7 +1,8 @@
-// The terms that say where the ledger keeps a bill's times.
+// The terms that say where the ledger keeps a bill's times, and a lemma.
 part of ledger
 
-// One of a billed reading's two times.
+// One of a billed reading's two times. Only claims use it, but a spec type's text would have no
+// limit, and couldn't be passed to `Offsets.get`.
 type Stamp = corrected(Moment) | by_sensor(sensor: Text, at: Moment)
 
 spec fn Stamp.at(self) -> Moment {
@@ -63,4 +64,15 @@ spec fn has_slots_near(numbers: [Int], one: Reading, offsets: Offsets) -> Bool {
   every stamp: Stamp {
     not stamp.is_close_to(one, offsets) or numbers.has(slot_number(stamp.at()))
   }
+}
+
+// A ledger only gains bills during a round, so what it allows later, it would have at the start.
+pub proof fn allowed_at_start(
+  start: Ledger,
+  later: Ledger,
+  readings: [Reading],
+  recent: [Offsets],
+) {
+  require later.guards_all_of(start), later.remembers_all_of(start)
+  claim not later.allows(readings, recent) or start.allows(readings, recent)
 }

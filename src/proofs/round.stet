@@ -21,10 +21,20 @@ proof fn could_close_at_start(start: Correlator, later: Correlator, closed: Pass
   claim start.may_close(closed.readings, closed.outcome, rules)
 }
 
+// Every group that's billed is like this. `passage.judge` asks more, but the rest depends on the
+// ledger, which changes during a round, or has no bearing on how the groups are paired.
+spec fn Correlator.is_open_and_paired(self, found: Group) -> Bool {
+  found.twins.is_empty()
+    and found.readings.any(one => one.axles() is not none)
+    and found.readings.any(one => one.plate() is not none)
+    and found.readings.all(one => @open.has(one.id()))
+}
+
 spec fn Correlator.is_bill_among(self, groups: [Group], readings: [Reading]) -> Bool {
   opaque
   any found in groups {
-    @may_bill(found) and every one: Reading { found.readings.has(one) == readings.has(one) }
+    @is_open_and_paired(found)
+      and every one: Reading { found.readings.has(one) == readings.has(one) }
   }
 }
 
@@ -37,7 +47,8 @@ proof fn could_bill_at_start(
 ) {
   require groups.has(own), every id, held in later.open { start.open.get(id) == held }
   require if closed.outcome is :bill(_) {
-    later.may_bill(own) and every one: Reading { closed.readings.has(one) == own.readings.has(one) }
+    later.is_open_and_paired(own)
+      and every one: Reading { closed.readings.has(one) == own.readings.has(one) }
   }
 
   claim closed.outcome is not :bill(_) or start.is_bill_among(groups, closed.readings)
@@ -47,28 +58,28 @@ proof fn bills_are_sound(
   start: Correlator,
   passages: [Passage],
   groups: [Group],
-  known: [Reading],
+  held: [Reading],
   recent: [Offsets],
   tolerance: Duration,
 ) {
-  require matching.are_groups_of(groups, known, tolerance, recent)
+  require matching.are_groups_of(groups, held, tolerance, recent)
   require every one in passages {
     one.outcome is not :bill(_) or start.is_bill_among(groups, one.readings)
   }
 
   claim every one in passages {
-    one.outcome is not :bill(_) or has_nearest_count(one.readings, known)
+    one.outcome is not :bill(_) or has_nearest_count(one.readings, held)
   }
 
   claim every one in passages {
     every offsets in recent {
-      one.outcome is not :bill(_) or has_whole_trip(one.readings, known, offsets)
+      one.outcome is not :bill(_) or has_whole_trip(one.readings, held, offsets)
     }
   }
 
   claim every unaided: List<Group> {
     if every found in groups {
-      not start.may_bill(found) or is_clear_in(unaided, found.readings)
+      not start.is_open_and_paired(found) or is_clear_in(unaided, found.readings)
     } {
       every one in passages {
         one.outcome is not :bill(_) or is_clear_in(unaided, one.readings)
