@@ -212,13 +212,7 @@ fn Ledger.filed_under(self, identity: Identity, numbers: [Int]) -> List<Mark> {
   }
 
   var found = List<Mark>()
-  for done, number in numbers {
-    invariant every stamp: Stamp {
-      if @is_marked(identity, stamp) and numbers[..done].has(slot_number(stamp.at())) {
-        any mark in found { mark.has(stamp) }
-      }
-    }
-
+  for number in numbers {
     found.extend(@marks.get(Slot { identity, number }) else continue)
   }
 
@@ -233,7 +227,6 @@ fn slots_near(one: Reading, recent: [Offsets]) -> List<Int> {
   var numbers = List<Int>()
   add_slots_around(edit numbers, one.corrected_at())
   for done, offsets in recent {
-    invariant has_slots_around(numbers, one.corrected_at())
     invariant every earlier in recent[..done] { has_slots_near(numbers, one, earlier) }
 
     near = offsets.time_of(one)

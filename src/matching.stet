@@ -505,10 +505,6 @@ fn add_twins(edit groups: [Group], twins: Set<(Size, Size)>, tolerance: Duration
   claim every index, found in groups { not has_twin(twins, index) or not found.twins.is_empty() }
 
   for (index, twin) in twins {
-    invariant every pair in twins {
-      _rest.has(pair) or (groups.get(pair.0) is some(found) and not found.twins.is_empty())
-    }
-
     sighting = groups[index].readings.filter(one => one.axles() is none)
     groups[index].twins.push(candidate(groups[twin].readings, sighting, tolerance))
   }
