@@ -83,7 +83,7 @@ test "a misread still stops a tag of the plate that it spelled from being an ech
   expect strays(three + [plate(2, 0, "A8123", lane: 3), tag(2, 0, "A8123", lane: 4)]) == "p1"
 }
 
-// ## A slow model, from README.md's words
+// ## A slow model, from the words in NOTES.md
 
 fn is_within(one: Reading, other: Reading, limit: Duration) -> Bool {
   (one.at - other.at).abs() <= limit
