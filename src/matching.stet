@@ -290,6 +290,7 @@ fn pair_with_counts(
   for count, vehicles in rivals {
     invariant named.is_prefix_of(groups)
     invariant every found in groups { layout.has_group(found) }
+    invariant every index in sightings.size..groups.size { is_lone_count(groups[index]) }
 
     claimants = pairing.claimants(count, vehicles, choices)
     prove every index: Size {
@@ -308,6 +309,8 @@ fn pair_with_counts(
     prove layout.has_count_group(groups[groups.size - 1], count)
   }
 
+  // The prover can do without this, but takes over a minute longer.
+  proof groups_are_laid_out(layout, groups, tolerance)
   prove every found in groups { is_one_vehicle(found.readings, tolerance) } by {
     group_is_one_vehicle(layout, found, tolerance)
   }

@@ -52,6 +52,7 @@ spec fn has_all_twins(
 
 // Each sighting is in the group at its own index, and all else in the groups is a count.
 spec fn are_laid_out(groups: [Group], sightings: [List<Reading>]) -> Bool {
+  opaque
   sightings.size <= groups.size and every index, found in groups {
     every one: Reading {
       is_count(one)
@@ -128,6 +129,28 @@ spec fn Layout.has_count_group(self, found: Group, count: Size) -> Bool {
 spec fn Layout.has_group(self, found: Group) -> Bool {
   (any index in 0..@sightings.size { @has_sighting_group(found, index) })
     or any count: Size { @has_count_group(found, count) }
+}
+
+spec fn is_lone_count(found: Group) -> Bool {
+  found.readings.size == 1 and is_count(found.readings[0])
+}
+
+proof fn groups_are_laid_out(layout: Layout, groups: [Group], tolerance: Duration) {
+  require layout.is_sound(tolerance), layout.sightings.size <= groups.size
+  require every index in 0..layout.sightings.size {
+    layout.has_sighting_group(groups[index], index)
+  }
+
+  require every index in layout.sightings.size..groups.size { is_lone_count(groups[index]) }
+  claim are_laid_out(groups, layout.sightings)
+  claim every index, found in groups {
+    if is_paired(found.readings) {
+      index < layout.sightings.size
+        and layout.pairs[index] is some(count)
+        and count < layout.counts.size
+        and found.readings == [layout.counts[count]] + layout.sightings[index]
+    }
+  }
 }
 
 proof fn group_is_one_vehicle(layout: Layout, found: Group, tolerance: Duration) {
